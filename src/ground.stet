@@ -35,3 +35,14 @@ pub fn Ground.at(self, square: Square) -> Terrain? {
 }
 
 pub fn Ground.width(self) -> Size { @rows.map(row => row.size).max() else 0 }
+
+pub table Direction | columns: Int | rows: Int {
+  south             | 0            | 1
+  north             | 0            | -1
+  west              | -1           | 0
+  east              | 1            | 0
+}
+
+pub fn Square.toward(self, direction: Direction) -> Square {
+  Square { column: @column + direction.columns, row: @row + direction.rows }
+}

@@ -1,5 +1,5 @@
 // The settlement as its map gives it. Nothing here changes while the program runs.
-import ./ground { Ground, Square }
+import ./ground { Direction, Ground, Square }
 
 pub type Dwellings = Int where 1 <= it <= 10_000
 pub type Scale = Int where 1 <= it <= 10_000
@@ -20,3 +20,18 @@ pub data Hamlet {
 }
 
 pub fn Hamlet.dwellings(self) -> Int { @buildings.sum(building => Int(building.dwellings)) }
+
+// Returns the building that an arrow key leads to, favouring those that are straight ahead.
+pub fn Hamlet.building_toward(self, from: Size, direction: Direction) -> Size? {
+  start = @buildings[from].square
+  var best: Size? = none, best_cost = Int.max_value()
+  for index, building in @buildings {
+    (columns, rows) = (building.square.column - start.column, building.square.row - start.row)
+    ahead = columns * direction.columns + rows * direction.rows
+    aside = (columns * direction.rows + rows * direction.columns).abs()
+    cost = ahead + 3 * aside
+    if ahead > 0 and cost < best_cost { (best, best_cost) = (index, cost) }
+  }
+
+  best
+}

@@ -7,6 +7,7 @@ import screen_io { ScreenIo }
 import system
 import terminal
 import extra/term_ui as ui
+import ./app { App }
 import ./hamlet { Hamlet }
 import ./map_file
 import ./view
@@ -30,10 +31,10 @@ fn load_map(path: Path) -> Hamlet {
 }
 
 fn run(options: Options) -> ui.Ending {
-  var hamlet = Frozen.of(load_map(options.map.path()))
+  var app = App.new(load_map(options.map.path()))
   (ending, received) = terminal.full_screen(time_to_stop, screen => with ScreenIo = screen.io() {
-    ui.run(edit hamlet, (edit draft, edit provider) => with ui.View = edit provider {
-      view.show(draft.value)
+    ui.run(edit app, (edit draft, edit provider) => with ui.View = edit provider {
+      view.show(edit draft)
     })
   }) catch e {
     fail Failure { message: "can't use the terminal: {e}" }
