@@ -1,5 +1,6 @@
 // The settlement as its map gives it. Nothing here changes while the program runs.
 import ./ground { Direction, Ground, Square }
+import ./walking { can_walk, is_beside, steps_from }
 
 pub type Dwellings = Int where 1 <= it <= 10_000
 pub type Scale = Int where 1 <= it <= 10_000
@@ -9,14 +10,88 @@ pub data Building { name: Text, square: Square, dwellings: Dwellings }
 // A building that nobody lives in, such as the school. It helps to find the way, and isn't visited.
 pub data Landmark { name: Text, square: Square }
 
-// Elsewhere a building is known by its position in `buildings`.
-pub data Hamlet {
-  name: Text,
+// Elsewhere a building is known by its position in `buildings`. A *place* is such a position, which
+// stands for the building's door, or else `base_place()`.
+pub type Hamlet {
+  pub readonly name: Text,
+  pub readonly metres_per_square: Scale,
+  pub readonly ground: Ground,
+  pub readonly base: Square,  // where the crew starts and ends each day
+  pub readonly buildings: List<Building>,
+  pub readonly landmarks: List<Landmark>,
+
+  // The square of each place. It's none for a building that no path from the base passes.
+  pub readonly places: List<Square?>,
+  distances: List<List<u32?>>,
+}
+  claim are_walks(@ground.paths, @places, @distances)
+
+spec fn is_walk(paths: Set<Square>, from: Square?, to: Square?, distance: u32?) -> Bool {
+  if distance is some(steps) {
+    from is some(start) and to is some(end) and can_walk(paths, start, end, steps)
+  } else {
+    true
+  }
+}
+
+spec fn are_walks(paths: Set<Square>, places: [Square?], distances: [List<u32?>]) -> Bool {
+  distances.size == places.size and every from, row in distances {
+    row.size == places.size
+      and every to, distance in row { is_walk(paths, places[from], places[to], distance) }
+  }
+}
+
+pub fn Hamlet.new(
+  take name: Text,
   metres_per_square: Scale,
-  ground: Ground,
-  base: Square,  // where the crew starts and ends each day
-  buildings: List<Building>,
-  landmarks: List<Landmark>,
+  take ground: Ground,
+  base: Square,
+  take buildings: List<Building>,
+  take landmarks: List<Landmark>,
+) -> Hamlet {
+  reached = steps_from(ground.paths, base)
+  var places = buildings.map(building => door_of(building, reached))
+  places.push(base)
+  distances = places.map(place => distances_from(ground.paths, place, places))
+  Hamlet { name, metres_per_square, ground, base, buildings, landmarks, places, distances }
+}
+
+// A building's door is on the path beside it that's nearest to the base.
+fn door_of(building: Building, reached: Map<Square, u32>) -> Square? {
+  claim if result is some(door) { is_beside(building.square, door) }
+
+  var door: Square? = none, fewest = Int.max_value()
+  for direction in Direction.all {
+    invariant if door is some(found) { is_beside(building.square, found) }
+
+    side = building.square.toward(direction)
+    if reached.get(side) is some(steps) and steps < fewest { (door, fewest) = (side, steps) }
+  }
+
+  door
+}
+
+fn distances_from(paths: Set<Square>, place: Square?, places: [Square?]) -> List<u32?> {
+  claim result.size == places.size
+  claim every to, distance in result { is_walk(paths, place, places[to], distance) }
+
+  start = place else return List.filled(places.size, none)
+  reached = steps_from(paths, start)
+  places.map(end => reached.get(try end))
+}
+
+pub fn Hamlet.base_place(self) -> Size { @buildings.size }
+
+pub fn Hamlet.has_path_to(self, building: Size) -> Bool { @places[building] is not none }
+
+// Returns how many squares it is from one place to another. There has to be a path to both.
+pub fn Hamlet.steps(self, from: Size, to: Size) -> Size {
+  // No distance is a shortcut: it's the length of a walk that stays on paths and bridges.
+  claim @places[from] is some(start)
+    and @places[to] is some(end)
+    and can_walk(@ground.paths, start, end, result)
+
+  @distances[from][to] else panic("places that the base reaches can reach each other")
 }
 
 pub fn Hamlet.dwellings(self) -> Int { @buildings.sum(building => Int(building.dwellings)) }

@@ -1,4 +1,5 @@
 // Maps that several modules' tests share.
+import random
 import ./hamlet { Hamlet }
 import ./map_file
 
@@ -26,4 +27,22 @@ pub fn drawn(drawing: Str) -> Hamlet {
   }
 
   map_file.parse(text) catch e { panic("{e.reason}") }
+}
+
+const seeded_width = 13
+
+// Returns a drawing of streets with gaps, water and buildings, which differs for each seed. Some of
+// its buildings usually have no path.
+pub fn seeded_drawing(seed: u16) -> Text {
+  var rng = random.new(seed), drawing = "@###########1\n"
+  for row in 1..10 {
+    for column in 0..seeded_width {
+      choices = if row % 3 == 0 or column % 4 == 0 { "###########=~" } else { "....~~112" }
+      drawing.push(choices[rng.below(choices.size)])
+    }
+
+    drawing.add("\n")
+  }
+
+  drawing
 }

@@ -40,14 +40,14 @@ pub fn parse(text: Str) -> Hamlet {
   metres_per_square = draft.scale else fail lacking("a line such as `metres per square: 25`")
   base = draft.base else fail lacking("an @ for the crew's base")
   if draft.buildings.is_empty() { fail lacking("a building with a dwelling") }
-  Hamlet {
+  Hamlet.new(
     name,
     metres_per_square,
-    ground: Ground.new(draft.rows),
+    Ground.new(draft.rows),
     base,
-    buildings: draft.buildings,
-    landmarks: draft.landmarks,
-  }
+    draft.buildings,
+    draft.landmarks,
+  )
 }
 
 fn lacking(what: Str) -> BadMap { BadMap { line: none, reason: "the map needs {what}" } }

@@ -1,0 +1,44 @@
+// Finds how far it is on foot. Every distance in the program comes from here.
+import ./ground { Direction, Square }
+
+pub spec fn is_beside(a: Square, b: Square) -> Bool {
+  (a.column - b.column).abs() + (a.row - b.row).abs() == 1
+}
+
+// Whether there's a walk of exactly this many steps, each to a square beside the last, that never
+// leaves the open squares.
+pub spec fn can_walk(open: Set<Square>, from: Square, to: Square, steps: Int) -> Bool {
+  decreases steps
+
+  if steps <= 0 { return steps == 0 and from == to and open.has(to) }
+  open.has(to) and any last in open {
+    is_beside(last, to) and can_walk(open, from, last, steps - 1)
+  }
+}
+
+// Returns the fewest steps to each square that can be reached without leaving the open ones.
+pub fn steps_from(open: Set<Square>, start: Square) -> Map<Square, u32> {
+  claim every square, steps in result { can_walk(open, start, square, steps) }
+
+  var found = Map<Square, u32>(), queue = Deque<Square>()
+  if not open.has(start) { return found }
+  found[start] = 0
+  queue.push_back(start)
+  while queue.pop_front() is some(square) {
+    invariant every known, steps in found { can_walk(open, start, known, steps) }
+
+    so_far = found.get(square) else panic("a square is queued when it's found")
+    for direction in Direction.all {
+      invariant every known, steps in found { can_walk(open, start, known, steps) }
+
+      next = square.toward(direction)
+      if open.has(next) and not found.has(next) {
+        prove is_beside(square, next) and open.has(square)
+        found[next] = so_far + 1
+        queue.push_back(next)
+      }
+    }
+  }
+
+  found
+}
