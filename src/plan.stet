@@ -1,0 +1,94 @@
+// The crew, and whose area each building is in. A building has one owner or none, so there's no way
+// to split its dwellings.
+import unicode
+
+pub table NameProblem | message: Str {
+  blank               | "A worker needs a name."
+  taken               | "Another worker has that name."
+}
+
+// A worker is known by their position in `workers`.
+pub type Plan {
+  pub readonly workers: List<Text>,
+  pub readonly owners: List<Size?>,  // for each building
+}
+  claim every owner in @owners {
+    if owner is some(worker) { worker < @workers.size }
+  }
+
+pub fn Plan.new(building_count: Size) -> Plan {
+  Plan { workers: [], owners: List.filled(building_count, none) }
+}
+
+// Returns a worker's buildings, or for none, those that are unassigned.
+pub fn Plan.area(self, owner: Size?) -> List<Size> {
+  claim every building: Size {
+    result.count_of(building) == if @is_owner(owner, building) { 1 } else { 0 }
+  }
+
+  var area = List<Size>()
+  for at, each in @owners {
+    invariant every building: Size {
+      area.count_of(building) == if building < at and @is_owner(owner, building) { 1 } else { 0 }
+    }
+
+    if each == owner { area.push(at) }
+  }
+
+  area
+}
+
+pub spec fn Plan.is_owner(self, owner: Size?, building: Int) -> Bool {
+  0 <= building < @owners.size and @owners[building] == owner
+}
+
+pub fn Plan.paint(edit self, buildings: [Size], owner: Size?) {
+  require if owner is some(worker) { worker < @workers.size }
+  claim @workers == old @workers and @owners.size == old @owners.size
+  claim every building, now in @owners {
+    now == if buildings.has(building) { owner } else { (old @owners)[building] }
+  }
+
+  for building in buildings { @owners[building] = owner }
+}
+
+pub fn Plan.add_worker(edit self, name: Str) { @workers.push(checked_name(name, @workers)) }
+
+pub fn Plan.rename_worker(edit self, worker: Size, name: Str) {
+  @workers[worker] = checked_name(name, @workers.filter(other => other != @workers[worker]))
+}
+
+// The worker's buildings become unassigned, and everybody else keeps theirs.
+pub fn Plan.remove_worker(edit self, worker: Size) {
+  require worker < @workers.size
+  claim @owners.size == old @owners.size
+  claim every building, before in old @owners {
+    if before is some(other) and other != worker {
+      @owners[building] is some(now) and @workers[now] == (old @workers)[other]
+    } else {
+      @owners[building] is none
+    }
+  }
+
+  @owners = @owners.map(owner => owner_after_removal(owner, worker))
+  _ = @workers.remove(worker)
+}
+
+fn owner_after_removal(owner: Size?, removed: Size) -> Size? {
+  worker = try owner
+  if worker == removed { none } else if worker > removed { worker - 1 } else { worker }
+}
+
+// The sheets are handed out by name, so no two workers share one.
+fn checked_name(typed: Str, others: [Text]) -> Text {
+  name = unicode.trim(typed)
+  if name.is_empty() { fail NameProblem.blank }
+  if others.any(other => unicode.name_key(other) == unicode.name_key(name)) {
+    fail NameProblem.taken
+  }
+
+  name
+}
+
+// The letter that marks a worker's buildings on the map. They start again after Z.
+pub fn letter(worker: Size) -> Char { Char(u8('A' + worker % 26)) }
