@@ -1,13 +1,26 @@
 // The state of the interface, and what the crew leader can do to it.
 import ./ground { Direction }
 import ./hamlet { Hamlet }
+import ./plan { Plan }
+
+// A worker's name as it's being typed. `worker` is none for a new one.
+pub data Naming { worker: Size?, typed: Text = "", problem: Text = "" }
+
+pub type Mode = painting | naming(Naming)
 
 pub type App {
   pub readonly hamlet: Frozen<Hamlet>,
+  pub readonly plan: Frozen<Plan>,
   pub readonly cursor: Size = 0,  // a building
+  pub readonly brush: Size?,      // a worker, or none for the eraser
+  pub mode: Mode = :painting,
+  pub notice: Text = "",  // shown until the next key
 }
 
-pub fn App.new(take hamlet: Hamlet) -> App { App { hamlet: Frozen.of(hamlet) } }
+pub fn App.new(take hamlet: Hamlet, take plan: Plan) -> App {
+  brush: Size? = if plan.workers.is_empty() { none } else { 0 }
+  App { hamlet: Frozen.of(hamlet), plan: Frozen.of(plan), brush }
+}
 
 pub fn App.move(edit self, direction: Direction) {
   if @hamlet.building_toward(@cursor, direction) is some(building) { @cursor = building }
@@ -15,3 +28,69 @@ pub fn App.move(edit self, direction: Direction) {
 
 // Goes through the buildings in the map's order, which reaches any that the arrows skip.
 pub fn App.step(edit self, by: Int) { @cursor = (@cursor + by).floor_mod(@hamlet.buildings.size) }
+
+pub fn App.go_to_unassigned(edit self) {
+  left = @plan.area(none)
+  first = left.first() else return @notice.add("Every dwelling has a worker.")
+  @cursor = left.first_where(building => building > @cursor) else first
+}
+
+pub fn App.choose_brush(edit self, brush: Size?) {
+  if brush is some(worker) and worker >= @plan.workers.size { return }
+  @brush = brush
+}
+
+// Goes through the workers, and then the eraser.
+pub fn App.cycle_brush(edit self, by: Int) {
+  eraser = @plan.workers.size
+  next = ((@brush else eraser) + by).floor_mod(eraser + 1)
+  @brush = if next == eraser { none } else { next }
+}
+
+pub fn App.paint_building(edit self) { @paint([@cursor]) }
+
+fn App.paint(edit self, buildings: [Size]) {
+  if @plan.workers.is_empty() { return @notice.add("Press n to add a worker first.") }
+  var plan = copy @plan.value
+  plan.paint(buildings, @brush)
+  @change_to(plan)
+}
+
+pub fn App.begin_renaming(edit self) {
+  worker = @brush else return @notice.add("Choose a worker first.")
+  @mode = :naming(Naming { worker, typed: @plan.workers[worker] })
+}
+
+pub fn App.finish_naming(edit self) {
+  :naming(naming) = @mode else return
+  var plan = copy @plan.value
+  {
+    match naming.worker {
+      some(worker) => plan.rename_worker(worker, naming.typed)
+      none => plan.add_worker(naming.typed)
+    }
+  } catch problem {
+    @mode = :naming(Naming { ..naming, problem: problem.message })
+    return
+  }
+
+  @brush = naming.worker else @plan.workers.size
+  @change_to(plan)
+  @mode = :painting
+}
+
+pub fn App.remove_worker(edit self) {
+  worker = @brush else return @notice.add("Choose a worker first.")
+  @notice = "{@plan.workers[worker]} has left the crew, and their buildings are unassigned."
+  var plan = copy @plan.value
+  plan.remove_worker(worker)
+  @change_to(plan)
+}
+
+// Every change to the plan comes through here.
+fn App.change_to(edit self, take plan: Plan) {
+  @plan = Frozen.of(plan)
+  if @brush is some(worker) and worker >= @plan.workers.size {
+    @brush = Size.of(@plan.workers.size - 1)
+  }
+}

@@ -94,7 +94,9 @@ pub fn Hamlet.steps(self, from: Size, to: Size) -> Size {
   @distances[from][to] else panic("places that the base reaches can reach each other")
 }
 
-pub fn Hamlet.dwellings(self) -> Int { @buildings.sum(building => Int(building.dwellings)) }
+pub fn Hamlet.dwellings_in(self, buildings: [Size]) -> Int {
+  buildings.sum(building => Int(@buildings[building].dwellings))
+}
 
 // Returns the building that an arrow key leads to, favouring those that are straight ahead.
 pub fn Hamlet.building_toward(self, from: Size, direction: Direction) -> Size? {

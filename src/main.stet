@@ -10,6 +10,7 @@ import extra/term_ui as ui
 import ./app { App }
 import ./hamlet { Hamlet }
 import ./map_file
+import ./plan { Plan }
 import ./view
 
 // Paints the settlement in MAP into an area for each census taker.
@@ -31,7 +32,8 @@ fn load_map(path: Path) -> Hamlet {
 }
 
 fn run(options: Options) -> ui.Ending {
-  var app = App.new(load_map(options.map.path()))
+  hamlet = load_map(options.map.path())
+  var app = App.new(hamlet, Plan.new(hamlet.buildings.size))
   (ending, received) = terminal.full_screen(time_to_stop, screen => with ScreenIo = screen.io() {
     ui.run(edit app, (edit draft, edit provider) => with ui.View = edit provider {
       view.show(edit draft)

@@ -2,6 +2,8 @@
 import extra/tui { Color, Frame, Style }
 import ./ground { Direction, Square }
 import ./hamlet { Hamlet }
+import ./palette
+import ./plan { Plan }
 
 // Two cells of text that stand on a square.
 pub data Mark { text: Text, style: Style }
@@ -28,6 +30,34 @@ table path_text(north: Bool, south: Bool, west: Bool, east: Bool) -> Str {
   false | false | _     | true  => "──"
   false | false | _     | false => "─ "
   _     | _     | false | false => "│ "
+}
+
+// Marks each building with its owner and its dwellings, and colours the ground around it.
+pub fn areas(hamlet: Hamlet, plan: Plan) -> Overlay {
+  var overlay = Overlay {}
+  for index, building in hamlet.buildings {
+    owner = plan.owners[index]
+    count = if building.dwellings < 10 { "{building.dwellings}" } else { "+" }
+    overlay.marks[building.square] = Mark {
+      text: "{palette.tag(owner)}{count}",
+      style: palette.badge(owner),
+    }
+
+    if owner is some(worker) { overlay.tint_around(hamlet, index, palette.tint(worker)) }
+  }
+
+  overlay
+}
+
+// A door keeps its building's colour, whichever neighbours are drawn later.
+fn Overlay.tint_around(edit self, hamlet: Hamlet, building: Size, tint: Color) {
+  centre = hamlet.buildings[building].square
+  for row in centre.row - 1..=centre.row + 1 {
+    for column in centre.column - 1..=centre.column + 1 {
+      square = Square { column, row }
+      if not @tints.has(square) or hamlet.places[building] == square { @tints[square] = tint }
+    }
+  }
 }
 
 // Draws the part of the map that's around `focus`, and brackets that square.

@@ -1,40 +1,100 @@
 // What the screen shows, and what each key does.
 import extra/term_ui as ui
-import extra/tui { Style }
-import ./app { App }
-import ./map_view { Mark, Overlay }
+import extra/tui { Run, Style }
+import ./app { App, Naming }
+import ./crew_view
+import ./map_view
+
+const side_width = 32
 
 pub fn show(edit app: App) {
-  ui.panel(app.hamlet.name, height: :fill, () => painted_map(app))
-  cursor_line(app)
-  cursor_keys(edit app)
-  if ui.is_pressed(:char('q'), help: "quit") { ui.quit() }
-  ui.key_help()
+  ui.intercept_keys(_ => {
+    app.notice.clear()
+    false
+  })
+
+  ui.row(height: :fill, () => {
+    ui.panel(app.hamlet.name, width: :fill, () => painted_map(app))
+    ui.panel("Crew", width: :fixed(side_width), () => crew_view.show(app))
+  })
+
+  status_line(app)
+  painting_keys(edit app)
+  if app.mode is :naming(_) { naming_dialog(edit app) }
 }
 
 fn painted_map(app: App) {
   ui.canvas((edit frame) => {
-    var overlay = Overlay {}
-    for building in app.hamlet.buildings {
-      count = if building.dwellings < 10 { "{building.dwellings}" } else { "+" }
-      style = Style { color: :numbered(16), background: :numbered(250) }
-      overlay.marks[building.square] = Mark { text: "·{count}", style }
-    }
-
+    overlay = map_view.areas(app.hamlet.value, app.plan.value)
     map_view.draw(edit frame, app.hamlet.value, overlay, app.hamlet.buildings[app.cursor].square)
   })
 }
 
-fn cursor_line(app: App) {
+fn status_line(app: App) {
+  if not app.notice.is_empty() { return ui.label(app.notice, style: Style { bold: true }) }
   building = app.hamlet.buildings[app.cursor]
-  ui.label("{building.name}: {building.dwellings.with_noun("dwelling", "dwellings")}")
+  dwellings = building.dwellings.with_noun("dwelling", "dwellings")
+  owner = if app.plan.owners[app.cursor] is some(worker) {
+    app.plan.workers[worker]
+  } else {
+    "unassigned"
+  }
+
+  path = if app.hamlet.has_path_to(app.cursor) { "" } else { ", no path" }
+  ui.label("{building.name}: {dwellings}, {owner}{path}")
 }
 
-fn cursor_keys(edit app: App) {
+fn help_line(keys: [(Str, Str)]) {
+  var runs = List<Run>()
+  for (key, action) in keys {
+    runs.push(Run { text: key, style: Style { bold: true } })
+    runs.push(Run { text: " {action}  ", style: Style { dim: true } })
+  }
+
+  ui.styled_text(runs)
+}
+
+fn painting_keys(edit app: App) {
+  help_line([
+    ("arrows , .", "move"),
+    ("g", "next gap"),
+    ("tab A-Z", "worker"),
+    ("x", "eraser"),
+    ("space", "paint"),
+  ])
   if ui.is_pressed(:up) { app.move(:north) }
   if ui.is_pressed(:down) { app.move(:south) }
   if ui.is_pressed(:left) { app.move(:west) }
   if ui.is_pressed(:right) { app.move(:east) }
   if ui.is_pressed(:char('.')) { app.step(1) }
   if ui.is_pressed(:char(',')) { app.step(-1) }
+  if ui.is_pressed(:char('g')) { app.go_to_unassigned() }
+  if ui.is_pressed(:tab) { app.cycle_brush(1) }
+  if ui.is_pressed(:tab, mods: :shift) { app.cycle_brush(-1) }
+  for worker, key in "ABCDEFGHIJKLMNOPQRSTUVWXYZ".bytes {
+    if ui.is_pressed(:char(Char(key))) { app.choose_brush(worker) }
+  }
+
+  if ui.is_pressed(:char('x')) { app.choose_brush(none) }
+  if ui.is_pressed(:char(' ')) { app.paint_building() }
+
+  help_line([("n", "new"), ("r", "rename"), ("d", "drop"), ("q", "quit")])
+  if ui.is_pressed(:char('n')) { app.mode = :naming(Naming { worker: none }) }
+  if ui.is_pressed(:char('r')) { app.begin_renaming() }
+  if ui.is_pressed(:char('d')) { app.remove_worker() }
+  if ui.is_pressed(:char('q')) { ui.quit() }
+}
+
+fn naming_dialog(edit app: App) {
+  ui.dialog("naming", "Worker's name", () => {
+    var is_entered = false
+    if edit app.mode is :naming(naming) {
+      is_entered = ui.text_input("name", edit naming.typed)
+      ui.label(naming.problem, style: ui.theme().error)
+    }
+
+    help_line([("enter", "done"), ("esc", "cancel")])
+    if is_entered { app.finish_naming() }
+    if ui.is_pressed(:escape) { app.mode = :painting }
+  })
 }

@@ -1,6 +1,7 @@
 // A Session runs the view with no terminal.
 import ./ground { Direction }
 import ./helpers { drawn, tern_inlet }
+import ./plan { Plan }
 
 const right = "\x1b[C"
 const down = "\x1b[B"
@@ -23,7 +24,7 @@ fn Screen.press(edit self, keys: Str) -> Text {
   frame.text()
 }
 
-fn open_cove() -> Screen { Screen.new(App.new(drawn(cove))) }
+fn open_cove() -> Screen { Screen.new(App.new(drawn(cove), Plan.new(4))) }
 
 test "the map shows paths, water, the base and each building's dwellings" {
   var screen = open_cove()
@@ -52,4 +53,35 @@ test "the arrows reach every building of the sample" {
   }
 
   expect reached.size == inlet.buildings.size
+}
+
+const crew = "nAda\rnBo\r"
+
+test "a building is painted for the chosen worker, and the eraser takes it back" {
+  var screen = open_cove()
+  expect screen.press(" ").contains("Press n to add a worker first.")
+  expect screen.press("{crew}A {right}\t ").contains(" A1 [B2]")
+  expect screen.press("Z").contains("H1: 2 dwellings, Bo")
+  expect screen.press("x ").contains(" A1 [·2]")
+  expect screen.press("\x1b[Z ").contains(" A1 [B2]")
+}
+
+test "the unassigned dwellings are counted, and g goes to the next" {
+  var screen = open_cove()
+  expect screen.press("").contains("Unassigned     7 dwellings")
+  expect screen.press("{crew}. . g").contains("H3: 1 dwelling, unassigned")
+  expect screen.press(" g").contains("H0: 1 dwelling, unassigned")
+  text = screen.press(" g")
+  expect text.contains("Every dwelling has a worker.")
+    and text.contains("Unassigned     0 dwellings")
+}
+
+test "a worker can be renamed or dropped" {
+  var screen = open_cove()
+  expect screen.press("{crew} nBo\r").contains("Another worker has that name.")
+  _ = screen.press("\x1b")
+  expect screen.press("rb\r").contains("H0: 1 dwelling, Bob")
+  expect screen.press("d").contains("Bob has left the crew")
+  expect screen.app.plan.workers == ["Ada"] and screen.app.plan.owners[0] is none
+  expect screen.press("dd").contains("Choose a worker first.")
 }
