@@ -1,4 +1,5 @@
 // The state of the interface, and what the crew leader can do to it.
+import ./blocks { Blocks }
 import ./ground { Direction }
 import ./hamlet { Hamlet }
 import ./plan { Plan }
@@ -10,6 +11,7 @@ pub type Mode = painting | naming(Naming)
 
 pub type App {
   pub readonly hamlet: Frozen<Hamlet>,
+  blocks: Frozen<Blocks>,
   pub readonly plan: Frozen<Plan>,
   pub readonly cursor: Size = 0,  // a building
   pub readonly brush: Size?,      // a worker, or none for the eraser
@@ -19,7 +21,8 @@ pub type App {
 
 pub fn App.new(take hamlet: Hamlet, take plan: Plan) -> App {
   brush: Size? = if plan.workers.is_empty() { none } else { 0 }
-  App { hamlet: Frozen.of(hamlet), plan: Frozen.of(plan), brush }
+  blocks = Frozen.of(Blocks.of(hamlet))
+  App { hamlet: Frozen.of(hamlet), blocks, plan: Frozen.of(plan), brush }
 }
 
 pub fn App.move(edit self, direction: Direction) {
@@ -48,6 +51,10 @@ pub fn App.cycle_brush(edit self, by: Int) {
 }
 
 pub fn App.paint_building(edit self) { @paint([@cursor]) }
+
+pub fn App.paint_block(edit self) { @paint(copy @block()) }
+
+pub fn App.block(self) -> [Size] { @blocks.around(@cursor) }
 
 fn App.paint(edit self, buildings: [Size]) {
   if @plan.workers.is_empty() { return @notice.add("Press n to add a worker first.") }

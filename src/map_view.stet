@@ -49,6 +49,14 @@ pub fn areas(hamlet: Hamlet, plan: Plan) -> Overlay {
   overlay
 }
 
+pub fn Overlay.restyle(edit self, hamlet: Hamlet, buildings: [Size], change: fn(Style) -> Style) {
+  for building in buildings {
+    if edit @marks.get(hamlet.buildings[building].square) is some(mark) {
+      mark.style = change(mark.style)
+    }
+  }
+}
+
 // A door keeps its building's colour, whichever neighbours are drawn later.
 fn Overlay.tint_around(edit self, hamlet: Hamlet, building: Size, tint: Color) {
   centre = hamlet.buildings[building].square

@@ -25,7 +25,13 @@ pub fn show(edit app: App) {
 
 fn painted_map(app: App) {
   ui.canvas((edit frame) => {
-    overlay = map_view.areas(app.hamlet.value, app.plan.value)
+    var overlay = map_view.areas(app.hamlet.value, app.plan.value)
+    overlay.restyle(app.hamlet.value, app.block(), style => Style {
+      ..style,
+      bold: true,
+      underline: true,
+    })
+
     map_view.draw(edit frame, app.hamlet.value, overlay, app.hamlet.buildings[app.cursor].square)
   })
 }
@@ -41,7 +47,8 @@ fn status_line(app: App) {
   }
 
   path = if app.hamlet.has_path_to(app.cursor) { "" } else { ", no path" }
-  ui.label("{building.name}: {dwellings}, {owner}{path}")
+  block = app.block().size.with_noun("building", "buildings")
+  ui.label("{building.name}: {dwellings}, {owner}{path}. Its block has {block}.")
 }
 
 fn help_line(keys: [(Str, Str)]) {
@@ -61,6 +68,7 @@ fn painting_keys(edit app: App) {
     ("tab A-Z", "worker"),
     ("x", "eraser"),
     ("space", "paint"),
+    ("b", "block"),
   ])
   if ui.is_pressed(:up) { app.move(:north) }
   if ui.is_pressed(:down) { app.move(:south) }
@@ -77,6 +85,7 @@ fn painting_keys(edit app: App) {
 
   if ui.is_pressed(:char('x')) { app.choose_brush(none) }
   if ui.is_pressed(:char(' ')) { app.paint_building() }
+  if ui.is_pressed(:char('b')) { app.paint_block() }
 
   help_line([("n", "new"), ("r", "rename"), ("d", "drop"), ("q", "quit")])
   if ui.is_pressed(:char('n')) { app.mode = :naming(Naming { worker: none }) }

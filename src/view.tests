@@ -85,3 +85,9 @@ test "a worker can be renamed or dropped" {
   expect screen.app.plan.workers == ["Ada"] and screen.app.plan.owners[0] is none
   expect screen.press("dd").contains("Choose a worker first.")
 }
+
+test "b paints the whole block" {
+  var screen = open_cove()
+  expect screen.press("{crew},b").contains("H3: 1 dwelling, Bo. Its block has 2 buildings.")
+  expect screen.app.plan.owners == [none, 1, none, 1]
+}
