@@ -13,8 +13,10 @@ pub type App {
   pub readonly hamlet: Frozen<Hamlet>,
   blocks: Frozen<Blocks>,
   pub readonly plan: Frozen<Plan>,
-  pub readonly cursor: Size = 0,  // a building
-  pub readonly brush: Size?,      // a worker, or none for the eraser
+  earlier: List<Frozen<Plan>> = [],  // for undo
+  undone: List<Frozen<Plan>> = [],   // for redo
+  pub readonly cursor: Size = 0,     // a building
+  pub readonly brush: Size?,         // a worker, or none for the eraser
   pub mode: Mode = :painting,
   pub notice: Text = "",  // shown until the next key
 }
@@ -94,9 +96,28 @@ pub fn App.remove_worker(edit self) {
   @change_to(plan)
 }
 
-// Every change to the plan comes through here.
+pub fn App.undo(edit self) {
+  plan = @earlier.pop() else return @notice.add("There's nothing to undo.")
+  @undone.push(@plan)
+  @adopt(plan)
+}
+
+pub fn App.redo(edit self) {
+  plan = @undone.pop() else return @notice.add("There's nothing to redo.")
+  @earlier.push(@plan)
+  @adopt(plan)
+}
+
+// Every change that the crew leader makes comes through here.
 fn App.change_to(edit self, take plan: Plan) {
-  @plan = Frozen.of(plan)
+  if plan == @plan.value { return }
+  @earlier.push(@plan)
+  @undone.clear()
+  @adopt(Frozen.of(plan))
+}
+
+fn App.adopt(edit self, take plan: Frozen<Plan>) {
+  @plan = plan
   if @brush is some(worker) and worker >= @plan.workers.size {
     @brush = Size.of(@plan.workers.size - 1)
   }

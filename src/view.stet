@@ -87,7 +87,9 @@ fn painting_keys(edit app: App) {
   if ui.is_pressed(:char(' ')) { app.paint_building() }
   if ui.is_pressed(:char('b')) { app.paint_block() }
 
-  help_line([("n", "new"), ("r", "rename"), ("d", "drop"), ("q", "quit")])
+  help_line([("u y", "undo redo"), ("n", "new"), ("r", "rename"), ("d", "drop"), ("q", "quit")])
+  if ui.is_pressed(:char('u')) { app.undo() }
+  if ui.is_pressed(:char('y')) { app.redo() }
   if ui.is_pressed(:char('n')) { app.mode = :naming(Naming { worker: none }) }
   if ui.is_pressed(:char('r')) { app.begin_renaming() }
   if ui.is_pressed(:char('d')) { app.remove_worker() }

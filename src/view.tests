@@ -91,3 +91,40 @@ test "b paints the whole block" {
   expect screen.press("{crew},b").contains("H3: 1 dwelling, Bo. Its block has 2 buildings.")
   expect screen.app.plan.owners == [none, 1, none, 1]
 }
+
+test "undo brings back a dropped worker with their area" {
+  var screen = open_cove()
+  expect screen.press("{crew} du").contains("H0: 1 dwelling, Bo")
+  expect screen.press("yy").contains("There's nothing to redo.")
+  expect screen.press("uuuuu").contains("There's nothing to undo.")
+  expect screen.app.plan.value == Plan.new(4) and screen.app.brush is none
+}
+
+table Edit   | keys: Str {
+  building   | " "
+  block      | "b"
+  next       | "."
+  brush      | "\t"
+  new_worker | "nCy\r\x1b"
+  drop       | "d"
+}
+
+test "undo goes back through every change, and redo forward again" (edits: List<Edit>) {
+  var screen = open_cove()
+  _ = screen.press(crew)
+  var plans: List<Plan> = [screen.app.plan.value]
+  for each in edits.first_items(20) {
+    _ = screen.press(each.keys)
+    if screen.app.plan.value != plans[plans.size - 1] { plans.push(screen.app.plan.value) }
+  }
+
+  for index in reverse 0..plans.size - 1 {
+    _ = screen.press("u")
+    expect screen.app.plan.value == plans[index]
+  }
+
+  for plan in plans[1..] {
+    _ = screen.press("y")
+    expect screen.app.plan.value == plan
+  }
+}
