@@ -84,12 +84,19 @@ pub fn Hamlet.base_place(self) -> Size { @buildings.size }
 
 pub fn Hamlet.has_path_to(self, building: Size) -> Bool { @places[building] is not none }
 
+// What `steps` returns, for claims to use. It's 0 where `steps` has no answer.
+pub spec fn Hamlet.distance(self, from: Int, to: Int) -> Int {
+  if @distances.get(from) is some(row) and row.get(to) is some(some(steps)) { steps } else { 0 }
+}
+
 // Returns how many squares it is from one place to another. There has to be a path to both.
 pub fn Hamlet.steps(self, from: Size, to: Size) -> Size {
   // No distance is a shortcut: it's the length of a walk that stays on paths and bridges.
   claim @places[from] is some(start)
     and @places[to] is some(end)
     and can_walk(@ground.paths, start, end, result)
+
+  claim result == @distance(from, to)
 
   @distances[from][to] else panic("places that the base reaches can reach each other")
 }

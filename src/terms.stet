@@ -1,0 +1,15 @@
+// How long the crew has, and how fast it works.
+
+pub type Days = Int where 1 <= it <= 366
+pub type Hours = Int where 1 <= it <= 24
+pub type Minutes = Int where 1 <= it <= 24 * 60
+pub type Pace = Int where 1 <= it <= 1000
+
+pub data Terms {
+  days: Days = 3,  // until the plane
+  hours_per_day: Hours = 7,
+  minutes_per_dwelling: Minutes = 20,
+  metres_per_minute: Pace = 50,  // 3 km an hour, as on snow
+}
+
+pub fn Terms.day_minutes(self) -> Int { @hours_per_day * 60 }
