@@ -2,6 +2,7 @@
 import random
 import ./hamlet { Hamlet }
 import ./map_file
+import ./plan { Plan, letter }
 
 const sample_map: Str = embed "../maps/tern-inlet.txt"
 
@@ -45,4 +46,19 @@ pub fn seeded_drawing(seed: u16) -> Text {
   }
 
   drawing
+}
+
+// Returns a plan from a letter for each building's worker, or a dot if it's unassigned.
+pub fn painted(letters: Str) -> Plan {
+  var plan = Plan.new(letters.size)
+  for building, symbol in letters.bytes {
+    worker = Size.of(Int(symbol) - 'A') else continue
+    while plan.workers.size <= worker {
+      plan.add_worker("Worker {letter(plan.workers.size)}") catch e { panic("{e.message}") }
+    }
+
+    plan.paint([building], worker)
+  }
+
+  plan
 }

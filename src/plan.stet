@@ -1,6 +1,7 @@
 // The crew, and whose area each building is in. A building has one owner or none, so there's no way
 // to split its dwellings.
 import unicode
+import ./terms { Terms }
 
 pub table NameProblem | message: Str {
   blank               | "A worker needs a name."
@@ -11,6 +12,7 @@ pub table NameProblem | message: Str {
 pub type Plan {
   pub readonly workers: List<Text>,
   pub readonly owners: List<Size?>,  // for each building
+  pub terms: Terms = Terms {},
 }
   claim every owner in @owners {
     if owner is some(worker) { worker < @workers.size }

@@ -13,3 +13,12 @@ pub data Terms {
 }
 
 pub fn Terms.day_minutes(self) -> Int { @hours_per_day * 60 }
+
+// Rounds up, so that a load that's over the days allowed never reads as equal to them.
+pub fn Terms.in_days(self, minutes: Int) -> Text {
+  tenths = (10 * minutes).ceil_div(@day_minutes())
+  "{tenths / 10}.{tenths % 10}"
+}
+
+expect [0, 1, 420, 1260, 1261].map(minutes => Terms {}.in_days(minutes))
+  == ["0.0", "0.1", "1.0", "3.0", "3.1"]
