@@ -2,21 +2,24 @@
 import ./blocks { Blocks }
 import ./ground { Direction }
 import ./hamlet { Hamlet }
+import ./lists { Lists }
 import ./plan { Plan }
+import ./terms { Term }
 
 // A worker's name as it's being typed. `worker` is none for a new one.
 pub data Naming { worker: Size?, typed: Text = "", problem: Text = "" }
 
-pub type Mode = painting | naming(Naming)
+pub type Mode = painting | naming(Naming) | terms(Term)
 
 pub type App {
   pub readonly hamlet: Frozen<Hamlet>,
   blocks: Frozen<Blocks>,
   pub readonly plan: Frozen<Plan>,
-  earlier: List<Frozen<Plan>> = [],  // for undo
-  undone: List<Frozen<Plan>> = [],   // for redo
-  pub readonly cursor: Size = 0,     // a building
-  pub readonly brush: Size?,         // a worker, or none for the eraser
+  pub readonly lists: Frozen<Lists>,  // always those of `plan`
+  earlier: List<Frozen<Plan>> = [],   // for undo
+  undone: List<Frozen<Plan>> = [],    // for redo
+  pub readonly cursor: Size = 0,      // a building
+  pub readonly brush: Size?,          // a worker, or none for the eraser
   pub mode: Mode = :painting,
   pub notice: Text = "",  // shown until the next key
 }
@@ -24,7 +27,8 @@ pub type App {
 pub fn App.new(take hamlet: Hamlet, take plan: Plan) -> App {
   brush: Size? = if plan.workers.is_empty() { none } else { 0 }
   blocks = Frozen.of(Blocks.of(hamlet))
-  App { hamlet: Frozen.of(hamlet), blocks, plan: Frozen.of(plan), brush }
+  lists = Frozen.of(Lists.of(hamlet, plan))
+  App { hamlet: Frozen.of(hamlet), blocks, lists, plan: Frozen.of(plan), brush }
 }
 
 pub fn App.move(edit self, direction: Direction) {
@@ -35,7 +39,7 @@ pub fn App.move(edit self, direction: Direction) {
 pub fn App.step(edit self, by: Int) { @cursor = (@cursor + by).floor_mod(@hamlet.buildings.size) }
 
 pub fn App.go_to_unassigned(edit self) {
-  left = @plan.area(none)
+  left = @lists.unassigned
   first = left.first() else return @notice.add("Every dwelling has a worker.")
   @cursor = left.first_where(building => building > @cursor) else first
 }
@@ -96,6 +100,12 @@ pub fn App.remove_worker(edit self) {
   @change_to(plan)
 }
 
+pub fn App.adjust(edit self, term: Term, by: Int) {
+  var plan = copy @plan.value
+  plan.terms.adjust(term, by)
+  @change_to(plan)
+}
+
 pub fn App.undo(edit self) {
   plan = @earlier.pop() else return @notice.add("There's nothing to undo.")
   @undone.push(@plan)
@@ -118,6 +128,7 @@ fn App.change_to(edit self, take plan: Plan) {
 
 fn App.adopt(edit self, take plan: Frozen<Plan>) {
   @plan = plan
+  @lists = Frozen.of(Lists.of(@hamlet.value, @plan.value))
   if @brush is some(worker) and worker >= @plan.workers.size {
     @brush = Size.of(@plan.workers.size - 1)
   }

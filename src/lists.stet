@@ -7,9 +7,9 @@ import ./terms { Terms }
 
 pub table Verdict | words: Str {
   on_time         | "on time"
-  late            | "misses the plane"
-  long_day        | "needs overtime"
-  no_path         | "trip not counted"
+  late            | "late"
+  long_day        | "overtime"
+  no_path         | "no path"
 }
 
 // All that one worker has to do.

@@ -12,6 +12,33 @@ pub data Terms {
   metres_per_minute: Pace = 50,  // 3 km an hour, as on snow
 }
 
+pub table Term | title: Str {
+  days         | "Days until the plane"
+  hours        | "Working hours in a day"
+  minutes      | "Minutes at each dwelling"
+  pace         | "Metres walked in a minute"
+}
+
+pub fn Terms.get(self, term: Term) -> Int {
+  match term {
+    :days => @days
+    :hours => @hours_per_day
+    :minutes => @minutes_per_dwelling
+    :pace => @metres_per_minute
+  }
+}
+
+// Does nothing if that would take the term out of its range.
+pub fn Terms.adjust(edit self, term: Term, by: Int) {
+  value = @get(term) + by
+  match term {
+    :days => @days = Days.of(value) else return
+    :hours => @hours_per_day = Hours.of(value) else return
+    :minutes => @minutes_per_dwelling = Minutes.of(value) else return
+    :pace => @metres_per_minute = Pace.of(value) else return
+  }
+}
+
 pub fn Terms.day_minutes(self) -> Int { @hours_per_day * 60 }
 
 // Rounds up, so that a load that's over the days allowed never reads as equal to them.

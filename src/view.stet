@@ -4,6 +4,7 @@ import extra/tui { Run, Style }
 import ./app { App, Naming }
 import ./crew_view
 import ./map_view
+import ./terms { Term }
 
 const side_width = 32
 
@@ -15,12 +16,17 @@ pub fn show(edit app: App) {
 
   ui.row(height: :fill, () => {
     ui.panel(app.hamlet.name, width: :fill, () => painted_map(app))
-    ui.panel("Crew", width: :fixed(side_width), () => crew_view.show(app))
+    plane = "Plane in {app.plan.terms.days.with_noun("day", "days")}"
+    ui.panel(plane, width: :fixed(side_width), () => crew_view.show(app))
   })
 
   status_line(app)
   painting_keys(edit app)
-  if app.mode is :naming(_) { naming_dialog(edit app) }
+  match app.mode {
+    :painting => {}
+    :naming(_) => naming_dialog(edit app)
+    :terms(term) => terms_dialog(edit app, term)
+  }
 }
 
 fn painted_map(app: App) {
@@ -87,12 +93,20 @@ fn painting_keys(edit app: App) {
   if ui.is_pressed(:char(' ')) { app.paint_building() }
   if ui.is_pressed(:char('b')) { app.paint_block() }
 
-  help_line([("u y", "undo redo"), ("n", "new"), ("r", "rename"), ("d", "drop"), ("q", "quit")])
+  help_line([
+    ("u y", "undo redo"),
+    ("n", "new"),
+    ("r", "rename"),
+    ("d", "drop"),
+    ("t", "time"),
+    ("q", "quit"),
+  ])
   if ui.is_pressed(:char('u')) { app.undo() }
   if ui.is_pressed(:char('y')) { app.redo() }
   if ui.is_pressed(:char('n')) { app.mode = :naming(Naming { worker: none }) }
   if ui.is_pressed(:char('r')) { app.begin_renaming() }
   if ui.is_pressed(:char('d')) { app.remove_worker() }
+  if ui.is_pressed(:char('t')) { app.mode = :terms(:days) }
   if ui.is_pressed(:char('q')) { ui.quit() }
 }
 
@@ -107,5 +121,20 @@ fn naming_dialog(edit app: App) {
     help_line([("enter", "done"), ("esc", "cancel")])
     if is_entered { app.finish_naming() }
     if ui.is_pressed(:escape) { app.mode = :painting }
+  })
+}
+
+fn terms_dialog(edit app: App, chosen: Term) {
+  ui.dialog("terms", "Time", width: :fixed(40), () => {
+    row = ui.list("terms", Term.all.size, Int(chosen), height: :fixed(Term.all.size), index => {
+      term = Term.all[index]
+      ui.label("{term.title.pad_end(28)}{"{app.plan.terms.get(term)}".pad_start(6)}")
+    })
+
+    app.mode = :terms(Term.all[row])
+    help_line([("↑ ↓", "choose"), ("← →", "change"), ("esc", "done")])
+    if ui.is_pressed(:left) { app.adjust(chosen, -1) }
+    if ui.is_pressed(:right) { app.adjust(chosen, 1) }
+    if ui.is_pressed(:escape) or ui.is_pressed(:enter) { app.mode = :painting }
   })
 }

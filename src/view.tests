@@ -4,6 +4,7 @@ import ./helpers { drawn, tern_inlet }
 import ./plan { Plan }
 
 const right = "\x1b[C"
+const left = "\x1b[D"
 const down = "\x1b[B"
 
 const cove = """
@@ -127,4 +128,19 @@ test "undo goes back through every change, and redo forward again" (edits: List<
     _ = screen.press("y")
     expect screen.app.plan.value == plan
   }
+}
+
+test "each worker's days follow the painting and the terms" {
+  var screen = open_cove()
+  expect screen.press("{crew}..b").contains("0.2 days  on time")
+  expect screen.press("t{left.repeat(9)}{down}{left.repeat(6)}").contains("1.6 days  late")
+  expect screen.press("\r").contains("Plane in 1 day ")
+  expect screen.press("u").contains("0.6 days  on time")
+}
+
+test "a crew that's too large for the panel scrolls to the chosen worker" {
+  var screen = open_cove()
+  for number in 1..=30 { _ = screen.press("nWorker {number}\r") }
+  expect screen.press("").contains("▸D  Worker 30")
+  expect screen.press("A").contains("▸A  Worker 1 ")
 }
