@@ -4,7 +4,7 @@ back.
 
 Build it with `stet build`, and try the sample hamlet:
 
-    tmp/main maps/tern-inlet.txt
+    tmp/main maps/tern-inlet.txt tmp/tern-inlet
 
 ## The map
 A map is a text file. Each row is drawn between bars, and then its buildings are listed from left

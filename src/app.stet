@@ -21,7 +21,8 @@ pub type App {
   pub readonly cursor: Size = 0,      // a building
   pub readonly brush: Size?,          // a worker, or none for the eraser
   pub mode: Mode = :painting,
-  pub notice: Text = "",  // shown until the next key
+  pub notice: Text = "",   // shown until the next key
+  pub warning: Text = "",  // shown for as long as it applies
 }
 
 pub fn App.new(take hamlet: Hamlet, take plan: Plan) -> App {

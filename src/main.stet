@@ -1,6 +1,6 @@
-// walking_areas MAP
+// walking_areas MAP FOLDER
 //
-// Reads the map, and runs the screen until the crew leader quits.
+// Reads the map and the plan, runs the screen until the crew leader quits, and saves as she goes.
 import cli
 import io
 import screen_io { ScreenIo }
@@ -11,17 +11,26 @@ import ./app { App }
 import ./hamlet { Hamlet }
 import ./map_file
 import ./plan { Plan }
+import ./plan_file { Loaded }
 import ./view
 
 // Paints the settlement in MAP into an area for each census taker.
-data Options { map: cli.File }
+data Options {
+  map: cli.File,
+  folder: cli.File,  // where the plan is kept
+}
 
-Options is cli.Cli { map as "MAP" }
+Options is cli.Cli { map as "MAP", folder as "FOLDER" }
 
 // How long the program has to finish after a signal such as SIGTERM.
 const time_to_stop = 5s
 
+const save_delay = 200ms
+
 type Failure { message: Text }
+
+// `saved` is the plan that the folder holds.
+type State { app: App, saved: Frozen<Plan> }
 
 fn load_map(path: Path) -> Hamlet {
   text = io.read_text(path) catch e { fail Failure { message: "can't read the map: {e}" } }
@@ -31,12 +40,68 @@ fn load_map(path: Path) -> Hamlet {
   }
 }
 
+// Two copies of the program would overwrite each other's plan.
+fn claim_folder(folder: Path) -> io.Lock {
+  {
+    io.make_folders(folder)
+    io.lock("{folder}/", 0s)
+  } catch e {
+    if e.reason is :busy {
+      fail Failure { message: "that folder is open in another window" }
+    }
+
+    fail Failure { message: "can't use the folder: {e}" }
+  }
+}
+
+fn load_plan(hamlet: Hamlet, folder: Path) -> Loaded {
+  contents = io.read("{folder}/plan.json") catch e {
+    if e.reason is :missing { return Loaded { plan: Plan.new(hamlet.buildings.size) } }
+    fail Failure { message: "can't read the plan: {e}" }
+  }
+
+  plan_file.decode(hamlet, contents) catch e {
+    fail Failure { message: "can't use plan.json: {e.reason}" }
+  }
+}
+
+fn State.open(take hamlet: Hamlet, folder: Path) -> State {
+  loaded = load_plan(hamlet, folder)
+  var app = App.new(hamlet, loaded.plan)
+  if not loaded.vanished.is_empty() {
+    app.notice = "No longer on the map, or on any list: {loaded.vanished.join(", ")}"
+  }
+
+  State { saved: app.plan, app }
+}
+
+fn State.is_saved(self) -> Bool { @saved.value == @app.plan.value }
+
+fn State.plan_text(self) -> Text { plan_file.encode(@app.hamlet.value, @app.plan.value) }
+
+fn State.save(edit self, folder: Path) {
+  if @is_saved() { return }
+  io.save("{folder}/plan.json", @plan_text())
+  @saved = @app.plan
+}
+
+// After a failure, painting goes on and the save is tried again.
+fn State.autosave(edit self, folder: Path) {
+  if @is_saved() { return @app.warning.clear() }
+  if ui.every("save", save_delay) {
+    @save(folder) catch e { @app.warning = "Not saved: {e}" }
+  }
+}
+
 fn run(options: Options) -> ui.Ending {
+  folder = options.folder.path()
   hamlet = load_map(options.map.path())
-  var app = App.new(hamlet, Plan.new(hamlet.buildings.size))
+  _lock = claim_folder(folder)
+  var state = State.open(hamlet, folder)
   (ending, received) = terminal.full_screen(time_to_stop, screen => with ScreenIo = screen.io() {
-    ui.run(edit app, (edit draft, edit provider) => with ui.View = edit provider {
-      view.show(edit draft)
+    ui.run(edit state, (edit draft, edit provider) => with ui.View = edit provider {
+      draft.autosave(folder)
+      view.show(edit draft.app)
     })
   }) catch e {
     fail Failure { message: "can't use the terminal: {e}" }
@@ -44,6 +109,12 @@ fn run(options: Options) -> ui.Ending {
 
   // If a signal stopped the program, it exits by that signal once main has returned.
   if received is some(signal) { Signals.exit_with_signal(signal) }
+
+  state.save(folder) catch e {
+    Console.print(state.plan_text())
+    fail Failure { message: "can't save the plan, so it's printed above: {e}" }
+  }
+
   ending
 }
 

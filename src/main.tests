@@ -1,7 +1,8 @@
 // These tests run the real main on a simulated machine.
 import extra/tui
 import server/scenarios {
-  CommandResult, HostProcess, becomes_true, run_command, start_command, write_file,
+  CommandResult, HostProcess, becomes_true, read_file, run_command, set_disk_fault, wait,
+  start_command, write_file,
 }
 
 const cove = """
@@ -24,7 +25,7 @@ fn press(program: HostProcess, keys: Str, expected: Str) {
 }
 
 fn open_cove() -> HostProcess {
-  program = start_command("cove.txt", has_terminal: true)
+  program = start_command("cove.txt work", has_terminal: true)
   press(program, "", "Cove")
   program
 }
@@ -46,11 +47,76 @@ test "q is a success, and Ctrl-C isn't" with scenarios {
 
 test "it says what keeps it from starting" with scenarios {
   scenarios.run(main, autostart: false, () => {
-    expect run_command("cove.txt")
+    expect run_command("cove.txt work")
       == refused(`can't read the map: "cove.txt": no such file or folder`)
     write_file("cove.txt", cove.replace("Shed", "Hut"))
-    expect run_command("cove.txt") == refused("line 3 of the map: two buildings are named Hut")
+    expect run_command("cove.txt work") == refused("line 3 of the map: two buildings are named Hut")
     write_file("cove.txt", cove)
-    expect run_command("cove.txt").stderr.contains("can't use the terminal")
+    expect run_command("cove.txt work").stderr.contains("can't use the terminal")
+  })
+}
+
+test "what was painted is there after a quit, a signal or a kill" with scenarios {
+  scenarios.run(main, autostart: false, () => {
+    write_file("cove.txt", cove)
+    first = open_cove()
+    press(first, "nAda\r ", "Hut: 2 dwellings, Ada")
+    match each(0, 1, 2) {
+      0 => first.type_text("q")
+      1 => first.signal(:term)
+      else => {
+        wait(1s)
+        first.signal(:kill)
+      }
+    }
+
+    _ = first.wait_for_exit(6s)
+    press(open_cove(), "", "Hut: 2 dwellings, Ada")
+  })
+}
+
+test "a second window can't open the same folder" with scenarios {
+  scenarios.run(main, autostart: false, () => {
+    write_file("cove.txt", cove)
+    first = open_cove()
+    expect run_command("cove.txt work") == refused("that folder is open in another window")
+    press(first, "nAda\r ", "Hut: 2 dwellings, Ada")
+  })
+}
+
+test "a plan that can't be read is left as it is" with scenarios {
+  scenarios.run(main, autostart: false, () => {
+    write_file("cove.txt", cove)
+    write_file("work/plan.json", "[")
+    expect run_command("cove.txt work").stderr.contains("can't use plan.json")
+    expect read_file("work/plan.json") == "["
+  })
+}
+
+test "it says when a painted building has gone from the map" with scenarios {
+  scenarios.run(main, autostart: false, () => {
+    write_file("cove.txt", cove)
+    first = open_cove()
+    first.type_text("nAda\r q")
+    expect first.wait_for_exit(1s) == 0
+    write_file("cove.txt", cove.replace("Hut", "Cabin"))
+    press(open_cove(), "", "No longer on the map, or on any list: Hut")
+  })
+}
+
+test "a save that fails is shown and tried again, and printed as a last resort" with scenarios {
+  scenarios.run(main, autostart: false, () => {
+    write_file("cove.txt", cove)
+    program = open_cove()
+    set_disk_fault(:full)
+    press(program, "nAda\r ", "Not saved")
+    set_disk_fault(:ok)
+    expect becomes_true(1s, () => not screen(program).contains("Not saved"))
+    expect read_file("work/plan.json") is some(saved) and saved.contains("Hut")
+
+    set_disk_fault(:full)
+    program.type_text(". q")
+    expect program.wait_for_exit(1s) == 1
+    expect program.terminal_output().contains(`"Shed"`)
   })
 }

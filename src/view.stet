@@ -43,7 +43,8 @@ fn painted_map(app: App) {
 }
 
 fn status_line(app: App) {
-  if not app.notice.is_empty() { return ui.label(app.notice, style: Style { bold: true }) }
+  if not app.warning.is_empty() { ui.label(app.warning, style: ui.theme().error) }
+  if not app.notice.is_empty() { return ui.text(app.notice, style: Style { bold: true }) }
   building = app.hamlet.buildings[app.cursor]
   dwellings = building.dwellings.with_noun("dwelling", "dwellings")
   owner = if app.plan.owners[app.cursor] is some(worker) {

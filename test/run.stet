@@ -27,7 +27,7 @@ fn main() {
   }
 
   io.save("map.txt", sample_map)
-  :started(child) = exec.start("{program} map.txt", options) else panic("it didn't start")
+  :started(child) = exec.start("{program} map.txt work", options) else panic("it didn't start")
   terminal = Exec.stream(child, :input) else panic("it has no terminal")
   var screen = tui.Pane.new(80, 24, 0)
   wait_for(terminal, edit screen, "Tern Inlet")

@@ -1,0 +1,54 @@
+// The saved form of a plan. It knows buildings by name, so it outlasts corrections to the map.
+import json { Json }
+import ./hamlet { Hamlet }
+import ./plan { Plan }
+import ./terms { Terms }
+
+data SavedPlan { hamlet: Text, terms: Terms, workers: List<SavedWorker> }
+data SavedWorker { name: Text, buildings: List<Text> }
+
+SavedPlan is Json { is_saved = true }
+
+pub data BadPlan { reason: Text }
+
+// `vanished` names the buildings that were painted, and that the map no longer has dwellings in.
+pub data Loaded { plan: Plan, vanished: List<Text> = [] }
+
+pub fn encode(hamlet: Hamlet, plan: Plan) -> Text {
+  var workers = List<SavedWorker>()
+  for worker, name in plan.workers {
+    buildings = plan.area(worker).map(building => copy hamlet.buildings[building].name)
+    workers.push(SavedWorker { name, buildings })
+  }
+
+  json.pretty(json.encode(SavedPlan { hamlet: hamlet.name, terms: plan.terms, workers }))
+}
+
+pub fn decode(hamlet: Hamlet, contents: [u8]) -> Loaded {
+  saved = json.decode_saved<SavedPlan>(contents) catch e { fail BadPlan { reason: "{e}" } }
+  if saved.hamlet != hamlet.name {
+    fail BadPlan { reason: "it's for {saved.hamlet}, and the map is of {hamlet.name}" }
+  }
+
+  var numbers = Map<Text, Size>(), listed = Set<Text>()
+  for number, building in hamlet.buildings { numbers[building.name] = number }
+
+  var loaded = Loaded { plan: Plan.new(hamlet.buildings.size) }
+  loaded.plan.terms = saved.terms
+  for worker, entry in saved.workers {
+    loaded.plan.add_worker(entry.name) catch _ {
+      fail BadPlan { reason: "worker {worker + 1} has no name, or another's" }
+    }
+
+    for name in entry.buildings {
+      if listed.has(name) { fail BadPlan { reason: "{name} is listed twice" } }
+      listed.add(name)
+      match numbers.get(name) {
+        some(building) => loaded.plan.paint([building], worker)
+        none => loaded.vanished.push(name)
+      }
+    }
+  }
+
+  loaded
+}
