@@ -1,4 +1,5 @@
 // The state of the interface, and what the crew leader can do to it.
+import ./areas
 import ./blocks { Blocks }
 import ./ground { Direction }
 import ./hamlet { Hamlet }
@@ -11,15 +12,17 @@ pub data Naming { worker: Size?, typed: Text = "", problem: Text = "" }
 
 pub type Mode = painting | naming(Naming) | terms(Term)
 
+// `lists` and `piece_counts` are worked out again whenever `plan` changes.
 pub type App {
   pub readonly hamlet: Frozen<Hamlet>,
   blocks: Frozen<Blocks>,
   pub readonly plan: Frozen<Plan>,
-  pub readonly lists: Frozen<Lists>,  // always those of `plan`
-  earlier: List<Frozen<Plan>> = [],   // for undo
-  undone: List<Frozen<Plan>> = [],    // for redo
-  pub readonly cursor: Size = 0,      // a building
-  pub readonly brush: Size?,          // a worker, or none for the eraser
+  pub readonly lists: Frozen<Lists>,
+  pub readonly piece_counts: List<Size>,  // for each worker
+  earlier: List<Frozen<Plan>> = [],       // for undo
+  undone: List<Frozen<Plan>> = [],        // for redo
+  pub readonly cursor: Size = 0,          // a building
+  pub readonly brush: Size?,              // a worker, or none for the eraser
   pub mode: Mode = :painting,
   pub notice: Text = "",   // shown until the next key
   pub warning: Text = "",  // shown for as long as it applies
@@ -29,7 +32,12 @@ pub fn App.new(take hamlet: Hamlet, take plan: Plan) -> App {
   brush: Size? = if plan.workers.is_empty() { none } else { 0 }
   blocks = Frozen.of(Blocks.of(hamlet))
   lists = Frozen.of(Lists.of(hamlet, plan))
-  App { hamlet: Frozen.of(hamlet), blocks, lists, plan: Frozen.of(plan), brush }
+  piece_counts = count_pieces(hamlet, plan)
+  App { hamlet: Frozen.of(hamlet), blocks, lists, piece_counts, plan: Frozen.of(plan), brush }
+}
+
+fn count_pieces(hamlet: Hamlet, plan: Plan) -> List<Size> {
+  List.filled_by(plan.workers.size, worker => areas.pieces(hamlet, plan, worker).size)
 }
 
 pub fn App.move(edit self, direction: Direction) {
@@ -130,6 +138,7 @@ fn App.change_to(edit self, take plan: Plan) {
 fn App.adopt(edit self, take plan: Frozen<Plan>) {
   @plan = plan
   @lists = Frozen.of(Lists.of(@hamlet.value, @plan.value))
+  @piece_counts = count_pieces(@hamlet.value, @plan.value)
   if @brush is some(worker) and worker >= @plan.workers.size {
     @brush = Size.of(@plan.workers.size - 1)
   }

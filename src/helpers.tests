@@ -62,3 +62,51 @@ pub fn painted(letters: Str) -> Plan {
 
   plan
 }
+
+// Returns a plan in which up to four workers each have what's nearest to some building, apart from
+// a few strays. A building with no path is seldom painted.
+pub fn seeded_plan(hamlet: Hamlet, seed: u16) -> Plan {
+  var rng = random.new(seed), letters = ""
+  homes = List
+    .filled_by(2 + rng.below(3), _ => rng.below(hamlet.buildings.size))
+    .filter(home => hamlet.has_path_to(home))
+  for building in 0..hamlet.buildings.size {
+    if rng.below(30) == 0 {
+      letters.push("AB."[rng.below(3)])
+    } else if hamlet.has_path_to(building)
+        and homes.find_min_by(home => hamlet.steps(home, building)) is some(nearest) {
+      letters.push("ABCD"[nearest])
+    } else {
+      letters.push('.')
+    }
+  }
+
+  painted(letters)
+}
+
+// Whether an area is connected, from the words in NOTES.md: it spreads from one door, square by
+// square, and never onto a spot where only other workers have doors.
+pub fn is_plainly_connected(hamlet: Hamlet, plan: Plan, worker: Size) -> Bool {
+  var own = List<(Int, Int)>(), others = List<(Int, Int)>()
+  for building, owner in plan.owners {
+    match hamlet.places[building] {
+      none => if owner == worker { return false }
+      some(door) if owner == worker => own.push((door.column, door.row))
+      some(door) => if owner is not none { others.push((door.column, door.row)) }
+    }
+  }
+
+  var reached = copy own.first_items(1), at = 0
+  while at < reached.size {
+    (x, y) = reached[at]
+    for side in [(x - 1, y), (x + 1, y), (x, y - 1), (x, y + 1)] {
+      is_path =
+        hamlet.ground.rows.get(side.1) is some(row) and row.get(side.0) is some(:path | :bridge)
+      if is_path and (own.has(side) or not others.has(side)) { reached.push_unique(side) }
+    }
+
+    at += 1
+  }
+
+  own.all(door => reached.has(door))
+}

@@ -144,3 +144,9 @@ test "a crew that's too large for the panel scrolls to the chosen worker" {
   expect screen.press("").contains("▸D  Worker 30")
   expect screen.press("A").contains("▸A  Worker 1 ")
 }
+
+test "an area that's cut in two says so" {
+  var screen = open_cove()
+  expect screen.press("{crew}A .. ").contains("Ada            4 dwellings")
+  expect screen.press("B, ").contains("Ada          4 in 2 pieces")
+}

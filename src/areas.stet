@@ -1,0 +1,113 @@
+// Whether an area hangs together. NOTES.md says what "connected by paths" means here.
+import ./ground { Square }
+import ./hamlet { Hamlet }
+import ./plan { Plan }
+import ./walking { can_walk, steps_from }
+
+spec fn has_door_at(hamlet: Hamlet, building: Int, square: Square) -> Bool {
+  hamlet.places.get(building) is some(some(door)) and door == square
+}
+
+// A worker may pass a square of path unless only other workers have doors there.
+spec fn may_pass(hamlet: Hamlet, owners: [Size?], worker: Size, square: Square) -> Bool {
+  is_own = any building, owner in owners {
+    owner == worker and has_door_at(hamlet, building, square)
+  }
+
+  is_taken = any building, owner in owners {
+    owner is not none and has_door_at(hamlet, building, square)
+  }
+
+  hamlet.ground.paths.has(square) and (is_own or not is_taken)
+}
+
+spec fn reaches_door(hamlet: Hamlet, open: Set<Square>, start: Square, building: Int) -> Bool {
+  hamlet.places.get(building) is some(some(door))
+    and any steps: u32 { can_walk(open, start, door, steps) }
+}
+
+spec fn is_joined_by(
+  hamlet: Hamlet,
+  owners: [Size?],
+  worker: Size,
+  open: Set<Square>,
+  start: Square,
+) -> Bool {
+  every square in open { may_pass(hamlet, owners, worker, square) }
+    and every building, owner in owners {
+      if owner == worker { reaches_door(hamlet, open, start, building) }
+    }
+}
+
+// From some one spot, the worker can walk to each of their doors by squares that they may pass.
+pub spec fn is_one_piece(hamlet: Hamlet, owners: [Size?], worker: Size) -> Bool {
+  any open: Set<Square> {
+    any start: Square { is_joined_by(hamlet, owners, worker, open, start) }
+  }
+}
+
+// Returns the squares that a worker may pass.
+pub fn open_to(hamlet: Hamlet, owners: [Size?], worker: Size) -> Set<Square> {
+  claim every square in result { may_pass(hamlet, owners, worker, square) }
+
+  var own = Set<Square>(), taken = Set<Square>()
+  for at, owner in owners {
+    invariant every square in own {
+      any building, holder in owners { holder == worker and has_door_at(hamlet, building, square) }
+    }
+
+    invariant every building in 0..at {
+      if owners[building] is not none and hamlet.places.get(building) is some(some(door)) {
+        taken.has(door)
+      }
+    }
+
+    door = hamlet.places[at] else continue
+    if owner is not none { taken.add(door) }
+    if owner == worker { own.add(door) }
+  }
+
+  hamlet.ground.paths.filter(square => own.has(square) or not taken.has(square))
+}
+
+pub fn is_connected(hamlet: Hamlet, plan: Plan, worker: Size) -> Bool {
+  claim if result { is_one_piece(hamlet, plan.owners, worker) }
+
+  open = open_to(hamlet, plan.owners, worker)
+  first = plan.owners.find(worker) else hamlet.base_place()
+  start = hamlet.places[first] else return false
+  reached = steps_from(open, start)
+  for at, owner in plan.owners {
+    invariant every building in 0..at {
+      if plan.owners[building] == worker { reaches_door(hamlet, open, start, building) }
+    }
+
+    if owner == worker and not (hamlet.places[at] is some(door) and reached.has(door)) {
+      return false
+    }
+  }
+
+  prove is_joined_by(hamlet, plan.owners, worker, open, start)
+  true
+}
+
+// Returns the connected pieces of a worker's area. A building with no path is a piece by itself.
+pub fn pieces(hamlet: Hamlet, plan: Plan, worker: Size) -> List<List<Size>> {
+  open = open_to(hamlet, plan.owners, worker)
+  var found = List<List<Size>>(), piece_at = Map<Square, Size>()
+  for building in plan.area(worker) {
+    door = hamlet.places[building] else {
+      found.push([building])
+      continue
+    }
+
+    if piece_at.get(door) is some(piece) {
+      found[piece].push(building)
+    } else {
+      for square, _ in steps_from(open, door) { piece_at[square] = found.size }
+      found.push([building])
+    }
+  }
+
+  found
+}
