@@ -6,11 +6,14 @@ import ./hamlet { Hamlet }
 import ./lists { Lists }
 import ./plan { Plan }
 import ./terms { Term }
+import ./transfers { Suggestion }
 
 // A worker's name as it's being typed. `worker` is none for a new one.
 pub data Naming { worker: Size?, typed: Text = "", problem: Text = "" }
 
-pub type Mode = painting | naming(Naming) | terms(Term)
+pub data Advice { suggestions: List<Suggestion>, chosen: Size = 0 }
+
+pub type Mode = painting | naming(Naming) | terms(Term) | advice(Advice)
 
 // `lists` and `piece_counts` are worked out again whenever `plan` changes.
 pub type App {
@@ -113,6 +116,39 @@ pub fn App.adjust(edit self, term: Term, by: Int) {
   var plan = copy @plan.value
   plan.terms.adjust(term, by)
   @change_to(plan)
+}
+
+pub fn App.ask_for_advice(edit self) {
+  suggestions = transfers.suggest(@hamlet.value, @blocks.value, @plan.value, @lists.value)
+  if suggestions.is_empty() {
+    @mode = :painting
+    @notice = @why_no_advice()
+  } else {
+    @mode = :advice(Advice { suggestions })
+  }
+}
+
+fn App.why_no_advice(self) -> Text {
+  worker =
+    @lists.rounds.find_max_by(round => round.load) else return "Press n to add a worker first."
+  (name, round) = (@plan.workers[worker], @lists.rounds[worker])
+  if round.stops.is_empty() { return "Paint an area first." }
+  if round.stops.first_where(stop => not @hamlet.has_path_to(stop)) is some(stop) {
+    return "{name} has the heaviest load, but no path reaches {@hamlet.buildings[stop].name}, so no transfer leaves that area connected. Paint that building last."
+  }
+
+  if @piece_counts[worker] > 1 {
+    return "{name} has the heaviest load, but that area is in pieces. Join them first."
+  }
+
+  "No border transfer would ease {name}'s load, which is the heaviest."
+}
+
+// Makes the chosen transfer, and goes on to suggest the next.
+pub fn App.take_advice(edit self) {
+  :advice(advice) = @mode else return
+  @change_to(advice.suggestions[advice.chosen].plan)
+  @ask_for_advice()
 }
 
 pub fn App.undo(edit self) {

@@ -1,7 +1,8 @@
 // What the screen shows, and what each key does.
 import extra/term_ui as ui
 import extra/tui { Run, Style }
-import ./app { App, Naming }
+import ./advice_view
+import ./app { Advice, App, Naming }
 import ./crew_view
 import ./map_view
 import ./terms { Term }
@@ -20,10 +21,11 @@ pub fn show(edit app: App) {
     ui.panel(plane, width: :fixed(side_width), () => crew_view.show(app))
   })
 
+  if app.mode is :advice(advice) { return advice_keys(edit app, advice) }
   status_line(app)
   painting_keys(edit app)
   match app.mode {
-    :painting => {}
+    :painting | :advice(_) => {}
     :naming(_) => naming_dialog(edit app)
     :terms(term) => terms_dialog(edit app, term)
   }
@@ -31,6 +33,10 @@ pub fn show(edit app: App) {
 
 fn painted_map(app: App) {
   ui.canvas((edit frame) => {
+    if app.mode is :advice(advice) {
+      return advice_view.draw_map(edit frame, app, advice.suggestions[advice.chosen])
+    }
+
     var overlay = map_view.areas(app.hamlet.value, app.plan.value)
     overlay.restyle(app.hamlet.value, app.block(), style => Style {
       ..style,
@@ -100,6 +106,7 @@ fn painting_keys(edit app: App) {
     ("r", "rename"),
     ("d", "drop"),
     ("t", "time"),
+    ("s", "suggest"),
     ("q", "quit"),
   ])
   if ui.is_pressed(:char('u')) { app.undo() }
@@ -108,7 +115,15 @@ fn painting_keys(edit app: App) {
   if ui.is_pressed(:char('r')) { app.begin_renaming() }
   if ui.is_pressed(:char('d')) { app.remove_worker() }
   if ui.is_pressed(:char('t')) { app.mode = :terms(:days) }
+  if ui.is_pressed(:char('s')) { app.ask_for_advice() }
   if ui.is_pressed(:char('q')) { ui.quit() }
+}
+
+fn advice_keys(edit app: App, advice: Advice) {
+  advice_view.show(edit app, advice)
+  help_line([("↑ ↓", "choose"), ("enter", "make this transfer"), ("esc", "back to painting")])
+  if ui.is_pressed(:enter) { app.take_advice() }
+  if ui.is_pressed(:escape) { app.mode = :painting }
 }
 
 fn naming_dialog(edit app: App) {

@@ -1,6 +1,6 @@
 // A Session runs the view with no terminal.
 import ./ground { Direction }
-import ./helpers { drawn, tern_inlet }
+import ./helpers { drawn, painted, tern_inlet }
 import ./plan { Plan }
 
 const right = "\x1b[C"
@@ -149,4 +149,29 @@ test "an area that's cut in two says so" {
   var screen = open_cove()
   expect screen.press("{crew}A .. ").contains("Ada            4 dwellings")
   expect screen.press("B, ").contains("Ada          4 in 2 pieces")
+}
+
+test "a suggestion is shown on the map, and changes nothing until it's accepted" {
+  var screen = Screen.new(App.new(drawn("9.9.9.9.9.9\n@##########"), painted("AAAAAB")))
+  text = screen.press("s")
+  expect text.contains("Worker A (2.3→1.8 days) gives Worker B (0.5→1.0 days): H4")
+  expect text.contains("A9 [→B] B9")
+  _ = screen.press("\x1b")
+  expect screen.app.plan.value == painted("AAAAAB")
+  expect screen.press("s\r").contains(": H3")
+  expect screen.press("\r").contains("No border transfer would ease Worker B's load")
+  expect screen.app.plan.value == painted("AAABBB")
+  _ = screen.press("u")
+  expect screen.app.plan.value == painted("AAAABB")
+}
+
+test "it says why there's nothing to suggest" {
+  (letters, reason) = each(
+    (".......", "Press n to add a worker first."),
+    ("ABABA..", "that area is in pieces"),
+    ("AAAAB.A", "no path reaches H6"),
+  )
+
+  var screen = Screen.new(App.new(drawn("1.1.1.1.1.1~1\n@##########~~"), painted(letters)))
+  expect screen.press("s").contains(reason)
 }
