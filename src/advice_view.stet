@@ -4,45 +4,61 @@ import extra/tui { Frame, Style }
 import ./app { Advice, App }
 import ./map_view { Mark }
 import ./palette
-import ./transfers { Suggestion }
+import ./transfers { Move, Suggestion }
 
 pub fn show(edit app: App, advice: Advice) {
-  count = advice.suggestions.size
+  rows = advice.suggestions.sum(suggestion => suggestion.moves().size)
   ui.panel("Transfers that ease the heaviest load", height: :fit, () => {
-    chosen = ui.list("transfers", count, advice.chosen, height: :fixed(count), index => {
-      ui.label(describe(app, advice.suggestions[index]))
-    })
+    chosen = ui.list(
+      "transfers",
+      advice.suggestions.size,
+      advice.chosen,
+      height: :fixed(rows),
+      index => {
+        moves = advice.suggestions[index].moves()
+        for at, move in moves {
+          ui.label("{if at > 0 { "  then " } else { "" }}{describe(app, moves[..at], move)}")
+        }
+      },
+    )
 
     if edit app.mode is :advice(current) { current.chosen = chosen }
   })
 }
 
-fn describe(app: App, suggestion: Suggestion) -> Text {
-  transfer = suggestion.transfer
+fn describe(app: App, earlier: [Move], move: Move) -> Text {
+  transfer = move.transfer
   first = app.hamlet.buildings[transfer.buildings[0]].name
   more = if transfer.buildings.size > 1 { " and {transfer.buildings.size - 1} more" } else { "" }
-  giver = change(app, transfer.giver, suggestion.giver.load)
-  taker = change(app, transfer.taker, suggestion.taker.load)
+  giver = change(app, earlier, transfer.giver, move.giver.load)
+  taker = change(app, earlier, transfer.taker, move.taker.load)
   "{giver} gives {taker}: {first}{more}"
 }
 
-fn change(app: App, worker: Size, load: Int) -> Text {
+fn change(app: App, earlier: [Move], worker: Size, load: Int) -> Text {
+  var before = app.lists.rounds[worker].load
+  for move in earlier {
+    if move.transfer.giver == worker { before = move.giver.load }
+    if move.transfer.taker == worker { before = move.taker.load }
+  }
+
   terms = app.plan.terms
-  before = terms.in_days(app.lists.rounds[worker].load)
-  "{app.plan.workers[worker]} ({before}→{terms.in_days(load)} days)"
+  "{app.plan.workers[worker]} ({terms.in_days(before)}→{terms.in_days(load)} days)"
 }
 
 // Draws the map with an arrow on each building that would move.
 pub fn draw_map(edit frame: Frame, app: App, suggestion: Suggestion) {
   hamlet = app.hamlet.value
-  transfer = suggestion.transfer
   var overlay = map_view.areas(hamlet, app.plan.value)
-  for building in transfer.buildings {
-    overlay.marks[hamlet.buildings[building].square] = Mark {
-      text: "→{palette.tag(transfer.taker)}",
-      style: Style { ..palette.badge(transfer.taker), bold: true, reverse: true },
+  for move in suggestion.moves() {
+    for building in move.transfer.buildings {
+      overlay.marks[hamlet.buildings[building].square] = Mark {
+        text: "→{palette.tag(move.transfer.taker)}",
+        style: Style { ..palette.badge(move.transfer.taker), bold: true, reverse: true },
+      }
     }
   }
 
-  map_view.draw(edit frame, hamlet, overlay, hamlet.buildings[transfer.buildings[0]].square)
+  focus = hamlet.buildings[suggestion.relief.transfer.buildings[0]].square
+  map_view.draw(edit frame, hamlet, overlay, focus)
 }

@@ -119,7 +119,7 @@ pub fn App.adjust(edit self, term: Term, by: Int) {
 }
 
 pub fn App.ask_for_advice(edit self) {
-  suggestions = transfers.suggest(@hamlet.value, @blocks.value, @plan.value, @lists.value)
+  suggestions = transfers.suggest(@hamlet.value, @blocks.value, @plan.value, @lists.rounds)
   if suggestions.is_empty() {
     @mode = :painting
     @notice = @why_no_advice()
@@ -147,7 +147,7 @@ fn App.why_no_advice(self) -> Text {
 // Makes the chosen transfer, and goes on to suggest the next.
 pub fn App.take_advice(edit self) {
   :advice(advice) = @mode else return
-  @change_to(advice.suggestions[advice.chosen].plan)
+  @change_to(advice.suggestions[advice.chosen].relief.plan)
   @ask_for_advice()
 }
 

@@ -3,7 +3,7 @@ import ./areas { is_connected, is_one_piece, open_to, pieces }
 import ./blocks { Blocks }
 import ./ground { Direction }
 import ./hamlet { Hamlet }
-import ./lists { Lists, Round }
+import ./lists { Round }
 import ./plan { Plan }
 import ./walking { steps_from }
 
@@ -14,7 +14,15 @@ const max_shown = 4
 pub data Transfer { giver: Size, taker: Size, buildings: List<Size> }
 
 // A transfer, the plan that it leads to, and the two workers' rounds in that plan.
-pub data Suggestion { transfer: Transfer, plan: Plan, giver: Round, taker: Round }
+pub data Move { transfer: Transfer, plan: Plan, giver: Round, taker: Round }
+
+// `relief` is a move from whoever has the heaviest load. If its taker has no room for it yet, a
+// `preparation` comes first, in which that worker passes something on.
+pub data Suggestion { preparation: Move? = none, relief: Move }
+
+pub fn Suggestion.moves(self) -> List<Move> {
+  if @preparation is some(first) { [first, @relief] } else { [@relief] }
+}
 
 // Only the transfer's buildings change hands, and each goes from the giver to the taker.
 spec fn moves_only(transfer: Transfer, before: Plan, after: Plan) -> Bool {
@@ -27,44 +35,122 @@ spec fn moves_only(transfer: Transfer, before: Plan, after: Plan) -> Bool {
   }
 }
 
-spec fn is_sound(hamlet: Hamlet, plan: Plan, heaviest: Int, suggestion: Suggestion) -> Bool {
-  moves_only(suggestion.transfer, plan, suggestion.plan)
-    and is_one_piece(hamlet, suggestion.plan.owners, suggestion.transfer.giver)
-    and is_one_piece(hamlet, suggestion.plan.owners, suggestion.transfer.taker)
-    and suggestion.giver.load < heaviest
-    and suggestion.taker.load < heaviest
+// Both areas are connected afterward, and both loads are under the limit.
+spec fn is_sound(hamlet: Hamlet, plan: Plan, limit: Int, move: Move) -> Bool {
+  moves_only(move.transfer, plan, move.plan)
+    and is_one_piece(hamlet, move.plan.owners, move.transfer.giver)
+    and is_one_piece(hamlet, move.plan.owners, move.transfer.taker)
+    and move.giver.load < limit
+    and move.taker.load < limit
 }
 
-// Returns a few transfers from whoever has the heaviest load, the best first.
-pub fn suggest(hamlet: Hamlet, blocks: Blocks, plan: Plan, lists: Lists) -> List<Suggestion> {
-  claim every suggestion in result {
-    lists.rounds.get(suggestion.transfer.giver) is some(eased)
-      and every round in lists.rounds { round.load <= eased.load }
-      and is_sound(hamlet, plan, eased.load, suggestion)
-  }
-
-  heaviest = lists.rounds.map(round => round.load).max() else return []
-  var found = List<Suggestion>()
-  for transfer in proposals(hamlet, blocks, plan, lists, heaviest) {
-    invariant every suggestion in found {
-      lists.rounds.get(suggestion.transfer.giver) is some(eased)
-        and eased.load == heaviest
-        and is_sound(hamlet, plan, heaviest, suggestion)
+spec fn eases(
+  hamlet: Hamlet,
+  plan: Plan,
+  rounds: [Round],
+  heaviest: Int,
+  suggestion: Suggestion,
+) -> Bool {
+  rounds.get(suggestion.relief.transfer.giver) is some(eased)
+    and eased.load == heaviest
+    and match suggestion.preparation {
+      none => is_sound(hamlet, plan, heaviest, suggestion.relief)
+      some(first) => is_sound(hamlet, plan, heaviest, first)
+        and is_sound(hamlet, first.plan, heaviest, suggestion.relief)
     }
+}
 
-    if found.size == enough { break }
-    if lists.rounds[transfer.giver].load != heaviest { continue }
-    if judge(hamlet, plan, heaviest, transfer) is some(suggestion) { found.push(suggestion) }
+// Returns a few ways to ease the heaviest load, the best first.
+pub fn suggest(hamlet: Hamlet, blocks: Blocks, plan: Plan, rounds: [Round]) -> List<Suggestion> {
+  claim every suggestion in result {
+    rounds.get(suggestion.relief.transfer.giver) is some(eased)
+      and every round in rounds { round.load <= eased.load }
+      and eases(hamlet, plan, rounds, eased.load, suggestion)
   }
 
-  found.sort_by(each => (max(each.giver.load, each.taker.load), each.giver.load + each.taker.load))
+  heaviest = rounds.map(round => round.load).max() else return []
+  var found = List<Suggestion>()
+  for giver, round in rounds {
+    invariant every suggestion in found { eases(hamlet, plan, rounds, heaviest, suggestion) }
+
+    if round.load == heaviest {
+      found.append(ways_to_ease(hamlet, blocks, plan, rounds, giver))
+    }
+  }
+
+  found.sort_by(suggestion => suggestion.relief.rank())
   found.truncate(max_shown)
   found
 }
 
-fn judge(hamlet: Hamlet, plan: Plan, heaviest: Int, transfer: Transfer) -> Suggestion? {
-  claim if result is some(suggestion) {
-    suggestion.transfer == transfer and is_sound(hamlet, plan, heaviest, suggestion)
+fn Move.rank(self) -> (Int, Int) { (max(@giver.load, @taker.load), @giver.load + @taker.load) }
+
+fn ways_to_ease(
+  hamlet: Hamlet,
+  blocks: Blocks,
+  plan: Plan,
+  rounds: [Round],
+  giver: Size,
+) -> List<Suggestion> {
+  require giver < rounds.size
+  claim every suggestion in result { eases(hamlet, plan, rounds, rounds[giver].load, suggestion) }
+
+  limit = rounds[giver].load
+  direct = moves_from(hamlet, blocks, plan, rounds, giver, limit)
+  if not direct.is_empty() { return direct.map(relief => Suggestion { relief }) }
+
+  var found = List<Suggestion>()
+  for neighbour in 0..rounds.size {
+    invariant every suggestion in found { eases(hamlet, plan, rounds, limit, suggestion) }
+
+    if neighbour == giver or border(hamlet, plan, giver, neighbour).is_empty() { continue }
+    for first in moves_from(hamlet, blocks, plan, rounds, neighbour, limit) {
+      invariant every suggestion in found { eases(hamlet, plan, rounds, limit, suggestion) }
+
+      var then = copy rounds
+      (then[neighbour], then[first.transfer.taker]) = (first.giver, first.taker)
+      if moves_from(hamlet, blocks, first.plan, then, giver, limit).first() is some(relief) {
+        found.push(Suggestion { preparation: first, relief })
+      }
+    }
+  }
+
+  found
+}
+
+// Returns the giver's best few moves that leave both loads under the limit.
+fn moves_from(
+  hamlet: Hamlet,
+  blocks: Blocks,
+  plan: Plan,
+  rounds: [Round],
+  giver: Size,
+  limit: Int,
+) -> List<Move> {
+  claim every move in result {
+    move.transfer.giver == giver and is_sound(hamlet, plan, limit, move)
+  }
+
+  var found = List<Move>()
+  for (taker, buildings) in proposals(hamlet, blocks, plan, rounds, giver, limit) {
+    invariant every move in found {
+      move.transfer.giver == giver and is_sound(hamlet, plan, limit, move)
+    }
+
+    if found.size == enough { break }
+    if judge(hamlet, plan, limit, Transfer { giver, taker, buildings }) is some(move) {
+      found.push(move)
+    }
+  }
+
+  found.sort_by(move => move.rank())
+  found.truncate(max_shown)
+  found
+}
+
+fn judge(hamlet: Hamlet, plan: Plan, limit: Int, transfer: Transfer) -> Move? {
+  claim if result is some(move) {
+    move.transfer == transfer and is_sound(hamlet, plan, limit, move)
   }
 
   if not transfer.buildings.all(building => plan.owners[building] == transfer.giver) { return none }
@@ -74,38 +160,34 @@ fn judge(hamlet: Hamlet, plan: Plan, heaviest: Int, transfer: Transfer) -> Sugge
   if not is_connected(hamlet, after, transfer.taker) { return none }
 
   taker = Round.of(hamlet, plan.terms, after.area(transfer.taker))
-  if taker.load >= heaviest { return none }
+  if taker.load >= limit { return none }
   giver = Round.of(hamlet, plan.terms, after.area(transfer.giver))
-  if giver.load >= heaviest { return none }
-  Suggestion { transfer, plan: after, giver, taker }
+  if giver.load >= limit { return none }
+  Move { transfer, plan: after, giver, taker }
 }
 
-// Returns the transfers that are worth judging, the most promising first.
+// Returns the takers and buildings that are worth judging, the most promising first.
 fn proposals(
   hamlet: Hamlet,
   blocks: Blocks,
   plan: Plan,
-  lists: Lists,
-  heaviest: Int,
-) -> List<Transfer> {
+  rounds: [Round],
+  giver: Size,
+  limit: Int,
+) -> List<(Size, List<Size>)> {
   // Workers who have nothing yet would all be offered the same, so only the first is.
-  first_idle = lists.rounds.find_where(round => round.stops.is_empty())
-  var transfers = Set<Transfer>()
-  for giver, given in lists.rounds {
-    if given.load < heaviest { continue }
-    for taker, taken in lists.rounds {
-      if taken.load >= heaviest or (taken.stops.is_empty() and first_idle != taker) { continue }
-      for group in groups(hamlet, blocks, plan, border(hamlet, plan, giver, taker)) {
-        transfers.add(Transfer {
-          giver,
-          taker,
-          buildings: with_cut_off(hamlet, plan, giver, taker, group),
-        })
-      }
+  first_idle = rounds.find_where(round => round.stops.is_empty())
+  var offers = Set<(Size, List<Size>)>()
+  for taker, round in rounds {
+    if taker == giver or round.load >= limit { continue }
+    if round.stops.is_empty() and first_idle != taker { continue }
+    for group in groups(hamlet, blocks, plan, border(hamlet, plan, giver, taker)) {
+      offers.add((taker, with_cut_off(hamlet, plan, giver, taker, group)))
     }
   }
 
-  transfers.keys().sorted_by(transfer => rough_load(hamlet, lists, transfer))
+  offers.keys()
+    .sorted_by(((taker, buildings)) => rough_load(hamlet, rounds[giver], rounds[taker], buildings))
 }
 
 // Returns the giver's buildings that the taker can walk up to. A taker with no area can start at
@@ -144,8 +226,7 @@ fn with_cut_off(hamlet: Hamlet, plan: Plan, giver: Size, taker: Size, group: [Si
 }
 
 // Guesses the heavier of the two loads afterward, as if all dwellings cost the giver the same.
-fn rough_load(hamlet: Hamlet, lists: Lists, transfer: Transfer) -> Int {
-  (giver, taker) = (lists.rounds[transfer.giver], lists.rounds[transfer.taker])
-  moved = giver.load / hamlet.dwellings_in(giver.stops) * hamlet.dwellings_in(transfer.buildings)
+fn rough_load(hamlet: Hamlet, giver: Round, taker: Round, buildings: [Size]) -> Int {
+  moved = giver.load / hamlet.dwellings_in(giver.stops) * hamlet.dwellings_in(buildings)
   max(giver.load - moved, taker.load + moved)
 }

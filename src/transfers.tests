@@ -1,11 +1,12 @@
-import ./helpers { drawn, is_plainly_connected, painted, seeded_drawing, seeded_plan }
+import ./helpers { drawn, is_plainly_connected, painted, seeded_drawing, seeded_plan, tern_inlet }
+import ./lists { Lists }
 
 fn suggestions(hamlet: Hamlet, plan: Plan) -> List<Suggestion> {
-  suggest(hamlet, Blocks.of(hamlet), plan, Lists.of(hamlet, plan))
+  suggest(hamlet, Blocks.of(hamlet), plan, Lists.of(hamlet, plan).rounds)
 }
 
 fn moves(drawing: Str, letters: Str) -> List<List<Size>> {
-  suggestions(drawn(drawing), painted(letters)).map(each => copy each.transfer.buildings)
+  suggestions(drawn(drawing), painted(letters)).map(each => copy each.relief.transfer.buildings)
 }
 
 fn loads(hamlet: Hamlet, plan: Plan) -> List<Int> {
@@ -40,16 +41,38 @@ test "each suggestion keeps both areas connected and eases the heaviest load" (s
   plan = seeded_plan(cove, seed)
   before = loads(cove, plan)
   for suggestion in suggestions(cove, plan) {
-    Transfer { giver, taker, .. } = suggestion.transfer
-    after = loads(cove, suggestion.plan)
-    expect before.max() == before[giver] and max(after[giver], after[taker]) < before[giver]
-    expect (after[giver], after[taker]) == (suggestion.giver.load, suggestion.taker.load)
-    for worker in 0..plan.workers.size {
-      is_involved = worker == giver or worker == taker
-      expect is_plainly_connected(cove, suggestion.plan, worker)
-        == (is_involved or is_plainly_connected(cove, plan, worker))
+    relief = suggestion.relief
+    expect before.max() == before[relief.transfer.giver]
+    if suggestion.preparation is some(first) {
+      expect_sound(cove, plan, first, before[relief.transfer.giver])
     }
+
+    expect_sound(
+      cove,
+      suggestion.preparation?.plan else plan,
+      relief,
+      before[relief.transfer.giver],
+    )
   }
+}
+
+fn expect_sound(hamlet: Hamlet, plan: Plan, move: Move, heaviest: Int) {
+  Transfer { giver, taker, .. } = move.transfer
+  after = loads(hamlet, move.plan)
+  expect max(after[giver], after[taker]) < heaviest
+  expect (after[giver], after[taker]) == (move.giver.load, move.taker.load)
+  for worker in 0..plan.workers.size {
+    is_involved = worker == giver or worker == taker
+    expect is_plainly_connected(hamlet, move.plan, worker)
+      == (is_involved or is_plainly_connected(hamlet, plan, worker))
+  }
+}
+
+test "a neighbour with no room passes something on first" {
+  street = drawn("2.5.6.4.4.4\n@##########")
+  [suggestion] = suggestions(street, painted("CBBAAA")) else panic("there should be one")
+  expect suggestion.preparation?.plan == painted("CCBAAA")
+  expect suggestion.relief.plan == painted("CCBBAA")
 }
 
 test "if there's no suggestion, then no single building would help" (seed: u16) {
@@ -69,4 +92,12 @@ test "if there's no suggestion, then no single building would help" (seed: u16) 
       }
     }
   }
+}
+
+test "the suggestions alone get three workers through the sample before the plane" {
+  inlet = tern_inlet()
+  var plan = painted("A".repeat(inlet.buildings.size - 1) + ".")  // The last is on the island.
+  for name in ["Bo", "Cy"] { plan.add_worker(name) }
+  while suggestions(inlet, plan).first() is some(best) { plan = copy best.relief.plan }
+  expect Lists.of(inlet, plan).rounds.all(round => round.verdict is :on_time)
 }

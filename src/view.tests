@@ -175,3 +175,12 @@ test "it says why there's nothing to suggest" {
   var screen = Screen.new(App.new(drawn("1.1.1.1.1.1~1\n@##########~~"), painted(letters)))
   expect screen.press("s").contains(reason)
 }
+
+test "both steps of a suggestion are shown, and made together" {
+  var screen = Screen.new(App.new(drawn("2.5.6.4.4.4\n@##########"), painted("CBBAAA")))
+  text = screen.press("s")
+  expect text.contains("Worker B (0.6→0.4 days) gives Worker C (0.1→0.4 days): H1")
+  expect text.contains("then Worker A (0.7→0.5 days) gives Worker B (0.4→0.6 days): H3")
+  _ = screen.press("\r")
+  expect screen.app.plan.value == painted("CCBBAA")
+}
