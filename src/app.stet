@@ -5,6 +5,7 @@ import ./ground { Direction }
 import ./hamlet { Hamlet }
 import ./lists { Lists }
 import ./plan { Plan }
+import ./sheet { Sheet }
 import ./terms { Term }
 import ./transfers { Suggestion }
 
@@ -13,7 +14,10 @@ pub data Naming { worker: Size?, typed: Text = "", problem: Text = "" }
 
 pub data Advice { suggestions: List<Suggestion>, chosen: Size = 0 }
 
-pub type Mode = painting | naming(Naming) | terms(Term) | advice(Advice)
+// The list of the worker who has the brush, or for the eraser, what's unassigned.
+pub data Reading { sheet: Frozen<Sheet>, chosen: Size = 0 }
+
+pub type Mode = painting | naming(Naming) | terms(Term) | advice(Advice) | reading(Reading)
 
 // `lists` and `piece_counts` are worked out again whenever `plan` changes.
 pub type App {
@@ -149,6 +153,15 @@ pub fn App.take_advice(edit self) {
   :advice(advice) = @mode else return
   @change_to(advice.suggestions[advice.chosen].relief.plan)
   @ask_for_advice()
+}
+
+pub fn App.read_list(edit self) {
+  sheet = match @brush {
+    some(worker) => Sheet.of(@hamlet.value, @lists.rounds[worker])
+    none => Sheet.unassigned(@hamlet.value, @lists.unassigned)
+  }
+
+  @mode = :reading(Reading { sheet: Frozen.of(sheet) })
 }
 
 pub fn App.undo(edit self) {

@@ -1,13 +1,15 @@
 // What the screen shows, and what each key does.
 import extra/term_ui as ui
-import extra/tui { Run, Style }
+import extra/tui { Frame, Run, Style }
 import ./advice_view
-import ./app { Advice, App, Naming }
+import ./app { Advice, App, Naming, Reading }
 import ./crew_view
 import ./map_view
+import ./sheet_view
 import ./terms { Term }
 
-const side_width = 32
+const crew_width = 32
+const list_width = 38
 
 pub fn show(edit app: App) {
   ui.intercept_keys(_ => {
@@ -15,41 +17,47 @@ pub fn show(edit app: App) {
     false
   })
 
-  ui.row(height: :fill, () => {
-    ui.panel(app.hamlet.name, width: :fill, () => painted_map(app))
-    plane = "Plane in {app.plan.terms.days.with_noun("day", "days")}"
-    ui.panel(plane, width: :fixed(side_width), () => crew_view.show(app))
-  })
-
-  if app.mode is :advice(advice) { return advice_keys(edit app, advice) }
-  status_line(app)
-  painting_keys(edit app)
-  match app.mode {
-    :painting | :advice(_) => {}
-    :naming(_) => naming_dialog(edit app)
-    :terms(term) => terms_dialog(edit app, term)
+  if not app.warning.is_empty() { ui.label(app.warning, style: ui.theme().error) }
+  match copy app.mode {
+    :painting => painting_screen(edit app)
+    :naming(_) => {
+      painting_screen(edit app)
+      naming_dialog(edit app)
+    }
+    :terms(term) => {
+      painting_screen(edit app)
+      terms_dialog(edit app, term)
+    }
+    :advice(advice) => advice_screen(edit app, advice)
+    :reading(reading) => reading_screen(edit app, reading)
   }
 }
 
-fn painted_map(app: App) {
-  ui.canvas((edit frame) => {
-    if app.mode is :advice(advice) {
-      return advice_view.draw_map(edit frame, app, advice.suggestions[advice.chosen])
-    }
+fn map_panel(app: App, draw: fn(edit Frame)) {
+  ui.panel(app.hamlet.name, width: :fill, () => ui.canvas(draw))
+}
 
-    var overlay = map_view.areas(app.hamlet.value, app.plan.value)
-    overlay.restyle(app.hamlet.value, app.block(), style => Style {
-      ..style,
-      bold: true,
-      underline: true,
-    })
-
-    map_view.draw(edit frame, app.hamlet.value, overlay, app.hamlet.buildings[app.cursor].square)
+fn map_and_crew(app: App, draw: fn(edit Frame)) {
+  ui.row(height: :fill, () => {
+    map_panel(app, draw)
+    plane = "Plane in {app.plan.terms.days.with_noun("day", "days")}"
+    ui.panel(plane, width: :fixed(crew_width), () => crew_view.show(app))
   })
 }
 
+fn painting_screen(edit app: App) {
+  map_and_crew(app, (edit frame) => {
+    hamlet = app.hamlet.value
+    var overlay = map_view.areas(hamlet, app.plan.value)
+    overlay.restyle(hamlet, app.block(), style => Style { ..style, bold: true, underline: true })
+    map_view.draw(edit frame, hamlet, overlay, hamlet.buildings[app.cursor].square)
+  })
+
+  status_line(app)
+  painting_keys(edit app)
+}
+
 fn status_line(app: App) {
-  if not app.warning.is_empty() { ui.label(app.warning, style: ui.theme().error) }
   if not app.notice.is_empty() { return ui.text(app.notice, style: Style { bold: true }) }
   building = app.hamlet.buildings[app.cursor]
   dwellings = building.dwellings.with_noun("dwelling", "dwellings")
@@ -107,6 +115,7 @@ fn painting_keys(edit app: App) {
     ("d", "drop"),
     ("t", "time"),
     ("s", "suggest"),
+    ("v", "list"),
     ("q", "quit"),
   ])
   if ui.is_pressed(:char('u')) { app.undo() }
@@ -116,14 +125,39 @@ fn painting_keys(edit app: App) {
   if ui.is_pressed(:char('d')) { app.remove_worker() }
   if ui.is_pressed(:char('t')) { app.mode = :terms(:days) }
   if ui.is_pressed(:char('s')) { app.ask_for_advice() }
+  if ui.is_pressed(:char('v')) { app.read_list() }
   if ui.is_pressed(:char('q')) { ui.quit() }
 }
 
-fn advice_keys(edit app: App, advice: Advice) {
+fn advice_screen(edit app: App, advice: Advice) {
+  map_and_crew(
+    app,
+    (edit frame) => advice_view.draw_map(edit frame, app, advice.suggestions[advice.chosen]),
+  )
   advice_view.show(edit app, advice)
   help_line([("↑ ↓", "choose"), ("enter", "make this transfer"), ("esc", "back to painting")])
   if ui.is_pressed(:enter) { app.take_advice() }
   if ui.is_pressed(:escape) { app.mode = :painting }
+}
+
+fn reading_screen(edit app: App, reading: Reading) {
+  ui.row(height: :fill, () => {
+    map_panel(app, (edit frame) => sheet_view.draw_map(edit frame, app, reading))
+    title: Text = if app.brush is some(worker) {
+      "{app.plan.workers[worker]}'s list"
+    } else {
+      "Unassigned"
+    }
+
+    ui.panel(title, width: :fixed(list_width), () => sheet_view.show(edit app, reading))
+  })
+
+  help_line([("↑ ↓", "stop"), ("tab", "next worker"), ("esc", "back to painting")])
+  if ui.is_pressed(:escape) { app.mode = :painting }
+  if ui.is_pressed(:tab) {
+    app.cycle_brush(1)
+    app.read_list()
+  }
 }
 
 fn naming_dialog(edit app: App) {

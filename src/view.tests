@@ -184,3 +184,16 @@ test "both steps of a suggestion are shown, and made together" {
   _ = screen.press("\r")
   expect screen.app.plan.value == painted("CCBBAA")
 }
+
+test "v shows each worker's numbered list and map, and then what's unassigned" {
+  var screen = Screen.new(App.new(drawn(cove), painted("A.AB")))
+  text = screen.press("v")
+  for part in ["Worker A's list", "[ 1] ⌂   ~    2", "1 H0", "2 H2", "3 day 1"] {
+    expect text.contains(part)
+  }
+
+  expect screen.press(down).contains("~  [ 2]")
+  expect screen.press("\t").contains("1 H3")
+  expect screen.press("\t").contains("1 H1")
+  expect screen.press("\x1b").contains("Plane in 3 days")
+}

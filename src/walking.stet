@@ -42,3 +42,17 @@ pub fn steps_from(open: Set<Square>, start: Square) -> Map<Square, u32> {
 
   found
 }
+
+// Returns the squares of a shortest walk, including both ends. There has to be one.
+pub fn squares_between(open: Set<Square>, from: Square, to: Square) -> List<Square> {
+  to_go = steps_from(open, to)
+  var walk: List<Square> = [from], here = from
+  for left in reverse 0..Int(to_go.get(from) else panic("there's no walk")) {
+    sides = Direction.all.map(direction => here.toward(direction))
+    here = sides.first_where(side => to_go.get(side) == u32(left))
+      else panic("each square was found from one that's a step nearer")
+    walk.push(here)
+  }
+
+  walk
+}
