@@ -33,6 +33,7 @@ pub type App {
   pub mode: Mode = :painting,
   pub notice: Text = "",   // shown until the next key
   pub warning: Text = "",  // shown for as long as it applies
+  pub wants_printout: Bool = false,
 }
 
 pub fn App.new(take hamlet: Hamlet, take plan: Plan) -> App {

@@ -12,12 +12,13 @@ import ./hamlet { Hamlet }
 import ./map_file
 import ./plan { Plan }
 import ./plan_file { Loaded }
+import ./printout
 import ./view
 
 // Paints the settlement in MAP into an area for each census taker.
 data Options {
   map: cli.File,
-  folder: cli.File,  // where the plan is kept
+  folder: cli.File,  // where the plan and the pages to print are kept
 }
 
 Options is cli.Cli { map as "MAP", folder as "FOLDER" }
@@ -93,6 +94,18 @@ fn State.autosave(edit self, folder: Path) {
   }
 }
 
+fn print_if_asked(edit app: App, folder: Path) {
+  if not replace(edit app.wants_printout, false) { return }
+  path: Path = "{folder}/sheets.html"
+  io.save(path, printout.pages(app.hamlet.value, app.plan.value, app.lists.value).text()) catch e {
+    app.notice = "The sheets weren't written: {e}"
+    return
+  }
+
+  left = app.hamlet.dwellings_in(app.lists.unassigned).with_noun("dwelling is", "dwellings are")
+  app.notice = "Open {path.display()} in a browser to print it. {left} unassigned."
+}
+
 fn run(options: Options) -> ui.Ending {
   folder = options.folder.path()
   hamlet = load_map(options.map.path())
@@ -101,6 +114,7 @@ fn run(options: Options) -> ui.Ending {
   (ending, received) = terminal.full_screen(time_to_stop, screen => with ScreenIo = screen.io() {
     ui.run(edit state, (edit draft, edit provider) => with ui.View = edit provider {
       draft.autosave(folder)
+      print_if_asked(edit draft.app, folder)
       view.show(edit draft.app)
     })
   }) catch e {

@@ -120,3 +120,22 @@ test "a save that fails is shown and tried again, and printed as a last resort" 
     expect program.terminal_output().contains(`"Shed"`)
   })
 }
+
+test "p writes the sheets, even with q right behind it, or says why it couldn't" with scenarios {
+  scenarios.run(main, autostart: false, () => {
+    write_file("cove.txt", cove)
+    program = open_cove()
+    press(
+      program,
+      "nAda\r p",
+      "Open work/sheets.html in a browser to print it. 1 dwelling is unassigned.",
+    )
+    wait(1s)
+    set_disk_fault(:full)
+    press(program, "p", "The sheets weren't written")
+    set_disk_fault(:ok)
+    program.type_text("nBo\rpq")
+    expect program.wait_for_exit(1s) == 0
+    expect read_file("work/sheets.html") is some(sheets) and sheets.contains("Bo: area B of Cove")
+  })
+}

@@ -109,13 +109,14 @@ fn painting_keys(edit app: App) {
   if ui.is_pressed(:char('b')) { app.paint_block() }
 
   help_line([
-    ("u y", "undo redo"),
+    ("u y", "undo/redo"),
     ("n", "new"),
-    ("r", "rename"),
+    ("r", "name"),
     ("d", "drop"),
     ("t", "time"),
     ("s", "suggest"),
     ("v", "list"),
+    ("p", "print"),
     ("q", "quit"),
   ])
   if ui.is_pressed(:char('u')) { app.undo() }
@@ -126,6 +127,7 @@ fn painting_keys(edit app: App) {
   if ui.is_pressed(:char('t')) { app.mode = :terms(:days) }
   if ui.is_pressed(:char('s')) { app.ask_for_advice() }
   if ui.is_pressed(:char('v')) { app.read_list() }
+  if ui.is_pressed(:char('p')) { app.wants_printout = true }
   if ui.is_pressed(:char('q')) { ui.quit() }
 }
 

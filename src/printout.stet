@@ -1,0 +1,94 @@
+// The pages to print: one for the crew leader, and one for each worker. They're all one file, so a
+// page from an older plan can't be left among them.
+import markup
+import ./ground { Square }
+import ./hamlet { Hamlet }
+import ./lists { Lists, Round, Verdict }
+import ./paper_map
+import ./plan { Plan, letter }
+import ./sheet { Sheet }
+
+const style: Html = embed "printout.html"
+
+table explanation(verdict: Verdict) -> Str {
+  :on_time  => ""
+  :late     => "That's more than there's time for."
+  :long_day => "Some stops take more than a working day to reach, visit and walk back from."
+  :no_path  => "Getting to the stops that have no path is not counted."
+}
+
+pub fn pages(hamlet: Hamlet, plan: Plan, lists: Lists) -> Html {
+  var sections: List<Html> = [overview(hamlet, plan, lists)]
+  for worker, round in lists.rounds { sections.push(worker_page(hamlet, plan, worker, round)) }
+  """
+    <!doctype html><meta charset="utf-8"><title>{hamlet.name}</title>
+    {style}{sections}
+    """
+}
+
+fn overview(hamlet: Hamlet, plan: Plan, lists: Lists) -> Html {
+  var labels = Map<Square, Text>(), rows = List<Html>()
+  for building, owner in plan.owners {
+    labels[hamlet.buildings[building].square] = if owner is some(worker) {
+      "{letter(worker)}"
+    } else {
+      "?"
+    }
+  }
+
+  for worker, round in lists.rounds {
+    dwellings = hamlet.dwellings_in(round.stops)
+    days = "{plan.terms.in_days(round.load)} of {plan.terms.days}, {round.verdict.words}"
+    rows.push(
+      "<tr><td>{letter(worker)}</td><td>{plan.workers[worker]}</td><td>{dwellings}</td><td>{days}</td></tr>\n"
+    )
+  }
+
+  left = hamlet.dwellings_in(lists.unassigned).with_noun("dwelling", "dwellings")
+  """
+    <section><h1>{hamlet.name}</h1>
+    {paper_map.draw(hamlet, labels, Set())}
+    <table><tr><th>Area</th><th>Worker</th><th>Dwellings</th><th>Days</th></tr>
+    {rows}</table>
+    <h2>Unassigned: {left}</h2>
+    {visiting_list(hamlet, Sheet.unassigned(hamlet, lists.unassigned))}</section>
+
+    """
+}
+
+fn worker_page(hamlet: Hamlet, plan: Plan, worker: Size, round: Round) -> Html {
+  sheet = Sheet.of(hamlet, round)
+  var labels = Map<Square, Text>()
+  for index, line in sheet.lines {
+    labels[hamlet.buildings[line.building].square] = "{index + 1}"
+  }
+
+  dwellings = hamlet.dwellings_in(round.stops).with_noun("dwelling", "dwellings")
+  days = plan.terms.days.with_noun("day", "days")
+  """
+    <section><h1>{plan.workers[worker]}: area {letter(worker)} of {hamlet.name}</h1>
+    <p>{dwellings} and {round.metres(hamlet).with_commas()} m on foot take about {plan.terms.in_days(round.load)} of the {days} before the plane. {explanation(round.verdict)}</p>
+    {paper_map.draw(hamlet, labels, sheet.trail)}
+    <p>Each day starts and ends at @. Your paths are the dark ones, and north is up.</p>
+    {visiting_list(hamlet, sheet)}</section>
+
+    """
+}
+
+// Each dwelling gets a box to tick.
+fn visiting_list(hamlet: Hamlet, sheet: Sheet) -> Html {
+  if sheet.lines.is_empty() { return "" }
+  var rows = List<Html>()
+  for index, line in sheet.lines {
+    building = hamlet.buildings[line.building]
+    boxes = "☐ ".repeat(building.dwellings)
+    rows.push(
+      "<tr><td>{index + 1}</td><td>{building.name}</td><td>{building.dwellings}</td><td>{line.when}</td><td>{boxes}</td></tr>\n"
+    )
+  }
+
+  """
+    <table><tr><th>Stop</th><th>Building</th><th>Dwellings</th><th>When</th><th>Done</th></tr>
+    {rows}</table>
+    """
+}
