@@ -1,0 +1,87 @@
+#!/usr/bin/env python3
+# Runs the built program, PROGRAM, on a town as large as any in the Arctic, and times each key.
+import json
+import os
+import pty
+import re
+import select
+import sys
+import termios
+import time
+
+SIDE = int(sys.argv[1]) if len(sys.argv) > 1 else 120  # in squares
+WORKERS = int(sys.argv[2]) if len(sys.argv) > 2 else 15
+
+
+def symbol(column, row):
+    """A grid of streets, and a river that every fifth of them crosses."""
+    if column == row == 0:
+        return "@"
+    if column == SIDE // 2 + 1:
+        return "=" if row % 20 == 0 else "~"
+    if row % 4 == 0 or column % 12 == 0:
+        return "#"
+    return "o" if row % 2 == 1 and column % 2 == 0 and row < SIDE - 1 else "."
+
+
+def write_town():
+    """Writes the map, and a plan in which the last worker has nothing. Returns the areas."""
+    lines, areas = ["name: Town", "metres per square: 20"], [[] for _ in range(WORKERS)]
+    for row in range(SIDE):
+        drawing = "".join(symbol(column, row) for column in range(SIDE))
+        names = [f"House {row}-{column}" for column in range(SIDE) if drawing[column] == "o"]
+        lines.append(f"|{drawing}| " + "; ".join(f"{name}=2" for name in names))
+        street = (row + 1) // 4
+        areas[street // 2 * (WORKERS - 1) // (SIDE // 8 + 1)] += names
+
+    workers = [{"name": f"Worker {n}", "buildings": area} for n, area in enumerate(areas)]
+    os.makedirs("work", exist_ok=True)
+    with open("town.txt", "w") as file:
+        file.write("\n".join(lines))
+    with open("work/plan.json", "w") as file:
+        json.dump({"hamlet": "Town", "terms": {}, "workers": workers}, file)
+    return areas
+
+
+def press(terminal, keys, expected):
+    """Types the keys, and waits until the program draws the text."""
+    start, output = time.monotonic(), b""
+    os.write(terminal, keys.encode())
+    while expected.encode() not in output:
+        assert select.select([terminal], [], [], 60)[0], f"no {expected!r} after {keys!r}"
+        output += os.read(terminal, 1 << 16)
+    print(f"{keys!r}: {time.monotonic() - start:.2f} s")
+
+
+painted = write_town()
+buildings = [name for area in painted for name in area]
+print(len(buildings), "buildings")
+child, terminal = pty.fork()
+if child == 0:
+    termios.tcsetwinsize(0, (50, 160))
+    os.execv(os.environ["PROGRAM"], ["walking_areas", "town.txt", "work"])
+
+press(terminal, "", "Plane in 3 days")
+press(terminal, "s", "Transfers that ease")
+press(terminal, "\r\x1b", "Its block has")
+press(terminal, "v", "'s list")
+press(terminal, "\x1b", "Its block has")
+press(terminal, "p", "0 dwellings are unassigned")
+os.write(terminal, b"q")
+try:
+    while os.read(terminal, 1 << 16):
+        pass
+except OSError:
+    pass  # That's how Linux ends a terminal's output.
+
+_, status, usage = os.wait4(child, 0)
+assert status == 0, status
+print(usage.ru_maxrss // 1024, "MB")
+with open("work/sheets.html", encoding="utf-8") as file:
+    sheets = file.read()
+assert sorted(re.findall(r"<td>(House [^<]*)</td>", sheets)) == sorted(buildings)
+assert sheets.count("☐") == 2 * len(buildings)
+with open("work/plan.json") as file:
+    areas = [worker["buildings"] for worker in json.load(file)["workers"]]
+assert areas != painted, "the transfer wasn't saved"
+assert sorted(name for area in areas for name in area) == sorted(buildings)
