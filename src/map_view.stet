@@ -104,7 +104,10 @@ fn mark_at(hamlet: Hamlet, overlay: Overlay, square: Square) -> Mark? {
     :land => Mark { text: "  ", style: Style { background } }
     :water => Mark { text: "~ ", style: Style { color: ripple, background: water } }
     :lot => Mark { text: "⌂ ", style: Style { color: gravel, background } }
-    :bridge => Mark { text: line, style: Style { color: white, background: water, bold: true } }
+    :bridge => Mark {
+      text: line.replace("──", "══").replace("│", "║"),
+      style: Style { color: white, background: water, bold: true },
+    }
     :path if square == hamlet.base => Mark {
       text: if joins.has(:east) { "@─" } else { "@ " },
       style: Style { color: white, background, bold: true },

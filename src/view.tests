@@ -1,6 +1,7 @@
 // A Session runs the view with no terminal.
 import ./ground { Direction }
-import ./helpers { drawn, painted, tern_inlet }
+import ./helpers { drawn, painted, seeded_drawing, seeded_plan, tern_inlet }
+import ./lists { Lists }
 import ./plan { Plan }
 
 const right = "\x1b[C"
@@ -30,7 +31,7 @@ fn open_cove() -> Screen { Screen.new(App.new(drawn(cove), Plan.new(4))) }
 test "the map shows paths, water, the base and each building's dwellings" {
   var screen = open_cove()
   text = screen.press("")
-  for row in ["[·1] ·2  ~   ·3", "@───┬──────── ", "│   ~", "│ ·1~"] { expect text.contains(row) }
+  for row in ["[·1] ·2  ~   ·3", "@───┬───══─── ", "│   ~", "│ ·1~"] { expect text.contains(row) }
 }
 
 test "the arrows go from building to building" {
@@ -196,4 +197,26 @@ test "v shows each worker's numbered list and map, and then what's unassigned" {
   expect screen.press("\t").contains("1 H3")
   expect screen.press("\t").contains("1 H1")
   expect screen.press("\x1b").contains("Plane in 3 days")
+}
+
+const all_keys = [
+  "\x1b[A", "\x1b[B", "\x1b[C", "\x1b[D", ".", "g", "\t", "A", "C", "x", " ", "b", "u", "y",
+  "nDi\r", "r", "d", "t", "s", "v", "\r", "\x1b",
+]
+
+test "any keys on any screen leave every dwelling on one list or unassigned" (
+  seed: u16,
+  choices: List<u8>,
+  size: (u8, u8),
+) {
+  hamlet = drawn(seeded_drawing(seed))
+  var screen = Screen.new(App.new(hamlet, seeded_plan(hamlet, seed)))
+  screen.session.resize((size.0 % 100, size.1 % 30))
+  for choice in choices.first_items(30) {
+    _ = screen.press(all_keys[choice % all_keys.size])
+    lists = screen.app.lists.value
+    expect lists == Lists.of(hamlet, screen.app.plan.value)
+    listed = lists.rounds.flat_map(round => copy round.stops) + lists.unassigned
+    expect listed.sorted() == List.filled_by(hamlet.buildings.size, building => building)
+  }
 }
