@@ -28,6 +28,9 @@ const time_to_stop = 5s
 
 const save_delay = 200ms
 
+// With no Alt, a key that quickly follows Esc is still read as itself.
+const keys_only = ui.Options { uses_mouse: false, uses_alt: false }
+
 type Failure { message: Text }
 
 // `saved` is the plan that the folder holds.
@@ -112,7 +115,7 @@ fn run(options: Options) -> ui.Ending {
   _lock = claim_folder(folder)
   var state = State.open(hamlet, folder)
   (ending, received) = terminal.full_screen(time_to_stop, screen => with ScreenIo = screen.io() {
-    ui.run(edit state, (edit draft, edit provider) => with ui.View = edit provider {
+    ui.run(edit state, keys_only, (edit draft, edit provider) => with ui.View = edit provider {
       draft.autosave(folder)
       print_if_asked(edit draft.app, folder)
       view.show(edit draft.app)

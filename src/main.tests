@@ -139,3 +139,10 @@ test "p writes the sheets, even with q right behind it, or says why it couldn't"
     expect read_file("work/sheets.html") is some(sheets) and sheets.contains("Bo: area B of Cove")
   })
 }
+
+test "a key right behind Esc isn't lost" with scenarios {
+  scenarios.run(main, autostart: false, () => {
+    write_file("cove.txt", cove)
+    press(open_cove(), "t\x1b.", "Shed: 1 dwelling")
+  })
+}
