@@ -25,11 +25,15 @@ pub data Lists { rounds: List<Round>, unassigned: List<Size> }
 pub fn Lists.of(hamlet: Hamlet, plan: Plan) -> Lists {
   claim result.rounds.size == plan.workers.size
 
-  // A building is on its owner's list once, and on no other.
+  // A building is on its owner's list once, and on no other. With no owner, it's unassigned.
   claim every worker, round in result.rounds {
     every building: Size {
       round.stops.count_of(building) == if plan.is_owner(worker, building) { 1 } else { 0 }
     }
+  }
+
+  claim every building: Size {
+    result.unassigned.count_of(building) == if plan.is_owner(none, building) { 1 } else { 0 }
   }
 
   // No building is forgotten or visited twice.
@@ -66,6 +70,7 @@ pub fn Round.of(hamlet: Hamlet, terms: Terms, area: [Size]) -> Round {
   // Nobody is told that they're on time whose visits and walking don't fit before the plane.
   claim if result.verdict is :on_time {
     result.days.size <= terms.days
+      and every stop in area { hamlet.places[stop] is not none }
       and every day in result.days { fits_in_a_day(hamlet, terms, day) }
       and result.days.sum(day => day.visits.size)
         == area.sum(stop => hamlet.buildings[stop].dwellings)
