@@ -7,9 +7,12 @@
   get in the way.
 - **What about a dwelling that no path reaches, such as a cabin on an island?** It can be painted,
   and comes last on its list, marked "no path". Its visits are counted and the trip isn't, so that
-  area is never shown as on time. Nor is it connected, so it takes no part in a suggested transfer.
+  area is never shown as on time. Nor is it connected, so it takes no part in a suggested transfer,
+  and it's best to paint such a building last.
 - **What is a block?** The map gives none, so a block is the buildings along one stretch of path
   between junctions, on both sides.
+- **Where does the map come from?** The spec names no format, so it's a grid that can be drawn in a
+  text editor. Nothing imports a GIS file.
 
 ## Rules that must always hold
 1. Every dwelling is on exactly one list, or is shown as unassigned.
@@ -19,3 +22,28 @@
 5. A walking estimate never takes a shortcut across water.
 6. Nobody is shown as on time whose visits and walking don't fit before the plane.
 7. What I've painted isn't lost: it's there when I come back, and I can undo a slip.
+
+## Other rules
+- A new plan has 3 days of 7 hours, 20 minutes at each dwelling, and a pace of 50 metres a minute.
+- Each day is a loop from the base, filled with the visits that leave time to walk back. A large
+  building may take its one worker more than a day.
+- The estimate counts every day but the last in full, and is rounded up to a tenth of a day.
+- A visit that no working day has room for gets a long day of its own, and is marked "overtime".
+- A door is on whichever path beside the building is nearest to the base.
+- A transfer takes along whatever it would cut off from the giver, such as the rest of a dead end.
+- If no single transfer helps, a suggestion may have two steps, in which a neighbour first passes
+  something on to make room. Each step leaves its two areas connected, and they're undone together.
+- A worker with no area has no border, so may be offered any part of the heaviest area.
+- Unassigned buildings are never part of a suggestion.
+- Two workers can't share a name, whatever its case. Their letters start again after Z, and move up
+  when a worker is dropped.
+- On the screen's map, a stop's number shows only its last two digits. On paper it's whole.
+- The plan is saved within a fifth of a second of a change, and at any exit. If that fails, the
+  screen says so and it's tried again, and at the exit the plan is printed instead.
+- Undo goes back to when the program was started.
+- The sheets are written only by `p`, so press it again after a change.
+- A folder can be open in one window at a time.
+- The plan knows buildings by name. One that's new on the map is unassigned, and one that's gone is
+  named at the start. A plan that's damaged, or is for another hamlet, is refused and left as it is.
+- A number outside its range is refused: up to 10,000 dwellings in a building or metres in a square,
+  366 days, 24 hours a day, a day's minutes at a dwelling, and 1,000 metres a minute.
