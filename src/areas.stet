@@ -87,6 +87,7 @@ pub fn is_connected(hamlet: Hamlet, plan: Plan, worker: Size) -> Bool {
     }
   }
 
+  // These are the squares and the spot that `is_one_piece` asks for.
   prove is_joined_by(hamlet, plan.owners, worker, open, start)
   true
 }

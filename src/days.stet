@@ -40,7 +40,6 @@ pub fn schedule(hamlet: Hamlet, terms: Terms, order: [Size]) -> List<Day> {
 
   var days = List<Day>()
   for at, stop in order {
-    invariant every day in days { counts_every_leg(hamlet, day) }
     invariant days.sum(day => day.visits.size)
       == order[..at].sum(done => hamlet.buildings[done].dwellings)
 

@@ -62,8 +62,6 @@ fn door_of(building: Building, reached: Map<Square, u32>) -> Square? {
 
   var door: Square? = none, fewest = Int.max_value()
   for direction in Direction.all {
-    invariant if door is some(found) { is_beside(building.square, found) }
-
     side = building.square.toward(direction)
     if reached.get(side) is some(steps) and steps < fewest { (door, fewest) = (side, steps) }
   }

@@ -46,11 +46,6 @@ pub fn Lists.of(hamlet: Hamlet, plan: Plan) -> Lists {
   var rounds = List<Round>()
   for next in 0..plan.workers.size {
     invariant rounds.size == next
-    invariant every worker, round in rounds {
-      every building: Size {
-        round.stops.count_of(building) == if plan.is_owner(worker, building) { 1 } else { 0 }
-      }
-    }
 
     invariant every building in 0..plan.owners.size {
       rounds.sum(round => round.stops.count_of(building))

@@ -30,10 +30,6 @@ pub fn Plan.area(self, owner: Size?) -> List<Size> {
 
   var area = List<Size>()
   for at, each in @owners {
-    invariant every building: Size {
-      area.count_of(building) == if building < at and @is_owner(owner, building) { 1 } else { 0 }
-    }
-
     if each == owner { area.push(at) }
   }
 

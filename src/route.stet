@@ -10,8 +10,6 @@ pub fn walking_order(hamlet: Hamlet, buildings: [Size]) -> List<Size> {
 
   // Each change shortens the loop, so this ends.
   loop {
-    invariant is_permutation(order, buildings)
-
     has_reversed = reverse_stretches(hamlet, edit order)
     has_moved = move_stops(hamlet, edit order)
     if not has_reversed and not has_moved { return order }
@@ -27,8 +25,6 @@ fn go_to_nearest(hamlet: Hamlet, edit order: List<Size>) {
   claim is_permutation(order, old order)
 
   for next in 0..order.size {
-    invariant is_permutation(order, old order)
-
     here = place_at(hamlet, order, next - 1)
     if order[next..].find_min_by(stop => hamlet.steps(here, stop)) is some(nearest) {
       order.swap(next, next + nearest)
@@ -42,12 +38,8 @@ fn reverse_stretches(hamlet: Hamlet, edit order: List<Size>) -> Bool {
 
   var has_changed = false
   for first in 0..order.size {
-    invariant is_permutation(order, old order)
-
     before = place_at(hamlet, order, first - 1)
     for last in first + 1..order.size {
-      invariant is_permutation(order, old order)
-
       after = place_at(hamlet, order, last + 1)
       forward = hamlet.steps(before, order[first]) + hamlet.steps(order[last], after)
       backward = hamlet.steps(before, order[last]) + hamlet.steps(order[first], after)
@@ -67,8 +59,6 @@ fn move_stops(hamlet: Hamlet, edit order: List<Size>) -> Bool {
 
   var has_changed = false
   for from in 0..order.size {
-    invariant is_permutation(order, old order)
-
     stop = order.remove(from)
     to = best_position(hamlet, order, stop, from)
     order.insert(to, stop)

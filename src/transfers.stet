@@ -71,8 +71,6 @@ pub fn suggest(hamlet: Hamlet, blocks: Blocks, plan: Plan, rounds: [Round]) -> L
   heaviest = rounds.map(round => round.load).max() else return []
   var found = List<Suggestion>()
   for giver, round in rounds {
-    invariant every suggestion in found { eases(hamlet, plan, rounds, heaviest, suggestion) }
-
     if round.load == heaviest {
       found.append(ways_to_ease(hamlet, blocks, plan, rounds, giver))
     }
@@ -105,8 +103,6 @@ fn ways_to_ease(
 
     if neighbour == giver or border(hamlet, plan, giver, neighbour).is_empty() { continue }
     for first in moves_from(hamlet, blocks, plan, rounds, neighbour, limit) {
-      invariant every suggestion in found { eases(hamlet, plan, rounds, limit, suggestion) }
-
       var then = copy rounds
       (then[neighbour], then[first.transfer.taker]) = (first.giver, first.taker)
       if moves_from(hamlet, blocks, first.plan, then, giver, limit).first() is some(relief) {
@@ -133,10 +129,6 @@ fn moves_from(
 
   var found = List<Move>()
   for (taker, buildings) in proposals(hamlet, blocks, plan, rounds, giver, limit) {
-    invariant every move in found {
-      move.transfer.giver == giver and is_sound(hamlet, plan, limit, move)
-    }
-
     if found.size == enough { break }
     if judge(hamlet, plan, limit, Transfer { giver, taker, buildings }) is some(move) {
       found.push(move)

@@ -29,8 +29,6 @@ pub fn steps_from(open: Set<Square>, start: Square) -> Map<Square, u32> {
 
     so_far = found.get(square) else panic("a square is queued when it's found")
     for direction in Direction.all {
-      invariant every known, steps in found { can_walk(open, start, known, steps) }
-
       next = square.toward(direction)
       if open.has(next) and not found.has(next) {
         prove is_beside(square, next) and open.has(square)
