@@ -10,7 +10,7 @@ pub type Ground {
   pub readonly rows: List<List<Terrain>>,
   pub readonly paths: Set<Square>,  // all that anybody may walk on
 }
-  claim every square in @paths { is_walkway(@rows, square) }
+  claim every square: Square { @paths.has(square) == is_walkway(@rows, square) }
 
 spec fn is_walkway(rows: [List<Terrain>], square: Square) -> Bool {
   0 <= square.row < rows.size

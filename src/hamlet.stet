@@ -1,6 +1,8 @@
 // The settlement as its map gives it. Nothing here changes while the program runs.
+part proofs/hamlet
+
 import ./ground { Direction, Ground, Square }
-import ./walking { can_walk, is_beside, steps_from }
+import ./walking { can_walk, is_beside, is_shortest, steps_from }
 
 pub type Dwellings = Int where 1 <= it <= 10_000
 pub type Scale = Int where 1 <= it <= 10_000
@@ -24,13 +26,41 @@ pub type Hamlet {
   pub readonly places: List<Square?>,
   distances: List<List<u32?>>,
 }
+  claim @places.size == @buildings.size + 1 and @places[@buildings.size] == @base
+  claim every at, building in @buildings { is_door(@ground.paths, @base, building, @places[at]) }
   claim are_walks(@ground.paths, @places, @distances)
 
+// A door is beside its building, and can be walked to from the base. No other side is nearer, and a
+// building lacks a door only if none of its sides can be walked to.
+spec fn is_door(paths: Set<Square>, base: Square, building: Building, place: Square?) -> Bool {
+  opaque
+
+  match place {
+    some(door) => is_beside(building.square, door) and any steps: u32 {
+      can_walk(paths, base, door, steps) and is_no_side_within(paths, base, building, steps - 1)
+    }
+    none => every steps: Int { is_no_side_within(paths, base, building, steps) }
+  }
+}
+
+spec fn is_no_side_within(
+  paths: Set<Square>,
+  base: Square,
+  building: Building,
+  limit: Int,
+) -> Bool {
+  every side: Square {
+    every steps: Int {
+      if is_beside(building.square, side) and can_walk(paths, base, side, steps) { steps > limit }
+    }
+  }
+}
+
 spec fn is_walk(paths: Set<Square>, from: Square?, to: Square?, distance: u32?) -> Bool {
-  if distance is some(steps) {
-    from is some(start) and to is some(end) and can_walk(paths, start, end, steps)
+  if from is some(start) and to is some(end) {
+    is_shortest(paths, start, end, distance)
   } else {
-    true
+    distance is none
   }
 }
 
@@ -51,6 +81,10 @@ pub fn Hamlet.new(
 ) -> Hamlet {
   reached = steps_from(ground.paths, base)
   var places = buildings.map(building => door_of(building, reached))
+  prove every at, building in buildings { is_door(ground.paths, base, building, places[at]) } by {
+    nearest_side_is_door(ground.paths, base, reached, building, places[at])
+  }
+
   places.push(base)
   distances = places.map(place => distances_from(ground.paths, place, places))
   Hamlet { name, metres_per_square, ground, base, buildings, landmarks, places, distances }
@@ -58,7 +92,7 @@ pub fn Hamlet.new(
 
 // A building's door is on the path beside it that's nearest to the base.
 fn door_of(building: Building, reached: Map<Square, u32>) -> Square? {
-  claim if result is some(door) { is_beside(building.square, door) }
+  claim is_nearest_side(building, reached, result)
 
   var door: Square? = none, fewest = Int.max_value()
   for direction in Direction.all {
@@ -89,10 +123,13 @@ pub spec fn Hamlet.distance(self, from: Int, to: Int) -> Int {
 
 // Returns how many squares it is from one place to another. There has to be a path to both.
 pub fn Hamlet.steps(self, from: Size, to: Size) -> Size {
-  // No distance is a shortcut: it's the length of a walk that stays on paths and bridges.
+  // No distance is a shortcut or a detour: it's the shortest walk that stays on paths and bridges.
   claim @places[from] is some(start)
     and @places[to] is some(end)
     and can_walk(@ground.paths, start, end, result)
+    and every other: Int {
+      if can_walk(@ground.paths, start, end, other) { result <= other }
+    }
 
   claim result == @distance(from, to)
 

@@ -1,4 +1,6 @@
 // Finds how far it is on foot. Every distance in the program comes from here.
+part proofs/walking
+
 import ./ground { Direction, Square }
 
 pub spec fn is_beside(a: Square, b: Square) -> Bool {
@@ -8,6 +10,7 @@ pub spec fn is_beside(a: Square, b: Square) -> Bool {
 // Whether there's a walk of exactly this many steps, each to a square beside the last, that never
 // leaves the open squares.
 pub spec fn can_walk(open: Set<Square>, from: Square, to: Square, steps: Int) -> Bool {
+  claim if result { open.has(from) and open.has(to) and steps >= 0 }
   decreases steps
 
   if steps <= 0 { return steps == 0 and from == to and open.has(to) }
@@ -16,9 +19,17 @@ pub spec fn can_walk(open: Set<Square>, from: Square, to: Square, steps: Int) ->
   }
 }
 
+// Whether this is the length of the shortest walk. If it's none, there's no walk at all.
+pub spec fn is_shortest(open: Set<Square>, from: Square, to: Square, length: u32?) -> Bool {
+  (if length is some(fewest) { can_walk(open, from, to, fewest) }) and every steps: Int {
+    if can_walk(open, from, to, steps) { length is some(fewest) and fewest <= steps }
+  }
+}
+
 // Returns the fewest steps to each square that can be reached without leaving the open ones.
 pub fn steps_from(open: Set<Square>, start: Square) -> Map<Square, u32> {
   claim every square, steps in result { can_walk(open, start, square, steps) }
+  claim every square: Square { is_shortest(open, start, square, result.get(square)) }
 
   var found = Map<Square, u32>(), queue = Deque<Square>()
   if not open.has(start) { return found }
@@ -26,9 +37,32 @@ pub fn steps_from(open: Set<Square>, start: Square) -> Map<Square, u32> {
   queue.push_back(start)
   while queue.pop_front() is some(square) {
     invariant every known, steps in found { can_walk(open, start, known, steps) }
+    invariant found.get(start) == 0
+    invariant is_nearest_first(found, queue.items())
+    invariant every known, _ in found {
+      queue.items().has(known) or is_explored(open, found, known)
+    }
 
     so_far = found.get(square) else panic("a square is queued when it's found")
-    for direction in Direction.all {
+    for at, direction in Direction.all {
+      invariant every known, steps in found { can_walk(open, start, known, steps) }
+      invariant found.get(start) == 0 and found.get(square) == so_far
+      invariant every _, steps in found { steps <= so_far + 1 }
+      invariant every queued in queue.items() {
+        found.get(queued) is some(steps) and so_far <= steps
+      }
+
+      invariant is_nearest_first(found, queue.items())
+      invariant every known, _ in found {
+        known == square or queue.items().has(known) or is_explored(open, found, known)
+      }
+
+      invariant every done in 0..at {
+        every side in open {
+          if is_toward(square, Direction.all[done], side) { found.has(side) }
+        }
+      }
+
       next = square.toward(direction)
       if open.has(next) and not found.has(next) {
         prove is_beside(square, next) and open.has(square)
@@ -36,8 +70,11 @@ pub fn steps_from(open: Set<Square>, start: Square) -> Map<Square, u32> {
         queue.push_back(next)
       }
     }
+
+    prove is_explored(open, found, square)
   }
 
+  proof all_explored_is_shortest(open, start, found)
   found
 }
 
