@@ -8,15 +8,62 @@ pub data Day { visits: List<Size>, steps: Int }
 
 // The distance from the base through each of these buildings in turn.
 spec fn steps_out(hamlet: Hamlet, visits: [Size]) -> Int {
+  claim result >= 0
+
   last = visits.last() else return 0
   earlier = visits[..visits.size - 1]
   steps_out(hamlet, earlier) + hamlet.distance(earlier.last() else hamlet.buildings.size, last)
 }
 
+// The same, and then back to the base.
+pub spec fn loop_steps(hamlet: Hamlet, visits: [Size]) -> Int {
+  last = visits.last() else return 0
+  steps_out(hamlet, visits) + hamlet.distance(last, hamlet.buildings.size)
+}
+
 // Whether a day counts every leg of its walk, at its distance by paths.
 pub spec fn counts_every_leg(hamlet: Hamlet, day: Day) -> Bool {
-  day.visits.last() is some(last)
-    and day.steps == steps_out(hamlet, day.visits) + hamlet.distance(last, hamlet.buildings.size)
+  day.visits.size > 0 and day.steps == loop_steps(hamlet, day.visits)
+}
+
+// Whether these visits, with the walk out and back, fit in the working hours. Nothing is rounded.
+pub spec fn fits_in_a_day(hamlet: Hamlet, terms: Terms, visits: [Size]) -> Bool {
+  spare_minutes = terms.hours_per_day * 60 - visits.size * terms.minutes_per_dwelling
+  loop_steps(hamlet, visits) * hamlet.metres_per_square <= spare_minutes * terms.metres_per_minute
+}
+
+// The minutes for some visits and some walking, which is rounded up to a whole minute.
+pub spec fn minutes_for(hamlet: Hamlet, terms: Terms, visits: Int, steps: Int) -> Int {
+  metres = steps * hamlet.metres_per_square
+  visits * terms.minutes_per_dwelling
+    + (metres + terms.metres_per_minute - 1).floor_div(terms.metres_per_minute)
+}
+
+// Each of these buildings in turn, once for each of its dwellings.
+pub spec fn visits_to(hamlet: Hamlet, stops: [Size]) -> [Size] {
+  last = stops.last() else return []
+  visits_to(hamlet, stops[..stops.size - 1]) + repeated(last, hamlet.dwellings_at(last))
+}
+
+spec fn repeated(stop: Size, times: Int) -> [Size] {
+  if times <= 0 { [] } else { repeated(stop, times - 1) + [stop] }
+}
+
+// The visits of all these days, in the order that they're made.
+pub spec fn visits_in(days: [Day]) -> [Size] {
+  last = days.last() else return []
+  visits_in(days[..days.size - 1]) + last.visits
+}
+
+// A day runs over only if it has a single visit, and ends only if it has no time for the next.
+pub spec fn are_full_days(hamlet: Hamlet, terms: Terms, days: [Day]) -> Bool {
+  every at, day in days {
+    counts_every_leg(hamlet, day)
+      and (day.visits.size == 1 or fits_in_a_day(hamlet, terms, day.visits))
+      and if at > 0 {
+        not fits_in_a_day(hamlet, terms, days[at - 1].visits + [day.visits[0]])
+      }
+  }
 }
 
 pub fn Day.minutes(self, hamlet: Hamlet, terms: Terms) -> Int {
@@ -28,6 +75,11 @@ fn working_minutes(hamlet: Hamlet, terms: Terms, visits: Int, steps: Int) -> Int
   claim (result - visits * terms.minutes_per_dwelling) * terms.metres_per_minute
     >= steps * hamlet.metres_per_square
 
+  claim result == minutes_for(hamlet, terms, visits, steps)
+  claim (result <= terms.hours_per_day * 60)
+    == (steps * hamlet.metres_per_square
+      <= (terms.hours_per_day * 60 - visits * terms.minutes_per_dwelling) * terms.metres_per_minute)
+
   walking = (steps * hamlet.metres_per_square).ceil_div(terms.metres_per_minute)
   visits * terms.minutes_per_dwelling + walking
 }
@@ -35,16 +87,19 @@ fn working_minutes(hamlet: Hamlet, terms: Terms, visits: Int, steps: Int) -> Int
 // Fills each day with the visits that leave time to walk back. A day has at least one visit,
 // however long that makes it, and a large building may take the same worker more than one day.
 pub fn schedule(hamlet: Hamlet, terms: Terms, order: [Size]) -> List<Day> {
-  claim every day in result { counts_every_leg(hamlet, day) }
+  claim are_full_days(hamlet, terms, result)
+  claim visits_in(result) == visits_to(hamlet, order)
   claim result.sum(day => day.visits.size) == order.sum(stop => hamlet.buildings[stop].dwellings)
 
   var days = List<Day>()
   for at, stop in order {
     invariant days.sum(day => day.visits.size)
       == order[..at].sum(done => hamlet.buildings[done].dwellings)
+    invariant visits_in(days) == visits_to(hamlet, order[..at])
 
     for visited in 0..hamlet.buildings[stop].dwellings {
-      invariant every day in days { counts_every_leg(hamlet, day) }
+      invariant are_full_days(hamlet, terms, days)
+      invariant visits_in(days) == visits_to(hamlet, order[..at]) + repeated(stop, visited)
       invariant days.sum(day => day.visits.size)
         == order[..at].sum(done => hamlet.buildings[done].dwellings) + visited
 
@@ -56,8 +111,9 @@ pub fn schedule(hamlet: Hamlet, terms: Terms, order: [Size]) -> List<Day> {
 }
 
 fn add_visit(hamlet: Hamlet, terms: Terms, edit days: List<Day>, stop: Size) {
-  proved require every day in days { counts_every_leg(hamlet, day) }
-  claim every day in days { counts_every_leg(hamlet, day) }
+  proved require are_full_days(hamlet, terms, days)
+  claim are_full_days(hamlet, terms, days)
+  claim visits_in(days) == visits_in(old days) + [stop]
   claim days.sum(day => day.visits.size) == (old days).sum(day => day.visits.size) + 1
 
   base = hamlet.base_place()

@@ -136,6 +136,11 @@ pub fn Hamlet.steps(self, from: Size, to: Size) -> Size {
   @distances[from][to] else panic("places that the base reaches can reach each other")
 }
 
+// It's 0 for a number that isn't a building's.
+pub spec fn Hamlet.dwellings_at(self, building: Int) -> Int {
+  if @buildings.get(building) is some(found) { found.dwellings } else { 0 }
+}
+
 pub fn Hamlet.dwellings_in(self, buildings: [Size]) -> Int {
   buildings.sum(building => Int(@buildings[building].dwellings))
 }

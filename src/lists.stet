@@ -1,5 +1,5 @@
 // Works out each worker's visiting list and estimate from the plan.
-import ./days { Day, counts_every_leg, schedule }
+import ./days { Day, counts_every_leg, fits_in_a_day, schedule }
 import ./hamlet { Hamlet }
 import ./plan { Plan }
 import ./route { walking_order }
@@ -66,7 +66,7 @@ pub fn Round.of(hamlet: Hamlet, terms: Terms, area: [Size]) -> Round {
   claim if result.verdict is :on_time {
     result.days.size <= terms.days
       and every stop in area { hamlet.places[stop] is not none }
-      and every day in result.days { fits_in_a_day(hamlet, terms, day) }
+      and every day in result.days { fits_in_a_day(hamlet, terms, day.visits) }
       and result.days.sum(day => day.visits.size)
         == area.sum(stop => hamlet.buildings[stop].dwellings)
   }
@@ -87,11 +87,6 @@ pub fn Round.of(hamlet: Hamlet, terms: Terms, area: [Size]) -> Round {
   }
 
   Round { stops: order + cut_off, days, load, verdict }
-}
-
-spec fn fits_in_a_day(hamlet: Hamlet, terms: Terms, day: Day) -> Bool {
-  spare_minutes = terms.hours_per_day * 60 - day.visits.size * terms.minutes_per_dwelling
-  day.steps * hamlet.metres_per_square <= spare_minutes * terms.metres_per_minute
 }
 
 // What's left over at the end of a day is lost, so each but the last counts in full.
