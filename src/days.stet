@@ -1,5 +1,7 @@
 // Divides a walking order into working days. Each day is a loop from the base and back.
-import ./hamlet { Hamlet }
+part proofs/days
+
+import ./hamlet { Hamlet, no_detour_is_shorter }
 import ./terms { Terms }
 
 // `visits` has a building once for each of its dwellings that's visited that day. `steps` counts
@@ -32,6 +34,17 @@ pub spec fn fits_in_a_day(hamlet: Hamlet, terms: Terms, visits: [Size]) -> Bool 
   loop_steps(hamlet, visits) * hamlet.metres_per_square <= spare_minutes * terms.metres_per_minute
 }
 
+// Whether there's any way to make these visits, in this order, in so many working days.
+pub spec fn can_finish(hamlet: Hamlet, terms: Terms, visits: [Size], days: Int) -> Bool {
+  decreases visits.size
+
+  visits.size == 0
+    or (days > 0 and any cut in 0..visits.size {
+      can_finish(hamlet, terms, visits[..cut], days - 1)
+        and fits_in_a_day(hamlet, terms, visits[cut..])
+    })
+}
+
 // The minutes for some visits and some walking, which is rounded up to a whole minute.
 pub spec fn minutes_for(hamlet: Hamlet, terms: Terms, visits: Int, steps: Int) -> Int {
   metres = steps * hamlet.metres_per_square
@@ -46,6 +59,11 @@ pub spec fn visits_to(hamlet: Hamlet, stops: [Size]) -> [Size] {
 }
 
 spec fn repeated(stop: Size, times: Int) -> [Size] {
+  claim result.size == max(times, 0) and every each in result { each == stop }
+  claim every other: Size {
+    result.count_of(other) == if other == stop { max(times, 0) } else { 0 }
+  }
+
   if times <= 0 { [] } else { repeated(stop, times - 1) + [stop] }
 }
 

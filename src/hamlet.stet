@@ -2,7 +2,7 @@
 part proofs/hamlet
 
 import ./ground { Direction, Ground, Square }
-import ./walking { can_walk, is_beside, is_shortest, steps_from }
+import ./walking { can_walk, is_beside, is_shortest, steps_from, walk_reverses, walks_join }
 
 pub type Dwellings = Int where 1 <= it <= 10_000
 pub type Scale = Int where 1 <= it <= 10_000
@@ -115,6 +115,9 @@ fn distances_from(paths: Set<Square>, place: Square?, places: [Square?]) -> List
 pub fn Hamlet.base_place(self) -> Size { @buildings.size }
 
 pub fn Hamlet.has_path_to(self, building: Size) -> Bool { @places[building] is not none }
+
+// Whether this is the base, or a building that has a door.
+pub spec fn Hamlet.reaches(self, place: Int) -> Bool { @places.get(place) is some(some(_)) }
 
 // What `steps` returns, for claims to use. It's 0 where `steps` has no answer.
 pub spec fn Hamlet.distance(self, from: Int, to: Int) -> Int {

@@ -25,3 +25,64 @@ proof fn nearest_side_is_door(
     prove can_walk(paths, base, door, steps) and is_no_side_within(paths, base, building, steps - 1)
   }
 }
+
+// Going by way of a third place never saves walking.
+pub proof fn no_detour_is_shorter(hamlet: Hamlet, from: Size, via: Size, to: Size) {
+  require hamlet.reaches(from), hamlet.reaches(via), hamlet.reaches(to)
+  claim hamlet.distance(from, to) <= hamlet.distance(from, via) + hamlet.distance(via, to)
+
+  if hamlet.places[from] is some(start)
+      and hamlet.places[via] is some(middle)
+      and hamlet.places[to] is some(end) {
+    paths = hamlet.ground.paths
+    prove is_shortest(paths, start, end, hamlet.distances[from][to])
+    if paths.has(hamlet.base) {
+      has_distance(hamlet, from, via)
+      has_distance(hamlet, via, to)
+      walks_join(paths, start, middle, end, hamlet.distance(from, via), hamlet.distance(via, to))
+    } else {
+      from_base(hamlet, from, start)
+    }
+  }
+}
+
+// If the base isn't on a path, no building has a door.
+proof fn from_base(hamlet: Hamlet, place: Size, square: Square) {
+  require hamlet.places.get(place) is some(some(door)) and door == square
+  claim if hamlet.ground.paths.has(hamlet.base) {
+    any steps: u32 { can_walk(hamlet.ground.paths, hamlet.base, square, steps) }
+  } else {
+    square == hamlet.base
+  }
+
+  if place < hamlet.buildings.size {
+    prove is_door(hamlet.ground.paths, hamlet.base, hamlet.buildings[place], square)
+  } else if hamlet.ground.paths.has(hamlet.base) {
+    prove can_walk(hamlet.ground.paths, hamlet.base, square, 0)
+  }
+}
+
+// There's a walk between any two places, if only by way of the base.
+proof fn has_distance(hamlet: Hamlet, from: Size, to: Size) {
+  require hamlet.reaches(from), hamlet.reaches(to), hamlet.ground.paths.has(hamlet.base)
+  claim hamlet.places[from] is some(start)
+    and hamlet.places[to] is some(end)
+    and can_walk(hamlet.ground.paths, start, end, hamlet.distance(from, to))
+
+  if hamlet.places[from] is some(start) and hamlet.places[to] is some(end) {
+    paths = hamlet.ground.paths
+    from_base(hamlet, from, start)
+    from_base(hamlet, to, end)
+    prove is_shortest(paths, start, end, hamlet.distances[from][to])
+    prove every back: u32 {
+      every out: u32 {
+        if can_walk(paths, hamlet.base, start, back) and can_walk(paths, hamlet.base, end, out) {
+          hamlet.distances[from][to] is not none
+        }
+      }
+    } by {
+      walk_reverses(paths, hamlet.base, start, back)
+      walks_join(paths, start, hamlet.base, end, back, out)
+    }
+  }
+}

@@ -57,3 +57,45 @@ proof fn no_walk_is_shorter(
     }
   }
 }
+
+// One walk can follow another.
+pub proof fn walks_join(
+  open: Set<Square>,
+  from: Square,
+  via: Square,
+  to: Square,
+  first: Int,
+  second: Int,
+) {
+  require can_walk(open, from, via, first), can_walk(open, via, to, second)
+  claim can_walk(open, from, to, first + second)
+  decreases second
+
+  if second > 0 {
+    prove every last in open {
+      if can_walk(open, via, last, second - 1) { can_walk(open, from, last, first + second - 1) }
+    } by {
+      walks_join(open, from, via, last, first, second - 1)
+    }
+  }
+}
+
+// A walk can be made backward.
+pub proof fn walk_reverses(open: Set<Square>, from: Square, to: Square, steps: Int) {
+  require can_walk(open, from, to, steps)
+  claim can_walk(open, to, from, steps)
+  decreases steps
+
+  if steps > 0 {
+    prove every last in open {
+      if is_beside(last, to) and can_walk(open, from, last, steps - 1) {
+        can_walk(open, to, from, steps)
+      }
+    } by {
+      walk_reverses(open, from, last, steps - 1)
+      prove can_walk(open, to, to, 0)
+      prove can_walk(open, to, last, 1)
+      walks_join(open, to, last, from, 1, steps - 1)
+    }
+  }
+}
