@@ -85,6 +85,11 @@ pub spec fn are_full_days(hamlet: Hamlet, terms: Terms, days: [Day]) -> Bool {
 }
 
 pub fn Day.minutes(self, hamlet: Hamlet, terms: Terms) -> Int {
+  claim result == minutes_for(hamlet, terms, @visits.size, @steps)
+  claim if counts_every_leg(hamlet, self) {
+    (result <= terms.hours_per_day * 60) == fits_in_a_day(hamlet, terms, @visits)
+  }
+
   working_minutes(hamlet, terms, @visits.size, @steps)
 }
 
@@ -107,19 +112,18 @@ fn working_minutes(hamlet: Hamlet, terms: Terms, visits: Int, steps: Int) -> Int
 pub fn schedule(hamlet: Hamlet, terms: Terms, order: [Size]) -> List<Day> {
   claim are_full_days(hamlet, terms, result)
   claim visits_in(result) == visits_to(hamlet, order)
-  claim result.sum(day => day.visits.size) == order.sum(stop => hamlet.buildings[stop].dwellings)
+  claim result.sum(day => day.visits.size) == order.sum(stop => hamlet.dwellings_at(stop))
 
   var days = List<Day>()
   for at, stop in order {
-    invariant days.sum(day => day.visits.size)
-      == order[..at].sum(done => hamlet.buildings[done].dwellings)
+    invariant days.sum(day => day.visits.size) == order[..at].sum(done => hamlet.dwellings_at(done))
     invariant visits_in(days) == visits_to(hamlet, order[..at])
 
     for visited in 0..hamlet.buildings[stop].dwellings {
       invariant are_full_days(hamlet, terms, days)
       invariant visits_in(days) == visits_to(hamlet, order[..at]) + repeated(stop, visited)
       invariant days.sum(day => day.visits.size)
-        == order[..at].sum(done => hamlet.buildings[done].dwellings) + visited
+        == order[..at].sum(done => hamlet.dwellings_at(done)) + visited
 
       add_visit(hamlet, terms, edit days, stop)
     }

@@ -1,5 +1,8 @@
 // Works out each worker's visiting list and estimate from the plan.
-import ./days { Day, counts_every_leg, fits_in_a_day, schedule }
+import ./days {
+  Day, are_full_days, are_reached, can_finish, counts_every_leg, fits_in_a_day, full_days_are_best,
+  schedule, visits_in, visits_to, visits_follow_stops,
+}
 import ./hamlet { Hamlet }
 import ./plan { Plan }
 import ./route { walking_order }
@@ -60,37 +63,88 @@ pub fn Lists.of(hamlet: Hamlet, plan: Plan) -> Lists {
 
 pub fn Round.of(hamlet: Hamlet, terms: Terms, area: [Size]) -> Round {
   claim is_permutation(result.stops, area)
-  claim every day in result.days { counts_every_leg(hamlet, day) }
+  claim are_full_days(hamlet, terms, result.days)
+
+  // The days follow the list, with a visit to each dwelling that has a path, and no other visits.
+  claim visits_in(result.days)
+    == visits_to(hamlet, result.stops.filter(stop => hamlet.reaches(stop)))
+  claim every building: Size {
+    visits_in(result.days).count_of(building)
+      == if hamlet.reaches(building) {
+        area.count_of(building) * hamlet.dwellings_at(building)
+      } else {
+        0
+      }
+  }
 
   // Nobody is told that they're on time whose visits and walking don't fit before the plane.
   claim if result.verdict is :on_time {
     result.days.size <= terms.days
-      and every stop in area { hamlet.places[stop] is not none }
+      and every stop in area { hamlet.reaches(stop) }
       and every day in result.days { fits_in_a_day(hamlet, terms, day.visits) }
-      and result.days.sum(day => day.visits.size)
-        == area.sum(stop => hamlet.buildings[stop].dwellings)
+      and result.days.sum(day => day.visits.size) == area.sum(stop => hamlet.dwellings_at(stop))
   }
+
+  // Nor is anybody told that they aren't, if there's any way to divide their list among the days.
+  claim (result.verdict is :on_time)
+    == (are_reached(hamlet, area)
+      and can_finish(hamlet, terms, visits_to(hamlet, result.stops), terms.days))
 
   cut_off = area.filter(building => not hamlet.has_path_to(building))
   order = walking_order(hamlet, area.filter(building => hamlet.has_path_to(building)))
-  days = schedule(hamlet, terms, order)
-  load = minutes_until_done(hamlet, terms, days)
-    + hamlet.dwellings_in(cut_off) * terms.minutes_per_dwelling
-  verdict: Verdict = if days.size > terms.days or load > terms.days * terms.day_minutes() {
-    :late
-  } else if not cut_off.is_empty() {
-    :no_path
-  } else if days.any(day => day.minutes(hamlet, terms) > terms.day_minutes()) {
-    :long_day
-  } else {
-    :on_time
+  prove are_reached(hamlet, order) and every stop in cut_off { not hamlet.reaches(stop) }
+  prove is_permutation(order + cut_off, area)
+  prove (order + cut_off).filter(stop => hamlet.reaches(stop)) == order by {
+    reached_part(hamlet, order, cut_off)
   }
 
+  prove cut_off.is_empty() == are_reached(hamlet, area)
+  prove if cut_off.is_empty() { order + cut_off == order }
+  days = schedule(hamlet, terms, order)
+  proof visits_follow_stops(hamlet, order)
+  proof full_days_are_best(hamlet, terms, days, terms.days)
+  load = minutes_until_done(hamlet, terms, days)
+    + hamlet.dwellings_in(cut_off) * terms.minutes_per_dwelling
+  verdict = verdict_on(hamlet, terms, days, load, cut_off)
   Round { stops: order + cut_off, days, load, verdict }
+}
+
+proof fn reached_part(hamlet: Hamlet, order: [Size], cut_off: [Size]) {
+  require are_reached(hamlet, order), every stop in cut_off { not hamlet.reaches(stop) }
+  claim (order + cut_off).filter(stop => hamlet.reaches(stop)) == order
+
+  prove order.filter(stop => hamlet.reaches(stop)) == order
+  prove cut_off.filter(stop => hamlet.reaches(stop)).size == 0
+}
+
+spec fn all_fit(hamlet: Hamlet, terms: Terms, days: [Day]) -> Bool {
+  every day in days { fits_in_a_day(hamlet, terms, day.visits) }
+}
+
+fn verdict_on(hamlet: Hamlet, terms: Terms, days: [Day], load: Int, cut_off: [Size]) -> Verdict {
+  proved require every day in days { counts_every_leg(hamlet, day) }
+  claim (result is :late)
+    == (days.size > terms.days or load > terms.days * terms.hours_per_day * 60)
+  claim if result is not :late {
+    (result is :on_time) == (cut_off.size == 0 and all_fit(hamlet, terms, days))
+  }
+
+  if days.size > terms.days or load > terms.days * terms.day_minutes() { return :late }
+  if not cut_off.is_empty() { return :no_path }
+  for at, day in days {
+    invariant all_fit(hamlet, terms, days[..at])
+
+    if day.minutes(hamlet, terms) > terms.day_minutes() { return :long_day }
+  }
+
+  :on_time
 }
 
 // What's left over at the end of a day is lost, so each but the last counts in full.
 fn minutes_until_done(hamlet: Hamlet, terms: Terms, days: [Day]) -> Int {
+  proved require every day in days { counts_every_leg(hamlet, day) }
+  claim if all_fit(hamlet, terms, days) { result <= days.size * terms.hours_per_day * 60 }
+
   last = days.last() else return 0
   earlier = days[..days.size - 1].sum(day => max(day.minutes(hamlet, terms), terms.day_minutes()))
   earlier + last.minutes(hamlet, terms)
