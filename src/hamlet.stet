@@ -145,6 +145,8 @@ pub spec fn Hamlet.dwellings_at(self, building: Int) -> Int {
 }
 
 pub fn Hamlet.dwellings_in(self, buildings: [Size]) -> Int {
+  claim result == buildings.sum(building => @dwellings_at(building))
+
   buildings.sum(building => Int(@buildings[building].dwellings))
 }
 

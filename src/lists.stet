@@ -1,7 +1,9 @@
 // Works out each worker's visiting list and estimate from the plan.
+part proofs/lists
+
 import ./days {
   Day, are_full_days, are_reached, can_finish, counts_every_leg, fits_in_a_day, full_days_are_best,
-  schedule, visits_in, visits_to, visits_follow_stops,
+  minutes_for, schedule, visits_in, visits_to, visits_follow_stops,
 }
 import ./hamlet { Hamlet }
 import ./plan { Plan }
@@ -90,14 +92,30 @@ pub fn Round.of(hamlet: Hamlet, terms: Terms, area: [Size]) -> Round {
     == (are_reached(hamlet, area)
       and can_finish(hamlet, terms, visits_to(hamlet, result.stops), terms.days))
 
-  cut_off = area.filter(building => not hamlet.has_path_to(building))
-  order = walking_order(hamlet, area.filter(building => hamlet.has_path_to(building)))
-  prove are_reached(hamlet, order) and every stop in cut_off { not hamlet.reaches(stop) }
-  prove is_permutation(order + cut_off, area)
-  prove (order + cut_off).filter(stop => hamlet.reaches(stop)) == order by {
-    reached_part(hamlet, order, cut_off)
+  // The load is the time until the last day ends, and then the visits that no path leads to.
+  claim result.load
+    == time_taken(hamlet, terms, result.days)
+      + area.filter(stop => not hamlet.reaches(stop)).sum(stop => hamlet.dwellings_at(stop))
+        * terms.minutes_per_dwelling
+
+  // It always leaves enough time for every dwelling and every metre.
+  claim (result.load - area.sum(stop => hamlet.dwellings_at(stop)) * terms.minutes_per_dwelling)
+      * terms.metres_per_minute
+    >= result.days.sum(day => day.steps) * hamlet.metres_per_square
+
+  // The figure for days never contradicts the word beside it.
+  claim (result.verdict is :late) == (result.load > terms.days * terms.hours_per_day * 60)
+  claim if result.verdict is :no_path { not are_reached(hamlet, area) }
+  claim if result.verdict is :long_day {
+    are_reached(hamlet, area) and not all_fit(hamlet, terms, result.days)
   }
 
+  cut_off = area.filter(building => not hamlet.has_path_to(building))
+  order = walking_order(hamlet, area.filter(building => hamlet.has_path_to(building)))
+  prove cut_off == area.filter(stop => not hamlet.reaches(stop))
+  prove are_reached(hamlet, order) and every stop in cut_off { not hamlet.reaches(stop) }
+  prove is_permutation(order + cut_off, area)
+  proof parts_make_the_area(hamlet, area, order, cut_off)
   prove cut_off.is_empty() == are_reached(hamlet, area)
   prove if cut_off.is_empty() { order + cut_off == order }
   days = schedule(hamlet, terms, order)
@@ -105,16 +123,10 @@ pub fn Round.of(hamlet: Hamlet, terms: Terms, area: [Size]) -> Round {
   proof full_days_are_best(hamlet, terms, days, terms.days)
   load = minutes_until_done(hamlet, terms, days)
     + hamlet.dwellings_in(cut_off) * terms.minutes_per_dwelling
+  proof time_covers_the_work(hamlet, terms, days)
+  proof fitting_days_take_no_longer(hamlet, terms, days)
   verdict = verdict_on(hamlet, terms, days, load, cut_off)
   Round { stops: order + cut_off, days, load, verdict }
-}
-
-proof fn reached_part(hamlet: Hamlet, order: [Size], cut_off: [Size]) {
-  require are_reached(hamlet, order), every stop in cut_off { not hamlet.reaches(stop) }
-  claim (order + cut_off).filter(stop => hamlet.reaches(stop)) == order
-
-  prove order.filter(stop => hamlet.reaches(stop)) == order
-  prove cut_off.filter(stop => hamlet.reaches(stop)).size == 0
 }
 
 spec fn all_fit(hamlet: Hamlet, terms: Terms, days: [Day]) -> Bool {
@@ -129,6 +141,9 @@ fn verdict_on(hamlet: Hamlet, terms: Terms, days: [Day], load: Int, cut_off: [Si
     (result is :on_time) == (cut_off.size == 0 and all_fit(hamlet, terms, days))
   }
 
+  claim if result is :no_path { cut_off.size > 0 }
+  claim if result is :long_day { cut_off.size == 0 }
+
   if days.size > terms.days or load > terms.days * terms.day_minutes() { return :late }
   if not cut_off.is_empty() { return :no_path }
   for at, day in days {
@@ -141,9 +156,20 @@ fn verdict_on(hamlet: Hamlet, terms: Terms, days: [Day], load: Int, cut_off: [Si
 }
 
 // What's left over at the end of a day is lost, so each but the last counts in full.
+spec fn time_taken(hamlet: Hamlet, terms: Terms, days: [Day]) -> Int {
+  last = days.last() else return 0
+  time_to_next_morning(hamlet, terms, days[..days.size - 1])
+    + minutes_for(hamlet, terms, last.visits.size, last.steps)
+}
+
+spec fn time_to_next_morning(hamlet: Hamlet, terms: Terms, days: [Day]) -> Int {
+  days.sum(
+    day => max(minutes_for(hamlet, terms, day.visits.size, day.steps), terms.hours_per_day * 60)
+  )
+}
+
 fn minutes_until_done(hamlet: Hamlet, terms: Terms, days: [Day]) -> Int {
-  proved require every day in days { counts_every_leg(hamlet, day) }
-  claim if all_fit(hamlet, terms, days) { result <= days.size * terms.hours_per_day * 60 }
+  claim result == time_taken(hamlet, terms, days)
 
   last = days.last() else return 0
   earlier = days[..days.size - 1].sum(day => max(day.minutes(hamlet, terms), terms.day_minutes()))

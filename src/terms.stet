@@ -41,10 +41,19 @@ pub fn Terms.adjust(edit self, term: Term, by: Int) {
 
 pub fn Terms.day_minutes(self) -> Int { @hours_per_day * 60 }
 
-// Rounds up, so that a load that's over the days allowed never reads as equal to them.
 pub fn Terms.in_days(self, minutes: Int) -> Text {
-  tenths = (10 * minutes).ceil_div(@day_minutes())
+  tenths = @tenths_of_a_day(minutes)
   "{tenths / 10}.{tenths % 10}"
+}
+
+fn Terms.tenths_of_a_day(self, minutes: Int) -> Int {
+  // It rounds up, and by less than a tenth.
+  claim (result - 1) * @hours_per_day * 6 < minutes <= result * @hours_per_day * 6
+
+  // So a load that's over the days allowed never reads as equal to them.
+  claim (result > 10 * @days) == (minutes > @days * @hours_per_day * 60)
+
+  (10 * minutes).ceil_div(@day_minutes())
 }
 
 expect [0, 1, 420, 1260, 1261].map(minutes => Terms {}.in_days(minutes))
