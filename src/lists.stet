@@ -27,8 +27,21 @@ pub data Round {
 
 pub data Lists { rounds: List<Round>, unassigned: List<Size> }
 
+// Whether this is the round that `Round.of` makes of the worker's area in this plan.
+pub spec fn is_round_of(hamlet: Hamlet, plan: Plan, worker: Size, round: Round) -> Bool {
+  opaque
+
+  area = plan.area_up_to(worker, plan.owners.size)
+  Round.of(hamlet, plan.terms, area) returns _ and Round.of(hamlet, plan.terms, area) == round
+}
+
+pub spec fn are_rounds_of(hamlet: Hamlet, plan: Plan, rounds: [Round]) -> Bool {
+  rounds.size == plan.workers.size
+    and every worker, round in rounds { is_round_of(hamlet, plan, worker, round) }
+}
+
 pub fn Lists.of(hamlet: Hamlet, plan: Plan) -> Lists {
-  claim result.rounds.size == plan.workers.size
+  claim are_rounds_of(hamlet, plan, result.rounds)
 
   // A building is on its owner's list once, and on no other. With no owner, it's unassigned.
   claim every worker, round in result.rounds {
@@ -51,16 +64,26 @@ pub fn Lists.of(hamlet: Hamlet, plan: Plan) -> Lists {
   var rounds = List<Round>()
   for next in 0..plan.workers.size {
     invariant rounds.size == next
+    invariant every worker, round in rounds { is_round_of(hamlet, plan, worker, round) }
 
     invariant every building in 0..plan.owners.size {
       rounds.sum(round => round.stops.count_of(building))
         == if plan.owners[building] is some(owner) and owner < next { 1 } else { 0 }
     }
 
-    rounds.push(Round.of(hamlet, plan.terms, plan.area(next)))
+    rounds.push(Round.in_plan(hamlet, plan, next))
   }
 
   Lists { rounds, unassigned: plan.area(none) }
+}
+
+pub fn Round.in_plan(hamlet: Hamlet, plan: Plan, worker: Size) -> Round {
+  claim is_round_of(hamlet, plan, worker, result)
+  claim every building: Size {
+    result.stops.count_of(building) == if plan.is_owner(worker, building) { 1 } else { 0 }
+  }
+
+  Round.of(hamlet, plan.terms, plan.area(worker))
 }
 
 pub fn Round.of(hamlet: Hamlet, terms: Terms, area: [Size]) -> Round {

@@ -24,16 +24,28 @@ pub fn Plan.new(building_count: Size) -> Plan {
 
 // Returns a worker's buildings, or for none, those that are unassigned.
 pub fn Plan.area(self, owner: Size?) -> List<Size> {
+  claim result == @area_up_to(owner, @owners.size)
   claim every building: Size {
     result.count_of(building) == if @is_owner(owner, building) { 1 } else { 0 }
   }
 
   var area = List<Size>()
   for at, each in @owners {
+    invariant area == @area_up_to(owner, at)
+
     if each == owner { area.push(at) }
   }
 
   area
+}
+
+// The owner's buildings whose numbers are below `end`, in order.
+pub spec fn Plan.area_up_to(self, owner: Size?, end: Size) -> [Size] {
+  claim result.size <= end
+
+  if end == 0 { return [] }
+  earlier = @area_up_to(owner, end - 1)
+  if @is_owner(owner, end - 1) { earlier + [end - 1] } else { earlier }
 }
 
 pub spec fn Plan.is_owner(self, owner: Size?, building: Int) -> Bool {
@@ -42,7 +54,7 @@ pub spec fn Plan.is_owner(self, owner: Size?, building: Int) -> Bool {
 
 pub fn Plan.paint(edit self, buildings: [Size], owner: Size?) {
   require if owner is some(worker) { worker < @workers.size }
-  claim @workers == old @workers and @owners.size == old @owners.size
+  claim @workers == old @workers and @terms == old @terms and @owners.size == old @owners.size
   claim every building, now in @owners {
     now == if buildings.has(building) { owner } else { (old @owners)[building] }
   }

@@ -3,7 +3,7 @@ import ./areas { is_connected, is_one_piece, open_to, pieces }
 import ./blocks { Blocks }
 import ./ground { Direction }
 import ./hamlet { Hamlet }
-import ./lists { Round }
+import ./lists { Round, is_round_of }
 import ./plan { Plan }
 import ./walking { steps_from }
 
@@ -24,20 +24,29 @@ pub fn Suggestion.moves(self) -> List<Move> {
   if @preparation is some(first) { [first, @relief] } else { [@relief] }
 }
 
-// Only the transfer's buildings change hands, and each goes from the giver to the taker.
+// Only the transfer's buildings change hands, and each goes from the giver to the taker. The crew
+// and the terms stay as they were.
 spec fn moves_only(transfer: Transfer, before: Plan, after: Plan) -> Bool {
-  after.owners.size == before.owners.size and every building, owner in before.owners {
-    if transfer.buildings.has(building) {
-      owner == transfer.giver and after.owners[building] == transfer.taker
-    } else {
-      after.owners[building] == owner
+  after.workers == before.workers
+    and after.terms == before.terms
+    and after.owners.size == before.owners.size
+    and every building, owner in before.owners {
+      if transfer.buildings.has(building) {
+        owner == transfer.giver and after.owners[building] == transfer.taker
+      } else {
+        after.owners[building] == owner
+      }
     }
-  }
 }
 
-// Both areas are connected afterward, and both loads are under the limit.
+// Something moves, both areas are connected afterward, and the loads of those areas are under the
+// limit.
 spec fn is_sound(hamlet: Hamlet, plan: Plan, limit: Int, move: Move) -> Bool {
-  moves_only(move.transfer, plan, move.plan)
+  move.transfer.buildings.size > 0
+    and move.transfer.giver != move.transfer.taker
+    and moves_only(move.transfer, plan, move.plan)
+    and is_round_of(hamlet, move.plan, move.transfer.giver, move.giver)
+    and is_round_of(hamlet, move.plan, move.transfer.taker, move.taker)
     and is_one_piece(hamlet, move.plan.owners, move.transfer.giver)
     and is_one_piece(hamlet, move.plan.owners, move.transfer.taker)
     and move.giver.load < limit
@@ -145,15 +154,16 @@ fn judge(hamlet: Hamlet, plan: Plan, limit: Int, transfer: Transfer) -> Move? {
     move.transfer == transfer and is_sound(hamlet, plan, limit, move)
   }
 
+  if transfer.buildings.is_empty() or transfer.giver == transfer.taker { return none }
   if not transfer.buildings.all(building => plan.owners[building] == transfer.giver) { return none }
   var after = copy plan
   after.paint(transfer.buildings, transfer.taker)
   if not is_connected(hamlet, after, transfer.giver) { return none }
   if not is_connected(hamlet, after, transfer.taker) { return none }
 
-  taker = Round.of(hamlet, plan.terms, after.area(transfer.taker))
+  taker = Round.in_plan(hamlet, after, transfer.taker)
   if taker.load >= limit { return none }
-  giver = Round.of(hamlet, plan.terms, after.area(transfer.giver))
+  giver = Round.in_plan(hamlet, after, transfer.giver)
   if giver.load >= limit { return none }
   Move { transfer, plan: after, giver, taker }
 }
