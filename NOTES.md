@@ -18,7 +18,9 @@
 1. Every dwelling is on exactly one list, or is shown as unassigned.
 2. A building is never split: all of its dwellings go to one worker.
 3. A suggested transfer leaves both areas connected by paths.
-4. A suggested transfer eases the heaviest load, and leaves nobody else with one as heavy.
+4. A suggestion eases a worker who has the heaviest load. Everybody who takes part in it ends with
+   less than that load, and nobody else's changes. So when two workers tie for the heaviest, it can
+   ease one and leave the other as heavy as before.
 5. A walking estimate never takes a shortcut across water.
 6. Nobody is shown as on time whose visits and walking don't fit before the plane.
 7. What I've painted isn't lost: it's there when I come back, and I can undo a slip.

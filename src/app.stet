@@ -3,7 +3,7 @@ import ./areas
 import ./blocks { Blocks }
 import ./ground { Direction }
 import ./hamlet { Hamlet }
-import ./lists { Lists }
+import ./lists { Lists, are_rounds_of }
 import ./plan { Plan }
 import ./sheet { Sheet }
 import ./terms { Term }
@@ -35,6 +35,7 @@ pub type App {
   pub warning: Text = "",  // shown for as long as it applies
   pub wants_printout: Bool = false,
 }
+  claim are_rounds_of(@hamlet.value, @plan.value, @lists.rounds)
 
 pub fn App.new(take hamlet: Hamlet, take plan: Plan) -> App {
   brush: Size? = if plan.workers.is_empty() { none } else { 0 }

@@ -1,9 +1,11 @@
 // Suggests border transfers. The search only proposes, and `judge` decides what may be shown.
-import ./areas { is_connected, is_one_piece, open_to, pieces }
+part proofs/transfers
+
+import ./areas { is_connected, is_one_piece, open_to, pieces, stays_one_piece }
 import ./blocks { Blocks }
 import ./ground { Direction }
 import ./hamlet { Hamlet }
-import ./lists { Round, is_round_of }
+import ./lists { Round, are_rounds_of, is_round_of, round_stays }
 import ./plan { Plan }
 import ./walking { steps_from }
 
@@ -69,17 +71,63 @@ spec fn eases(
     }
 }
 
+// The round that a suggestion gives a worker once all of it is made, or none if they take no part.
+pub spec fn Suggestion.round_for(self, worker: Size) -> Round? {
+  if @relief.round_for(worker) is some(round) { return round }
+  (try @preparation).round_for(worker)
+}
+
+spec fn Move.round_for(self, worker: Size) -> Round? {
+  if worker == @transfer.giver { @giver } else if worker == @transfer.taker { @taker } else { none }
+}
+
+// How the whole crew is left once all of a suggestion is made. Whoever takes part has a connected
+// area, and less than the heaviest load. Everybody else has the round that they had, even if its
+// load is as heavy, and an area that was connected still is.
+spec fn harms_nobody(
+  hamlet: Hamlet,
+  plan: Plan,
+  rounds: [Round],
+  heaviest: Int,
+  suggestion: Suggestion,
+) -> Bool {
+  after = suggestion.relief.plan
+  every worker, before in rounds {
+    match suggestion.round_for(worker) {
+      some(round) => is_round_of(hamlet, after, worker, round)
+        and round.load < heaviest
+        and is_one_piece(hamlet, after.owners, worker)
+      none => is_round_of(hamlet, after, worker, before)
+        and if is_one_piece(hamlet, plan.owners, worker) {
+          is_one_piece(hamlet, after.owners, worker)
+        }
+    }
+  }
+}
+
+// Rules 3 and 4 of NOTES.md, for a plan that has these rounds.
+pub spec fn is_good_advice(
+  hamlet: Hamlet,
+  plan: Plan,
+  rounds: [Round],
+  suggestion: Suggestion,
+) -> Bool {
+  rounds.get(suggestion.relief.transfer.giver) is some(eased)
+    and every round in rounds { round.load <= eased.load }
+    and eases(hamlet, plan, rounds, eased.load, suggestion)
+    and harms_nobody(hamlet, plan, rounds, eased.load, suggestion)
+}
+
 // Returns a few ways to ease the heaviest load, the best first.
 pub fn suggest(hamlet: Hamlet, blocks: Blocks, plan: Plan, rounds: [Round]) -> List<Suggestion> {
-  claim every suggestion in result {
-    rounds.get(suggestion.relief.transfer.giver) is some(eased)
-      and every round in rounds { round.load <= eased.load }
-      and eases(hamlet, plan, rounds, eased.load, suggestion)
-  }
+  proved require are_rounds_of(hamlet, plan, rounds)
+  claim every suggestion in result { is_good_advice(hamlet, plan, rounds, suggestion) }
 
   heaviest = rounds.map(round => round.load).max() else return []
   var found = List<Suggestion>()
   for giver, round in rounds {
+    invariant every suggestion in found { eases(hamlet, plan, rounds, heaviest, suggestion) }
+
     if round.load == heaviest {
       found.append(ways_to_ease(hamlet, blocks, plan, rounds, giver))
     }
@@ -87,6 +135,10 @@ pub fn suggest(hamlet: Hamlet, blocks: Blocks, plan: Plan, rounds: [Round]) -> L
 
   found.sort_by(suggestion => suggestion.relief.rank())
   found.truncate(max_shown)
+  prove every suggestion in found { harms_nobody(hamlet, plan, rounds, heaviest, suggestion) } by {
+    sound_steps_harm_nobody(hamlet, plan, rounds, heaviest, suggestion)
+  }
+
   found
 }
 

@@ -36,23 +36,57 @@ test "an area with a building that no path reaches takes no part" {
   expect moves("1.1.1.1~.\n@######~1", each("AAABA", "AAABB")) == []
 }
 
+test "when two tie for the heaviest, a suggestion eases one and leaves the other as it was" {
+  street = drawn("4.4.4.1.1.4.4.4\n#######@#######")
+  plan = painted("AAABCDDD")
+  expect loads(street, plan) == [254, 22, 22, 254]
+  found = suggestions(street, plan)
+  expect found.map(each => loads(street, each.relief.plan))
+    == [[174, 106, 22, 254], [254, 22, 106, 174]]
+
+  // The other's turn is next.
+  expect suggestions(street, found[0].relief.plan).map(each => loads(street, each.relief.plan))
+    == [[174, 106, 106, 174]]
+}
+
 test "each suggestion keeps both areas connected and eases the heaviest load" (seed: u16) {
   cove = drawn(seeded_drawing(seed))
-  plan = seeded_plan(cove, seed)
-  before = loads(cove, plan)
-  for suggestion in suggestions(cove, plan) {
-    relief = suggestion.relief
-    expect before.max() == before[relief.transfer.giver]
-    if suggestion.preparation is some(first) {
-      expect_sound(cove, plan, first, before[relief.transfer.giver])
-    }
+  expect_good_advice(cove, seeded_plan(cove, seed))
+}
 
-    expect_sound(
-      cove,
-      suggestion.preparation?.plan else plan,
-      relief,
-      before[relief.transfer.giver],
-    )
+// Seeded plans seldom have a tie, or need two steps.
+test "so does each on a street where loads tie and neighbours have no room" {
+  var ties = 0, two_steps = 0
+  for sizes in 0..81 {
+    (a, b, c, d) =
+      (sizes % 3 * 2 + 2, sizes / 3 % 3 * 2 + 2, sizes / 9 % 3 * 2 + 2, sizes / 27 * 2 + 2)
+    street = drawn("{a}.{b}.{c}.{d}.{d}.{c}.{b}.{a}\n#######@#######")
+    for letters in ["AABBCCDD", "AAABCDDD", "ABBCCDDD", "ABBBCCCD"] {
+      plan = painted(letters)
+      expect_good_advice(street, plan)
+      before = loads(street, plan)
+      found = suggestions(street, plan)
+      if before.count(load => load == before.max()) > 1 { ties += found.size }
+      two_steps += found.count(each => each.preparation is not none)
+    }
+  }
+
+  expect ties > 0 and two_steps > 0
+}
+
+fn expect_good_advice(hamlet: Hamlet, plan: Plan) {
+  before = loads(hamlet, plan)
+  for suggestion in suggestions(hamlet, plan) {
+    relief = suggestion.relief
+    heaviest = before[relief.transfer.giver]
+    expect before.max() == heaviest
+    if suggestion.preparation is some(first) { expect_sound(hamlet, plan, first, heaviest) }
+    expect_sound(hamlet, suggestion.preparation?.plan else plan, relief, heaviest)
+
+    involved = suggestion.moves().flat_map(move => [move.transfer.giver, move.transfer.taker])
+    for worker, load in loads(hamlet, relief.plan) {
+      expect if involved.has(worker) { load < heaviest } else { load == before[worker] }
+    }
   }
 }
 

@@ -46,3 +46,26 @@ proof fn fitting_days_take_no_longer(hamlet: Hamlet, terms: Terms, days: [Day]) 
     prove minutes_for(hamlet, terms, last.visits.size, last.steps) <= terms.hours_per_day * 60
   }
 }
+
+// A worker's round depends only on their own buildings and the terms.
+pub proof fn round_stays(hamlet: Hamlet, before: Plan, after: Plan, worker: Size, round: Round) {
+  require after.terms == before.terms, after.owners.size == before.owners.size
+  require every building in 0..before.owners.size {
+    after.is_owner(worker, building) == before.is_owner(worker, building)
+  }
+
+  claim is_round_of(hamlet, after, worker, round) == is_round_of(hamlet, before, worker, round)
+
+  area_stays(before, after, worker, before.owners.size)
+}
+
+proof fn area_stays(before: Plan, after: Plan, worker: Size, end: Size) {
+  require every building in 0..end {
+    after.is_owner(worker, building) == before.is_owner(worker, building)
+  }
+
+  claim after.area_up_to(worker, end) == before.area_up_to(worker, end)
+  decreases end
+
+  if end > 0 { area_stays(before, after, worker, end - 1) }
+}

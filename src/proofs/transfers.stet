@@ -1,0 +1,42 @@
+// Why checking each step's two workers is enough for the whole crew.
+part of transfers
+
+proof fn sound_steps_harm_nobody(
+  hamlet: Hamlet,
+  plan: Plan,
+  rounds: [Round],
+  heaviest: Int,
+  suggestion: Suggestion,
+) {
+  require are_rounds_of(hamlet, plan, rounds), eases(hamlet, plan, rounds, heaviest, suggestion)
+  claim harms_nobody(hamlet, plan, rounds, heaviest, suggestion)
+
+  match suggestion.preparation {
+    none => leaves_the_others(hamlet, plan, suggestion.relief)
+    some(first) => {
+      leaves_the_others(hamlet, plan, first)
+      leaves_the_others(hamlet, first.plan, suggestion.relief)
+    }
+  }
+}
+
+proof fn leaves_the_others(hamlet: Hamlet, plan: Plan, move: Move) {
+  require moves_only(move.transfer, plan, move.plan)
+  claim every worker: Size {
+    if move.round_for(worker) is none and is_one_piece(hamlet, plan.owners, worker) {
+      is_one_piece(hamlet, move.plan.owners, worker)
+    }
+  } by {
+    stays_one_piece(hamlet, plan.owners, move.plan.owners, worker)
+  }
+
+  claim every worker: Size {
+    every round: Round {
+      if move.round_for(worker) is none and is_round_of(hamlet, plan, worker, round) {
+        is_round_of(hamlet, move.plan, worker, round)
+      }
+    }
+  } by {
+    round_stays(hamlet, plan, move.plan, worker, round)
+  }
+}
