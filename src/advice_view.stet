@@ -22,7 +22,7 @@ pub fn show(edit app: App, advice: Advice) {
       },
     )
 
-    if edit app.mode is :advice(current) { current.chosen = chosen }
+    app.choose_suggestion(chosen)
   })
 }
 

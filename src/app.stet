@@ -3,11 +3,11 @@ import ./areas
 import ./blocks { Blocks }
 import ./ground { Direction }
 import ./hamlet { Hamlet }
-import ./lists { Lists, are_rounds_of }
+import ./lists { Lists, are_lists_of }
 import ./plan { Plan }
 import ./sheet { Sheet }
 import ./terms { Term }
-import ./transfers { Suggestion }
+import ./transfers { Suggestion, is_good_advice }
 
 // A worker's name as it's being typed. `worker` is none for a new one.
 pub data Naming { worker: Size?, typed: Text = "", problem: Text = "" }
@@ -19,7 +19,6 @@ pub data Reading { sheet: Frozen<Sheet>, chosen: Size = 0 }
 
 pub type Mode = painting | naming(Naming) | terms(Term) | advice(Advice) | reading(Reading)
 
-// `lists` and `piece_counts` are worked out again whenever `plan` changes.
 pub type App {
   pub readonly hamlet: Frozen<Hamlet>,
   blocks: Frozen<Blocks>,
@@ -30,14 +29,36 @@ pub type App {
   undone: List<Frozen<Plan>> = [],        // for redo
   pub readonly cursor: Size = 0,          // a building
   pub readonly brush: Size?,              // a worker, or none for the eraser
-  pub mode: Mode = :painting,
+  pub readonly mode: Mode = :painting,
   pub notice: Text = "",   // shown until the next key
   pub warning: Text = "",  // shown for as long as it applies
   pub wants_printout: Bool = false,
 }
-  claim are_rounds_of(@hamlet.value, @plan.value, @lists.rounds)
+  claim every plan in @earlier + [@plan] + @undone { plan.owners.size == @hamlet.buildings.size }
+  claim if @brush is some(worker) { worker < @plan.workers.size }
+
+  // Whatever is shown is of the present plan.
+  claim are_lists_of(@hamlet.value, @plan.value, @lists.value)
+  claim @piece_counts == count_pieces(@hamlet.value, @plan.value)
+  claim if @mode is :reading(reading) {
+    identical(reading.sheet.value, sheet_for(@hamlet.value, @lists.value, @brush))
+  }
+  claim if @mode is :advice(advice) {
+    advice.chosen < advice.suggestions.size and every suggestion in advice.suggestions {
+      is_good_advice(@hamlet.value, @plan.value, @lists.rounds, suggestion)
+    }
+  }
+
+  // Each building of the map is on exactly one of the lists that are shown.
+  claim every building in 0..@hamlet.buildings.size {
+    @lists.rounds.sum(round => round.stops.count_of(building))
+        + @lists.unassigned.count_of(building)
+      == 1
+  }
 
 pub fn App.new(take hamlet: Hamlet, take plan: Plan) -> App {
+  proved require plan.owners.size == hamlet.buildings.size
+
   brush: Size? = if plan.workers.is_empty() { none } else { 0 }
   blocks = Frozen.of(Blocks.of(hamlet))
   lists = Frozen.of(Lists.of(hamlet, plan))
@@ -62,8 +83,10 @@ pub fn App.go_to_unassigned(edit self) {
   @cursor = left.first_where(building => building > @cursor) else first
 }
 
+// If a list is open, the new worker's takes its place.
 pub fn App.choose_brush(edit self, brush: Size?) {
   if brush is some(worker) and worker >= @plan.workers.size { return }
+  if @mode is :reading(_) { @mode = :reading(@list_of(brush)) }
   @brush = brush
 }
 
@@ -71,7 +94,7 @@ pub fn App.choose_brush(edit self, brush: Size?) {
 pub fn App.cycle_brush(edit self, by: Int) {
   eraser = @plan.workers.size
   next = ((@brush else eraser) + by).floor_mod(eraser + 1)
-  @brush = if next == eraser { none } else { next }
+  @choose_brush(if next == eraser { none } else { next })
 }
 
 pub fn App.paint_building(edit self) { @paint([@cursor]) }
@@ -87,9 +110,17 @@ fn App.paint(edit self, buildings: [Size]) {
   @change_to(plan)
 }
 
+pub fn App.back_to_painting(edit self) { @mode = :painting }
+
+pub fn App.begin_adding(edit self) { @mode = :naming(Naming { worker: none }) }
+
 pub fn App.begin_renaming(edit self) {
   worker = @brush else return @notice.add("Choose a worker first.")
   @mode = :naming(Naming { worker, typed: @plan.workers[worker] })
+}
+
+pub fn App.type_name(edit self, take typed: Text) {
+  if edit @mode is :naming(naming) { naming.typed = typed }
 }
 
 pub fn App.finish_naming(edit self) {
@@ -105,8 +136,9 @@ pub fn App.finish_naming(edit self) {
     return
   }
 
-  @brush = naming.worker else @plan.workers.size
+  worker = naming.worker else @plan.workers.size
   @change_to(plan)
+  @choose_brush(worker)
   @mode = :painting
 }
 
@@ -117,6 +149,8 @@ pub fn App.remove_worker(edit self) {
   plan.remove_worker(worker)
   @change_to(plan)
 }
+
+pub fn App.choose_term(edit self, term: Term) { @mode = :terms(term) }
 
 pub fn App.adjust(edit self, term: Term, by: Int) {
   var plan = copy @plan.value
@@ -150,6 +184,10 @@ fn App.why_no_advice(self) -> Text {
   "No border transfer would ease {name}'s load, which is the heaviest."
 }
 
+pub fn App.choose_suggestion(edit self, row: Size) {
+  if edit @mode is :advice(advice) and row < advice.suggestions.size { advice.chosen = row }
+}
+
 // Makes the chosen transfer, and goes on to suggest the next.
 pub fn App.take_advice(edit self) {
   :advice(advice) = @mode else return
@@ -157,13 +195,24 @@ pub fn App.take_advice(edit self) {
   @ask_for_advice()
 }
 
-pub fn App.read_list(edit self) {
-  sheet = match @brush {
-    some(worker) => Sheet.of(@hamlet.value, @lists.rounds[worker])
-    none => Sheet.unassigned(@hamlet.value, @lists.unassigned)
-  }
+pub fn App.read_list(edit self) { @mode = :reading(@list_of(@brush)) }
 
-  @mode = :reading(Reading { sheet: Frozen.of(sheet) })
+fn App.list_of(self, owner: Size?) -> Reading {
+  Reading { sheet: Frozen.of(sheet_for(@hamlet.value, @lists.value, owner)) }
+}
+
+fn sheet_for(hamlet: Hamlet, lists: Lists, owner: Size?) -> Sheet {
+  claim result.lines.map(line => line.building)
+    == if owner is some(worker) { lists.rounds[worker].stops } else { lists.unassigned }
+
+  match owner {
+    some(worker) => Sheet.of(hamlet, lists.rounds[worker])
+    none => Sheet.unassigned(hamlet, lists.unassigned)
+  }
+}
+
+pub fn App.choose_stop(edit self, row: Size) {
+  if edit @mode is :reading(reading) { reading.chosen = row }
 }
 
 pub fn App.undo(edit self) {
@@ -180,13 +229,19 @@ pub fn App.redo(edit self) {
 
 // Every change that the crew leader makes comes through here.
 fn App.change_to(edit self, take plan: Plan) {
+  proved require plan.owners.size == @hamlet.buildings.size
+
   if plan == @plan.value { return }
   @earlier.push(@plan)
   @undone.clear()
   @adopt(Frozen.of(plan))
 }
 
+// A list or advice that's open is closed, since it's of the plan before.
 fn App.adopt(edit self, take plan: Frozen<Plan>) {
+  proved require plan.owners.size == @hamlet.buildings.size
+
+  if @mode is :advice(_) | :reading(_) { @mode = :painting }
   @plan = plan
   @lists = Frozen.of(Lists.of(@hamlet.value, @plan.value))
   @piece_counts = count_pieces(@hamlet.value, @plan.value)

@@ -40,8 +40,13 @@ pub spec fn are_rounds_of(hamlet: Hamlet, plan: Plan, rounds: [Round]) -> Bool {
     and every worker, round in rounds { is_round_of(hamlet, plan, worker, round) }
 }
 
+pub spec fn are_lists_of(hamlet: Hamlet, plan: Plan, lists: Lists) -> Bool {
+  are_rounds_of(hamlet, plan, lists.rounds)
+    and lists.unassigned == plan.area_up_to(none, plan.owners.size)
+}
+
 pub fn Lists.of(hamlet: Hamlet, plan: Plan) -> Lists {
-  claim are_rounds_of(hamlet, plan, result.rounds)
+  claim are_lists_of(hamlet, plan, result)
 
   // A building is on its owner's list once, and on no other. With no owner, it's unassigned.
   claim every worker, round in result.rounds {

@@ -25,6 +25,8 @@ pub fn encode(hamlet: Hamlet, plan: Plan) -> Text {
 }
 
 pub fn decode(hamlet: Hamlet, contents: [u8]) -> Loaded {
+  claim if succeeds { result.plan.owners.size == hamlet.buildings.size }
+
   saved = json.decode_saved<SavedPlan>(contents) catch e { fail BadPlan { reason: "{e}" } }
   if saved.hamlet != hamlet.name {
     fail BadPlan { reason: "it's for {saved.hamlet}, and the map is of {hamlet.name}" }

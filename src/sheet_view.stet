@@ -24,7 +24,7 @@ pub fn show(edit app: App, reading: Reading) {
     }
   })
 
-  if edit app.mode is :reading(current) { current.chosen = chosen }
+  app.choose_stop(chosen)
 }
 
 pub fn draw_map(edit frame: Frame, app: App, reading: Reading) {

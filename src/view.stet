@@ -20,9 +20,9 @@ pub fn show(edit app: App) {
   if not app.warning.is_empty() { ui.label(app.warning, style: ui.theme().error) }
   match copy app.mode {
     :painting => painting_screen(edit app)
-    :naming(_) => {
+    :naming(naming) => {
       painting_screen(edit app)
-      naming_dialog(edit app)
+      naming_dialog(edit app, naming)
     }
     :terms(term) => {
       painting_screen(edit app)
@@ -121,10 +121,10 @@ fn painting_keys(edit app: App) {
   ])
   if ui.is_pressed(:char('u')) { app.undo() }
   if ui.is_pressed(:char('y')) { app.redo() }
-  if ui.is_pressed(:char('n')) { app.mode = :naming(Naming { worker: none }) }
+  if ui.is_pressed(:char('n')) { app.begin_adding() }
   if ui.is_pressed(:char('r')) { app.begin_renaming() }
   if ui.is_pressed(:char('d')) { app.remove_worker() }
-  if ui.is_pressed(:char('t')) { app.mode = :terms(:days) }
+  if ui.is_pressed(:char('t')) { app.choose_term(:days) }
   if ui.is_pressed(:char('s')) { app.ask_for_advice() }
   if ui.is_pressed(:char('v')) { app.read_list() }
   if ui.is_pressed(:char('p')) { app.wants_printout = true }
@@ -139,7 +139,7 @@ fn advice_screen(edit app: App, advice: Advice) {
   advice_view.show(edit app, advice)
   help_line([("↑ ↓", "choose"), ("enter", "make this transfer"), ("esc", "back to painting")])
   if ui.is_pressed(:enter) { app.take_advice() }
-  if ui.is_pressed(:escape) { app.mode = :painting }
+  if ui.is_pressed(:escape) { app.back_to_painting() }
 }
 
 fn reading_screen(edit app: App, reading: Reading) {
@@ -155,24 +155,19 @@ fn reading_screen(edit app: App, reading: Reading) {
   })
 
   help_line([("↑ ↓", "stop"), ("tab", "next worker"), ("esc", "back to painting")])
-  if ui.is_pressed(:escape) { app.mode = :painting }
-  if ui.is_pressed(:tab) {
-    app.cycle_brush(1)
-    app.read_list()
-  }
+  if ui.is_pressed(:escape) { app.back_to_painting() }
+  if ui.is_pressed(:tab) { app.cycle_brush(1) }
 }
 
-fn naming_dialog(edit app: App) {
+fn naming_dialog(edit app: App, naming: Naming) {
   ui.dialog("naming", "Worker's name", () => {
-    var is_entered = false
-    if edit app.mode is :naming(naming) {
-      is_entered = ui.text_input("name", edit naming.typed)
-      ui.label(naming.problem, style: ui.theme().error)
-    }
-
+    var typed = copy naming.typed
+    is_entered = ui.text_input("name", edit typed)
+    app.type_name(typed)
+    ui.label(naming.problem, style: ui.theme().error)
     help_line([("enter", "done"), ("esc", "cancel")])
     if is_entered { app.finish_naming() }
-    if ui.is_pressed(:escape) { app.mode = :painting }
+    if ui.is_pressed(:escape) { app.back_to_painting() }
   })
 }
 
@@ -183,10 +178,10 @@ fn terms_dialog(edit app: App, chosen: Term) {
       ui.label("{term.title.pad_end(28)}{"{app.plan.terms.get(term)}".pad_start(6)}")
     })
 
-    app.mode = :terms(Term.all[row])
+    app.choose_term(Term.all[row])
     help_line([("↑ ↓", "choose"), ("← →", "change"), ("esc", "done")])
     if ui.is_pressed(:left) { app.adjust(chosen, -1) }
     if ui.is_pressed(:right) { app.adjust(chosen, 1) }
-    if ui.is_pressed(:escape) or ui.is_pressed(:enter) { app.mode = :painting }
+    if ui.is_pressed(:escape) or ui.is_pressed(:enter) { app.back_to_painting() }
   })
 }
