@@ -7,6 +7,14 @@ import ./palette
 import ./transfers { Move, Suggestion }
 
 pub fn show(edit app: App, advice: Advice) {
+  // The row that the list marks is the suggestion that Enter makes.
+  claim if old app.mode is :advice(before) and before == advice {
+    app.mode is :advice(now)
+      and now.suggestions == advice.suggestions
+      and last ui.list returned row
+      and row == now.chosen
+  }
+
   rows = advice.suggestions.sum(suggestion => suggestion.moves().size)
   ui.panel("Transfers that ease the heaviest load", height: :fit, () => {
     chosen = ui.list(

@@ -7,7 +7,7 @@ import ./lists { Lists, are_lists_of }
 import ./plan { Plan }
 import ./sheet { Sheet }
 import ./terms { Term }
-import ./transfers { Suggestion, is_good_advice }
+import ./transfers { Suggestion, good_advice_lightens, is_good_advice, is_lighter }
 
 // A worker's name as it's being typed. `worker` is none for a new one.
 pub data Naming { worker: Size?, typed: Text = "", problem: Text = "" }
@@ -185,13 +185,36 @@ fn App.why_no_advice(self) -> Text {
 }
 
 pub fn App.choose_suggestion(edit self, row: Size) {
+  claim if old @mode is :advice(before) and row < before.suggestions.size {
+    @mode is :advice(now) and now.chosen == row and now.suggestions == before.suggestions
+  }
+
   if edit @mode is :advice(advice) and row < advice.suggestions.size { advice.chosen = row }
 }
 
 // Makes the chosen transfer, and goes on to suggest the next.
 pub fn App.take_advice(edit self) {
+  claim match old @mode {
+    :advice(shown) => @plan.value == shown.suggestions[shown.chosen].relief.plan
+    else => @plan.value == old @plan.value
+  }
+
+  // On the new lists, the giver has less to do, and nobody has been given as much as the giver had.
+  claim if old @mode is :advice(shown) {
+    is_lighter(
+      (old @lists).rounds,
+      @lists.rounds,
+      shown.suggestions[shown.chosen].relief.transfer.giver,
+    )
+  }
+
   :advice(advice) = @mode else return
+  spec before = self
+  spec suggestion = advice.suggestions[advice.chosen]
   @change_to(advice.suggestions[advice.chosen].relief.plan)
+  proof good_advice_lightens(
+    @hamlet.value, before.plan.value, before.lists.rounds, suggestion, @lists.rounds,
+  )
   @ask_for_advice()
 }
 

@@ -5,7 +5,7 @@ import ./areas { is_connected, is_one_piece, open_to, pieces, stays_one_piece }
 import ./blocks { Blocks }
 import ./ground { Direction }
 import ./hamlet { Hamlet }
-import ./lists { Round, are_rounds_of, is_round_of, round_stays }
+import ./lists { Round, are_rounds_of, has_one_round, is_round_of, round_stays }
 import ./plan { Plan }
 import ./walking { steps_from }
 
@@ -116,6 +116,18 @@ pub spec fn is_good_advice(
     and every round in rounds { round.load <= eased.load }
     and eases(hamlet, plan, rounds, eased.load, suggestion)
     and harms_nobody(hamlet, plan, rounds, eased.load, suggestion)
+}
+
+// This worker had the heaviest load and now has less, and no other round has changed without
+// ending under that load.
+pub spec fn is_lighter(before: [Round], after: [Round], eased: Size) -> Bool {
+  after.size == before.size
+    and eased < before.size
+    and after[eased].load < before[eased].load
+    and every worker, round in before {
+      round.load <= before[eased].load
+        and (after[worker] == round or after[worker].load < before[eased].load)
+    }
 }
 
 // Returns a few ways to ease the heaviest load, the best first.

@@ -132,6 +132,18 @@ fn painting_keys(edit app: App) {
 }
 
 fn advice_screen(edit app: App, advice: Advice) {
+  proved require app.mode is :advice(current) and current == advice
+
+  // Enter makes the suggestion that the list marks, and no other key changes the plan.
+  claim last ui.list returned row
+    and row < advice.suggestions.size
+    and app.plan.value
+      == if ui.is_pressed(key: :enter) returned true {
+        advice.suggestions[row].relief.plan
+      } else {
+        old app.plan.value
+      }
+
   map_and_crew(
     app,
     (edit frame) => advice_view.draw_map(edit frame, app, advice.suggestions[advice.chosen]),
@@ -143,6 +155,8 @@ fn advice_screen(edit app: App, advice: Advice) {
 }
 
 fn reading_screen(edit app: App, reading: Reading) {
+  proved require app.mode is :reading(current) and identical(current, reading)
+
   ui.row(height: :fill, () => {
     map_panel(app, (edit frame) => sheet_view.draw_map(edit frame, app, reading))
     title: Text = if app.brush is some(worker) {

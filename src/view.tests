@@ -6,6 +6,7 @@ import ./plan { Plan }
 
 const right = "\x1b[C"
 const left = "\x1b[D"
+const up = "\x1b[A"
 const down = "\x1b[B"
 
 const cove = """
@@ -164,6 +165,24 @@ test "a suggestion is shown on the map, and changes nothing until it's accepted"
   expect screen.app.plan.value == painted("AAABBB")
   _ = screen.press("u")
   expect screen.app.plan.value == painted("AAAABB")
+}
+
+test "Enter makes the suggestion that's chosen, and one undo takes it back" {
+  plan = painted("AAABCDDD")
+  var screen = Screen.new(App.new(drawn("4.4.4.1.1.4.4.4\n#######@#######"), plan))
+  (keys, marked, after) = each(
+    ("s", "A4 [→B] B1  C1  D4", "AABBCDDD"),
+    ("s{down}", "A4  B1  C1 [→C] D4", "AAABCCDD"),
+    ("s{down}{down}", "A4  B1  C1 [→C] D4", "AAABCCDD"),
+    ("s{down}{up}", "A4 [→B] B1  C1  D4", "AABBCDDD"),
+  )
+
+  expect screen.press(keys).contains(marked)
+  expect screen.app.plan.value == plan
+  _ = screen.press("\r")
+  expect screen.app.plan.value == painted(after)
+  _ = screen.press("\x1bu")
+  expect screen.app.plan.value == plan
 }
 
 test "it says why there's nothing to suggest" {

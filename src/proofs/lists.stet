@@ -69,3 +69,8 @@ proof fn area_stays(before: Plan, after: Plan, worker: Size, end: Size) {
 
   if end > 0 { area_stays(before, after, worker, end - 1) }
 }
+
+pub proof fn has_one_round(hamlet: Hamlet, plan: Plan, worker: Size, round: Round, other: Round) {
+  require is_round_of(hamlet, plan, worker, round), is_round_of(hamlet, plan, worker, other)
+  claim round == other
+}

@@ -40,3 +40,28 @@ proof fn leaves_the_others(hamlet: Hamlet, plan: Plan, move: Move) {
     round_stays(hamlet, plan, move.plan, worker, round)
   }
 }
+
+pub proof fn good_advice_lightens(
+  hamlet: Hamlet,
+  plan: Plan,
+  before: [Round],
+  suggestion: Suggestion,
+  after: [Round],
+) {
+  require are_rounds_of(hamlet, plan, before), is_good_advice(hamlet, plan, before, suggestion)
+  require are_rounds_of(hamlet, suggestion.relief.plan, after)
+  claim is_lighter(before, after, suggestion.relief.transfer.giver)
+
+  prove after.size == before.size
+  prove every worker, round in after {
+    round == (suggestion.round_for(worker) else before[worker])
+  } by {
+    has_one_round(
+      hamlet,
+      suggestion.relief.plan,
+      worker,
+      round,
+      suggestion.round_for(worker) else before[worker],
+    )
+  }
+}
