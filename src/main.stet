@@ -98,6 +98,14 @@ fn State.autosave(edit self, folder: Path) {
 }
 
 fn print_if_asked(edit app: App, folder: Path) {
+  // What's written is the pages of the plan on the screen.
+  claim before io.save(_, contents) {
+    contents
+      == printout.pages(old app.hamlet.value, old app.plan.value, old app.lists.value).text().bytes
+  }
+
+  claim io.save.calls.size == if old app.wants_printout { 1 } else { 0 }
+
   if not replace(edit app.wants_printout, false) { return }
   path: Path = "{folder}/sheets.html"
   io.save(path, printout.pages(app.hamlet.value, app.plan.value, app.lists.value).text()) catch e {

@@ -3,7 +3,7 @@
 import markup
 import ./ground { Square }
 import ./hamlet { Hamlet }
-import ./lists { Lists, Round, Verdict }
+import ./lists { Lists, Round, Verdict, are_lists_of, is_round_of }
 import ./paper_map
 import ./plan { Plan, letter }
 import ./sheet { Sheet }
@@ -18,6 +18,12 @@ table explanation(verdict: Verdict) -> Str {
 }
 
 pub fn pages(hamlet: Hamlet, plan: Plan, lists: Lists) -> Html {
+  proved require are_lists_of(hamlet, plan, lists)
+
+  // A page is made for each worker in turn, after the crew leader's.
+  claim overview.calls.size == 1 and worker_page.calls.size == plan.workers.size
+  claim before worker_page(worker: next) { next == worker_page.calls.size }
+
   var sections: List<Html> = [overview(hamlet, plan, lists)]
   for worker, round in lists.rounds { sections.push(worker_page(hamlet, plan, worker, round)) }
   """
@@ -27,6 +33,12 @@ pub fn pages(hamlet: Hamlet, plan: Plan, lists: Lists) -> Html {
 }
 
 fn overview(hamlet: Hamlet, plan: Plan, lists: Lists) -> Html {
+  proved require are_lists_of(hamlet, plan, lists)
+  claim visiting_list.calls.size == 1
+  claim before visiting_list(_, listed) {
+    listed.lines.map(line => line.building) == lists.unassigned
+  }
+
   var labels = Map<Square, Text>(), rows = List<Html>()
   for building, owner in plan.owners {
     labels[hamlet.buildings[building].square] = if owner is some(worker) {
@@ -57,6 +69,10 @@ fn overview(hamlet: Hamlet, plan: Plan, lists: Lists) -> Html {
 }
 
 fn worker_page(hamlet: Hamlet, plan: Plan, worker: Size, round: Round) -> Html {
+  proved require is_round_of(hamlet, plan, worker, round)
+  claim visiting_list.calls.size == 1
+  claim before visiting_list(_, listed) { listed.lines.map(line => line.building) == round.stops }
+
   sheet = Sheet.of(hamlet, round)
   var labels = Map<Square, Text>()
   for index, line in sheet.lines {

@@ -1,4 +1,5 @@
 import ./helpers { drawn, painted, seeded_drawing, seeded_plan }
+import ./terms { Terms }
 
 // Returns the crew leader's page, and then each worker's.
 fn printed(hamlet: Hamlet, plan: Plan) -> List<Text> {
@@ -41,6 +42,40 @@ test "every dwelling is printed once, on its worker's page or as unassigned" (se
     for number, page in sections {
       expect page.count("<td>{building.name}</td><td>{building.dwellings}</td>")
         == if number == own_page { 1 } else { 0 }
+    }
+  }
+}
+
+test "each page has its worker's name and days, and their stops in order with the day of each" (
+  seed: u16,
+  terms: Terms,
+) {
+  cove = drawn(seeded_drawing(seed))
+  var plan = seeded_plan(cove, seed)
+  plan.terms = terms
+  sections = printed(cove, plan)
+  for worker, name in plan.workers {
+    page = sections[worker + 1]
+    round = Round.of(cove, terms, plan.area(worker))
+    days = "{terms.in_days(round.load)} of"
+    expect page.starts_with("<h1>{name}:")
+      and page.contains("take about {days} the {terms.days} day")
+    expect sections[0].contains(
+      "<td>{name}</td><td>{cove.dwellings_in(round.stops)}</td><td>{days} {terms.days}, {round.verdict.words}</td>"
+    )
+    for at, stop in round.stops {
+      building = cove.buildings[stop]
+      first = round.days.find_where(day => day.visits.has(stop))
+      last = round.days.find_last_where(day => day.visits.has(stop))
+      when: Text = match (first, last) {
+        (some(from), some(to)) if from < to => "days {from + 1}-{to + 1}"
+        (some(only), _) => "day {only + 1}"
+        else => "no path"
+      }
+
+      expect page.contains(
+        "<td>{at + 1}</td><td>{building.name}</td><td>{building.dwellings}</td><td>{when}</td>"
+      )
     }
   }
 }
