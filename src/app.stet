@@ -56,6 +56,15 @@ pub type App {
       == 1
   }
 
+  // There's always a way back. Either the plan is the same, or the old one is next for undo, or
+  // this was an undo and it's next for redo. `adopt` is only half of a change, and its callers are
+  // covered.
+  claim every method except [adopt] {
+    (@plan == old @plan and @earlier == old @earlier and @undone == old @undone)
+      or @earlier == old @earlier + [old @plan]
+      or (@earlier + [@plan] == old @earlier and @undone == old @undone + [old @plan])
+  }
+
 pub fn App.new(take hamlet: Hamlet, take plan: Plan) -> App {
   proved require plan.owners.size == hamlet.buildings.size
 
@@ -239,12 +248,24 @@ pub fn App.choose_stop(edit self, row: Size) {
 }
 
 pub fn App.undo(edit self) {
+  claim if (old @earlier).last() is some(previous) {
+    @plan == previous and @undone == old @undone + [old @plan]
+  } else {
+    @plan == old @plan
+  }
+
   plan = @earlier.pop() else return @notice.add("There's nothing to undo.")
   @undone.push(@plan)
   @adopt(plan)
 }
 
 pub fn App.redo(edit self) {
+  claim if (old @undone).last() is some(next) {
+    @plan == next and @undone + [next] == old @undone
+  } else {
+    @plan == old @plan
+  }
+
   plan = @undone.pop() else return @notice.add("There's nothing to redo.")
   @earlier.push(@plan)
   @adopt(plan)
