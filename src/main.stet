@@ -84,9 +84,25 @@ fn State.is_saved(self) -> Bool { @saved.value == @app.plan.value }
 fn State.plan_text(self) -> Text { plan_file.encode(@app.hamlet.value, @app.plan.value) }
 
 fn State.save(edit self, folder: Path) {
+  // A plan counts as saved only once that plan has been written.
+  claim before io.save(_, contents) {
+    contents == plan_file.encode(old @app.hamlet.value, old @app.plan.value).bytes
+  }
+
+  claim if succeeds { @saved.value == @app.plan.value } else { @saved == old @saved }
+  claim if succeeds and old @saved.value != old @app.plan.value { io.save returned _ }
+
   if @is_saved() { return }
   io.save("{folder}/plan.json", @plan_text())
   @saved = @app.plan
+}
+
+// On leaving there's no later try.
+fn State.save_or_print(edit self, folder: Path) {
+  @save(folder) catch e {
+    Console.print(@plan_text())
+    fail Failure { message: "can't save the plan, so it's printed above: {e}" }
+  }
 }
 
 // After a failure, painting goes on and the save is tried again.
@@ -118,6 +134,10 @@ fn print_if_asked(edit app: App, folder: Path) {
 }
 
 fn run(options: Options) -> ui.Ending {
+  // However the screen is left, the plan is saved or printed.
+  claim after terminal.full_screen returned _ { State.save returned _ or Console.print called }
+  claim after terminal.full_screen failed _ { State.save returned _ or Console.print called }
+
   folder = options.folder.path()
   hamlet = load_map(options.map.path())
   _lock = claim_folder(folder)
@@ -129,17 +149,14 @@ fn run(options: Options) -> ui.Ending {
       view.show(edit draft.app)
     })
   }) catch e {
+    state.save_or_print(folder)
     fail Failure { message: "can't use the terminal: {e}" }
   }
 
   // If a signal stopped the program, it exits by that signal once main has returned.
   if received is some(signal) { Signals.exit_with_signal(signal) }
 
-  state.save(folder) catch e {
-    Console.print(state.plan_text())
-    fail Failure { message: "can't save the plan, so it's printed above: {e}" }
-  }
-
+  state.save_or_print(folder)
   ending
 }
 

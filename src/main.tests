@@ -1,8 +1,8 @@
 // These tests run the real main on a simulated machine.
 import extra/tui
 import server/scenarios {
-  CommandResult, HostProcess, becomes_true, read_file, run_command, set_disk_fault, wait,
-  start_command, write_file,
+  CommandResult, HostProcess, becomes_true, power_loss, read_file, run_command, set_disk_fault,
+  wait, start_command, write_file,
 }
 
 const cove = """
@@ -72,6 +72,43 @@ test "what was painted is there after a quit, a signal or a kill" with scenarios
 
     _ = first.wait_for_exit(6s)
     press(open_cove(), "", "Hut: 2 dwellings, Ada")
+  })
+}
+
+test "the plan is saved in a fifth of a second while keys keep coming, and outlasts a power cut"
+    with scenarios {
+  scenarios.run(main, autostart: false, () => {
+    write_file("cove.txt", cove)
+    first = open_cove()
+    first.type_text("nAda\r ")
+    for _ in 0..21 {
+      wait(10ms)
+      first.type_text(".")
+    }
+
+    power_loss()
+    press(open_cove(), "", "Hut: 2 dwellings, Ada")
+  })
+}
+
+test "whatever fails during a save, the plan is the one before or the one after" with scenarios {
+  scenarios.run(main, autostart: false, () => {
+    write_file("cove.txt", cove)
+    first = open_cove()
+    first.type_text("nAda\r q")
+    expect first.wait_for_exit(1s) == 0
+
+    second = open_cove()
+    simulate(() => {
+      second.type_text(". q")
+      _ = second.wait_for_exit(1m)
+    })
+
+    has_succeeded = second.exit_code() == 0
+    power_loss()
+    third = open_cove()
+    press(third, "", "Hut: 2 dwellings, Ada")
+    press(third, ".", if has_succeeded { "Shed: 1 dwelling, Ada" } else { "Shed: 1 dwelling" })
   })
 }
 

@@ -1,4 +1,5 @@
-import ./helpers { drawn, painted }
+import ./helpers { drawn, painted, seeded_drawing, seeded_plan }
+import ./map_file
 
 const three_houses = "121\n@##"
 
@@ -12,6 +13,19 @@ test "a plan reads back as it was saved" (terms: Terms, name: Text) {
   plan.terms = terms
   plan.add_worker(name) catch _ {}  // If the name is refused, there's one worker fewer.
   expect decode(drawn(three_houses), encode(drawn(three_houses), plan)) == Loaded { plan }
+}
+
+test "so does any painting of a larger map" (seed: u16) {
+  cove = drawn(seeded_drawing(seed))
+  plan = seeded_plan(cove, seed)
+  expect decode(cove, encode(cove, plan)) == Loaded { plan }
+}
+
+test "a building keeps its worker when the map is redrawn in another order" {
+  heading = "name: Cove\nmetres per square: 10\n"
+  before = map_file.parse("{heading}|@ooo| Hut=1; hut=1; \"ᐃᒡᓗ\" \\ 2=1")
+  after = map_file.parse("{heading}|@oooo| New=1; \"ᐃᒡᓗ\" \\ 2=1; hut=1; Hut=3")
+  expect decode(after, encode(before, painted("A.B"))) == Loaded { plan: painted(".B.A") }
 }
 
 test "a building that's new on the map is unassigned, and one that's gone is reported" {
