@@ -63,7 +63,7 @@ fn estimate(terms: Terms, round: Round) {
       Run { text: bar(filled, cells_in_time), style },
       Run { text: "│" },
       Run { text: bar(filled - cells_in_time, cells_late), style },
-      Run { text: "{terms.in_days(round.load).pad_start(4)} days  " },
+      Run { text: "{terms.in_days(round.load).pad_start(4)} days ".pad_end(11) },
       Run { text: round.verdict.words, style },
     ],
     wraps: false,

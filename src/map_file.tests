@@ -1,3 +1,5 @@
+import ./helpers { drawn, seeded_drawing }
+
 const heading = "name: Cove\nmetres per square: 10\n"
 
 fn refusal(text: Str) -> Text {
@@ -16,6 +18,23 @@ test "a map gives the ground, the base, the buildings and the landmarks" {
     Building { name: "Iglu ᐃᒡᓗ", square: Square { column: 3, row: 0 }, dwellings: 1 },
   ]
   expect cove.landmarks == [Landmark { name: "Store", square: Square { column: 2, row: 0 } }]
+}
+
+test "every building that's drawn is read, where it stands and with its dwellings" (seed: u16) {
+  drawing = seeded_drawing(seed)
+  var expected = List<Building>()
+  for row, line in drawing.lines() {
+    for column, symbol in line.bytes {
+      dwellings = Dwellings.of(symbol.to_digit(10) else continue) else continue
+      expected.push(Building {
+        name: "H{expected.size}",
+        square: Square { column, row },
+        dwellings,
+      })
+    }
+  }
+
+  expect drawn(drawing).buildings == expected
 }
 
 test "a building that's drawn has to be listed, and the other way round" {

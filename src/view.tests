@@ -3,6 +3,7 @@ import ./ground { Direction }
 import ./helpers { drawn, painted, seeded_drawing, seeded_plan, tern_inlet }
 import ./lists { Lists }
 import ./plan { Plan }
+import ./terms { Terms }
 
 const right = "\x1b[C"
 const left = "\x1b[D"
@@ -140,6 +141,13 @@ test "each worker's days follow the painting and the terms" {
   expect screen.press("u").contains("0.6 days  on time")
 }
 
+test "a hundred days or more leave room for the verdict" {
+  var plan = painted("A")
+  plan.terms = Terms { days: 366, hours_per_day: 1, minutes_per_dwelling: 720 }
+  var screen = Screen.new(App.new(drawn("@9"), plan))
+  expect screen.press("").contains("108.0 days overtime")
+}
+
 test "a crew that's too large for the panel scrolls to the chosen worker" {
   var screen = open_cove()
   for number in 1..=30 { _ = screen.press("nWorker {number}\r") }
@@ -216,6 +224,34 @@ test "v shows each worker's numbered list and map, and then what's unassigned" {
   expect screen.press("\t").contains("1 H3")
   expect screen.press("\t").contains("1 H1")
   expect screen.press("\x1b").contains("Plane in 3 days")
+}
+
+test "the screen gives each worker their own days, and their stops in order" (
+  seed: u16,
+  terms: Terms,
+) {
+  hamlet = drawn(seeded_drawing(seed))
+  var plan = seeded_plan(hamlet, seed)
+  plan.terms = terms
+  var screen = Screen.new(App.new(hamlet, plan))
+  screen.session.resize((80, hamlet.buildings.size + 24))
+  text = screen.press("A ")  // From here on, what was worked out at the start may be out of date.
+  lists = Lists.of(hamlet, screen.app.plan.value)
+  rows = text.lines()
+  for worker, round in lists.rounds {
+    heading = rows.find_where(row => row.contains(plan.workers[worker])) else panic("no heading")
+    expect rows[heading].contains(" {hamlet.dwellings_in(round.stops)} ")
+    figure = terms.in_days(round.load)
+    gap = if figure.size > 4 { " " } else { "  " }
+    expect rows[heading + 1].contains("{figure} days{gap}{round.verdict.words}")
+  }
+
+  _ = screen.press("v")
+  for stops in lists.rounds.map(round => copy round.stops) + [lists.unassigned] {
+    shown = screen.press("").words().filter(word => word.starts_with("H")).map(word => Text(word))
+    expect shown == stops.map(stop => copy hamlet.buildings[stop].name)
+    _ = screen.press("\t")
+  }
 }
 
 const all_keys = [
