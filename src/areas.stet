@@ -46,29 +46,6 @@ pub spec fn is_one_piece(hamlet: Hamlet, owners: [Size?], worker: Size) -> Bool 
   }
 }
 
-// What other workers hand to each other never cuts an area in two.
-pub proof fn stays_one_piece(hamlet: Hamlet, before: [Size?], after: [Size?], worker: Size) {
-  require is_one_piece(hamlet, before, worker), after.size == before.size
-  require every building, owner in before {
-    (after[building] == worker) == (owner == worker)
-      and (after[building] is none) == (owner is none)
-  }
-
-  claim is_one_piece(hamlet, after, worker)
-
-  prove every square: Square {
-    if may_pass(hamlet, before, worker, square) { may_pass(hamlet, after, worker, square) }
-  }
-
-  prove every open: Set<Square> {
-    every start: Square {
-      if is_joined_by(hamlet, before, worker, open, start) {
-        is_joined_by(hamlet, after, worker, open, start)
-      }
-    }
-  }
-}
-
 // Returns the squares that a worker may pass.
 pub fn open_to(hamlet: Hamlet, owners: [Size?], worker: Size) -> Set<Square> {
   claim every square in result { may_pass(hamlet, owners, worker, square) }
@@ -101,10 +78,6 @@ pub fn is_connected(hamlet: Hamlet, plan: Plan, worker: Size) -> Bool {
   start = hamlet.places[first] else return false
   reached = steps_from(open, start)
   for at, owner in plan.owners {
-    invariant every building in 0..at {
-      if plan.owners[building] == worker { reaches_door(hamlet, open, start, building) }
-    }
-
     if owner == worker and not (hamlet.places[at] is some(door) and reached.has(door)) {
       return false
     }

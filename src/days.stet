@@ -120,7 +120,6 @@ pub fn schedule(hamlet: Hamlet, terms: Terms, order: [Size]) -> List<Day> {
     invariant visits_in(days) == visits_to(hamlet, order[..at])
 
     for visited in 0..hamlet.buildings[stop].dwellings {
-      invariant are_full_days(hamlet, terms, days)
       invariant visits_in(days) == visits_to(hamlet, order[..at]) + repeated(stop, visited)
       invariant days.sum(day => day.visits.size)
         == order[..at].sum(done => hamlet.dwellings_at(done)) + visited

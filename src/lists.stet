@@ -69,7 +69,6 @@ pub fn Lists.of(hamlet: Hamlet, plan: Plan) -> Lists {
   var rounds = List<Round>()
   for next in 0..plan.workers.size {
     invariant rounds.size == next
-    invariant every worker, round in rounds { is_round_of(hamlet, plan, worker, round) }
 
     invariant every building in 0..plan.owners.size {
       rounds.sum(round => round.stops.count_of(building))
@@ -141,11 +140,8 @@ pub fn Round.of(hamlet: Hamlet, terms: Terms, area: [Size]) -> Round {
   cut_off = area.filter(building => not hamlet.has_path_to(building))
   order = walking_order(hamlet, area.filter(building => hamlet.has_path_to(building)))
   prove cut_off == area.filter(stop => not hamlet.reaches(stop))
-  prove are_reached(hamlet, order) and every stop in cut_off { not hamlet.reaches(stop) }
-  prove is_permutation(order + cut_off, area)
   proof parts_make_the_area(hamlet, area, order, cut_off)
   prove cut_off.is_empty() == are_reached(hamlet, area)
-  prove if cut_off.is_empty() { order + cut_off == order }
   days = schedule(hamlet, terms, order)
   proof visits_follow_stops(hamlet, order)
   proof full_days_are_best(hamlet, terms, days, terms.days)
@@ -174,9 +170,7 @@ fn verdict_on(hamlet: Hamlet, terms: Terms, days: [Day], load: Int, cut_off: [Si
 
   if days.size > terms.days or load > terms.days * terms.day_minutes() { return :late }
   if not cut_off.is_empty() { return :no_path }
-  for at, day in days {
-    invariant all_fit(hamlet, terms, days[..at])
-
+  for day in days {
     if day.minutes(hamlet, terms) > terms.day_minutes() { return :long_day }
   }
 

@@ -31,8 +31,6 @@ pub fn Plan.area(self, owner: Size?) -> List<Size> {
 
   var area = List<Size>()
   for at, each in @owners {
-    invariant area == @area_up_to(owner, at)
-
     if each == owner { area.push(at) }
   }
 

@@ -1,11 +1,11 @@
 // Suggests border transfers. The search only proposes, and `judge` decides what may be shown.
 part proofs/transfers
 
-import ./areas { is_connected, is_one_piece, open_to, pieces, stays_one_piece }
+import ./areas { is_connected, is_one_piece, open_to, pieces }
 import ./blocks { Blocks }
 import ./ground { Direction }
 import ./hamlet { Hamlet }
-import ./lists { Round, are_rounds_of, has_one_round, is_round_of, round_stays }
+import ./lists { Round, are_rounds_of, is_round_of }
 import ./plan { Plan }
 import ./walking { steps_from }
 

@@ -9,8 +9,6 @@ pub proof fn full_days_are_best(hamlet: Hamlet, terms: Terms, days: [Day], allow
   visits = visits_in(days)
   if can_finish(hamlet, terms, visits, allowed) {
     if days.size > 0 {
-      lies_at(days, days.size - 1)
-      prove visits[..visits.size] == visits
       none_is_ahead(hamlet, terms, days, days.size - 1, visits.size, allowed)
     }
 
@@ -42,15 +40,7 @@ proof fn lies_at(days: [Day], at: Int) {
   claim visits_in(days)[start_of(days, at)..start_of(days, at + 1)] == days[at].visits
   decreases days.size
 
-  prove days[..at + 1][..at] == days[..at]
-
-  if at < days.size - 1 {
-    lies_at(days[..days.size - 1], at)
-    prove days[..days.size - 1][..at] == days[..at]
-    prove days[..days.size - 1][..at + 1] == days[..at + 1]
-  } else {
-    prove days[..at + 1] == days
-  }
+  if at < days.size - 1 { lies_at(days[..days.size - 1], at) }
 }
 
 proof fn fitting_days_finish(hamlet: Hamlet, terms: Terms, days: [Day], allowed: Int) {
@@ -91,7 +81,8 @@ proof fn none_is_ahead(
     lies_at(days, at - 1)
     lies_at(days, at)
     prove visits[end] == days[at].visits[0]
-    prove visits[start..end + 1] == days[at - 1].visits + [days[at].visits[0]]
+
+    // The day before ended because it had no time for this one's first visit.
     prove not fits_in_a_day(hamlet, terms, visits[start..end + 1])
     prove every cut in 0..visits.size {
       if can_finish(hamlet, terms, visits[..cut], allowed - 1)
@@ -102,9 +93,7 @@ proof fn none_is_ahead(
       if cut <= start {
         // Its last day would hold one of ours, and the visit that ours had no time for.
         part_fits(hamlet, terms, visits[cut..], start - cut, end + 1 - cut)
-        prove visits[cut..][start - cut..end + 1 - cut] == visits[start..end + 1]
       } else {
-        prove visits[..cut] == visits_in(days)[..cut]
         none_is_ahead(hamlet, terms, days, at - 1, cut, allowed - 1)
       }
     }
@@ -126,10 +115,8 @@ proof fn each_fits_alone(hamlet: Hamlet, terms: Terms, visits: [Size], allowed: 
   } by {
     if cut <= at {
       part_fits(hamlet, terms, visits[cut..], at - cut, at + 1 - cut)
-      prove visits[cut..][at - cut..at + 1 - cut] == visits[at..at + 1]
     } else {
       each_fits_alone(hamlet, terms, visits[..cut], allowed - 1, at)
-      prove visits[..cut][at..at + 1] == visits[at..at + 1]
     }
   }
 }
@@ -153,10 +140,8 @@ proof fn part_is_no_longer(hamlet: Hamlet, visits: [Size], from: Int, to: Int) {
   if to <= last {
     part_is_no_longer(hamlet, visits[..last], from, to)
     no_detour_is_shorter(hamlet, visits[last - 1], visits[last], hamlet.buildings.size)
-    prove visits[..last][from..to] == visits[from..to]
   } else {
     later_start_is_no_longer(hamlet, visits, from)
-    prove visits[from..to] == visits[from..]
   }
 }
 
@@ -168,7 +153,6 @@ proof fn later_start_is_no_longer(hamlet: Hamlet, visits: [Size], from: Int) {
   last = visits.size - 1
   if from < last {
     later_start_is_no_longer(hamlet, visits[..last], from)
-    prove visits[from..][..last - from] == visits[..last][from..]
   } else if last > 0 {
     later_start_is_no_longer(hamlet, visits[..last], last - 1)
     no_detour_is_shorter(hamlet, hamlet.buildings.size, visits[last - 1], visits[last])

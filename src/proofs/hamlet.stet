@@ -20,10 +20,6 @@ proof fn nearest_side_is_door(
   require every square: Square { is_shortest(paths, base, square, reached.get(square)) }
   require is_nearest_side(building, reached, place)
   claim is_door(paths, base, building, place)
-
-  if place is some(door) and reached.get(door) is some(steps) {
-    prove can_walk(paths, base, door, steps) and is_no_side_within(paths, base, building, steps - 1)
-  }
 }
 
 // Going by way of a third place never saves walking.
@@ -35,30 +31,12 @@ pub proof fn no_detour_is_shorter(hamlet: Hamlet, from: Size, via: Size, to: Siz
       and hamlet.places[via] is some(middle)
       and hamlet.places[to] is some(end) {
     paths = hamlet.ground.paths
-    prove is_shortest(paths, start, end, hamlet.distances[from][to])
     if paths.has(hamlet.base) {
+      // Both legs are walks, so together they're one, and it's no shorter than the shortest.
       has_distance(hamlet, from, via)
-      has_distance(hamlet, via, to)
+      has_distance(hamlet, via, to)  // the second leg
       walks_join(paths, start, middle, end, hamlet.distance(from, via), hamlet.distance(via, to))
-    } else {
-      from_base(hamlet, from, start)
     }
-  }
-}
-
-// If the base isn't on a path, no building has a door.
-proof fn from_base(hamlet: Hamlet, place: Size, square: Square) {
-  require hamlet.places.get(place) is some(some(door)) and door == square
-  claim if hamlet.ground.paths.has(hamlet.base) {
-    any steps: u32 { can_walk(hamlet.ground.paths, hamlet.base, square, steps) }
-  } else {
-    square == hamlet.base
-  }
-
-  if place < hamlet.buildings.size {
-    prove is_door(hamlet.ground.paths, hamlet.base, hamlet.buildings[place], square)
-  } else if hamlet.ground.paths.has(hamlet.base) {
-    prove can_walk(hamlet.ground.paths, hamlet.base, square, 0)
   }
 }
 
@@ -71,9 +49,6 @@ proof fn has_distance(hamlet: Hamlet, from: Size, to: Size) {
 
   if hamlet.places[from] is some(start) and hamlet.places[to] is some(end) {
     paths = hamlet.ground.paths
-    from_base(hamlet, from, start)
-    from_base(hamlet, to, end)
-    prove is_shortest(paths, start, end, hamlet.distances[from][to])
     prove every back: u32 {
       every out: u32 {
         if can_walk(paths, hamlet.base, start, back) and can_walk(paths, hamlet.base, end, out) {

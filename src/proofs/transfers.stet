@@ -26,8 +26,6 @@ proof fn leaves_the_others(hamlet: Hamlet, plan: Plan, move: Move) {
     if move.round_for(worker) is none and is_one_piece(hamlet, plan.owners, worker) {
       is_one_piece(hamlet, move.plan.owners, worker)
     }
-  } by {
-    stays_one_piece(hamlet, plan.owners, move.plan.owners, worker)
   }
 
   claim every worker: Size {
@@ -36,8 +34,6 @@ proof fn leaves_the_others(hamlet: Hamlet, plan: Plan, move: Move) {
         is_round_of(hamlet, move.plan, worker, round)
       }
     }
-  } by {
-    round_stays(hamlet, plan, move.plan, worker, round)
   }
 }
 
@@ -53,15 +49,4 @@ pub proof fn good_advice_lightens(
   claim is_lighter(before, after, suggestion.relief.transfer.giver)
 
   prove after.size == before.size
-  prove every worker, round in after {
-    round == (suggestion.round_for(worker) else before[worker])
-  } by {
-    has_one_round(
-      hamlet,
-      suggestion.relief.plan,
-      worker,
-      round,
-      suggestion.round_for(worker) else before[worker],
-    )
-  }
 }

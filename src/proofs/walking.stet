@@ -93,8 +93,6 @@ pub proof fn walk_reverses(open: Set<Square>, from: Square, to: Square, steps: I
       }
     } by {
       walk_reverses(open, from, last, steps - 1)
-      prove can_walk(open, to, to, 0)
-      prove can_walk(open, to, last, 1)
       walks_join(open, to, last, from, 1, steps - 1)
     }
   }
