@@ -89,6 +89,7 @@ fn State.save(edit self, folder: Path) {
     contents == plan_file.encode(old @app.hamlet.value, old @app.plan.value).bytes
   }
 
+  claim @app.plan == old @app.plan
   claim if succeeds { @saved.value == @app.plan.value } else { @saved == old @saved }
   claim if succeeds and old @saved.value != old @app.plan.value { io.save returned _ }
 
