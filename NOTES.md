@@ -11,6 +11,8 @@
   and it's best to paint such a building last.
 - **What is a block?** The map gives none, so a block is the buildings along one stretch of path
   between junctions, on both sides.
+- **Is a worker late if only a better route would fit?** Yes. The verdict is for the list that the
+  worker is handed, and its order is short but not always the shortest.
 - **Where does the map come from?** The spec names no format, so it's a grid that can be drawn in a
   text editor. Nothing imports a GIS file.
 
@@ -22,7 +24,8 @@
    less than that load, and nobody else's changes. So when two workers tie for the heaviest, it can
    ease one and leave the other as heavy as before.
 5. A walking estimate never takes a shortcut across water.
-6. Nobody is shown as on time whose visits and walking don't fit before the plane.
+6. Nobody is shown as on time whose visits and walking don't fit before the plane. Nobody is
+   shown as late whose list, walked in its order, does fit.
 7. What I've painted isn't lost: it's there when I come back, and I can undo a slip.
 
 ## Other rules

@@ -41,23 +41,57 @@ the crew starts and ends each day. Paths join side to side, never corner to corn
 needs one beside it. A building with no dwellings is a landmark, and any other needs its own name.
 
 ## What's proved
-- Each building, with all of its dwellings, is on its owner's list once and on no other, or else is
-  on the unassigned list. Painting changes only the buildings painted, and dropping a worker leaves
-  everybody else's area as it was.
-- Every distance is the length of a walk that stays on paths and bridges, and a day's walking counts
-  each leg from the base, through its visits and back.
-- A worker is on time only if a path reaches each of their buildings, their days have as many visits
-  as they have dwellings, each day fits the working hours, and no day comes after the plane.
+The proofs start from the map as it was read, and cover the calls that return. They don't rule out a
+panic. `stet prove --list-claims` lists the claims.
+
+- **Lists.** Each building of the map, with all of its dwellings, is on its owner's list once and on
+  no other, or else is on the unassigned list. Painting changes only the buildings painted, and
+  dropping a worker leaves everybody else's area as it was.
+- **Walking.** A door is on the path beside its building that's nearest to the base, and a building
+  has "no path" only if no walk from the base passes it. Every distance is the shortest walk that
+  stays on paths and bridges. A day's walking counts each leg from the base, through its visits and
+  back.
+- **Days.** A worker's days follow their list. They visit each of its buildings that has a path, as
+  often as it has dwellings, and no others. A day ends only when the next visit wouldn't fit.
+- **On time.** A worker is on time exactly when a path reaches each of their buildings, and there's
+  some way to divide their list into working days before the plane. That's for the list in its
+  order, so a worker who's called late might still finish by a better route.
+- **Loads.** A load is the time until the last day ends, with each earlier day counted in full, plus
+  the visits that have no path. It's never less than the visits and the walking take. It's rounded
+  up, by less than a tenth of a day, and is over the days allowed exactly when the worker is "late".
+- **The screen and the paper.** Whatever keys are pressed, the lists, loads and suggestions that the
+  screen draws from are those of the present plan, and an open list is the chosen worker's. `p`
+  writes pages that are made from those same lists, one for each worker. How they're turned into
+  text and maps is only tested.
+- **Enter** makes the suggestion in the chosen row, and no other key on that screen changes the
+  plan. On the new lists the giver has less to do, and any other round is either as it was, or under
+  the load that the giver had.
+- **Undo and saving.** Every change leaves the old plan next for undo, and an undo leaves it next
+  for redo. A save counts only once the present plan has been written, and however the screen is
+  left, the plan is saved or printed. That it's saved as you go, and reads back, is only tested.
 
 ## What's checked on every call
-A transfer is suggested only after a check that it moves the giver's buildings and no others, that
-both areas are then connected by paths, and that both estimates are under the heaviest load. It's
-proved that no suggestion gets round the check, and that an area which passes it is connected.
+Each step of a suggestion has to pass a check: it moves some of the giver's buildings and no others,
+both areas are then connected by paths, and both of their new loads are under the heaviest. It's
+proved that no suggestion gets round the check, and that one which passes it does this:
+
+- It eases a worker who has the heaviest load, and leaves the crew and the terms alone.
+- The loads that it was judged by are those that its areas really get.
+- After all of its steps, everybody who took part has a connected area and less than that load.
+- Everybody else has the same list and load as before, even one who tied for the heaviest, and an
+  area of theirs that was connected still is.
+
+Suggesting nothing would pass all of that, so see below.
 
 ## What's only tested
-Reading the map, and finding doors and blocks. That distances are the shortest, that the walking
-order is near the shortest, and the figure given for days, including a suggestion's. That a helpful
-transfer is found when one building would do. The screen, undo, saving and the printed pages.
+- Reading the map, and finding blocks.
+- That the walking order is near the shortest.
+- That a helpful transfer is found when one building would do, that the check accepts every area
+  that's connected, and the count of an area's pieces.
+- What the screen and the pages say: the names, numbers, days and drawn routes, and the words for
+  each suggestion. What each key does, apart from Enter on a suggestion.
+- That the plan is saved within a fifth of a second and reads back the same, and that a kill, a
+  power cut or a failing disk during a save leaves the old plan or the new one.
 
 On a town of 2,950 buildings and 15 workers, opening the map, suggesting and printing each take a
 second or two. Suggesting takes 20 seconds if one worker has the whole of that town.
