@@ -158,6 +158,25 @@ test "a save that fails is shown and tried again, and printed as a last resort" 
   })
 }
 
+test "an undo is saved, though the change that it takes back only seemed not to be" with scenarios {
+  scenarios.run(main, autostart: false, () => {
+    write_file("cove.txt", cove)
+    program = open_cove()
+    press(program, "nAda\r ", "Hut: 2 dwellings, Ada")
+    wait(1s)
+
+    // The new file takes the old one's place, and then the folder can't be synced.
+    set_disk_fault(:error_after(1))
+    press(program, "d", "Not saved")
+    program.type_text("u")
+    wait(10ms)
+    set_disk_fault(:ok)
+    program.type_text("q")
+    expect program.wait_for_exit(1s) == 0
+    expect read_file("work/plan.json") is some(saved) and saved.contains("Hut")
+  })
+}
+
 test "p writes the sheets, even with q right behind it, or says why it couldn't" with scenarios {
   scenarios.run(main, autostart: false, () => {
     write_file("cove.txt", cove)
