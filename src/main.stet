@@ -79,7 +79,9 @@ fn State.open(take hamlet: Hamlet, folder: Path) -> State {
   State { saved: app.plan, app }
 }
 
-fn State.is_saved(self) -> Bool { @saved.value == @app.plan.value }
+fn State.folder_holds(self, plan: Plan) -> Bool { @saved.value == plan }
+
+fn State.is_saved(self) -> Bool { @folder_holds(@app.plan.value) }
 
 fn State.plan_text(self) -> Text { plan_file.encode(@app.hamlet.value, @app.plan.value) }
 
@@ -92,6 +94,11 @@ fn State.save(edit self, folder: Path) {
   claim @app.plan == old @app.plan
   claim if succeeds { @saved.value == @app.plan.value } else { @saved == old @saved }
   claim if succeeds and old @saved.value != old @app.plan.value { io.save returned _ }
+
+  // A write that fails may still have replaced the file, so afterward no plan counts as saved.
+  claim if fails {
+    every plan: Plan { not @folder_holds(plan) }
+  }
 
   if @is_saved() { return }
   io.save("{folder}/plan.json", @plan_text())
