@@ -33,8 +33,8 @@ const keys_only = ui.Options { uses_mouse: false, uses_alt: false }
 
 type Failure { message: Text }
 
-// `saved` is the plan that the folder holds.
-type State { app: App, saved: Frozen<Plan> }
+// `saved` is the plan that the folder holds, or none if that isn't known.
+type State { app: App, saved: Frozen<Plan>? }
 
 fn load_map(path: Path) -> Hamlet {
   text = io.read_text(path) catch e { fail Failure { message: "can't read the map: {e}" } }
@@ -79,7 +79,7 @@ fn State.open(take hamlet: Hamlet, folder: Path) -> State {
   State { saved: app.plan, app }
 }
 
-fn State.folder_holds(self, plan: Plan) -> Bool { @saved.value == plan }
+fn State.folder_holds(self, plan: Plan) -> Bool { @saved is some(saved) and saved.value == plan }
 
 fn State.is_saved(self) -> Bool { @folder_holds(@app.plan.value) }
 
@@ -92,8 +92,8 @@ fn State.save(edit self, folder: Path) {
   }
 
   claim @app.plan == old @app.plan
-  claim if succeeds { @saved.value == @app.plan.value } else { @saved == old @saved }
-  claim if succeeds and old @saved.value != old @app.plan.value { io.save returned _ }
+  claim if succeeds { @saved?.value == @app.plan.value }
+  claim if succeeds and (old @saved)?.value != old @app.plan.value { io.save returned _ }
 
   // A write that fails may still have replaced the file, so afterward no plan counts as saved.
   claim if fails {
@@ -101,6 +101,7 @@ fn State.save(edit self, folder: Path) {
   }
 
   if @is_saved() { return }
+  @saved = none
   io.save("{folder}/plan.json", @plan_text())
   @saved = @app.plan
 }
