@@ -11,6 +11,7 @@ import time
 
 SIDE = int(sys.argv[1]) if len(sys.argv) > 1 else 120  # in squares
 WORKERS = int(sys.argv[2]) if len(sys.argv) > 2 else 15
+END_OF_FRAME = b"\x1b[?2026l"
 
 
 def symbol(column, row):
@@ -44,13 +45,18 @@ def write_town():
 
 
 def press(terminal, keys, expected):
-    """Types the keys, and waits until the program draws the text."""
+    """Types the keys, and waits until the program has drawn a whole frame with the text."""
     start, output = time.monotonic(), b""
     os.write(terminal, keys.encode())
-    while expected.encode() not in output:
+    while END_OF_FRAME not in output.partition(expected.encode())[2]:
         assert select.select([terminal], [], [], 60)[0], f"no {expected!r} after {keys!r}"
         output += os.read(terminal, 1 << 16)
     print(f"{keys!r}: {time.monotonic() - start:.2f} s")
+
+
+def saved_areas():
+    with open("work/plan.json") as file:
+        return [worker["buildings"] for worker in json.load(file)["workers"]]
 
 
 painted = write_town()
@@ -63,7 +69,9 @@ if child == 0:
 
 press(terminal, "", "Plane in 3 days")
 press(terminal, "s", "Transfers that ease")
-press(terminal, "\r\x1b", "Its block has")
+press(terminal, "\r", "gives")
+assert saved_areas() != painted, "the transfer was left unsaved during the search for the next"
+press(terminal, "\x1b", "Its block has")
 press(terminal, "v", "'s list")
 press(terminal, "\x1b", "Its block has")
 press(terminal, "p", "0 dwellings are unassigned")
@@ -81,7 +89,6 @@ with open("work/sheets.html", encoding="utf-8") as file:
     sheets = file.read()
 assert sorted(re.findall(r"<td>(House [^<]*)</td>", sheets)) == sorted(buildings)
 assert sheets.count("☐") == 2 * len(buildings)
-with open("work/plan.json") as file:
-    areas = [worker["buildings"] for worker in json.load(file)["workers"]]
+areas = saved_areas()
 assert areas != painted, "the transfer wasn't saved"
 assert sorted(name for area in areas for name in area) == sorted(buildings)
