@@ -13,6 +13,7 @@ import ./map_file
 import ./plan { Plan }
 import ./plan_file { Loaded }
 import ./printout
+import ./transfers
 import ./view
 
 // Paints the settlement in MAP into an area for each census taker.
@@ -142,6 +143,19 @@ fn print_if_asked(edit app: App, folder: Path) {
   app.notice = "Open {path.display()} in a browser to print it. {left} unassigned."
 }
 
+// One pass of the screen.
+fn State.show(edit self, folder: Path) {
+  // A search can take so long that the program is stopped during it. So none begins until the plan
+  // has been saved, or that has been tried.
+  claim before transfers.suggest(_, _, plan, _) {
+    plan == old @app.plan.value and ((old self).folder_holds(plan) or State.save called)
+  }
+
+  @autosave(folder)
+  print_if_asked(edit @app, folder)
+  view.show(edit @app)
+}
+
 fn run(options: Options) -> ui.Ending {
   // However the screen is left, the plan is saved or printed.
   claim after terminal.full_screen returned _ { State.save returned _ or Console.print called }
@@ -153,9 +167,7 @@ fn run(options: Options) -> ui.Ending {
   var state = State.open(hamlet, folder)
   (ending, received) = terminal.full_screen(time_to_stop, screen => with ScreenIo = screen.io() {
     ui.run(edit state, keys_only, (edit draft, edit provider) => with ui.View = edit provider {
-      draft.autosave(folder)
-      print_if_asked(edit draft.app, folder)
-      view.show(edit draft.app)
+      draft.show(folder)
     })
   }) catch e {
     state.save_or_print(folder)
