@@ -43,8 +43,9 @@
 - Two workers can't share a name, whatever its case. Their letters start again after Z, and move up
   when a worker is dropped.
 - On the screen's map, a stop's number shows only its last two digits. On paper it's whole.
-- The plan is saved within a fifth of a second of a change, and on leaving. If that fails, the
-  screen says so and it's tried again, and on leaving the plan is printed instead.
+- The plan is saved a fifth of a second after a change, before any search for transfers, and on
+  leaving. If that fails, the screen says so and it's tried again, and on leaving the plan is
+  printed instead.
 - Undo goes back to when the program was started.
 - The sheets are written only by `p`, so press it again after a change.
 - A folder can be open in one window at a time.

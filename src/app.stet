@@ -32,6 +32,7 @@ pub type App {
   pub readonly mode: Mode = :painting,
   pub notice: Text = "",   // shown until the next key
   pub warning: Text = "",  // shown for as long as it applies
+  pub wants_advice: Bool = false,
   pub wants_printout: Bool = false,
 }
   claim every plan in @earlier + [@plan] + @undone { plan.owners.size == @hamlet.buildings.size }
@@ -167,7 +168,9 @@ pub fn App.adjust(edit self, term: Term, by: Int) {
   @change_to(plan)
 }
 
-pub fn App.ask_for_advice(edit self) {
+// The search is slow, so a key only asks for it. That leaves time to save the plan first.
+pub fn App.advise_if_asked(edit self) {
+  if not replace(edit @wants_advice, false) { return }
   suggestions = transfers.suggest(@hamlet.value, @blocks.value, @plan.value, @lists.rounds)
   if suggestions.is_empty() {
     @mode = :painting
@@ -201,7 +204,7 @@ pub fn App.choose_suggestion(edit self, row: Size) {
   if edit @mode is :advice(advice) and row < advice.suggestions.size { advice.chosen = row }
 }
 
-// Makes the chosen transfer, and goes on to suggest the next.
+// Makes the chosen transfer, and asks for the next.
 pub fn App.take_advice(edit self) {
   claim match old @mode {
     :advice(shown) => @plan.value == shown.suggestions[shown.chosen].relief.plan
@@ -224,7 +227,7 @@ pub fn App.take_advice(edit self) {
   proof good_advice_lightens(
     @hamlet.value, before.plan.value, before.lists.rounds, suggestion, @lists.rounds,
   )
-  @ask_for_advice()
+  @wants_advice = true
 }
 
 pub fn App.read_list(edit self) { @mode = :reading(@list_of(@brush)) }

@@ -118,7 +118,7 @@ fn State.save_or_print(edit self, folder: Path) {
 // After a failure, painting goes on and the save is tried again.
 fn State.autosave(edit self, folder: Path) {
   if @is_saved() { return @app.warning.clear() }
-  if ui.every("save", save_delay) {
+  if @app.wants_advice or ui.every("save", save_delay) {
     @save(folder) catch e { @app.warning = "Not saved: {e}" }
   }
 }

@@ -12,6 +12,7 @@ const crew_width = 32
 const list_width = 38
 
 pub fn show(edit app: App) {
+  app.advise_if_asked()
   ui.intercept_keys(_ => {
     app.notice.clear()
     false
@@ -125,7 +126,7 @@ fn painting_keys(edit app: App) {
   if ui.is_pressed(:char('r')) { app.begin_renaming() }
   if ui.is_pressed(:char('d')) { app.remove_worker() }
   if ui.is_pressed(:char('t')) { app.choose_term(:days) }
-  if ui.is_pressed(:char('s')) { app.ask_for_advice() }
+  if ui.is_pressed(:char('s')) { app.wants_advice = true }
   if ui.is_pressed(:char('v')) { app.read_list() }
   if ui.is_pressed(:char('p')) { app.wants_printout = true }
   if ui.is_pressed(:char('q')) { ui.quit() }
