@@ -51,7 +51,9 @@ def press(terminal, keys, expected):
     while END_OF_FRAME not in output.partition(expected.encode())[2]:
         assert select.select([terminal], [], [], 60)[0], f"no {expected!r} after {keys!r}"
         output += os.read(terminal, 1 << 16)
-    print(f"{keys!r}: {time.monotonic() - start:.2f} s")
+    seconds = time.monotonic() - start
+    print(f"{keys!r}: {seconds:.2f} s")
+    return seconds
 
 
 def saved_areas():
@@ -67,10 +69,12 @@ if child == 0:
     termios.tcsetwinsize(0, (50, 160))
     os.execv(os.environ["PROGRAM"], ["walking_areas", "town.txt", "work"])
 
-press(terminal, "", "Plane in 3 days")
+# A search is timed against opening the map, since machines and builds differ in speed.
+patience = 10 * press(terminal, "", "Plane in 3 days")
 press(terminal, "s", "Transfers that ease")
 press(terminal, "\r", "gives")
 assert saved_areas() != painted, "the transfer was left unsaved during the search for the next"
+assert press(terminal, "\r", "then") < patience, "the search in two steps was too slow"
 press(terminal, "\x1b", "Its block has")
 press(terminal, "v", "'s list")
 press(terminal, "\x1b", "Its block has")
