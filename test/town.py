@@ -11,6 +11,7 @@ import time
 
 SIDE = int(sys.argv[1]) if len(sys.argv) > 1 else 120  # in squares
 WORKERS = int(sys.argv[2]) if len(sys.argv) > 2 else 15
+ACCEPTS_ALL = sys.argv[3:] == ["--all"]  # or else just two suggestions
 END_OF_FRAME = b"\x1b[?2026l"
 
 
@@ -44,21 +45,35 @@ def write_town():
     return areas
 
 
-def press(terminal, keys, expected):
-    """Types the keys, and waits until the program has drawn a whole frame with the text."""
+waits = []  # in seconds, and the first is for opening the map
+
+
+def press(terminal, keys, *expected):
+    """Types the keys, and returns what's drawn up to the end of a frame with one of the texts."""
     start, output = time.monotonic(), b""
     os.write(terminal, keys.encode())
-    while END_OF_FRAME not in output.partition(expected.encode())[2]:
+    while not any(END_OF_FRAME in output.partition(text.encode())[2] for text in expected):
         assert select.select([terminal], [], [], 60)[0], f"no {expected!r} after {keys!r}"
         output += os.read(terminal, 1 << 16)
-    seconds = time.monotonic() - start
-    print(f"{keys!r}: {seconds:.2f} s")
-    return seconds
+    waits.append(time.monotonic() - start)
+    print(f"{keys!r}: {waits[-1]:.2f} s")
+
+    # Each key is timed against opening the map, since machines and builds differ in speed.
+    assert waits[-1] < 10 * waits[0], f"{keys!r} was too slow"
+    return output
 
 
 def saved_areas():
     with open("work/plan.json") as file:
         return [worker["buildings"] for worker in json.load(file)["workers"]]
+
+
+def accept(terminal):
+    """Makes the best suggestion, and returns what's drawn next."""
+    before = saved_areas()
+    drawn = press(terminal, "\r", "gives", "arrows")
+    assert saved_areas() != before, "the transfer was left unsaved during the search for the next"
+    return drawn
 
 
 painted = write_town()
@@ -69,12 +84,14 @@ if child == 0:
     termios.tcsetwinsize(0, (50, 160))
     os.execv(os.environ["PROGRAM"], ["walking_areas", "town.txt", "work"])
 
-# A search is timed against opening the map, since machines and builds differ in speed.
-patience = 10 * press(terminal, "", "Plane in 3 days")
+press(terminal, "", "Plane in 3 days")
 press(terminal, "s", "Transfers that ease")
-press(terminal, "\r", "gives")
-assert saved_areas() != painted, "the transfer was left unsaved during the search for the next"
-assert press(terminal, "\r", "then") < patience, "the search in two steps was too slow"
+if ACCEPTS_ALL:
+    while b"gives" in accept(terminal):
+        pass
+else:
+    accept(terminal)
+    assert b"then" in accept(terminal), "the third suggestion should have two steps"
 press(terminal, "\x1b", "Its block has")
 press(terminal, "v", "'s list")
 press(terminal, "\x1b", "Its block has")
