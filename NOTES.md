@@ -38,6 +38,7 @@
 - A transfer takes along whatever it would cut off from the giver, such as the rest of a dead end.
 - If no single transfer helps, a suggestion may have two steps, in which a neighbour first passes
   something on to make room. Each step leaves its two areas connected, and they're undone together.
+  On a long border, only the two dozen likeliest transfers are tried for each step.
 - A worker with no area has no border, so may be offered any part of the heaviest area.
 - Unassigned buildings are never part of a suggestion.
 - Two workers can't share a name, whatever its case. Their letters start again after Z, and move up

@@ -13,6 +13,12 @@ import ./walking { steps_from }
 const enough = 24
 const max_shown = 4
 
+// A search in two steps is made of many searches, so each of those tries only this many groups.
+const tries_in_a_step = 24
+
+// Whom a search offers buildings to, and the most groups that it tries, if there's a limit.
+type Scope { takers: List<Size>, tries: Size? = none }
+
 pub data Transfer { giver: Size, taker: Size, buildings: List<Size> }
 
 // A transfer, the plan that it leads to, and the two workers' rounds in that plan.
@@ -167,20 +173,24 @@ fn ways_to_ease(
   claim every suggestion in result { eases(hamlet, plan, rounds, rounds[giver].load, suggestion) }
 
   limit = rounds[giver].load
-  direct = moves_from(hamlet, blocks, plan, rounds, giver, limit)
+  crew: List<Size> = List.filled_by(rounds.size, worker => worker)
+  direct = moves_from(hamlet, blocks, plan, rounds, giver, limit, Scope { takers: crew })
   if not direct.is_empty() { return direct.map(relief => Suggestion { relief }) }
 
+  anybody = Scope { takers: crew, tries: tries_in_a_step }
   var found = List<Suggestion>()
   for neighbour in 0..rounds.size {
     invariant every suggestion in found { eases(hamlet, plan, rounds, limit, suggestion) }
 
     if neighbour == giver or border(hamlet, plan, giver, neighbour).is_empty() { continue }
-    for first in moves_from(hamlet, blocks, plan, rounds, neighbour, limit) {
+    for first in moves_from(hamlet, blocks, plan, rounds, neighbour, limit, anybody) {
       var then = copy rounds
       (then[neighbour], then[first.transfer.taker]) = (first.giver, first.taker)
-      if moves_from(hamlet, blocks, first.plan, then, giver, limit).first() is some(relief) {
-        found.push(Suggestion { preparation: first, relief })
-      }
+
+      // Nobody else has any more room than before, or a new border.
+      changed = Scope { takers: [neighbour, first.transfer.taker], tries: tries_in_a_step }
+      reliefs = moves_from(hamlet, blocks, first.plan, then, giver, limit, changed)
+      if reliefs.first() is some(relief) { found.push(Suggestion { preparation: first, relief }) }
     }
   }
 
@@ -195,13 +205,14 @@ fn moves_from(
   rounds: [Round],
   giver: Size,
   limit: Int,
+  scope: Scope,
 ) -> List<Move> {
   claim every move in result {
     move.transfer.giver == giver and is_sound(hamlet, plan, limit, move)
   }
 
   var found = List<Move>()
-  for (taker, buildings) in proposals(hamlet, blocks, plan, rounds, giver, limit) {
+  for (taker, buildings) in proposals(hamlet, blocks, plan, rounds, giver, limit, scope) {
     if found.size == enough { break }
     if judge(hamlet, plan, limit, Transfer { giver, taker, buildings }) is some(move) {
       found.push(move)
@@ -240,19 +251,28 @@ fn proposals(
   rounds: [Round],
   giver: Size,
   limit: Int,
+  scope: Scope,
 ) -> List<(Size, List<Size>)> {
   // Workers who have nothing yet would all be offered the same, so only the first is.
   first_idle = rounds.find_where(round => round.stops.is_empty())
-  var offers = Set<(Size, List<Size>)>()
-  for taker, round in rounds {
+  var offers = List<(Size, List<Size>)>()
+  for taker in scope.takers {
+    round = rounds[taker]
     if taker == giver or round.load >= limit { continue }
     if round.stops.is_empty() and first_idle != taker { continue }
     for group in groups(hamlet, blocks, plan, border(hamlet, plan, giver, taker)) {
-      offers.add((taker, with_cut_off(hamlet, plan, giver, taker, group)))
+      offers.push((taker, group))
     }
   }
 
-  offers.keys()
+  if scope.tries is some(tries) {
+    offers.sort_by(((taker, group)) => rough_load(hamlet, rounds[giver], rounds[taker], group))
+    offers.truncate(tries)
+  }
+
+  whole = offers.map(((taker, group)) => (taker, with_cut_off(hamlet, plan, giver, taker, group)))
+  Set.of(whole)
+    .keys()
     .sorted_by(((taker, buildings)) => rough_load(hamlet, rounds[giver], rounds[taker], buildings))
 }
 
