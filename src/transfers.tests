@@ -1,5 +1,6 @@
 import ./helpers { drawn, is_plainly_connected, painted, seeded_drawing, seeded_plan, tern_inlet }
 import ./lists { Lists }
+import ./terms { Terms }
 
 fn suggestions(hamlet: Hamlet, plan: Plan) -> List<Suggestion> {
   suggest(hamlet, Blocks.of(hamlet), plan, Lists.of(hamlet, plan).rounds)
@@ -126,6 +127,15 @@ test "if there's no suggestion, then no single building would help" (seed: u16) 
       }
     }
   }
+}
+
+test "two buildings go together if the first would only leave a day half empty" {
+  // A's first day is H1 and H2, and it has no room for a visit to H3 even with one of them gone.
+  street = drawn("1.1.1.........2\n@##############")
+  var plan = painted("BAAA")
+  plan.terms = Terms { days: 2, hours_per_day: 1 }
+  expect loads(street, plan) == [168, 20]
+  expect suggestions(street, plan).map(each => loads(street, each.relief.plan)) == [[108, 88]]
 }
 
 test "the suggestions alone get three workers through the sample before the plane" {
