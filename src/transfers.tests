@@ -1,3 +1,4 @@
+import random
 import ./helpers { drawn, is_plainly_connected, painted, seeded_drawing, seeded_plan, tern_inlet }
 import ./lists { Lists }
 import ./terms { Terms }
@@ -126,6 +127,29 @@ test "if there's no suggestion, then no single building would help" (seed: u16) 
         expect max(now[giver], now[taker]) >= before[giver]
       }
     }
+  }
+}
+
+test "if there's no suggestion on a street, then no other place for the border would help" (
+  seed: u16,
+) {
+  var rng = random.new(seed), houses = ""
+  count = 3 + rng.below(6)
+  for _ in 0..count {
+    houses.add("{".".repeat(rng.below(4) * rng.below(8))}{1 + rng.below(2)}")
+  }
+
+  street = drawn("{houses}\n@{"#".repeat(houses.size - 1)}")
+  terms = Terms { hours_per_day: 1 + rng.below(3), minutes_per_dwelling: 10 + rng.below(40) }
+  plans = List.filled_by(count - 1, at => {
+    var plan = painted("A".repeat(at + 1) + "B".repeat(count - at - 1))
+    plan.terms = terms
+    plan
+  })
+
+  least = plans.filter_map(plan => loads(street, plan).max()).min()
+  for plan in plans {
+    if suggestions(street, plan).is_empty() { expect loads(street, plan).max() == least }
   }
 }
 
