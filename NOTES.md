@@ -36,9 +36,10 @@
 - A visit that no working day has room for gets a long day of its own, and is marked "overtime".
 - A door is on whichever path beside the building is nearest to the base.
 - A transfer takes along whatever it would cut off from the giver, such as the rest of a dead end.
+- If a building or a block at the border would save the giver nothing, the next ones go with it.
 - If no single transfer helps, a suggestion may have two steps, in which a neighbour first passes
   something on to make room. Each step leaves its two areas connected, and they're undone together.
-  On a long border, only the two dozen likeliest transfers are tried for each step.
+- On a long border, those last two searches try only the two dozen likeliest transfers at a time.
 - A worker with no area has no border, so may be offered any part of the heaviest area.
 - Unassigned buildings are never part of a suggestion.
 - Two workers can't share a name, whatever its case. Their letters start again after Z, and move up

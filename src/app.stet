@@ -193,7 +193,7 @@ fn App.why_no_advice(self) -> Text {
     return "{name} has the heaviest load, but that area is in pieces. Join them first."
   }
 
-  "No border transfer would ease {name}'s load, which is the heaviest."
+  "No border transfer was found to ease {name}'s load, which is the heaviest."
 }
 
 pub fn App.choose_suggestion(edit self, row: Size) {

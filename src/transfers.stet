@@ -13,11 +13,14 @@ import ./walking { steps_from }
 const enough = 24
 const max_shown = 4
 
-// A search in two steps is made of many searches, so each of those tries only this many groups.
-const tries_in_a_step = 24
+// If the first search finds nothing, many more follow. Each of those tries only this many groups.
+const later_tries = 24
 
-// Whom a search offers buildings to, and the most groups that it tries, if there's a limit.
-type Scope { takers: List<Size>, tries: Size? = none }
+type Scope {
+  takers: List<Size>,
+  tries: Size? = none,   // the most groups to try, if there's a limit
+  widens: Bool = false,  // whether a group grows until it eases the giver
+}
 
 pub data Transfer { giver: Size, taker: Size, buildings: List<Size> }
 
@@ -177,7 +180,10 @@ fn ways_to_ease(
   direct = moves_from(hamlet, blocks, plan, rounds, giver, limit, Scope { takers: crew })
   if not direct.is_empty() { return direct.map(relief => Suggestion { relief }) }
 
-  anybody = Scope { takers: crew, tries: tries_in_a_step }
+  anybody = Scope { takers: crew, tries: later_tries }
+  wider = moves_from(hamlet, blocks, plan, rounds, giver, limit, Scope { ..anybody, widens: true })
+  if not wider.is_empty() { return wider.map(relief => Suggestion { relief }) }
+
   var found = List<Suggestion>()
   for neighbour in 0..rounds.size {
     invariant every suggestion in found { eases(hamlet, plan, rounds, limit, suggestion) }
@@ -188,7 +194,7 @@ fn ways_to_ease(
       (then[neighbour], then[first.transfer.taker]) = (first.giver, first.taker)
 
       // Nobody else has any more room than before, or a new border.
-      changed = Scope { takers: [neighbour, first.transfer.taker], tries: tries_in_a_step }
+      changed = Scope { takers: [neighbour, first.transfer.taker], tries: later_tries }
       reliefs = moves_from(hamlet, blocks, first.plan, then, giver, limit, changed)
       if reliefs.first() is some(relief) { found.push(Suggestion { preparation: first, relief }) }
     }
@@ -270,9 +276,14 @@ fn proposals(
     offers.truncate(tries)
   }
 
-  whole = offers.map(((taker, group)) => (taker, with_cut_off(hamlet, plan, giver, taker, group)))
-  Set.of(whole)
-    .keys()
+  var found = Set<(Size, List<Size>)>()
+  for (taker, group) in offers {
+    var buildings = with_cut_off(hamlet, plan, giver, taker, group)
+    if scope.widens { widen(hamlet, plan, giver, taker, limit, edit buildings) }
+    found.add((taker, buildings))
+  }
+
+  found.keys()
     .sorted_by(((taker, buildings)) => rough_load(hamlet, rounds[giver], rounds[taker], buildings))
 }
 
@@ -309,6 +320,27 @@ fn with_cut_off(hamlet: Hamlet, plan: Plan, giver: Size, taker: Size, group: [Si
   var parts = pieces(hamlet, after, giver)
   if parts.find_max_by(piece => hamlet.dwellings_in(piece)) is some(kept) { _ = parts.remove(kept) }
   (copy group + parts.flat_map(piece => copy piece)).sorted()
+}
+
+// Giving up a few visits may save nothing, if their time is then lost at the end of a day. So this
+// adds the nearest buildings at the new border, until the giver's load is under the limit.
+fn widen(
+  hamlet: Hamlet,
+  plan: Plan,
+  giver: Size,
+  taker: Size,
+  limit: Int,
+  edit buildings: List<Size>,
+) {
+  start = copy buildings.first_where(building => hamlet.has_path_to(building)) else return
+  loop {
+    var after = copy plan
+    after.paint(buildings, taker)
+    if Round.in_plan(hamlet, after, giver).load < limit { return }
+    next =
+      border(hamlet, after, giver, taker).min_by(other => hamlet.steps(start, other)) else return
+    buildings = with_cut_off(hamlet, plan, giver, taker, buildings + [next])
+  }
 }
 
 // Guesses the heavier of the two loads afterward, as if all dwellings cost the giver the same.

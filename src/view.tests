@@ -169,7 +169,7 @@ test "a suggestion is shown on the map, and changes nothing until it's accepted"
   _ = screen.press("\x1b")
   expect screen.app.plan.value == painted("AAAAAB")
   expect screen.press("s\r").contains(": H3")
-  expect screen.press("\r").contains("No border transfer would ease Worker B's load")
+  expect screen.press("\r").contains("No border transfer was found to ease Worker B's load")
   expect screen.app.plan.value == painted("AAABBB")
   _ = screen.press("u")
   expect screen.app.plan.value == painted("AAAABB")
