@@ -4,15 +4,30 @@
 - **When is an area "connected by paths"?** Any two buildings of a hamlet are joined by some path,
   so that alone would say nothing. Here an area is connected if its worker can walk between all of
   its doors without passing a spot where only other workers have doors. Unassigned buildings don't
-  get in the way.
+  get in the way. So streets with no doors on them can join parts that look separate on the map.
 - **What about a dwelling that no path reaches, such as a cabin on an island?** It can be painted,
   and comes last on its list, marked "no path". Its visits are counted and the trip isn't, so that
   area is never shown as on time. Nor is it connected, so it takes no part in a suggested transfer,
-  and it's best to paint such a building last.
+  and it's best to paint such a building last. Even with a light load that worker is offered
+  nothing, and the screen doesn't say why. The alternative is to leave such buildings out of
+  "connected".
 - **What is a block?** The map gives none, so a block is the buildings along one stretch of path
   between junctions, on both sides.
 - **Is a worker late if only a better route would fit?** Yes. The verdict is for the list that the
-  worker is handed, and its order is short but not always the shortest.
+  worker is handed, and its order is short but not always the shortest. On the sample map,
+  2% to 8% of lists would need a day less if they began elsewhere in their loop.
+- **May a suggestion make somebody late who was on time?** Yes, if they end under the heaviest load.
+  So a crew that's too small is evened out until all are late. The alternative is to stop at the
+  plane, and leave one worker with all that's over.
+- **Should the plan remember a building that's gone from the map?** It doesn't. Opening an old or
+  mistyped map names those buildings, and the next change forgets whose they were, even if the right
+  map comes back.
+- **Should undo outlast the program?** It doesn't, and `d` doesn't ask first. So dropping a worker
+  and then quitting loses that area for good.
+- **Is one map to a page enough?** It's shrunk to fit, so if it's more than about 80 squares across,
+  its numbers are too small to read. The alternative is to spread it over several pages.
+- **Can a crew have more than 26 workers?** Yes, but letters then repeat, so the crew leader's
+  printed map can't tell two areas apart. Each worker's own page is still right.
 - **Where does the map come from?** The spec names no format, so it's a grid that can be drawn in a
   text editor. Nothing imports a GIS file.
 
@@ -45,9 +60,9 @@
 - Two workers can't share a name, whatever its case. Their letters start again after Z, and move up
   when a worker is dropped.
 - On the screen's map, a stop's number shows only its last two digits. On paper it's whole.
-- The plan is saved a fifth of a second after a change, before any search for transfers, and on
-  leaving. If that fails, the screen says so and it's tried again, and on leaving the plan is
-  printed instead.
+- The plan is saved a fifth of a second after a change, or once a slow key has been dealt with. It's
+  also saved before any search for transfers, and on leaving. If that fails, the screen says so and
+  it's tried again, and on leaving the plan is printed instead.
 - Undo goes back to when the program was started.
 - The sheets are written only by `p`, so press it again after a change.
 - A folder can be open in one window at a time.

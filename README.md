@@ -67,8 +67,10 @@ panic. `stet prove --list-claims` lists the claims.
   plan. On the new lists the giver has less to do, and any other round is either as it was, or under
   the load that the giver had.
 - **Undo and saving.** Every change leaves the old plan next for undo, and an undo leaves it next
-  for redo. A save counts only once the present plan has been written, and however the screen is
-  left, the plan is saved or printed. That it's saved as you go, and reads back, is only tested.
+  for redo. A save counts only once the present plan has been written, and after a write fails, no
+  plan counts as saved. A search for transfers begins only once the plan is saved or that has been
+  tried, and however the screen is left, the plan is saved or printed. That it's saved as you go,
+  and reads back, is only tested.
 
 ## What's checked on every call
 Each step of a suggestion has to pass a check: it moves some of the giver's buildings and no others,
@@ -86,12 +88,14 @@ Suggesting nothing would pass all of that, so see below.
 ## What's only tested
 - Reading the map, and finding blocks.
 - That the walking order is near the shortest.
-- That a helpful transfer is found when one building would do, that the check accepts every area
-  that's connected, and the count of an area's pieces.
+- That a helpful transfer is found when one building would do, or when two workers share a single
+  street. Elsewhere the search can miss one, so painting by hand may still do better.
+- That the check accepts every area that's connected, and the count of an area's pieces.
 - What the screen and the pages say: the names, numbers, days and drawn routes, and the words for
   each suggestion. What each key does, apart from Enter on a suggestion.
-- That the plan is saved within a fifth of a second and reads back the same, and that a kill, a
-  power cut or a failing disk during a save leaves the old plan or the new one.
+- That the plan is saved a fifth of a second after a change and reads back the same, and that a
+  kill, a power cut or a failing disk during a save leaves the old plan or the new one.
 
 On a town of 2,950 buildings and 15 workers, opening the map, suggesting and printing each take a
-second or two. Suggesting takes 20 seconds if one worker has the whole of that town.
+second or two, and the last few suggestions take up to four. With four workers or fewer, a
+suggestion there can take 20 seconds. `slow/even_out.sh` times the searches on that town.
