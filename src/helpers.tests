@@ -6,8 +6,17 @@ import ./plan { Plan, letter }
 
 const sample_map: Str = embed "../maps/tern-inlet.txt"
 
-pub fn tern_inlet() -> Hamlet {
-  map_file.parse(sample_map) catch e { panic("{e.reason}") }
+pub fn tern_inlet() -> Hamlet { parsed(sample_map) }
+
+pub const cabin_cove: Str = """
+  name: Cove
+  metres per square: 50
+  |@####~.|
+  |.oooo~o| H1=10; H2=10; H3=5; H4=2; Cabin=1
+  """
+
+pub fn parsed(map: Str) -> Hamlet {
+  map_file.parse(map) catch e { panic("{e.reason}") }
 }
 
 // Returns a hamlet with squares of 50 m, which take a minute each at the usual pace. A digit in the
@@ -27,7 +36,7 @@ pub fn drawn(drawing: Str) -> Hamlet {
     text.add("|{row}| {listing}\n")
   }
 
-  map_file.parse(text) catch e { panic("{e.reason}") }
+  parsed(text)
 }
 
 const seeded_width = 13

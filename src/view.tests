@@ -1,6 +1,6 @@
 // A Session runs the view with no terminal.
 import ./ground { Direction }
-import ./helpers { drawn, painted, seeded_drawing, seeded_plan, tern_inlet }
+import ./helpers { cabin_cove, drawn, painted, parsed, seeded_drawing, seeded_plan, tern_inlet }
 import ./lists { Lists }
 import ./plan { Plan }
 import ./terms { Terms }
@@ -202,6 +202,65 @@ test "it says why there's nothing to suggest" {
 
   var screen = Screen.new(App.new(drawn("1.1.1.1.1.1~1\n@##########~~"), painted(letters)))
   expect screen.press("s").contains(reason)
+}
+
+// Ana is A and Ben is B, and they have one day. The letters are for H1 to H4, and then the cabin.
+fn open_cabin_cove(letters: Str) -> Screen {
+  var plan = painted(letters)
+  plan.terms.days = 1
+  for worker, name in ["Ana", "Ben"] { plan.rename_worker(worker, name) }
+  Screen.new(App.new(parsed(cabin_cove), plan))
+}
+
+fn Screen.take_all_advice(edit self) {
+  _ = @press("s")
+  while @app.mode is :advice(_) { _ = @press("\r") }
+}
+
+// Returns the two rows that have a worker's dwellings and days.
+fn Screen.figures(edit self, name: Str) -> Text {
+  text = @press("")
+  rows = text.lines()
+  heading = rows.find_where(row => row.contains("  {name} ")) else panic("no heading")
+  rows[heading..heading + 2].join("\n")
+}
+
+test "a cabin with no path isn't a piece, and doesn't keep its worker from giving" {
+  var screen = open_cabin_cove("AAABA")
+  expect screen.figures("Ana").contains("26 dwellings")
+  screen.take_all_advice()
+  expect screen.app.plan.owners == painted("ABBBA").owners
+  expect screen.figures("Ana").contains("0.6 days  no path")
+  expect screen.figures("Ben").contains("0.9 days  on time")
+}
+
+test "nor does it keep its worker from taking, and it stays last on the list" {
+  var screen = open_cabin_cove("AAABB")
+  expect screen.figures("Ana").contains("1.3 days  late")
+  screen.take_all_advice()
+  expect screen.app.plan.owners == painted("ABBBB").owners
+  expect screen.figures("Ana").contains("0.5 days  on time")
+  expect screen.figures("Ben").contains("0.9 days  no path")
+  expect screen.press("Bv").contains("4 Cabin")
+}
+
+test "a worker who has only the cabin is offered a part of the heaviest area" {
+  var screen = open_cabin_cove("AAAAB")
+  expect screen.press("s").contains("gives Ben")
+  _ = screen.press("\r")
+  expect screen.app.plan.area(1).size > 1 and screen.app.plan.owners[4] == 1
+}
+
+test "if that worker is the heaviest, it says why nothing can move" {
+  var screen = open_cabin_cove("....B")
+  expect screen.press("s").contains("no path reaches Cabin") and screen.app.mode is :painting
+}
+
+test "when no transfer is found, it names a lighter worker whose area is in pieces" {
+  var screen = open_cabin_cove("BAAB.")
+  text = screen.press("s")
+  expect text.contains("No border transfer was found to ease Ana's load")
+  expect text.contains("Ben's area is in pieces")
 }
 
 test "both steps of a suggestion are shown, and made together" {
