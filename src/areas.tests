@@ -37,7 +37,8 @@ test "the check and the pieces agree with a plain version" (seed: u16) {
     expected = is_plainly_connected(cove, plan, worker)
     expect is_connected(cove, plan, worker) == expected
     found = pieces(cove, plan, worker)
-    expect found.flat_map(piece => copy piece).sorted() == plan.area(worker)
-    expect (found.size <= 1 and found.all(piece => cove.has_path_to(piece[0]))) == expected
+    expect found.flat_map(piece => copy piece).sorted()
+      == plan.area(worker).filter(building => cove.has_path_to(building))
+    expect (found.size <= 1) == expected
   }
 }

@@ -73,17 +73,19 @@ pub fn painted(letters: Str) -> Plan {
 }
 
 // Returns a plan in which up to four workers each have what's nearest to some building, apart from
-// a few strays. A building with no path is seldom painted.
+// a few strays. Buildings with no path often go to some of them, or to one more who has no others.
 pub fn seeded_plan(hamlet: Hamlet, seed: u16) -> Plan {
   var rng = random.new(seed), letters = ""
   homes = List
     .filled_by(2 + rng.below(3), _ => rng.below(hamlet.buildings.size))
     .filter(home => hamlet.has_path_to(home))
+  cabin_owners = ".ABCDE"[..1 + rng.below(homes.size + 2)]
   for building in 0..hamlet.buildings.size {
     if rng.below(30) == 0 {
       letters.push("AB."[rng.below(3)])
-    } else if hamlet.has_path_to(building)
-        and homes.find_min_by(home => hamlet.steps(home, building)) is some(nearest) {
+    } else if not hamlet.has_path_to(building) {
+      letters.push(cabin_owners[rng.below(cabin_owners.size)])
+    } else if homes.find_min_by(home => hamlet.steps(home, building)) is some(nearest) {
       letters.push("ABCD"[nearest])
     } else {
       letters.push('.')
@@ -98,10 +100,11 @@ pub fn seeded_plan(hamlet: Hamlet, seed: u16) -> Plan {
 pub fn is_plainly_connected(hamlet: Hamlet, plan: Plan, worker: Size) -> Bool {
   var own = List<(Int, Int)>(), others = List<(Int, Int)>()
   for building, owner in plan.owners {
-    match hamlet.places[building] {
-      none => if owner == worker { return false }
-      some(door) if owner == worker => own.push((door.column, door.row))
-      some(door) => if owner is not none { others.push((door.column, door.row)) }
+    door = hamlet.places[building] else continue
+    if owner == worker {
+      own.push((door.column, door.row))
+    } else if owner is not none {
+      others.push((door.column, door.row))
     }
   }
 

@@ -94,6 +94,10 @@ fn expect_good_advice(hamlet: Hamlet, plan: Plan) {
 
 fn expect_sound(hamlet: Hamlet, plan: Plan, move: Move, heaviest: Int) {
   Transfer { giver, taker, .. } = move.transfer
+  for building, owner in plan.owners {
+    if not hamlet.has_path_to(building) { expect move.plan.owners[building] == owner }
+  }
+
   after = loads(hamlet, move.plan)
   expect max(after[giver], after[taker]) < heaviest
   expect (after[giver], after[taker]) == (move.giver.load, move.taker.load)
@@ -118,7 +122,7 @@ test "if there's no suggestion, then no single building would help" (seed: u16) 
   before = loads(cove, plan)
   for building, owner in plan.owners {
     giver = owner else continue
-    if before.max() != before[giver] { continue }
+    if before.max() != before[giver] or not cove.has_path_to(building) { continue }
     for taker in 0..plan.workers.size {
       var after = copy plan
       after.paint([building], taker)

@@ -1,6 +1,9 @@
 // A Session runs the view with no terminal.
+import random
 import ./ground { Direction }
-import ./helpers { cabin_cove, drawn, painted, parsed, seeded_drawing, seeded_plan, tern_inlet }
+import ./helpers {
+  cabin_cove, drawn, is_plainly_connected, painted, parsed, seeded_drawing, seeded_plan, tern_inlet,
+}
 import ./lists { Lists }
 import ./plan { Plan }
 import ./terms { Terms }
@@ -261,6 +264,31 @@ test "when no transfer is found, it names a lighter worker whose area is in piec
   text = screen.press("s")
   expect text.contains("No border transfer was found to ease Ana's load")
   expect text.contains("Ben's area is in pieces")
+}
+
+test "when the suggestions stop, it names everybody who's in pieces, or heaviest with no path" (
+  seed: u16,
+) {
+  // The last two have no path.
+  hamlet = drawn("1111111~44\n###@###~~~")
+  var rng = random.new(seed)
+  letters = List.filled_by(hamlet.buildings.size, _ => "{Char("ABCD."[rng.below(5)])}").join("")
+  var screen = Screen.new(App.new(hamlet, painted(letters)))
+  screen.take_all_advice()
+  rounds = screen.app.lists.rounds
+  for worker, round in rounds {
+    name = screen.app.plan.workers[worker]
+    is_heaviest = rounds.all(other => other.load <= round.load)
+    if not is_plainly_connected(hamlet, screen.app.plan.value, worker) {
+      expect screen.app.notice.contains(
+        if is_heaviest { name } else { "{name}'s area is in pieces" }
+      )
+    } else if not is_heaviest {
+      expect not screen.app.notice.contains(name)
+    } else if round.stops.first() is some(stop) and not hamlet.has_path_to(stop) {
+      expect screen.app.notice.contains("no path reaches {hamlet.buildings[stop].name}")
+    }
+  }
 }
 
 test "both steps of a suggestion are shown, and made together" {
