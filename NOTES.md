@@ -5,12 +5,6 @@
   so that alone would say nothing. Here an area is connected if its worker can walk between all of
   its doors without passing a spot where only other workers have doors. Unassigned buildings don't
   get in the way. So streets with no doors on them can join parts that look separate on the map.
-- **What about a dwelling that no path reaches, such as a cabin on an island?** It can be painted,
-  and comes last on its list, marked "no path". Its visits are counted and the trip isn't, so that
-  area is never shown as on time. Nor is it connected, so it takes no part in a suggested transfer,
-  and it's best to paint such a building last. Even with a light load that worker is offered
-  nothing, and the screen doesn't say why. The alternative is to leave such buildings out of
-  "connected".
 - **What is a block?** The map gives none, so a block is the buildings along one stretch of path
   between junctions, on both sides.
 - **Is a worker late if only a better route would fit?** Yes. The verdict is for the list that the
@@ -34,7 +28,8 @@
 ## Rules that must always hold
 1. Every dwelling is on exactly one list, or is shown as unassigned.
 2. A building is never split: all of its dwellings go to one worker.
-3. A suggested transfer leaves both areas connected by paths.
+3. A suggested transfer leaves both workers able to walk between all of their buildings that have a
+   path, and never moves one that has none.
 4. A suggestion eases a worker who has the heaviest load. Everybody who takes part in it ends with
    less than that load, and nobody else's changes. So when two workers tie for the heaviest, it can
    ease one and leave the other as heavy as before.
@@ -50,12 +45,18 @@
 - The estimate counts every day but the last in full, and is rounded up to a tenth of a day.
 - A visit that no working day has room for gets a long day of its own, and is marked "overtime".
 - A door is on whichever path beside the building is nearest to the base.
+- A building that no path reaches, such as a cabin on an island, comes last on its list, marked "no
+  path". Its visits are counted and the trip isn't, so its worker is never shown as on time. It
+  plays no part in whether an area is connected, or in the count of its pieces.
 - A transfer takes along whatever it would cut off from the giver, such as the rest of a dead end.
 - If a building or a block at the border would save the giver nothing, the next ones go with it.
 - If no single transfer helps, a suggestion may have two steps, in which a neighbour first passes
   something on to make room. Each step leaves its two areas connected, and they're undone together.
 - On a long border, those last two searches try only the two dozen likeliest transfers at a time.
-- A worker with no area has no border, so may be offered any part of the heaviest area.
+- A worker with no area, or only buildings with no path, has no border, so may be offered any part
+  of the heaviest area.
+- When no transfer is found, the screen names every worker whose area is in pieces. If a worker with
+  the heaviest load has only buildings with no path, it says so, and names the first.
 - Unassigned buildings are never part of a suggestion.
 - Two workers can't share a name, whatever its case. Their letters start again after Z, and move up
   when a worker is dropped.

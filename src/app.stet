@@ -181,19 +181,35 @@ pub fn App.advise_if_asked(edit self) {
 }
 
 fn App.why_no_advice(self) -> Text {
-  worker =
-    @lists.rounds.find_max_by(round => round.load) else return "Press n to add a worker first."
-  (name, round) = (@plan.workers[worker], @lists.rounds[worker])
-  if round.stops.is_empty() { return "Paint an area first." }
-  if round.stops.first_where(stop => not @hamlet.has_path_to(stop)) is some(stop) {
-    return "{name} has the heaviest load, but no path reaches {@hamlet.buildings[stop].name}, so no transfer leaves that area connected. Paint that building last."
+  rounds = @lists.rounds
+  heaviest = rounds.find_max_by(round => round.load) else return "Press n to add a worker first."
+  if rounds[heaviest].stops.is_empty() { return "Paint an area first." }
+
+  var others = List<Text>()
+  for worker, round in rounds {
+    if worker == heaviest { continue }
+    if @piece_counts[worker] > 1 {
+      others.push("{@plan.workers[worker]}'s area is in pieces.")
+    } else if @piece_counts[worker] == 0 and round.load == rounds[heaviest].load {
+      others.push(@why_not_eased(worker))
+    }
   }
 
-  if @piece_counts[worker] > 1 {
-    return "{name} has the heaviest load, but that area is in pieces. Join them first."
-  }
+  reason = @why_not_eased(heaviest)
+  if others.is_empty() { reason } else { "{reason}\n{others.join(" ")}" }
+}
 
-  "No border transfer was found to ease {name}'s load, which is the heaviest."
+// This is for a worker who has the heaviest load, and at least one building.
+fn App.why_not_eased(self, worker: Size) -> Text {
+  name = @plan.workers[worker]
+  match @piece_counts[worker] {
+    0 => {
+      stop = @hamlet.buildings[@lists.rounds[worker].stops[0]].name
+      "{name} has the heaviest load, but no path reaches {stop}. Only a building with a path can move, and {name} has none."
+    }
+    1 => "No border transfer was found to ease {name}'s load, which is the heaviest."
+    else => "{name} has the heaviest load, but that area is in pieces. Join them first."
+  }
 }
 
 pub fn App.choose_suggestion(edit self, row: Size) {

@@ -35,11 +35,14 @@ spec fn is_joined_by(
 ) -> Bool {
   every square in open { may_pass(hamlet, owners, worker, square) }
     and every building, owner in owners {
-      if owner == worker { reaches_door(hamlet, open, start, building) }
+      if owner == worker and hamlet.reaches(building) {
+        reaches_door(hamlet, open, start, building)
+      }
     }
 }
 
-// From some one spot, the worker can walk to each of their doors by squares that they may pass.
+// From some one spot, the worker can walk to each of their doors by squares that they may pass. A
+// building with no path has no door.
 pub spec fn is_one_piece(hamlet: Hamlet, owners: [Size?], worker: Size) -> Bool {
   any open: Set<Square> {
     any start: Square { is_joined_by(hamlet, owners, worker, open, start) }
@@ -70,15 +73,23 @@ pub fn open_to(hamlet: Hamlet, owners: [Size?], worker: Size) -> Set<Square> {
   hamlet.ground.paths.filter(square => own.has(square) or not taken.has(square))
 }
 
+// Returns the door of a worker's first building that has one.
+pub fn first_door(hamlet: Hamlet, plan: Plan, worker: Size) -> Square? {
+  for building, owner in plan.owners {
+    if owner == worker and hamlet.places[building] is some(door) { return door }
+  }
+
+  none
+}
+
 pub fn is_connected(hamlet: Hamlet, plan: Plan, worker: Size) -> Bool {
   claim if result { is_one_piece(hamlet, plan.owners, worker) }
 
   open = open_to(hamlet, plan.owners, worker)
-  first = plan.owners.find(worker) else hamlet.base_place()
-  start = hamlet.places[first] else return false
+  start = first_door(hamlet, plan, worker) else hamlet.base
   reached = steps_from(open, start)
   for at, owner in plan.owners {
-    if owner == worker and not (hamlet.places[at] is some(door) and reached.has(door)) {
+    if owner == worker and hamlet.places[at] is some(door) and not reached.has(door) {
       return false
     }
   }
@@ -88,16 +99,12 @@ pub fn is_connected(hamlet: Hamlet, plan: Plan, worker: Size) -> Bool {
   true
 }
 
-// Returns the connected pieces of a worker's area. A building with no path is a piece by itself.
+// Returns the connected pieces of a worker's area. A building with no path is in none of them.
 pub fn pieces(hamlet: Hamlet, plan: Plan, worker: Size) -> List<List<Size>> {
   open = open_to(hamlet, plan.owners, worker)
   var found = List<List<Size>>(), piece_at = Map<Square, Size>()
   for building in plan.area(worker) {
-    door = hamlet.places[building] else {
-      found.push([building])
-      continue
-    }
-
+    door = hamlet.places[building] else continue
     if piece_at.get(door) is some(piece) {
       found[piece].push(building)
     } else {

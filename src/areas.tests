@@ -24,10 +24,9 @@ test "a way round the block joins an area" {
   expect pieces_of_a("1.1.1\n@####\n#...#\n#####", "ABA") == [[0, 2]]
 }
 
-test "a building with no path isn't connected, and an empty area is" {
-  expect pieces_of_a(street, "A....A") == [[0], [5]]
-  expect not is_connected(drawn(street), painted(".....A"), 0)
-  expect is_connected(drawn(street), painted("BBBBB."), 0)
+test "a building with no path is in no piece, and an area with no doors is connected" {
+  expect pieces_of_a(street, "A....A") == [[0]]
+  expect is_connected(drawn(street), painted(each(".....A", "BBBBB.")), 0)
 }
 
 test "the check and the pieces agree with a plain version" (seed: u16) {

@@ -1,7 +1,7 @@
 // Suggests border transfers. The search only proposes, and `judge` decides what may be shown.
 part proofs/transfers
 
-import ./areas { is_connected, is_one_piece, open_to, pieces }
+import ./areas { first_door, is_connected, is_one_piece, open_to, pieces }
 import ./blocks { Blocks }
 import ./ground { Direction }
 import ./hamlet { Hamlet }
@@ -50,10 +50,11 @@ spec fn moves_only(transfer: Transfer, before: Plan, after: Plan) -> Bool {
     }
 }
 
-// Something moves, both areas are connected afterward, and the loads of those areas are under the
-// limit.
+// Something moves, and a path reaches all that does. Both areas are connected afterward, and the
+// loads of those areas are under the limit.
 spec fn is_sound(hamlet: Hamlet, plan: Plan, limit: Int, move: Move) -> Bool {
   move.transfer.buildings.size > 0
+    and every building in move.transfer.buildings { hamlet.reaches(building) }
     and move.transfer.giver != move.transfer.taker
     and moves_only(move.transfer, plan, move.plan)
     and is_round_of(hamlet, move.plan, move.transfer.giver, move.giver)
@@ -237,6 +238,7 @@ fn judge(hamlet: Hamlet, plan: Plan, limit: Int, transfer: Transfer) -> Move? {
 
   if transfer.buildings.is_empty() or transfer.giver == transfer.taker { return none }
   if not transfer.buildings.all(building => plan.owners[building] == transfer.giver) { return none }
+  if not transfer.buildings.all(building => hamlet.has_path_to(building)) { return none }
   var after = copy plan
   after.paint(transfer.buildings, transfer.taker)
   if not is_connected(hamlet, after, transfer.giver) { return none }
@@ -287,11 +289,11 @@ fn proposals(
     .sorted_by(((taker, buildings)) => rough_load(hamlet, rounds[giver], rounds[taker], buildings))
 }
 
-// Returns the giver's buildings that the taker can walk up to. A taker with no area can start at
-// any of them.
+// Returns the giver's buildings that the taker can walk up to. A taker with no door can start at
+// any that a path reaches.
 fn border(hamlet: Hamlet, plan: Plan, giver: Size, taker: Size) -> List<Size> {
-  home = plan.owners.find(taker) else return plan.area(giver)
-  start = hamlet.places[home] else return []
+  start = first_door(hamlet, plan, taker)
+    else return plan.area(giver).filter(building => hamlet.has_path_to(building))
   reached = steps_from(open_to(hamlet, plan.owners, taker), start)
   plan.area(giver).filter(building => {
     door = hamlet.places[building] else return false
@@ -332,7 +334,7 @@ fn widen(
   limit: Int,
   edit buildings: List<Size>,
 ) {
-  start = copy buildings.first_where(building => hamlet.has_path_to(building)) else return
+  start = buildings[0]
   loop {
     var after = copy plan
     after.paint(buildings, taker)

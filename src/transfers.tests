@@ -34,8 +34,15 @@ test "nothing is offered if loads are level, or it would only move the problem" 
   expect moves("1.1\n#@#", each("..", "AA")) == []
 }
 
-test "an area with a building that no path reaches takes no part" {
-  expect moves("1.1.1.1~.\n@######~1", each("AAABA", "AAABB")) == []
+test "a building that no path reaches stays where it is, and the rest of its area can move" {
+  expect moves("1.1.1.1~.\n@######~1", "AAABA") == [[2]]
+  expect moves("2.2.1.1~.\n@######~1", "AAABB") == [[2]]
+  expect moves("1~.2.2.1.1\n~~@#######", "BAAAB") == [[3]]
+}
+
+test "a worker who has only such a building is offered something, beside one who has nothing" {
+  found = suggestions(drawn("2.2~1\n@##~~"), painted("AAC"))
+  expect Set.of(found.map(each => each.relief.transfer.taker)) == Set.of([1, 2])
 }
 
 test "when two tie for the heaviest, a suggestion eases one and leaves the other as it was" {
@@ -172,4 +179,12 @@ test "the suggestions alone get three workers through the sample before the plan
   for name in ["Bo", "Cy"] { plan.add_worker(name) }
   while suggestions(inlet, plan).first() is some(best) { plan = copy best.relief.plan }
   expect Lists.of(inlet, plan).rounds.all(round => round.verdict is :on_time)
+}
+
+test "nor is anybody left late when one of them has the island" {
+  inlet = tern_inlet()
+  var plan = painted("A".repeat(inlet.buildings.size - 1) + each("A", "B"))
+  while plan.workers.size < 3 { plan.add_worker("Extra {plan.workers.size}") }
+  while suggestions(inlet, plan).first() is some(best) { plan = copy best.relief.plan }
+  expect Lists.of(inlet, plan).rounds.all(round => round.verdict is :on_time | :no_path)
 }

@@ -200,7 +200,7 @@ test "it says why there's nothing to suggest" {
   (letters, reason) = each(
     (".......", "Press n to add a worker first."),
     ("ABABA..", "that area is in pieces"),
-    ("AAAAB.A", "no path reaches H6"),
+    ("......A", "no path reaches H6"),
   )
 
   var screen = Screen.new(App.new(drawn("1.1.1.1.1.1~1\n@##########~~"), painted(letters)))
