@@ -4,6 +4,7 @@ import server/scenarios {
   CommandResult, HostProcess, becomes_true, power_loss, read_file, run_command, set_disk_fault,
   wait, start_command, write_file,
 }
+import ./helpers { cabin_cove }
 
 const cove = """
   name: Cove
@@ -138,6 +139,67 @@ test "it says when a painted building has gone from the map" with scenarios {
     expect first.wait_for_exit(1s) == 0
     write_file("cove.txt", cove.replace("Hut", "Cabin"))
     press(open_cove(), "", "No longer on the map, or on any list: Hut")
+  })
+}
+
+// Saves a plan of one day for the cabin's cove. The keys paint Ana's area, and then Ben's.
+fn paint_cabin_cove(ana: Str, ben: Str) {
+  write_file("cove.txt", cabin_cove)
+  program = open_cove()
+  press(program, "nAna\r{ana}nBen\r{ben}t\x1b[D\x1b[D\r", "Plane in 1 day")
+  quit(program)
+}
+
+fn quit(program: HostProcess) {
+  program.type_text("q")
+  expect program.wait_for_exit(1s) == 0
+}
+
+test "a building that's mistyped on the map is its worker's again once that's put right"
+    with scenarios {
+  scenarios.run(main, autostart: false, () => {
+    paint_cabin_cove(" . . ", ". ")
+    write_file("cove.txt", cabin_cove.replace("H2", "H22"))
+    first = open_cove()
+    for part in ["on any list: H2", "Ana           15 dwellings", "Unassigned    11 dwellings"] {
+      press(first, "", part)
+    }
+
+    press(first, "r\x7fna\rnCy\r", "Cy")
+    quit(first)
+
+    second = open_cove()
+    press(second, "", "on any list: H2")
+    press(second, "d", "Anna has left the crew")
+    wait(1s)
+    press(second, "u", "Anna          15 dwellings")
+    quit(second)
+
+    write_file("cove.txt", cabin_cove)
+    third = open_cove()
+    for part in ["Anna          25 dwellings", "1.3 days  late"] { press(third, "", part) }
+    expect not screen(third).contains("No longer on the map")
+  })
+}
+
+test "a building with no dwellings follows its worker's letter, and is forgotten with that worker"
+    with scenarios {
+  scenarios.run(main, autostart: false, () => {
+    (dropped, left, h1, h2) = each(
+      ("A", "A  Ben           17 dwellings", "unassigned", "Ben"),
+      ("B", "A  Ana           10 dwellings", "Ana", "unassigned"),
+    )
+
+    paint_cabin_cove(" ", ". . . ")
+    write_file("cove.txt", cabin_cove.replace("H2=10", "H2=0"))
+    first = open_cove()
+    press(first, "{dropped}d", "has left the crew")
+    quit(first)
+
+    write_file("cove.txt", cabin_cove)
+    second = open_cove()
+    for part in [left, "H1: 10 dwellings, {h1}"] { press(second, "", part) }
+    press(second, ".", "H2: 10 dwellings, {h2}")
   })
 }
 
