@@ -1,4 +1,4 @@
-import ./helpers { drawn, painted, seeded_drawing, seeded_plan }
+import ./helpers { drawn, painted, parsed, seeded_drawing, seeded_plan }
 import ./map_file
 
 const three_houses = "121\n@##"
@@ -32,6 +32,69 @@ test "a building that's new on the map is unassigned, and one that's gone is rep
   saved = encode(drawn(three_houses), painted("ABB"))
   expect decode(drawn("1211\n@###"), saved) == Loaded { plan: painted("ABB.") }
   expect decode(drawn("120\n@##"), saved) == Loaded { plan: painted("AB"), vanished: ["H2"] }
+}
+
+type Slip = correct | mistyped | no_dwellings | left_out
+type Change = add | rename(u8) | drop(u8) | paint(u8, u8) | erase(u8) | more_days
+
+// One run of the program: how its map has each of H0 to H3, and what the crew leader does.
+data Sitting { slips: [Slip; 4], changes: List<Change> }
+
+fn with_slips(slips: [Slip]) -> Hamlet {
+  var rows = ""
+  for number, slip in slips {
+    rows.add(match slip {
+      :correct => "|#o| H{number}=1\n"
+      :mistyped => "|#o| J{number}=1\n"
+      :no_dwellings => "|#o| H{number}=0\n"
+      :left_out => "|#.|\n"
+    })
+  }
+
+  parsed("name: Cove\nmetres per square: 10\n{rows}|@o| Hall=1")
+}
+
+// A building is painted or erased only if `shown` has it too.
+fn Plan.make(edit self, hamlet: Hamlet, shown: Hamlet, change: Change) {
+  (count, name) = (@workers.size, "{@workers.max() else ""}x")
+  match change {
+    :add => @add_worker(name)
+    :rename(worker) => if count > 0 { @rename_worker(worker % count, name) }
+    :drop(worker) => if count > 0 { @remove_worker(worker % count) }
+    :paint(number, worker) => if count > 0 { @paint(named(hamlet, shown, number), worker % count) }
+    :erase(number) => @paint(named(hamlet, shown, number), none)
+    :more_days => @terms.adjust(:days, 1)
+  }
+}
+
+fn named(hamlet: Hamlet, shown: Hamlet, number: u8) -> List<Size> {
+  name = "H{number % 4}"
+  if not shown.buildings.any(building => building.name == name) { return [] }
+  [hamlet.buildings.find_where(building => building.name == name) else panic("it's on both")]
+}
+
+test "changes that are made on wrong maps leave the plan that they'd leave on the right one" (
+  sittings: List<Sitting>,
+) {
+  right = with_slips([:correct; 4])
+  var expected = painted("ABBC."), saved = encode(right, expected)
+  for sitting in sittings.first_items(8) {
+    wrong = with_slips(sitting.slips)
+    loaded = decode(wrong, saved)
+    gone = [0, 1, 2, 3].filter(
+      at => sitting.slips[at] is not :correct and expected.owners[at] is not none
+    )
+    expect loaded.vanished.sorted() == gone.map(at => "H{at}")
+
+    var plan = copy loaded.plan
+    for change in sitting.changes.first_items(4) {
+      plan.make(wrong, wrong, change)
+      expected.make(right, wrong, change)
+    }
+
+    saved = encode(wrong, plan)
+    expect decode(right, saved) == Loaded { plan: expected }
+  }
 }
 
 test "a plan that's damaged, splits a building or is for another hamlet is refused" {
