@@ -13,9 +13,9 @@
 - **May a suggestion make somebody late who was on time?** Yes, if they end under the heaviest load.
   So a crew that's too small is evened out until all are late. The alternative is to stop at the
   plane, and leave one worker with all that's over.
-- **Should the plan remember a building that's gone from the map?** It doesn't. Opening an old or
-  mistyped map names those buildings, and the next change forgets whose they were, even if the right
-  map comes back.
+- **Should there be a key to forget a building that's gone for good?** There isn't. One that's been
+  pulled down, or was painted under a mistyped name, is named at each start until its worker is
+  dropped. To be rid of it, erase it on a map that still has it.
 - **Should undo outlast the program?** It doesn't, and `d` doesn't ask first. So dropping a worker
   and then quitting loses that area for good.
 - **Is one map to a page enough?** It's shrunk to fit, so if it's more than about 80 squares across,
@@ -36,7 +36,8 @@
 5. A walking estimate never takes a shortcut across water.
 6. Nobody is shown as on time whose visits and walking don't fit before the plane. Nobody is
    shown as late whose list, walked in its order, does fit.
-7. What I've painted isn't lost: it's there when I come back, and I can undo a slip.
+7. What I've painted isn't lost: it's there when I come back, and I can undo a slip. Opening a
+   wrong map never costs me anything that I painted.
 
 ## Other rules
 - A new plan has 3 days of 7 hours, 20 minutes at each dwelling, and a pace of 50 metres a minute.
@@ -67,7 +68,10 @@
 - Undo goes back to when the program was started.
 - The sheets are written only by `p`, so press it again after a change.
 - A folder can be open in one window at a time.
-- The plan knows buildings by name. One that's new on the map is unassigned, and one that's gone is
-  named at the start. A plan that's damaged, or is for another hamlet, is refused and left as it is.
+- The plan knows buildings by name, and one that's new on the map is unassigned. A plan that's
+  damaged, or is for another hamlet, is refused and left as it is.
+- While the map lacks a painted building, or gives it no dwellings, it's on no list and in no count
+  or load, and is named at each start. Once it's back it's the same worker's, whatever their name or
+  letter is by then. Dropping the worker forgets it, and undoing that remembers it again.
 - A number outside its range is refused: up to 10,000 dwellings in a building or metres in a square,
   366 days, 24 hours a day, a day's minutes at a dwelling, and 1,000 metres a minute.

@@ -11,7 +11,7 @@ import ./app { App }
 import ./hamlet { Hamlet }
 import ./map_file
 import ./plan { Plan }
-import ./plan_file { Loaded }
+import ./plan_file
 import ./printout
 import ./transfers
 import ./view
@@ -59,9 +59,9 @@ fn claim_folder(folder: Path) -> io.Lock {
   }
 }
 
-fn load_plan(hamlet: Hamlet, folder: Path) -> Loaded {
+fn load_plan(hamlet: Hamlet, folder: Path) -> Plan {
   contents = io.read("{folder}/plan.json") catch e {
-    if e.reason is :missing { return Loaded { plan: Plan.new(hamlet.buildings.size) } }
+    if e.reason is :missing { return Plan.new(hamlet.buildings.size) }
     fail Failure { message: "can't read the plan: {e}" }
   }
 
@@ -71,10 +71,11 @@ fn load_plan(hamlet: Hamlet, folder: Path) -> Loaded {
 }
 
 fn State.open(take hamlet: Hamlet, folder: Path) -> State {
-  loaded = load_plan(hamlet, folder)
-  var app = App.new(hamlet, loaded.plan)
-  if not loaded.vanished.is_empty() {
-    app.notice = "No longer on the map, or on any list: {loaded.vanished.join(", ")}"
+  plan = load_plan(hamlet, folder)
+  absent = plan.absent.flat_map(names => copy names)
+  var app = App.new(hamlet, plan)
+  if not absent.is_empty() {
+    app.notice = "No longer on the map, or on any list: {absent.join(", ")}"
   }
 
   State { saved: app.plan, app }

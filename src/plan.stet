@@ -12,14 +12,26 @@ pub table NameProblem | message: Str {
 pub type Plan {
   pub readonly workers: List<Text>,
   pub readonly owners: List<Size?>,  // for each building
+
+  // For each worker, the names of their buildings that this map lacks, or gives no dwellings.
+  // They're only kept for when a map has them again.
+  pub readonly absent: List<List<Text>>,
   pub terms: Terms = Terms {},
 }
   claim every owner in @owners {
     if owner is some(worker) { worker < @workers.size }
   }
+  claim @absent.size == @workers.size
+
+  // Only dropping a worker forgets an absent building.
+  claim every method except [remove_worker] {
+    @absent.size >= (old @absent).size and every worker, names in old @absent {
+      every name in names { @absent[worker].has(name) }
+    }
+  }
 
 pub fn Plan.new(building_count: Size) -> Plan {
-  Plan { workers: [], owners: List.filled(building_count, none) }
+  Plan { workers: [], owners: List.filled(building_count, none), absent: [] }
 }
 
 // Returns a worker's buildings, or for none, those that are unassigned.
@@ -53,6 +65,7 @@ pub spec fn Plan.is_owner(self, owner: Size?, building: Int) -> Bool {
 pub fn Plan.paint(edit self, buildings: [Size], owner: Size?) {
   require if owner is some(worker) { worker < @workers.size }
   claim @workers == old @workers and @terms == old @terms and @owners.size == old @owners.size
+  claim @absent == old @absent
   claim every building, now in @owners {
     now == if buildings.has(building) { owner } else { (old @owners)[building] }
   }
@@ -60,7 +73,14 @@ pub fn Plan.paint(edit self, buildings: [Size], owner: Size?) {
   for building in buildings { @owners[building] = owner }
 }
 
-pub fn Plan.add_worker(edit self, name: Str) { @workers.push(checked_name(name, @workers)) }
+pub fn Plan.remember(edit self, absent_building: Str, worker: Size) {
+  @absent[worker].push(absent_building)
+}
+
+pub fn Plan.add_worker(edit self, name: Str) {
+  @workers.push(checked_name(name, @workers))
+  @absent.push([])
+}
 
 pub fn Plan.rename_worker(edit self, worker: Size, name: Str) {
   @workers[worker] = checked_name(name, @workers.filter(other => other != @workers[worker]))
@@ -70,6 +90,8 @@ pub fn Plan.rename_worker(edit self, worker: Size, name: Str) {
 pub fn Plan.remove_worker(edit self, worker: Size) {
   require worker < @workers.size
   claim @owners.size == old @owners.size
+  claim @workers == (old @workers)[..worker] + (old @workers)[worker + 1..]
+  claim @absent == (old @absent)[..worker] + (old @absent)[worker + 1..]
   claim every building, before in old @owners {
     if before is some(other) and other != worker {
       @owners[building] is some(now) and @workers[now] == (old @workers)[other]
@@ -80,6 +102,7 @@ pub fn Plan.remove_worker(edit self, worker: Size) {
 
   @owners = @owners.map(owner => owner_after_removal(owner, worker))
   _ = @workers.remove(worker)
+  _ = @absent.remove(worker)
 }
 
 fn owner_after_removal(owner: Size?, removed: Size) -> Size? {

@@ -11,21 +11,18 @@ SavedPlan is Json { is_saved = true }
 
 pub data BadPlan { reason: Text }
 
-// `vanished` names the buildings that were painted, and that the map no longer has dwellings in.
-pub data Loaded { plan: Plan, vanished: List<Text> = [] }
-
 pub fn encode(hamlet: Hamlet, plan: Plan) -> Text {
   var workers = List<SavedWorker>()
   for worker, name in plan.workers {
     buildings = plan.area(worker).map(building => copy hamlet.buildings[building].name)
-    workers.push(SavedWorker { name, buildings })
+    workers.push(SavedWorker { name, buildings: buildings + plan.absent[worker] })
   }
 
   json.pretty(json.encode(SavedPlan { hamlet: hamlet.name, terms: plan.terms, workers }))
 }
 
-pub fn decode(hamlet: Hamlet, contents: [u8]) -> Loaded {
-  claim if succeeds { result.plan.owners.size == hamlet.buildings.size }
+pub fn decode(hamlet: Hamlet, contents: [u8]) -> Plan {
+  claim if succeeds { result.owners.size == hamlet.buildings.size }
 
   saved = json.decode_saved<SavedPlan>(contents) catch e { fail BadPlan { reason: "{e}" } }
   if saved.hamlet != hamlet.name {
@@ -35,10 +32,10 @@ pub fn decode(hamlet: Hamlet, contents: [u8]) -> Loaded {
   var numbers = Map<Text, Size>(), listed = Set<Text>()
   for number, building in hamlet.buildings { numbers[building.name] = number }
 
-  var loaded = Loaded { plan: Plan.new(hamlet.buildings.size) }
-  loaded.plan.terms = saved.terms
+  var plan = Plan.new(hamlet.buildings.size)
+  plan.terms = saved.terms
   for worker, entry in saved.workers {
-    loaded.plan.add_worker(entry.name) catch _ {
+    plan.add_worker(entry.name) catch _ {
       fail BadPlan { reason: "worker {worker + 1} has no name, or another's" }
     }
 
@@ -46,11 +43,11 @@ pub fn decode(hamlet: Hamlet, contents: [u8]) -> Loaded {
       if listed.has(name) { fail BadPlan { reason: "{name} is listed twice" } }
       listed.add(name)
       match numbers.get(name) {
-        some(building) => loaded.plan.paint([building], worker)
-        none => loaded.vanished.push(name)
+        some(building) => plan.paint([building], worker)
+        none => plan.remember(name, worker)
       }
     }
   }
 
-  loaded
+  plan
 }

@@ -12,26 +12,27 @@ test "a plan reads back as it was saved" (terms: Terms, name: Text) {
   var plan = painted(each("...", "AAA", "C.A"))
   plan.terms = terms
   plan.add_worker(name) catch _ {}  // If the name is refused, there's one worker fewer.
-  expect decode(drawn(three_houses), encode(drawn(three_houses), plan)) == Loaded { plan }
+  expect decode(drawn(three_houses), encode(drawn(three_houses), plan)) == plan
 }
 
 test "so does any painting of a larger map" (seed: u16) {
   cove = drawn(seeded_drawing(seed))
   plan = seeded_plan(cove, seed)
-  expect decode(cove, encode(cove, plan)) == Loaded { plan }
+  expect decode(cove, encode(cove, plan)) == plan
 }
 
 test "a building keeps its worker when the map is redrawn in another order" {
   heading = "name: Cove\nmetres per square: 10\n"
   before = map_file.parse("{heading}|@ooo| Hut=1; hut=1; \"ᐃᒡᓗ\" \\ 2=1")
   after = map_file.parse("{heading}|@oooo| New=1; \"ᐃᒡᓗ\" \\ 2=1; hut=1; Hut=3")
-  expect decode(after, encode(before, painted("A.B"))) == Loaded { plan: painted(".B.A") }
+  expect decode(after, encode(before, painted("A.B"))) == painted(".B.A")
 }
 
-test "a building that's new on the map is unassigned, and one that's gone is reported" {
+test "a building that's new on the map is unassigned, and one that's gone is remembered" {
   saved = encode(drawn(three_houses), painted("ABB"))
-  expect decode(drawn("1211\n@###"), saved) == Loaded { plan: painted("ABB.") }
-  expect decode(drawn("120\n@##"), saved) == Loaded { plan: painted("AB"), vanished: ["H2"] }
+  expect decode(drawn("1211\n@###"), saved) == painted("ABB.")
+  plan = decode(drawn("120\n@##"), saved)
+  expect plan.owners == [0, 1] and plan.absent == [[], ["H2"]]
 }
 
 type Slip = correct | mistyped | no_dwellings | left_out
@@ -80,20 +81,19 @@ test "changes that are made on wrong maps leave the plan that they'd leave on th
   var expected = painted("ABBC."), saved = encode(right, expected)
   for sitting in sittings.first_items(8) {
     wrong = with_slips(sitting.slips)
-    loaded = decode(wrong, saved)
+    var plan = decode(wrong, saved)
     gone = [0, 1, 2, 3].filter(
       at => sitting.slips[at] is not :correct and expected.owners[at] is not none
     )
-    expect loaded.vanished.sorted() == gone.map(at => "H{at}")
+    expect plan.absent.flat_map(names => copy names).sorted() == gone.map(at => "H{at}")
 
-    var plan = copy loaded.plan
     for change in sitting.changes.first_items(4) {
       plan.make(wrong, wrong, change)
       expected.make(right, wrong, change)
     }
 
     saved = encode(wrong, plan)
-    expect decode(right, saved) == Loaded { plan: expected }
+    expect decode(right, saved) == expected
   }
 }
 

@@ -35,10 +35,11 @@ pub fn Suggestion.moves(self) -> List<Move> {
   if @preparation is some(first) { [first, @relief] } else { [@relief] }
 }
 
-// Only the transfer's buildings change hands, and each goes from the giver to the taker. The crew
-// and the terms stay as they were.
+// Only the transfer's buildings change hands, and each goes from the giver to the taker. The crew,
+// their absent buildings and the terms stay as they were.
 spec fn moves_only(transfer: Transfer, before: Plan, after: Plan) -> Bool {
   after.workers == before.workers
+    and after.absent == before.absent
     and after.terms == before.terms
     and after.owners.size == before.owners.size
     and every building, owner in before.owners {
