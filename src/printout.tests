@@ -1,4 +1,4 @@
-import ./helpers { drawn, painted, seeded_drawing, seeded_plan }
+import ./helpers { drawn, painted, parsed, seeded_drawing, seeded_plan, tern_inlet }
 import ./terms { Terms }
 
 // Returns the crew leader's page, and then each worker's.
@@ -78,4 +78,82 @@ test "each page has its worker's name and days, and their stops in order with th
       )
     }
   }
+}
+
+fn between(text: Str, start: Str, end: Str) -> Str {
+  (text.cut_text(start).1 else panic("there's no {start}")).cut_text(end).0
+}
+
+fn number(text: Str) -> F64 { text.to_float() else panic("{text} isn't a number") }
+
+fn attribute(element: Str, name: Str) -> F64 { number(between(element, " {name}=\"", "\"")) }
+
+// In the drawing's units, of which a square has 20.
+data Frame { x: F64, y: F64, width: F64, height: F64 }
+
+fn Frame.holds(self, x: F64, y: F64, radius: F64) -> Bool {
+  @x + radius <= x <= @x + @width - radius and @y + radius <= y <= @y + @height - radius
+}
+
+data Badge { text: Text, x: F64, y: F64, points: F64 }
+
+// One map of a page. `badges` are those that are whole inside its frame.
+data Drawing { svg: Text, frame: Frame, points_per_unit: F64, badges: List<Badge> }
+
+// Reads a page's maps, at the size that the style sheet gives them on paper that's 18 cm wide.
+fn drawings(page: Str) -> List<Drawing> {
+  points_per_cm = 72.0 / 2.54
+  max_height = number(between(style.text(), "svg \{ width: 100%; max-height: ", "cm"))
+  page.split_text("<svg").list()[1..].map(rest => {
+    svg = rest.cut_text("</svg>").0
+    view = between(svg, `viewBox="`, `"`).words().map(word => number(word))
+    frame = Frame { x: view[0], y: view[1], width: view[2], height: view[3] }
+    width = min(18.0 * points_per_cm, 0.75 * number(between(svg, "max-width: ", "px")))
+    points_per_unit = min(width / frame.width, max_height * points_per_cm / frame.height)
+    var badges = List<Badge>()
+    for element in svg.lines().filter(line => line.contains("<circle")) {
+      (x, y) = (attribute(element, "cx"), attribute(element, "cy"))
+      text = between(between(element, "<text", "/text>"), ">", "<")
+      points = attribute(element, "font-size") * points_per_unit
+      if frame.holds(x, y, attribute(element, "r")) { badges.push(Badge { text, x, y, points }) }
+    }
+
+    Drawing { svg, frame, points_per_unit, badges }
+  })
+}
+
+fn Drawing.can_read(self, square: Square, text: Str) -> Bool {
+  (x, y) = (F64(square.column * 20 + 10), F64(square.row * 20 + 10))
+  @badges.any(badge => badge.x == x and badge.y == y and badge.text == text and badge.points >= 6.0)
+}
+
+// A street of 120 squares from the base, with a house beside every fourth.
+fn long_street(runs_down: Bool) -> Hamlet {
+  houses = List.filled_by(30, at => "H{at}=1")
+  rows = if runs_down {
+    "|@.|\n" + houses.map(house => "|#.|\n|#.|\n|#o| {house}\n").join("|#.|\n")
+  } else {
+    "|@{"#".repeat(119)}|\n|{"...o".repeat(30)}| {houses.join("; ")}"
+  }
+
+  parsed("name: Strand\nmetres per square: 25\n{rows}")
+}
+
+test "a long street is printed whole, and then in parts whose numbers and letters can be read" {
+  street = long_street(each(false, true))
+  [leader, worker] = printed(street, painted("A".repeat(30))) else panic("there should be two")
+  (areas, route) = (drawings(leader), drawings(worker))
+  for at, house in street.buildings {
+    expect route[1..].any(part => part.can_read(house.square, "{at + 1}"))
+    expect areas[1..].any(part => part.can_read(house.square, "A"))
+  }
+
+  expect route[0].badges.size == 31 and areas[0].badges.size == 31
+  expect worker.count("<table>") == 1 and worker.count("☐") == 30
+}
+
+test "the sample still has one map for each worker, and one for the crew leader" {
+  inlet = tern_inlet()
+  letters = inlet.buildings.map(building => ["A", "B", "C"][building.square.column / 15]).join("")
+  expect printed(inlet, painted(letters)).map(page => drawings(page).size) == [1, 1, 1, 1]
 }
