@@ -1,3 +1,4 @@
+import random
 import ./helpers { drawn, painted, parsed, seeded_drawing, seeded_plan, tern_inlet }
 import ./terms { Terms }
 
@@ -156,4 +157,104 @@ test "the sample still has one map for each worker, and one for the crew leader"
   inlet = tern_inlet()
   letters = inlet.buildings.map(building => ["A", "B", "C"][building.square.column / 15]).join("")
   expect printed(inlet, painted(letters)).map(page => drawings(page).size) == [1, 1, 1, 1]
+}
+
+// A map of any shape up to 90 squares a side, with one to a few hundred houses along its streets.
+fn spread_out(seed: u16) -> Hamlet {
+  var rng = random.new(seed), drawing = ""
+  (width, height, rarity) = (2 + rng.below(89), 1 + rng.below(90), [25, 900][rng.below(2)])
+  for row in 0..height {
+    for column in 0..width {
+      drawing.push(
+        if row == 0 and column < 2 {
+          "@1"[column]
+        } else if column == 0 or row % 9 == 2 {
+          '#'
+        } else if rng.below(rarity) == 0 {
+          '1'
+        } else {
+          "....~"[rng.below(5)]
+        }
+      )
+    }
+
+    drawing.add("\n")
+  }
+
+  drawn(drawing)
+}
+
+// The squares that one of a drawing's layers draws on. A layer is known by its colour.
+fn Drawing.squares_in(self, colour: Str) -> Set<Square> {
+  layer = @svg.lines().first_where(line => line.contains(colour)) else panic("no {colour}")
+  Set.of(between(layer, ` d="`, `"`).split('M').list()[1..].map(piece => {
+    (x, rest) = piece.cut(' ')
+    y = (rest else panic("no y")).cut('h').0.cut('l').0
+    Square { column: whole_number(x) / 20, row: whole_number(y) / 20 }
+  }))
+}
+
+fn whole_number(text: Str) -> Int { text.to_int() else panic("{text} isn't a whole number") }
+
+fn Frame.has(self, square: Square) -> Bool {
+  @holds(F64(square.column * 20 + 10), F64(square.row * 20 + 10), 10.0)
+}
+
+fn expect_readable(hamlet: Hamlet, page: Str, labels: [(Square, Text)], trail: Set<Square>) {
+  maps = drawings(page)
+  (whole, parts) = (maps[0], maps[1..])
+  expect maps.any(map => map.can_read(hamlet.base, "@"))
+  expect whole.badges.size == labels.size + 1
+  expect parts.is_empty() == labels.all(((square, text)) => whole.can_read(square, text))
+  for (square, text) in labels {
+    expect parts.is_empty() or parts.any(part => part.can_read(square, text))
+  }
+
+  var water = Set<Square>()
+  for row, line in hamlet.ground.rows {
+    for column, terrain in line {
+      if terrain is :water | :bridge { water.add(Square { column, row }) }
+    }
+  }
+
+  outlines = whole.svg.lines().filter(line => line.starts_with("<rect"))
+  expect outlines.size == parts.size
+  for at, part in parts {
+    Frame { x, y, width, height } = part.frame
+    expect page.contains(
+      "<figure><figcaption>Part {at + 1} of {parts.size}</figcaption><svg{part.svg}"
+    )
+    expect outlines[at].starts_with(
+      `<rect ` + "x=\"{x}\" y=\"{y}\" width=\"{width}\" height=\"{height}\""
+    )
+    expect outlines[at].ends_with(">{at + 1}</text>")
+    expect attribute(outlines[at], "font-size") * whole.points_per_unit >= 6.0
+    expect labels.any(((square, text)) => part.can_read(square, text))
+    expect part.squares_in("#bfdcef") == water.filter(square => part.frame.has(square))
+    expect part.squares_in("#b0b0b0")
+      == hamlet.ground.paths.filter(square => part.frame.has(square))
+    expect part.squares_in("#9c2f00") == trail.filter(square => part.frame.has(square))
+  }
+}
+
+test "every number and mark can be read, on the whole map or else on a part that it outlines" (
+  seed: u16,
+) {
+  hamlet = spread_out(seed)
+  var rng = random.new(seed)
+  letters = hamlet.buildings.map(_ => ["A", "A", "A", "A", "B", "."][rng.below(6)]).join("")
+  plan = painted(letters)
+  sections = printed(hamlet, plan)
+  marks = List.filled_by(
+    letters.size,
+    at => (hamlet.buildings[at].square, letters[at..at + 1].replace(".", "?")),
+  )
+
+  expect_readable(hamlet, sections[0], marks, Set())
+  for worker, round in Lists.of(hamlet, plan).rounds {
+    numbers =
+      List.filled_by(round.stops.size, at => (hamlet.buildings[round.stops[at]].square, "{at + 1}"))
+    trail = Sheet.of(hamlet, round).trail
+    expect_readable(hamlet, sections[worker + 1], numbers, trail)
+  }
 }
