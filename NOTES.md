@@ -18,8 +18,6 @@
   dropped. To be rid of it, erase it on a map that still has it.
 - **Should undo outlast the program?** It doesn't, and `d` doesn't ask first. So dropping a worker
   and then quitting loses that area for good.
-- **Is one map to a page enough?** It's shrunk to fit, so if it's more than about 80 squares across,
-  its numbers are too small to read. The alternative is to spread it over several pages.
 - **Can a crew have more than 26 workers?** Yes, but letters then repeat, so the crew leader's
   printed map can't tell two areas apart. Each worker's own page is still right.
 - **Where does the map come from?** The spec names no format, so it's a grid that can be drawn in a
@@ -62,6 +60,12 @@
 - Two workers can't share a name, whatever its case. Their letters start again after Z, and move up
   when a worker is dropped.
 - On the screen's map, a stop's number shows only its last two digits. On paper it's whole.
+- On a page that's 18 cm wide, every stop's number, and every letter, `?` and `@` on the crew
+  leader's map, appears in at least 6 points. A landmark's name may be smaller.
+- A map that can't manage that in 18 cm by 13 is printed whole, with a larger `@`, and then in
+  numbered parts that are outlined on the whole. Each part fits on a page, has labels of at least 7
+  points, and overlaps its neighbours, so a building near an edge may be in two. A part with no
+  labelled building is left out.
 - The plan is saved a fifth of a second after a change, or once a slow key has been dealt with. It's
   also saved before any search for transfers, and on leaving. If that fails, the screen says so and
   it's tried again, and on leaving the plan is printed instead.

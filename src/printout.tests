@@ -150,6 +150,7 @@ test "a long street is printed whole, and then in parts whose numbers and letter
   }
 
   expect route[0].badges.size == 31 and areas[0].badges.size == 31
+  expect style.text().contains("figure \{ margin: 1em 0; break-inside: avoid; }")
   expect worker.count("<table>") == 1 and worker.count("☐") == 30
 }
 
