@@ -15,6 +15,17 @@ pub const cabin_cove: Str = """
   |.oooo~o| H1=10; H2=10; H3=5; H4=2; Cabin=1
   """
 
+// The shortest loop begins at East, and takes a day more than if it began at Camp.
+pub const ring: Str = """
+  name: Ring
+  metres per square: 750
+  |..o...| East=8
+  |.@###.|
+  |o#..#.| South=8
+  |.#..#.|
+  |.####o| Camp=11
+  """
+
 pub fn parsed(map: Str) -> Hamlet {
   map_file.parse(map) catch e { panic("{e.reason}") }
 }

@@ -1,5 +1,5 @@
 import random
-import ./helpers { drawn, painted, parsed, seeded_drawing, seeded_plan, tern_inlet }
+import ./helpers { drawn, painted, parsed, ring, seeded_drawing, seeded_plan, tern_inlet }
 import ./terms { Terms }
 
 // Returns the crew leader's page, and then each worker's.
@@ -23,6 +23,13 @@ test "a worker's page has the estimate, and the same numbers on its map and its 
   ] {
     expect page.contains(part)
   }
+}
+
+test "a page begins its loop at the stop that gets it done in time" {
+  var plan = painted("AAA")
+  plan.terms.days = 2
+  page = printed(parsed(ring), plan)[1]
+  expect page.contains("take about 1.9 of the 2 days") and page.contains("<td>1</td><td>Camp</td>")
 }
 
 test "a name is never read as markup" {

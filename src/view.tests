@@ -2,7 +2,8 @@
 import random
 import ./ground { Direction }
 import ./helpers {
-  cabin_cove, drawn, is_plainly_connected, painted, parsed, seeded_drawing, seeded_plan, tern_inlet,
+  cabin_cove, drawn, is_plainly_connected, painted, parsed, ring, seeded_drawing, seeded_plan,
+  tern_inlet,
 }
 import ./lists { Lists }
 import ./plan { Plan }
@@ -142,6 +143,14 @@ test "each worker's days follow the painting and the terms" {
   expect screen.press("t{left.repeat(9)}{down}{left.repeat(6)}").contains("1.6 days  late")
   expect screen.press("\r").contains("Plane in 1 day ")
   expect screen.press("u").contains("0.6 days  on time")
+}
+
+test "a worker is on time whose loop fits if it's begun at another stop" {
+  var plan = painted("AAA")
+  plan.terms.days = 2
+  var screen = Screen.new(App.new(parsed(ring), plan))
+  expect screen.press("").contains("1.9 days  on time")
+  expect screen.press("v").contains("1 Camp")
 }
 
 test "a hundred days or more leave room for the verdict" {
