@@ -1,4 +1,5 @@
-import ./helpers { drawn, painted }
+import random
+import ./helpers { drawn, painted, seeded_drawing }
 
 const cove = """
   .....2....3~1
@@ -32,4 +33,82 @@ test "a building with no path comes last, and its area is never on time" {
 test "a day that's too long is flagged, even with days to spare" {
   expect estimate(Terms { days: 9, hours_per_day: 1, metres_per_minute: 10 }, [0])
     == (140, :long_day)
+}
+
+// The whole days that a list takes in this order, with the visits that have no path at its end.
+fn days_needed(hamlet: Hamlet, terms: Terms, order: [Size], cut_off: [Size]) -> Int {
+  var morning = 0, evening = 0
+  for day in schedule(hamlet, terms, order) {
+    evening = morning + day.minutes(hamlet, terms)
+    morning = max(evening, morning + terms.day_minutes())
+  }
+
+  (evening + hamlet.dwellings_in(cut_off) * terms.minutes_per_dwelling).ceil_div(
+    terms.day_minutes()
+  )
+}
+
+// Every way to go round a loop, from any stop and in either direction.
+fn ways_round(order: [Size]) -> List<List<Size>> {
+  var ways: List<List<Size>> = [order]
+  for start in 0..order.size {
+    for step in [1, -1] {
+      ways.push(List.filled_by(order.size, at => order[(start + step * at).floor_mod(order.size)]))
+    }
+  }
+
+  ways
+}
+
+// Returns whether the list differs from the walking order.
+fn expect_fewest_days(hamlet: Hamlet, terms: Terms, area: [Size]) -> Bool {
+  round = Round.of(hamlet, terms, area)
+  cut_off = area.filter(stop => not hamlet.has_path_to(stop))
+  order = copy round.stops[..area.size - cut_off.size]
+  expect round.stops == order + cut_off
+
+  fewest = ways_round(order).map(way => days_needed(hamlet, terms, way, cut_off)).min()
+    else panic("there's always one")
+  expect round.load.ceil_div(terms.day_minutes()) == fewest
+  expect (round.verdict is :late) == (fewest > terms.days)
+
+  shortest = walking_order(hamlet, area.filter(stop => hamlet.has_path_to(stop)))
+  expect ways_round(shortest).has(order)
+  expect (order == shortest) == (days_needed(hamlet, terms, shortest, cut_off) == fewest)
+  order != shortest
+}
+
+// Returns a hamlet with buildings of up to nine dwellings, and about half of them as an area.
+fn seeded_area(seed: u16) -> (Hamlet, List<Size>) {
+  hamlet = drawn(seeded_drawing(seed).replace("2", "{2 + seed % 8}"))
+  var rng = random.new(seed)
+  all: List<Size> = List.filled_by(hamlet.buildings.size, building => building)
+  area = all.filter(_ => rng.below(2) == 0)
+  (hamlet, area)
+}
+
+test "a list takes the fewest days of any way round its loop, and changes only to save one" (
+  seed: u16,
+  terms: Terms,
+) {
+  (hamlet, area) = seeded_area(seed)
+  _ = expect_fewest_days(hamlet, terms, area)
+}
+
+// With most terms, it makes no difference where a loop begins.
+test "so does one whose days are short, and half spent on foot" {
+  var changed = 0
+  for seed in 0..300 {
+    (hamlet, area) = seeded_area(u16(seed))
+    terms = Terms {
+      days: 1 + seed % 7,
+      hours_per_day: 1 + seed % 3,
+      minutes_per_dwelling: 5 + seed % 17,
+      metres_per_minute: 15 + seed % 41,
+    }
+
+    if expect_fewest_days(hamlet, terms, area) { changed += 1 }
+  }
+
+  expect changed >= 30
 }
