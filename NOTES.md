@@ -8,8 +8,8 @@
 - **What is a block?** The map gives none, so a block is the buildings along one stretch of path
   between junctions, on both sides.
 - **Is a worker late if only a better route would fit?** Yes. The verdict is for the list that the
-  worker is handed, and its order is short but not always the shortest. On the sample map,
-  2% to 8% of lists would need a day less if they began elsewhere in their loop.
+  worker is handed. It's tried from every stop of its loop, but that loop is short and not always
+  the shortest, and another might divide into days better.
 - **May a suggestion make somebody late who was on time?** Yes, if they end under the heaviest load.
   So a crew that's too small is evened out until all are late. The alternative is to stop at the
   plane, and leave one worker with all that's over.
@@ -33,7 +33,7 @@
    ease one and leave the other as heavy as before.
 5. A walking estimate never takes a shortcut across water.
 6. Nobody is shown as on time whose visits and walking don't fit before the plane. Nobody is
-   shown as late whose list, walked in its order, does fit.
+   shown as late whose loop would fit, if begun at any of its stops and in either direction.
 7. What I've painted isn't lost: it's there when I come back, and I can undo a slip. Opening a
    wrong map never costs me anything that I painted.
 
@@ -42,6 +42,9 @@
 - Each day is a loop from the base, filled with the visits that leave time to walk back. A large
   building may take its one worker more than a day.
 - The estimate counts every day but the last in full, and is rounded up to a tenth of a day.
+- No list takes more whole days than its loop would from another stop, in either direction. Whole
+  days are the estimate rounded up, so they count the visits that have no path, which stay last.
+- A list begins elsewhere only if that saves a whole day, and then takes the quickest way round.
 - A visit that no working day has room for gets a long day of its own, and is marked "overtime".
 - A door is on whichever path beside the building is nearest to the base.
 - A building that no path reaches, such as a cabin on an island, comes last on its list, marked "no

@@ -138,19 +138,42 @@ pub fn Round.of(hamlet: Hamlet, terms: Terms, area: [Size]) -> Round {
   }
 
   cut_off = area.filter(building => not hamlet.has_path_to(building))
-  order = walking_order(hamlet, area.filter(building => hamlet.has_path_to(building)))
+  cut_off_minutes = hamlet.dwellings_in(cut_off) * terms.minutes_per_dwelling
+  shortest = walking_order(hamlet, area.filter(building => hamlet.has_path_to(building)))
+  order = in_fewest_days(hamlet, terms, shortest, cut_off_minutes)
   prove cut_off == area.filter(stop => not hamlet.reaches(stop))
   proof parts_make_the_area(hamlet, area, order, cut_off)
   prove cut_off.is_empty() == are_reached(hamlet, area)
   days = schedule(hamlet, terms, order)
   proof visits_follow_stops(hamlet, order)
   proof full_days_are_best(hamlet, terms, days, terms.days)
-  load = minutes_until_done(hamlet, terms, days)
-    + hamlet.dwellings_in(cut_off) * terms.minutes_per_dwelling
+  load = minutes_until_done(hamlet, terms, days) + cut_off_minutes
   proof time_covers_the_work(hamlet, terms, days)
   proof fitting_days_take_no_longer(hamlet, terms, days)
   verdict = verdict_on(hamlet, terms, days, load, cut_off)
   Round { stops: order + cut_off, days, load, verdict }
+}
+
+// Where the days end depends on where a loop begins. This returns the quickest way round it, if
+// that saves a whole day once the `extra` minutes are added, and otherwise leaves it as it is.
+fn in_fewest_days(hamlet: Hamlet, terms: Terms, order: [Size], extra: Int) -> List<Size> {
+  claim is_permutation(result, order)
+
+  as_given = minutes_to_finish(hamlet, terms, order)
+  var best = copy order, least = as_given
+  for direction in [copy order, order.reversed()] {
+    for start in 0..direction.size {
+      way = direction[start..] + direction[..start]
+      minutes = minutes_to_finish(hamlet, terms, way)
+      if minutes < least { (best, least) = (way, minutes) }
+    }
+  }
+
+  if terms.whole_days(least + extra) < terms.whole_days(as_given + extra) { best } else { order }
+}
+
+fn minutes_to_finish(hamlet: Hamlet, terms: Terms, order: [Size]) -> Int {
+  minutes_until_done(hamlet, terms, schedule(hamlet, terms, order))
 }
 
 spec fn all_fit(hamlet: Hamlet, terms: Terms, days: [Day]) -> Bool {

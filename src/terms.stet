@@ -41,6 +41,8 @@ pub fn Terms.adjust(edit self, term: Term, by: Int) {
 
 pub fn Terms.day_minutes(self) -> Int { @hours_per_day * 60 }
 
+pub fn Terms.whole_days(self, minutes: Int) -> Int { minutes.ceil_div(@day_minutes()) }
+
 pub fn Terms.in_days(self, minutes: Int) -> Text {
   tenths = @tenths_of_a_day(minutes)
   "{tenths / 10}.{tenths % 10}"
