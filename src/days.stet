@@ -1,7 +1,7 @@
 // Divides a walking order into working days. Each day is a loop from the base and back.
-part proofs/days
+part progress, proofs/days
 
-import ./hamlet { Hamlet, no_detour_is_shorter }
+import ./hamlet { Dwellings, Hamlet, no_detour_is_shorter }
 import ./terms { Terms }
 
 // `visits` has a building once for each of its dwellings that's visited that day. `steps` counts

@@ -59,3 +59,26 @@ test "the days visit each dwelling in order, and are as full as they can be" (
     }
   }
 }
+
+test "the quick figure for each start is when its scheduled days end" (
+  seed: u16,
+  terms: Terms,
+  has_short_visits: Bool,
+) {
+  cove = drawn(seeded_drawing(seed).replace("2", "9"))
+  minutes = if has_short_visits { 1 + seed % 40 } else { terms.minutes_per_dwelling }
+  used = Terms { ..terms, minutes_per_dwelling: minutes }
+  all: List<Size> = List.filled_by(cove.buildings.size, building => building)
+  order = all.filter(building => cove.has_path_to(building))
+  expected = List.filled_by(order.size, start => {
+    var morning = 0, evening = 0
+    for day in schedule(cove, used, order[start..] + order[..start]) {
+      evening = morning + day.minutes(cove, used)
+      morning = max(evening, morning + used.day_minutes())
+    }
+
+    evening
+  })
+
+  expect minutes_from_each_stop(cove, used, order) == expected
+}

@@ -3,7 +3,7 @@ part proofs/lists
 
 import ./days {
   Day, are_full_days, are_reached, can_finish, counts_every_leg, fits_in_a_day, full_days_are_best,
-  minutes_for, schedule, visits_in, visits_to, visits_follow_stops,
+  minutes_for, minutes_from_each_stop, schedule, visits_in, visits_to, visits_follow_stops,
 }
 import ./hamlet { Hamlet }
 import ./plan { Plan }
@@ -159,21 +159,16 @@ pub fn Round.of(hamlet: Hamlet, terms: Terms, area: [Size]) -> Round {
 fn in_fewest_days(hamlet: Hamlet, terms: Terms, order: [Size], extra: Int) -> List<Size> {
   claim is_permutation(result, order)
 
-  as_given = minutes_to_finish(hamlet, terms, order)
-  var best = copy order, least = as_given
-  for direction in [copy order, order.reversed()] {
-    for start in 0..direction.size {
-      way = direction[start..] + direction[..start]
-      minutes = minutes_to_finish(hamlet, terms, way)
-      if minutes < least { (best, least) = (way, minutes) }
-    }
+  backward = order.reversed()
+  minutes =
+    minutes_from_each_stop(hamlet, terms, order) + minutes_from_each_stop(hamlet, terms, backward)
+  best = minutes.find_min_by(each => each) else return []
+  if terms.whole_days(minutes[best] + extra) == terms.whole_days(minutes[0] + extra) {
+    return order
   }
 
-  if terms.whole_days(least + extra) < terms.whole_days(as_given + extra) { best } else { order }
-}
-
-fn minutes_to_finish(hamlet: Hamlet, terms: Terms, order: [Size]) -> Int {
-  minutes_until_done(hamlet, terms, schedule(hamlet, terms, order))
+  (way, start) = if best < order.size { (order, best) } else { (backward[..], best - order.size) }
+  way[start..] + way[..start]
 }
 
 spec fn all_fit(hamlet: Hamlet, terms: Terms, days: [Day]) -> Bool {
