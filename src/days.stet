@@ -1,7 +1,7 @@
 // Divides a walking order into working days. Each day is a loop from the base and back.
-part progress, proofs/days
+part progress, proofs/days, proofs/progress
 
-import ./hamlet { Dwellings, Hamlet, no_detour_is_shorter }
+import ./hamlet { Dwellings, Hamlet, no_detour_is_shorter, no_distance_to_itself }
 import ./terms { Terms }
 
 // `visits` has a building once for each of its dwellings that's visited that day. `steps` counts
@@ -84,6 +84,26 @@ pub spec fn are_full_days(hamlet: Hamlet, terms: Terms, days: [Day]) -> Bool {
   }
 }
 
+// What's left over at the end of a day is lost, so each but the last counts in full.
+pub spec fn time_taken(hamlet: Hamlet, terms: Terms, days: [Day]) -> Int {
+  last = days.last() else return 0
+  time_to_next_morning(hamlet, terms, days[..days.size - 1])
+    + minutes_for(hamlet, terms, last.visits.size, last.steps)
+}
+
+pub spec fn time_to_next_morning(hamlet: Hamlet, terms: Terms, days: [Day]) -> Int {
+  days.sum(
+    day => max(minutes_for(hamlet, terms, day.visits.size, day.steps), terms.hours_per_day * 60)
+  )
+}
+
+// The same loop, from another of its stops.
+pub spec fn begun_at(order: [Size], start: Int) -> [Size] {
+  require 0 <= start <= order.size
+
+  order[start..] + order[..start]
+}
+
 pub fn Day.minutes(self, hamlet: Hamlet, terms: Terms) -> Int {
   claim result == minutes_for(hamlet, terms, @visits.size, @steps)
   claim if counts_every_leg(hamlet, self) {
@@ -113,13 +133,29 @@ pub fn schedule(hamlet: Hamlet, terms: Terms, order: [Size]) -> List<Day> {
   claim are_full_days(hamlet, terms, result)
   claim visits_in(result) == visits_to(hamlet, order)
   claim result.sum(day => day.visits.size) == order.sum(stop => hamlet.dwellings_at(stop))
+  claim time_taken(hamlet, terms, result) == time_for(hamlet, terms, order)
 
   var days = List<Day>()
   for at, stop in order {
+    invariant tally_of(hamlet, terms, days) == after_stops(hamlet, terms, order, at)
+    invariant if at == 0 { days.size == 0 } else { ends_at(days, order[at - 1]) }
     invariant days.sum(day => day.visits.size) == order[..at].sum(done => hamlet.dwellings_at(done))
     invariant visits_in(days) == visits_to(hamlet, order[..at])
 
+    proof no_distance_to_itself(hamlet, stop)
+    spec tally = tally_of(hamlet, terms, days)
+    spec added = detour(hamlet, stop_before(order, at), stop)
     for visited in 0..hamlet.buildings[stop].dwellings {
+      invariant tally_of(hamlet, terms, days)
+        == after_visits(hamlet, terms, tally, added, round_trip(hamlet, stop), visited)
+      invariant if visited > 0 {
+        ends_at(days, stop)
+      } else if at == 0 {
+        days.size == 0
+      } else {
+        ends_at(days, order[at - 1])
+      }
+
       invariant visits_in(days) == visits_to(hamlet, order[..at]) + repeated(stop, visited)
       invariant days.sum(day => day.visits.size)
         == order[..at].sum(done => hamlet.dwellings_at(done)) + visited
@@ -136,6 +172,18 @@ fn add_visit(hamlet: Hamlet, terms: Terms, edit days: List<Day>, stop: Size) {
   claim are_full_days(hamlet, terms, days)
   claim visits_in(days) == visits_in(old days) + [stop]
   claim days.sum(day => day.visits.size) == (old days).sum(day => day.visits.size) + 1
+  claim ends_at(days, stop)
+  claim every before: Size {
+    if (old days).size == 0 or ends_at(old days, before) {
+      tally_of(hamlet, terms, days) == after_visit(
+        hamlet,
+        terms,
+        tally_of(hamlet, terms, old days),
+        detour(hamlet, before, stop),
+        round_trip(hamlet, stop),
+      )
+    }
+  }
 
   base = hamlet.base_place()
   if not days.is_empty() {

@@ -2,8 +2,9 @@
 part proofs/lists
 
 import ./days {
-  Day, are_full_days, are_reached, can_finish, counts_every_leg, fits_in_a_day, full_days_are_best,
-  minutes_for, minutes_from_each_stop, schedule, visits_in, visits_to, visits_follow_stops,
+  Day, are_full_days, are_reached, begun_at, can_finish, counts_every_leg, fits_in_a_day,
+  full_days_are_best, minutes_for, minutes_from_each_stop, schedule, time_for, time_taken,
+  time_to_next_morning, visits_in, visits_to, visits_follow_stops,
 }
 import ./hamlet { Hamlet }
 import ./plan { Plan }
@@ -130,6 +131,17 @@ pub fn Round.of(hamlet: Hamlet, terms: Terms, area: [Size]) -> Round {
       * terms.metres_per_minute
     >= result.days.sum(day => day.steps) * hamlet.metres_per_square
 
+  // Those that have a path come first. Begun at any of them, and walked in either direction, the
+  // list wouldn't take a day less. So nobody is late who'd be in time that way.
+  spec walked = result.stops.filter(stop => hamlet.reaches(stop))
+  spec cut_off_time = result.load - time_for(hamlet, terms, walked)
+  claim result.stops == walked + area.filter(stop => not hamlet.reaches(stop))
+  claim time_taken(hamlet, terms, result.days) == time_for(hamlet, terms, walked)
+  claim takes_fewest_days(hamlet, terms, walked, cut_off_time)
+  claim if result.verdict is :late {
+    takes_over(hamlet, terms, walked, terms.days * terms.hours_per_day * 60 - cut_off_time)
+  }
+
   // The figure for days never contradicts the word beside it.
   claim (result.verdict is :late) == (result.load > terms.days * terms.hours_per_day * 60)
   claim if result.verdict is :no_path { not are_reached(hamlet, area) }
@@ -150,24 +162,61 @@ pub fn Round.of(hamlet: Hamlet, terms: Terms, area: [Size]) -> Round {
   load = minutes_until_done(hamlet, terms, days) + cut_off_minutes
   proof time_covers_the_work(hamlet, terms, days)
   proof fitting_days_take_no_longer(hamlet, terms, days)
+  proof late_from_every_stop(hamlet, terms, order, cut_off_minutes)
   verdict = verdict_on(hamlet, terms, days, load, cut_off)
   Round { stops: order + cut_off, days, load, verdict }
+}
+
+// Whether a loop takes longer than this, from each of its stops and in both directions.
+spec fn takes_over(hamlet: Hamlet, terms: Terms, order: [Size], minutes: Int) -> Bool {
+  opaque
+
+  every start in 0..order.size {
+    time_for(hamlet, terms, begun_at(order, start)) > minutes
+      and time_for(hamlet, terms, begun_at(order.reversed(), start)) > minutes
+  }
+}
+
+// Whether every way round a loop runs into the day that this one ends on, with `extra` minutes
+// more.
+spec fn takes_fewest_days(hamlet: Hamlet, terms: Terms, order: [Size], extra: Int) -> Bool {
+  opaque
+
+  takes_over(
+    hamlet,
+    terms,
+    order,
+    last_morning(terms, time_for(hamlet, terms, order) + extra) - extra,
+  )
+}
+
+// When the last of the whole days begins, for a load of so many minutes.
+spec fn last_morning(terms: Terms, load: Int) -> Int {
+  (load - 1).floor_div(terms.hours_per_day * 60) * terms.hours_per_day * 60
 }
 
 // Where the days end depends on where a loop begins. This returns the quickest way round it, if
 // that saves a whole day once the `extra` minutes are added, and otherwise leaves it as it is.
 fn in_fewest_days(hamlet: Hamlet, terms: Terms, order: [Size], extra: Int) -> List<Size> {
   claim is_permutation(result, order)
+  claim takes_fewest_days(hamlet, terms, result, extra)
+  claim if takes_fewest_days(hamlet, terms, order, extra) { result == order }
 
   backward = order.reversed()
   minutes =
     minutes_from_each_stop(hamlet, terms, order) + minutes_from_each_stop(hamlet, terms, backward)
   best = minutes.find_min_by(each => each) else return []
+  proof least_is_quickest(hamlet, terms, order, minutes, best)
+  proof quickest_takes_fewest_days(hamlet, terms, order, extra, minutes[best])
   if terms.whole_days(minutes[best] + extra) == terms.whole_days(minutes[0] + extra) {
     return order
   }
 
+  prove not takes_fewest_days(hamlet, terms, order, extra)
   (way, start) = if best < order.size { (order, best) } else { (backward[..], best - order.size) }
+  prove minutes[best] == time_for(hamlet, terms, begun_at(way, start))
+  proof same_ways_round(hamlet, terms, order, way, start, minutes[best] - 1)
+  proof quickest_takes_fewest_days(hamlet, terms, begun_at(way, start), extra, minutes[best])
   way[start..] + way[..start]
 }
 
@@ -193,19 +242,6 @@ fn verdict_on(hamlet: Hamlet, terms: Terms, days: [Day], load: Int, cut_off: [Si
   }
 
   :on_time
-}
-
-// What's left over at the end of a day is lost, so each but the last counts in full.
-spec fn time_taken(hamlet: Hamlet, terms: Terms, days: [Day]) -> Int {
-  last = days.last() else return 0
-  time_to_next_morning(hamlet, terms, days[..days.size - 1])
-    + minutes_for(hamlet, terms, last.visits.size, last.steps)
-}
-
-spec fn time_to_next_morning(hamlet: Hamlet, terms: Terms, days: [Day]) -> Int {
-  days.sum(
-    day => max(minutes_for(hamlet, terms, day.visits.size, day.steps), terms.hours_per_day * 60)
-  )
 }
 
 fn minutes_until_done(hamlet: Hamlet, terms: Terms, days: [Day]) -> Int {

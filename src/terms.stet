@@ -41,7 +41,11 @@ pub fn Terms.adjust(edit self, term: Term, by: Int) {
 
 pub fn Terms.day_minutes(self) -> Int { @hours_per_day * 60 }
 
-pub fn Terms.whole_days(self, minutes: Int) -> Int { minutes.ceil_div(@day_minutes()) }
+pub fn Terms.whole_days(self, minutes: Int) -> Int {
+  claim result == minutes.ceil_div(@hours_per_day * 60)
+
+  minutes.ceil_div(@day_minutes())
+}
 
 pub fn Terms.in_days(self, minutes: Int) -> Text {
   tenths = @tenths_of_a_day(minutes)

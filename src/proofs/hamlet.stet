@@ -22,6 +22,14 @@ proof fn nearest_side_is_door(
   claim is_door(paths, base, building, place)
 }
 
+pub proof fn no_distance_to_itself(hamlet: Hamlet, place: Size) {
+  claim hamlet.distance(place, place) == 0
+
+  if hamlet.places.get(place) is some(some(square)) and hamlet.ground.paths.has(square) {
+    prove can_walk(hamlet.ground.paths, square, square, 0)
+  }
+}
+
 // Going by way of a third place never saves walking.
 pub proof fn no_detour_is_shorter(hamlet: Hamlet, from: Size, via: Size, to: Size) {
   require hamlet.reaches(from), hamlet.reaches(via), hamlet.reaches(to)

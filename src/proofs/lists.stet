@@ -37,3 +37,104 @@ proof fn fitting_days_take_no_longer(hamlet: Hamlet, terms: Terms, days: [Day]) 
     prove minutes_for(hamlet, terms, last.visits.size, last.steps) <= terms.hours_per_day * 60
   }
 }
+
+// `minutes` has the time from each stop going forward, and then from each going backward.
+proof fn least_is_quickest(
+  hamlet: Hamlet,
+  terms: Terms,
+  order: [Size],
+  minutes: [Int],
+  best: Size,
+) {
+  require minutes.size == 2 * order.size, best < minutes.size
+  require every each in minutes { minutes[best] <= each }
+  require every start in 0..order.size {
+    minutes[start] == time_for(hamlet, terms, begun_at(order, start))
+      and minutes[order.size + start] == time_for(hamlet, terms, begun_at(order.reversed(), start))
+  }
+
+  claim takes_over(hamlet, terms, order, minutes[best] - 1)
+  claim not takes_over(hamlet, terms, order, minutes[best])
+  claim minutes[0] == time_for(hamlet, terms, order)
+
+  prove begun_at(order, 0) == order
+
+  spec start = wrapped(best, order.size)
+  prove minutes[best] == minutes[start] or minutes[best] == minutes[order.size + start]
+}
+
+proof fn quickest_takes_fewest_days(
+  hamlet: Hamlet,
+  terms: Terms,
+  order: [Size],
+  extra: Int,
+  least: Int,
+) {
+  spec day = terms.hours_per_day * 60
+  spec time = time_for(hamlet, terms, order)
+
+  require takes_over(hamlet, terms, order, least - 1), least <= time
+
+  claim if (least + extra).ceil_div(day) == (time + extra).ceil_div(day) {
+    takes_fewest_days(hamlet, terms, order, extra)
+  } else {
+    takes_over(hamlet, terms, order, least) or not takes_fewest_days(hamlet, terms, order, extra)
+  }
+
+  spec morning = last_morning(terms, time + extra) - extra
+  last_mornings_compare(terms, least + extra, time + extra)
+  takes_over_less(hamlet, terms, order, least - 1, morning)
+  takes_over_less(hamlet, terms, order, morning, least)
+}
+
+proof fn last_mornings_compare(terms: Terms, less: Int, more: Int) {
+  spec day = terms.hours_per_day * 60
+
+  require less <= more
+
+  claim (less.ceil_div(day) == more.ceil_div(day)) == (last_morning(terms, more) < less)
+}
+
+proof fn takes_over_less(hamlet: Hamlet, terms: Terms, order: [Size], more: Int, less: Int) {
+  claim if less <= more and takes_over(hamlet, terms, order, more) {
+    takes_over(hamlet, terms, order, less)
+  }
+}
+
+// A loop that's begun elsewhere, or walked backward, has the same ways round it.
+proof fn same_ways_round(
+  hamlet: Hamlet,
+  terms: Terms,
+  order: [Size],
+  way: [Size],
+  start: Int,
+  minutes: Int,
+) {
+  require way == order or way == order.reversed(), 0 <= start < order.size
+  require takes_over(hamlet, terms, order, minutes)
+  claim takes_over(hamlet, terms, begun_at(way, start), minutes)
+
+  prove order.reversed().reversed() == order
+  prove takes_over(hamlet, terms, way, minutes)
+  prove every next in 0..order.size {
+    begun_at(begun_at(way, start), next) == begun_at(way, wrapped(start + next, order.size))
+      and begun_at(begun_at(way, start).reversed(), next)
+        == begun_at(way.reversed(), wrapped(order.size - start + next, order.size))
+  }
+}
+
+spec fn wrapped(at: Int, size: Int) -> Int {
+  if at < size { at } else { at - size }
+}
+
+proof fn late_from_every_stop(hamlet: Hamlet, terms: Terms, order: [Size], extra: Int) {
+  spec allowed = terms.days * terms.hours_per_day * 60
+  spec load = time_for(hamlet, terms, order) + extra
+
+  require takes_fewest_days(hamlet, terms, order, extra)
+
+  claim if load > allowed { takes_over(hamlet, terms, order, allowed - extra) }
+
+  prove if load > allowed { last_morning(terms, load) >= allowed }
+  takes_over_less(hamlet, terms, order, last_morning(terms, load) - extra, allowed - extra)
+}
