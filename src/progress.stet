@@ -40,7 +40,6 @@ fn minutes_from(hamlet: Hamlet, terms: Terms, legs: [Leg], start: Size) -> Int {
 
   var progress = Progress {}
   for at in start..start + legs.size {
-    invariant progress.visits >= 0
     invariant every order: [Size] {
       if are_legs_of(hamlet, order, legs) and start < legs.size {
         progress.tally() == after_stops(hamlet, terms, begun_at(order, start), at - start)

@@ -24,10 +24,6 @@ proof fn nearest_side_is_door(
 
 pub proof fn no_distance_to_itself(hamlet: Hamlet, place: Size) {
   claim hamlet.distance(place, place) == 0
-
-  if hamlet.places.get(place) is some(some(square)) and hamlet.ground.paths.has(square) {
-    prove can_walk(hamlet.ground.paths, square, square, 0)
-  }
 }
 
 // Going by way of a third place never saves walking.

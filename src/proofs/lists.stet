@@ -56,11 +56,6 @@ proof fn least_is_quickest(
   claim takes_over(hamlet, terms, order, minutes[best] - 1)
   claim not takes_over(hamlet, terms, order, minutes[best])
   claim minutes[0] == time_for(hamlet, terms, order)
-
-  prove begun_at(order, 0) == order
-
-  spec start = wrapped(best, order.size)
-  prove minutes[best] == minutes[start] or minutes[best] == minutes[order.size + start]
 }
 
 proof fn quickest_takes_fewest_days(
@@ -81,10 +76,7 @@ proof fn quickest_takes_fewest_days(
     takes_over(hamlet, terms, order, least) or not takes_fewest_days(hamlet, terms, order, extra)
   }
 
-  spec morning = last_morning(terms, time + extra) - extra
   last_mornings_compare(terms, least + extra, time + extra)
-  takes_over_less(hamlet, terms, order, least - 1, morning)
-  takes_over_less(hamlet, terms, order, morning, least)
 }
 
 proof fn last_mornings_compare(terms: Terms, less: Int, more: Int) {
@@ -93,12 +85,6 @@ proof fn last_mornings_compare(terms: Terms, less: Int, more: Int) {
   require less <= more
 
   claim (less.ceil_div(day) == more.ceil_div(day)) == (last_morning(terms, more) < less)
-}
-
-proof fn takes_over_less(hamlet: Hamlet, terms: Terms, order: [Size], more: Int, less: Int) {
-  claim if less <= more and takes_over(hamlet, terms, order, more) {
-    takes_over(hamlet, terms, order, less)
-  }
 }
 
 // A loop that's begun elsewhere, or walked backward, has the same ways round it.
@@ -115,7 +101,6 @@ proof fn same_ways_round(
   claim takes_over(hamlet, terms, begun_at(way, start), minutes)
 
   prove order.reversed().reversed() == order
-  prove takes_over(hamlet, terms, way, minutes)
   prove every next in 0..order.size {
     begun_at(begun_at(way, start), next) == begun_at(way, wrapped(start + next, order.size))
       and begun_at(begun_at(way, start).reversed(), next)
@@ -136,5 +121,4 @@ proof fn late_from_every_stop(hamlet: Hamlet, terms: Terms, order: [Size], extra
   claim if load > allowed { takes_over(hamlet, terms, order, allowed - extra) }
 
   prove if load > allowed { last_morning(terms, load) >= allowed }
-  takes_over_less(hamlet, terms, order, last_morning(terms, load) - extra, allowed - extra)
 }
