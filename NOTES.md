@@ -1,27 +1,11 @@
 # Notes
 
 ## Open questions
-- **When is an area "connected by paths"?** Any two buildings of a hamlet are joined by some path,
-  so that alone would say nothing. Here an area is connected if its worker can walk between all of
-  its doors without passing a spot where only other workers have doors. Unassigned buildings don't
-  get in the way. So streets with no doors on them can join parts that look separate on the map.
-- **What is a block?** The map gives none, so a block is the buildings along one stretch of path
-  between junctions, on both sides.
-- **Is a worker late if only a better route would fit?** Yes. The verdict is for the list that the
-  worker is handed. It's tried from every stop of its loop, but that loop is short and not always
-  the shortest, and another might divide into days better.
-- **May a suggestion make somebody late who was on time?** Yes, if they end under the heaviest load.
-  So a crew that's too small is evened out until all are late. The alternative is to stop at the
-  plane, and leave one worker with all that's over.
 - **Should there be a key to forget a building that's gone for good?** There isn't. One that's been
   pulled down, or was painted under a mistyped name, is named at each start until its worker is
   dropped. To be rid of it, erase it on a map that still has it.
-- **Should undo outlast the program?** It doesn't, and `d` doesn't ask first. So dropping a worker
-  and then quitting loses that area for good.
-- **Can a crew have more than 26 workers?** Yes, but letters then repeat, so the crew leader's
-  printed map can't tell two areas apart. Each worker's own page is still right.
-- **Where does the map come from?** The spec names no format, so it's a grid that can be drawn in a
-  text editor. Nothing imports a GIS file.
+- **Is a landmark's name a "mark" that has to have 6 points?** Here it isn't. The sample's come out
+  at about 4 points, and the sample is to keep its single map for the crew leader.
 
 ## Rules that must always hold
 1. Every dwelling is on exactly one list, or is shown as unassigned.
@@ -45,8 +29,13 @@
 - No list takes more whole days than its loop would from another stop, in either direction. Whole
   days are the estimate rounded up, so they count the visits that have no path, which stay last.
 - A list begins elsewhere only if that saves a whole day, and then takes the quickest way round.
+- A loop is short but not always the shortest, so a worker may be late whom another loop would save.
 - A visit that no working day has room for gets a long day of its own, and is marked "overtime".
 - A door is on whichever path beside the building is nearest to the base.
+- An area is connected if its worker can walk between all of its doors without passing a spot where
+  only other workers have doors. Unassigned buildings don't get in the way. So streets with no doors
+  on them can join parts that look separate on the map.
+- A block is the buildings along one stretch of path between junctions, on both sides.
 - A building that no path reaches, such as a cabin on an island, comes last on its list, marked "no
   path". Its visits are counted and the trip isn't, so its worker is never shown as on time. It
   plays no part in whether an area is connected, or in the count of its pieces.
@@ -59,9 +48,11 @@
   of the heaviest area.
 - When no transfer is found, the screen names every worker whose area is in pieces. If a worker with
   the heaviest load has only buildings with no path, it says so, and names the first.
+- A suggestion may make somebody late who was on time, if they end under the heaviest load. So a
+  crew that's too small is evened out until all are late.
 - Unassigned buildings are never part of a suggestion.
-- Two workers can't share a name, whatever its case. Their letters start again after Z, and move up
-  when a worker is dropped.
+- Two workers can't share a name, whatever its case. Their letters move up when a worker is dropped.
+  They start again after Z, so the crew leader's map can't then tell every area apart.
 - On the screen's map, a stop's number shows only its last two digits. On paper it's whole.
 - On a page that's 18 cm wide, every stop's number, and every letter, `?` and `@` on the crew
   leader's map, appears in at least 6 points. A landmark's name may be smaller.
@@ -72,9 +63,11 @@
 - The plan is saved a fifth of a second after a change, or once a slow key has been dealt with. It's
   also saved before any search for transfers, and on leaving. If that fails, the screen says so and
   it's tried again, and on leaving the plan is printed instead.
-- Undo goes back to when the program was started.
+- Undo goes back to when the program was started, and ends on quitting. `d` doesn't ask first, so
+  dropping a worker and then quitting loses that area for good.
 - The sheets are written only by `p`, so press it again after a change.
 - A folder can be open in one window at a time.
+- The map is a grid in a text file, as README.md describes. Nothing imports a GIS file.
 - The plan knows buildings by name, and one that's new on the map is unassigned. A plan that's
   damaged, or is for another hamlet, is refused and left as it is.
 - While the map lacks a painted building, or gives it no dwellings, it's on no list and in no count

@@ -20,7 +20,7 @@ the same for `B` and `C`. `s` evens out the loads, and `p` writes the pages.
 | `t` | Set the days until the plane, the hours in a day, the time at a dwelling and the walking pace. |
 | `s` | Suggest transfers. Enter makes the chosen one, and suggests the next. |
 | `v` | Show the chosen worker's route and numbered list. |
-| `p` | Write `sheets.html` in the folder, to print from a browser. |
+| `p` | Write `sheets.html` in the folder, to print from a browser. A large map comes in parts too. |
 | `q` | Quit. The folder's `plan.json` is saved as you go. |
 
 On the screen `B2` is a building of worker B's with two dwellings, `·2` is unassigned, and `B+` has
@@ -39,6 +39,7 @@ to right as `NAME=DWELLINGS`. A line that begins with `//` is a comment.
 `.` is land, `~` water, `#` a path, `=` a bridge, `o` a building, and `@` the spot on a path where
 the crew starts and ends each day. Paths join side to side, never corner to corner, and a building
 needs one beside it. A building with no dwellings is a landmark, and any other needs its own name.
+If a painted building is missing from the map, the plan remembers whose it was until it's back.
 
 ## What's proved
 The proofs start from the map as it was read, and cover the calls that return. They don't rule out a
@@ -47,6 +48,9 @@ panic. `stet prove --list-claims` lists the claims.
 - **Lists.** Each building of the map, with all of its dwellings, is on its owner's list once and on
   no other, or else is on the unassigned list. Painting changes only the buildings painted, and
   dropping a worker leaves everybody else's area as it was.
+- **Missing buildings.** Painting, adding or renaming a worker and making a suggestion never forget
+  whose a missing building was, and dropping a worker forgets only theirs. That they're noticed when
+  the plan is opened, and saved with it, is only tested.
 - **Walking.** A door is on the path beside its building that's nearest to the base, and a building
   has "no path" only if no walk from the base passes it. Every distance is the shortest walk that
   stays on paths and bridges. A day's walking counts each leg from the base, through its visits and
@@ -54,8 +58,10 @@ panic. `stet prove --list-claims` lists the claims.
 - **Days.** A worker's days follow their list. They visit each of its buildings that has a path, as
   often as it has dwellings, and no others. A day ends only when the next visit wouldn't fit.
 - **On time.** A worker is on time exactly when a path reaches each of their buildings, and there's
-  some way to divide their list into working days before the plane. That's for the list in its
-  order, so a worker who's called late might still finish by a better route.
+  some way to divide their list into working days before the plane.
+- **Where a list begins.** Its loop wouldn't take a whole day less from any other stop, in either
+  direction, and a worker who's late would be late from all of them. Buildings with no path come
+  last. A worker who's called late might still finish by a different loop.
 - **Loads.** A load is the time until the last day ends, with each earlier day counted in full, plus
   the visits that have no path. It's never less than the visits and the walking take. It's rounded
   up, by less than a tenth of a day, and is over the days allowed exactly when the worker is "late".
@@ -74,10 +80,12 @@ panic. `stet prove --list-claims` lists the claims.
 
 ## What's checked on every call
 Each step of a suggestion has to pass a check: it moves some of the giver's buildings and no others,
-both areas are then connected by paths, and both of their new loads are under the heaviest. It's
-proved that no suggestion gets round the check, and that one which passes it does this:
+a path reaches each of those, both areas are then connected by paths, and both of their new loads
+are under the heaviest. Buildings with no path don't count toward "connected". It's proved that no
+suggestion gets round the check, and that one which passes it does this:
 
 - It eases a worker who has the heaviest load, and leaves the crew and the terms alone.
+- It moves no building that has no path.
 - The loads that it was judged by are those that its areas really get.
 - After all of its steps, everybody who took part has a connected area and less than that load.
 - Everybody else has the same list and load as before, even one who tied for the heaviest, and an
@@ -87,15 +95,17 @@ Suggesting nothing would pass all of that, so see below.
 
 ## What's only tested
 - Reading the map, and finding blocks.
-- That the walking order is near the shortest.
+- That the walking order is near the shortest, and is begun elsewhere only to save a whole day.
 - That a helpful transfer is found when one building would do, or when two workers share a single
   street. Elsewhere the search can miss one, so painting by hand may still do better.
 - That the check accepts every area that's connected, and the count of an area's pieces.
 - What the screen and the pages say: the names, numbers, days and drawn routes, and the words for
-  each suggestion. What each key does, apart from Enter on a suggestion.
+  each suggestion or for finding none. What each key does, apart from Enter on a suggestion.
+- That each number and mark is printed in at least 6 points, and what a map's parts show. The sizes
+  are worked out from the page's SVG and style sheet, and not measured in a browser.
 - That the plan is saved a fifth of a second after a change and reads back the same, and that a
   kill, a power cut or a failing disk during a save leaves the old plan or the new one.
 
 On a town of 2,950 buildings and 15 workers, opening the map, suggesting and printing each take a
-second or two, and the last few suggestions take up to four. With four workers or fewer, a
-suggestion there can take 20 seconds. `slow/even_out.sh` times the searches on that town.
+second or two, and the last few suggestions take up to five. With four workers or fewer, a
+suggestion there can take over 20 seconds. `slow/even_out.sh` times the searches on that town.
