@@ -1,4 +1,5 @@
 import random
+import ./ground { Direction }
 import ./helpers { drawn, painted, parsed, ring, seeded_drawing, seeded_plan, tern_inlet }
 import ./terms { Terms }
 
@@ -225,6 +226,10 @@ fn expect_readable(hamlet: Hamlet, page: Str, labels: [(Square, Text)], trail: S
     }
   }
 
+  // A path is drawn as lines between squares, so a square by itself has none.
+  paths = hamlet.ground.paths
+  joined = paths.filter(square => Direction.all.any(side => paths.has(square.toward(side))))
+
   outlines = whole.svg.lines().filter(line => line.starts_with("<rect"))
   expect outlines.size == parts.size
   for at, part in parts {
@@ -239,8 +244,7 @@ fn expect_readable(hamlet: Hamlet, page: Str, labels: [(Square, Text)], trail: S
     expect attribute(outlines[at], "font-size") * whole.points_per_unit >= 6.0
     expect labels.any(((square, text)) => part.can_read(square, text))
     expect part.squares_in("#bfdcef") == water.filter(square => part.frame.has(square))
-    expect part.squares_in("#b0b0b0")
-      == hamlet.ground.paths.filter(square => part.frame.has(square))
+    expect part.squares_in("#b0b0b0") == joined.filter(square => part.frame.has(square))
     expect part.squares_in("#9c2f00") == trail.filter(square => part.frame.has(square))
   }
 }
