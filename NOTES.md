@@ -1,28 +1,42 @@
 # Notes
 
 ## Open questions
-- **Should there be a key to forget a building that's gone for good?** There isn't. One that's been
-  pulled down, or was painted under a mistyped name, is named at each start until its worker is
-  dropped. To be rid of it, erase it on a map that still has it.
-- **Is a landmark's name a "mark" that has to have 6 points?** Here it isn't. The sample's come out
-  at about 4 points, and the sample is to keep its single map for the crew leader.
+- **Should a missing building be named at each start if it has a count but no worker?** It isn't,
+  since no key forgets a count, and so it would be named for ever. Its count is kept all the same.
+- **Should undo stop at the marks while a list is open for marking?** It doesn't. It goes on to
+  earlier changes of any kind, as it does on the map.
 
 ## Rules that must always hold
-1. Every dwelling is on exactly one list, or is shown as unassigned.
+1. Every dwelling is counted exactly once: done, left on one worker's list, or left and unassigned.
 2. A building is never split: all of its dwellings go to one worker.
-3. A suggested transfer leaves both workers able to walk between all of their buildings that have a
-   path, and never moves one that has none.
+3. A suggested transfer leaves both workers able to walk between all of their unfinished buildings
+   that have a path, and never moves one that has none.
 4. A suggestion eases a worker who has the heaviest load. Everybody who takes part in it ends with
    less than that load, and nobody else's changes. So when two workers tie for the heaviest, it can
-   ease one and leave the other as heavy as before.
+   ease one and leave the other as heavy as before. Loads go by the dwellings left.
 5. A walking estimate never takes a shortcut across water.
-6. Nobody is shown as on time whose visits and walking don't fit before the plane. Nobody is
-   shown as late whose loop would fit, if begun at any of its stops and in either direction.
+6. Nobody is shown as on time whose remaining visits and walking don't fit before the plane. Nobody
+   is shown as late whose loop would fit, if begun at any of its stops and in either direction.
 7. What I've painted isn't lost: it's there when I come back, and I can undo a slip. Opening a
    wrong map never costs me anything that I painted.
+8. A suggestion never moves a building where work has begun.
+9. Only marking, or undoing or redoing it, changes what I've recorded as done.
 
 ## Other rules
 - A new plan has 3 days of 7 hours, 20 minutes at each dwelling, and a pace of 50 metres a minute.
+- A building is *begun* if any of its dwellings are done, and *finished* if all are. Its count stays
+  with it when it's painted or erased or its worker is dropped, and is in its present area's "done".
+- Routes, days, loads, verdicts and the counts beside each worker and "Unassigned" go by what's left.
+- A finished building is no stop, and `g` skips it. It ends its list, after any that have no path,
+  with no number or box, as in "10 done". A worker's printed map doesn't label it.
+- A list shows any other begun building as "7 of 10", which is what's left, with a box for each.
+- Once anything is done, the screen and the crew leader's page show the total, and her table has
+  each area's done and left. Her map has `✓` for a finished building.
+- A list that's open for marking keeps its rows' order and numbers until it's left or the worker is
+  changed. If an undo or a redo there takes a building from the area, its row goes, and one that's
+  new to the list comes last with no number. The list stays its worker's while they're in the crew.
+- `e` moves today on by one, and takes one from the days until the plane, unless only one is left.
+  Lists count their days from today. `t` doesn't change which day it is.
 - Each day is a loop from the base, filled with the visits that leave time to walk back. A large
   building may take its one worker more than a day.
 - The estimate counts every day but the last in full, and is rounded up to a tenth of a day.
@@ -35,27 +49,32 @@
 - An area is connected if its worker can walk between all of its doors without passing a spot where
   only other workers have doors. Unassigned buildings don't get in the way. So streets with no doors
   on them can join parts that look separate on the map.
+- For "connected" and pieces, a finished building needn't be reached and blocks nobody, and its door
+  still lets its own worker by.
 - A block is the buildings along one stretch of path between junctions, on both sides.
 - A building that no path reaches, such as a cabin on an island, comes last on its list, marked "no
   path". Its visits are counted and the trip isn't, so its worker is never shown as on time. It
   plays no part in whether an area is connected, or in the count of its pieces.
 - A transfer takes along whatever it would cut off from the giver, such as the rest of a dead end.
+  The giver keeps the piece with a begun building, or else the one with the most left. If a begun
+  building would still have to go, the transfer isn't offered.
 - If a building or a block at the border would save the giver nothing, the next ones go with it.
 - If no single transfer helps, a suggestion may have two steps, in which a neighbour first passes
   something on to make room. Each step leaves its two areas connected, and they're undone together.
 - On a long border, those last two searches try only the two dozen likeliest transfers at a time.
-- A worker with no area, or only buildings with no path, has no border, so may be offered any part
-  of the heaviest area.
+- A worker with nothing left to walk to has no border, so may be offered any part of the heaviest
+  area. Of several who have nothing left at all, only the first is.
 - When no transfer is found, the screen names every worker whose area is in pieces. If a worker with
-  the heaviest load has only buildings with no path, it says so, and names the first.
+  the heaviest load has only buildings that are begun or have no path, it says so, and names the
+  first. It also names a begun building that may have been in the way.
 - A suggestion may make somebody late who was on time, if they end under the heaviest load. So a
   crew that's too small is evened out until all are late.
 - Unassigned buildings are never part of a suggestion.
 - Two workers can't share a name, whatever its case. Their letters move up when a worker is dropped.
   They start again after Z, so the crew leader's map can't then tell every area apart.
 - On the screen's map, a stop's number shows only its last two digits. On paper it's whole.
-- On a page that's 18 cm wide, every stop's number, and every letter, `?` and `@` on the crew
-  leader's map, appears in at least 6 points. A landmark's name may be smaller.
+- On a page that's 18 cm wide, every stop's number, and every letter, `?`, `✓` and `@` on the crew
+  leader's map, appears in at least 6 points. A landmark's name isn't a mark, and may be smaller.
 - A map that can't manage that in 18 cm by 13 is printed whole, with a larger `@`, and then in
   numbered parts that are outlined on the whole. Each part fits on a page, has labels of at least 7
   points, and overlaps its neighbours, so a building near an edge may be in two. A part with no
@@ -72,6 +91,11 @@
   damaged, or is for another hamlet, is refused and left as it is.
 - While the map lacks a painted building, or gives it no dwellings, it's on no list and in no count
   or load, and is named at each start. Once it's back it's the same worker's, whatever their name or
-  letter is by then. Dropping the worker forgets it, and undoing that remembers it again.
+  letter is by then. Dropping the worker forgets it, and undoing that remembers it again. No
+  other key forgets it.
+- A count is remembered while the map lacks its building or gives it fewer dwellings, even if it's
+  unassigned or its worker is dropped. Meanwhile no more count as done than the map has. Marking it
+  down or clearing it then replaces the remembered count, and marking it up changes nothing.
+- A plan from before there were counts opens on day 1, with nothing done.
 - A number outside its range is refused: up to 10,000 dwellings in a building or metres in a square,
   366 days, 24 hours a day, a day's minutes at a dwelling, and 1,000 metres a minute.
