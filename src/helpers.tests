@@ -3,6 +3,7 @@ import random
 import ./hamlet { Hamlet }
 import ./map_file
 import ./plan { Plan, letter }
+import ./work { Count, Work }
 
 const sample_map: Str = embed "../maps/tern-inlet.txt"
 
@@ -104,6 +105,24 @@ pub fn seeded_plan(hamlet: Hamlet, seed: u16) -> Plan {
   }
 
   painted(letters)
+}
+
+// Returns the plan with these counts for its first buildings.
+pub fn with_done(take plan: Plan, counts: [Count]) -> Plan {
+  for building, count in counts { plan.record(building, count) }
+  plan
+}
+
+// Returns counts for none, a few, half or most of the buildings, depending on the seed. Some are
+// more than their building's dwellings, as on a wrong map.
+pub fn seeded_work(hamlet: Hamlet, seed: u16) -> Work {
+  var rng = random.new(Int(seed) + 1), work = Work.new(hamlet.buildings.size)
+  tenths = [0, 2, 5, 9][rng.below(4)]
+  for at, building in hamlet.buildings {
+    if rng.below(10) < tenths { work.record(at, 1 + rng.below(building.dwellings + 1)) }
+  }
+
+  work
 }
 
 // Whether an area is connected, from the words in NOTES.md: it spreads from one door, square by

@@ -1,7 +1,8 @@
-// The crew, and whose area each building is in. A building has one owner or none, so there's no way
-// to split its dwellings.
+// The crew, whose area each building is in, and what's done. A building has one owner or none, so
+// there's no way to split its dwellings.
 import unicode
 import ./terms { Terms }
+import ./work { Count, Work }
 
 pub table NameProblem | message: Str {
   blank               | "A worker needs a name."
@@ -17,6 +18,7 @@ pub type Plan {
   // They're only kept for when a map has them again.
   pub readonly absent: List<List<Text>>,
   pub terms: Terms = Terms {},
+  pub readonly work: Work,
 }
   claim every owner in @owners {
     if owner is some(worker) { worker < @workers.size }
@@ -30,8 +32,16 @@ pub type Plan {
     }
   }
 
+  // A count stays with its building, whatever happens to the crew and the areas.
+  claim every method except [record, remember_count] { identical(@work, old @work) }
+
 pub fn Plan.new(building_count: Size) -> Plan {
-  Plan { workers: [], owners: List.filled(building_count, none), absent: [] }
+  Plan {
+    workers: [],
+    owners: List.filled(building_count, none),
+    absent: [],
+    work: Work.new(building_count),
+  }
 }
 
 // Returns a worker's buildings, or for none, those that are unassigned.
@@ -75,6 +85,13 @@ pub fn Plan.paint(edit self, buildings: [Size], owner: Size?) {
 
 pub fn Plan.remember(edit self, absent_building: Str, worker: Size) {
   @absent[worker].push(absent_building)
+}
+
+// Sets how many of a building's dwellings are done.
+pub fn Plan.record(edit self, building: Size, count: Count) { @work.record(building, count) }
+
+pub fn Plan.remember_count(edit self, absent_building: Str, count: Count) {
+  @work.remember(absent_building, count)
 }
 
 pub fn Plan.add_worker(edit self, name: Str) {

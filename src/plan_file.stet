@@ -3,8 +3,15 @@ import json { Json }
 import ./hamlet { Hamlet }
 import ./plan { Plan }
 import ./terms { Terms }
+import ./work { Count }
 
-data SavedPlan { hamlet: Text, terms: Terms, workers: List<SavedWorker> }
+data SavedPlan {
+  hamlet: Text,
+  terms: Terms,
+  workers: List<SavedWorker>,
+  done: Map<Text, Count> = Map(),  // for each building that's begun
+}
+
 data SavedWorker { name: Text, buildings: List<Text> }
 
 SavedPlan is Json { is_saved = true }
@@ -18,7 +25,12 @@ pub fn encode(hamlet: Hamlet, plan: Plan) -> Text {
     workers.push(SavedWorker { name, buildings: buildings + plan.absent[worker] })
   }
 
-  json.pretty(json.encode(SavedPlan { hamlet: hamlet.name, terms: plan.terms, workers }))
+  var done = copy plan.work.absent
+  for building, count in plan.work.counts {
+    if count > 0 { done[hamlet.buildings[building].name] = count }
+  }
+
+  json.pretty(json.encode(SavedPlan { hamlet: hamlet.name, terms: plan.terms, workers, done }))
 }
 
 pub fn decode(hamlet: Hamlet, contents: [u8]) -> Plan {
@@ -46,6 +58,13 @@ pub fn decode(hamlet: Hamlet, contents: [u8]) -> Plan {
         some(building) => plan.paint([building], worker)
         none => plan.remember(name, worker)
       }
+    }
+  }
+
+  for name, count in saved.done {
+    match numbers.get(name) {
+      some(building) => plan.record(building, count)
+      none => plan.remember_count(name, count)
     }
   }
 

@@ -1,4 +1,4 @@
-import ./helpers { drawn, painted, parsed, seeded_drawing, seeded_plan }
+import ./helpers { drawn, painted, parsed, seeded_drawing, seeded_plan, seeded_work, with_done }
 import ./map_file
 
 const three_houses = "121\n@##"
@@ -15,9 +15,9 @@ test "a plan reads back as it was saved" (terms: Terms, name: Text) {
   expect decode(drawn(three_houses), encode(drawn(three_houses), plan)) == plan
 }
 
-test "so does any painting of a larger map" (seed: u16) {
+test "so does any painting of a larger map, with any counts" (seed: u16) {
   cove = drawn(seeded_drawing(seed))
-  plan = seeded_plan(cove, seed)
+  plan = with_done(seeded_plan(cove, seed), seeded_work(cove, seed).counts)
   expect decode(cove, encode(cove, plan)) == plan
 }
 
@@ -35,8 +35,25 @@ test "a building that's new on the map is unassigned, and one that's gone is rem
   expect plan.owners == [0, 1] and plan.absent == [[], ["H2"]]
 }
 
+test "a count is remembered while the map gives its building fewer dwellings, or lacks it" {
+  right = drawn("16\n@#")
+  plan = with_done(painted(each("AA", "A.")), [0, 5])
+  smaller = drawn("14\n@#")
+  work = decode(smaller, encode(right, plan)).work
+  expect (work.done(smaller, 1), work.left(smaller, 1)) == (4, 0)
+
+  wrong = drawn(each("14\n@#", "10\n@#", "1.\n@#"))
+  expect decode(right, encode(wrong, decode(wrong, encode(right, plan)))) == plan
+}
+
+test "a plan from before there were counts opens with nothing done" {
+  saved = `{"hamlet": "Cove", "terms": {"days": 3, "hours_per_day": 7, "minutes_per_dwelling": 20,`
+    + `"metres_per_minute": 50}, "workers": [{"name": "Worker A", "buildings": ["H0", "H2"]}]}`
+  expect decode(drawn(three_houses), saved) == painted("A.A")
+}
+
 type Slip = correct | mistyped | no_dwellings | left_out
-type Change = add | rename(u8) | drop(u8) | paint(u8, u8) | erase(u8) | more_days
+type Change = add | rename(u8) | drop(u8) | paint(u8, u8) | erase(u8) | count(u8, u8) | more_days
 
 // One run of the program: how its map has each of H0 to H3, and what the crew leader does.
 data Sitting { slips: [Slip; 4], changes: List<Change> }
@@ -55,7 +72,7 @@ fn with_slips(slips: [Slip]) -> Hamlet {
   parsed("name: Cove\nmetres per square: 10\n{rows}|@o| Hall=1")
 }
 
-// A building is painted or erased only if `shown` has it too.
+// A building is painted, erased or counted only if `shown` has it too.
 fn Plan.make(edit self, hamlet: Hamlet, shown: Hamlet, change: Change) {
   (count, name) = (@workers.size, "{@workers.max() else ""}x")
   match change {
@@ -64,6 +81,9 @@ fn Plan.make(edit self, hamlet: Hamlet, shown: Hamlet, change: Change) {
     :drop(worker) => if count > 0 { @remove_worker(worker % count) }
     :paint(number, worker) => if count > 0 { @paint(named(hamlet, shown, number), worker % count) }
     :erase(number) => @paint(named(hamlet, shown, number), none)
+    :count(number, done) => for building in named(hamlet, shown, number) {
+      @record(building, done % 3)
+    }
     :more_days => @terms.adjust(:days, 1)
   }
 }
@@ -78,7 +98,7 @@ test "changes that are made on wrong maps leave the plan that they'd leave on th
   sittings: List<Sitting>,
 ) {
   right = with_slips([:correct; 4])
-  var expected = painted("ABBC."), saved = encode(right, expected)
+  var expected = with_done(painted("ABBC."), [1, 0, 2]), saved = encode(right, expected)
   for sitting in sittings.first_items(8) {
     wrong = with_slips(sitting.slips)
     var plan = decode(wrong, saved)
@@ -104,4 +124,10 @@ test "a plan that's damaged, splits a building or is for another hamlet is refus
   expect refusal(saved.replace("Worker B", "Worker A")) == "worker 2 has no name, or another's"
   expect refusal(saved.replace(": 7", ": 0")).contains("hours_per_day")
   expect refusal(saved[..each(0, 30)]) != "accepted"
+}
+
+test "so is one with a count that's out of range, or given twice" {
+  saved = encode(drawn(three_houses), with_done(painted("..."), [1, 2]))
+  expect refusal(saved) == "accepted"
+  expect refusal(saved.replace(`"H0": 1`, each(`"H0": -1`, `"H0": 10001`, `"H1": 1`))) != "accepted"
 }
