@@ -50,11 +50,11 @@ pub type App {
     }
   }
 
-  // Each building of the map is on exactly one of the lists that are shown.
+  // Each dwelling of the map is done, or else is left on exactly one of the lists that are shown.
   claim every building in 0..@hamlet.buildings.size {
     @lists.rounds.sum(round => round.stops.count_of(building))
         + @lists.unassigned.count_of(building)
-      == 1
+      == if @plan.work.left_at(@hamlet.value, building) > 0 { 1 } else { 0 }
   }
 
   // There's always a way back. Either the plan is the same, or the old one is next for undo, or
@@ -89,7 +89,8 @@ pub fn App.step(edit self, by: Int) { @cursor = (@cursor + by).floor_mod(@hamlet
 
 pub fn App.go_to_unassigned(edit self) {
   left = @lists.unassigned
-  first = left.first() else return @notice.add("Every dwelling has a worker.")
+  or_done = if @plan.owners.has(none) { ", or is done" } else { "" }
+  first = left.first() else return @notice.add("Every dwelling has a worker{or_done}.")
   @cursor = left.first_where(building => building > @cursor) else first
 }
 

@@ -46,7 +46,7 @@ fn heading(app: App, owner: Size?, name: Str, buildings: [Size]) {
   ui.row(gap: 1, () => {
     ui.label("{if is_brush { "▸" } else { " " }}{palette.tag(owner)} ", style: palette.badge(owner))
     ui.label(name, style: Style { bold: is_brush, underline: is_brush }, width: :fill)
-    dwellings = app.hamlet.dwellings_in(buildings)
+    dwellings = app.plan.work.left_in(app.hamlet.value, buildings)
     if owner is some(worker) and app.piece_counts[worker] > 1 {
       ui.label("{dwellings} in {app.piece_counts[worker]} pieces", style: Style { color: :yellow })
     } else {

@@ -3,6 +3,7 @@ part progress, proofs/days, proofs/progress
 
 import ./hamlet { Dwellings, Hamlet, no_detour_is_shorter, no_distance_to_itself }
 import ./terms { Terms }
+import ./work { Work }
 
 // `visits` has a building once for each of its dwellings that's visited that day. `steps` counts
 // the squares walked, including the way back.
@@ -52,10 +53,10 @@ pub spec fn minutes_for(hamlet: Hamlet, terms: Terms, visits: Int, steps: Int) -
     + (metres + terms.metres_per_minute - 1).floor_div(terms.metres_per_minute)
 }
 
-// Each of these buildings in turn, once for each of its dwellings.
-pub spec fn visits_to(hamlet: Hamlet, stops: [Size]) -> [Size] {
+// Each of these buildings in turn, once for each of its dwellings that are left.
+pub spec fn visits_to(hamlet: Hamlet, work: Work, stops: [Size]) -> [Size] {
   last = stops.last() else return []
-  visits_to(hamlet, stops[..stops.size - 1]) + repeated(last, hamlet.dwellings_at(last))
+  visits_to(hamlet, work, stops[..stops.size - 1]) + repeated(last, work.left_at(hamlet, last))
 }
 
 spec fn repeated(stop: Size, times: Int) -> [Size] {
@@ -129,23 +130,25 @@ fn working_minutes(hamlet: Hamlet, terms: Terms, visits: Int, steps: Int) -> Int
 
 // Fills each day with the visits that leave time to walk back. A day has at least one visit,
 // however long that makes it, and a large building may take the same worker more than one day.
-pub fn schedule(hamlet: Hamlet, terms: Terms, order: [Size]) -> List<Day> {
+pub fn schedule(hamlet: Hamlet, work: Work, terms: Terms, order: [Size]) -> List<Day> {
+  require order.all(stop => not work.is_finished(hamlet, stop))
   claim are_full_days(hamlet, terms, result)
-  claim visits_in(result) == visits_to(hamlet, order)
-  claim result.sum(day => day.visits.size) == order.sum(stop => hamlet.dwellings_at(stop))
-  claim time_taken(hamlet, terms, result) == time_for(hamlet, terms, order)
+  claim visits_in(result) == visits_to(hamlet, work, order)
+  claim result.sum(day => day.visits.size) == order.sum(stop => work.left_at(hamlet, stop))
+  claim time_taken(hamlet, terms, result) == time_for(hamlet, work, terms, order)
 
   var days = List<Day>()
   for at, stop in order {
-    invariant tally_of(hamlet, terms, days) == after_stops(hamlet, terms, order, at)
+    invariant tally_of(hamlet, terms, days) == after_stops(hamlet, work, terms, order, at)
     invariant if at == 0 { days.size == 0 } else { ends_at(days, order[at - 1]) }
-    invariant days.sum(day => day.visits.size) == order[..at].sum(done => hamlet.dwellings_at(done))
-    invariant visits_in(days) == visits_to(hamlet, order[..at])
+    invariant days.sum(day => day.visits.size)
+      == order[..at].sum(done => work.left_at(hamlet, done))
+    invariant visits_in(days) == visits_to(hamlet, work, order[..at])
 
     proof no_distance_to_itself(hamlet, stop)
     spec tally = tally_of(hamlet, terms, days)
     spec added = detour(hamlet, stop_before(order, at), stop)
-    for visited in 0..hamlet.buildings[stop].dwellings {
+    for visited in 0..work.left(hamlet, stop) {
       invariant tally_of(hamlet, terms, days)
         == after_visits(hamlet, terms, tally, added, round_trip(hamlet, stop), visited)
       invariant if visited > 0 {
@@ -156,9 +159,9 @@ pub fn schedule(hamlet: Hamlet, terms: Terms, order: [Size]) -> List<Day> {
         ends_at(days, order[at - 1])
       }
 
-      invariant visits_in(days) == visits_to(hamlet, order[..at]) + repeated(stop, visited)
+      invariant visits_in(days) == visits_to(hamlet, work, order[..at]) + repeated(stop, visited)
       invariant days.sum(day => day.visits.size)
-        == order[..at].sum(done => hamlet.dwellings_at(done)) + visited
+        == order[..at].sum(done => work.left_at(hamlet, done)) + visited
 
       add_visit(hamlet, terms, edit days, stop)
     }

@@ -1,4 +1,4 @@
-import ./helpers { drawn, seeded_drawing }
+import ./helpers { drawn, nothing_done, plainly_left, seeded_drawing, seeded_work }
 
 const street = """
   .....2....3
@@ -6,7 +6,8 @@ const street = """
   """
 
 fn summary(hamlet: Hamlet, terms: Terms, order: [Size]) -> List<(List<Size>, Int)> {
-  schedule(hamlet, terms, order).map(day => (copy day.visits, day.minutes(hamlet, terms)))
+  schedule(hamlet, nothing_done(hamlet), terms, order)
+    .map(day => (copy day.visits, day.minutes(hamlet, terms)))
 }
 
 test "a day is its visits, and the walk out and back" {
@@ -37,19 +38,21 @@ fn fits(hamlet: Hamlet, terms: Terms, visits: [Size]) -> Bool {
   metres <= spare_minutes * terms.metres_per_minute
 }
 
-test "the days visit each dwelling in order, and are as full as they can be" (
+test "the days visit each dwelling that's left in order, and are as full as they can be" (
   seed: u16,
   terms: Terms,
 ) {
   cove = drawn(seeded_drawing(seed))
+  work = seeded_work(cove, seed)
   var order = List<Size>(), dwellings = List<Size>()
-  for index, building in cove.buildings {
-    if not cove.has_path_to(index) { continue }
+  for index in 0..cove.buildings.size {
+    left = plainly_left(cove, work, index)
+    if left == 0 or not cove.has_path_to(index) { continue }
     order.push(index)
-    dwellings.grow_by(building.dwellings, index)
+    dwellings.grow_by(left, index)
   }
 
-  days = schedule(cove, terms, order)
+  days = schedule(cove, work, terms, order)
   expect days.flat_map(day => copy day.visits) == dwellings
   for number, day in days {
     expect fits(cove, terms, day.visits) or day.visits.size == 1
@@ -69,10 +72,12 @@ test "the quick figure for each start is when its scheduled days end" (
   minutes = if has_short_visits { 1 + seed % 40 } else { terms.minutes_per_dwelling }
   used = Terms { ..terms, minutes_per_dwelling: minutes }
   all: List<Size> = List.filled_by(cove.buildings.size, building => building)
-  order = all.filter(building => cove.has_path_to(building))
+  work = seeded_work(cove, seed)
+  order =
+    all.filter(building => cove.has_path_to(building) and not work.is_finished(cove, building))
   expected = List.filled_by(order.size, start => {
     var morning = 0, evening = 0
-    for day in schedule(cove, used, order[start..] + order[..start]) {
+    for day in schedule(cove, work, used, order[start..] + order[..start]) {
       evening = morning + day.minutes(cove, used)
       morning = max(evening, morning + used.day_minutes())
     }
@@ -80,5 +85,5 @@ test "the quick figure for each start is when its scheduled days end" (
     evening
   })
 
-  expect minutes_from_each_stop(cove, used, order) == expected
+  expect minutes_from_each_stop(cove, work, used, order) == expected
 }

@@ -113,6 +113,13 @@ pub fn with_done(take plan: Plan, counts: [Count]) -> Plan {
   plan
 }
 
+pub fn nothing_done(hamlet: Hamlet) -> Work { Work.new(hamlet.buildings.size) }
+
+// The dwellings left in a building, from the words in NOTES.md.
+pub fn plainly_left(hamlet: Hamlet, work: Work, building: Size) -> Size {
+  max(hamlet.buildings[building].dwellings - work.counts[building], 0)
+}
+
 // Returns counts for none, a few, half or most of the buildings, depending on the seed. Some are
 // more than their building's dwellings, as on a wrong map.
 pub fn seeded_work(hamlet: Hamlet, seed: u16) -> Work {
@@ -123,6 +130,11 @@ pub fn seeded_work(hamlet: Hamlet, seed: u16) -> Work {
   }
 
   work
+}
+
+// Returns a seeded plan in which the crew has been at work.
+pub fn worked_plan(hamlet: Hamlet, seed: u16) -> Plan {
+  with_done(seeded_plan(hamlet, seed), seeded_work(hamlet, seed).counts)
 }
 
 // Whether an area is connected, from the words in NOTES.md: it spreads from one door, square by

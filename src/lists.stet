@@ -10,6 +10,7 @@ import ./hamlet { Hamlet }
 import ./plan { Plan }
 import ./route { walking_order }
 import ./terms { Terms }
+import ./work { Work }
 
 pub table Verdict | words: Str {
   on_time         | "on time"
@@ -18,7 +19,7 @@ pub table Verdict | words: Str {
   no_path         | "no path"
 }
 
-// All that one worker has to do.
+// All that one worker has left to do.
 pub data Round {
   stops: List<Size>,  // buildings in the order to visit them, ending with those that have no path
   days: List<Day>,    // for the stops that have a path
@@ -26,14 +27,16 @@ pub data Round {
   verdict: Verdict,
 }
 
+// A finished building is in no round, and isn't among the `unassigned`.
 pub data Lists { rounds: List<Round>, unassigned: List<Size> }
 
-// Whether this is the round that `Round.of` makes of the worker's area in this plan.
+// Whether this is the round that `Round.of` makes of what's left of the worker's area.
 pub spec fn is_round_of(hamlet: Hamlet, plan: Plan, worker: Size, round: Round) -> Bool {
   opaque
 
-  area = plan.area_up_to(worker, plan.owners.size)
-  Round.of(hamlet, plan.terms, area) returns _ and Round.of(hamlet, plan.terms, area) == round
+  area = plan.left_of(hamlet, worker)
+  Round.of(hamlet, plan.work, plan.terms, area) returns _
+    and Round.of(hamlet, plan.work, plan.terms, area) == round
 }
 
 pub spec fn are_rounds_of(hamlet: Hamlet, plan: Plan, rounds: [Round]) -> Bool {
@@ -42,29 +45,31 @@ pub spec fn are_rounds_of(hamlet: Hamlet, plan: Plan, rounds: [Round]) -> Bool {
 }
 
 pub spec fn are_lists_of(hamlet: Hamlet, plan: Plan, lists: Lists) -> Bool {
-  are_rounds_of(hamlet, plan, lists.rounds)
-    and lists.unassigned == plan.area_up_to(none, plan.owners.size)
+  are_rounds_of(hamlet, plan, lists.rounds) and lists.unassigned == plan.left_of(hamlet, none)
 }
 
 pub fn Lists.of(hamlet: Hamlet, plan: Plan) -> Lists {
   claim are_lists_of(hamlet, plan, result)
 
-  // A building is on its owner's list once, and on no other. With no owner, it's unassigned.
+  // An unfinished building is on its owner's list once, and on no other. With no owner, it's
+  // unassigned.
   claim every worker, round in result.rounds {
     every building: Size {
-      round.stops.count_of(building) == if plan.is_owner(worker, building) { 1 } else { 0 }
+      round.stops.count_of(building)
+        == if plan.is_left_to(hamlet, worker, building) { 1 } else { 0 }
     }
   }
 
   claim every building: Size {
-    result.unassigned.count_of(building) == if plan.is_owner(none, building) { 1 } else { 0 }
+    result.unassigned.count_of(building)
+      == if plan.is_left_to(hamlet, none, building) { 1 } else { 0 }
   }
 
-  // No building is forgotten or visited twice.
+  // No building is forgotten or visited twice, and nobody is sent to one that's finished.
   claim every building in 0..plan.owners.size {
     result.rounds.sum(round => round.stops.count_of(building))
         + result.unassigned.count_of(building)
-      == 1
+      == if plan.work.left_at(hamlet, building) > 0 { 1 } else { 0 }
   }
 
   var rounds = List<Round>()
@@ -73,35 +78,43 @@ pub fn Lists.of(hamlet: Hamlet, plan: Plan) -> Lists {
 
     invariant every building in 0..plan.owners.size {
       rounds.sum(round => round.stops.count_of(building))
-        == if plan.owners[building] is some(owner) and owner < next { 1 } else { 0 }
+        == if plan.owners[building] is some(owner)
+            and owner < next
+            and plan.work.left_at(hamlet, building) > 0 {
+              1
+            } else {
+              0
+            }
     }
 
     rounds.push(Round.in_plan(hamlet, plan, next))
   }
 
-  Lists { rounds, unassigned: plan.area(none) }
+  Lists { rounds, unassigned: plan.unfinished(hamlet, none) }
 }
 
 pub fn Round.in_plan(hamlet: Hamlet, plan: Plan, worker: Size) -> Round {
   claim is_round_of(hamlet, plan, worker, result)
   claim every building: Size {
-    result.stops.count_of(building) == if plan.is_owner(worker, building) { 1 } else { 0 }
+    result.stops.count_of(building) == if plan.is_left_to(hamlet, worker, building) { 1 } else { 0 }
   }
 
-  Round.of(hamlet, plan.terms, plan.area(worker))
+  Round.of(hamlet, plan.work, plan.terms, plan.unfinished(hamlet, worker))
 }
 
-pub fn Round.of(hamlet: Hamlet, terms: Terms, area: [Size]) -> Round {
+// None of the buildings may be finished.
+pub fn Round.of(hamlet: Hamlet, work: Work, terms: Terms, area: [Size]) -> Round {
   claim is_permutation(result.stops, area)
   claim are_full_days(hamlet, terms, result.days)
 
-  // The days follow the list, with a visit to each dwelling that has a path, and no other visits.
+  // The days follow the list, with a visit to each dwelling that's left and has a path, and no
+  // other.
   claim visits_in(result.days)
-    == visits_to(hamlet, result.stops.filter(stop => hamlet.reaches(stop)))
+    == visits_to(hamlet, work, result.stops.filter(stop => hamlet.reaches(stop)))
   claim every building: Size {
     visits_in(result.days).count_of(building)
       == if hamlet.reaches(building) {
-        area.count_of(building) * hamlet.dwellings_at(building)
+        area.count_of(building) * work.left_at(hamlet, building)
       } else {
         0
       }
@@ -112,34 +125,34 @@ pub fn Round.of(hamlet: Hamlet, terms: Terms, area: [Size]) -> Round {
     result.days.size <= terms.days
       and every stop in area { hamlet.reaches(stop) }
       and every day in result.days { fits_in_a_day(hamlet, terms, day.visits) }
-      and result.days.sum(day => day.visits.size) == area.sum(stop => hamlet.dwellings_at(stop))
+      and result.days.sum(day => day.visits.size) == area.sum(stop => work.left_at(hamlet, stop))
   }
 
   // Nor is anybody told that they aren't, if there's any way to divide their list among the days.
   claim (result.verdict is :on_time)
     == (are_reached(hamlet, area)
-      and can_finish(hamlet, terms, visits_to(hamlet, result.stops), terms.days))
+      and can_finish(hamlet, terms, visits_to(hamlet, work, result.stops), terms.days))
 
   // The load is the time until the last day ends, and then the visits that no path leads to.
   claim result.load
     == time_taken(hamlet, terms, result.days)
-      + area.filter(stop => not hamlet.reaches(stop)).sum(stop => hamlet.dwellings_at(stop))
+      + area.filter(stop => not hamlet.reaches(stop)).sum(stop => work.left_at(hamlet, stop))
         * terms.minutes_per_dwelling
 
   // It always leaves enough time for every dwelling and every metre.
-  claim (result.load - area.sum(stop => hamlet.dwellings_at(stop)) * terms.minutes_per_dwelling)
+  claim (result.load - area.sum(stop => work.left_at(hamlet, stop)) * terms.minutes_per_dwelling)
       * terms.metres_per_minute
     >= result.days.sum(day => day.steps) * hamlet.metres_per_square
 
   // Those that have a path come first. Begun at any of them, and walked in either direction, the
   // list wouldn't take a day less. So nobody is late who'd be in time that way.
   spec walked = result.stops.filter(stop => hamlet.reaches(stop))
-  spec cut_off_time = result.load - time_for(hamlet, terms, walked)
+  spec cut_off_time = result.load - time_for(hamlet, work, terms, walked)
   claim result.stops == walked + area.filter(stop => not hamlet.reaches(stop))
-  claim time_taken(hamlet, terms, result.days) == time_for(hamlet, terms, walked)
-  claim takes_fewest_days(hamlet, terms, walked, cut_off_time)
+  claim time_taken(hamlet, terms, result.days) == time_for(hamlet, work, terms, walked)
+  claim takes_fewest_days(hamlet, work, terms, walked, cut_off_time)
   claim if result.verdict is :late {
-    takes_over(hamlet, terms, walked, terms.days * terms.hours_per_day * 60 - cut_off_time)
+    takes_over(hamlet, work, terms, walked, terms.days * terms.hours_per_day * 60 - cut_off_time)
   }
 
   // The figure for days never contradicts the word beside it.
@@ -150,43 +163,50 @@ pub fn Round.of(hamlet: Hamlet, terms: Terms, area: [Size]) -> Round {
   }
 
   cut_off = area.filter(building => not hamlet.has_path_to(building))
-  cut_off_minutes = hamlet.dwellings_in(cut_off) * terms.minutes_per_dwelling
+  cut_off_minutes = work.left_in(hamlet, cut_off) * terms.minutes_per_dwelling
   shortest = walking_order(hamlet, area.filter(building => hamlet.has_path_to(building)))
-  order = in_fewest_days(hamlet, terms, shortest, cut_off_minutes)
+  order = in_fewest_days(hamlet, work, terms, shortest, cut_off_minutes)
   prove cut_off == area.filter(stop => not hamlet.reaches(stop))
-  proof parts_make_the_area(hamlet, area, order, cut_off)
+  proof parts_make_the_area(hamlet, work, area, order, cut_off)
   prove cut_off.is_empty() == are_reached(hamlet, area)
-  days = schedule(hamlet, terms, order)
-  proof visits_follow_stops(hamlet, order)
+  days = schedule(hamlet, work, terms, order)
+  proof visits_follow_stops(hamlet, work, order)
   proof full_days_are_best(hamlet, terms, days, terms.days)
   load = minutes_until_done(hamlet, terms, days) + cut_off_minutes
   proof time_covers_the_work(hamlet, terms, days)
   proof fitting_days_take_no_longer(hamlet, terms, days)
-  proof late_from_every_stop(hamlet, terms, order, cut_off_minutes)
+  proof late_from_every_stop(hamlet, work, terms, order, cut_off_minutes)
   verdict = verdict_on(hamlet, terms, days, load, cut_off)
   Round { stops: order + cut_off, days, load, verdict }
 }
 
 // Whether a loop takes longer than this, from each of its stops and in both directions.
-spec fn takes_over(hamlet: Hamlet, terms: Terms, order: [Size], minutes: Int) -> Bool {
+spec fn takes_over(hamlet: Hamlet, work: Work, terms: Terms, order: [Size], minutes: Int) -> Bool {
   opaque
 
   every start in 0..order.size {
-    time_for(hamlet, terms, begun_at(order, start)) > minutes
-      and time_for(hamlet, terms, begun_at(order.reversed(), start)) > minutes
+    time_for(hamlet, work, terms, begun_at(order, start)) > minutes
+      and time_for(hamlet, work, terms, begun_at(order.reversed(), start)) > minutes
   }
 }
 
 // Whether every way round a loop runs into the day that this one ends on, with `extra` minutes
 // more.
-spec fn takes_fewest_days(hamlet: Hamlet, terms: Terms, order: [Size], extra: Int) -> Bool {
+spec fn takes_fewest_days(
+  hamlet: Hamlet,
+  work: Work,
+  terms: Terms,
+  order: [Size],
+  extra: Int,
+) -> Bool {
   opaque
 
   takes_over(
     hamlet,
+    work,
     terms,
     order,
-    last_morning(terms, time_for(hamlet, terms, order) + extra) - extra,
+    last_morning(terms, time_for(hamlet, work, terms, order) + extra) - extra,
   )
 }
 
@@ -197,26 +217,32 @@ spec fn last_morning(terms: Terms, load: Int) -> Int {
 
 // Where the days end depends on where a loop begins. This returns the quickest way round it, if
 // that saves a whole day once the `extra` minutes are added, and otherwise leaves it as it is.
-fn in_fewest_days(hamlet: Hamlet, terms: Terms, order: [Size], extra: Int) -> List<Size> {
+fn in_fewest_days(
+  hamlet: Hamlet,
+  work: Work,
+  terms: Terms,
+  order: [Size],
+  extra: Int,
+) -> List<Size> {
   claim is_permutation(result, order)
-  claim takes_fewest_days(hamlet, terms, result, extra)
-  claim if takes_fewest_days(hamlet, terms, order, extra) { result == order }
+  claim takes_fewest_days(hamlet, work, terms, result, extra)
+  claim if takes_fewest_days(hamlet, work, terms, order, extra) { result == order }
 
   backward = order.reversed()
-  minutes =
-    minutes_from_each_stop(hamlet, terms, order) + minutes_from_each_stop(hamlet, terms, backward)
+  minutes = minutes_from_each_stop(hamlet, work, terms, order)
+    + minutes_from_each_stop(hamlet, work, terms, backward)
   best = minutes.find_min_by(each => each) else return []
-  proof least_is_quickest(hamlet, terms, order, minutes, best)
-  proof quickest_takes_fewest_days(hamlet, terms, order, extra, minutes[best])
+  proof least_is_quickest(hamlet, work, terms, order, minutes, best)
+  proof quickest_takes_fewest_days(hamlet, work, terms, order, extra, minutes[best])
   if terms.whole_days(minutes[best] + extra) == terms.whole_days(minutes[0] + extra) {
     return order
   }
 
-  prove not takes_fewest_days(hamlet, terms, order, extra)
+  prove not takes_fewest_days(hamlet, work, terms, order, extra)
   (way, start) = if best < order.size { (order, best) } else { (backward[..], best - order.size) }
-  prove minutes[best] == time_for(hamlet, terms, begun_at(way, start))
-  proof same_ways_round(hamlet, terms, order, way, start, minutes[best] - 1)
-  proof quickest_takes_fewest_days(hamlet, terms, begun_at(way, start), extra, minutes[best])
+  prove minutes[best] == time_for(hamlet, work, terms, begun_at(way, start))
+  proof same_ways_round(hamlet, work, terms, order, way, start, minutes[best] - 1)
+  proof quickest_takes_fewest_days(hamlet, work, terms, begun_at(way, start), extra, minutes[best])
   way[start..] + way[..start]
 }
 

@@ -1,5 +1,7 @@
 import random
-import ./helpers { drawn, painted, seeded_drawing }
+import ./helpers {
+  drawn, nothing_done, painted, plainly_left, seeded_drawing, seeded_work, with_done,
+}
 
 const cove = """
   .....2....3~1
@@ -7,13 +9,20 @@ const cove = """
   """
 
 fn estimate(terms: Terms, area: [Size]) -> (Int, Verdict) {
-  round = Round.of(drawn(cove), terms, area)
+  round = Round.of(drawn(cove), Work.new(3), terms, area)
   (round.load, round.verdict)
 }
 
 test "each building is on its owner's list, or is unassigned" {
   lists = Lists.of(drawn(cove), painted("B.B"))
   expect lists.rounds.map(round => copy round.stops) == [[], [0, 2]] and lists.unassigned == [1]
+}
+
+test "a round goes by the dwellings left, and a finished building is no stop" {
+  lists = Lists.of(drawn(cove), with_done(painted(each("AAA", "A..")), [1, 3, 1]))
+  round = lists.rounds[0]
+  expect round.stops == [0] and lists.unassigned == []
+  expect (round.load, round.verdict) == (20 + 10, :on_time)
 }
 
 test "a load that exactly fills the days is on time, and a little more isn't" {
@@ -24,7 +33,7 @@ test "a load that exactly fills the days is on time, and a little more isn't" {
 }
 
 test "a building with no path comes last, and its area is never on time" {
-  round = Round.of(drawn(cove), Terms {}, [2, 1])
+  round = Round.of(drawn(cove), Work.new(3), Terms {}, [2, 1])
   expect round.stops == [1, 2] and round.metres(drawn(cove)) == 1000
   expect (round.load, round.verdict) == (4 * 20 + 20, :no_path)
   expect estimate(Terms { days: 1, hours_per_day: 1, minutes_per_dwelling: 61 }, [2]) == (61, :late)
@@ -36,16 +45,16 @@ test "a day that's too long is flagged, even with days to spare" {
 }
 
 // The whole days that a list takes in this order, with the visits that have no path at its end.
-fn days_needed(hamlet: Hamlet, terms: Terms, order: [Size], cut_off: [Size]) -> Int {
+fn days_needed(hamlet: Hamlet, work: Work, terms: Terms, order: [Size], cut_off: [Size]) -> Int {
   var morning = 0, evening = 0
-  for day in schedule(hamlet, terms, order) {
+  for day in schedule(hamlet, work, terms, order) {
     evening = morning + day.minutes(hamlet, terms)
     morning = max(evening, morning + terms.day_minutes())
   }
 
-  (evening + hamlet.dwellings_in(cut_off) * terms.minutes_per_dwelling).ceil_div(
-    terms.day_minutes()
-  )
+  (
+    evening + cut_off.sum(stop => plainly_left(hamlet, work, stop)) * terms.minutes_per_dwelling
+  ).ceil_div(terms.day_minutes())
 }
 
 // Every way to go round a loop, from any stop and in either direction.
@@ -61,20 +70,20 @@ fn ways_round(order: [Size]) -> List<List<Size>> {
 }
 
 // Returns whether the list differs from the walking order.
-fn expect_fewest_days(hamlet: Hamlet, terms: Terms, area: [Size]) -> Bool {
-  round = Round.of(hamlet, terms, area)
+fn expect_fewest_days(hamlet: Hamlet, work: Work, terms: Terms, area: [Size]) -> Bool {
+  round = Round.of(hamlet, work, terms, area)
   cut_off = area.filter(stop => not hamlet.has_path_to(stop))
   order = copy round.stops[..area.size - cut_off.size]
   expect round.stops == order + cut_off
 
-  fewest = ways_round(order).map(way => days_needed(hamlet, terms, way, cut_off)).min()
+  fewest = ways_round(order).map(way => days_needed(hamlet, work, terms, way, cut_off)).min()
     else panic("there's always one")
   expect round.load.ceil_div(terms.day_minutes()) == fewest
   expect (round.verdict is :late) == (fewest > terms.days)
 
   shortest = walking_order(hamlet, area.filter(stop => hamlet.has_path_to(stop)))
   expect ways_round(shortest).has(order)
-  expect (order == shortest) == (days_needed(hamlet, terms, shortest, cut_off) == fewest)
+  expect (order == shortest) == (days_needed(hamlet, work, terms, shortest, cut_off) == fewest)
   order != shortest
 }
 
@@ -92,7 +101,13 @@ test "a list takes the fewest days of any way round its loop, and changes only t
   terms: Terms,
 ) {
   (hamlet, area) = seeded_area(seed)
-  _ = expect_fewest_days(hamlet, terms, area)
+  work = seeded_work(hamlet, seed)
+  _ = expect_fewest_days(
+    hamlet,
+    work,
+    terms,
+    area.filter(stop => not work.is_finished(hamlet, stop)),
+  )
 }
 
 // With most terms, it makes no difference where a loop begins.
@@ -107,7 +122,7 @@ test "so does one whose days are short, and half spent on foot" {
       metres_per_minute: 15 + seed % 41,
     }
 
-    if expect_fewest_days(hamlet, terms, area) { changed += 1 }
+    if expect_fewest_days(hamlet, nothing_done(hamlet), terms, area) { changed += 1 }
   }
 
   expect changed >= 30

@@ -140,7 +140,8 @@ fn print_if_asked(edit app: App, folder: Path) {
     return
   }
 
-  left = app.hamlet.dwellings_in(app.lists.unassigned).with_noun("dwelling is", "dwellings are")
+  left = app.plan.work.left_in(app.hamlet.value, app.lists.unassigned)
+    .with_noun("dwelling is", "dwellings are")
   app.notice = "Open {path.display()} in a browser to print it. {left} unassigned."
 }
 

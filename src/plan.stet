@@ -1,6 +1,7 @@
 // The crew, whose area each building is in, and what's done. A building has one owner or none, so
 // there's no way to split its dwellings.
 import unicode
+import ./hamlet { Hamlet }
 import ./terms { Terms }
 import ./work { Count, Work }
 
@@ -70,6 +71,24 @@ pub spec fn Plan.area_up_to(self, owner: Size?, end: Size) -> [Size] {
 
 pub spec fn Plan.is_owner(self, owner: Size?, building: Int) -> Bool {
   0 <= building < @owners.size and @owners[building] == owner
+}
+
+// Returns the buildings of an area that still have a dwelling to visit.
+pub fn Plan.unfinished(self, hamlet: Hamlet, owner: Size?) -> List<Size> {
+  claim result == @left_of(hamlet, owner)
+  claim every building: Size {
+    result.count_of(building) == if @is_left_to(hamlet, owner, building) { 1 } else { 0 }
+  }
+
+  @area(owner).filter(building => not @work.is_finished(hamlet, building))
+}
+
+pub spec fn Plan.left_of(self, hamlet: Hamlet, owner: Size?) -> [Size] {
+  @area_up_to(owner, @owners.size).filter(building => @work.left_at(hamlet, building) > 0)
+}
+
+pub spec fn Plan.is_left_to(self, hamlet: Hamlet, owner: Size?, building: Int) -> Bool {
+  @is_owner(owner, building) and @work.left_at(hamlet, building) > 0
 }
 
 pub fn Plan.paint(edit self, buildings: [Size], owner: Size?) {

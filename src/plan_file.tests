@@ -1,4 +1,4 @@
-import ./helpers { drawn, painted, parsed, seeded_drawing, seeded_plan, seeded_work, with_done }
+import ./helpers { drawn, painted, parsed, seeded_drawing, with_done, worked_plan }
 import ./map_file
 
 const three_houses = "121\n@##"
@@ -17,7 +17,7 @@ test "a plan reads back as it was saved" (terms: Terms, name: Text) {
 
 test "so does any painting of a larger map, with any counts" (seed: u16) {
   cove = drawn(seeded_drawing(seed))
-  plan = with_done(seeded_plan(cove, seed), seeded_work(cove, seed).counts)
+  plan = worked_plan(cove, seed)
   expect decode(cove, encode(cove, plan)) == plan
 }
 

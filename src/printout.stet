@@ -49,14 +49,14 @@ fn overview(hamlet: Hamlet, plan: Plan, lists: Lists) -> Html {
   }
 
   for worker, round in lists.rounds {
-    dwellings = hamlet.dwellings_in(round.stops)
+    dwellings = plan.work.left_in(hamlet, round.stops)
     days = "{plan.terms.in_days(round.load)} of {plan.terms.days}, {round.verdict.words}"
     rows.push(
       "<tr><td>{letter(worker)}</td><td>{plan.workers[worker]}</td><td>{dwellings}</td><td>{days}</td></tr>\n"
     )
   }
 
-  left = hamlet.dwellings_in(lists.unassigned).with_noun("dwelling", "dwellings")
+  left = plan.work.left_in(hamlet, lists.unassigned).with_noun("dwelling", "dwellings")
   """
     <section><h1>{hamlet.name}</h1>
     {paper_map.draw(hamlet, labels, Set())}
@@ -79,7 +79,7 @@ fn worker_page(hamlet: Hamlet, plan: Plan, worker: Size, round: Round) -> Html {
     labels[hamlet.buildings[line.building].square] = "{index + 1}"
   }
 
-  dwellings = hamlet.dwellings_in(round.stops).with_noun("dwelling", "dwellings")
+  dwellings = plan.work.left_in(hamlet, round.stops).with_noun("dwelling", "dwellings")
   days = plan.terms.days.with_noun("day", "days")
   """
     <section><h1>{plan.workers[worker]}: area {letter(worker)} of {hamlet.name}</h1>

@@ -65,7 +65,7 @@ test "each page has its worker's name and days, and their stops in order with th
   sections = printed(cove, plan)
   for worker, name in plan.workers {
     page = sections[worker + 1]
-    round = Round.of(cove, terms, plan.area(worker))
+    round = Round.of(cove, plan.work, terms, plan.area(worker))
     days = "{terms.in_days(round.load)} of"
     expect page.starts_with("<h1>{name}:")
       and page.contains("take about {days} the {terms.days} day")

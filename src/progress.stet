@@ -2,47 +2,53 @@
 // this many times, so it takes one short step for a building, however many dwellings that has.
 part of days
 
-// What a stop adds to a day's steps: `detour` after the stop before it, or `round_trip` by itself.
+// The dwellings left at a stop, and what it adds to a day's steps: `detour` after the stop before
+// it, or `round_trip` by itself.
 type Leg { dwellings: Dwellings, detour: Int, round_trip: Int }
 
 // `morning` is the minute at which today began. `visits` and `steps` are today's, as in a Day.
 type Progress { morning: Int = 0, visits: Int = 0, steps: Int = 0 }
 
 // Returns when the last day would end, if the loop began at its first stop, its second, and so on.
-pub fn minutes_from_each_stop(hamlet: Hamlet, terms: Terms, order: [Size]) -> List<Int> {
+pub fn minutes_from_each_stop(
+  hamlet: Hamlet,
+  work: Work,
+  terms: Terms,
+  order: [Size],
+) -> List<Int> {
   claim result.size == order.size
   claim every start, minutes in result {
-    minutes == time_for(hamlet, terms, begun_at(order, start))
+    minutes == time_for(hamlet, work, terms, begun_at(order, start))
   }
 
   legs = List.filled_by(order.size, at => {
-    Leg.new(hamlet, order[if at == 0 { order.size - 1 } else { at - 1 }], order[at])
+    Leg.new(hamlet, work, order[if at == 0 { order.size - 1 } else { at - 1 }], order[at])
   })
 
-  List.filled_by(order.size, start => minutes_from(hamlet, terms, legs, start))
+  List.filled_by(order.size, start => minutes_from(hamlet, work, terms, legs, start))
 }
 
-fn Leg.new(hamlet: Hamlet, before: Size, stop: Size) -> Leg {
+fn Leg.new(hamlet: Hamlet, work: Work, before: Size, stop: Size) -> Leg {
   base = hamlet.base_place()
   Leg {
-    dwellings: hamlet.buildings[stop].dwellings,
+    dwellings: work.left(hamlet, stop),
     detour: hamlet.steps(before, stop) + hamlet.steps(stop, base) - hamlet.steps(before, base),
     round_trip: hamlet.steps(base, stop) + hamlet.steps(stop, base),
   }
 }
 
-fn minutes_from(hamlet: Hamlet, terms: Terms, legs: [Leg], start: Size) -> Int {
+fn minutes_from(hamlet: Hamlet, work: Work, terms: Terms, legs: [Leg], start: Size) -> Int {
   claim every order: [Size] {
-    if are_legs_of(hamlet, order, legs) and start < legs.size {
-      result == time_for(hamlet, terms, begun_at(order, start))
+    if are_legs_of(hamlet, work, order, legs) and start < legs.size {
+      result == time_for(hamlet, work, terms, begun_at(order, start))
     }
   }
 
   var progress = Progress {}
   for at in start..start + legs.size {
     invariant every order: [Size] {
-      if are_legs_of(hamlet, order, legs) and start < legs.size {
-        progress.tally() == after_stops(hamlet, terms, begun_at(order, start), at - start)
+      if are_legs_of(hamlet, work, order, legs) and start < legs.size {
+        progress.tally() == after_stops(hamlet, work, terms, begun_at(order, start), at - start)
       }
     }
 

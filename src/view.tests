@@ -3,11 +3,12 @@ import random
 import ./ground { Direction }
 import ./helpers {
   cabin_cove, drawn, is_plainly_connected, painted, parsed, ring, seeded_drawing, seeded_plan,
-  tern_inlet,
+  tern_inlet, with_done,
 }
 import ./lists { Lists }
 import ./plan { Plan }
 import ./terms { Terms }
+import ./work { Count }
 
 const right = "\x1b[C"
 const left = "\x1b[D"
@@ -217,8 +218,8 @@ test "it says why there's nothing to suggest" {
 }
 
 // Ana is A and Ben is B, and they have one day. The letters are for H1 to H4, and then the cabin.
-fn open_cabin_cove(letters: Str) -> Screen {
-  var plan = painted(letters)
+fn open_cabin_cove(letters: Str, done: [Count] = []) -> Screen {
+  var plan = with_done(painted(letters), done)
   plan.terms.days = 1
   for worker, name in ["Ana", "Ben"] { plan.rename_worker(worker, name) }
   Screen.new(App.new(parsed(cabin_cove), plan))
@@ -235,6 +236,11 @@ fn Screen.figures(edit self, name: Str) -> Text {
   rows = text.lines()
   heading = rows.find_where(row => row.contains("  {name} ")) else panic("no heading")
   rows[heading..heading + 2].join("\n")
+}
+
+fn Screen.expect_figures(take self, name: Str, dwellings: Int, days: Str) {
+  figures = @figures(name)
+  expect figures.contains(" {dwellings} dwellings") and figures.contains(days)
 }
 
 test "a cabin with no path isn't a piece, and doesn't keep its worker from giving" {
@@ -266,6 +272,23 @@ test "a worker who has only the cabin is offered a part of the heaviest area" {
 test "if that worker is the heaviest, it says why nothing can move" {
   var screen = open_cabin_cove("....B")
   expect screen.press("s").contains("no path reaches Cabin") and screen.app.mode is :painting
+}
+
+test "a worker's dwellings, days and verdict go by what's left" {
+  open_cabin_cove("AAABB").expect_figures("Ana", 25, "1.3 days  late")
+  open_cabin_cove("AAABB", [10, 3]).expect_figures("Ana", 12, "0.6 days  on time")
+  open_cabin_cove("AAABB").expect_figures("Ben", 3, "0.2 days  no path")
+  open_cabin_cove("AAABB", [0, 0, 0, 0, 1]).expect_figures("Ben", 2, "0.2 days  on time")
+  open_cabin_cove("AAABB", [0, 0, 0, 2, 1]).expect_figures("Ben", 0, "0.0 days  on time")
+}
+
+test "a dropped worker's counts stay with their buildings, and g skips a finished one" {
+  var screen = open_cabin_cove("AAABB", [10, 3])
+  expect screen.press("d").contains("Unassigned    12 dwellings")
+  for name in ["H2:", "H3:", "H2:"] { expect screen.press("g").contains(name) }
+  expect screen.press(" ").contains("Unassigned     5 dwellings")
+  screen.expect_figures("Ben", 10, "0.5 days  no path")
+  expect screen.press("g g").contains("Every dwelling has a worker, or is done.")
 }
 
 test "when no transfer is found, it names a lighter worker whose area is in pieces" {

@@ -26,5 +26,26 @@ pub fn Work.done(self, hamlet: Hamlet, building: Size) -> Count {
 }
 
 pub fn Work.left(self, hamlet: Hamlet, building: Size) -> Count {
+  claim result == @left_at(hamlet, building)
+
   hamlet.buildings[building].dwellings - @done(hamlet, building)
+}
+
+pub fn Work.left_in(self, hamlet: Hamlet, buildings: [Size]) -> Int {
+  claim result == buildings.sum(building => @left_at(hamlet, building))
+
+  buildings.sum(building => Int(@left(hamlet, building)))
+}
+
+pub fn Work.is_finished(self, hamlet: Hamlet, building: Size) -> Bool {
+  claim result == (@left_at(hamlet, building) == 0)
+
+  @left(hamlet, building) == 0
+}
+
+// What's recorded for a building, for claims to use. It's 0 for a number that isn't a building's.
+pub spec fn Work.count_at(self, building: Int) -> Int { @counts.get(building) else 0 }
+
+pub spec fn Work.left_at(self, hamlet: Hamlet, building: Int) -> Int {
+  max(hamlet.dwellings_at(building) - @count_at(building), 0)
 }

@@ -159,14 +159,14 @@ proof fn later_start_is_no_longer(hamlet: Hamlet, visits: [Size], from: Int) {
   }
 }
 
-pub proof fn visits_follow_stops(hamlet: Hamlet, stops: [Size]) {
-  claim every visit in visits_to(hamlet, stops) { stops.has(visit) }
+pub proof fn visits_follow_stops(hamlet: Hamlet, work: Work, stops: [Size]) {
+  claim every visit in visits_to(hamlet, work, stops) { stops.has(visit) }
   claim every building: Size {
-    visits_to(hamlet, stops).count_of(building)
-      == stops.count_of(building) * hamlet.dwellings_at(building)
+    visits_to(hamlet, work, stops).count_of(building)
+      == stops.count_of(building) * work.left_at(hamlet, building)
   }
 
   decreases stops.size
 
-  if stops.last() is some(last) { visits_follow_stops(hamlet, stops[..stops.size - 1]) }
+  if stops.last() is some(last) { visits_follow_stops(hamlet, work, stops[..stops.size - 1]) }
 }

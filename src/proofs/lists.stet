@@ -1,12 +1,19 @@
 // Why a round's stops and load are what its claims say.
 part of lists
 
-proof fn parts_make_the_area(hamlet: Hamlet, area: [Size], order: [Size], cut_off: [Size]) {
+proof fn parts_make_the_area(
+  hamlet: Hamlet,
+  work: Work,
+  area: [Size],
+  order: [Size],
+  cut_off: [Size],
+) {
   require is_permutation(order + cut_off, area)
   require are_reached(hamlet, order), every stop in cut_off { not hamlet.reaches(stop) }
   claim (order + cut_off).filter(stop => hamlet.reaches(stop)) == order
-  claim area.sum(stop => hamlet.dwellings_at(stop))
-    == order.sum(stop => hamlet.dwellings_at(stop)) + cut_off.sum(stop => hamlet.dwellings_at(stop))
+  claim area.sum(stop => work.left_at(hamlet, stop))
+    == order.sum(stop => work.left_at(hamlet, stop))
+      + cut_off.sum(stop => work.left_at(hamlet, stop))
 
   prove order.filter(stop => hamlet.reaches(stop)) == order
 }
@@ -41,6 +48,7 @@ proof fn fitting_days_take_no_longer(hamlet: Hamlet, terms: Terms, days: [Day]) 
 // `minutes` has the time from each stop going forward, and then from each going backward.
 proof fn least_is_quickest(
   hamlet: Hamlet,
+  work: Work,
   terms: Terms,
   order: [Size],
   minutes: [Int],
@@ -49,31 +57,34 @@ proof fn least_is_quickest(
   require minutes.size == 2 * order.size, best < minutes.size
   require every each in minutes { minutes[best] <= each }
   require every start in 0..order.size {
-    minutes[start] == time_for(hamlet, terms, begun_at(order, start))
-      and minutes[order.size + start] == time_for(hamlet, terms, begun_at(order.reversed(), start))
+    minutes[start] == time_for(hamlet, work, terms, begun_at(order, start))
+      and minutes[order.size + start]
+        == time_for(hamlet, work, terms, begun_at(order.reversed(), start))
   }
 
-  claim takes_over(hamlet, terms, order, minutes[best] - 1)
-  claim not takes_over(hamlet, terms, order, minutes[best])
-  claim minutes[0] == time_for(hamlet, terms, order)
+  claim takes_over(hamlet, work, terms, order, minutes[best] - 1)
+  claim not takes_over(hamlet, work, terms, order, minutes[best])
+  claim minutes[0] == time_for(hamlet, work, terms, order)
 }
 
 proof fn quickest_takes_fewest_days(
   hamlet: Hamlet,
+  work: Work,
   terms: Terms,
   order: [Size],
   extra: Int,
   least: Int,
 ) {
   spec day = terms.hours_per_day * 60
-  spec time = time_for(hamlet, terms, order)
+  spec time = time_for(hamlet, work, terms, order)
 
-  require takes_over(hamlet, terms, order, least - 1), least <= time
+  require takes_over(hamlet, work, terms, order, least - 1), least <= time
 
   claim if (least + extra).ceil_div(day) == (time + extra).ceil_div(day) {
-    takes_fewest_days(hamlet, terms, order, extra)
+    takes_fewest_days(hamlet, work, terms, order, extra)
   } else {
-    takes_over(hamlet, terms, order, least) or not takes_fewest_days(hamlet, terms, order, extra)
+    takes_over(hamlet, work, terms, order, least)
+      or not takes_fewest_days(hamlet, work, terms, order, extra)
   }
 
   last_mornings_compare(terms, least + extra, time + extra)
@@ -90,6 +101,7 @@ proof fn last_mornings_compare(terms: Terms, less: Int, more: Int) {
 // A loop that's begun elsewhere, or walked backward, has the same ways round it.
 proof fn same_ways_round(
   hamlet: Hamlet,
+  work: Work,
   terms: Terms,
   order: [Size],
   way: [Size],
@@ -97,8 +109,8 @@ proof fn same_ways_round(
   minutes: Int,
 ) {
   require way == order or way == order.reversed(), 0 <= start < order.size
-  require takes_over(hamlet, terms, order, minutes)
-  claim takes_over(hamlet, terms, begun_at(way, start), minutes)
+  require takes_over(hamlet, work, terms, order, minutes)
+  claim takes_over(hamlet, work, terms, begun_at(way, start), minutes)
 
   prove order.reversed().reversed() == order
   prove every next in 0..order.size {
@@ -112,13 +124,13 @@ spec fn wrapped(at: Int, size: Int) -> Int {
   if at < size { at } else { at - size }
 }
 
-proof fn late_from_every_stop(hamlet: Hamlet, terms: Terms, order: [Size], extra: Int) {
+proof fn late_from_every_stop(hamlet: Hamlet, work: Work, terms: Terms, order: [Size], extra: Int) {
   spec allowed = terms.days * terms.hours_per_day * 60
-  spec load = time_for(hamlet, terms, order) + extra
+  spec load = time_for(hamlet, work, terms, order) + extra
 
-  require takes_fewest_days(hamlet, terms, order, extra)
+  require takes_fewest_days(hamlet, work, terms, order, extra)
 
-  claim if load > allowed { takes_over(hamlet, terms, order, allowed - extra) }
+  claim if load > allowed { takes_over(hamlet, work, terms, order, allowed - extra) }
 
   prove if load > allowed { last_morning(terms, load) >= allowed }
 }

@@ -36,9 +36,9 @@ spec fn stop_before(order: [Size], at: Int) -> Size {
   if at == 0 { order[order.size - 1] } else { order[at - 1] }
 }
 
-spec fn are_legs_of(hamlet: Hamlet, order: [Size], legs: [Leg]) -> Bool {
+spec fn are_legs_of(hamlet: Hamlet, work: Work, order: [Size], legs: [Leg]) -> Bool {
   legs.size == order.size and every at, leg in legs {
-    leg.dwellings == hamlet.dwellings_at(order[at])
+    leg.dwellings == work.left_at(hamlet, order[at])
       and leg.detour == detour(hamlet, stop_before(order, at), order[at])
       and leg.round_trip == round_trip(hamlet, order[at])
   }
@@ -72,22 +72,22 @@ spec fn after_visits(
 }
 
 // All the visits to the stops before `end`.
-spec fn after_stops(hamlet: Hamlet, terms: Terms, order: [Size], end: Int) -> Tally {
+spec fn after_stops(hamlet: Hamlet, work: Work, terms: Terms, order: [Size], end: Int) -> Tally {
   if end <= 0 or end > order.size { return Tally { morning: 0, visits: 0, steps: 0 } }
   stop = order[end - 1]
   after_visits(
     hamlet,
     terms,
-    after_stops(hamlet, terms, order, end - 1),
+    after_stops(hamlet, work, terms, order, end - 1),
     detour(hamlet, stop_before(order, end - 1), stop),
     round_trip(hamlet, stop),
-    hamlet.dwellings_at(stop),
+    work.left_at(hamlet, stop),
   )
 }
 
 // The time that a list takes. `schedule` claims that its days end then.
-pub spec fn time_for(hamlet: Hamlet, terms: Terms, order: [Size]) -> Int {
-  tally = after_stops(hamlet, terms, order, order.size)
+pub spec fn time_for(hamlet: Hamlet, work: Work, terms: Terms, order: [Size]) -> Int {
+  tally = after_stops(hamlet, work, terms, order, order.size)
   tally.morning + minutes_for(hamlet, terms, tally.visits, tally.steps)
 }
 
