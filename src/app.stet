@@ -42,7 +42,7 @@ pub type App {
   claim are_lists_of(@hamlet.value, @plan.value, @lists.value)
   claim @piece_counts == count_pieces(@hamlet.value, @plan.value)
   claim if @mode is :reading(reading) {
-    identical(reading.sheet.value, sheet_for(@hamlet.value, @lists.value, @brush))
+    identical(reading.sheet.value, sheet_for(@hamlet.value, @plan.value, @lists.value, @brush))
   }
   claim if @mode is :advice(advice) {
     advice.chosen < advice.suggestions.size and every suggestion in advice.suggestions {
@@ -250,16 +250,20 @@ pub fn App.take_advice(edit self) {
 pub fn App.read_list(edit self) { @mode = :reading(@list_of(@brush)) }
 
 fn App.list_of(self, owner: Size?) -> Reading {
-  Reading { sheet: Frozen.of(sheet_for(@hamlet.value, @lists.value, owner)) }
+  Reading { sheet: Frozen.of(sheet_for(@hamlet.value, @plan.value, @lists.value, owner)) }
 }
 
-fn sheet_for(hamlet: Hamlet, lists: Lists, owner: Size?) -> Sheet {
-  claim result.lines.map(line => line.building)
-    == if owner is some(worker) { lists.rounds[worker].stops } else { lists.unassigned }
+fn sheet_for(hamlet: Hamlet, plan: Plan, lists: Lists, owner: Size?) -> Sheet {
+  claim result.lists(
+    hamlet,
+    plan,
+    owner,
+    if owner is some(worker) { lists.rounds[worker].stops } else { lists.unassigned },
+  )
 
   match owner {
-    some(worker) => Sheet.of(hamlet, lists.rounds[worker])
-    none => Sheet.unassigned(hamlet, lists.unassigned)
+    some(worker) => Sheet.of(hamlet, plan, worker, lists.rounds[worker])
+    none => Sheet.unassigned(hamlet, plan, lists.unassigned)
   }
 }
 

@@ -83,6 +83,20 @@ pub fn Plan.unfinished(self, hamlet: Hamlet, owner: Size?) -> List<Size> {
   @area(owner).filter(building => not @work.is_finished(hamlet, building))
 }
 
+pub fn Plan.finished(self, hamlet: Hamlet, owner: Size?) -> List<Size> {
+  claim result == @finished_of(hamlet, owner)
+  claim every building: Size {
+    result.count_of(building)
+      == if @is_owner(owner, building) and @work.left_at(hamlet, building) == 0 { 1 } else { 0 }
+  }
+
+  @area(owner).filter(building => @work.is_finished(hamlet, building))
+}
+
+pub spec fn Plan.finished_of(self, hamlet: Hamlet, owner: Size?) -> [Size] {
+  @area_up_to(owner, @owners.size).filter(building => @work.left_at(hamlet, building) == 0)
+}
+
 pub spec fn Plan.left_of(self, hamlet: Hamlet, owner: Size?) -> [Size] {
   @area_up_to(owner, @owners.size).filter(building => @work.left_at(hamlet, building) > 0)
 }

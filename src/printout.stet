@@ -35,9 +35,7 @@ pub fn pages(hamlet: Hamlet, plan: Plan, lists: Lists) -> Html {
 fn overview(hamlet: Hamlet, plan: Plan, lists: Lists) -> Html {
   proved require are_lists_of(hamlet, plan, lists)
   claim visiting_list.calls.size == 1
-  claim before visiting_list(_, listed) {
-    listed.lines.map(line => line.building) == lists.unassigned
-  }
+  claim before visiting_list(_, listed) { listed.lists(hamlet, plan, none, lists.unassigned) }
 
   var labels = Map<Square, Text>(), rows = List<Html>()
   for building, owner in plan.owners {
@@ -63,7 +61,7 @@ fn overview(hamlet: Hamlet, plan: Plan, lists: Lists) -> Html {
     <table><tr><th>Area</th><th>Worker</th><th>Dwellings</th><th>Days</th></tr>
     {rows}</table>
     <h2>Unassigned: {left}</h2>
-    {visiting_list(hamlet, Sheet.unassigned(hamlet, lists.unassigned))}</section>
+    {visiting_list(hamlet, Sheet.unassigned(hamlet, plan, lists.unassigned))}</section>
 
     """
 }
@@ -71,13 +69,11 @@ fn overview(hamlet: Hamlet, plan: Plan, lists: Lists) -> Html {
 fn worker_page(hamlet: Hamlet, plan: Plan, worker: Size, round: Round) -> Html {
   proved require is_round_of(hamlet, plan, worker, round)
   claim visiting_list.calls.size == 1
-  claim before visiting_list(_, listed) { listed.lines.map(line => line.building) == round.stops }
+  claim before visiting_list(_, listed) { listed.lists(hamlet, plan, worker, round.stops) }
 
-  sheet = Sheet.of(hamlet, round)
+  sheet = Sheet.of(hamlet, plan, worker, round)
   var labels = Map<Square, Text>()
-  for index, line in sheet.lines {
-    labels[hamlet.buildings[line.building].square] = "{index + 1}"
-  }
+  for index, stop in round.stops { labels[hamlet.buildings[stop].square] = "{index + 1}" }
 
   dwellings = plan.work.left_in(hamlet, round.stops).with_noun("dwelling", "dwellings")
   days = plan.terms.days.with_noun("day", "days")
@@ -91,15 +87,15 @@ fn worker_page(hamlet: Hamlet, plan: Plan, worker: Size, round: Round) -> Html {
     """
 }
 
-// Each dwelling gets a box to tick.
+// Each dwelling that's left gets a box to tick.
 fn visiting_list(hamlet: Hamlet, sheet: Sheet) -> Html {
   if sheet.lines.is_empty() { return "" }
   var rows = List<Html>()
   for index, line in sheet.lines {
     building = hamlet.buildings[line.building]
-    boxes = "☐ ".repeat(building.dwellings)
+    boxes = "☐ ".repeat(line.left)
     rows.push(
-      "<tr><td>{index + 1}</td><td>{building.name}</td><td>{building.dwellings}</td><td>{line.when}</td><td>{boxes}</td></tr>\n"
+      "<tr><td>{sheet.number(index)}</td><td>{building.name}</td><td>{line.dwellings(hamlet)}</td><td>{line.when}</td><td>{boxes}</td></tr>\n"
     )
   }
 

@@ -1,6 +1,9 @@
 import random
 import ./ground { Direction }
-import ./helpers { drawn, painted, parsed, ring, seeded_drawing, seeded_plan, tern_inlet }
+import ./helpers {
+  cabin_cove, drawn, painted, parsed, plainly_left, ring, seeded_drawing, seeded_plan, tern_inlet,
+  with_done, worked_plan,
+}
 import ./terms { Terms }
 
 // Returns the crew leader's page, and then each worker's.
@@ -33,6 +36,29 @@ test "a page begins its loop at the stop that gets it done in time" {
   expect page.contains("take about 1.9 of the 2 days") and page.contains("<td>1</td><td>Camp</td>")
 }
 
+// Returns the rows of a page's last table, without its heading.
+fn listed(page: Str) -> List<Text> {
+  table_rows = page.split_text("<table>").list().last() else panic("there's always one part")
+  table_rows.lines().filter(line => line.contains("<td>")).map(line => {
+    line.trim().replace("<tr><td>", "").replace("</td></tr>", "").replace("</td><td>", "|")
+  })
+}
+
+test "a worker's page has boxes for what's left, and ends with what's finished" {
+  page = printed(parsed(cabin_cove), with_done(painted("AAABB"), [10, 3]))[1]
+  expect page.contains("12 dwellings and 300 m on foot take about 0.6 of")
+  expect listed(page)
+    == ["1|H2|7 of 10|day 1|{"☐ ".repeat(7)}", "2|H3|5|day 1|{"☐ ".repeat(5)}", "|H1|10|done|"]
+  expect drawings(page)[0].badges.map(badge => copy badge.text) == ["1", "2", "@"]
+}
+
+test "so does the crew leader's list of what's unassigned" {
+  page = printed(parsed(cabin_cove), with_done(painted("...AA"), [10, 3]))[0]
+  expect page.contains("Unassigned: 12 dwellings")
+  expect listed(page)
+    == ["1|H2|7 of 10||{"☐ ".repeat(7)}", "2|H3|5||{"☐ ".repeat(5)}", "|H1|10|done|"]
+}
+
 test "a name is never read as markup" {
   var plan = Plan.new(1)
   plan.add_worker("<b>Ada & Bo")
@@ -53,6 +79,30 @@ test "every dwelling is printed once, on its worker's page or as unassigned" (se
         == if number == own_page { 1 } else { 0 }
     }
   }
+}
+
+test "once work is done, each building is still printed once, with a box for each dwelling left" (
+  seed: u16,
+) {
+  cove = drawn(seeded_drawing(seed).replace("2", "4"))
+  plan = worked_plan(cove, seed)
+  var names = List<Text>()
+  for number, page in printed(cove, plan) {
+    var stops = 0
+    if not page.contains("<th>Stop</th>") { continue }
+    for at, row in listed(page) {
+      cells = row.split('|').list()
+      building = cove.buildings.find_where(each => each.name == cells[1]) else panic("no {row}")
+      left = plainly_left(cove, plan.work, building)
+      if left > 0 { stops += 1 }
+      expect plan.owners[building] == Size.of(number - 1)
+      expect cells[4].count("☐") == left and (cells[3] == "done") == (left == 0)
+      expect if left == 0 { cells[0] == "" } else { cells[0] == "{stops}" and stops == at + 1 }
+      names.push(cells[1])
+    }
+  }
+
+  expect names.sorted() == cove.buildings.map(building => copy building.name).sorted()
 }
 
 test "each page has its worker's name and days, and their stops in order with the day of each" (
@@ -266,7 +316,7 @@ test "every number and mark can be read, on the whole map or else on a part that
   for worker, round in Lists.of(hamlet, plan).rounds {
     numbers =
       List.filled_by(round.stops.size, at => (hamlet.buildings[round.stops[at]].square, "{at + 1}"))
-    trail = Sheet.of(hamlet, round).trail
+    trail = Sheet.of(hamlet, plan, worker, round).trail
     expect_readable(hamlet, sections[worker + 1], numbers, trail)
   }
 }

@@ -2,35 +2,63 @@
 import ./ground { Square }
 import ./hamlet { Hamlet }
 import ./lists { Round }
+import ./plan { Plan }
 import ./walking { squares_between }
+import ./work { Count }
 
-// `when` is such as "day 2". A line's number is its position, counting from 1.
-pub data Line { building: Size, when: Text }
+// `when` is such as "day 2", and `left` counts dwellings. A stop's number is its position, counting
+// from 1. The finished buildings come after the stops, and have none.
+pub data Line { building: Size, left: Count, when: Text }
 
 pub data Sheet { lines: List<Line>, trail: Set<Square> = Set() }
 
-pub fn Sheet.of(hamlet: Hamlet, round: Round) -> Sheet {
-  claim result.lines.map(line => line.building) == round.stops
+// Whether a sheet has these stops and then the area's finished buildings, with what's left of each.
+pub spec fn Sheet.lists(self, hamlet: Hamlet, plan: Plan, owner: Size?, stops: [Size]) -> Bool {
+  @lines.map(line => line.building) == stops + plan.finished_of(hamlet, owner)
+    and every line in @lines { line.left == plan.work.left_at(hamlet, line.building) }
+}
+
+pub fn Sheet.of(hamlet: Hamlet, plan: Plan, worker: Size, round: Round) -> Sheet {
+  claim result.lists(hamlet, plan, worker, round.stops)
 
   var spans = Map<Size, (Int, Int)>()
   for index, day in round.days {
     for building in day.visits { spans.get_or_insert(building, (index + 1, 0)).1 = index + 1 }
   }
 
-  lines = round.stops.map(building => Line { building, when: span_text(spans.get(building)) })
+  lines = (round.stops + plan.finished(hamlet, worker)).map(
+    building => Line.new(hamlet, plan, building, span_text(spans.get(building)))
+  )
   Sheet { lines, trail: trail_of(hamlet, round) }
 }
 
 // The list of the buildings that nobody has.
-pub fn Sheet.unassigned(hamlet: Hamlet, buildings: [Size]) -> Sheet {
-  claim result.lines.map(line => line.building) == buildings
+pub fn Sheet.unassigned(hamlet: Hamlet, plan: Plan, stops: [Size]) -> Sheet {
+  claim result.lists(hamlet, plan, none, stops)
 
   Sheet {
-    lines: buildings.map(building => Line {
-      building,
-      when: if hamlet.has_path_to(building) { "" } else { "no path" },
+    lines: (stops + plan.finished(hamlet, none)).map(building => {
+      Line.new(hamlet, plan, building, if hamlet.has_path_to(building) { "" } else { "no path" })
     }),
   }
+}
+
+fn Line.new(hamlet: Hamlet, plan: Plan, building: Size, when_if_left: Str) -> Line {
+  left = plan.work.left(hamlet, building)
+  Line { building, left, when: if left == 0 { "done" } else { when_if_left } }
+}
+
+pub fn Line.is_stop(self) -> Bool { @left > 0 }
+
+// A finished building has its plain count, since "0 of 10" beside "done" would say the opposite.
+pub fn Line.dwellings(self, hamlet: Hamlet) -> Text {
+  all = hamlet.buildings[@building].dwellings
+  if 0 < @left < all { "{@left} of {all}" } else { "{all}" }
+}
+
+// Returns the number of the line in this row, which is blank if it's no stop.
+pub fn Sheet.number(self, row: Size) -> Text {
+  if @lines[row].is_stop() { "{row + 1}" } else { "" }
 }
 
 fn span_text(span: (Int, Int)?) -> Text {

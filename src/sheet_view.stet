@@ -15,11 +15,10 @@ const columns = [
 pub fn show(edit app: App, reading: Reading) {
   lines = reading.sheet.lines
   chosen = ui.table_list("stops", columns, lines.size, reading.chosen, (row, column) => {
-    building = app.hamlet.buildings[lines[row].building]
     match column {
-      0 => ui.label("{row + 1}", align: :right)
-      1 => ui.label(building.name)
-      2 => ui.label("{building.dwellings}", align: :right)
+      0 => ui.label(reading.sheet.number(row), align: :right)
+      1 => ui.label(app.hamlet.buildings[lines[row].building].name)
+      2 => ui.label(lines[row].dwellings(app.hamlet.value), align: :right)
       else => ui.label(lines[row].when)
     }
   })
@@ -37,7 +36,11 @@ pub fn draw_map(edit frame: Frame, app: App, reading: Reading) {
   // A square has room for the last two digits.
   for index, line in reading.sheet.lines {
     overlay.marks[hamlet.buildings[line.building].square] = Mark {
-      text: "{index + 1}".pad_start(2).last_bytes(2),
+      text: if line.is_stop() {
+        "{index + 1}".pad_start(2).last_bytes(2)
+      } else {
+        "{palette.tag(app.brush)}✓"
+      },
       style: palette.badge(app.brush),
     }
   }

@@ -221,7 +221,7 @@ test "it says why there's nothing to suggest" {
 fn open_cabin_cove(letters: Str, done: [Count] = []) -> Screen {
   var plan = with_done(painted(letters), done)
   plan.terms.days = 1
-  for worker, name in ["Ana", "Ben"] { plan.rename_worker(worker, name) }
+  for worker in 0..plan.workers.size { plan.rename_worker(worker, ["Ana", "Ben"][worker]) }
   Screen.new(App.new(parsed(cabin_cove), plan))
 }
 
@@ -343,6 +343,25 @@ test "v shows each worker's numbered list and map, and then what's unassigned" {
   expect screen.press("\t").contains("1 H3")
   expect screen.press("\t").contains("1 H1")
   expect screen.press("\x1b").contains("Plane in 3 days")
+}
+
+// Returns the rows of the list beside the map, with one space between words.
+fn Screen.rows(edit self, keys: Str) -> List<Text> {
+  var rows = List<Text>()
+  for line in @press(keys).lines() {
+    row = line.cut_text("││").1 else continue
+    words = row.replace("│", "").words().list()
+    if not words.is_empty() { rows.push(words.join(" ")) }
+  }
+
+  copy rows[1..]
+}
+
+test "a list has what's left of a begun building, and ends with what's finished" {
+  var screen = open_cabin_cove("AAA..", [10, 3, 0, 2])
+  expect screen.rows("v") == ["1 H2 7 of 10 day 1", "2 H3 5 day 1", "H1 10 done"]
+  expect screen.press("{down}{down}").contains("[A✓]1 2")
+  expect screen.rows("\t") == ["1 Cabin 1 no path", "H4 2 done"]
 }
 
 test "the screen gives each worker their own days, and their stops in order" (
