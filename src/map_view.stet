@@ -32,12 +32,17 @@ table path_text(north: Bool, south: Bool, west: Bool, east: Bool) -> Str {
   _     | _     | false | false => "│ "
 }
 
-// Marks each building with its owner and its dwellings, and colours the ground around it.
+// Marks each building with its owner and the dwellings left, and colours the ground around it.
 pub fn areas(hamlet: Hamlet, plan: Plan) -> Overlay {
   var overlay = Overlay {}
   for index, building in hamlet.buildings {
     owner = plan.owners[index]
-    count = if building.dwellings < 10 { "{building.dwellings}" } else { "+" }
+    count: Text = match plan.work.left(hamlet, index) {
+      0 => "✓"
+      left if left < 10 => "{left}"
+      else => "+"
+    }
+
     overlay.marks[building.square] = Mark {
       text: "{palette.tag(owner)}{count}",
       style: palette.badge(owner),

@@ -172,7 +172,7 @@ fn spokes(network: Set<Square>, square: Square) -> Text {
 }
 
 fn type_size(label: Str) -> Int {
-  if label.size > 2 { 8 } else { 11 }
+  if label.char_count() > 2 { 8 } else { 11 }
 }
 
 fn base_badge(hamlet: Hamlet, size: Int) -> Html { badge(hamlet.base, "@", size, "black", "white") }

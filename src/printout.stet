@@ -39,26 +39,35 @@ fn overview(hamlet: Hamlet, plan: Plan, lists: Lists) -> Html {
 
   var labels = Map<Square, Text>(), rows = List<Html>()
   for building, owner in plan.owners {
-    labels[hamlet.buildings[building].square] = if owner is some(worker) {
-      "{letter(worker)}"
-    } else {
-      "?"
+    labels[hamlet.buildings[building].square] = match owner {
+      _ if plan.work.is_finished(hamlet, building) => "✓"
+      some(worker) => "{letter(worker)}"
+      none => "?"
     }
   }
 
+  summary = plan.work.summary(hamlet)
+  total: Html = if summary is some(text) { "<p>In all, {text}.</p>" } else { "" }
+  headings: Html = if summary is none { "<th>Dwellings</th>" } else { "<th>Done</th><th>Left</th>" }
   for worker, round in lists.rounds {
+    done: Html = if summary is none {
+      ""
+    } else {
+      "<td>{plan.work.done_in(hamlet, plan.area(worker))}</td>"
+    }
+
     dwellings = plan.work.left_in(hamlet, round.stops)
     days = "{plan.terms.in_days(round.load)} of {plan.terms.days}, {round.verdict.words}"
     rows.push(
-      "<tr><td>{letter(worker)}</td><td>{plan.workers[worker]}</td><td>{dwellings}</td><td>{days}</td></tr>\n"
+      "<tr><td>{letter(worker)}</td><td>{plan.workers[worker]}</td>{done}<td>{dwellings}</td><td>{days}</td></tr>\n"
     )
   }
 
   left = plan.work.left_in(hamlet, lists.unassigned).with_noun("dwelling", "dwellings")
   """
-    <section><h1>{hamlet.name}</h1>
+    <section><h1>{hamlet.name}</h1>{total}
     {paper_map.draw(hamlet, labels, Set())}
-    <table><tr><th>Area</th><th>Worker</th><th>Dwellings</th><th>Days</th></tr>
+    <table><tr><th>Area</th><th>Worker</th>{headings}<th>Days</th></tr>
     {rows}</table>
     <h2>Unassigned: {left}</h2>
     {visiting_list(hamlet, Sheet.unassigned(hamlet, plan, lists.unassigned))}</section>

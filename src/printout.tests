@@ -1,8 +1,8 @@
 import random
 import ./ground { Direction }
 import ./helpers {
-  cabin_cove, drawn, painted, parsed, plainly_left, ring, seeded_drawing, seeded_plan, tern_inlet,
-  with_done, worked_plan,
+  cabin_cove, drawn, painted, parsed, plainly_left, ring, seeded_drawing, seeded_plan, seeded_work,
+  tern_inlet, with_done, worked_plan,
 }
 import ./terms { Terms }
 
@@ -57,6 +57,22 @@ test "so does the crew leader's list of what's unassigned" {
   expect page.contains("Unassigned: 12 dwellings")
   expect listed(page)
     == ["1|H2|7 of 10||{"☐ ".repeat(7)}", "2|H3|5||{"☐ ".repeat(5)}", "|H1|10|done|"]
+}
+
+test "the crew leader's page has the total, each area's done and left, and a tick for what's finished" {
+  cove = parsed(cabin_cove)
+  page = printed(cove, with_done(painted("AAAB."), [10, 3, 0, 0, 1]))[0]
+  for part in [
+    "14 of 28 done",
+    "<th>Worker</th><th>Done</th><th>Left</th>",
+    "<td>Worker A</td><td>13</td><td>12</td>",
+    "<td>Worker B</td><td>0</td><td>2</td>",
+  ] {
+    expect page.contains(part)
+  }
+
+  expect drawings(page)[0].badges.map(badge => copy badge.text) == ["✓", "A", "A", "B", "✓", "@"]
+  expect not printed(cove, painted("AAAB."))[0].contains("done")
 }
 
 test "a name is never read as markup" {
@@ -215,7 +231,8 @@ test "a long street is printed whole, and then in parts whose numbers and letter
 test "the sample still has one map for each worker, and one for the crew leader" {
   inlet = tern_inlet()
   letters = inlet.buildings.map(building => ["A", "B", "C"][building.square.column / 15]).join("")
-  expect printed(inlet, painted(letters)).map(page => drawings(page).size) == [1, 1, 1, 1]
+  plan = with_done(painted(letters), List.filled(each(0, 30), 1))
+  expect printed(inlet, plan).map(page => drawings(page).size) == [1, 1, 1, 1]
 }
 
 // A map of any shape up to 90 squares a side, with one to a few hundred houses along its streets.
@@ -305,12 +322,12 @@ test "every number and mark can be read, on the whole map or else on a part that
   hamlet = spread_out(seed)
   var rng = random.new(seed)
   letters = hamlet.buildings.map(_ => ["A", "A", "A", "A", "B", "."][rng.below(6)]).join("")
-  plan = painted(letters)
+  plan = with_done(painted(letters), seeded_work(hamlet, seed).counts)
   sections = printed(hamlet, plan)
-  marks = List.filled_by(
-    letters.size,
-    at => (hamlet.buildings[at].square, letters[at..at + 1].replace(".", "?")),
-  )
+  marks = List.filled_by(letters.size, at => {
+    mark: Text = if plan.work.counts[at] > 0 { "✓" } else { letters[at..at + 1].replace(".", "?") }
+    (hamlet.buildings[at].square, mark)
+  })
 
   expect_readable(hamlet, sections[0], marks, Set())
   for worker, round in Lists.of(hamlet, plan).rounds {

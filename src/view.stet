@@ -35,7 +35,12 @@ pub fn show(edit app: App) {
 }
 
 fn map_panel(app: App, draw: fn(edit Frame)) {
-  ui.panel(app.hamlet.name, width: :fill, () => ui.canvas(draw))
+  ui.panel(app.hamlet.name, width: :fill, () => {
+    ui.canvas(draw)
+    if app.plan.work.summary(app.hamlet.value) is some(total) {
+      ui.label("In all, {total}", align: :right)
+    }
+  })
 }
 
 fn map_and_crew(app: App, draw: fn(edit Frame)) {
@@ -61,7 +66,13 @@ fn painting_screen(edit app: App) {
 fn status_line(app: App) {
   if not app.notice.is_empty() { return ui.text(app.notice, style: Style { bold: true }) }
   building = app.hamlet.buildings[app.cursor]
-  dwellings = building.dwellings.with_noun("dwelling", "dwellings")
+  all = building.dwellings.with_noun("dwelling", "dwellings")
+  dwellings: Text = match app.plan.work.left(app.hamlet.value, app.cursor) {
+    0 => "{all} done"
+    left if left < building.dwellings => "{left} of {all} left"
+    else => all
+  }
+
   owner = if app.plan.owners[app.cursor] is some(worker) {
     app.plan.workers[worker]
   } else {

@@ -282,9 +282,21 @@ test "a worker's dwellings, days and verdict go by what's left" {
   open_cabin_cove("AAABB", [0, 0, 0, 2, 1]).expect_figures("Ben", 0, "0.0 days  on time")
 }
 
+test "the map has the dwellings left or a tick, and the total once anything is done" {
+  var screen = open_cabin_cove("AAAB.", [10, 3, 0, 0, 1])
+  expect screen.press("").contains("H1: 10 dwellings done, Ana")
+  expect screen.press(".").contains("H2: 7 of 10 dwellings left, Ana")
+  text = screen.press(",,")
+  expect text.contains("A✓A7A5B2~[·✓]") and text.contains("14 of 28 done")
+  expect screen.press("v").contains("14 of 28 done")
+  var fresh = open_cabin_cove("AAAB.")
+  expect not fresh.press("").contains("of 28")
+}
+
 test "a dropped worker's counts stay with their buildings, and g skips a finished one" {
   var screen = open_cabin_cove("AAABB", [10, 3])
   expect screen.press("d").contains("Unassigned    12 dwellings")
+  for part in ["13 of 28 done", "[·✓]"] { expect screen.press("").contains(part) }
   for name in ["H2:", "H3:", "H2:"] { expect screen.press("g").contains(name) }
   expect screen.press(" ").contains("Unassigned     5 dwellings")
   screen.expect_figures("Ben", 10, "0.5 days  no path")

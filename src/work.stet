@@ -37,6 +37,17 @@ pub fn Work.left_in(self, hamlet: Hamlet, buildings: [Size]) -> Int {
   buildings.sum(building => Int(@left(hamlet, building)))
 }
 
+pub fn Work.done_in(self, hamlet: Hamlet, buildings: [Size]) -> Int {
+  buildings.sum(building => Int(@done(hamlet, building)))
+}
+
+// Returns a text such as "13 of 28 done" for the whole map, or none if nothing is.
+pub fn Work.summary(self, hamlet: Hamlet) -> Text? {
+  all: List<Size> = List.filled_by(hamlet.buildings.size, building => building)
+  done = @done_in(hamlet, all)
+  if done == 0 { none } else { "{done} of {hamlet.dwellings_in(all)} done" }
+}
+
 pub fn Work.is_finished(self, hamlet: Hamlet, building: Size) -> Bool {
   claim result == (@left_at(hamlet, building) == 0)
 
