@@ -138,19 +138,22 @@ pub fn worked_plan(hamlet: Hamlet, seed: u16) -> Plan {
 }
 
 // Whether an area is connected, from the words in NOTES.md: it spreads from one door, square by
-// square, and never onto a spot where only other workers have doors.
+// square, and never onto a spot where only other workers have doors. A finished building needn't be
+// reached and blocks nobody, and its door still lets its own worker by.
 pub fn is_plainly_connected(hamlet: Hamlet, plan: Plan, worker: Size) -> Bool {
-  var own = List<(Int, Int)>(), others = List<(Int, Int)>()
+  var own = List<(Int, Int)>(), others = List<(Int, Int)>(), to_reach = List<(Int, Int)>()
   for building, owner in plan.owners {
     door = hamlet.places[building] else continue
+    is_left = plainly_left(hamlet, plan.work, building) > 0
     if owner == worker {
       own.push((door.column, door.row))
-    } else if owner is not none {
+      if is_left { to_reach.push((door.column, door.row)) }
+    } else if owner is not none and is_left {
       others.push((door.column, door.row))
     }
   }
 
-  var reached = copy own.first_items(1), at = 0
+  var reached = copy to_reach.first_items(1), at = 0
   while at < reached.size {
     (x, y) = reached[at]
     for side in [(x - 1, y), (x + 1, y), (x, y - 1), (x, y + 1)] {
@@ -162,5 +165,5 @@ pub fn is_plainly_connected(hamlet: Hamlet, plan: Plan, worker: Size) -> Bool {
     at += 1
   }
 
-  own.all(door => reached.has(door))
+  to_reach.all(door => reached.has(door))
 }

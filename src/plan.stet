@@ -108,7 +108,7 @@ pub spec fn Plan.is_left_to(self, hamlet: Hamlet, owner: Size?, building: Int) -
 pub fn Plan.paint(edit self, buildings: [Size], owner: Size?) {
   require if owner is some(worker) { worker < @workers.size }
   claim @workers == old @workers and @terms == old @terms and @owners.size == old @owners.size
-  claim @absent == old @absent
+  claim @absent == old @absent and identical(@work, old @work)
   claim every building, now in @owners {
     now == if buildings.has(building) { owner } else { (old @owners)[building] }
   }

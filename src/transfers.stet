@@ -36,11 +36,12 @@ pub fn Suggestion.moves(self) -> List<Move> {
 }
 
 // Only the transfer's buildings change hands, and each goes from the giver to the taker. The crew,
-// their absent buildings and the terms stay as they were.
+// their absent buildings, the terms and the counts stay as they were.
 spec fn moves_only(transfer: Transfer, before: Plan, after: Plan) -> Bool {
   after.workers == before.workers
     and after.absent == before.absent
     and after.terms == before.terms
+    and identical(after.work, before.work)
     and after.owners.size == before.owners.size
     and every building, owner in before.owners {
       if transfer.buildings.has(building) {
@@ -60,8 +61,8 @@ spec fn is_sound(hamlet: Hamlet, plan: Plan, limit: Int, move: Move) -> Bool {
     and moves_only(move.transfer, plan, move.plan)
     and is_round_of(hamlet, move.plan, move.transfer.giver, move.giver)
     and is_round_of(hamlet, move.plan, move.transfer.taker, move.taker)
-    and is_one_piece(hamlet, move.plan.owners, move.transfer.giver)
-    and is_one_piece(hamlet, move.plan.owners, move.transfer.taker)
+    and is_one_piece(hamlet, move.plan.work, move.plan.owners, move.transfer.giver)
+    and is_one_piece(hamlet, move.plan.work, move.plan.owners, move.transfer.taker)
     and move.giver.load < limit
     and move.taker.load < limit
 }
@@ -107,10 +108,10 @@ spec fn harms_nobody(
     match suggestion.round_for(worker) {
       some(round) => is_round_of(hamlet, after, worker, round)
         and round.load < heaviest
-        and is_one_piece(hamlet, after.owners, worker)
+        and is_one_piece(hamlet, after.work, after.owners, worker)
       none => is_round_of(hamlet, after, worker, before)
-        and if is_one_piece(hamlet, plan.owners, worker) {
-          is_one_piece(hamlet, after.owners, worker)
+        and if is_one_piece(hamlet, plan.work, plan.owners, worker) {
+          is_one_piece(hamlet, after.work, after.owners, worker)
         }
     }
   }
@@ -295,7 +296,7 @@ fn proposals(
 fn border(hamlet: Hamlet, plan: Plan, giver: Size, taker: Size) -> List<Size> {
   start = first_door(hamlet, plan, taker)
     else return plan.area(giver).filter(building => hamlet.has_path_to(building))
-  reached = steps_from(open_to(hamlet, plan.owners, taker), start)
+  reached = steps_from(open_to(hamlet, plan.work, plan.owners, taker), start)
   plan.area(giver).filter(building => {
     door = hamlet.places[building] else return false
     reached.has(door) or Direction.all.any(direction => reached.has(door.toward(direction)))

@@ -174,6 +174,12 @@ test "an area that's cut in two says so" {
   expect screen.press("B, ").contains("Ada          4 in 2 pieces")
 }
 
+test "finishing a building that faces another worker's doesn't cut its area in two" {
+  var screen = Screen.new(App.new(drawn("..2.\n@###\n.111"), with_done(painted("BAAA"), [0, 0, 1])))
+  figures = screen.figures("Worker A")
+  expect figures.contains(" 2 dwellings") and not figures.contains("pieces")
+}
+
 test "a suggestion is shown on the map, and changes nothing until it's accepted" {
   var screen = Screen.new(App.new(drawn("9.9.9.9.9.9\n@##########"), painted("AAAAAB")))
   text = screen.press("s")

@@ -23,8 +23,8 @@ proof fn sound_steps_harm_nobody(
 proof fn leaves_the_others(hamlet: Hamlet, plan: Plan, move: Move) {
   require moves_only(move.transfer, plan, move.plan)
   claim every worker: Size {
-    if move.round_for(worker) is none and is_one_piece(hamlet, plan.owners, worker) {
-      is_one_piece(hamlet, move.plan.owners, worker)
+    if move.round_for(worker) is none and is_one_piece(hamlet, plan.work, plan.owners, worker) {
+      is_one_piece(hamlet, move.plan.work, move.plan.owners, worker)
     }
   }
 
