@@ -36,11 +36,9 @@ pub fn show(edit app: App, advice: Advice) {
 
 fn describe(app: App, earlier: [Move], move: Move) -> Text {
   transfer = move.transfer
-  first = app.hamlet.buildings[transfer.buildings[0]].name
-  more = if transfer.buildings.size > 1 { " and {transfer.buildings.size - 1} more" } else { "" }
   giver = change(app, earlier, transfer.giver, move.giver.load)
   taker = change(app, earlier, transfer.taker, move.taker.load)
-  "{giver} gives {taker}: {first}{more}"
+  "{giver} gives {taker}: {app.hamlet.name_of(transfer.buildings)}"
 }
 
 fn change(app: App, earlier: [Move], worker: Size, load: Int) -> Text {

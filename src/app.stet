@@ -7,7 +7,9 @@ import ./lists { Lists, are_lists_of }
 import ./plan { Plan }
 import ./sheet { Sheet }
 import ./terms { Term }
-import ./transfers { Suggestion, good_advice_lightens, is_good_advice, is_lighter }
+import ./transfers {
+  Suggestion, good_advice_lightens, is_good_advice, is_lighter, leaves_begun_work, may_move,
+}
 
 // A worker's name as it's being typed. `worker` is none for a new one.
 pub data Naming { worker: Size?, typed: Text = "", problem: Text = "" }
@@ -184,15 +186,18 @@ pub fn App.advise_if_asked(edit self) {
 fn App.why_no_advice(self) -> Text {
   rounds = @lists.rounds
   heaviest = rounds.find_max_by(round => round.load) else return "Press n to add a worker first."
-  if rounds[heaviest].stops.is_empty() { return "Paint an area first." }
+  if rounds[heaviest].stops.is_empty() {
+    if @plan.owners.all(owner => owner is none) { return "Paint an area first." }
+    return "Every worker's area is finished, so there's nothing to move."
+  }
 
   var others = List<Text>()
   for worker, round in rounds {
     if worker == heaviest { continue }
-    if @piece_counts[worker] > 1 {
-      others.push("{@plan.workers[worker]}'s area is in pieces.")
-    } else if @piece_counts[worker] == 0 and round.load == rounds[heaviest].load {
+    if round.load == rounds[heaviest].load and not @has_any_to_give(worker) {
       others.push(@why_not_eased(worker))
+    } else if @piece_counts[worker] > 1 {
+      others.push("{@plan.workers[worker]}'s area is in pieces.")
     }
   }
 
@@ -200,15 +205,32 @@ fn App.why_no_advice(self) -> Text {
   if others.is_empty() { reason } else { "{reason}\n{others.join(" ")}" }
 }
 
-// This is for a worker who has the heaviest load, and at least one building.
+fn App.has_any_to_give(self, worker: Size) -> Bool {
+  @lists.rounds[worker].stops.any(stop => may_move(@hamlet.value, @plan.value, stop))
+}
+
+// This is for a worker who has the heaviest load, and at least one stop.
 fn App.why_not_eased(self, worker: Size) -> Text {
   name = @plan.workers[worker]
+  stops = @lists.rounds[worker].stops
+  begun = stops.filter(stop => @plan.work.is_begun(stop))
+  stays: Text = if begun.is_empty() {
+    ""
+  } else {
+    " Work has begun at {@hamlet.name_of(begun)}, and whoever began a building finishes it."
+  }
+
   match @piece_counts[worker] {
     0 => {
-      stop = @hamlet.buildings[@lists.rounds[worker].stops[0]].name
-      "{name} has the heaviest load, but no path reaches {stop}. Only a building with a path can move, and {name} has none."
+      stop = @hamlet.buildings[stops[0]].name
+      left = if @plan.area(worker).size > stops.size { " left" } else { "" }
+      "{name} has the heaviest load, but no path reaches {stop}. Only a building with a path can move, and {name} has none{left}."
     }
-    1 => "No border transfer was found to ease {name}'s load, which is the heaviest."
+    pieces if not @has_any_to_give(worker) => {
+      apart = if pieces > 1 { " That area is in pieces, too." } else { "" }
+      "{name} has the heaviest load, but nothing that can move.{stays}{apart}"
+    }
+    1 => "No border transfer was found to ease {name}'s load, which is the heaviest.{stays}"
     else => "{name} has the heaviest load, but that area is in pieces. Join them first."
   }
 }
@@ -227,6 +249,8 @@ pub fn App.take_advice(edit self) {
     :advice(shown) => @plan.value == shown.suggestions[shown.chosen].relief.plan
     else => @plan.value == old @plan.value
   }
+
+  claim leaves_begun_work(old @plan.value, @plan.value)
 
   // On the new lists, the giver has less to do, and nobody has been given as much as the giver had.
   claim if old @mode is :advice(shown) {

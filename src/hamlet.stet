@@ -150,6 +150,12 @@ pub fn Hamlet.dwellings_in(self, buildings: [Size]) -> Int {
   buildings.sum(building => Int(@buildings[building].dwellings))
 }
 
+// Returns a text such as "House 4 and 2 more". There has to be at least one building.
+pub fn Hamlet.name_of(self, buildings: [Size]) -> Text {
+  first = @buildings[buildings[0]].name
+  if buildings.size > 1 { "{first} and {buildings.size - 1} more" } else { first }
+}
+
 // Returns the building that an arrow key leads to, favouring those that are straight ahead.
 pub fn Hamlet.building_toward(self, from: Size, direction: Direction) -> Size? {
   start = @buildings[from].square

@@ -52,11 +52,13 @@ spec fn moves_only(transfer: Transfer, before: Plan, after: Plan) -> Bool {
     }
 }
 
-// Something moves, and a path reaches all that does. Both areas are connected afterward, and the
-// loads of those areas are under the limit.
+// Something moves, and all that does has a path and isn't begun. Both areas are connected
+// afterward, and the loads of those areas are under the limit.
 spec fn is_sound(hamlet: Hamlet, plan: Plan, limit: Int, move: Move) -> Bool {
   move.transfer.buildings.size > 0
-    and every building in move.transfer.buildings { hamlet.reaches(building) }
+    and every building in move.transfer.buildings {
+      hamlet.reaches(building) and plan.work.count_at(building) == 0
+    }
     and move.transfer.giver != move.transfer.taker
     and moves_only(move.transfer, plan, move.plan)
     and is_round_of(hamlet, move.plan, move.transfer.giver, move.giver)
@@ -117,7 +119,7 @@ spec fn harms_nobody(
   }
 }
 
-// Rules 3 and 4 of NOTES.md, for a plan that has these rounds.
+// Rules 3, 4 and 8 of NOTES.md, for a plan that has these rounds.
 pub spec fn is_good_advice(
   hamlet: Hamlet,
   plan: Plan,
@@ -128,6 +130,14 @@ pub spec fn is_good_advice(
     and every round in rounds { round.load <= eased.load }
     and eases(hamlet, plan, rounds, eased.load, suggestion)
     and harms_nobody(hamlet, plan, rounds, eased.load, suggestion)
+    and leaves_begun_work(plan, suggestion.relief.plan)
+}
+
+// Every count is as it was, and whoever began a building still has it.
+pub spec fn leaves_begun_work(before: Plan, after: Plan) -> Bool {
+  identical(after.work, before.work) and every building, owner in before.owners {
+    if before.work.count_at(building) > 0 { after.is_owner(owner, building) }
+  }
 }
 
 // This worker had the heaviest load and now has less, and no other round has changed without
@@ -233,6 +243,10 @@ fn moves_from(
   found
 }
 
+pub fn may_move(hamlet: Hamlet, plan: Plan, building: Size) -> Bool {
+  hamlet.has_path_to(building) and not plan.work.is_begun(building)
+}
+
 fn judge(hamlet: Hamlet, plan: Plan, limit: Int, transfer: Transfer) -> Move? {
   claim if result is some(move) {
     move.transfer == transfer and is_sound(hamlet, plan, limit, move)
@@ -240,7 +254,7 @@ fn judge(hamlet: Hamlet, plan: Plan, limit: Int, transfer: Transfer) -> Move? {
 
   if transfer.buildings.is_empty() or transfer.giver == transfer.taker { return none }
   if not transfer.buildings.all(building => plan.owners[building] == transfer.giver) { return none }
-  if not transfer.buildings.all(building => hamlet.has_path_to(building)) { return none }
+  if not transfer.buildings.all(building => may_move(hamlet, plan, building)) { return none }
   var after = copy plan
   after.paint(transfer.buildings, transfer.taker)
   if not is_connected(hamlet, after, transfer.giver) { return none }
@@ -263,7 +277,7 @@ fn proposals(
   limit: Int,
   scope: Scope,
 ) -> List<(Size, List<Size>)> {
-  // Workers who have nothing yet would all be offered the same, so only the first is.
+  // Workers who have nothing left would be offered much the same, so only the first is.
   first_idle = rounds.find_where(round => round.stops.is_empty())
   var offers = List<(Size, List<Size>)>()
   for taker in scope.takers {
@@ -276,7 +290,9 @@ fn proposals(
   }
 
   if scope.tries is some(tries) {
-    offers.sort_by(((taker, group)) => rough_load(hamlet, rounds[giver], rounds[taker], group))
+    offers.sort_by(
+      ((taker, group)) => rough_load(hamlet, plan, rounds[giver], rounds[taker], group)
+    )
     offers.truncate(tries)
   }
 
@@ -287,27 +303,31 @@ fn proposals(
     found.add((taker, buildings))
   }
 
-  found.keys()
-    .sorted_by(((taker, buildings)) => rough_load(hamlet, rounds[giver], rounds[taker], buildings))
+  found.keys().sorted_by(
+    ((taker, buildings)) => rough_load(hamlet, plan, rounds[giver], rounds[taker], buildings)
+  )
 }
 
-// Returns the giver's buildings that the taker can walk up to. A taker with no door can start at
-// any that a path reaches.
+// Returns the giver's buildings that may move, and that the taker can walk up to. A taker with
+// nothing left to walk to can start at any.
 fn border(hamlet: Hamlet, plan: Plan, giver: Size, taker: Size) -> List<Size> {
-  start = first_door(hamlet, plan, taker)
-    else return plan.area(giver).filter(building => hamlet.has_path_to(building))
+  movable = plan.area(giver).filter(building => may_move(hamlet, plan, building))
+  start = first_door(hamlet, plan, taker) else return movable
   reached = steps_from(open_to(hamlet, plan.work, plan.owners, taker), start)
-  plan.area(giver).filter(building => {
+  movable.filter(building => {
     door = hamlet.places[building] else return false
     reached.has(door) or Direction.all.any(direction => reached.has(door.toward(direction)))
   })
 }
 
 // Each building may move by itself, with those that face it, or with its owner's part of its block.
+// Those that are begun stay behind.
 fn groups(hamlet: Hamlet, blocks: Blocks, plan: Plan, buildings: [Size]) -> Set<List<Size>> {
   var found = Set<List<Size>>()
   for building in buildings {
-    block = blocks.around(building).filter(other => plan.owners[other] == plan.owners[building])
+    block = blocks.around(building).filter(
+      other => plan.owners[other] == plan.owners[building] and may_move(hamlet, plan, other)
+    )
     found.add([building])
     found.add(block.filter(other => hamlet.places[other] == hamlet.places[building]))
     found.add(block)
@@ -316,13 +336,17 @@ fn groups(hamlet: Hamlet, blocks: Blocks, plan: Plan, buildings: [Size]) -> Set<
   found
 }
 
-// Adds whatever the group would cut off from the giver's largest piece, such as the rest of a dead
-// end.
+// Adds whatever the group would cut off from the giver, such as the rest of a dead end. The giver
+// keeps a piece that has a begun building, or else the largest.
 fn with_cut_off(hamlet: Hamlet, plan: Plan, giver: Size, taker: Size, group: [Size]) -> List<Size> {
   var after = copy plan
   after.paint(group, taker)
   var parts = pieces(hamlet, after, giver)
-  if parts.find_max_by(piece => hamlet.dwellings_in(piece)) is some(kept) { _ = parts.remove(kept) }
+  best = parts.find_max_by(piece => {
+    (piece.any(building => plan.work.is_begun(building)), plan.work.left_in(hamlet, piece))
+  })
+
+  if best is some(kept) { _ = parts.remove(kept) }
   (copy group + parts.flat_map(piece => copy piece)).sorted()
 }
 
@@ -348,7 +372,7 @@ fn widen(
 }
 
 // Guesses the heavier of the two loads afterward, as if all dwellings cost the giver the same.
-fn rough_load(hamlet: Hamlet, giver: Round, taker: Round, buildings: [Size]) -> Int {
-  moved = giver.load / hamlet.dwellings_in(giver.stops) * hamlet.dwellings_in(buildings)
+fn rough_load(hamlet: Hamlet, plan: Plan, giver: Round, taker: Round, buildings: [Size]) -> Int {
+  moved = giver.load / plan.work.left_in(hamlet, giver.stops) * plan.work.left_in(hamlet, buildings)
   max(giver.load - moved, taker.load + moved)
 }

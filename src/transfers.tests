@@ -1,14 +1,19 @@
 import random
-import ./helpers { drawn, is_plainly_connected, painted, seeded_drawing, seeded_plan, tern_inlet }
+import ./helpers {
+  drawn, is_plainly_connected, painted, seeded_drawing, seeded_plan, seeded_work, tern_inlet,
+  with_done, worked_plan,
+}
 import ./lists { Lists }
 import ./terms { Terms }
+import ./work { Count }
 
 fn suggestions(hamlet: Hamlet, plan: Plan) -> List<Suggestion> {
   suggest(hamlet, Blocks.of(hamlet), plan, Lists.of(hamlet, plan).rounds)
 }
 
-fn moves(drawing: Str, letters: Str) -> List<List<Size>> {
-  suggestions(drawn(drawing), painted(letters)).map(each => copy each.relief.transfer.buildings)
+fn moves(drawing: Str, letters: Str, done: [Count] = []) -> List<List<Size>> {
+  suggestions(drawn(drawing), with_done(painted(letters), done))
+    .map(each => copy each.relief.transfer.buildings)
 }
 
 fn loads(hamlet: Hamlet, plan: Plan) -> List<Int> {
@@ -45,6 +50,26 @@ test "a worker who has only such a building is offered something, beside one who
   expect Set.of(found.map(each => each.relief.transfer.taker)) == Set.of([1, 2])
 }
 
+test "a begun building stays, and so does whatever would have to take it along" {
+  expect moves("2.2.2.1\n@######", "AAAB", [0, 0, 1]) == []
+  expect moves("9.1.2\n@####\n..#..\n..#2.", "AABA", [1, 0, 0, 1]) == []
+}
+
+test "a finished building is left behind, and the border is beyond it" {
+  expect moves("9.1.2\n@####\n..#..\n..#2.", "AABA", [0, 0, 0, 2]) == [[1]]
+  expect moves("2.2.2.1\n@######", "AAAB", [0, 0, 2]) == [[1]]
+}
+
+test "a giver keeps the piece where work has begun, though it's the smaller" {
+  expect moves("5.1.1\n@####\n..#..\n..#5.", "AABA", [0, 0, 0, 1]) == [[0, 1]]
+}
+
+test "a block can move without its begun building" {
+  street = drawn("2.2.2.2.2\n@########")
+  plan = with_done(painted("AAAAB"), [1])
+  expect groups(street, Blocks.of(street), plan, [3]).has([1, 2, 3])
+}
+
 test "when two tie for the heaviest, a suggestion eases one and leaves the other as it was" {
   street = drawn("4.4.4.1.1.4.4.4\n#######@#######")
   plan = painted("AAABCDDD")
@@ -60,7 +85,7 @@ test "when two tie for the heaviest, a suggestion eases one and leaves the other
 
 test "each suggestion keeps both areas connected and eases the heaviest load" (seed: u16) {
   cove = drawn(seeded_drawing(seed))
-  expect_good_advice(cove, seeded_plan(cove, seed))
+  expect_good_advice(cove, each(seeded_plan(cove, seed), worked_plan(cove, seed)))
 }
 
 // Seeded plans seldom have a tie, or need two steps.
@@ -77,6 +102,7 @@ test "so does each on a street where loads tie and neighbours have no room" {
       found = suggestions(street, plan)
       if before.count(load => load == before.max()) > 1 { ties += found.size }
       two_steps += found.count(each => each.preparation is not none)
+      expect_good_advice(street, with_done(plan, seeded_work(street, u16(sizes)).counts))
     }
   }
 
@@ -101,8 +127,11 @@ fn expect_good_advice(hamlet: Hamlet, plan: Plan) {
 
 fn expect_sound(hamlet: Hamlet, plan: Plan, move: Move, heaviest: Int) {
   Transfer { giver, taker, .. } = move.transfer
+  expect move.plan.work == plan.work
   for building, owner in plan.owners {
-    if not hamlet.has_path_to(building) { expect move.plan.owners[building] == owner }
+    if not hamlet.has_path_to(building) or plan.work.counts[building] > 0 {
+      expect move.plan.owners[building] == owner
+    }
   }
 
   after = loads(hamlet, move.plan)
@@ -124,12 +153,13 @@ test "a neighbour with no room passes something on first" {
 
 test "if there's no suggestion, then no single building would help" (seed: u16) {
   cove = drawn(seeded_drawing(seed))
-  plan = seeded_plan(cove, seed)
+  plan = each(seeded_plan(cove, seed), worked_plan(cove, seed))
   if not suggestions(cove, plan).is_empty() { return }
   before = loads(cove, plan)
   for building, owner in plan.owners {
     giver = owner else continue
     if before.max() != before[giver] or not cove.has_path_to(building) { continue }
+    if plan.work.counts[building] > 0 { continue }
     for taker in 0..plan.workers.size {
       var after = copy plan
       after.paint([building], taker)
@@ -161,6 +191,44 @@ test "if there's no suggestion on a street, then no other place for the border w
   least = plans.filter_map(plan => loads(street, plan).max()).min()
   for plan in plans {
     if suggestions(street, plan).is_empty() { expect loads(street, plan).max() == least }
+  }
+}
+
+// Returns the heaviest load after each place for the border that moves no begun building.
+fn with_border_moved(street: Hamlet, plan: Plan) -> List<Int> {
+  var found = List<Int>()
+  for border_at in 0..=plan.owners.size {
+    var after = copy plan
+    for building, count in plan.work.counts {
+      if count == 0 {
+        after.paint([building], if building < border_at { 0 } else { 1 })
+      }
+    }
+
+    if [0, 1].all(worker => is_plainly_connected(street, after, worker)) {
+      found.extend(loads(street, after).sorted().last_items(1))
+    }
+  }
+
+  found
+}
+
+test "nor would one that leaves the begun buildings where they are" (seed: u16) {
+  var rng = random.new(seed), houses = ""
+  count = 3 + rng.below(6)
+  for _ in 0..count {
+    houses.add("{".".repeat(rng.below(4) * rng.below(8))}{1 + rng.below(3)}")
+  }
+
+  street = drawn("{houses}\n@{"#".repeat(houses.size - 1)}")
+  terms = Terms { hours_per_day: 1 + rng.below(3), minutes_per_dwelling: 10 + rng.below(40) }
+  for at in 1..count {
+    var plan =
+      with_done(painted("A".repeat(at) + "B".repeat(count - at)), seeded_work(street, seed).counts)
+    plan.terms = terms
+    if suggestions(street, plan).is_empty() {
+      expect loads(street, plan).max() == with_border_moved(street, plan).min()
+    }
   }
 }
 

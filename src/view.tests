@@ -309,6 +309,51 @@ test "a dropped worker's counts stay with their buildings, and g skips a finishe
   expect screen.press("g g").contains("Every dwelling has a worker, or is done.")
 }
 
+test "a worker who has finished is offered a part of the heaviest area, and keeps their own" {
+  var screen = open_cabin_cove("AAABB", [0, 0, 0, 2, 1])
+  expect screen.press("s").contains("gives Ben")
+  _ = screen.press("\r")
+  expect screen.app.plan.area(1).size > 2 and screen.app.plan.area(1).last_items(2) == [3, 4]
+}
+
+test "a begun building at the border stops a transfer, and a finished one doesn't" {
+  var stuck = open_cabin_cove("AAABB", [0, 0, 1])
+  text = stuck.press("s")
+  for part in ["days  late", "No border transfer was found", "begun at H3"] {
+    expect text.contains(part)
+  }
+
+  var screen = open_cabin_cove("AAABB", [0, 0, 5])
+  text_after = screen.press("s")
+  expect text_after.count(" gives ") == 1 and text_after.contains("days): H2  ")
+  _ = screen.press("\r\x1b")
+  expect screen.app.plan.owners == painted("ABABB").owners and screen.app.piece_counts == [1, 1]
+  screen.expect_figures("Ana", 10, "0.5 days  on time")
+  screen.expect_figures("Ben", 13, "0.7 days  no path")
+}
+
+fn notice_for(letters: Str, done: [Count]) -> Text {
+  var screen = open_cabin_cove(letters, done)
+  _ = screen.press("s")
+  screen.app.notice
+}
+
+test "it says why, if nothing of the heaviest worker's may move" {
+  stuck = "Ana has the heaviest load, but nothing that can move. Work has begun at "
+  expect notice_for(each("AAABB", "AAABA"), [10, 1, 1]).starts_with("{stuck}H2 and 1 more,")
+  expect notice_for("ABAB.", [1, 9, 1]).contains("finishes it. That area is in pieces, too.")
+  expect notice_for("A..BA", [10, 0, 0, 2]).contains("no path reaches Cabin")
+  expect notice_for("AA.B.", [10, 10, 0, 2]).starts_with("Every worker's area is finished")
+}
+
+test "and says so of each worker who ties for the heaviest" {
+  var screen = Screen.new(App.new(drawn("2.2\n#@#"), with_done(painted("AB"), [1, 1])))
+  _ = screen.press("s")
+  for name in ["H0", "H1"] {
+    expect screen.app.notice.contains("Work has begun at {name},")
+  }
+}
+
 test "when no transfer is found, it names a lighter worker whose area is in pieces" {
   var screen = open_cabin_cove("BAAB.")
   text = screen.press("s")

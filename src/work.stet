@@ -48,6 +48,12 @@ pub fn Work.summary(self, hamlet: Hamlet) -> Text? {
   if done == 0 { none } else { "{done} of {hamlet.dwellings_in(all)} done" }
 }
 
+pub fn Work.is_begun(self, building: Size) -> Bool {
+  claim result == (@count_at(building) > 0)
+
+  @counts[building] > 0
+}
+
 pub fn Work.is_finished(self, hamlet: Hamlet, building: Size) -> Bool {
   claim result == (@left_at(hamlet, building) == 0)
 
