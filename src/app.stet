@@ -4,12 +4,14 @@ import ./blocks { Blocks }
 import ./ground { Direction }
 import ./hamlet { Hamlet }
 import ./lists { Lists, are_lists_of }
+import ./marking { Marking, Row }
 import ./plan { Plan }
 import ./sheet { Sheet }
 import ./terms { Term }
 import ./transfers {
   Suggestion, good_advice_lightens, is_good_advice, is_lighter, leaves_begun_work, may_move,
 }
+import ./work { Count }
 
 // A worker's name as it's being typed. `worker` is none for a new one.
 pub data Naming { worker: Size?, typed: Text = "", problem: Text = "" }
@@ -19,7 +21,13 @@ pub data Advice { suggestions: List<Suggestion>, chosen: Size = 0 }
 // The list of the worker who has the brush, or for the eraser, what's unassigned.
 pub data Reading { sheet: Frozen<Sheet>, chosen: Size = 0 }
 
-pub type Mode = painting | naming(Naming) | terms(Term) | advice(Advice) | reading(Reading)
+pub type Mode =
+  | painting
+  | naming(Naming)
+  | terms(Term)
+  | advice(Advice)
+  | reading(Reading)
+  | marking(Marking)
 
 pub type App {
   pub readonly hamlet: Frozen<Hamlet>,
@@ -68,6 +76,11 @@ pub type App {
       or (@earlier + [@plan] == old @earlier and @undone == old @undone + [old @plan])
   }
 
+  // Only marking, undo and redo change what's recorded as done. The last three are their helpers.
+  claim every method except [count, finish_or_clear, undo, redo, record, change_to, adopt] {
+    identical(@plan.work, old @plan.work)
+  }
+
 pub fn App.new(take hamlet: Hamlet, take plan: Plan) -> App {
   proved require plan.owners.size == hamlet.buildings.size
 
@@ -100,6 +113,7 @@ pub fn App.go_to_unassigned(edit self) {
 pub fn App.choose_brush(edit self, brush: Size?) {
   if brush is some(worker) and worker >= @plan.workers.size { return }
   if @mode is :reading(_) { @mode = :reading(@list_of(brush)) }
+  if @mode is :marking(_) and brush != @brush { @mode = :marking(@marking_of(brush)) }
   @brush = brush
 }
 
@@ -295,6 +309,43 @@ pub fn App.choose_stop(edit self, row: Size) {
   if edit @mode is :reading(reading) { reading.chosen = row }
 }
 
+pub fn App.begin_marking(edit self) { @mode = :marking(@marking_of(@brush)) }
+
+fn App.marking_of(self, owner: Size?) -> Marking { Marking { opened: @list_of(owner).sheet } }
+
+pub fn App.rows_to_mark(self, marking: Marking) -> List<Row> { marking.rows(@plan.area(@brush)) }
+
+pub fn App.choose_row(edit self, row: Size) {
+  if edit @mode is :marking(marking) { marking.chosen = row }
+}
+
+// Returns the building in the chosen row, if a list is open for marking and has any.
+fn App.marked(self) -> Size? {
+  :marking(marking) = @mode else return none
+  @rows_to_mark(marking).get(marking.chosen)?.building
+}
+
+// Counts more or fewer of the chosen row's dwellings as done, unless that would pass all or none.
+pub fn App.count(edit self, by: Int) {
+  building = @marked() else return
+  count = @plan.work.done(@hamlet.value, building) + by
+  if 0 <= count <= @hamlet.buildings[building].dwellings { @record(building, count) }
+}
+
+pub fn App.finish_or_clear(edit self) {
+  building = @marked() else return
+  is_finished = @plan.work.is_finished(@hamlet.value, building)
+  @record(building, if is_finished { 0 } else { @hamlet.buildings[building].dwellings })
+  last = @plan.area(@brush).size - 1
+  if edit @mode is :marking(marking) and marking.chosen < last { marking.chosen += 1 }
+}
+
+fn App.record(edit self, building: Size, count: Count) {
+  var plan = copy @plan.value
+  plan.record(building, count)
+  @change_to(plan)
+}
+
 pub fn App.undo(edit self) {
   claim if (old @earlier).last() is some(previous) {
     @plan == previous and @undone == old @undone + [old @plan]
@@ -329,15 +380,25 @@ fn App.change_to(edit self, take plan: Plan) {
   @adopt(Frozen.of(plan))
 }
 
-// A list or advice that's open is closed, since it's of the plan before.
+// A list or advice that's open is closed, since it's of the plan before. One that's being marked
+// stays open.
 fn App.adopt(edit self, take plan: Frozen<Plan>) {
   proved require plan.owners.size == @hamlet.buildings.size
 
   if @mode is :advice(_) | :reading(_) { @mode = :painting }
+  (crew, chosen) = (copy @plan.workers, @brush)
   @plan = plan
   @lists = Frozen.of(Lists.of(@hamlet.value, @plan.value))
   @piece_counts = count_pieces(@hamlet.value, @plan.value)
   if @brush is some(worker) and worker >= @plan.workers.size {
     @brush = Size.of(@plan.workers.size - 1)
+  }
+
+  // When a worker comes or goes, the letters move, and the list has to stay with its worker.
+  if @mode is :marking(_) and chosen is some(worker) and crew.size != @plan.workers.size {
+    match @plan.workers.find(crew[worker]) {
+      some(now) => @brush = now
+      none => @begin_marking()
+    }
   }
 }

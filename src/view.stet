@@ -5,6 +5,8 @@ import ./advice_view
 import ./app { Advice, App, Naming, Reading }
 import ./crew_view
 import ./map_view
+import ./marking { Marking }
+import ./marking_view
 import ./sheet_view
 import ./terms { Term }
 
@@ -31,6 +33,7 @@ pub fn show(edit app: App) {
     }
     :advice(advice) => advice_screen(edit app, advice)
     :reading(reading) => reading_screen(edit app, reading)
+    :marking(marking) => marking_screen(edit app, marking)
   }
 }
 
@@ -141,6 +144,9 @@ fn painting_keys(edit app: App) {
   if ui.is_pressed(:char('v')) { app.read_list() }
   if ui.is_pressed(:char('p')) { app.wants_printout = true }
   if ui.is_pressed(:char('q')) { ui.quit() }
+
+  help_line([("m", "mark what's done")])
+  if ui.is_pressed(:char('m')) { app.begin_marking() }
 }
 
 fn advice_screen(edit app: App, advice: Advice) {
@@ -171,18 +177,38 @@ fn reading_screen(edit app: App, reading: Reading) {
 
   ui.row(height: :fill, () => {
     map_panel(app, (edit frame) => sheet_view.draw_map(edit frame, app, reading))
-    title: Text = if app.brush is some(worker) {
-      "{app.plan.workers[worker]}'s list"
-    } else {
-      "Unassigned"
-    }
-
-    ui.panel(title, width: :fixed(list_width), () => sheet_view.show(edit app, reading))
+    ui.panel(list_title(app), width: :fixed(list_width), () => sheet_view.show(edit app, reading))
   })
 
   help_line([("↑ ↓", "stop"), ("tab", "next worker"), ("esc", "back to painting")])
   if ui.is_pressed(:escape) { app.back_to_painting() }
   if ui.is_pressed(:tab) { app.cycle_brush(1) }
+}
+
+fn list_title(app: App) -> Text {
+  if app.brush is some(worker) { "{app.plan.workers[worker]}'s list" } else { "Unassigned" }
+}
+
+fn marking_screen(edit app: App, marking: Marking) {
+  rows = app.rows_to_mark(marking)
+  ui.row(height: :fill, () => {
+    map_panel(app, (edit frame) => marking_view.draw_map(edit frame, app, rows, marking.chosen))
+    ui.panel(list_title(app), width: :fixed(list_width), () => {
+      marking_view.show(edit app, rows, marking.chosen)
+    })
+  })
+
+  ui.label(app.notice, style: Style { bold: true })
+  help_line([("↑ ↓", "building"), ("← →", "fewer/more done"), ("space", "finish or clear")])
+  if ui.is_pressed(:left) { app.count(-1) }
+  if ui.is_pressed(:right) { app.count(1) }
+  if ui.is_pressed(:char(' ')) { app.finish_or_clear() }
+
+  help_line([("u y", "undo/redo"), ("tab", "next worker"), ("esc", "back to painting")])
+  if ui.is_pressed(:char('u')) { app.undo() }
+  if ui.is_pressed(:char('y')) { app.redo() }
+  if ui.is_pressed(:tab) { app.cycle_brush(1) }
+  if ui.is_pressed(:escape) { app.back_to_painting() }
 }
 
 fn naming_dialog(edit app: App, naming: Naming) {

@@ -116,6 +116,8 @@ table Edit   | keys: Str {
   brush      | "\t"
   new_worker | "nCy\r\x1b"
   drop       | "d"
+  finish     | "m \x1b"
+  count      | "m\x1b[B\x1b[C\x1b"
 }
 
 test "undo goes back through every change, and redo forward again" (edits: List<Edit>) {
@@ -425,6 +427,62 @@ test "a list has what's left of a begun building, and ends with what's finished"
   expect screen.rows("v") == ["1 H2 7 of 10 day 1", "2 H3 5 day 1", "H1 10 done"]
   expect screen.press("{down}{down}").contains("[A✓]1 2")
   expect screen.rows("\t") == ["1 Cabin 1 no path", "H4 2 done"]
+}
+
+fn anas_rows(h1: Int, h2: Int, h3: Int) -> List<Text> {
+  ["1 H1 {h1} of 10 done", "2 H2 {h2} of 10 done", "3 H3 {h3} of 5 done"]
+}
+
+test "marking counts, finishes and clears, each in one step of undo, while the rows hold still" {
+  var screen = open_cabin_cove("AAABB")
+  expect screen.rows("m{left}") == anas_rows(0, 0, 0)
+  expect screen.press("u").contains("There's nothing to undo.")
+  expect screen.rows(" ") == anas_rows(10, 0, 0)
+  expect screen.app.mode is :marking(marking) and marking.chosen == 1
+  expect screen.rows("{up}{right}") == anas_rows(10, 0, 0)
+  expect screen.rows(" ") == anas_rows(0, 0, 0)
+  expect screen.rows("u") == anas_rows(10, 0, 0)
+  expect screen.rows("u") == anas_rows(0, 0, 0)
+  expect screen.rows("y{right.repeat(4)}{left}") == anas_rows(10, 3, 0)
+  expect screen.rows("{down}  {right}") == anas_rows(10, 3, 1)
+  expect screen.press("{left}\x1b").contains("13 of 28 done")
+  screen.expect_figures("Ana", 12, "0.6 days  on time")
+}
+
+test "the rows are numbered afresh after leaving, or going round the other lists" {
+  var screen = open_cabin_cove("AAAB.")
+  expect screen.rows("m \t") == ["1 H4 0 of 2 done"]
+  expect screen.rows("\t ") == ["1 Cabin 1 of 1 done"]
+  expect screen.rows(each("\t", "\x1bAm"))
+    == ["1 H2 0 of 10 done", "2 H3 0 of 5 done", "H1 10 of 10 done"]
+}
+
+test "a list can be marked with no crew, and an empty one changes nothing" {
+  var screen = open_cove()
+  expect screen.rows("m \t").first_items(2) == ["1 H0 1 of 1 done", "2 H1 0 of 2 done"]
+  expect screen.rows("\x1bnAda\rm {right}{left}") == []
+  expect screen.app.plan.work.counts == [1, 0, 0, 0]
+}
+
+test "a count above the map's dwellings is kept by right, and marked down from what's shown" {
+  var screen = open_cabin_cove("..A..", [0, 0, 8])
+  expect screen.rows("m{right}") == ["H3 5 of 5 done"] and screen.app.plan.work.counts[2] == 8
+  expect screen.rows(left) == ["H3 4 of 5 done"]
+  expect screen.rows("u") == ["H3 5 of 5 done"] and screen.app.plan.work.counts[2] == 8
+}
+
+test "an undo that reaches the painting changes just the rows that it has to" {
+  var screen = open_cabin_cove(".AABB")
+  expect screen.rows(" mu") == anas_rows(0, 0, 0)[1..]
+  expect screen.rows("y") == anas_rows(0, 0, 0)
+  expect screen.rows("\x1bx Amu") == ["1 H2 0 of 10 done", "2 H3 0 of 5 done", "H1 0 of 10 done"]
+}
+
+test "one that brings back a worker leaves the list with its own, and one that takes them doesn't" {
+  var screen = open_cabin_cove("AAABB")
+  expect screen.rows("dmu ") == ["1 H4 2 of 2 done", "2 Cabin 0 of 1 done"]
+  expect screen.press("").contains("Ben's list")
+  expect screen.rows("\x1bnCy\rmu") == ["1 Cabin 0 of 1 done", "H4 2 of 2 done"]
 }
 
 test "the screen gives each worker their own days, and their stops in order" (
