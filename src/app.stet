@@ -185,6 +185,15 @@ pub fn App.adjust(edit self, term: Term, by: Int) {
   @change_to(plan)
 }
 
+pub fn App.end_day(edit self) {
+  var plan = copy @plan.value
+  if not plan.end_day() {
+    return @notice.add("This is the last day before the plane, so there's no next day to plan.")
+  }
+
+  @change_to(plan)
+}
+
 // The search is slow, so a key only asks for it. That leaves time to save the plan first.
 pub fn App.advise_if_asked(edit self) {
   if not replace(edit @wants_advice, false) { return }

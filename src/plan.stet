@@ -5,6 +5,8 @@ import ./hamlet { Hamlet }
 import ./terms { Terms }
 import ./work { Count, Work }
 
+pub type DayNumber = Size where it >= 1
+
 pub table NameProblem | message: Str {
   blank               | "A worker needs a name."
   taken               | "Another worker has that name."
@@ -19,6 +21,7 @@ pub type Plan {
   // They're only kept for when a map has them again.
   pub readonly absent: List<List<Text>>,
   pub terms: Terms = Terms {},
+  pub today: DayNumber = 1,
   pub readonly work: Work,
 }
   claim every owner in @owners {
@@ -108,7 +111,7 @@ pub spec fn Plan.is_left_to(self, hamlet: Hamlet, owner: Size?, building: Int) -
 pub fn Plan.paint(edit self, buildings: [Size], owner: Size?) {
   require if owner is some(worker) { worker < @workers.size }
   claim @workers == old @workers and @terms == old @terms and @owners.size == old @owners.size
-  claim @absent == old @absent and identical(@work, old @work)
+  claim @absent == old @absent and @today == old @today and identical(@work, old @work)
   claim every building, now in @owners {
     now == if buildings.has(building) { owner } else { (old @owners)[building] }
   }
@@ -125,6 +128,21 @@ pub fn Plan.record(edit self, building: Size, count: Count) { @work.record(build
 
 pub fn Plan.remember_count(edit self, absent_building: Str, count: Count) {
   @work.remember(absent_building, count)
+}
+
+// Returns false, and changes nothing, on the last day before the plane.
+pub fn Plan.end_day(edit self) -> Bool {
+  claim result == (old @terms.days > 1)
+  claim @today == old @today + if result { 1 } else { 0 }
+
+  // The plane comes on the same day as before.
+  claim @today + @terms.days == old @today + old @terms.days
+  claim @owners == old @owners
+
+  if @terms.days == 1 { return false }
+  @terms.days -= 1
+  @today += 1
+  true
 }
 
 pub fn Plan.add_worker(edit self, name: Str) {

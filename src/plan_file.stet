@@ -1,13 +1,14 @@
 // The saved form of a plan. It knows buildings by name, so it outlasts corrections to the map.
 import json { Json }
 import ./hamlet { Hamlet }
-import ./plan { Plan }
+import ./plan { DayNumber, Plan }
 import ./terms { Terms }
 import ./work { Count }
 
 data SavedPlan {
   hamlet: Text,
   terms: Terms,
+  today: DayNumber = 1,
   workers: List<SavedWorker>,
   done: Map<Text, Count> = Map(),  // for each building that's begun
 }
@@ -30,7 +31,8 @@ pub fn encode(hamlet: Hamlet, plan: Plan) -> Text {
     if count > 0 { done[hamlet.buildings[building].name] = count }
   }
 
-  json.pretty(json.encode(SavedPlan { hamlet: hamlet.name, terms: plan.terms, workers, done }))
+  saved = SavedPlan { hamlet: hamlet.name, terms: plan.terms, today: plan.today, workers, done }
+  json.pretty(json.encode(saved))
 }
 
 pub fn decode(hamlet: Hamlet, contents: [u8]) -> Plan {
@@ -46,6 +48,7 @@ pub fn decode(hamlet: Hamlet, contents: [u8]) -> Plan {
 
   var plan = Plan.new(hamlet.buildings.size)
   plan.terms = saved.terms
+  plan.today = saved.today
   for worker, entry in saved.workers {
     plan.add_worker(entry.name) catch _ {
       fail BadPlan { reason: "worker {worker + 1} has no name, or another's" }

@@ -8,9 +8,10 @@ fn refusal(contents: Str) -> Text {
   "accepted"
 }
 
-test "a plan reads back as it was saved" (terms: Terms, name: Text) {
+test "a plan reads back as it was saved" (terms: Terms, today: DayNumber, name: Text) {
   var plan = painted(each("...", "AAA", "C.A"))
   plan.terms = terms
+  plan.today = today
   plan.add_worker(name) catch _ {}  // If the name is refused, there's one worker fewer.
   expect decode(drawn(three_houses), encode(drawn(three_houses), plan)) == plan
 }
@@ -46,14 +47,23 @@ test "a count is remembered while the map gives its building fewer dwellings, or
   expect decode(right, encode(wrong, decode(wrong, encode(right, plan)))) == plan
 }
 
-test "a plan from before there were counts opens with nothing done" {
+test "a plan from before there were counts opens on day 1, with nothing done" {
   saved = `{"hamlet": "Cove", "terms": {"days": 3, "hours_per_day": 7, "minutes_per_dwelling": 20,`
     + `"metres_per_minute": 50}, "workers": [{"name": "Worker A", "buildings": ["H0", "H2"]}]}`
   expect decode(drawn(three_houses), saved) == painted("A.A")
 }
 
 type Slip = correct | mistyped | no_dwellings | left_out
-type Change = add | rename(u8) | drop(u8) | paint(u8, u8) | erase(u8) | count(u8, u8) | more_days
+
+type Change =
+  | add
+  | rename(u8)
+  | drop(u8)
+  | paint(u8, u8)
+  | erase(u8)
+  | count(u8, u8)
+  | more_days
+  | end_day
 
 // One run of the program: how its map has each of H0 to H3, and what the crew leader does.
 data Sitting { slips: [Slip; 4], changes: List<Change> }
@@ -85,6 +95,7 @@ fn Plan.make(edit self, hamlet: Hamlet, shown: Hamlet, change: Change) {
       @record(building, done % 3)
     }
     :more_days => @terms.adjust(:days, 1)
+    :end_day => _ = @end_day()
   }
 }
 

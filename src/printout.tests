@@ -75,6 +75,13 @@ test "the crew leader's page has the total, each area's done and left, and a tic
   expect not printed(cove, painted("AAAB."))[0].contains("done")
 }
 
+test "a page counts its days from today" {
+  var plan = with_done(painted("AAABB"), [2])
+  plan.today = 2
+  days = listed(printed(parsed(cabin_cove), plan)[1]).map(row => Text(row.split('|').list()[3]))
+  expect days == ["day 2", "day 2", "days 2-3"]
+}
+
 test "a name is never read as markup" {
   var plan = Plan.new(1)
   plan.add_worker("<b>Ada & Bo")

@@ -23,7 +23,8 @@ pub fn Sheet.of(hamlet: Hamlet, plan: Plan, worker: Size, round: Round) -> Sheet
 
   var spans = Map<Size, (Int, Int)>()
   for index, day in round.days {
-    for building in day.visits { spans.get_or_insert(building, (index + 1, 0)).1 = index + 1 }
+    number = plan.today + index
+    for building in day.visits { spans.get_or_insert(building, (number, 0)).1 = number }
   }
 
   lines = (round.stops + plan.finished(hamlet, worker)).map(

@@ -36,11 +36,12 @@ pub fn Suggestion.moves(self) -> List<Move> {
 }
 
 // Only the transfer's buildings change hands, and each goes from the giver to the taker. The crew,
-// their absent buildings, the terms and the counts stay as they were.
+// their absent buildings, the terms, the day and the counts stay as they were.
 spec fn moves_only(transfer: Transfer, before: Plan, after: Plan) -> Bool {
   after.workers == before.workers
     and after.absent == before.absent
     and after.terms == before.terms
+    and after.today == before.today
     and identical(after.work, before.work)
     and after.owners.size == before.owners.size
     and every building, owner in before.owners {

@@ -49,8 +49,14 @@ fn map_panel(app: App, draw: fn(edit Frame)) {
 fn map_and_crew(app: App, draw: fn(edit Frame)) {
   ui.row(height: :fill, () => {
     map_panel(app, draw)
-    plane = "Plane in {app.plan.terms.days.with_noun("day", "days")}"
-    ui.panel(plane, width: :fixed(crew_width), () => crew_view.show(app))
+    days = app.plan.terms.days.with_noun("day", "days")
+    heading = if app.plan.today == 1 {
+      "Plane in {days}"
+    } else {
+      "Day {app.plan.today}, plane in {days}"
+    }
+
+    ui.panel(heading, width: :fixed(crew_width), () => crew_view.show(app))
   })
 }
 
@@ -145,8 +151,9 @@ fn painting_keys(edit app: App) {
   if ui.is_pressed(:char('p')) { app.wants_printout = true }
   if ui.is_pressed(:char('q')) { ui.quit() }
 
-  help_line([("m", "mark what's done")])
+  help_line([("m", "mark what's done"), ("e", "end the day")])
   if ui.is_pressed(:char('m')) { app.begin_marking() }
+  if ui.is_pressed(:char('e')) { app.end_day() }
 }
 
 fn advice_screen(edit app: App, advice: Advice) {

@@ -116,6 +116,7 @@ table Edit   | keys: Str {
   brush      | "\t"
   new_worker | "nCy\r\x1b"
   drop       | "d"
+  end_day    | "e"
   finish     | "m \x1b"
   count      | "m\x1b[B\x1b[C\x1b"
 }
@@ -483,6 +484,22 @@ test "one that brings back a worker leaves the list with its own, and one that t
   expect screen.rows("dmu ") == ["1 H4 2 of 2 done", "2 Cabin 0 of 1 done"]
   expect screen.press("").contains("Ben's list")
   expect screen.rows("\x1bnCy\rmu") == ["1 Cabin 0 of 1 done", "H4 2 of 2 done"]
+}
+
+test "e begins the next day unless it's the last, and can be undone" {
+  var screen = open_cabin_cove("AAABB")
+  _ = screen.press("t{right}\r")
+  screen.expect_figures("Ana", 25, "on time")
+  expect screen.press("m{right}{right}\x1be").contains("Day 2, plane in 1 day ")
+  screen.expect_figures("Ana", 23, "1.2 days  late")
+  expect screen.rows("v") == ["1 H1 8 of 10 day 2", "2 H2 10 day 2", "3 H3 5 days 2-3"]
+
+  before = copy screen.app.plan.value
+  expect screen.press("\x1be").contains("This is the last day") and screen.app.plan.value == before
+  expect screen.press("t{right}\r").contains("Day 2, plane in 2 days")
+  text = screen.press("uu")
+  expect text.contains("Plane in 2 days") and text.contains("2 of 28 done")
+  screen.expect_figures("Ana", 23, "on time")
 }
 
 test "the screen gives each worker their own days, and their stops in order" (
