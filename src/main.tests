@@ -203,6 +203,90 @@ test "a building with no dwellings follows its worker's letter, and is forgotten
   })
 }
 
+const right = "\x1b[C"
+const down = "\x1b[B"
+
+fn expect_shown(program: HostProcess, parts: [Str]) {
+  for part in parts { press(program, "", part) }
+}
+
+fn expect_printed(program: HostProcess, parts: [Str]) {
+  press(program, "p", "in a browser to print it")
+  sheets = read_file("work/sheets.html") else panic("they weren't written")
+  for part in parts { expect sheets.contains(part) }
+}
+
+test "what was marked is there after a quit, or a kill with the list still open" with scenarios {
+  scenarios.run(main, autostart: false, () => {
+    paint_cabin_cove(" . . ", ". . ")
+    first = open_cove()
+    press(first, "m {right.repeat(3)}", "3 of 10 done")
+    if each(true, false) {
+      press(first, "\x1b", "Ana           12 dwellings")
+      quit(first)
+    } else {
+      wait(250ms)
+      first.signal(:kill)
+      _ = first.wait_for_exit(1s)
+    }
+
+    second = open_cove()
+    press(second, ",", "A✓A7A5")
+    expect_shown(second, ["13 of 28 done", "Ana           12 dwellings", "0.6 days  on time"])
+    expect_printed(second, [
+      "300 m on foot",
+      "<td>1</td><td>H2</td><td>7 of 10</td>",
+      "<td></td><td>H1</td><td>10</td><td>done</td><td></td>",
+      "<td>Ana</td><td>13</td><td>12</td>",
+    ])
+  })
+}
+
+test "so is the day" with scenarios {
+  scenarios.run(main, autostart: false, () => {
+    paint_cabin_cove(" . . ", ". . ")
+    first = open_cove()
+    press(first, "t{right}\rm{right}{right}\x1be", "Day 2, plane in 1 day")
+    quit(first)
+
+    second = open_cove()
+    expect_shown(second, ["Day 2, plane in 1 day", "Ana           23 dwellings", "1.2 days  late"])
+    expect_printed(second, [
+      "<td>8 of 10</td><td>day 2</td>",
+      "<td>H3</td><td>5</td><td>days 2-3</td>",
+    ])
+    press(second, "v", "8 of 10 day 2")
+    press(second, "", "5 days 2-3")
+  })
+}
+
+test "a count outlasts wrong maps, and the dropping of its worker" with scenarios {
+  scenarios.run(main, autostart: false, () => {
+    paint_cabin_cove(" . . ", ". . ")
+    first = open_cove()
+    press(first, "m{down}{right.repeat(6)}\x1b", "Ana           19 dwellings")
+    quit(first)
+
+    write_file("cove.txt", cabin_cove.replace("H2=10", "H2=4"))
+    second = open_cove()
+    press(second, ".", "[A✓]")
+    expect_shown(second, ["Ana           15 dwellings", "4 of 22 done"])
+    press(second, "nCy\r", "Cy")
+    quit(second)
+
+    write_file("cove.txt", cabin_cove.replace("H2", "H22"))
+    third = open_cove()
+    press(third, "d", "Ana has left the crew")
+    expect not screen(third).contains("of 28") and not screen(third).contains("✓")
+    quit(third)
+
+    write_file("cove.txt", cabin_cove)
+    fourth = open_cove()
+    press(fourth, ".", "H2: 4 of 10 dwellings left, unassigned")
+    expect_shown(fourth, ["Unassigned    19 dwellings", "6 of 28 done"])
+  })
+}
+
 test "a save that fails is shown and tried again, and printed as a last resort" with scenarios {
   scenarios.run(main, autostart: false, () => {
     write_file("cove.txt", cove)

@@ -1,9 +1,10 @@
 // A Session runs the view with no terminal.
 import random
 import ./ground { Direction }
+import ./hamlet { Hamlet }
 import ./helpers {
-  cabin_cove, drawn, is_plainly_connected, painted, parsed, ring, seeded_drawing, seeded_plan,
-  tern_inlet, with_done,
+  cabin_cove, drawn, is_plainly_connected, painted, parsed, plainly_left, ring, seeded_drawing,
+  seeded_plan, tern_inlet, with_done, worked_plan,
 }
 import ./lists { Lists }
 import ./plan { Plan }
@@ -532,22 +533,77 @@ test "the screen gives each worker their own days, and their stops in order" (
 
 const all_keys = [
   "\x1b[A", "\x1b[B", "\x1b[C", "\x1b[D", ".", "g", "\t", "A", "C", "x", " ", "b", "u", "y",
-  "nDi\r", "r", "d", "t", "s", "v", "\r", "\x1b",
+  "nDi\r", "r", "d", "t", "s", "v", "\r", "\x1b", "m", "e",
 ]
 
-test "any keys on any screen leave every dwelling on one list or unassigned" (
+test "any keys on any screen leave every dwelling done, on one list or unassigned" (
   seed: u16,
   choices: List<u8>,
   size: (u8, u8),
 ) {
   hamlet = drawn(seeded_drawing(seed))
-  var screen = Screen.new(App.new(hamlet, seeded_plan(hamlet, seed)))
+  var screen =
+    Screen.new(App.new(hamlet, each(seeded_plan(hamlet, seed), worked_plan(hamlet, seed))))
   screen.session.resize((size.0 % 100, size.1 % 30))
   for choice in choices.first_items(30) {
     _ = screen.press(all_keys[choice % all_keys.size])
     lists = screen.app.lists.value
     expect lists == Lists.of(hamlet, screen.app.plan.value)
     listed = lists.rounds.flat_map(round => copy round.stops) + lists.unassigned
-    expect listed.sorted() == List.filled_by(hamlet.buildings.size, building => building)
+    all: List<Size> = List.filled_by(hamlet.buildings.size, building => building)
+    work = screen.app.plan.work
+    expect listed.sorted() == all.filter(building => plainly_left(hamlet, work, building) > 0)
+    expect work.done_in(hamlet, all) + work.left_in(hamlet, listed) == hamlet.dwellings_in(all)
   }
+}
+
+table Stroke | keys: Str {
+  above      | "\x1b[A"
+  below      | "\x1b[B"
+  more       | "\x1b[C"
+  fewer      | "\x1b[D"
+  space      | " "
+  next_list  | "\t"
+}
+
+test "marking changes just the chosen row's count, and no row's place or number" (
+  seed: u16,
+  strokes: List<Stroke>,
+) {
+  hamlet = drawn(seeded_drawing(seed).replace("2", "3"))
+  plan = worked_plan(hamlet, seed)
+  var screen = Screen.new(App.new(hamlet, plan))
+  screen.session.resize((80, hamlet.buildings.size + 24))
+  var opened = screen.rows("m"), at = 0, counts = copy plan.work.counts
+  for stroke in strokes.first_items(20) {
+    rows = screen.rows(stroke.keys)
+    if stroke is :next_list { (opened, at) = (rows, 0) }
+    expect rows.size == opened.size
+    for row, before in opened {
+      (label, building) = read_row(hamlet, before)
+      all = hamlet.buildings[building].dwellings
+      done = min(counts[building], all)
+      if row == at {
+        if stroke is :more and done < all { counts[building] = done + 1 }
+        if stroke is :fewer and done > 0 { counts[building] = done - 1 }
+        if stroke is :space {
+          counts[building] = if done == all { 0 } else { all }
+        }
+      }
+
+      expect rows[row] == "{label} {min(counts[building], all)} of {all} done"
+    }
+
+    if stroke is :above and at > 0 { at -= 1 }
+    if stroke is :below | :space and at < rows.size - 1 { at += 1 }
+    expect screen.app.plan.value == with_done(plan, counts)
+  }
+}
+
+// Returns the number and name in a row that's being marked, and its building.
+fn read_row(hamlet: Hamlet, row: Str) -> (Text, Size) {
+  words = row.words().list()
+  label = words[..words.size - 4]
+  building = hamlet.buildings.find_where(each => each.name == label[label.size - 1])
+  (label.join(" "), building else panic("{row} names no building"))
 }
