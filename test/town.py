@@ -95,6 +95,15 @@ else:
 press(terminal, "\x1b", "Its block has")
 press(terminal, "v", "'s list")
 press(terminal, "\x1b", "Its block has")
+
+# Finish five buildings and begin a sixth, end the day, and ask for a transfer of what's left.
+press(terminal, "m", "0 of 2 done")
+press(terminal, " ", f"2 of {2 * len(buildings)} done")
+press(terminal, "    \x1b[C\x1b", "Its block has")
+press(terminal, "e", "Day")
+press(terminal, "s", "Transfers that ease", "No border transfer")
+press(terminal, "\x1bv", "'s list")
+press(terminal, "\x1b", "Its block has")
 press(terminal, "p", "0 dwellings are unassigned")
 os.write(terminal, b"q")
 try:
@@ -109,7 +118,8 @@ print(usage.ru_maxrss // 1024, "MB")
 with open("work/sheets.html", encoding="utf-8") as file:
     sheets = file.read()
 assert sorted(re.findall(r"<td>(House [^<]*)</td>", sheets)) == sorted(buildings)
-assert sheets.count("☐") == 2 * len(buildings)
+assert sheets.count("☐") == 2 * len(buildings) - 11
+assert sheets.count("<td>done</td>") == 5 and "<td>day 1</td>" not in sheets
 areas = saved_areas()
 assert areas != painted, "the transfer wasn't saved"
 assert sorted(name for area in areas for name in area) == sorted(buildings)
