@@ -60,11 +60,20 @@ pub type App {
     }
   }
 
-  // Each dwelling of the map is done, or else is left on exactly one of the lists that are shown.
+  // Each unfinished building of the map is on exactly one of the lists that are shown.
   claim every building in 0..@hamlet.buildings.size {
     @lists.rounds.sum(round => round.stops.count_of(building))
         + @lists.unassigned.count_of(building)
       == if @plan.work.left_at(@hamlet.value, building) > 0 { 1 } else { 0 }
+  }
+
+  // So each dwelling is counted once: it's done, or left on a worker's list, or left and
+  // unassigned.
+  claim every building in 0..@hamlet.buildings.size {
+    @plan.work.done_at(@hamlet.value, building) + @plan.work.left_at(@hamlet.value, building) * (
+      @lists.rounds.sum(round => round.stops.count_of(building))
+        + @lists.unassigned.count_of(building)
+    ) == @hamlet.dwellings_at(building)
   }
 
   // There's always a way back. Either the plan is the same, or the old one is next for undo, or
@@ -78,7 +87,7 @@ pub type App {
 
   // Only marking, undo and redo change what's recorded as done. The last three are their helpers.
   claim every method except [count, finish_or_clear, undo, redo, record, change_to, adopt] {
-    identical(@plan.work, old @plan.work)
+    @plan.work == old @plan.work
   }
 
 pub fn App.new(take hamlet: Hamlet, take plan: Plan) -> App {
@@ -334,14 +343,33 @@ fn App.marked(self) -> Size? {
   @rows_to_mark(marking).get(marking.chosen)?.building
 }
 
+// Nothing differs but this building's count.
+spec fn marks_only(before: Plan, after: Plan, marked: Size?) -> Bool {
+  after.workers == before.workers
+    and after.owners == before.owners
+    and after.absent == before.absent
+    and after.terms == before.terms
+    and after.today == before.today
+    and after.work.absent == before.work.absent
+    and every building: Size {
+      if marked != building {
+        after.work.count_at(building) == before.work.count_at(building)
+      }
+    }
+}
+
 // Counts more or fewer of the chosen row's dwellings as done, unless that would pass all or none.
 pub fn App.count(edit self, by: Int) {
+  claim marks_only(old @plan.value, @plan.value, old @marked())
+
   building = @marked() else return
   count = @plan.work.done(@hamlet.value, building) + by
   if 0 <= count <= @hamlet.buildings[building].dwellings { @record(building, count) }
 }
 
 pub fn App.finish_or_clear(edit self) {
+  claim marks_only(old @plan.value, @plan.value, old @marked())
+
   building = @marked() else return
   is_finished = @plan.work.is_finished(@hamlet.value, building)
   @record(building, if is_finished { 0 } else { @hamlet.buildings[building].dwellings })
@@ -350,6 +378,9 @@ pub fn App.finish_or_clear(edit self) {
 }
 
 fn App.record(edit self, building: Size, count: Count) {
+  claim marks_only(old @plan.value, @plan.value, building)
+  claim @plan.work.count_at(building) == count
+
   var plan = copy @plan.value
   plan.record(building, count)
   @change_to(plan)

@@ -37,7 +37,7 @@ pub type Plan {
   }
 
   // A count stays with its building, whatever happens to the crew and the areas.
-  claim every method except [record, remember_count] { identical(@work, old @work) }
+  claim every method except [record, remember_count] { @work == old @work }
 
 pub fn Plan.new(building_count: Size) -> Plan {
   Plan {
@@ -111,7 +111,7 @@ pub spec fn Plan.is_left_to(self, hamlet: Hamlet, owner: Size?, building: Int) -
 pub fn Plan.paint(edit self, buildings: [Size], owner: Size?) {
   require if owner is some(worker) { worker < @workers.size }
   claim @workers == old @workers and @terms == old @terms and @owners.size == old @owners.size
-  claim @absent == old @absent and @today == old @today and identical(@work, old @work)
+  claim @absent == old @absent and @today == old @today and @work == old @work
   claim every building, now in @owners {
     now == if buildings.has(building) { owner } else { (old @owners)[building] }
   }

@@ -26,7 +26,7 @@ pub fn encode(hamlet: Hamlet, plan: Plan) -> Text {
     workers.push(SavedWorker { name, buildings: buildings + plan.absent[worker] })
   }
 
-  var done = copy plan.work.absent
+  var done = Map.of_pairs(plan.work.absent)
   for building, count in plan.work.counts {
     if count > 0 { done[hamlet.buildings[building].name] = count }
   }

@@ -42,7 +42,7 @@ spec fn moves_only(transfer: Transfer, before: Plan, after: Plan) -> Bool {
     and after.absent == before.absent
     and after.terms == before.terms
     and after.today == before.today
-    and identical(after.work, before.work)
+    and after.work == before.work
     and after.owners.size == before.owners.size
     and every building, owner in before.owners {
       if transfer.buildings.has(building) {
@@ -136,7 +136,7 @@ pub spec fn is_good_advice(
 
 // Every count is as it was, and whoever began a building still has it.
 pub spec fn leaves_begun_work(before: Plan, after: Plan) -> Bool {
-  identical(after.work, before.work) and every building, owner in before.owners {
+  after.work == before.work and every building, owner in before.owners {
     if before.work.count_at(building) > 0 { after.is_owner(owner, building) }
   }
 }

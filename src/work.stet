@@ -9,7 +9,7 @@ pub type Work {
   pub readonly counts: List<Count>,
 
   // The counts of buildings that this map lacks, or gives no dwellings, by name.
-  pub readonly absent: Map<Text, Count> = Map(),
+  pub readonly absent: List<(Text, Count)> = [],
 }
 
 pub fn Work.new(building_count: Size) -> Work { Work { counts: List.filled(building_count, 0) } }
@@ -17,11 +17,13 @@ pub fn Work.new(building_count: Size) -> Work { Work { counts: List.filled(build
 pub fn Work.record(edit self, building: Size, count: Count) { @counts[building] = count }
 
 pub fn Work.remember(edit self, absent_building: Str, count: Count) {
-  @absent[absent_building] = count
+  @absent.push((absent_building, count))
 }
 
 // No more count as done than the map has.
 pub fn Work.done(self, hamlet: Hamlet, building: Size) -> Count {
+  claim result == @done_at(hamlet, building)
+
   min(@counts[building], hamlet.buildings[building].dwellings)
 }
 
@@ -38,6 +40,8 @@ pub fn Work.left_in(self, hamlet: Hamlet, buildings: [Size]) -> Int {
 }
 
 pub fn Work.done_in(self, hamlet: Hamlet, buildings: [Size]) -> Int {
+  claim result == buildings.sum(building => @done_at(hamlet, building))
+
   buildings.sum(building => Int(@done(hamlet, building)))
 }
 
@@ -62,6 +66,10 @@ pub fn Work.is_finished(self, hamlet: Hamlet, building: Size) -> Bool {
 
 // What's recorded for a building, for claims to use. It's 0 for a number that isn't a building's.
 pub spec fn Work.count_at(self, building: Int) -> Int { @counts.get(building) else 0 }
+
+pub spec fn Work.done_at(self, hamlet: Hamlet, building: Int) -> Int {
+  min(@count_at(building), hamlet.dwellings_at(building))
+}
 
 pub spec fn Work.left_at(self, hamlet: Hamlet, building: Int) -> Int {
   max(hamlet.dwellings_at(building) - @count_at(building), 0)
