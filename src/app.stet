@@ -331,7 +331,11 @@ pub fn App.begin_marking(edit self) { @mode = :marking(@marking_of(@brush)) }
 
 fn App.marking_of(self, owner: Size?) -> Marking { Marking { opened: @list_of(owner).sheet } }
 
-pub fn App.rows_to_mark(self, marking: Marking) -> List<Row> { marking.rows(@plan.area(@brush)) }
+pub fn App.rows_to_mark(self, marking: Marking) -> List<Row> {
+  claim is_permutation(result.map(row => row.building), @plan.area_up_to(@brush, @plan.owners.size))
+
+  marking.rows(@plan.area(@brush))
+}
 
 pub fn App.choose_row(edit self, row: Size) {
   if edit @mode is :marking(marking) { marking.chosen = row }
