@@ -26,7 +26,8 @@
 - A new plan has 3 days of 7 hours, 20 minutes at each dwelling, and a pace of 50 metres a minute.
 - A building is *begun* if any of its dwellings are done, and *finished* if all are. Its count stays
   with it when it's painted or erased or its worker is dropped, and is in its present area's "done".
-- Routes, days, loads, verdicts and the counts beside each worker and "Unassigned" go by what's left.
+- Routes, days, loads, verdicts and the counts beside each worker and "Unassigned" go by the
+  dwellings left.
 - A finished building is no stop, and `g` skips it. It ends its list, after any that have no path,
   with no number or box, as in "10 done". A worker's printed map doesn't label it.
 - A list shows any other begun building as "7 of 10", which is what's left, with a box for each.

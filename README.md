@@ -1,18 +1,20 @@
 # Census Walking Areas
 Paint a remote settlement into work areas that each census taker can finish before the plane comes
 back. The program puts each area in a walking order, estimates its days, suggests border transfers
-that ease the heaviest load, and prints a map and a numbered list for each worker.
+that ease the heaviest load, and prints a map and a numbered list for each worker. Each evening
+you record what's done, and it plans what's left.
 
 Build it with `stet build`, and give it a map and a folder to keep the work in:
 
     tmp/main maps/tern-inlet.txt tmp/tern-inlet
 
 Press `n` to add three workers. Then press `A`, paint a few blocks with the arrows and `b`, and do
-the same for `B` and `C`. `s` evens out the loads, and `p` writes the pages.
+the same for `B` and `C`. `s` evens out the loads, and `p` writes the pages. When they come back,
+`m` records the day's work, `e` ends the day, and `s` and `p` plan the next.
 
 | Key | What it does |
 |-|-|
-| arrows, `,` `.` | Go from building to building. `g` goes to the next that's unassigned. |
+| arrows, `,` `.` | Go from building to building. `g` goes to the next that's unassigned and unfinished. |
 | Tab, `A` to `Z` | Choose the worker to paint for. `x` chooses the eraser. |
 | Space, `b` | Paint the building, or its whole block, which is underlined. |
 | `u`, `y` | Undo, and redo. |
@@ -20,11 +22,14 @@ the same for `B` and `C`. `s` evens out the loads, and `p` writes the pages.
 | `t` | Set the days until the plane, the hours in a day, the time at a dwelling and the walking pace. |
 | `s` | Suggest transfers. Enter makes the chosen one, and suggests the next. |
 | `v` | Show the chosen worker's route and numbered list. |
+| `m` | Mark what's done on the chosen list. Right and left count one more or fewer, and Space finishes or clears a building. Tab goes to the next list, and Esc leaves. |
+| `e` | End the day. The plane is a day nearer, and the lists count from the next day. |
 | `p` | Write `sheets.html` in the folder, to print from a browser. A large map comes in parts too. |
 | `q` | Quit. The folder's `plan.json` is saved as you go. |
 
-On the screen `B2` is a building of worker B's with two dwellings, `·2` is unassigned, and `B+` has
-ten or more. `⌂` is a building that isn't visited, and `@` is the base.
+On the screen `B2` is a building of worker B's with two dwellings left, `·2` is unassigned, `B+`
+has ten or more left, and `B✓` is finished. `⌂` is a building that isn't visited, and `@` is the
+base. On a list, "7 of 10" is a building with seven dwellings left.
 
 ## The map
 A map is a text file. Each row is drawn between bars, and then its buildings are listed from left
@@ -40,14 +45,20 @@ to right as `NAME=DWELLINGS`. A line that begins with `//` is a comment.
 the crew starts and ends each day. Paths join side to side, never corner to corner, and a building
 needs one beside it. A building with no dwellings is a landmark, and any other needs its own name.
 If a painted building is missing from the map, the plan remembers whose it was until it's back.
+It remembers any building's count in the same way.
 
 ## What's proved
 The proofs start from the map as it was read, and cover the calls that return. They don't rule out a
 panic. `stet prove --list-claims` lists the claims.
 
-- **Lists.** Each building of the map, with all of its dwellings, is on its owner's list once and on
-  no other, or else is on the unassigned list. Painting changes only the buildings painted, and
-  dropping a worker leaves everybody else's area as it was.
+- **Lists.** Each dwelling of the map is counted once: as done, as left on its owner's list and no
+  other, or as left and unassigned. A finished building is no stop, and comes at the end of its
+  list. Painting changes only the buildings painted, and dropping a worker leaves everybody else's
+  area as it was.
+- **What's done.** While the program runs, only marking, undo and redo change a count. A mark
+  changes nothing in the plan but the count of the building in the chosen row. No more count as done
+  than the map has. What a key sets the count to, and that counts outlast a restart or a wrong map,
+  is only tested.
 - **Missing buildings.** Painting, adding or renaming a worker and making a suggestion never forget
   whose a missing building was, and dropping a worker forgets only theirs. That they're noticed when
   the plan is opened, and saved with it, is only tested.
@@ -56,8 +67,8 @@ panic. `stet prove --list-claims` lists the claims.
   stays on paths and bridges. A day's walking counts each leg from the base, through its visits and
   back.
 - **Days.** A worker's days follow their list. They visit each of its buildings that has a path, as
-  often as it has dwellings, and no others. A day ends only when the next visit wouldn't fit.
-- **On time.** A worker is on time exactly when a path reaches each of their buildings, and there's
+  often as it has dwellings left, and no others. A day ends only when the next visit wouldn't fit.
+- **On time.** A worker is on time exactly when a path reaches each of their stops, and there's
   some way to divide their list into working days before the plane.
 - **Where a list begins.** Its loop wouldn't take a whole day less from any other stop, in either
   direction, and a worker who's late would be late from all of them. Buildings with no path come
@@ -68,7 +79,7 @@ panic. `stet prove --list-claims` lists the claims.
 - **The screen and the paper.** Whatever keys are pressed, the lists, loads and suggestions that the
   screen draws from are those of the present plan, and an open list is the chosen worker's. `p`
   writes pages that are made from those same lists, one for each worker. How they're turned into
-  text and maps is only tested.
+  text and maps is only tested, as is the order of the rows while a list is being marked.
 - **Enter** makes the suggestion in the chosen row, and no other key on that screen changes the
   plan. On the new lists the giver has less to do, and any other round is either as it was, or under
   the load that the giver had.
@@ -80,12 +91,12 @@ panic. `stet prove --list-claims` lists the claims.
 
 ## What's checked on every call
 Each step of a suggestion has to pass a check: it moves some of the giver's buildings and no others,
-a path reaches each of those, both areas are then connected by paths, and both of their new loads
-are under the heaviest. Buildings with no path don't count toward "connected". It's proved that no
-suggestion gets round the check, and that one which passes it does this:
+each of those has a path and isn't begun, both areas are then connected by paths, and both of their
+new loads are under the heaviest. Buildings that are finished or have no path needn't be connected.
+It's proved that no suggestion gets round the check, and that one which passes it does this:
 
-- It eases a worker who has the heaviest load, and leaves the crew and the terms alone.
-- It moves no building that has no path.
+- It eases a worker who has the heaviest load, and leaves the crew, terms, day and counts alone.
+- It moves no building that has no path, or where work has begun.
 - The loads that it was judged by are those that its areas really get.
 - After all of its steps, everybody who took part has a connected area and less than that load.
 - Everybody else has the same list and load as before, even one who tied for the heaviest, and an
@@ -99,8 +110,9 @@ Suggesting nothing would pass all of that, so see below.
 - That a helpful transfer is found when one building would do, or when two workers share a single
   street. Elsewhere the search can miss one, so painting by hand may still do better.
 - That the check accepts every area that's connected, and the count of an area's pieces.
-- What the screen and the pages say: the names, numbers, days and drawn routes, and the words for
-  each suggestion or for finding none. What each key does, apart from Enter on a suggestion.
+- What the screen and the pages say: the names, numbers, totals, days and drawn routes, and the
+  words for each suggestion or for finding none. What each key does, apart from Enter on a
+  suggestion.
 - That each number and mark is printed in at least 6 points, and what a map's parts show. The sizes
   are worked out from the page's SVG and style sheet, and not measured in a browser.
 - That the plan is saved a fifth of a second after a change and reads back the same, and that a
