@@ -101,7 +101,8 @@ press(terminal, "m", "0 of 2 done")
 press(terminal, " ", f"2 of {2 * len(buildings)} done")
 press(terminal, "    \x1b[C\x1b", "Its block has")
 press(terminal, "e", "Day")
-press(terminal, "s", "Transfers that ease", "No border transfer")
+none_left = ["No border transfer", "that area is in pieces"] if ACCEPTS_ALL else []
+press(terminal, "s", "Transfers that ease", *none_left)
 press(terminal, "\x1bv", "'s list")
 press(terminal, "\x1b", "Its block has")
 press(terminal, "p", "0 dwellings are unassigned")
