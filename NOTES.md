@@ -1,10 +1,7 @@
 # Notes
 
 ## Open questions
-- **Should a missing building be named at each start if it has a count but no worker?** It isn't,
-  since no key forgets a count, and so it would be named for ever. Its count is kept all the same.
-- **Should undo stop at the marks while a list is open for marking?** It doesn't. It goes on to
-  earlier changes of any kind, as it does on the map.
+None.
 
 ## Rules that must always hold
 1. Every dwelling is counted exactly once: done, left on one worker's list, or left and unassigned.
@@ -21,9 +18,20 @@
    wrong map never costs me anything that I painted.
 8. A suggestion never moves a building where work has begun.
 9. Only marking, or undoing or redoing it, changes what I've recorded as done.
+10. The short day is always the last one before the plane, however many days I end or add.
+11. With "all" hours on the last day, every list, load, verdict, suggestion and page is as it was
+    before a day could be short.
 
 ## Other rules
 - A new plan has 3 days of 7 hours, 20 minutes at each dwelling, and a pace of 50 metres a minute.
+- The last day has "all" the hours of the others, as in a new plan, or fewer, down to 1. "All"
+  follows the hours in a day. If those come down to the last day's number, it becomes "all".
+- The time before the plane is the earlier days in full, and the last day's hours. A worker whose
+  load is more than that is "late", and the mark on each bar stands at that time.
+- Loads and a list's days are counted in full working days, even if the last is short. So a late
+  worker's list may have more on that day than its hours allow.
+- While the last day is short, the screen says so above the crew, as in "Last day: 2 hours". The
+  pages then give each load against the real time, as in "1.3 days of 1 day and 2 hours".
 - A building is *begun* if any of its dwellings are done, and *finished* if all are. Its count stays
   with it when it's painted or erased or its worker is dropped, and is in its present area's "done".
 - Routes, days, loads, verdicts and the counts beside each worker and "Unassigned" go by the
@@ -36,6 +44,7 @@
 - A list that's open for marking keeps its rows' order and numbers until it's left or the worker is
   changed. If an undo or a redo there takes a building from the area, its row goes, and one that's
   new to the list comes last with no number. The list stays its worker's while they're in the crew.
+- Undo in that list goes on past the marks, to earlier changes of any kind.
 - `e` moves today on by one, and takes one from the days until the plane, unless only one is left.
   Lists count their days from today. `t` doesn't change which day it is.
 - Each day is a loop from the base, filled with the visits that leave time to walk back. A large
@@ -43,7 +52,9 @@
 - The estimate counts every day but the last in full, and is rounded up to a tenth of a day.
 - No list takes more whole days than its loop would from another stop, in either direction. Whole
   days are the estimate rounded up, so they count the visits that have no path, which stay last.
-- A list begins elsewhere only if that saves a whole day, and then takes the quickest way round.
+- A list begins elsewhere only if that saves a whole day or keeps its worker from being late, and
+  then takes the quickest way round. So changing the time before the plane can change a list's order
+  and its load, if the last day is short.
 - A loop is short but not always the shortest, so a worker may be late whom another loop would save.
 - A visit that no working day has room for gets a long day of its own, and is marked "overtime".
 - A door is on whichever path beside the building is nearest to the base.
@@ -97,6 +108,9 @@
 - A count is remembered while the map lacks its building or gives it fewer dwellings, even if it's
   unassigned or its worker is dropped. Meanwhile no more count as done than the map has. Marking it
   down or clearing it then replaces the remembered count, and marking it up changes nothing.
-- A plan from before there were counts opens on day 1, with nothing done.
+- A missing building that has a count but no worker isn't named at the start.
+- A plan from before there were counts opens on day 1, with nothing done. One from before the last
+  day could be short opens with "all".
 - A number outside its range is refused: up to 10,000 dwellings in a building or metres in a square,
-  366 days, 24 hours a day, a day's minutes at a dwelling, and 1,000 metres a minute.
+  366 days, 24 hours a day, a day's minutes at a dwelling, and 1,000 metres a minute. A short last
+  day has to have fewer hours than the others.
