@@ -53,6 +53,13 @@ test "a plan from before there were counts opens on day 1, with nothing done" {
   expect decode(drawn(three_houses), saved) == painted("A.A")
 }
 
+test "a plan from before the last day could be short opens with all its hours" {
+  saved = `{"hamlet": "Cove", "terms": {"days": 2, "hours_per_day": 5, "minutes_per_dwelling": 20,`
+    + `"metres_per_minute": 50}, "today": 2, "workers": [], "done": {"H1": 1}}`
+  expect decode(drawn(three_houses), saved).terms
+    == Terms { days: 2, hours_per_day: 5, short_day_hours: none }
+}
+
 type Slip = correct | mistyped | no_dwellings | left_out
 
 type Change =
@@ -141,4 +148,13 @@ test "so is one with a count that's out of range, or given twice" {
   saved = encode(drawn(three_houses), with_done(painted("..."), [1, 2]))
   expect refusal(saved) == "accepted"
   expect refusal(saved.replace(`"H0": 1`, each(`"H0": -1`, `"H0": 10001`, `"H1": 1`))) != "accepted"
+}
+
+test "so is one whose short day has no hours, or no fewer than the others" {
+  var plan = painted("...")
+  plan.terms.short_day_hours = 6
+  saved = encode(drawn(three_houses), plan)
+  expect refusal(saved) == "accepted"
+  expect refusal(saved.replace(": 6", ": 0")).contains("short_day_hours")
+  expect refusal(saved.replace(": 6", each(": 7", ": 8"))).contains("a short day has fewer hours")
 }

@@ -8,36 +8,54 @@ pub type Pace = Int where 1 <= it <= 1000
 pub data Terms {
   days: Days = 3,  // until the plane
   hours_per_day: Hours = 7,
+  short_day_hours: Hours? = none,  // on the last day, or none if that's as long as the others
   minutes_per_dwelling: Minutes = 20,
   metres_per_minute: Pace = 50,  // 3 km an hour, as on snow
-}
+} where (short_day_hours else 0) < hours_per_day, "a short day has fewer hours than the others"
 
 pub table Term | title: Str {
   days         | "Days until the plane"
   hours        | "Working hours in a day"
+  last_day     | "Working hours on the last day"
   minutes      | "Minutes at each dwelling"
   pace         | "Metres walked in a minute"
 }
 
-pub fn Terms.get(self, term: Term) -> Int {
+fn Terms.get(self, term: Term) -> Int {
   match term {
     :days => @days
     :hours => @hours_per_day
+    :last_day => @last_day_hours()
     :minutes => @minutes_per_dwelling
     :pace => @metres_per_minute
   }
 }
 
-// Does nothing if that would take the term out of its range.
+pub fn Terms.shown(self, term: Term) -> Text {
+  if term is :last_day and @short_day_hours is none { "all" } else { "{@get(term)}" }
+}
+
+// Does nothing if that would take the term out of its range. A last day that's no shorter than the
+// others becomes "all".
 pub fn Terms.adjust(edit self, term: Term, by: Int) {
   value = @get(term) + by
   match term {
     :days => @days = Days.of(value) else return
-    :hours => @hours_per_day = Hours.of(value) else return
+    :hours => {
+      hours = Hours.of(value) else return
+      if hours <= @last_day_hours() { @short_day_hours = none }
+      @hours_per_day = hours
+    }
+    :last_day => {
+      hours = Hours.of(value) else return
+      @short_day_hours = if hours < @hours_per_day { hours } else { none }
+    }
     :minutes => @minutes_per_dwelling = Minutes.of(value) else return
     :pace => @metres_per_minute = Pace.of(value) else return
   }
 }
+
+fn Terms.last_day_hours(self) -> Hours { @short_day_hours else @hours_per_day }
 
 pub fn Terms.day_minutes(self) -> Int { @hours_per_day * 60 }
 

@@ -234,7 +234,7 @@ fn terms_dialog(edit app: App, chosen: Term) {
   ui.dialog("terms", "Time", width: :fixed(40), () => {
     row = ui.list("terms", Term.all.size, Int(chosen), height: :fixed(Term.all.size), index => {
       term = Term.all[index]
-      ui.label("{term.title.pad_end(28)}{"{app.plan.terms.get(term)}".pad_start(6)}")
+      ui.label("{term.title.pad_end(29)}{app.plan.terms.shown(term).pad_start(5)}")
     })
 
     app.choose_term(Term.all[row])

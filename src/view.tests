@@ -503,6 +503,41 @@ test "e begins the next day unless it's the last, and can be undone" {
   screen.expect_figures("Ana", 23, "on time")
 }
 
+// These open the dialog for the time at one of its rows.
+const to_hours = "t\x1b[B"
+const to_last_day = "t\x1b[B\x1b[B"
+
+// Returns what the dialog's row for the last day reads.
+fn Screen.last_day(edit self, keys: Str) -> Text {
+  text = @press(keys)
+  rest = text.cut_text("Working hours on the last day").1 else panic("it has no such row")
+  rest.words().first() else panic("the row is blank")
+}
+
+test "the last day's hours go from all down to 1 and back, each in one step of undo" {
+  var screen = open_cove()
+  expect screen.last_day("{to_last_day}{right}") == "all"
+  for hours in ["6", "5", "4", "3", "2", "1", "1"] { expect screen.last_day(left) == hours }
+  for hours in ["2", "3", "4", "5", "6", "all", "all"] { expect screen.last_day(right) == hours }
+  expect screen.last_day("\rut") == "6"
+  expect screen.last_day("\ryt") == "all"
+  expect screen.press("\r{"u".repeat(12)}").contains("H0:") and screen.app.plan.value == Plan.new(4)
+  expect screen.press("u").contains("There's nothing to undo.")
+}
+
+test "the last day becomes all when the others come down to it, and all follows them" {
+  var screen = open_cove()
+  expect screen.last_day("{to_last_day}{left}{left}") == "5"
+  expect screen.last_day("{up}{left}") == "5"
+  expect screen.last_day(left) == "all"
+  expect screen.last_day("\ru{to_hours}") == "5" and screen.app.plan.terms.hours_per_day == 6
+  expect screen.last_day("{right}{right}") == "5"
+  expect screen.last_day("{left.repeat(3)}{right}{right}") == "all"
+  expect screen.app.plan.terms == Terms {}
+  expect screen.last_day("{left.repeat(6)}{down}{left}") == "all"
+  expect screen.app.plan.terms == Terms { hours_per_day: 1 }
+}
+
 test "the screen gives each worker their own days, and their stops in order" (
   seed: u16,
   terms: Terms,
