@@ -17,6 +17,10 @@ table verdict_color(verdict: Verdict) -> Color {
 }
 
 pub fn show(app: App) {
+  if app.plan.terms.short_day_hours is some(hours) {
+    ui.label("Last day: {hours.with_noun("hour", "hours")}")
+  }
+
   ui.with_size((_, rows) => workers(app, max((rows - 1) / 2, 1)))
   heading(app, none, "Unassigned", app.lists.unassigned)
 }
@@ -56,7 +60,7 @@ fn heading(app: App, owner: Size?, name: Str, buildings: [Size]) {
 }
 
 fn estimate(terms: Terms, round: Round) {
-  filled = (cells_in_time * round.load).ceil_div(terms.days * terms.day_minutes())
+  filled = (cells_in_time * round.load).ceil_div(terms.minutes_before_plane())
   style = Style { color: verdict_color(round.verdict) }
   ui.styled_text(
     [

@@ -29,13 +29,21 @@ pub spec fn counts_every_leg(hamlet: Hamlet, day: Day) -> Bool {
   day.visits.size > 0 and day.steps == loop_steps(hamlet, day.visits)
 }
 
-// Whether these visits, with the walk out and back, fit in the working hours. Nothing is rounded.
-pub spec fn fits_in_a_day(hamlet: Hamlet, terms: Terms, visits: [Size]) -> Bool {
-  spare_minutes = terms.hours_per_day * 60 - visits.size * terms.minutes_per_dwelling
+// Whether these visits, with the walk out and back, fit in so many hours. Nothing is rounded.
+spec fn fits_in(hamlet: Hamlet, terms: Terms, visits: [Size], hours: Int) -> Bool {
+  spare_minutes = hours * 60 - visits.size * terms.minutes_per_dwelling
   loop_steps(hamlet, visits) * hamlet.metres_per_square <= spare_minutes * terms.metres_per_minute
 }
 
-// Whether there's any way to make these visits, in this order, in so many working days.
+pub spec fn fits_in_a_day(hamlet: Hamlet, terms: Terms, visits: [Size]) -> Bool {
+  fits_in(hamlet, terms, visits, terms.hours_per_day)
+}
+
+pub spec fn fits_in_last_day(hamlet: Hamlet, terms: Terms, visits: [Size]) -> Bool {
+  fits_in(hamlet, terms, visits, terms.short_day_hours else terms.hours_per_day)
+}
+
+// Whether there's any way to make these visits, in this order, in so many full working days.
 pub spec fn can_finish(hamlet: Hamlet, terms: Terms, visits: [Size], days: Int) -> Bool {
   decreases visits.size
 
@@ -44,6 +52,14 @@ pub spec fn can_finish(hamlet: Hamlet, terms: Terms, visits: [Size], days: Int) 
       can_finish(hamlet, terms, visits[..cut], days - 1)
         and fits_in_a_day(hamlet, terms, visits[cut..])
     })
+}
+
+// The same in the days before the plane, of which the last may be short.
+pub spec fn can_finish_in_time(hamlet: Hamlet, terms: Terms, visits: [Size]) -> Bool {
+  any cut in 0..=visits.size {
+    can_finish(hamlet, terms, visits[..cut], terms.days - 1)
+      and fits_in_last_day(hamlet, terms, visits[cut..])
+  }
 }
 
 // The minutes for some visits and some walking, which is rounded up to a whole minute.

@@ -2,9 +2,9 @@
 part proofs/lists
 
 import ./days {
-  Day, are_full_days, are_reached, begun_at, can_finish, counts_every_leg, fits_in_a_day,
-  full_days_are_best, minutes_for, minutes_from_each_stop, schedule, time_for, time_taken,
-  time_to_next_morning, visits_in, visits_to, visits_follow_stops,
+  Day, are_full_days, are_reached, begun_at, can_finish_in_time, counts_every_leg, fits_in_a_day,
+  fits_in_last_day, full_days_are_best, minutes_for, minutes_from_each_stop, schedule, time_for,
+  time_taken, time_to_next_morning, visits_in, visits_to, visits_follow_stops,
 }
 import ./hamlet { Hamlet }
 import ./plan { Plan }
@@ -125,13 +125,15 @@ pub fn Round.of(hamlet: Hamlet, work: Work, terms: Terms, area: [Size]) -> Round
     result.days.size <= terms.days
       and every stop in area { hamlet.reaches(stop) }
       and every day in result.days { fits_in_a_day(hamlet, terms, day.visits) }
+      and (result.days.size < terms.days
+        or fits_in_last_day(hamlet, terms, result.days[terms.days - 1].visits))
       and result.days.sum(day => day.visits.size) == area.sum(stop => work.left_at(hamlet, stop))
   }
 
   // Nor is anybody told that they aren't, if there's any way to divide their list among the days.
   claim (result.verdict is :on_time)
     == (are_reached(hamlet, area)
-      and can_finish(hamlet, terms, visits_to(hamlet, work, result.stops), terms.days))
+      and can_finish_in_time(hamlet, terms, visits_to(hamlet, work, result.stops)))
 
   // The load is the time until the last day ends, and then the visits that no path leads to.
   claim result.load
@@ -152,11 +154,12 @@ pub fn Round.of(hamlet: Hamlet, work: Work, terms: Terms, area: [Size]) -> Round
   claim time_taken(hamlet, terms, result.days) == time_for(hamlet, work, terms, walked)
   claim takes_fewest_days(hamlet, work, terms, walked, cut_off_time)
   claim if result.verdict is :late {
-    takes_over(hamlet, work, terms, walked, terms.days * terms.hours_per_day * 60 - cut_off_time)
+    takes_over(hamlet, work, terms, walked, terms.time_allowed() - cut_off_time)
   }
 
-  // The figure for days never contradicts the word beside it.
-  claim (result.verdict is :late) == (result.load > terms.days * terms.hours_per_day * 60)
+  // A worker is late who needs more than the time before the plane, and not one who needs just
+  // that.
+  claim (result.verdict is :late) == (result.load > terms.time_allowed())
   claim if result.verdict is :no_path { not are_reached(hamlet, area) }
   claim if result.verdict is :long_day {
     are_reached(hamlet, area) and not all_fit(hamlet, terms, result.days)
@@ -252,8 +255,7 @@ spec fn all_fit(hamlet: Hamlet, terms: Terms, days: [Day]) -> Bool {
 
 fn verdict_on(hamlet: Hamlet, terms: Terms, days: [Day], load: Int, cut_off: [Size]) -> Verdict {
   proved require every day in days { counts_every_leg(hamlet, day) }
-  claim (result is :late)
-    == (days.size > terms.days or load > terms.days * terms.hours_per_day * 60)
+  claim (result is :late) == (days.size > terms.days or load > terms.time_allowed())
   claim if result is not :late {
     (result is :on_time) == (cut_off.size == 0 and all_fit(hamlet, terms, days))
   }
@@ -261,7 +263,7 @@ fn verdict_on(hamlet: Hamlet, terms: Terms, days: [Day], load: Int, cut_off: [Si
   claim if result is :no_path { cut_off.size > 0 }
   claim if result is :long_day { cut_off.size == 0 }
 
-  if days.size > terms.days or load > terms.days * terms.day_minutes() { return :late }
+  if days.size > terms.days or load > terms.minutes_before_plane() { return :late }
   if not cut_off.is_empty() { return :no_path }
   for day in days {
     if day.minutes(hamlet, terms) > terms.day_minutes() { return :long_day }

@@ -32,6 +32,14 @@ test "a load that exactly fills the days is on time, and a little more isn't" {
   expect estimate(terms, []) == (0, :on_time)
 }
 
+test "so is one that exactly fills a short last day, whose load is still in full days" {
+  terms = Terms { days: 2, hours_per_day: 2, short_day_hours: 1, minutes_per_dwelling: 40 }
+  expect estimate(terms, [1]) == (120 + 40 + 20, :on_time)
+  expect estimate(Terms { ..terms, minutes_per_dwelling: 41 }, [1]) == (120 + 41 + 20, :late)
+  expect estimate(Terms { ..terms, minutes_per_dwelling: 41, days: 3 }, [1]).1 is :on_time
+  expect estimate(Terms { ..terms, days: 1 }, []) == (0, :on_time)
+}
+
 test "a building with no path comes last, and its area is never on time" {
   round = Round.of(drawn(cove), Work.new(3), Terms {}, [2, 1])
   expect round.stops == [1, 2] and round.metres(drawn(cove)) == 1000
@@ -44,17 +52,26 @@ test "a day that's too long is flagged, even with days to spare" {
     == (140, :long_day)
 }
 
-// The whole days that a list takes in this order, with the visits that have no path at its end.
-fn days_needed(hamlet: Hamlet, work: Work, terms: Terms, order: [Size], cut_off: [Size]) -> Int {
+// The minutes that a list takes in this order, with the visits that have no path at its end.
+fn time_needed(hamlet: Hamlet, work: Work, terms: Terms, order: [Size], cut_off: [Size]) -> Int {
   var morning = 0, evening = 0
   for day in schedule(hamlet, work, terms, order) {
     evening = morning + day.minutes(hamlet, terms)
     morning = max(evening, morning + terms.day_minutes())
   }
 
-  (
-    evening + cut_off.sum(stop => plainly_left(hamlet, work, stop)) * terms.minutes_per_dwelling
-  ).ceil_div(terms.day_minutes())
+  evening + cut_off.sum(stop => plainly_left(hamlet, work, stop)) * terms.minutes_per_dwelling
+}
+
+fn days_needed(hamlet: Hamlet, work: Work, terms: Terms, order: [Size], cut_off: [Size]) -> Int {
+  time_needed(hamlet, work, terms, order, cut_off).ceil_div(terms.day_minutes())
+}
+
+// From the words in NOTES.md, a day at a time.
+fn is_plainly_late(terms: Terms, load: Int) -> Bool {
+  var left = load
+  for _ in 1..terms.days { left -= terms.hours_per_day * 60 }
+  left > (terms.short_day_hours else terms.hours_per_day) * 60
 }
 
 // Every way to go round a loop, from any stop and in either direction.
@@ -79,7 +96,9 @@ fn expect_fewest_days(hamlet: Hamlet, work: Work, terms: Terms, area: [Size]) ->
   fewest = ways_round(order).map(way => days_needed(hamlet, work, terms, way, cut_off)).min()
     else panic("there's always one")
   expect round.load.ceil_div(terms.day_minutes()) == fewest
-  expect (round.verdict is :late) == (fewest > terms.days)
+  expect (round.verdict is :late)
+    == is_plainly_late(terms, time_needed(hamlet, work, terms, order, cut_off))
+  if terms.short_day_hours is none { expect (round.verdict is :late) == (fewest > terms.days) }
 
   shortest = walking_order(hamlet, area.filter(stop => hamlet.has_path_to(stop)))
   expect ways_round(shortest).has(order)

@@ -59,6 +59,20 @@ fn Terms.last_day_hours(self) -> Hours { @short_day_hours else @hours_per_day }
 
 pub fn Terms.day_minutes(self) -> Int { @hours_per_day * 60 }
 
+pub fn Terms.minutes_before_plane(self) -> Int {
+  claim result == @time_allowed()
+
+  (@days - 1) * @day_minutes() + @last_day_hours() * 60
+}
+
+// The time before the plane, for claims to use: the earlier days in full, and then the last.
+pub spec fn Terms.time_allowed(self) -> Int {
+  match @short_day_hours {
+    some(hours) => ((@days - 1) * @hours_per_day + hours) * 60
+    none => @days * @hours_per_day * 60
+  }
+}
+
 pub fn Terms.whole_days(self, minutes: Int) -> Int {
   claim result == minutes.ceil_div(@hours_per_day * 60)
 
@@ -74,7 +88,7 @@ fn Terms.tenths_of_a_day(self, minutes: Int) -> Int {
   // It rounds up, and by less than a tenth.
   claim (result - 1) * @hours_per_day * 6 < minutes <= result * @hours_per_day * 6
 
-  // So a load that's over the days allowed never reads as equal to them.
+  // So a load that's over the days allowed, counted in full, never reads as equal to them.
   claim (result > 10 * @days) == (minutes > @days * @hours_per_day * 60)
 
   (10 * minutes).ceil_div(@day_minutes())

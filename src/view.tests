@@ -538,6 +538,74 @@ test "the last day becomes all when the others come down to it, and all follows 
   expect screen.app.plan.terms == Terms { hours_per_day: 1 }
 }
 
+// The cabin's cove, with so many days, of which the last has so many hours.
+fn open_short_cove(letters: Str, days: Int, hours: Int) -> Screen {
+  var screen = open_cabin_cove(letters)
+  _ = screen.press("t{right.repeat(days - 1)}{down}{down}{left.repeat(7 - hours)}\r")
+  screen
+}
+
+test "a worker is late who needs more than the earlier days and the last day's hours" {
+  var screen = open_short_cove("AAABB", 2, 2)
+  screen.expect_figures("Ana", 25, "1.3 days  on time")
+  expect screen.press("{to_last_day}{left}\r").contains("Last day: 1 hour ")
+  screen.expect_figures("Ana", 25, "1.3 days  late")
+  expect screen.press("u").contains("Last day: 2 hours")
+  screen.expect_figures("Ana", 25, "1.3 days  on time")
+}
+
+test "visits that have no path need their time on a short day too" {
+  open_short_cove("AAABB", 1, 1).expect_figures("Ben", 3, "0.2 days  late")
+  open_short_cove("AAABB", 1, 2).expect_figures("Ben", 3, "0.2 days  no path")
+}
+
+test "needing exactly a short day isn't late, and fills the bar up to its mark" {
+  var screen = open_short_cove("AAAB.", 1, 1)
+  _ = screen.press("{to_last_day}{down}{right.repeat(6)}\r")
+  expect screen.app.lists.rounds[1].load == 60
+  screen.expect_figures("Ben", 2, "▆▆▆▆▆▆▆▆│   0.2 days  on time")
+  _ = screen.press("{to_last_day}{down}{right}\r")
+  screen.expect_figures("Ben", 2, "▆▆▆▆▆▆▆▆│▆  0.2 days  late")
+}
+
+test "the short day stays the last, when a day is ended or added" {
+  var screen = open_short_cove("AAABB", 2, 2)
+  text = screen.press("m \x1be")
+  expect text.contains("Day 2, plane in 1 day ") and text.contains("Last day: 2 hours")
+  screen.expect_figures("Ana", 15, "0.8 days  late")
+  expect screen.press("t{right}\r").contains("Last day: 2 hours")
+  screen.expect_figures("Ana", 15, "0.8 days  on time")
+}
+
+test "suggestions still ease the heaviest load, and a day with all its hours isn't called short" {
+  var screen = open_short_cove("AAABB", 1, 6)
+  for (keys, building) in [("s", "H3"), ("\r", "H2")] {
+    text = screen.press(keys)
+    expect text.contains("Last day: 6 hours")
+    best = text.lines().first_where(row => row.contains(" gives ")) else panic("there's none")
+    expect best.contains("gives Ben") and best.contains("days): {building}  ")
+  }
+
+  _ = screen.press("\r\x1b")
+  screen.expect_figures("Ana", 10, "0.5 days  on time")
+  screen.expect_figures("Ben", 18, "0.9 days  late")
+  expect screen.last_day("{to_last_day}{right}") == "all"
+  before = copy screen.app.plan.value
+  expect screen.last_day(right) == "all" and screen.app.plan.value == before
+  expect not screen.press("\r").contains("Last day")
+  screen.expect_figures("Ben", 18, "0.9 days  no path")
+}
+
+test "the line for a short day leaves room for the rest of a large crew's panel" {
+  var screen = open_short_cove("AAABB", 1, 6)
+  screen.session.resize((80, each(23, 24)))
+  for number in 3..=30 { _ = screen.press("nWorker {number}\r") }
+  text = screen.press("A")
+  for part in ["Last day: 6 hours", "▸A  Ana", "of 30, tab for more", "Unassigned"] {
+    expect text.contains(part)
+  }
+}
+
 test "the screen gives each worker their own days, and their stops in order" (
   seed: u16,
   terms: Terms,
