@@ -147,7 +147,7 @@ pub fn Round.of(hamlet: Hamlet, work: Work, terms: Terms, area: [Size]) -> Round
     >= result.days.sum(day => day.steps) * hamlet.metres_per_square
 
   // Those that have a path come first. Begun at any of them, and walked in either direction, the
-  // list wouldn't take a day less. So nobody is late who'd be in time that way.
+  // list wouldn't take a day less, and nobody is late who'd be in time that way.
   spec walked = result.stops.filter(stop => hamlet.reaches(stop))
   spec cut_off_time = result.load - time_for(hamlet, work, terms, walked)
   claim result.stops == walked + area.filter(stop => not hamlet.reaches(stop))
@@ -168,7 +168,7 @@ pub fn Round.of(hamlet: Hamlet, work: Work, terms: Terms, area: [Size]) -> Round
   cut_off = area.filter(building => not hamlet.has_path_to(building))
   cut_off_minutes = work.left_in(hamlet, cut_off) * terms.minutes_per_dwelling
   shortest = walking_order(hamlet, area.filter(building => hamlet.has_path_to(building)))
-  order = in_fewest_days(hamlet, work, terms, shortest, cut_off_minutes)
+  order = with_best_start(hamlet, work, terms, shortest, cut_off_minutes)
   prove cut_off == area.filter(stop => not hamlet.reaches(stop))
   proof parts_make_the_area(hamlet, work, area, order, cut_off)
   prove cut_off.is_empty() == are_reached(hamlet, area)
@@ -178,7 +178,6 @@ pub fn Round.of(hamlet: Hamlet, work: Work, terms: Terms, area: [Size]) -> Round
   load = minutes_until_done(hamlet, terms, days) + cut_off_minutes
   proof time_covers_the_work(hamlet, terms, days)
   proof fitting_days_take_no_longer(hamlet, terms, days)
-  proof late_from_every_stop(hamlet, work, terms, order, cut_off_minutes)
   verdict = verdict_on(hamlet, terms, days, load, cut_off)
   Round { stops: order + cut_off, days, load, verdict }
 }
@@ -213,23 +212,43 @@ spec fn takes_fewest_days(
   )
 }
 
+// Whether a loop takes no longer than this, unless every way round it does.
+spec fn fits_if_any_way_does(
+  hamlet: Hamlet,
+  work: Work,
+  terms: Terms,
+  order: [Size],
+  minutes: Int,
+) -> Bool {
+  time_for(hamlet, work, terms, order) <= minutes or takes_over(hamlet, work, terms, order, minutes)
+}
+
 // When the last of the whole days begins, for a load of so many minutes.
 spec fn last_morning(terms: Terms, load: Int) -> Int {
   (load - 1).floor_div(terms.hours_per_day * 60) * terms.hours_per_day * 60
 }
 
 // Where the days end depends on where a loop begins. This returns the quickest way round it, if
-// that saves a whole day once the `extra` minutes are added, and otherwise leaves it as it is.
-fn in_fewest_days(
+// that saves a whole day or catches the plane once the `extra` minutes are added, and otherwise
+// leaves it as it is.
+fn with_best_start(
   hamlet: Hamlet,
   work: Work,
   terms: Terms,
   order: [Size],
   extra: Int,
 ) -> List<Size> {
+  spec time_left = terms.time_allowed() - extra
   claim is_permutation(result, order)
   claim takes_fewest_days(hamlet, work, terms, result, extra)
-  claim if takes_fewest_days(hamlet, work, terms, order, extra) { result == order }
+  claim fits_if_any_way_does(hamlet, work, terms, result, time_left)
+
+  // Unless the last day is short, only a whole day is reason to change it.
+  claim if takes_fewest_days(hamlet, work, terms, order, extra)
+      and (terms.short_day_hours is none
+        or fits_if_any_way_does(hamlet, work, terms, order, time_left)) {
+    result == order
+  }
 
   backward = order.reversed()
   minutes = minutes_from_each_stop(hamlet, work, terms, order)
@@ -237,11 +256,13 @@ fn in_fewest_days(
   best = minutes.find_min_by(each => each) else return []
   proof least_is_quickest(hamlet, work, terms, order, minutes, best)
   proof quickest_takes_fewest_days(hamlet, work, terms, order, extra, minutes[best])
-  if terms.whole_days(minutes[best] + extra) == terms.whole_days(minutes[0] + extra) {
-    return order
-  }
+  proof late_from_every_stop(hamlet, work, terms, order, extra)
+  (least, usual) = (minutes[best] + extra, minutes[0] + extra)
+  saves_a_day = terms.whole_days(least) != terms.whole_days(usual)
+  catches_the_plane = least <= terms.minutes_before_plane() < usual
+  if not saves_a_day and not catches_the_plane { return order }
 
-  prove not takes_fewest_days(hamlet, work, terms, order, extra)
+  prove if saves_a_day { not takes_fewest_days(hamlet, work, terms, order, extra) }
   (way, start) = if best < order.size { (order, best) } else { (backward[..], best - order.size) }
   prove minutes[best] == time_for(hamlet, work, terms, begun_at(way, start))
   proof same_ways_round(hamlet, work, terms, order, way, start, minutes[best] - 1)

@@ -96,13 +96,17 @@ fn expect_fewest_days(hamlet: Hamlet, work: Work, terms: Terms, area: [Size]) ->
   fewest = ways_round(order).map(way => days_needed(hamlet, work, terms, way, cut_off)).min()
     else panic("there's always one")
   expect round.load.ceil_div(terms.day_minutes()) == fewest
-  expect (round.verdict is :late)
-    == is_plainly_late(terms, time_needed(hamlet, work, terms, order, cut_off))
+  is_late = ways_round(order)
+    .all(way => is_plainly_late(terms, time_needed(hamlet, work, terms, way, cut_off)))
+  expect round.load == time_needed(hamlet, work, terms, order, cut_off)
+  expect (round.verdict is :late) == is_late
   if terms.short_day_hours is none { expect (round.verdict is :late) == (fewest > terms.days) }
 
   shortest = walking_order(hamlet, area.filter(stop => hamlet.has_path_to(stop)))
   expect ways_round(shortest).has(order)
-  expect (order == shortest) == (days_needed(hamlet, work, terms, shortest, cut_off) == fewest)
+  is_as_good = days_needed(hamlet, work, terms, shortest, cut_off) == fewest
+    and is_plainly_late(terms, time_needed(hamlet, work, terms, shortest, cut_off)) == is_late
+  expect (order == shortest) == is_as_good
   order != shortest
 }
 
@@ -115,7 +119,7 @@ fn seeded_area(seed: u16) -> (Hamlet, List<Size>) {
   (hamlet, area)
 }
 
-test "a list takes the fewest days of any way round its loop, and changes only to save one" (
+test "a list takes the fewest days of any way round its loop, and changes only to save one or be in time" (
   seed: u16,
   terms: Terms,
 ) {
@@ -145,4 +149,28 @@ test "so does one whose days are short, and half spent on foot" {
   }
 
   expect changed >= 30
+}
+
+// The plane comes on the day that the list ends, so a few minutes can make its worker late.
+test "nobody is late whose loop would fit in a short last day, if it began elsewhere" {
+  var rescued = 0
+  for seed in 0..150 {
+    (hamlet, area) = seeded_area(u16(seed))
+    work = nothing_done(hamlet)
+    var terms = Terms {
+      hours_per_day: 3 + seed % 3,
+      minutes_per_dwelling: 5 + seed % 17,
+      metres_per_minute: 10 + seed % 21,
+    }
+
+    usual = Round.of(hamlet, work, terms, area)
+    terms.days = max(terms.whole_days(usual.load), 1)
+    for hours in 1..terms.hours_per_day {
+      terms.short_day_hours = hours
+      _ = expect_fewest_days(hamlet, work, terms, area)
+      if Round.of(hamlet, work, terms, area).stops != usual.stops { rescued += 1 }
+    }
+  }
+
+  expect rescued >= 15
 }

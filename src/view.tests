@@ -158,6 +158,21 @@ test "a worker is on time whose loop fits if it's begun at another stop" {
   expect screen.press("v").contains("1 Camp")
 }
 
+test "so is one whose loop then fits in a short last day, though that saves no whole day" {
+  (hours, figure, first) = each(
+    (6, "1.9 days  on time", "1 East"),
+    (5, "1.6 days  on time", "1 Camp"),
+    (4, "1.6 days  on time", "1 Camp"),
+    (3, "1.9 days  late", "1 East"),
+  )
+
+  var plan = painted("AAA")
+  plan.terms = Terms { days: 2, short_day_hours: hours, minutes_per_dwelling: 15 }
+  var screen = Screen.new(App.new(parsed(ring), plan))
+  expect screen.press("").contains(figure)
+  expect screen.press("v").contains(first)
+}
+
 test "a hundred days or more leave room for the verdict" {
   var plan = painted("A")
   plan.terms = Terms { days: 366, hours_per_day: 1, minutes_per_dwelling: 720 }

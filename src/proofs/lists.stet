@@ -124,13 +124,14 @@ spec fn wrapped(at: Int, size: Int) -> Int {
   if at < size { at } else { at - size }
 }
 
+// If every day is full, the plane comes between two of them.
 proof fn late_from_every_stop(hamlet: Hamlet, work: Work, terms: Terms, order: [Size], extra: Int) {
   spec allowed = terms.days * terms.hours_per_day * 60
   spec load = time_for(hamlet, work, terms, order) + extra
 
-  require takes_fewest_days(hamlet, work, terms, order, extra)
-
-  claim if load > allowed { takes_over(hamlet, work, terms, order, allowed - extra) }
+  claim if load > allowed and takes_fewest_days(hamlet, work, terms, order, extra) {
+    takes_over(hamlet, work, terms, order, allowed - extra)
+  }
 
   prove if load > allowed { last_morning(terms, load) >= allowed }
 }
