@@ -185,7 +185,7 @@ test "a building that's mistyped on the map is its worker's again once that's pu
 test "a building with no dwellings follows its worker's letter, and is forgotten with that worker"
     with scenarios {
   scenarios.run(main, autostart: false, () => {
-    (dropped, left, h1, h2) = each(
+    (dropped, stays, h1, h2) = each(
       ("A", "A  Ben           17 dwellings", "unassigned", "Ben"),
       ("B", "A  Ana           10 dwellings", "Ana", "unassigned"),
     )
@@ -198,12 +198,13 @@ test "a building with no dwellings follows its worker's letter, and is forgotten
 
     write_file("cove.txt", cabin_cove)
     second = open_cove()
-    for part in [left, "H1: 10 dwellings, {h1}"] { press(second, "", part) }
+    for part in [stays, "H1: 10 dwellings, {h1}"] { press(second, "", part) }
     press(second, ".", "H2: 10 dwellings, {h2}")
   })
 }
 
 const right = "\x1b[C"
+const left = "\x1b[D"
 const down = "\x1b[B"
 
 fn expect_shown(program: HostProcess, parts: [Str]) {
@@ -257,6 +258,50 @@ test "so is the day" with scenarios {
     ])
     press(second, "v", "8 of 10 day 2")
     press(second, "", "5 days 2-3")
+  })
+}
+
+test "so is a short last day, which stays the last" with scenarios {
+  scenarios.run(main, autostart: false, () => {
+    paint_cabin_cove(" . . ", ". . ")
+    first = open_cove()
+    press(first, "t{right}{down}{down}{left.repeat(6)}\r", "Last day: 1 hour")
+    quit(first)
+
+    second = open_cove()
+    expect_shown(second, ["Plane in 2 days", "Last day: 1 hour", "1.3 days  late"])
+    expect_printed(second, ["of 1 day and 1 hour, late", "of the 1 day and 1 hour before"])
+    press(second, "t{down}{down}{right}\rm \x1be", "Day 2, plane in 1 day")
+    quit(second)
+
+    third = open_cove()
+    expect_shown(third, ["Last day: 2 hours", "0.8 days  late"])
+    press(third, "t{right}\r", "0.8 days  on time")
+    expect_printed(third, ["0.8 days of the 1 day and 2 hours before"])
+  })
+}
+
+test "a plan from before the last day could be short opens with all, and prints as it did"
+    with scenarios {
+  scenarios.run(main, autostart: false, () => {
+    write_file("cove.txt", cabin_cove)
+    write_file(
+      "work/plan.json",
+      `{"hamlet": "Cove", "terms": {"days": 2, "hours_per_day": 7, "minutes_per_dwelling": 20,`
+        + `"metres_per_minute": 50}, "today": 1, "workers": [{"name": "Ana", "buildings":`
+        + `["H1", "H2", "H3"]}, {"name": "Ben", "buildings": ["H4", "Cabin"]}], "done": {}}`,
+    )
+
+    program = open_cove()
+    expect_shown(program, ["Plane in 2 days", "1.3 days  on time"])
+    expect not screen(program).contains("Last day")
+    expect_printed(program, [
+      "<td>1.3 of 2, on time</td>",
+      "<td>0.2 of 2, no path</td>",
+      "take about 1.3 of the 2 days before the plane.",
+      "take about 0.2 of the 2 days before the plane.",
+    ])
+    press(program, "t", "Working hours on the last day  all")
   })
 }
 

@@ -7,6 +7,7 @@ import ./lists { Lists, Round, Verdict, are_lists_of, is_round_of }
 import ./paper_map
 import ./plan { Plan, letter }
 import ./sheet { Sheet }
+import ./terms { Terms }
 
 const style: Html = embed "printout.html"
 
@@ -57,7 +58,8 @@ fn overview(hamlet: Hamlet, plan: Plan, lists: Lists) -> Html {
     }
 
     dwellings = plan.work.left_in(hamlet, round.stops)
-    days = "{plan.terms.in_days(round.load)} of {plan.terms.days}, {round.verdict.words}"
+    allowed = plan.terms.days_and_hours() else "{plan.terms.days}"
+    days = "{load_text(plan.terms, round)} of {allowed}, {round.verdict.words}"
     rows.push(
       "<tr><td>{letter(worker)}</td><td>{plan.workers[worker]}</td>{done}<td>{dwellings}</td><td>{days}</td></tr>\n"
     )
@@ -85,15 +87,21 @@ fn worker_page(hamlet: Hamlet, plan: Plan, worker: Size, round: Round) -> Html {
   for index, stop in round.stops { labels[hamlet.buildings[stop].square] = "{index + 1}" }
 
   dwellings = plan.work.left_in(hamlet, round.stops).with_noun("dwelling", "dwellings")
-  days = plan.terms.days.with_noun("day", "days")
+  allowed = plan.terms.days_and_hours() else plan.terms.days.with_noun("day", "days")
   """
     <section><h1>{plan.workers[worker]}: area {letter(worker)} of {hamlet.name}</h1>
-    <p>{dwellings} and {round.metres(hamlet).with_commas()} m on foot take about {plan.terms.in_days(round.load)} of the {days} before the plane. {explanation(round.verdict)}</p>
+    <p>{dwellings} and {round.metres(hamlet).with_commas()} m on foot take about {load_text(plan.terms, round)} of the {allowed} before the plane. {explanation(round.verdict)}</p>
     {paper_map.draw(hamlet, labels, sheet.trail)}
     <p>Each day starts and ends at @. Your paths are the dark ones, and north is up.</p>
     {visiting_list(hamlet, sheet)}</section>
 
     """
+}
+
+// Beside a time that has hours, a load needs its own unit, or it would read as "0.2 of 2 hours".
+fn load_text(terms: Terms, round: Round) -> Text {
+  days = terms.in_days(round.load)
+  if terms.short_day_hours is none { days } else { "{days} days" }
 }
 
 // Each dwelling that's left gets a box to tick.

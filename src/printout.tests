@@ -4,7 +4,6 @@ import ./helpers {
   cabin_cove, drawn, painted, parsed, plainly_left, ring, seeded_drawing, seeded_plan, seeded_work,
   tern_inlet, with_done, worked_plan,
 }
-import ./terms { Terms }
 
 // Returns the crew leader's page, and then each worker's.
 fn printed(hamlet: Hamlet, plan: Plan) -> List<Text> {
@@ -82,6 +81,28 @@ test "a page counts its days from today" {
   expect days == ["day 2", "day 2", "days 2-3"]
 }
 
+test "with a short last day, each page has the real time before the plane" {
+  (days, hours, time, anas_verdict, bens_verdict) = each(
+    (3, 1, "2 days and 1 hour", "on time", "no path"),
+    (2, 2, "1 day and 2 hours", "on time", "no path"),
+    (2, 1, "1 day and 1 hour", "late", "no path"),
+    (1, 2, "2 hours", "late", "no path"),
+    (1, 1, "1 hour", "late", "late"),
+  )
+
+  var plan = painted("AAABB")
+  plan.terms = Terms { days, short_day_hours: hours }
+  [leaders, anas, bens] = printed(parsed(cabin_cove), plan) else panic("there should be three")
+  expect leaders.contains("<td>1.3 days of {time}, {anas_verdict}</td>")
+  expect leaders.contains("<td>0.2 days of {time}, {bens_verdict}</td>")
+  expect anas.contains("take about 1.3 days of the {time} before the plane.")
+  expect bens.contains("take about 0.2 days of the {time} before the plane.")
+  expect anas.contains("That&#39;s more than there&#39;s time for.") == (anas_verdict == "late")
+
+  // A list's days are still full ones.
+  expect listed(anas).map(row => Text(row.split('|').list()[3])) == ["day 1", "day 1", "day 2"]
+}
+
 test "a name is never read as markup" {
   var plan = Plan.new(1)
   plan.add_worker("<b>Ada & Bo")
@@ -128,6 +149,20 @@ test "once work is done, each building is still printed once, with a box for eac
   expect names.sorted() == cove.buildings.map(building => copy building.name).sorted()
 }
 
+// Returns the time before the plane, as the crew leader's table has it, and as a worker's page
+// does.
+fn time_in_words(terms: Terms) -> (Text, Text) {
+  hours = terms.short_day_hours else return ("{terms.days}", terms.days.with_noun("day", "days"))
+  earlier: Text = match terms.days {
+    1 => ""
+    2 => "1 day and "
+    else => "{terms.days - 1} days and "
+  }
+
+  time = "{earlier}{hours} hour{if hours > 1 { "s" } else { "" }}"
+  (time, time)
+}
+
 test "each page has its worker's name and days, and their stops in order with the day of each" (
   seed: u16,
   terms: Terms,
@@ -139,11 +174,13 @@ test "each page has its worker's name and days, and their stops in order with th
   for worker, name in plan.workers {
     page = sections[worker + 1]
     round = Round.of(cove, plan.work, terms, plan.area(worker))
-    days = "{terms.in_days(round.load)} of"
+    unit = if terms.short_day_hours is none { "" } else { " days" }
+    days = "{terms.in_days(round.load)}{unit} of"
+    (in_table, in_sentence) = time_in_words(terms)
     expect page.starts_with("<h1>{name}:")
-      and page.contains("take about {days} the {terms.days} day")
+      and page.contains("take about {days} the {in_sentence} before")
     expect sections[0].contains(
-      "<td>{name}</td><td>{cove.dwellings_in(round.stops)}</td><td>{days} {terms.days}, {round.verdict.words}</td>"
+      "<td>{name}</td><td>{cove.dwellings_in(round.stops)}</td><td>{days} {in_table}, {round.verdict.words}</td>"
     )
     for at, stop in round.stops {
       building = cove.buildings[stop]

@@ -84,6 +84,12 @@ pub fn Terms.in_days(self, minutes: Int) -> Text {
   "{tenths / 10}.{tenths % 10}"
 }
 
+// Returns a text such as "1 day and 2 hours", or none if the last day isn't short.
+pub fn Terms.days_and_hours(self) -> Text? {
+  hours = (try @short_day_hours).with_noun("hour", "hours")
+  if @days == 1 { hours } else { "{(@days - 1).with_noun("day", "days")} and {hours}" }
+}
+
 fn Terms.tenths_of_a_day(self, minutes: Int) -> Int {
   // It rounds up, and by less than a tenth.
   claim (result - 1) * @hours_per_day * 6 < minutes <= result * @hours_per_day * 6
