@@ -101,6 +101,13 @@ pub spec fn are_full_days(hamlet: Hamlet, terms: Terms, days: [Day]) -> Bool {
   }
 }
 
+// Whether these days are over before the plane, each within its own hours.
+pub spec fn are_in_time(hamlet: Hamlet, terms: Terms, days: [Day]) -> Bool {
+  days.size <= terms.days
+    and every day in days { fits_in_a_day(hamlet, terms, day.visits) }
+    and if days.size == terms.days { fits_in_last_day(hamlet, terms, days[days.size - 1].visits) }
+}
+
 // What's left over at the end of a day is lost, so each but the last counts in full.
 pub spec fn time_taken(hamlet: Hamlet, terms: Terms, days: [Day]) -> Int {
   last = days.last() else return 0

@@ -2,9 +2,9 @@
 part proofs/lists
 
 import ./days {
-  Day, are_full_days, are_reached, begun_at, can_finish_in_time, counts_every_leg, fits_in_a_day,
-  fits_in_last_day, full_days_are_best, minutes_for, minutes_from_each_stop, schedule, time_for,
-  time_taken, time_to_next_morning, visits_in, visits_to, visits_follow_stops,
+  Day, are_full_days, are_in_time, are_reached, begun_at, can_finish_in_time, counts_every_leg,
+  fits_in_a_day, fits_in_last_day, full_days_are_in_time, minutes_for, minutes_from_each_stop,
+  schedule, time_for, time_taken, time_to_next_morning, visits_in, visits_to, visits_follow_stops,
 }
 import ./hamlet { Hamlet }
 import ./plan { Plan }
@@ -122,11 +122,8 @@ pub fn Round.of(hamlet: Hamlet, work: Work, terms: Terms, area: [Size]) -> Round
 
   // Nobody is told that they're on time whose visits and walking don't fit before the plane.
   claim if result.verdict is :on_time {
-    result.days.size <= terms.days
+    are_in_time(hamlet, terms, result.days)
       and every stop in area { hamlet.reaches(stop) }
-      and every day in result.days { fits_in_a_day(hamlet, terms, day.visits) }
-      and (result.days.size < terms.days
-        or fits_in_last_day(hamlet, terms, result.days[terms.days - 1].visits))
       and result.days.sum(day => day.visits.size) == area.sum(stop => work.left_at(hamlet, stop))
   }
 
@@ -174,10 +171,10 @@ pub fn Round.of(hamlet: Hamlet, work: Work, terms: Terms, area: [Size]) -> Round
   prove cut_off.is_empty() == are_reached(hamlet, area)
   days = schedule(hamlet, work, terms, order)
   proof visits_follow_stops(hamlet, work, order)
-  proof full_days_are_best(hamlet, terms, days, terms.days)
+  proof full_days_are_in_time(hamlet, terms, days)
   load = minutes_until_done(hamlet, terms, days) + cut_off_minutes
   proof time_covers_the_work(hamlet, terms, days)
-  proof fitting_days_take_no_longer(hamlet, terms, days)
+  proof load_tells_if_in_time(hamlet, terms, days)
   verdict = verdict_on(hamlet, terms, days, load, cut_off)
   Round { stops: order + cut_off, days, load, verdict }
 }

@@ -135,8 +135,11 @@ pub fn Plan.end_day(edit self) -> Bool {
   claim result == (old @terms.days > 1)
   claim @today == old @today + if result { 1 } else { 0 }
 
-  // The plane comes on the same day as before.
+  // The plane comes on the same day as before, and at the same hour: it's a full day that has gone.
   claim @today + @terms.days == old @today + old @terms.days
+  claim @terms.short_day_hours == old @terms.short_day_hours
+  claim @terms.time_allowed()
+    == (old @terms).time_allowed() - if result { @terms.hours_per_day * 60 } else { 0 }
   claim @owners == old @owners
 
   if @terms.days == 1 { return false }

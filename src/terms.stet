@@ -38,6 +38,16 @@ pub fn Terms.shown(self, term: Term) -> Text {
 // Does nothing if that would take the term out of its range. A last day that's no shorter than the
 // others becomes "all".
 pub fn Terms.adjust(edit self, term: Term, by: Int) {
+  // The last day's hours change by their own row, or when the other days come down to them.
+  claim if term is not :last_day {
+    @short_day_hours
+      == if old @short_day_hours is some(hours) and hours < @hours_per_day { hours } else { none }
+  }
+
+  claim if term is :last_day {
+    self == Terms { ..old self, short_day_hours: @short_day_hours }
+  }
+
   value = @get(term) + by
   match term {
     :days => @days = Days.of(value) else return

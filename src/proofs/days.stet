@@ -1,7 +1,68 @@
 // Why filling each day in turn finishes in time whenever any other division of the visits would.
 part of days
 
-pub proof fn full_days_are_best(hamlet: Hamlet, terms: Terms, days: [Day], allowed: Int) {
+pub proof fn full_days_are_in_time(hamlet: Hamlet, terms: Terms, days: [Day]) {
+  require are_full_days(hamlet, terms, days), are_reached(hamlet, visits_in(days))
+  claim can_finish_in_time(hamlet, terms, visits_in(days)) == are_in_time(hamlet, terms, days)
+
+  visits = visits_in(days)
+  full_days_are_best(hamlet, terms, days, terms.days)
+  full_days_are_best(hamlet, terms, days, terms.days - 1)
+  if are_in_time(hamlet, terms, days) {
+    if days.size < terms.days {
+      prove visits[..visits.size] == visits
+        and fits_in_last_day(hamlet, terms, visits[visits.size..])
+    } else {
+      earlier = days[..days.size - 1]
+      fitting_days_finish(hamlet, terms, earlier, terms.days - 1)
+      cut = visits_in(earlier).size
+      prove visits[..cut] == visits_in(earlier) and visits[cut..] == days[days.size - 1].visits
+    }
+  } else {
+    prove every cut in 0..=visits.size {
+      if can_finish(hamlet, terms, visits[..cut], terms.days - 1) {
+        not fits_in_last_day(hamlet, terms, visits[cut..])
+      }
+    } by {
+      if fits_in_last_day(hamlet, terms, visits[cut..]) {
+        least_is_left_for_last(hamlet, terms, days, cut)
+      }
+    }
+  }
+}
+
+// Any other division leaves at least as much for the last day as full days do.
+proof fn least_is_left_for_last(hamlet: Hamlet, terms: Terms, days: [Day], cut: Int) {
+  spec visits = visits_in(days)
+
+  require are_full_days(hamlet, terms, days), are_reached(hamlet, visits), 0 <= cut <= visits.size
+  require can_finish(hamlet, terms, visits[..cut], terms.days - 1)
+  require fits_in_last_day(hamlet, terms, visits[cut..])
+
+  claim are_in_time(hamlet, terms, days)
+
+  if cut == visits.size {
+    prove visits[..cut] == visits
+    full_days_are_best(hamlet, terms, days, terms.days - 1)
+  } else {
+    prove fits_in_a_day(hamlet, terms, visits[cut..])
+    prove can_finish(hamlet, terms, visits, terms.days)
+    full_days_are_best(hamlet, terms, days, terms.days)
+    if days.size == terms.days {
+      last = days.size - 1
+      start = start_of(days, last)
+      lies_at(days, last)
+      if start < cut {
+        none_is_ahead(hamlet, terms, days, last, cut, terms.days - 1)
+      }
+
+      prove visits[cut..][start - cut..visits.size - cut] == days[last].visits
+      part_is_no_longer(hamlet, visits[cut..], start - cut, visits.size - cut)
+    }
+  }
+}
+
+proof fn full_days_are_best(hamlet: Hamlet, terms: Terms, days: [Day], allowed: Int) {
   require allowed >= 0, are_full_days(hamlet, terms, days), are_reached(hamlet, visits_in(days))
   claim can_finish(hamlet, terms, visits_in(days), allowed)
     == (days.size <= allowed and every day in days { fits_in_a_day(hamlet, terms, day.visits) })

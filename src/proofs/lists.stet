@@ -45,6 +45,38 @@ proof fn fitting_days_take_no_longer(hamlet: Hamlet, terms: Terms, days: [Day]) 
   }
 }
 
+proof fn load_tells_if_in_time(hamlet: Hamlet, terms: Terms, days: [Day]) {
+  spec load = time_taken(hamlet, terms, days)
+
+  require every day in days { counts_every_leg(hamlet, day) }
+
+  claim if days.size > terms.days { load > terms.time_allowed() }
+  claim are_in_time(hamlet, terms, days)
+    == (all_fit(hamlet, terms, days) and load <= terms.time_allowed())
+
+  time_covers_the_work(hamlet, terms, days)
+  fitting_days_take_no_longer(hamlet, terms, days)
+  if days.last() is some(last) and all_fit(hamlet, terms, days) {
+    fitting_days_take_no_longer(hamlet, terms, days[..days.size - 1])
+    minutes = minutes_for(hamlet, terms, last.visits.size, last.steps)
+    prove load == (days.size - 1) * terms.hours_per_day * 60 + minutes
+    rounding_keeps_the_fit(hamlet, terms, last)
+    if days.size < terms.days {
+      prove days.size * terms.hours_per_day <= (terms.days - 1) * terms.hours_per_day
+    }
+  }
+}
+
+proof fn rounding_keeps_the_fit(hamlet: Hamlet, terms: Terms, day: Day) {
+  spec minutes = minutes_for(hamlet, terms, day.visits.size, day.steps)
+
+  require counts_every_leg(hamlet, day)
+
+  claim fits_in_a_day(hamlet, terms, day.visits) == (minutes <= terms.hours_per_day * 60)
+  claim fits_in_last_day(hamlet, terms, day.visits)
+    == (minutes <= (terms.short_day_hours else terms.hours_per_day) * 60)
+}
+
 // `minutes` has the time from each stop going forward, and then from each going backward.
 proof fn least_is_quickest(
   hamlet: Hamlet,
