@@ -7,7 +7,6 @@ pub proof fn full_days_are_in_time(hamlet: Hamlet, terms: Terms, days: [Day]) {
 
   visits = visits_in(days)
   full_days_are_best(hamlet, terms, days, terms.days)
-  full_days_are_best(hamlet, terms, days, terms.days - 1)
   if are_in_time(hamlet, terms, days) {
     if days.size < terms.days {
       prove visits[..visits.size] == visits
@@ -42,20 +41,18 @@ proof fn least_is_left_for_last(hamlet: Hamlet, terms: Terms, days: [Day], cut: 
   claim are_in_time(hamlet, terms, days)
 
   if cut == visits.size {
-    prove visits[..cut] == visits
     full_days_are_best(hamlet, terms, days, terms.days - 1)
   } else {
     prove fits_in_a_day(hamlet, terms, visits[cut..])
     prove can_finish(hamlet, terms, visits, terms.days)
-    full_days_are_best(hamlet, terms, days, terms.days)
     if days.size == terms.days {
       last = days.size - 1
       start = start_of(days, last)
-      lies_at(days, last)
       if start < cut {
         none_is_ahead(hamlet, terms, days, last, cut, terms.days - 1)
       }
 
+      // So our last day is a part of its last day.
       prove visits[cut..][start - cut..visits.size - cut] == days[last].visits
       part_is_no_longer(hamlet, visits[cut..], start - cut, visits.size - cut)
     }

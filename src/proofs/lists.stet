@@ -57,13 +57,7 @@ proof fn load_tells_if_in_time(hamlet: Hamlet, terms: Terms, days: [Day]) {
   time_covers_the_work(hamlet, terms, days)
   fitting_days_take_no_longer(hamlet, terms, days)
   if days.last() is some(last) and all_fit(hamlet, terms, days) {
-    fitting_days_take_no_longer(hamlet, terms, days[..days.size - 1])
-    minutes = minutes_for(hamlet, terms, last.visits.size, last.steps)
-    prove load == (days.size - 1) * terms.hours_per_day * 60 + minutes
     rounding_keeps_the_fit(hamlet, terms, last)
-    if days.size < terms.days {
-      prove days.size * terms.hours_per_day <= (terms.days - 1) * terms.hours_per_day
-    }
   }
 }
 
@@ -165,5 +159,6 @@ proof fn late_from_every_stop(hamlet: Hamlet, work: Work, terms: Terms, order: [
     takes_over(hamlet, work, terms, order, allowed - extra)
   }
 
+  // A late list's last day begins after the plane has gone.
   prove if load > allowed { last_morning(terms, load) >= allowed }
 }
