@@ -153,7 +153,27 @@ test "a neighbour with no room passes something on first" {
 
 test "if there's no suggestion, then no single building would help" (seed: u16) {
   cove = drawn(seeded_drawing(seed))
-  plan = each(seeded_plan(cove, seed), worked_plan(cove, seed))
+  expect_none_is_missed(cove, each(seeded_plan(cove, seed), worked_plan(cove, seed)))
+}
+
+// A load may then drop as an area grows, since its list begins elsewhere to catch the plane.
+test "with a short last day too, suggestions are sound and no single building is missed" (
+  seed: u16,
+) {
+  cove = drawn(seeded_drawing(seed).replace("2", "4"))
+  var plan = worked_plan(cove, seed)
+  plan.terms = Terms {
+    days: 1 + seed % 4,
+    hours_per_day: 4,
+    short_day_hours: 1 + seed % 3,
+    metres_per_minute: 10 + seed % 11,
+  }
+
+  expect_good_advice(cove, plan)
+  expect_none_is_missed(cove, plan)
+}
+
+fn expect_none_is_missed(cove: Hamlet, plan: Plan) {
   if not suggestions(cove, plan).is_empty() { return }
   before = loads(cove, plan)
   for building, owner in plan.owners {

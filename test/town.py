@@ -96,11 +96,13 @@ press(terminal, "\x1b", "Its block has")
 press(terminal, "v", "'s list")
 press(terminal, "\x1b", "Its block has")
 
-# Finish five buildings and begin a sixth, end the day, and ask for a transfer of what's left.
+# Finish five buildings and begin a sixth, end the day, make the last one short, and ask for a
+# transfer of what's left.
 press(terminal, "m", "0 of 2 done")
 press(terminal, " ", f"2 of {2 * len(buildings)} done")
 press(terminal, "    \x1b[C\x1b", "Its block has")
 press(terminal, "e", "Day")
+press(terminal, "t\x1b[B\x1b[B\x1b[D\r", "6 hours")
 none_left = ["No border transfer", "that area is in pieces"] if ACCEPTS_ALL else []
 press(terminal, "s", "Transfers that ease", *none_left)
 press(terminal, "\x1bv", "'s list")
@@ -121,6 +123,7 @@ with open("work/sheets.html", encoding="utf-8") as file:
 assert sorted(re.findall(r"<td>(House [^<]*)</td>", sheets)) == sorted(buildings)
 assert sheets.count("☐") == 2 * len(buildings) - 11
 assert sheets.count("<td>done</td>") == 5 and "<td>day 1</td>" not in sheets
+assert sheets.count("1 day and 6 hours") == 2 * WORKERS
 areas = saved_areas()
 assert areas != painted, "the transfer wasn't saved"
 assert sorted(name for area in areas for name in area) == sorted(buildings)
