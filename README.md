@@ -19,7 +19,7 @@ the same for `B` and `C`. `s` evens out the loads, and `p` writes the pages. Whe
 | Space, `b` | Paint the building, or its whole block, which is underlined. |
 | `u`, `y` | Undo, and redo. |
 | `n`, `r`, `d` | Add a worker, or rename or drop the chosen one. |
-| `t` | Set the days until the plane, the hours in a day, the time at a dwelling and the walking pace. |
+| `t` | Set the days until the plane, the hours in a day and on the last day, the time at a dwelling and the walking pace. |
 | `s` | Suggest transfers. Enter makes the chosen one, and suggests the next. |
 | `v` | Show the chosen worker's route and numbered list. |
 | `m` | Mark what's done on the chosen list. Right and left count one more or fewer, and Space finishes or clears a building. Tab goes to the next list, and Esc leaves. |
@@ -30,6 +30,10 @@ the same for `B` and `C`. `s` evens out the loads, and `p` writes the pages. Whe
 On the screen `B2` is a building of worker B's with two dwellings left, `·2` is unassigned, `B+`
 has ten or more left, and `B✓` is finished. `⌂` is a building that isn't visited, and `@` is the
 base. On a list, "7 of 10" is a building with seven dwellings left.
+
+If the plane comes at midday, count that day, and give it fewer hours under `t`. The mark on each
+worker's bar, "late" and the pages then go by the real time, such as 1 day and 2 hours. Loads and a
+list's days are still counted in full working days.
 
 ## The map
 A map is a text file. Each row is drawn between bars, and then its buildings are listed from left
@@ -69,13 +73,19 @@ panic. `stet prove --list-claims` lists the claims.
 - **Days.** A worker's days follow their list. They visit each of its buildings that has a path, as
   often as it has dwellings left, and no others. A day ends only when the next visit wouldn't fit.
 - **On time.** A worker is on time exactly when a path reaches each of their stops, and there's
-  some way to divide their list into working days before the plane.
+  some way to divide their list into working days before the plane, with no more on the last day
+  than fits in its hours.
+- **A short last day.** Ending a day takes a full day off the time before the plane, and the short
+  day keeps its hours. It keeps them when another row of `t` changes too, unless the hours in a day
+  come down to them, and then it's "all". What left and right set it to is only tested.
 - **Where a list begins.** Its loop wouldn't take a whole day less from any other stop, in either
   direction, and a worker who's late would be late from all of them. Buildings with no path come
   last. A worker who's called late might still finish by a different loop.
 - **Loads.** A load is the time until the last day ends, with each earlier day counted in full, plus
   the visits that have no path. It's never less than the visits and the walking take. It's rounded
-  up, by less than a tenth of a day, and is over the days allowed exactly when the worker is "late".
+  up, by less than a tenth of a full day. A worker is "late" exactly when their load, before that
+  rounding, is more than the earlier days and the last day's hours. So with a short last day, the
+  same figure can be late for one worker and on time for another.
 - **The screen and the paper.** Whatever keys are pressed, the lists, loads and suggestions that the
   screen draws from are those of the present plan, and an open list is the chosen worker's. `p`
   writes pages that are made from those same lists, one for each worker. How they're turned into
@@ -106,13 +116,15 @@ Suggesting nothing would pass all of that, so see below.
 
 ## What's only tested
 - Reading the map, and finding blocks.
-- That the walking order is near the shortest, and is begun elsewhere only to save a whole day.
+- That the walking order is near the shortest, and is begun elsewhere only to save a whole day
+  or to keep its worker from being late.
+- That a plan from before the last day could be short opens with "all", and prints as it did.
 - That a helpful transfer is found when one building would do, or when two workers share a single
   street. Elsewhere the search can miss one, so painting by hand may still do better.
 - That the check accepts every area that's connected, and the count of an area's pieces.
-- What the screen and the pages say: the names, numbers, totals, days and drawn routes, and the
-  words for each suggestion or for finding none. What each key does, apart from Enter on a
-  suggestion.
+- What the screen and the pages say: the names, numbers, totals, days, bars and drawn routes, the
+  time before the plane, and the words for each suggestion or for finding none. What each key does,
+  apart from Enter on a suggestion.
 - That each number and mark is printed in at least 6 points, and what a map's parts show. The sizes
   are worked out from the page's SVG and style sheet, and not measured in a browser.
 - That the plan is saved a fifth of a second after a change and reads back the same, and that a
