@@ -60,9 +60,9 @@ panic. `stet prove --list-claims` lists the claims.
   list. Painting changes only the buildings painted, and dropping a worker leaves everybody else's
   area as it was.
 - **What's done.** While the program runs, only marking, undo and redo change a count. A mark
-  changes nothing in the plan but the count of the building in the chosen row. No more count as done
-  than the map has. What a key sets the count to, and that counts outlast a restart or a wrong map,
-  is only tested.
+  changes one building's count at most, and nothing else in the plan. A building never has more
+  dwellings done than the map gives it. That a mark goes to the highlighted row, what it sets the
+  count to, and that counts outlast a restart or a wrong map, are only tested.
 - **Missing buildings.** Painting, adding or renaming a worker and making a suggestion never forget
   whose a missing building was, and dropping a worker forgets only theirs. That they're noticed when
   the plan is opened, and saved with it, is only tested.
@@ -72,37 +72,41 @@ panic. `stet prove --list-claims` lists the claims.
   back.
 - **Days.** A worker's days follow their list. They visit each of its buildings that has a path, as
   often as it has dwellings left, and no others. A day ends only when the next visit wouldn't fit.
-- **On time.** A worker is on time exactly when a path reaches each of their stops, and there's
-  some way to divide their list into working days before the plane, with no more on the last day
-  than fits in its hours.
-- **A short last day.** Ending a day takes a full day off the time before the plane, and the short
-  day keeps its hours. It keeps them when another row of `t` changes too, unless the hours in a day
-  come down to them, and then it's "all". What left and right set it to is only tested.
-- **Where a list begins.** Its loop wouldn't take a whole day less from any other stop, in either
-  direction, and a worker who's late would be late from all of them. Buildings with no path come
-  last. A worker who's called late might still finish by a different loop.
-- **Loads.** A load is the time until the last day ends, with each earlier day counted in full, plus
-  the visits that have no path. It's never less than the visits and the walking take. It's rounded
-  up, by less than a tenth of a full day. A worker is "late" exactly when their load, before that
-  rounding, is more than the earlier days and the last day's hours. So with a short last day, the
-  same figure can be late for one worker and on time for another.
+- **On time.** A worker is on time exactly when a path reaches each of their stops, and their list,
+  in its order, can be divided among the days before the plane so that each day fits in its hours.
+- **A short last day.** Ending any day but the last takes a full day off the time before the plane,
+  and the short day keeps its hours. It also keeps them when another row of `t` changes, unless the
+  hours in a day come down to them, and then it's "all". What left and right set it to is only
+  tested.
+- **Where a list begins.** A list is a loop, and beginning it at another stop or walking it backward
+  wouldn't save a whole day, or keep its worker from being late. Buildings with no path come last. A
+  worker who's called late might still finish by taking the stops in a different order.
+- **Loads.** A load is the time until the worker is back from their final visit, with each earlier
+  day counted in full, plus the visits that have no path. It's never less than the visits and the
+  walking take. It's rounded up, by less than a tenth of a full day. A worker is "late" exactly when
+  their load, before that rounding, is more than the time before the plane. So with a short last
+  day, the same figure can be late for one worker and on time for another.
 - **The screen and the paper.** Whatever keys are pressed, the lists, loads and suggestions that the
   screen draws from are those of the present plan, and an open list is the chosen worker's. `p`
   writes pages that are made from those same lists, one for each worker. How they're turned into
   text and maps is only tested, as is the order of the rows while a list is being marked.
 - **Enter** makes the suggestion in the chosen row, and no other key on that screen changes the
-  plan. On the new lists the giver has less to do, and any other round is either as it was, or under
-  the load that the giver had.
-- **Undo and saving.** Every change leaves the old plan next for undo, and an undo leaves it next
-  for redo. A save counts only once the present plan has been written, and after a write fails, no
-  plan counts as saved. A search for transfers begins only once the plan is saved or that has been
-  tried, and however the screen is left, the plan is saved or printed. That it's saved as you go,
-  and reads back, is only tested.
+  plan. Afterward the worker who's eased has a smaller load. Everybody else has the same list as
+  before, or a load that's under what that worker had.
+- **Undo.** Until you quit, undo brings back the plan from before each change, and redo brings back
+  the one that was just undone.
+- **Saving.** The program takes a change as saved only once it has been written. It tries to save
+  before each search for transfers, and on leaving, unless it's killed outright. If that last try
+  fails, it prints to the terminal instead. That what it prints is the plan, and that the plan is
+  saved as you go and reads back, are only tested.
 
 ## What's checked on every call
 Each step of a suggestion has to pass a check: it moves some of the giver's buildings and no others,
 each of those has a path and isn't begun, both areas are then connected by paths, and both of their
-new loads are under the heaviest. Buildings that are finished or have no path needn't be connected.
+new loads are under the heaviest. An area is connected if its worker can walk between its buildings
+without passing a spot where only other workers have visits left, so it may still look scattered on
+the map. Buildings that are finished or have no path needn't be connected.
+
 It's proved that no suggestion gets round the check, and that one which passes it does this:
 
 - It eases a worker who has the heaviest load, and leaves the crew, terms, day and counts alone.
@@ -131,5 +135,6 @@ Suggesting nothing would pass all of that, so see below.
   kill, a power cut or a failing disk during a save leaves the old plan or the new one.
 
 On a town of 2,950 buildings and 15 workers, opening the map, suggesting and printing each take a
-second or two, and the last few suggestions take up to five. With four workers or fewer, a
-suggestion there can take over 20 seconds. `slow/even_out.sh` times the searches on that town.
+second or two, and the last few suggestions take up to five. Larger areas are slower: a suggestion
+there has taken 20 seconds with six workers, 25 with the whole town painted for one, and four
+minutes with two. No key stops a search. `slow/even_out.sh` times the searches on that town.
