@@ -405,6 +405,60 @@ test "when the suggestions stop, it names everybody who's in pieces, or heaviest
   }
 }
 
+const flats = """
+  name: Flats
+  metres per square: 50
+  |.o.....| Flats=25
+  |@######|
+  |..oooo.| H1=8; H2=8; H3=8; H4=12
+  """
+
+// Ana has Flats, Ben has H1 to H3 and Cy has H4, and they have one day.
+fn open_flats(map: Str = flats, done: [Count] = []) -> Screen {
+  var plan = with_done(painted("ABBBC"), done)
+  plan.terms.days = 1
+  for worker, name in ["Ana", "Ben", "Cy"] { plan.rename_worker(worker, name) }
+  Screen.new(App.new(parsed(map), plan))
+}
+
+test "if the heaviest load can't be eased, a lighter worker who's late is" {
+  var screen = open_flats()
+  text = screen.press("s")
+  for part in [
+    "Transfers that ease Ben's load",
+    "Ana has the heaviest load, and couldn't be eased.",
+    "Ben (1.3→0.8 days) gives Cy (0.6→1.0 days): H3",
+  ] {
+    expect text.contains(part)
+  }
+
+  expect screen.press("\r").contains("No border transfer was found to ease Ana's load")
+  screen.expect_figures("Ana", 25, "1.3 days  late")
+  screen.expect_figures("Ben", 16, "0.8 days  on time")
+  screen.expect_figures("Cy", 20, "1.0 days  on time")
+}
+
+test "a worker who has nothing takes enough to leave both on time" {
+  var screen = open_flats()
+  _ = screen.press("x, s\r")
+  for name in ["Ben", "Cy"] { expect screen.figures(name).contains("on time") }
+}
+
+test "a lighter worker isn't eased by making another late, or if on time, or of a begun building" {
+  var screen = match each(0, 1, 2) {
+    0 => open_flats(flats.replace("H4=12", "H4=13"))
+    1 => {
+      var with_two_days = open_flats()
+      _ = with_two_days.press("t{right}\r")
+      with_two_days
+    }
+    else => open_flats(flats.replace("H3=8", "H3=9"), [0, 0, 0, 1])
+  }
+
+  expect screen.press("s").contains("No border transfer was found to ease Ana's load")
+  expect screen.app.mode is :painting
+}
+
 test "both steps of a suggestion are shown, and made together" {
   var screen = Screen.new(App.new(drawn("2.5.6.4.4.4\n@##########"), painted("CBBAAA")))
   text = screen.press("s")
