@@ -173,23 +173,67 @@ test "with a short last day too, suggestions are sound and no single building is
   expect_none_is_missed(cove, plan)
 }
 
+test "nor is one missed that would ease a late worker, when some are late and some aren't" {
+  for seed in 0..300 {
+    cove = drawn(seeded_drawing(u16(seed)).replace("2", "{2 + seed % 8}"))
+    take_all_advice(cove, tight_plan(cove, u16(seed)))
+  }
+}
+
+test "nor on the sample, from wherever its areas begin" {
+  inlet = tern_inlet()
+  for seed in 0..60 { take_all_advice(inlet, tight_plan(inlet, u16(seed))) }
+}
+
+// With the usual terms, hardly anybody is late. Here the plane comes at about the crew's average
+// load, and the first worker has often begun each building that has several dwellings.
+fn tight_plan(hamlet: Hamlet, seed: u16) -> Plan {
+  var plan = seeded_plan(hamlet, seed)
+  if seed % 2 == 0 {
+    for building in plan.area(0) {
+      if hamlet.buildings[building].dwellings > 1 { plan.record(building, 1) }
+    }
+  }
+
+  plan.terms.hours_per_day = 2 + seed % 3
+  plan.terms.days = plan.terms.whole_days(loads(hamlet, plan).sum() / plan.workers.size)
+  if seed % 5 == 0 { plan.terms.short_day_hours = 1 }
+  plan
+}
+
+// Takes the best suggestion until there's none, and checks each plan on the way.
+fn take_all_advice(hamlet: Hamlet, take plan: Plan) {
+  loop {
+    expect_good_advice(hamlet, plan)
+    expect_none_is_missed(hamlet, plan)
+    best = suggestions(hamlet, plan).first() else return
+    plan = copy best.relief.plan
+  }
+}
+
+// Nobody who could be eased of a single building is passed over for a lighter worker, or for none.
 fn expect_none_is_missed(cove: Hamlet, plan: Plan) {
-  if not suggestions(cove, plan).is_empty() { return }
   before = loads(cove, plan)
+  eased = suggestions(cove, plan).first()?.relief.transfer.giver
   for building, owner in plan.owners {
     giver = owner else continue
-    if before.max() != before[giver] or not cove.has_path_to(building) { continue }
-    if plan.work.counts[building] > 0 { continue }
+    if eased is some(worker) and before[worker] >= before[giver] { continue }
+    is_heaviest = before.max() == before[giver]
+    if not is_heaviest and not is_late(plan, before[giver]) { continue }
+    if not cove.has_path_to(building) or plan.work.counts[building] > 0 { continue }
     for taker in 0..plan.workers.size {
       var after = copy plan
       after.paint([building], taker)
       if [giver, taker].all(worker => is_plainly_connected(cove, after, worker)) {
         now = loads(cove, after)
         expect max(now[giver], now[taker]) >= before[giver]
+          or (not is_heaviest and is_late(plan, now[taker]))
       }
     }
   }
 }
+
+fn is_late(plan: Plan, load: Int) -> Bool { load > plan.terms.minutes_before_plane() }
 
 test "if there's no suggestion on a street, then no other place for the border would help" (
   seed: u16,
