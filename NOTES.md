@@ -8,9 +8,10 @@ None.
 2. A building is never split: all of its dwellings go to one worker.
 3. A suggested transfer leaves both workers able to walk between all of their unfinished buildings
    that have a path, and never moves one that has none.
-4. A suggestion eases a worker who has the heaviest load. Everybody who takes part in it ends with
-   less than that load, and nobody else's changes. So when two workers tie for the heaviest, it can
-   ease one and leave the other as heavy as before. Loads go by the dwellings left.
+4. A suggestion eases a worker who has the heaviest load, or else eases a late worker and makes
+   nobody late. Everybody who takes part in it ends with less than the eased worker's load, and
+   nobody else's changes. So when two workers tie for the heaviest, it can ease one and leave the
+   other as heavy as before. Loads go by the dwellings left.
 5. A walking estimate never takes a shortcut across water.
 6. Nobody is shown as on time whose remaining visits and walking don't fit before the plane. Nobody
    is shown as late whose loop would fit, if begun at any of its stops and in either direction.
@@ -73,13 +74,17 @@ None.
 - If a building or a block at the border would save the giver nothing, the next ones go with it.
 - If no single transfer helps, a suggestion may have two steps, in which a neighbour first passes
   something on to make room. Each step leaves its two areas connected, and they're undone together.
-- On a long border, those last two searches try only the two dozen likeliest transfers at a time.
-- A worker with nothing left to walk to has no border, so may be offered any part of the heaviest
+- If nobody with the heaviest load can be eased, `s` goes on to the other late workers, heaviest
+  first and then by letter, and offers transfers for the first whom it can ease. These have one step,
+  and go to a worker who isn't late before or after. The screen says whom they ease, and names
+  everybody who has the heaviest load.
+- On a long border, those last three searches try only the two dozen likeliest transfers at a time.
+- A worker with nothing left to walk to has no border, so may be offered any part of the giver's
   area. Of several who have nothing left at all, only the first is.
 - When no transfer is found, the screen names every worker whose area is in pieces. If a worker with
   the heaviest load has only buildings that are begun or have no path, it says so, and names the
   first. It also names a begun building that may have been in the way.
-- A suggestion may make somebody late who was on time, if they end under the heaviest load. So a
+- Easing the heaviest load may make somebody late who was on time, if they end under that load. So a
   crew that's too small is evened out until all are late.
 - Unassigned buildings are never part of a suggestion.
 - Two workers can't share a name, whatever its case. Their letters move up when a worker is dropped.

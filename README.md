@@ -20,7 +20,7 @@ the same for `B` and `C`. `s` evens out the loads, and `p` writes the pages. Whe
 | `u`, `y` | Undo, and redo. |
 | `n`, `r`, `d` | Add a worker, or rename or drop the chosen one. |
 | `t` | Set the days until the plane, the hours in a day and on the last day, the time at a dwelling and the walking pace. |
-| `s` | Suggest transfers. Enter makes the chosen one, and suggests the next. |
+| `s` | Suggest transfers that ease the heaviest load, or failing that, another worker who's late. Enter makes the chosen one, and suggests the next. |
 | `v` | Show the chosen worker's route and numbered list. |
 | `m` | Mark what's done on the chosen list. Right and left count one more or fewer, and Space finishes or clears a building. Tab goes to the next list, and Esc leaves. |
 | `e` | End the day. The plane is a day nearer, and the lists count from the next day. |
@@ -103,16 +103,20 @@ panic. `stet prove --list-claims` lists the claims.
 ## What's checked on every call
 Each step of a suggestion has to pass a check: it moves some of the giver's buildings and no others,
 each of those has a path and isn't begun, both areas are then connected by paths, and both of their
-new loads are under the heaviest. An area is connected if its worker can walk between its buildings
-without passing a spot where only other workers have visits left, so it may still look scattered on
-the map. Buildings that are finished or have no path needn't be connected.
+new loads are under the one that's being eased. Unless that's the heaviest, the taker mustn't end up
+late. An area is connected if its worker can walk between its buildings without passing a spot where
+only other workers have visits left, so it may still look scattered on the map. Buildings that are
+finished or have no path needn't be connected.
 
 It's proved that no suggestion gets round the check, and that one which passes it does this:
 
-- It eases a worker who has the heaviest load, and leaves the crew, terms, day and counts alone.
+- It eases a worker who has the heaviest load. Or else it eases one who's late, in one step, and
+  makes nobody late.
+- It leaves the crew, terms, day and counts alone.
 - It moves no building that has no path, or where work has begun.
 - The loads that it was judged by are those that its areas really get.
-- After all of its steps, everybody who took part has a connected area and less than that load.
+- After all of its steps, everybody who took part has a connected area, and less than the eased
+  worker had.
 - Everybody else has the same list and load as before, even one who tied for the heaviest, and an
   area of theirs that was connected still is.
 
@@ -125,6 +129,7 @@ Suggesting nothing would pass all of that, so see below.
 - That a plan from before the last day could be short opens with "all", and prints as it did.
 - That a helpful transfer is found when one building would do, or when two workers share a single
   street. Elsewhere the search can miss one, so painting by hand may still do better.
+- That the heaviest load is tried first, and then the other late workers, from the heaviest down.
 - That the check accepts every area that's connected, and the count of an area's pieces.
 - What the screen and the pages say: the names, numbers, totals, days, bars and drawn routes, the
   time before the plane, and the words for each suggestion or for finding none. What each key does,

@@ -16,7 +16,11 @@ pub fn show(edit app: App, advice: Advice) {
   }
 
   rows = advice.suggestions.sum(suggestion => suggestion.moves().size)
-  ui.panel("Transfers that ease the heaviest load", height: :fit, () => {
+  eased = advice.suggestions[0].relief.transfer.giver
+  heaviest = app.lists.heaviest()
+  whose: Text = if heaviest.has(eased) { "the heaviest" } else { "{app.plan.workers[eased]}'s" }
+  ui.panel("Transfers that ease {whose} load", height: :fit, () => {
+    if not heaviest.has(eased) { ui.text(passed_over(app, heaviest)) }
     chosen = ui.list(
       "transfers",
       advice.suggestions.size,
@@ -32,6 +36,11 @@ pub fn show(edit app: App, advice: Advice) {
 
     app.choose_suggestion(chosen)
   })
+}
+
+fn passed_over(app: App, heaviest: [Size]) -> Text {
+  names = heaviest.map(worker => copy app.plan.workers[worker]).join(" and ")
+  "{names} {if heaviest.size == 1 { "has" } else { "have" }} the heaviest load, and couldn't be eased."
 }
 
 fn describe(app: App, earlier: [Move], move: Move) -> Text {

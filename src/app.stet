@@ -285,11 +285,13 @@ pub fn App.take_advice(edit self) {
   claim leaves_begun_work(old @plan.value, @plan.value)
 
   // On the new lists, the giver has less to do, and nobody has been given as much as the giver had.
+  // Unless that was the heaviest load, the giver was late, and nobody else has become so.
   claim if old @mode is :advice(shown) {
     is_lighter(
       (old @lists).rounds,
       @lists.rounds,
       shown.suggestions[shown.chosen].relief.transfer.giver,
+      @plan.terms.time_allowed(),
     )
   }
 

@@ -93,6 +93,13 @@ pub fn Lists.of(hamlet: Hamlet, plan: Plan) -> Lists {
   Lists { rounds, unassigned: plan.unfinished(hamlet, none) }
 }
 
+// Returns the workers who have the heaviest load.
+pub fn Lists.heaviest(self) -> List<Size> {
+  most = @rounds.map(round => round.load).max()
+  crew: List<Size> = List.filled_by(@rounds.size, worker => worker)
+  crew.filter(worker => @rounds[worker].load == most)
+}
+
 pub fn Round.in_plan(hamlet: Hamlet, plan: Plan, worker: Size) -> Round {
   claim is_round_of(hamlet, plan, worker, result)
   claim every building: Size {

@@ -16,6 +16,9 @@ const max_shown = 4
 // If the first search finds nothing, many more follow. Each of those tries only this many groups.
 const later_tries = 24
 
+// What a move has to leave each worker's load under.
+type Limits { giver: Int, taker: Int } where taker <= giver
+
 type Scope {
   takers: List<Size>,
   tries: Size? = none,   // the most groups to try, if there's a limit
@@ -27,8 +30,8 @@ pub data Transfer { giver: Size, taker: Size, buildings: List<Size> }
 // A transfer, the plan that it leads to, and the two workers' rounds in that plan.
 pub data Move { transfer: Transfer, plan: Plan, giver: Round, taker: Round }
 
-// `relief` is a move from whoever has the heaviest load. If its taker has no room for it yet, a
-// `preparation` comes first, in which that worker passes something on.
+// `relief` is a move from the worker who's eased. If that's the heaviest load, and its taker has no
+// room for it yet, a `preparation` comes first, in which the taker passes something on.
 pub data Suggestion { preparation: Move? = none, relief: Move }
 
 pub fn Suggestion.moves(self) -> List<Move> {
@@ -74,16 +77,24 @@ spec fn eases(
   hamlet: Hamlet,
   plan: Plan,
   rounds: [Round],
-  heaviest: Int,
+  load: Int,
   suggestion: Suggestion,
 ) -> Bool {
   rounds.get(suggestion.relief.transfer.giver) is some(eased)
-    and eased.load == heaviest
+    and eased.load == load
     and match suggestion.preparation {
-      none => is_sound(hamlet, plan, heaviest, suggestion.relief)
-      some(first) => is_sound(hamlet, plan, heaviest, first)
-        and is_sound(hamlet, first.plan, heaviest, suggestion.relief)
+      none => is_sound(hamlet, plan, load, suggestion.relief)
+      some(first) => is_sound(hamlet, plan, load, first)
+        and is_sound(hamlet, first.plan, load, suggestion.relief)
     }
+}
+
+// The load that's eased is the heaviest. Or else it's a late one, and there's a single step, whose
+// taker isn't late afterward.
+spec fn is_called_for(plan: Plan, rounds: [Round], load: Int, suggestion: Suggestion) -> Bool {
+  rounds.all(round => round.load <= load)
+    or (suggestion.preparation is none
+      and suggestion.relief.taker.load <= plan.terms.time_allowed() < load)
 }
 
 // The round that a suggestion gives a worker once all of it is made, or none if they take no part.
@@ -97,20 +108,20 @@ spec fn Move.round_for(self, worker: Size) -> Round? {
 }
 
 // How the whole crew is left once all of a suggestion is made. Whoever takes part has a connected
-// area, and less than the heaviest load. Everybody else has the round that they had, even if its
-// load is as heavy, and an area that was connected still is.
+// area, and less than the load that's eased. Everybody else has the round that they had, even if
+// its load is as heavy, and an area that was connected still is.
 spec fn harms_nobody(
   hamlet: Hamlet,
   plan: Plan,
   rounds: [Round],
-  heaviest: Int,
+  load: Int,
   suggestion: Suggestion,
 ) -> Bool {
   after = suggestion.relief.plan
   every worker, before in rounds {
     match suggestion.round_for(worker) {
       some(round) => is_round_of(hamlet, after, worker, round)
-        and round.load < heaviest
+        and round.load < load
         and is_one_piece(hamlet, after.work, after.owners, worker)
       none => is_round_of(hamlet, after, worker, before)
         and if is_one_piece(hamlet, plan.work, plan.owners, worker) {
@@ -128,7 +139,7 @@ pub spec fn is_good_advice(
   suggestion: Suggestion,
 ) -> Bool {
   rounds.get(suggestion.relief.transfer.giver) is some(eased)
-    and every round in rounds { round.load <= eased.load }
+    and is_called_for(plan, rounds, eased.load, suggestion)
     and eases(hamlet, plan, rounds, eased.load, suggestion)
     and harms_nobody(hamlet, plan, rounds, eased.load, suggestion)
     and leaves_begun_work(plan, suggestion.relief.plan)
@@ -141,19 +152,23 @@ pub spec fn leaves_begun_work(before: Plan, after: Plan) -> Bool {
   }
 }
 
-// This worker had the heaviest load and now has less, and no other round has changed without
-// ending under that load.
-pub spec fn is_lighter(before: [Round], after: [Round], eased: Size) -> Bool {
+// This worker now has less, and no other round has changed without ending under their old load.
+// Either that was the heaviest, or they were late and nobody has become so.
+pub spec fn is_lighter(before: [Round], after: [Round], eased: Size, time_allowed: Int) -> Bool {
   after.size == before.size
     and eased < before.size
     and after[eased].load < before[eased].load
     and every worker, round in before {
-      round.load <= before[eased].load
-        and (after[worker] == round or after[worker].load < before[eased].load)
+      after[worker] == round or after[worker].load < before[eased].load
     }
+    and (before.all(round => round.load <= before[eased].load)
+      or (before[eased].load > time_allowed and every worker, round in before {
+        if after[worker].load > time_allowed { round.load > time_allowed }
+      }))
 }
 
-// Returns a few ways to ease the heaviest load, the best first.
+// Returns a few ways to ease the heaviest load, the best first. If there are none, they're for the
+// heaviest of the other late workers who can be eased.
 pub fn suggest(hamlet: Hamlet, blocks: Blocks, plan: Plan, rounds: [Round]) -> List<Suggestion> {
   proved require are_rounds_of(hamlet, plan, rounds)
   claim every suggestion in result { is_good_advice(hamlet, plan, rounds, suggestion) }
@@ -168,6 +183,10 @@ pub fn suggest(hamlet: Hamlet, blocks: Blocks, plan: Plan, rounds: [Round]) -> L
     }
   }
 
+  if found.is_empty() {
+    return for_a_late_worker(hamlet, blocks, plan, rounds, heaviest)
+  }
+
   found.sort_by(suggestion => suggestion.relief.rank())
   found.truncate(max_shown)
   prove every suggestion in found { harms_nobody(hamlet, plan, rounds, heaviest, suggestion) } by {
@@ -175,6 +194,36 @@ pub fn suggest(hamlet: Hamlet, blocks: Blocks, plan: Plan, rounds: [Round]) -> L
   }
 
   found
+}
+
+// Goes through the late workers who have less than the heaviest load, until one can be eased.
+fn for_a_late_worker(
+  hamlet: Hamlet,
+  blocks: Blocks,
+  plan: Plan,
+  rounds: [Round],
+  heaviest: Int,
+) -> List<Suggestion> {
+  proved require are_rounds_of(hamlet, plan, rounds)
+  claim every suggestion in result { is_good_advice(hamlet, plan, rounds, suggestion) }
+
+  time = plan.terms.minutes_before_plane()
+  crew: List<Size> = List.filled_by(rounds.size, worker => worker)
+  late = crew.filter(worker => time < rounds[worker].load < heaviest)
+  anybody = Scope { takers: crew, tries: later_tries, widens: true }
+  for giver in late.sorted_by(worker => -rounds[worker].load) {
+    load = rounds[giver].load
+    limits = Limits { giver: load, taker: time + 1 }
+    found = moves_from(hamlet, blocks, plan, rounds, giver, limits, anybody)
+      .map(relief => Suggestion { relief })
+    prove every suggestion in found { harms_nobody(hamlet, plan, rounds, load, suggestion) } by {
+      sound_steps_harm_nobody(hamlet, plan, rounds, load, suggestion)
+    }
+
+    if not found.is_empty() { return found }
+  }
+
+  []
 }
 
 fn Move.rank(self) -> (Int, Int) { (max(@giver.load, @taker.load), @giver.load + @taker.load) }
@@ -189,27 +238,28 @@ fn ways_to_ease(
   require giver < rounds.size
   claim every suggestion in result { eases(hamlet, plan, rounds, rounds[giver].load, suggestion) }
 
-  limit = rounds[giver].load
+  load = rounds[giver].load
+  limits = Limits { giver: load, taker: load }
   crew: List<Size> = List.filled_by(rounds.size, worker => worker)
-  direct = moves_from(hamlet, blocks, plan, rounds, giver, limit, Scope { takers: crew })
+  direct = moves_from(hamlet, blocks, plan, rounds, giver, limits, Scope { takers: crew })
   if not direct.is_empty() { return direct.map(relief => Suggestion { relief }) }
 
   anybody = Scope { takers: crew, tries: later_tries }
-  wider = moves_from(hamlet, blocks, plan, rounds, giver, limit, Scope { ..anybody, widens: true })
+  wider = moves_from(hamlet, blocks, plan, rounds, giver, limits, Scope { ..anybody, widens: true })
   if not wider.is_empty() { return wider.map(relief => Suggestion { relief }) }
 
   var found = List<Suggestion>()
   for neighbour in 0..rounds.size {
-    invariant every suggestion in found { eases(hamlet, plan, rounds, limit, suggestion) }
+    invariant every suggestion in found { eases(hamlet, plan, rounds, load, suggestion) }
 
     if neighbour == giver or border(hamlet, plan, giver, neighbour).is_empty() { continue }
-    for first in moves_from(hamlet, blocks, plan, rounds, neighbour, limit, anybody) {
+    for first in moves_from(hamlet, blocks, plan, rounds, neighbour, limits, anybody) {
       var then = copy rounds
       (then[neighbour], then[first.transfer.taker]) = (first.giver, first.taker)
 
       // Nobody else has any more room than before, or a new border.
       changed = Scope { takers: [neighbour, first.transfer.taker], tries: later_tries }
-      reliefs = moves_from(hamlet, blocks, first.plan, then, giver, limit, changed)
+      reliefs = moves_from(hamlet, blocks, first.plan, then, giver, limits, changed)
       if reliefs.first() is some(relief) { found.push(Suggestion { preparation: first, relief }) }
     }
   }
@@ -217,24 +267,26 @@ fn ways_to_ease(
   found
 }
 
-// Returns the giver's best few moves that leave both loads under the limit.
+// Returns the giver's best few moves that leave both loads under their limits.
 fn moves_from(
   hamlet: Hamlet,
   blocks: Blocks,
   plan: Plan,
   rounds: [Round],
   giver: Size,
-  limit: Int,
+  limits: Limits,
   scope: Scope,
 ) -> List<Move> {
   claim every move in result {
-    move.transfer.giver == giver and is_sound(hamlet, plan, limit, move)
+    move.transfer.giver == giver
+      and is_sound(hamlet, plan, limits.giver, move)
+      and move.taker.load < limits.taker
   }
 
   var found = List<Move>()
-  for (taker, buildings) in proposals(hamlet, blocks, plan, rounds, giver, limit, scope) {
+  for (taker, buildings) in proposals(hamlet, blocks, plan, rounds, giver, limits, scope) {
     if found.size == enough { break }
-    if judge(hamlet, plan, limit, Transfer { giver, taker, buildings }) is some(move) {
+    if judge(hamlet, plan, limits, Transfer { giver, taker, buildings }) is some(move) {
       found.push(move)
     }
   }
@@ -248,9 +300,11 @@ pub fn may_move(hamlet: Hamlet, plan: Plan, building: Size) -> Bool {
   hamlet.has_path_to(building) and not plan.work.is_begun(building)
 }
 
-fn judge(hamlet: Hamlet, plan: Plan, limit: Int, transfer: Transfer) -> Move? {
+fn judge(hamlet: Hamlet, plan: Plan, limits: Limits, transfer: Transfer) -> Move? {
   claim if result is some(move) {
-    move.transfer == transfer and is_sound(hamlet, plan, limit, move)
+    move.transfer == transfer
+      and is_sound(hamlet, plan, limits.giver, move)
+      and move.taker.load < limits.taker
   }
 
   if transfer.buildings.is_empty() or transfer.giver == transfer.taker { return none }
@@ -262,9 +316,9 @@ fn judge(hamlet: Hamlet, plan: Plan, limit: Int, transfer: Transfer) -> Move? {
   if not is_connected(hamlet, after, transfer.taker) { return none }
 
   taker = Round.in_plan(hamlet, after, transfer.taker)
-  if taker.load >= limit { return none }
+  if taker.load >= limits.taker { return none }
   giver = Round.in_plan(hamlet, after, transfer.giver)
-  if giver.load >= limit { return none }
+  if giver.load >= limits.giver { return none }
   Move { transfer, plan: after, giver, taker }
 }
 
@@ -275,7 +329,7 @@ fn proposals(
   plan: Plan,
   rounds: [Round],
   giver: Size,
-  limit: Int,
+  limits: Limits,
   scope: Scope,
 ) -> List<(Size, List<Size>)> {
   // Workers who have nothing left would be offered much the same, so only the first is.
@@ -283,7 +337,7 @@ fn proposals(
   var offers = List<(Size, List<Size>)>()
   for taker in scope.takers {
     round = rounds[taker]
-    if taker == giver or round.load >= limit { continue }
+    if taker == giver or round.load >= limits.taker { continue }
     if round.stops.is_empty() and first_idle != taker { continue }
     for group in groups(hamlet, blocks, plan, border(hamlet, plan, giver, taker)) {
       offers.push((taker, group))
@@ -292,7 +346,7 @@ fn proposals(
 
   if scope.tries is some(tries) {
     offers.sort_by(
-      ((taker, group)) => rough_load(hamlet, plan, rounds[giver], rounds[taker], group)
+      ((taker, group)) => rough_rank(hamlet, plan, limits, rounds[giver], rounds[taker], group)
     )
     offers.truncate(tries)
   }
@@ -300,12 +354,22 @@ fn proposals(
   var found = Set<(Size, List<Size>)>()
   for (taker, group) in offers {
     var buildings = with_cut_off(hamlet, plan, giver, taker, group)
-    if scope.widens { widen(hamlet, plan, giver, taker, limit, edit buildings) }
+    if scope.widens {
+      widen(hamlet, plan, giver, taker, limits.giver, edit buildings)
+    }
+
     found.add((taker, buildings))
   }
 
   found.keys().sorted_by(
-    ((taker, buildings)) => rough_load(hamlet, plan, rounds[giver], rounds[taker], buildings)
+    ((taker, buildings)) => rough_rank(
+      hamlet,
+      plan,
+      limits,
+      rounds[giver],
+      rounds[taker],
+      buildings,
+    )
   )
 }
 
@@ -372,8 +436,16 @@ fn widen(
   }
 }
 
-// Guesses the heavier of the two loads afterward, as if all dwellings cost the giver the same.
-fn rough_load(hamlet: Hamlet, plan: Plan, giver: Round, taker: Round, buildings: [Size]) -> Int {
+// Guesses how far the taker would be over their limit, and then the heavier of the two loads, as if
+// all dwellings cost the giver the same.
+fn rough_rank(
+  hamlet: Hamlet,
+  plan: Plan,
+  limits: Limits,
+  giver: Round,
+  taker: Round,
+  buildings: [Size],
+) -> (Int, Int) {
   moved = giver.load / plan.work.left_in(hamlet, giver.stops) * plan.work.left_in(hamlet, buildings)
-  max(giver.load - moved, taker.load + moved)
+  (max(taker.load + moved - limits.taker, 0), max(giver.load - moved, taker.load + moved))
 }

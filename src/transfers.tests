@@ -83,7 +83,9 @@ test "when two tie for the heaviest, a suggestion eases one and leaves the other
     == [[174, 106, 106, 174]]
 }
 
-test "each suggestion keeps both areas connected and eases the heaviest load" (seed: u16) {
+test "each suggestion keeps both areas connected and eases the heaviest load, or a late one" (
+  seed: u16,
+) {
   cove = drawn(seeded_drawing(seed))
   expect_good_advice(cove, each(seeded_plan(cove, seed), worked_plan(cove, seed)))
 }
@@ -111,21 +113,28 @@ test "so does each on a street where loads tie and neighbours have no room" {
 
 fn expect_good_advice(hamlet: Hamlet, plan: Plan) {
   before = loads(hamlet, plan)
-  for suggestion in suggestions(hamlet, plan) {
+  found = suggestions(hamlet, plan)
+  for suggestion in found {
     relief = suggestion.relief
-    heaviest = before[relief.transfer.giver]
-    expect before.max() == heaviest
-    if suggestion.preparation is some(first) { expect_sound(hamlet, plan, first, heaviest) }
-    expect_sound(hamlet, suggestion.preparation?.plan else plan, relief, heaviest)
+    eased = before[relief.transfer.giver]
+    if suggestion.preparation is some(first) { expect_sound(hamlet, plan, first, eased) }
+    expect_sound(hamlet, suggestion.preparation?.plan else plan, relief, eased)
 
+    after = loads(hamlet, relief.plan)
     involved = suggestion.moves().flat_map(move => [move.transfer.giver, move.transfer.taker])
-    for worker, load in loads(hamlet, relief.plan) {
-      expect if involved.has(worker) { load < heaviest } else { load == before[worker] }
+    for worker, load in after {
+      expect if involved.has(worker) { load < eased } else { load == before[worker] }
+    }
+
+    if before.max() != eased {
+      expect is_late(plan, eased) and not is_late(plan, after[relief.transfer.taker])
+      expect suggestion.preparation is none
+      expect found.all(other => other.relief.transfer.giver == relief.transfer.giver)
     }
   }
 }
 
-fn expect_sound(hamlet: Hamlet, plan: Plan, move: Move, heaviest: Int) {
+fn expect_sound(hamlet: Hamlet, plan: Plan, move: Move, eased: Int) {
   Transfer { giver, taker, .. } = move.transfer
   expect move.plan.work == plan.work
   for building, owner in plan.owners {
@@ -135,7 +144,7 @@ fn expect_sound(hamlet: Hamlet, plan: Plan, move: Move, heaviest: Int) {
   }
 
   after = loads(hamlet, move.plan)
-  expect max(after[giver], after[taker]) < heaviest
+  expect max(after[giver], after[taker]) < eased
   expect (after[giver], after[taker]) == (move.giver.load, move.taker.load)
   for worker in 0..plan.workers.size {
     is_involved = worker == giver or worker == taker
@@ -189,6 +198,7 @@ test "nor on the sample, from wherever its areas begin" {
 // load, and the first worker has often begun each building that has several dwellings.
 fn tight_plan(hamlet: Hamlet, seed: u16) -> Plan {
   var plan = seeded_plan(hamlet, seed)
+  if plan.workers.is_empty() { return plan }
   if seed % 2 == 0 {
     for building in plan.area(0) {
       if hamlet.buildings[building].dwellings > 1 { plan.record(building, 1) }
@@ -303,6 +313,23 @@ test "two buildings go together if the first would only leave a day half empty" 
   plan.terms = Terms { days: 2, hours_per_day: 1 }
   expect loads(street, plan) == [168, 20]
   expect suggestions(street, plan).map(each => loads(street, each.relief.plan)) == [[108, 88]]
+}
+
+test "so do they for a late worker whose load isn't the heaviest" {
+  street = drawn("1.1.1.........2~9\n@##############~~")
+  var plan = painted("BAAAC")
+  plan.terms = Terms { days: 2, hours_per_day: 1 }
+  expect loads(street, plan) == [168, 20, 180]
+  expect suggestions(street, plan).map(each => loads(street, each.relief.plan)) == [[108, 88, 180]]
+}
+
+test "a late worker's taker may end exactly at the plane, on a short last day too" {
+  street = drawn("2.2.3~9\n@####~~")
+  var plan = painted("BAAC")
+  plan.terms = Terms { days: 1, short_day_hours: 2, minutes_per_dwelling: 29 }
+  expect suggestions(street, plan).map(each => loads(street, each.relief.plan)) == [[95, 120, 261]]
+  plan.terms.metres_per_minute = 49
+  expect suggestions(street, plan).is_empty()
 }
 
 test "the suggestions alone get three workers through the sample before the plane" {

@@ -204,6 +204,7 @@ test "a suggestion is shown on the map, and changes nothing until it's accepted"
   text = screen.press("s")
   expect text.contains("Worker A (2.3→1.8 days) gives Worker B (0.5→1.0 days): H4")
   expect text.contains("A9 [→B] B9")
+  expect text.contains("Transfers that ease the heaviest load") and not text.contains("be eased")
   _ = screen.press("\x1b")
   expect screen.app.plan.value == painted("AAAAAB")
   expect screen.press("s\r").contains(": H3")
@@ -436,6 +437,15 @@ test "if the heaviest load can't be eased, a lighter worker who's late is" {
   screen.expect_figures("Ana", 25, "1.3 days  late")
   screen.expect_figures("Ben", 16, "0.8 days  on time")
   screen.expect_figures("Cy", 20, "1.0 days  on time")
+}
+
+test "it names everybody who ties for the heaviest, and couldn't be eased" {
+  var plan = painted("BAACD")
+  plan.terms = Terms { days: 1, hours_per_day: 2 }
+  var screen = Screen.new(App.new(drawn("1.3.3~99\n@####~~~"), plan))
+  text = screen.press("s")
+  expect text.contains("Transfers that ease Worker A's load")
+  expect text.contains("Worker C and Worker D have the heaviest load, and couldn't be eased.")
 }
 
 test "a worker who has nothing takes enough to leave both on time" {

@@ -5,11 +5,11 @@ proof fn sound_steps_harm_nobody(
   hamlet: Hamlet,
   plan: Plan,
   rounds: [Round],
-  heaviest: Int,
+  load: Int,
   suggestion: Suggestion,
 ) {
-  require are_rounds_of(hamlet, plan, rounds), eases(hamlet, plan, rounds, heaviest, suggestion)
-  claim harms_nobody(hamlet, plan, rounds, heaviest, suggestion)
+  require are_rounds_of(hamlet, plan, rounds), eases(hamlet, plan, rounds, load, suggestion)
+  claim harms_nobody(hamlet, plan, rounds, load, suggestion)
 
   match suggestion.preparation {
     none => leaves_the_others(hamlet, plan, suggestion.relief)
@@ -46,7 +46,7 @@ pub proof fn good_advice_lightens(
 ) {
   require are_rounds_of(hamlet, plan, before), is_good_advice(hamlet, plan, before, suggestion)
   require are_rounds_of(hamlet, suggestion.relief.plan, after)
-  claim is_lighter(before, after, suggestion.relief.transfer.giver)
+  claim is_lighter(before, after, suggestion.relief.transfer.giver, plan.terms.time_allowed())
 
   prove after.size == before.size
 }
