@@ -305,6 +305,31 @@ test "a plan from before the last day could be short opens with all, and prints 
   })
 }
 
+// Saves the plan of the cabin's cove with three days. Ana has H1 to H3, and Ben has the rest.
+fn open_painted_cove() -> HostProcess {
+  write_file("cove.txt", cabin_cove)
+  first = open_cove()
+  first.type_text("nAna\r . . nBen\r. . ")
+  quit(first)
+  open_cove()
+}
+
+test "d, e and q without Shift cost nothing" with scenarios {
+  scenarios.run(main, autostart: false, () => {
+    first = open_painted_cove()
+    before = read_file("work/plan.json")
+    first.type_text("Adeq")
+    wait(1s)
+    expect read_file("work/plan.json") == before
+    press(first, "", "Drop Ana, who has 25 dwellings left?")
+    press(first, "\x1b.", "H2: 10 dwellings, Ana")
+    quit(first)
+
+    expect read_file("work/plan.json") == before
+    expect_shown(open_cove(), ["Plane in 3 days", "Ana           25 dwellings"])
+  })
+}
+
 test "a count outlasts wrong maps, and the dropping of its worker" with scenarios {
   scenarios.run(main, autostart: false, () => {
     paint_cabin_cove(" . . ", ". . ")

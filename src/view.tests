@@ -582,6 +582,29 @@ test "e begins the next day unless it's the last, and can be undone" {
   screen.expect_figures("Ana", 23, "on time")
 }
 
+test "d asks first, and Enter drops the worker in one step of undo" {
+  var screen = open_cabin_cove("AAABB", [3])
+  before = copy screen.app.plan.value
+  expect screen.press("d").contains("Drop Ana, who has 22 dwellings left?")
+  expect screen.press("Bdeuyq \t").contains("Drop Ana,") and not screen.session.has_quit()
+  expect not screen.press("\x1b").contains("Drop") and screen.app.plan.value == before
+  expect screen.press("d\r").contains("Ana has left the crew")
+    and screen.app.plan.workers == ["Ben"]
+  expect not screen.press("u").contains("Drop") and screen.app.plan.value == before
+  expect screen.press("xd").contains("Choose a worker first.") and screen.app.mode is :painting
+}
+
+test "e asks first, unless it's the last day" {
+  var screen = open_cabin_cove("AAABB")
+  expect screen.press("e").contains("This is the last day") and screen.app.mode is :painting
+  expect screen.press("t{right}{right}\re").contains("End day 1?")
+  text = screen.press("\x1b")
+  expect text.contains("Plane in 3 days") and not text.contains("End day")
+  expect screen.press("e\r").contains("Day 2, plane in 2 days")
+  expect screen.press("e").contains("End day 2?")
+  expect screen.press("\x1bu").contains("Plane in 3 days")
+}
+
 // These open the dialog for the time at one of its rows.
 const to_hours = "t\x1b[B"
 const to_last_day = "t\x1b[B\x1b[B"
