@@ -90,6 +90,14 @@ pub type App {
     @plan.work == old @plan.work
   }
 
+  // Nothing on the painting screen drops a worker or ends the day. Undo and redo only go back to a
+  // plan that she has had, and the last two are helpers.
+  claim every method except [undo, redo, change_to, adopt] {
+    if old @mode is :painting {
+      @plan.workers.size >= old @plan.workers.size and @plan.today == old @plan.today
+    }
+  }
+
 pub fn App.new(take hamlet: Hamlet, take plan: Plan) -> App {
   proved require plan.owners.size == hamlet.buildings.size
 

@@ -605,6 +605,15 @@ test "e asks first, unless it's the last day" {
   expect screen.press("\x1bu").contains("Plane in 3 days")
 }
 
+test "no single key drops a worker or ends the day, on any screen" {
+  var plan = painted("AAAAB")
+  plan.terms.days = 2
+  var screen = Screen.new(App.new(parsed(cabin_cove), plan))
+  _ = screen.press(each("", "n", "r", "t", "s", "v", "m"))
+  _ = screen.press("{Char(u8(each(0..128)))}")
+  expect screen.app.plan.workers.size == 2 and screen.app.plan.today == 1
+}
+
 // These open the dialog for the time at one of its rows.
 const to_hours = "t\x1b[B"
 const to_last_day = "t\x1b[B\x1b[B"
