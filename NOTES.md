@@ -22,6 +22,7 @@ None.
 10. The short day is always the last one before the plane, however many days I end or add.
 11. With "all" hours on the last day, every list, load, verdict, suggestion and page is as it was
     before a day could be short.
+12. No single key drops a worker or ends the day.
 
 ## Other rules
 - A new plan has 3 days of 7 hours, 20 minutes at each dwelling, and a pace of 50 metres a minute.
@@ -99,8 +100,10 @@ None.
 - The plan is saved a fifth of a second after a change, or once a slow key has been dealt with. It's
   also saved before any search for transfers, and on leaving. If that fails, the screen says so and
   it's tried again, and on leaving the plan is printed instead.
-- Undo goes back to when the program was started, and ends on quitting. `d` doesn't ask first, so
-  dropping a worker and then quitting loses that area for good.
+- Undo goes back to when the program was started, and ends on quitting.
+- `d` and `e` ask first, unless they'd change nothing. `d` names the worker and their dwellings left,
+  and `e` names the day. Enter goes ahead, Esc cancels, and letters do nothing, even `q`. Undo and
+  redo don't ask, though they may take back a new worker, or redo a drop or the end of a day.
 - The sheets are written only by `p`, so press it again after a change.
 - A folder can be open in one window at a time.
 - The map is a grid in a text file, as README.md describes. Nothing imports a GIS file.

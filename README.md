@@ -18,12 +18,12 @@ the same for `B` and `C`. `s` evens out the loads, and `p` writes the pages. Whe
 | Tab, `A` to `Z` | Choose the worker to paint for. `x` chooses the eraser. |
 | Space, `b` | Paint the building, or its whole block, which is underlined. |
 | `u`, `y` | Undo, and redo. |
-| `n`, `r`, `d` | Add a worker, or rename or drop the chosen one. |
+| `n`, `r`, `d` | Add a worker, or rename or drop the chosen one. `d` asks first. |
 | `t` | Set the days until the plane, the hours in a day and on the last day, the time at a dwelling and the walking pace. |
 | `s` | Suggest transfers that ease the heaviest load, or failing that, another worker who's late. Enter makes the chosen one, and suggests the next. |
 | `v` | Show the chosen worker's route and numbered list. |
 | `m` | Mark what's done on the chosen list. Right and left count one more or fewer, and Space finishes or clears a building. Tab goes to the next list, and Esc leaves. |
-| `e` | End the day. The plane is a day nearer, and the lists count from the next day. |
+| `e` | End the day, after asking. The plane is a day nearer, and the lists count from the next day. |
 | `p` | Write `sheets.html` in the folder, to print from a browser. A large map comes in parts too. |
 | `q` | Quit. The folder's `plan.json` is saved as you go. |
 
@@ -95,6 +95,8 @@ panic. `stet prove --list-claims` lists the claims.
   before, or a load that's under what that worker had.
 - **Undo.** Until you quit, undo brings back the plan from before each change, and redo brings back
   the one that was just undone.
+- **Asking first.** Apart from undo and redo, no worker is dropped and no day is ended unless its
+  question is open. What the question says, and that only Enter goes ahead, are only tested.
 - **Saving.** The program takes a change as saved only once it has been written. It tries to save
   before each search for transfers, and on leaving, unless it's killed outright. If that last try
   fails, it prints to the terminal instead. That what it prints is the plan, and that the plan is

@@ -21,8 +21,12 @@ pub data Advice { suggestions: List<Suggestion>, chosen: Size = 0 }
 // The list of the worker who has the brush, or for the eraser, what's unassigned.
 pub data Reading { sheet: Frozen<Sheet>, chosen: Size = 0 }
 
+// A change that's only made once the crew leader has said to go ahead.
+pub type Question = drop(worker: Size) | end_day
+
 pub type Mode =
   | painting
+  | asking(Question)
   | naming(Naming)
   | terms(Term)
   | advice(Advice)
@@ -90,12 +94,11 @@ pub type App {
     @plan.work == old @plan.work
   }
 
-  // Nothing on the painting screen drops a worker or ends the day. Undo and redo only go back to a
-  // plan that she has had, and the last two are helpers.
+  // No worker is dropped and no day is ended, unless that very question is open. Undo and redo only
+  // go back to a plan that she has had, and the last two are helpers.
   claim every method except [undo, redo, change_to, adopt] {
-    if old @mode is :painting {
-      @plan.workers.size >= old @plan.workers.size and @plan.today == old @plan.today
-    }
+    (@plan.workers.size >= old @plan.workers.size or old @mode is :asking(:drop(_)))
+      and (@plan.today == old @plan.today or old @mode is :asking(:end_day))
   }
 
 pub fn App.new(take hamlet: Hamlet, take plan: Plan) -> App {
@@ -186,12 +189,32 @@ pub fn App.finish_naming(edit self) {
   @mode = :painting
 }
 
-pub fn App.remove_worker(edit self) {
+pub fn App.ask_to_drop(edit self) {
   worker = @brush else return @notice.add("Choose a worker first.")
-  @notice = "{@plan.workers[worker]} has left the crew, and their buildings are unassigned."
+  @mode = :asking(:drop(worker))
+}
+
+pub fn App.ask_to_end_day(edit self) {
+  if @plan.is_last_day() {
+    return @notice.add("This is the last day before the plane, so there's no next day to plan.")
+  }
+
+  @mode = :asking(:end_day)
+}
+
+pub fn App.go_ahead(edit self) {
+  :asking(question) = @mode else return
   var plan = copy @plan.value
-  plan.remove_worker(worker)
+  match question {
+    :drop(worker) => {
+      @notice = "{plan.workers[worker]} has left the crew, and their buildings are unassigned."
+      plan.remove_worker(worker)
+    }
+    :end_day => _ = plan.end_day()
+  }
+
   @change_to(plan)
+  @mode = :painting
 }
 
 pub fn App.choose_term(edit self, term: Term) { @mode = :terms(term) }
@@ -199,15 +222,6 @@ pub fn App.choose_term(edit self, term: Term) { @mode = :terms(term) }
 pub fn App.adjust(edit self, term: Term, by: Int) {
   var plan = copy @plan.value
   plan.terms.adjust(term, by)
-  @change_to(plan)
-}
-
-pub fn App.end_day(edit self) {
-  var plan = copy @plan.value
-  if not plan.end_day() {
-    return @notice.add("This is the last day before the plane, so there's no next day to plan.")
-  }
-
   @change_to(plan)
 }
 

@@ -170,7 +170,7 @@ test "a building that's mistyped on the map is its worker's again once that's pu
 
     second = open_cove()
     press(second, "", "on any list: H2")
-    press(second, "d", "Anna has left the crew")
+    press(second, "d\r", "Anna has left the crew")
     wait(1s)
     press(second, "u", "Anna          15 dwellings")
     quit(second)
@@ -193,7 +193,7 @@ test "a building with no dwellings follows its worker's letter, and is forgotten
     paint_cabin_cove(" ", ". . . ")
     write_file("cove.txt", cabin_cove.replace("H2=10", "H2=0"))
     first = open_cove()
-    press(first, "{dropped}d", "has left the crew")
+    press(first, "{dropped}d\r", "has left the crew")
     quit(first)
 
     write_file("cove.txt", cabin_cove)
@@ -247,7 +247,7 @@ test "so is the day" with scenarios {
   scenarios.run(main, autostart: false, () => {
     paint_cabin_cove(" . . ", ". . ")
     first = open_cove()
-    press(first, "t{right}\rm{right}{right}\x1be", "Day 2, plane in 1 day")
+    press(first, "t{right}\rm{right}{right}\x1be\r", "Day 2, plane in 1 day")
     quit(first)
 
     second = open_cove()
@@ -271,7 +271,7 @@ test "so is a short last day, which stays the last" with scenarios {
     second = open_cove()
     expect_shown(second, ["Plane in 2 days", "Last day: 1 hour", "1.3 days  late"])
     expect_printed(second, ["of 1 day and 1 hour, late", "of the 1 day and 1 hour before"])
-    press(second, "t{down}{down}{right}\rm \x1be", "Day 2, plane in 1 day")
+    press(second, "t{down}{down}{right}\rm \x1be\r", "Day 2, plane in 1 day")
     quit(second)
 
     third = open_cove()
@@ -346,7 +346,7 @@ test "a count outlasts wrong maps, and the dropping of its worker" with scenario
 
     write_file("cove.txt", cabin_cove.replace("H2", "H22"))
     third = open_cove()
-    press(third, "d", "Ana has left the crew")
+    press(third, "d\r", "Ana has left the crew")
     expect not screen(third).contains("of 28") and not screen(third).contains("✓")
     quit(third)
 
@@ -383,7 +383,7 @@ test "an undo is saved, though the change that it takes back only seemed not to 
 
     // The new file takes the old one's place, and then the folder can't be synced.
     set_disk_fault(:error_after(1))
-    press(program, "d", "Not saved")
+    press(program, "d\r", "Not saved")
     program.type_text("u")
     wait(10ms)
     set_disk_fault(:ok)

@@ -130,6 +130,8 @@ pub fn Plan.remember_count(edit self, absent_building: Str, count: Count) {
   @work.remember(absent_building, count)
 }
 
+pub fn Plan.is_last_day(self) -> Bool { @terms.days == 1 }
+
 // Returns false, and changes nothing, on the last day before the plane.
 pub fn Plan.end_day(edit self) -> Bool {
   claim result == (old @terms.days > 1)
@@ -142,7 +144,7 @@ pub fn Plan.end_day(edit self) -> Bool {
     == (old @terms).time_allowed() - if result { @terms.hours_per_day * 60 } else { 0 }
   claim @owners == old @owners
 
-  if @terms.days == 1 { return false }
+  if @is_last_day() { return false }
   @terms.days -= 1
   @today += 1
   true

@@ -2,7 +2,7 @@
 import extra/term_ui as ui
 import extra/tui { Frame, Run, Style }
 import ./advice_view
-import ./app { Advice, App, Naming, Reading }
+import ./app { Advice, App, Naming, Question, Reading }
 import ./crew_view
 import ./map_view
 import ./marking { Marking }
@@ -23,6 +23,10 @@ pub fn show(edit app: App) {
   if not app.warning.is_empty() { ui.label(app.warning, style: ui.theme().error) }
   match copy app.mode {
     :painting => painting_screen(edit app)
+    :asking(question) => {
+      painting_screen(edit app)
+      question_dialog(edit app, question)
+    }
     :naming(naming) => {
       painting_screen(edit app)
       naming_dialog(edit app, naming)
@@ -144,7 +148,7 @@ fn painting_keys(edit app: App) {
   if ui.is_pressed(:char('y')) { app.redo() }
   if ui.is_pressed(:char('n')) { app.begin_adding() }
   if ui.is_pressed(:char('r')) { app.begin_renaming() }
-  if ui.is_pressed(:char('d')) { app.remove_worker() }
+  if ui.is_pressed(:char('d')) { app.ask_to_drop() }
   if ui.is_pressed(:char('t')) { app.choose_term(:days) }
   if ui.is_pressed(:char('s')) { app.wants_advice = true }
   if ui.is_pressed(:char('v')) { app.read_list() }
@@ -153,7 +157,7 @@ fn painting_keys(edit app: App) {
 
   help_line([("m", "mark what's done"), ("e", "end the day")])
   if ui.is_pressed(:char('m')) { app.begin_marking() }
-  if ui.is_pressed(:char('e')) { app.end_day() }
+  if ui.is_pressed(:char('e')) { app.ask_to_end_day() }
 }
 
 fn advice_screen(edit app: App, advice: Advice) {
@@ -216,6 +220,24 @@ fn marking_screen(edit app: App, marking: Marking) {
   if ui.is_pressed(:char('y')) { app.redo() }
   if ui.is_pressed(:tab) { app.cycle_brush(1) }
   if ui.is_pressed(:escape) { app.back_to_painting() }
+}
+
+fn question_dialog(edit app: App, question: Question) {
+  ui.dialog("question", "Are you sure?", () => {
+    match question {
+      :drop(worker) => {
+        left = app.plan.work.left_in(app.hamlet.value, app.lists.rounds[worker].stops)
+        ui.text(
+          "Drop {app.plan.workers[worker]}, who has {left.with_noun("dwelling", "dwellings")} left?"
+        )
+      }
+      :end_day => ui.text("End day {app.plan.today}?")
+    }
+
+    help_line([("enter", "go ahead"), ("esc", "cancel")])
+    if ui.is_pressed(:enter) { app.go_ahead() }
+    if ui.is_pressed(:escape) { app.back_to_painting() }
+  })
 }
 
 fn naming_dialog(edit app: App, naming: Naming) {

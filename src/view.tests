@@ -91,9 +91,9 @@ test "a worker can be renamed or dropped" {
   expect screen.press("{crew} nBo\r").contains("Another worker has that name.")
   _ = screen.press("\x1b")
   expect screen.press("rb\r").contains("H0: 1 dwelling, Bob")
-  expect screen.press("d").contains("Bob has left the crew")
+  expect screen.press("d\r").contains("Bob has left the crew")
   expect screen.app.plan.workers == ["Ada"] and screen.app.plan.owners[0] is none
-  expect screen.press("dd").contains("Choose a worker first.")
+  expect screen.press("d\rd").contains("Choose a worker first.")
 }
 
 test "b paints the whole block" {
@@ -104,7 +104,7 @@ test "b paints the whole block" {
 
 test "undo brings back a dropped worker with their area" {
   var screen = open_cove()
-  expect screen.press("{crew} du").contains("H0: 1 dwelling, Bo")
+  expect screen.press("{crew} d\ru").contains("H0: 1 dwelling, Bo")
   expect screen.press("yy").contains("There's nothing to redo.")
   expect screen.press("uuuuu").contains("There's nothing to undo.")
   expect screen.app.plan.value == Plan.new(4) and screen.app.brush is none
@@ -116,8 +116,8 @@ table Edit   | keys: Str {
   next       | "."
   brush      | "\t"
   new_worker | "nCy\r\x1b"
-  drop       | "d"
-  end_day    | "e"
+  drop       | "d\r"
+  end_day    | "e\r"
   finish     | "m \x1b"
   count      | "m\x1b[B\x1b[C\x1b"
 }
@@ -321,7 +321,7 @@ test "the map has the dwellings left or a tick, and the total once anything is d
 
 test "a dropped worker's counts stay with their buildings, and g skips a finished one" {
   var screen = open_cabin_cove("AAABB", [10, 3])
-  expect screen.press("d").contains("Unassigned    12 dwellings")
+  expect screen.press("d\r").contains("Unassigned    12 dwellings")
   for part in ["13 of 28 done", "[·✓]"] { expect screen.press("").contains(part) }
   for name in ["H2:", "H3:", "H2:"] { expect screen.press("g").contains(name) }
   expect screen.press(" ").contains("Unassigned     5 dwellings")
@@ -561,7 +561,7 @@ test "an undo that reaches the painting changes just the rows that it has to" {
 
 test "one that brings back a worker leaves the list with its own, and one that takes them doesn't" {
   var screen = open_cabin_cove("AAABB")
-  expect screen.rows("dmu ") == ["1 H4 2 of 2 done", "2 Cabin 0 of 1 done"]
+  expect screen.rows("d\rmu ") == ["1 H4 2 of 2 done", "2 Cabin 0 of 1 done"]
   expect screen.press("").contains("Ben's list")
   expect screen.rows("\x1bnCy\rmu") == ["1 Cabin 0 of 1 done", "H4 2 of 2 done"]
 }
@@ -570,7 +570,7 @@ test "e begins the next day unless it's the last, and can be undone" {
   var screen = open_cabin_cove("AAABB")
   _ = screen.press("t{right}\r")
   screen.expect_figures("Ana", 25, "on time")
-  expect screen.press("m{right}{right}\x1be").contains("Day 2, plane in 1 day ")
+  expect screen.press("m{right}{right}\x1be\r").contains("Day 2, plane in 1 day ")
   screen.expect_figures("Ana", 23, "1.2 days  late")
   expect screen.rows("v") == ["1 H1 8 of 10 day 2", "2 H2 10 day 2", "3 H3 5 days 2-3"]
 
@@ -681,7 +681,7 @@ test "needing exactly a short day isn't late, and fills the bar up to its mark" 
 
 test "the short day stays the last, when a day is ended or added" {
   var screen = open_short_cove("AAABB", 2, 2)
-  text = screen.press("m \x1be")
+  text = screen.press("m \x1be\r")
   expect text.contains("Day 2, plane in 1 day ") and text.contains("Last day: 2 hours")
   screen.expect_figures("Ana", 15, "0.8 days  late")
   expect screen.press("t{right}\r").contains("Last day: 2 hours")
@@ -747,7 +747,7 @@ test "the screen gives each worker their own days, and their stops in order" (
 
 const all_keys = [
   "\x1b[A", "\x1b[B", "\x1b[C", "\x1b[D", ".", "g", "\t", "A", "C", "x", " ", "b", "u", "y",
-  "nDi\r", "r", "d", "t", "s", "v", "\r", "\x1b", "m", "e",
+  "nDi\r", "r", "d", "t", "s", "v", "\r", "\x1b", "m", "e", "d\r", "e\r",
 ]
 
 test "any keys on any screen leave every dwelling done, on one list or unassigned" (

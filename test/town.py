@@ -101,7 +101,8 @@ press(terminal, "\x1b", "Its block has")
 press(terminal, "m", "0 of 2 done")
 press(terminal, " ", f"2 of {2 * len(buildings)} done")
 press(terminal, "    \x1b[C\x1b", "Its block has")
-press(terminal, "e", "Day")
+press(terminal, "e", "End day 1?")
+press(terminal, "\r", "Day")
 press(terminal, "t\x1b[B\x1b[B\x1b[D\r", "6 hours")
 none_left = ["No border transfer", "that area is in pieces"] if ACCEPTS_ALL else []
 press(terminal, "s", "Transfers that ease", *none_left)
