@@ -412,6 +412,40 @@ test "p writes the sheets, even with q right behind it, or says why it couldn't"
   })
 }
 
+const out_of_date = "Pages out of date"
+
+// Types the keys, and returns whether the screen then says that the pages are out of date.
+fn warns_after(program: HostProcess, keys: Str) -> Bool {
+  program.type_text(keys)
+  wait(1s)
+  screen(program).contains(out_of_date)
+}
+
+fn restart(edit program: HostProcess) {
+  quit(program)
+  program = open_cove()
+}
+
+test "it says when the pages are out of date, until they're written again" with scenarios {
+  scenarios.run(main, autostart: false, () => {
+    var program = open_painted_cove()
+    for keys in ["", "p", "m"] { expect not warns_after(program, keys) }
+    for keys in [" ", "\x1bv", "\x1b"] { expect warns_after(program, keys) }
+    expect not warns_after(program, "u")
+    expect warns_after(program, "y")
+    restart(edit program)
+    expect warns_after(program, "")
+    expect not warns_after(program, "p")
+    restart(edit program)
+    expect not warns_after(program, "")
+
+    write_file("cove.txt", cabin_cove.replace("H3=5", "H3=9"))
+    expect not warns_after(program, ".")
+    restart(edit program)
+    expect warns_after(program, "")
+  })
+}
+
 test "a key right behind Esc isn't lost" with scenarios {
   scenarios.run(main, autostart: false, () => {
     write_file("cove.txt", cove)
