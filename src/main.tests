@@ -1,8 +1,9 @@
 // These tests run the real main on a simulated machine.
+import random
 import extra/tui
 import server/scenarios {
-  CommandResult, HostProcess, becomes_true, power_loss, read_file, run_command, set_disk_fault,
-  wait, start_command, write_file,
+  CommandResult, HostProcess, becomes_true, power_loss, read_file, remove_file, run_command,
+  set_disk_fault, wait, start_command, write_file,
 }
 import ./helpers { cabin_cove }
 
@@ -443,6 +444,56 @@ test "it says when the pages are out of date, until they're written again" with 
     expect not warns_after(program, ".")
     restart(edit program)
     expect warns_after(program, "")
+  })
+}
+
+// These make each kind of change to a plan. Each begins and ends on the painting screen.
+const changes = [
+  ".\t ", "nCy\r\x1b", "rx\r\x1b", "d\r", "e\r", "m\x1b[C\x1b", "s\r\x1b", "t\x1b[C\r",
+  "t\x1b[B\x1b[B\x1b[D\r", "t\x1b[B\x1b[B\x1b[B\x1b[B\x1b[C\r",
+]
+
+// And these each kind of change to a map.
+const corrections = [
+  ("H3=5", "H3=9"),
+  ("square: 50", "square: 51"),
+  ("#~.|", "##.|"),
+  ("@#", "#@"),
+  ("Shop=0", "Store=0"),
+  ("|o..", "|.o."),
+  ("H1=10; H2=10", "H2=10; H1=10"),
+]
+
+test "it says so exactly while the folder has pages of another plan or map" with scenarios {
+  scenarios.run(main, autostart: false, () => {
+    var rng = random.new(each(0..8)), program = open_painted_cove()
+    var map = "{cabin_cove}\n|o......| Shop=0", printed: (Text?, Text)? = none
+    write_file("cove.txt", map)
+    restart(edit program)
+    for _ in 0..50 {
+      match rng.below(12) {
+        0..=2 => program.type_text(changes[rng.below(changes.size)])
+        3..=4 => program.type_text("u")
+        5 => program.type_text("y")
+        6..=8 => {
+          program.type_text("p")
+          printed = (read_file("work/plan.json"), map)
+        }
+        9 => restart(edit program)
+        10 => {
+          (one, other) = corrections[rng.below(corrections.size)]
+          map = if map.contains(one) { map.replace(one, other) } else { map.replace(other, one) }
+          write_file("cove.txt", map)
+          restart(edit program)
+        }
+        else => if printed.take() is not none { remove_file("work/sheets.html") }
+      }
+
+      for keys in [".", "v", "\x1bm", "\x1b"] {
+        is_shown = warns_after(program, keys)
+        expect is_shown == (printed is some(then) and then != (read_file("work/plan.json"), map))
+      }
+    }
   })
 }
 
