@@ -105,6 +105,11 @@ None.
   and `e` names the day. Enter goes ahead, Esc cancels, and letters do nothing, even `q`. Undo and
   redo don't ask, though they may take back a new worker, or redo a drop or the end of a day.
 - The sheets are written only by `p`, so press it again after a change.
+- While the folder's `sheets.html` is of another plan or map, "Pages out of date" is shown under the
+  map, even if the pages would read the same. A map's comments and spacing don't count. Nothing is
+  said if there's no such file. One that's moved or replaced is noticed at the next key.
+- Pages from before there was that warning count as up to date if they're just what `p` would write
+  when they're found. Any others, or pages that can't be read, are out of date.
 - A folder can be open in one window at a time.
 - The map is a grid in a text file, as README.md describes. Nothing imports a GIS file.
 - The plan knows buildings by name, and one that's new on the map is unassigned. A plan that's

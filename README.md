@@ -24,7 +24,7 @@ the same for `B` and `C`. `s` evens out the loads, and `p` writes the pages. Whe
 | `v` | Show the chosen worker's route and numbered list. |
 | `m` | Mark what's done on the chosen list. Right and left count one more or fewer, and Space finishes or clears a building. Tab goes to the next list, and Esc leaves. |
 | `e` | End the day, after asking. The plane is a day nearer, and the lists count from the next day. |
-| `p` | Write `sheets.html` in the folder, to print from a browser. A large map comes in parts too. |
+| `p` | Write `sheets.html` in the folder, to print from a browser. A large map comes in parts too. If the plan or the map then changes, the screen says "Pages out of date". |
 | `q` | Quit. The folder's `plan.json` is saved as you go. |
 
 On the screen `B2` is a building of worker B's with two dwellings left, `·2` is unassigned, `B+`
@@ -136,6 +136,7 @@ Suggesting nothing would pass all of that, so see below.
 - What the screen and the pages say: the names, numbers, totals, days, bars and drawn routes, the
   time before the plane, and the words for each suggestion or for finding none. What each key does,
   apart from Enter on a suggestion.
+- That "Pages out of date" is shown just while the folder's pages are of another plan or map.
 - That each number and mark is printed in at least 6 points, and what a map's parts show. The sizes
   are worked out from the page's SVG and style sheet, and not measured in a browser.
 - That the plan is saved a fifth of a second after a change and reads back the same, and that a

@@ -7,6 +7,7 @@ import ./lists { Lists, are_lists_of }
 import ./marking { Marking, Row }
 import ./plan { Plan }
 import ./sheet { Sheet }
+import ./stamp
 import ./terms { Term }
 import ./transfers {
   Suggestion, good_advice_lightens, is_good_advice, is_lighter, leaves_begun_work, may_move,
@@ -33,12 +34,16 @@ pub type Mode =
   | reading(Reading)
   | marking(Marking)
 
+// The pages that the folder holds.
+pub type Printed = nothing | stamped(Text) | unknown
+
 pub type App {
   pub readonly hamlet: Frozen<Hamlet>,
   blocks: Frozen<Blocks>,
   pub readonly plan: Frozen<Plan>,
   pub readonly lists: Frozen<Lists>,
   pub readonly piece_counts: List<Size>,  // for each worker
+  pub readonly stamp: Text,               // what this plan's pages end with
   earlier: List<Frozen<Plan>> = [],       // for undo
   undone: List<Frozen<Plan>> = [],        // for redo
   pub readonly cursor: Size = 0,          // a building
@@ -46,6 +51,7 @@ pub type App {
   pub readonly mode: Mode = :painting,
   pub notice: Text = "",   // shown until the next key
   pub warning: Text = "",  // shown for as long as it applies
+  pub printed: Printed = :nothing,
   pub wants_advice: Bool = false,
   pub wants_printout: Bool = false,
 }
@@ -55,6 +61,7 @@ pub type App {
   // Whatever is shown is of the present plan.
   claim are_lists_of(@hamlet.value, @plan.value, @lists.value)
   claim @piece_counts == count_pieces(@hamlet.value, @plan.value)
+  claim @stamp == stamp.of(@hamlet.value, @plan.value)
   claim if @mode is :reading(reading) {
     identical(reading.sheet.value, sheet_for(@hamlet.value, @plan.value, @lists.value, @brush))
   }
@@ -108,11 +115,27 @@ pub fn App.new(take hamlet: Hamlet, take plan: Plan) -> App {
   blocks = Frozen.of(Blocks.of(hamlet))
   lists = Frozen.of(Lists.of(hamlet, plan))
   piece_counts = count_pieces(hamlet, plan)
-  App { hamlet: Frozen.of(hamlet), blocks, lists, piece_counts, plan: Frozen.of(plan), brush }
+  App {
+    stamp: stamp.of(hamlet, plan),
+    hamlet: Frozen.of(hamlet),
+    blocks,
+    lists,
+    piece_counts,
+    plan: Frozen.of(plan),
+    brush,
+  }
 }
 
 fn count_pieces(hamlet: Hamlet, plan: Plan) -> List<Size> {
   List.filled_by(plan.workers.size, worker => areas.pieces(hamlet, plan, worker).size)
+}
+
+pub fn App.are_pages_out_of_date(self) -> Bool {
+  match @printed {
+    :nothing => false
+    :stamped(theirs) => theirs != @stamp
+    :unknown => true
+  }
 }
 
 pub fn App.move(edit self, direction: Direction) {
@@ -458,6 +481,7 @@ fn App.adopt(edit self, take plan: Frozen<Plan>) {
   @plan = plan
   @lists = Frozen.of(Lists.of(@hamlet.value, @plan.value))
   @piece_counts = count_pieces(@hamlet.value, @plan.value)
+  @stamp = stamp.of(@hamlet.value, @plan.value)
   if @brush is some(worker) and worker >= @plan.workers.size {
     @brush = Size.of(@plan.workers.size - 1)
   }

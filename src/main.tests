@@ -465,6 +465,7 @@ const corrections = [
 ]
 
 test "it says so exactly while the folder has pages of another plan or map" with scenarios {
+  set_time_limit(120s)
   scenarios.run(main, autostart: false, () => {
     var rng = random.new(each(0..8)), program = open_painted_cove()
     var map = "{cabin_cove}\n|o......| Shop=0", printed: (Text?, Text)? = none
@@ -494,6 +495,52 @@ test "it says so exactly while the folder has pages of another plan or map" with
         expect is_shown == (printed is some(then) and then != (read_file("work/plan.json"), map))
       }
     }
+  })
+}
+
+test "neither a comment on the map nor a p that writes nothing changes the warning" with scenarios {
+  scenarios.run(main, autostart: false, () => {
+    var program = open_painted_cove()
+    expect not warns_after(program, "p")
+    write_file("cove.txt", "// Checked on Monday\n{cabin_cove}")
+    restart(edit program)
+    expect not warns_after(program, "")
+    expect warns_after(program, "e\r")
+    set_disk_fault(:full)
+    expect warns_after(program, "p")
+    set_disk_fault(:ok)
+    expect not warns_after(program, "u")
+  })
+}
+
+test "if p fails after the pages were replaced, it's the new ones that count" with scenarios {
+  scenarios.run(main, autostart: false, () => {
+    program = open_painted_cove()
+    expect warns_after(program, "pe\r")
+    set_disk_fault(:error_after(1))
+    press(program, "p", "The sheets weren't written")
+    set_disk_fault(:ok)
+    expect read_file("work/sheets.html") is some(sheets) and not sheets.contains("day 1")
+    expect not warns_after(program, ".")
+    expect warns_after(program, "u")
+  })
+}
+
+test "pages from before there were stamps are out of date unless they say what p would"
+    with scenarios {
+  scenarios.run(main, autostart: false, () => {
+    var program = open_painted_cove()
+    expect not warns_after(program, "p")
+    sheets = read_file("work/sheets.html") else panic("they weren't written")
+    unstamped = sheets.cut_text("\n<!-- Made from").0
+    write_file("work/sheets.html", unstamped)
+    restart(edit program)
+    expect not warns_after(program, "")
+    expect warns_after(program, "e\r")
+    expect not warns_after(program, "u")
+    expect warns_after(program, "y")
+    restart(edit program)
+    expect warns_after(program, "") and read_file("work/sheets.html") == unstamped
   })
 }
 

@@ -7,6 +7,7 @@ import ./lists { Lists, Round, Verdict, are_lists_of, is_round_of }
 import ./paper_map
 import ./plan { Plan, letter }
 import ./sheet { Sheet }
+import ./stamp
 import ./terms { Terms }
 
 const style: Html = embed "printout.html"
@@ -16,6 +17,12 @@ table explanation(verdict: Verdict) -> Str {
   :late     => "That's more than there's time for."
   :long_day => "Some stops take more than a working day to reach, visit and walk back from."
   :no_path  => "Getting to the stops that have no path is not counted."
+}
+
+pub fn file(hamlet: Hamlet, plan: Plan, lists: Lists) -> Text {
+  proved require are_lists_of(hamlet, plan, lists)
+
+  "{pages(hamlet, plan, lists).text()}\n{stamp.of(hamlet, plan)}\n"
 }
 
 pub fn pages(hamlet: Hamlet, plan: Plan, lists: Lists) -> Html {

@@ -47,6 +47,10 @@ fn map_panel(app: App, draw: fn(edit Frame)) {
     if app.plan.work.summary(app.hamlet.value) is some(total) {
       ui.label("In all, {total}", align: :right)
     }
+
+    if app.are_pages_out_of_date() {
+      ui.label("Pages out of date", style: Style { color: :yellow, bold: true }, align: :right)
+    }
   })
 }
 
