@@ -315,6 +315,23 @@ fn open_painted_cove() -> HostProcess {
   open_cove()
 }
 
+test "a map with a second = in an entry is refused, and the plan is left as it is" with scenarios {
+  scenarios.run(main, autostart: false, () => {
+    quit(open_painted_cove())
+    before = read_file("work/plan.json")
+    for entry in ["Cabin=1 // 2021 count=0", "Cabin=1, was=4"] {
+      write_file("cove.txt", cabin_cove.replace("Cabin=1", entry))
+      expect run_command("cove.txt work") == refused(
+        "line 4 of the map: `{entry}` has more than one =. A name can't contain one, and a comment needs a line of its own"
+      )
+      expect read_file("work/plan.json") == before
+    }
+
+    write_file("cove.txt", "{cabin_cove}\n// 2021 count=0")
+    press(open_cove(), "m \x1b", "10 of 28 done")
+  })
+}
+
 test "d, e and q without Shift cost nothing" with scenarios {
   scenarios.run(main, autostart: false, () => {
     first = open_painted_cove()
