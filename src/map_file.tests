@@ -58,6 +58,24 @@ test "a mistake is refused with its line" {
   expect refusal("scale: 4") == "1: expected `name:`, `metres per square:` or a row between bars"
 }
 
+const note_parts = ["", " ", "//", "=", ";", ",", "|", "was", "0", "4"]
+
+test "a note after an entry is refused with its line, or changes no building and no landmark" {
+  (before, after) = each(("A=1", "; B=2; C=0"), ("A=1; B=2", "; C=0"), ("A=1; B=2; C=0", ""))
+  plain = parse("{heading}|@ooo| {before}{after}")
+
+  // Each digit of the number picks a part.
+  for number in 0..10_000 {
+    note = [1, 10, 100, 1000].map(place => note_parts[number / place % 10]).join("")
+    noted = parse("{heading}|@ooo| {before} {note}{after}") catch e {
+      expect e.line == 3
+      continue
+    }
+
+    expect noted.buildings == plain.buildings and noted.landmarks == plain.landmarks
+  }
+}
+
 test "a map that lacks something says what" {
   expect refusal("") == "0: the map needs a line such as `name: Tern Inlet`"
   expect refusal("name: Cove") == "0: the map needs a line such as `metres per square: 25`"
