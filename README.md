@@ -37,7 +37,8 @@ list's days are still counted in full working days.
 
 ## The map
 A map is a text file. Each row is drawn between bars, and then its buildings are listed from left
-to right as `NAME=DWELLINGS`. A line that begins with `//` is a comment.
+to right as `NAME=DWELLINGS`. A name can't contain `=`. A comment begins with `//`, and needs a line
+of its own.
 
     name: Cove
     metres per square: 25

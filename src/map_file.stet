@@ -103,7 +103,13 @@ fn Draft.read_row(edit self, line: Str) {
 }
 
 fn Draft.read_building(edit self, entry: Str, square: Square) {
-  (before, after) = entry.cut_last('=')
+  if entry.count("=") > 1 {
+    fail Problem {
+      reason: "`{entry.trim()}` has more than one =. A name can't contain one, and a comment needs a line of its own",
+    }
+  }
+
+  (before, after) = entry.cut('=')
   name = unicode.trim(before)
   if after is none or name.is_empty() {
     fail Problem { reason: "expected NAME=DWELLINGS, but found `{entry.trim()}`" }
