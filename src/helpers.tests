@@ -16,6 +16,14 @@ pub const cabin_cove: Str = """
   |.oooo~o| H1=10; H2=10; H3=5; H4=2; Cabin=1
   """
 
+// Camp takes more than a working day, and no path leads to Cabin.
+pub const far: Str = """
+  name: Far
+  metres per square: 1000
+  |@###########~.|
+  |...........o~o| Camp=1; Cabin=1
+  """
+
 // The shortest loop begins at East, and takes a day more than if it began at Camp.
 pub const ring: Str = """
   name: Ring

@@ -1,8 +1,8 @@
 import random
 import ./ground { Direction }
 import ./helpers {
-  cabin_cove, drawn, painted, parsed, plainly_left, ring, seeded_drawing, seeded_plan, seeded_work,
-  tern_inlet, with_done, worked_plan,
+  cabin_cove, drawn, far, painted, parsed, plainly_left, ring, seeded_drawing, seeded_plan,
+  seeded_work, tern_inlet, with_done, worked_plan,
 }
 
 // Returns the crew leader's page, and then each worker's.
@@ -101,6 +101,30 @@ test "with a short last day, each page has the real time before the plane" {
 
   // A list's days are still full ones.
   expect listed(anas).map(row => Text(row.split('|').list()[3])) == ["day 1", "day 1", "day 2"]
+}
+
+const late_sentence = "That&#39;s more than there&#39;s time for."
+const no_path_sentence = "Getting to the stops that have no path is not counted."
+
+const overtime_sentence =
+  "Some stops take more than a working day to reach, visit and walk back from."
+
+test "the crew leader's page has each of a worker's warnings, and their own has each sentence" {
+  (letters, days, cell, sentences) = each(
+    ("AA", 3, "1.2 of 3, no path, overtime", "{no_path_sentence} {overtime_sentence}"),
+    (
+      "AA",
+      1,
+      "1.2 of 1, late, no path, overtime",
+      "{late_sentence} {no_path_sentence} {overtime_sentence}",
+    ),
+    ("A.", 3, "1.1 of 3, overtime", Text(overtime_sentence)),
+  )
+
+  var plan = painted(letters)
+  plan.terms.days = days
+  [leaders, anas] = printed(parsed(far), plan) else panic("there should be two")
+  expect leaders.contains("<td>{cell}</td>") and anas.contains("before the plane. {sentences}</p>")
 }
 
 test "a name is never read as markup" {

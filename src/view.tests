@@ -3,7 +3,7 @@ import random
 import ./ground { Direction }
 import ./hamlet { Hamlet }
 import ./helpers {
-  cabin_cove, drawn, is_plainly_connected, painted, parsed, plainly_left, ring, seeded_drawing,
+  cabin_cove, drawn, far, is_plainly_connected, painted, parsed, plainly_left, ring, seeded_drawing,
   seeded_plan, tern_inlet, with_done, worked_plan,
 }
 import ./lists { Lists }
@@ -178,6 +178,33 @@ test "a hundred days or more leave room for the verdict" {
   plan.terms = Terms { days: 366, hours_per_day: 1, minutes_per_dwelling: 720 }
   var screen = Screen.new(App.new(drawn("@9"), plan))
   expect screen.press("").contains("108.0 days overtime")
+}
+
+// Returns what the crew's panel has under a worker's name, from their load on, as one line.
+fn Screen.estimate(edit self, name: Str) -> Text {
+  text = @press("")
+  rows = text.lines().filter_map(line => line.cut_text("││").1)
+  heading = rows.find_where(row => row.contains("  {name} ")) else panic("no heading")
+  var words = List<Text>()
+  for row in rows[heading + 1..] {
+    if row.contains(" dwelling") or row.contains(" pieces") or row.contains("for more") { break }
+    words.append(row.replace("│", " ").replace("▆", " ").words().map(word => Text(word)))
+  }
+
+  words.join(" ")
+}
+
+test "each of a worker's warnings is shown" {
+  (letters, days, estimate) = each(
+    ("AA", 3, "1.2 days no path, overtime"),
+    ("AA", 1, "1.2 days late, no path, overtime"),
+    ("A.", 3, "1.1 days overtime"),
+  )
+
+  var plan = painted(letters)
+  plan.terms.days = days
+  var screen = Screen.new(App.new(parsed(far), plan))
+  expect screen.estimate("Worker A") == estimate
 }
 
 test "a crew that's too large for the panel scrolls to the chosen worker" {
