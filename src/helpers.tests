@@ -1,8 +1,10 @@
 // Maps that several modules' tests share.
 import random
 import ./hamlet { Hamlet }
+import ./lists { Round }
 import ./map_file
 import ./plan { Plan, letter }
+import ./terms { Terms }
 import ./work { Count, Work }
 
 const sample_map: Str = embed "../maps/tern-inlet.txt"
@@ -143,6 +145,24 @@ pub fn seeded_work(hamlet: Hamlet, seed: u16) -> Work {
 // Returns a seeded plan in which the crew has been at work.
 pub fn worked_plan(hamlet: Hamlet, seed: u16) -> Plan {
   with_done(seeded_plan(hamlet, seed), seeded_work(hamlet, seed).counts)
+}
+
+// A round's warnings, from the words in NOTES.md.
+pub fn plain_warnings(hamlet: Hamlet, terms: Terms, round: Round) -> List<Text> {
+  var warnings = List<Text>()
+  if round.load > terms.minutes_before_plane() { warnings.push("late") }
+  if round.stops.any(stop => not hamlet.has_path_to(stop)) { warnings.push("no path") }
+  metres_in_a_day = (terms.day_minutes() - terms.minutes_per_dwelling) * terms.metres_per_minute
+  for stop in round.stops.filter(stop => hamlet.has_path_to(stop)) {
+    metres = 2 * hamlet.steps(hamlet.base_place(), stop) * hamlet.metres_per_square
+    if metres > metres_in_a_day { warnings.push_unique("overtime") }
+  }
+
+  warnings
+}
+
+pub fn in_words(warnings: [Text]) -> Text {
+  if warnings.is_empty() { "on time" } else { warnings.join(", ") }
 }
 
 // Whether an area is connected, from the words in NOTES.md: it spreads from one door, square by

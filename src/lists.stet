@@ -164,10 +164,10 @@ pub fn Round.of(hamlet: Hamlet, work: Work, terms: Terms, area: [Size]) -> Round
   // A worker is late who needs more than the time before the plane, and not one who needs just
   // that.
   claim (result.verdict is :late) == (result.load > terms.time_allowed())
-  claim if result.verdict is :no_path { not are_reached(hamlet, area) }
-  claim if result.verdict is :long_day {
-    are_reached(hamlet, area) and not all_fit(hamlet, terms, result.days)
-  }
+
+  // Each of the other warnings is given just when it applies, whatever else does.
+  claim (result.verdict is :no_path) == not are_reached(hamlet, area)
+  claim (result.verdict is :long_day) == not all_fit(hamlet, terms, result.days)
 
   cut_off = area.filter(building => not hamlet.has_path_to(building))
   cut_off_minutes = work.left_in(hamlet, cut_off) * terms.minutes_per_dwelling

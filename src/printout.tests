@@ -1,8 +1,8 @@
 import random
 import ./ground { Direction }
 import ./helpers {
-  cabin_cove, drawn, far, painted, parsed, plainly_left, ring, seeded_drawing, seeded_plan,
-  seeded_work, tern_inlet, with_done, worked_plan,
+  cabin_cove, drawn, far, in_words, painted, parsed, plain_warnings, plainly_left, ring,
+  seeded_drawing, seeded_plan, seeded_work, tern_inlet, with_done, worked_plan,
 }
 
 // Returns the crew leader's page, and then each worker's.
@@ -187,7 +187,7 @@ fn time_in_words(terms: Terms) -> (Text, Text) {
   (time, time)
 }
 
-test "each page has its worker's name and days, and their stops in order with the day of each" (
+test "each page has its worker's name, days and warnings, and their stops in order with the day of each" (
   seed: u16,
   terms: Terms,
 ) {
@@ -200,11 +200,15 @@ test "each page has its worker's name and days, and their stops in order with th
     round = Round.of(cove, plan.work, terms, plan.area(worker))
     unit = if terms.short_day_hours is none { "" } else { " days" }
     days = "{terms.in_days(round.load)}{unit} of"
+    warnings = plain_warnings(cove, terms, round)
+    expect page.contains(late_sentence) == warnings.has("late")
+    expect page.contains(no_path_sentence) == warnings.has("no path")
+    expect page.contains(overtime_sentence) == warnings.has("overtime")
     (in_table, in_sentence) = time_in_words(terms)
     expect page.starts_with("<h1>{name}:")
       and page.contains("take about {days} the {in_sentence} before")
     expect sections[0].contains(
-      "<td>{name}</td><td>{cove.dwellings_in(round.stops)}</td><td>{days} {in_table}, {round.verdict.words}</td>"
+      "<td>{name}</td><td>{cove.dwellings_in(round.stops)}</td><td>{days} {in_table}, {in_words(warnings)}</td>"
     )
     for at, stop in round.stops {
       building = cove.buildings[stop]

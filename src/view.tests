@@ -3,8 +3,8 @@ import random
 import ./ground { Direction }
 import ./hamlet { Hamlet }
 import ./helpers {
-  cabin_cove, drawn, far, is_plainly_connected, painted, parsed, plainly_left, ring, seeded_drawing,
-  seeded_plan, tern_inlet, with_done, worked_plan,
+  cabin_cove, drawn, far, in_words, is_plainly_connected, painted, parsed, plain_warnings,
+  plainly_left, ring, seeded_drawing, seeded_plan, tern_inlet, with_done, worked_plan,
 }
 import ./lists { Lists }
 import ./plan { Plan }
@@ -744,7 +744,7 @@ test "the line for a short day leaves room for the rest of a large crew's panel"
   }
 }
 
-test "the screen gives each worker their own days, and their stops in order" (
+test "the screen gives each worker their own days and warnings, and their stops in order" (
   seed: u16,
   terms: Terms,
 ) {
@@ -761,7 +761,9 @@ test "the screen gives each worker their own days, and their stops in order" (
     expect rows[heading].contains(" {hamlet.dwellings_in(round.stops)} ")
     figure = terms.in_days(round.load)
     gap = if figure.size > 4 { " " } else { "  " }
-    expect rows[heading + 1].contains("{figure} days{gap}{round.verdict.words}")
+    words = in_words(plain_warnings(hamlet, terms, round))
+    expect rows[heading + 1].contains("{figure} days{gap}{words.cut(',').0}")
+    expect screen.estimate(plan.workers[worker]) == "{figure} days {words}"
   }
 
   _ = screen.press("v")
