@@ -23,6 +23,7 @@ None.
 11. With "all" hours on the last day, every list, load, verdict, suggestion and page is as it was
     before a day could be short.
 12. No single key drops a worker or ends the day.
+13. No warning about a worker hides another.
 
 ## Other rules
 - A new plan has 3 days of 7 hours, 20 minutes at each dwelling, and a pace of 50 metres a minute.
@@ -59,6 +60,10 @@ None.
   and its load, if the last day is short.
 - A loop is short but not always the shortest, so a worker may be late whom another loop would save.
 - A visit that no working day has room for gets a long day of its own, and is marked "overtime".
+  One with no path is in no day, so it's never that.
+- A worker has each of "late", "no path" and "overtime" that applies, in that order, on the screen and
+  on the crew leader's page. Their own page has a sentence for each. On the screen, those that don't
+  fit beside the load go on a row under it, and the colour is the first one's.
 - A door is on whichever path beside the building is nearest to the base.
 - An area is connected if its worker can walk between all of its doors without passing a spot where
   only other workers have doors. Unassigned buildings don't get in the way. So streets with no doors

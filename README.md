@@ -75,6 +75,9 @@ panic. `stet prove --list-claims` lists the claims.
   often as it has dwellings left, and no others. A day ends only when the next visit wouldn't fit.
 - **On time.** A worker is on time exactly when a path reaches each of their stops, and their list,
   in its order, can be divided among the days before the plane so that each day fits in its hours.
+- **Warnings.** A worker has "no path" exactly when one of their stops has none, and "overtime"
+  exactly when one of their days is longer than a working day, whatever other warnings they have.
+  That each is then shown and printed, and in what order, is only tested.
 - **A short last day.** Ending any day but the last takes a full day off the time before the plane,
   and the short day keeps its hours. It also keeps them when another row of `t` changes, unless the
   hours in a day come down to them, and then it's "all". What left and right set it to is only

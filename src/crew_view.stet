@@ -2,7 +2,7 @@
 import extra/term_ui as ui
 import extra/tui { Color, Run, Style }
 import ./app { App }
-import ./lists { Round, Verdict }
+import ./lists { Round, Warning }
 import ./palette
 import ./terms { Terms }
 
@@ -10,39 +10,61 @@ import ./terms { Terms }
 const cells_in_time = 8
 const cells_late = 2
 
-table verdict_color(verdict: Verdict) -> Color {
-  :on_time              => :green
-  :late                 => :red
-  :long_day or :no_path => :yellow
+// A worker's load has the colour of their first warning.
+table load_color(warning: Warning?) -> Color {
+  none                              => :green
+  some(:late)                       => :red
+  some(:long_day) or some(:no_path) => :yellow
 }
+
+// The rows under a worker's name. The first has their load, and as much of the verdict as fits.
+type Estimate { first: List<Run>, rest: Run? }
 
 pub fn show(app: App) {
   if app.plan.terms.short_day_hours is some(hours) {
     ui.label("Last day: {hours.with_noun("hour", "hours")}")
   }
 
-  ui.with_size((_, rows) => workers(app, max((rows - 1) / 2, 1)))
+  ui.with_size((columns, rows) => workers(app, columns, rows - 1))
   heading(app, none, "Unassigned", app.lists.unassigned)
 }
 
 // Shows the page of the crew that has the chosen worker.
-fn workers(app: App, per_page: Int) {
+fn workers(app: App, columns: Int, rows: Int) {
   count = app.plan.workers.size
   if count == 0 {
     return ui.text("Press n to add each worker, and then paint their areas.")
   }
 
-  first = (app.brush else 0) / per_page * per_page
-  end = min(first + per_page, count)
+  estimates = app.lists.rounds.map(round => estimate(app.plan.terms, round, columns))
+  heights = estimates.map(each => if each.rest is none { 2 } else { 3 })
+  (first, end) = page_with(app.brush else 0, heights, rows)
   for worker in first..end {
-    round = app.lists.rounds[worker]
-    heading(app, worker, app.plan.workers[worker], round.stops)
-    estimate(app.plan.terms, round)
+    heading(app, worker, app.plan.workers[worker], app.lists.rounds[worker].stops)
+    ui.styled_text(estimates[worker].first, wraps: false)
+    if estimates[worker].rest is some(rest) {
+      ui.label(rest.text, style: rest.style, align: :right)
+    }
   }
 
-  if count > per_page {
+  if end - first < count {
     ui.label("{first + 1}-{end} of {count}, tab for more", style: Style { dim: true })
   }
+}
+
+// Returns where the chosen worker's page begins and ends. Each has all who fit, and at least one.
+fn page_with(chosen: Size, heights: [Int], rows: Int) -> (Size, Size) {
+  var first: Size = 0, used = 0
+  for worker, height in heights {
+    if worker > first and used + height > rows {
+      if worker > chosen { return (first, worker) }
+      (first, used) = (worker, 0)
+    }
+
+    used += height
+  }
+
+  (first, heights.size)
 }
 
 fn heading(app: App, owner: Size?, name: Str, buildings: [Size]) {
@@ -59,19 +81,29 @@ fn heading(app: App, owner: Size?, name: Str, buildings: [Size]) {
   })
 }
 
-fn estimate(terms: Terms, round: Round) {
+fn estimate(terms: Terms, round: Round, columns: Int) -> Estimate {
   filled = (cells_in_time * round.load).ceil_div(terms.minutes_before_plane())
-  style = Style { color: verdict_color(round.verdict) }
-  ui.styled_text(
-    [
+  style = Style { color: load_color(round.warnings.first()) }
+  figure = "{terms.in_days(round.load).pad_start(4)} days ".pad_end(11)
+  (beside, rest) =
+    split_to_fit(round.verdict(), columns - cells_in_time - 1 - cells_late - figure.size)
+  Estimate {
+    first: [
       Run { text: bar(filled, cells_in_time), style },
       Run { text: "│" },
       Run { text: bar(filled - cells_in_time, cells_late), style },
-      Run { text: "{terms.in_days(round.load).pad_start(4)} days ".pad_end(11) },
-      Run { text: round.verdict.words, style },
+      Run { text: figure },
+      Run { text: beside, style },
     ],
-    wraps: false,
-  )
+    rest: rest.map(text => Run { text, style }),
+  }
+}
+
+// Cuts a verdict after the last comma that there's room for, unless all of it fits.
+fn split_to_fit(verdict: Str, room: Int) -> (Text, Text?) {
+  if verdict.size <= room { return (verdict, none) }
+  comma = verdict.first_bytes(max(room, 0)).find_last(',') else return ("", verdict)
+  (verdict[..comma + 1], verdict[comma + 2..])
 }
 
 fn bar(filled: Int, cells: Size) -> Text { "▆".repeat(filled.clamp(0, cells)).pad_end(cells) }

@@ -12,19 +12,18 @@ import ./route { walking_order }
 import ./terms { Terms }
 import ./work { Work }
 
-pub table Verdict | words: Str {
-  on_time         | "on time"
+pub table Warning | words: Str {
   late            | "late"
-  long_day        | "overtime"
   no_path         | "no path"
+  long_day        | "overtime"
 }
 
 // All that one worker has left to do.
 pub data Round {
   stops: List<Size>,  // buildings in the order to visit them, ending with those that have no path
-  days: List<Day>,    // for the stops that have a path
-  load: Int,          // in minutes
-  verdict: Verdict,
+  days: List<Day>,  // for the stops that have a path
+  load: Int,  // in minutes
+  warnings: List<Warning>,  // all that apply, in the table's order. With none, it's on time.
 }
 
 // A finished building is in no round, and isn't among the `unassigned`.
@@ -128,14 +127,14 @@ pub fn Round.of(hamlet: Hamlet, work: Work, terms: Terms, area: [Size]) -> Round
   }
 
   // Nobody is told that they're on time whose visits and walking don't fit before the plane.
-  claim if result.verdict is :on_time {
+  claim if result.warnings.is_empty() {
     are_in_time(hamlet, terms, result.days)
       and every stop in area { hamlet.reaches(stop) }
       and result.days.sum(day => day.visits.size) == area.sum(stop => work.left_at(hamlet, stop))
   }
 
   // Nor is anybody told that they aren't, if there's any way to divide their list among the days.
-  claim (result.verdict is :on_time)
+  claim result.warnings.is_empty()
     == (are_reached(hamlet, area)
       and can_finish_in_time(hamlet, terms, visits_to(hamlet, work, result.stops)))
 
@@ -157,17 +156,17 @@ pub fn Round.of(hamlet: Hamlet, work: Work, terms: Terms, area: [Size]) -> Round
   claim result.stops == walked + area.filter(stop => not hamlet.reaches(stop))
   claim time_taken(hamlet, terms, result.days) == time_for(hamlet, work, terms, walked)
   claim takes_fewest_days(hamlet, work, terms, walked, cut_off_time)
-  claim if result.verdict is :late {
+  claim if result.warnings.has(:late) {
     takes_over(hamlet, work, terms, walked, terms.time_allowed() - cut_off_time)
   }
 
   // A worker is late who needs more than the time before the plane, and not one who needs just
   // that.
-  claim (result.verdict is :late) == (result.load > terms.time_allowed())
+  claim result.warnings.has(:late) == (result.load > terms.time_allowed())
 
   // Each of the other warnings is given just when it applies, whatever else does.
-  claim (result.verdict is :no_path) == not are_reached(hamlet, area)
-  claim (result.verdict is :long_day) == not all_fit(hamlet, terms, result.days)
+  claim result.warnings.has(:no_path) == not are_reached(hamlet, area)
+  claim result.warnings.has(:long_day) == not all_fit(hamlet, terms, result.days)
 
   cut_off = area.filter(building => not hamlet.has_path_to(building))
   cut_off_minutes = work.left_in(hamlet, cut_off) * terms.minutes_per_dwelling
@@ -182,8 +181,8 @@ pub fn Round.of(hamlet: Hamlet, work: Work, terms: Terms, area: [Size]) -> Round
   load = minutes_until_done(hamlet, terms, days) + cut_off_minutes
   proof time_covers_the_work(hamlet, terms, days)
   proof load_tells_if_in_time(hamlet, terms, days)
-  verdict = verdict_on(hamlet, terms, days, load, cut_off)
-  Round { stops: order + cut_off, days, load, verdict }
+  warnings = warnings_for(hamlet, terms, days, load, cut_off)
+  Round { stops: order + cut_off, days, load, warnings }
 }
 
 // Whether a loop takes longer than this, from each of its stops and in both directions.
@@ -278,23 +277,25 @@ spec fn all_fit(hamlet: Hamlet, terms: Terms, days: [Day]) -> Bool {
   every day in days { fits_in_a_day(hamlet, terms, day.visits) }
 }
 
-fn verdict_on(hamlet: Hamlet, terms: Terms, days: [Day], load: Int, cut_off: [Size]) -> Verdict {
+fn warnings_for(
+  hamlet: Hamlet,
+  terms: Terms,
+  days: [Day],
+  load: Int,
+  cut_off: [Size],
+) -> List<Warning> {
   proved require every day in days { counts_every_leg(hamlet, day) }
-  claim (result is :late) == (days.size > terms.days or load > terms.time_allowed())
-  claim if result is not :late {
-    (result is :on_time) == (cut_off.size == 0 and all_fit(hamlet, terms, days))
-  }
+  claim result.has(:late) == (load > terms.time_allowed())
+  claim result.has(:no_path) == (cut_off.size > 0)
+  claim result.has(:long_day) == not all_fit(hamlet, terms, days)
+  claim result.is_empty()
+    == (load <= terms.time_allowed() and cut_off.size == 0 and all_fit(hamlet, terms, days))
 
-  claim if result is :no_path { cut_off.size > 0 }
-  claim if result is :long_day { cut_off.size == 0 }
-
-  if days.size > terms.days or load > terms.minutes_before_plane() { return :late }
-  if not cut_off.is_empty() { return :no_path }
-  for day in days {
-    if day.minutes(hamlet, terms) > terms.day_minutes() { return :long_day }
-  }
-
-  :on_time
+  var warnings = List<Warning>()
+  if load > terms.minutes_before_plane() { warnings.push(:late) }
+  if not cut_off.is_empty() { warnings.push(:no_path) }
+  if days.any(day => day.minutes(hamlet, terms) > terms.day_minutes()) { warnings.push(:long_day) }
+  warnings
 }
 
 fn minutes_until_done(hamlet: Hamlet, terms: Terms, days: [Day]) -> Int {
@@ -303,6 +304,11 @@ fn minutes_until_done(hamlet: Hamlet, terms: Terms, days: [Day]) -> Int {
   last = days.last() else return 0
   earlier = days[..days.size - 1].sum(day => max(day.minutes(hamlet, terms), terms.day_minutes()))
   earlier + last.minutes(hamlet, terms)
+}
+
+// Returns "on time", or a text such as "late, no path".
+pub fn Round.verdict(self) -> Text {
+  if @warnings.is_empty() { "on time" } else { @warnings.map(warning => warning.words).join(", ") }
 }
 
 pub fn Round.metres(self, hamlet: Hamlet) -> Int {

@@ -8,9 +8,9 @@ const cove = """
   @##########~~
   """
 
-fn estimate(terms: Terms, area: [Size]) -> (Int, Verdict) {
+fn estimate(terms: Terms, area: [Size]) -> (Int, Text) {
   round = Round.of(drawn(cove), Work.new(3), terms, area)
-  (round.load, round.verdict)
+  (round.load, round.verdict())
 }
 
 test "each building is on its owner's list, or is unassigned" {
@@ -22,34 +22,35 @@ test "a round goes by the dwellings left, and a finished building is no stop" {
   lists = Lists.of(drawn(cove), with_done(painted(each("AAA", "A..")), [1, 3, 1]))
   round = lists.rounds[0]
   expect round.stops == [0] and lists.unassigned == []
-  expect (round.load, round.verdict) == (20 + 10, :on_time)
+  expect (round.load, round.verdict()) == (20 + 10, "on time")
 }
 
 test "a load that exactly fills the days is on time, and a little more isn't" {
   terms = Terms { days: 1, hours_per_day: 2 }
-  expect estimate(terms, [0, 1]) == (120, :on_time)
-  expect estimate(Terms { ..terms, metres_per_minute: 49 }, [0, 1]) == (120 + 20 + 21, :late)
-  expect estimate(terms, []) == (0, :on_time)
+  expect estimate(terms, [0, 1]) == (120, "on time")
+  expect estimate(Terms { ..terms, metres_per_minute: 49 }, [0, 1]) == (120 + 20 + 21, "late")
+  expect estimate(terms, []) == (0, "on time")
 }
 
 test "so is one that exactly fills a short last day, whose load is still in full days" {
   terms = Terms { days: 2, hours_per_day: 2, short_day_hours: 1, minutes_per_dwelling: 40 }
-  expect estimate(terms, [1]) == (120 + 40 + 20, :on_time)
-  expect estimate(Terms { ..terms, minutes_per_dwelling: 41 }, [1]) == (120 + 41 + 20, :late)
-  expect estimate(Terms { ..terms, minutes_per_dwelling: 41, days: 3 }, [1]).1 is :on_time
-  expect estimate(Terms { ..terms, days: 1 }, []) == (0, :on_time)
+  expect estimate(terms, [1]) == (120 + 40 + 20, "on time")
+  expect estimate(Terms { ..terms, minutes_per_dwelling: 41 }, [1]) == (120 + 41 + 20, "late")
+  expect estimate(Terms { ..terms, minutes_per_dwelling: 41, days: 3 }, [1]).1 == "on time"
+  expect estimate(Terms { ..terms, days: 1 }, []) == (0, "on time")
 }
 
 test "a building with no path comes last, and its area is never on time" {
   round = Round.of(drawn(cove), Work.new(3), Terms {}, [2, 1])
   expect round.stops == [1, 2] and round.metres(drawn(cove)) == 1000
-  expect (round.load, round.verdict) == (4 * 20 + 20, :no_path)
-  expect estimate(Terms { days: 1, hours_per_day: 1, minutes_per_dwelling: 61 }, [2]) == (61, :late)
+  expect (round.load, round.verdict()) == (4 * 20 + 20, "no path")
+  expect estimate(Terms { days: 1, hours_per_day: 1, minutes_per_dwelling: 61 }, [2])
+    == (61, "late, no path")
 }
 
 test "a day that's too long is flagged, even with days to spare" {
   expect estimate(Terms { days: 9, hours_per_day: 1, metres_per_minute: 10 }, [0])
-    == (140, :long_day)
+    == (140, "overtime")
 }
 
 // The minutes that a list takes in this order, with the visits that have no path at its end.
@@ -99,8 +100,8 @@ fn expect_fewest_days(hamlet: Hamlet, work: Work, terms: Terms, area: [Size]) ->
   is_late = ways_round(order)
     .all(way => is_plainly_late(terms, time_needed(hamlet, work, terms, way, cut_off)))
   expect round.load == time_needed(hamlet, work, terms, order, cut_off)
-  expect (round.verdict is :late) == is_late
-  if terms.short_day_hours is none { expect (round.verdict is :late) == (fewest > terms.days) }
+  expect round.warnings.has(:late) == is_late
+  if terms.short_day_hours is none { expect round.warnings.has(:late) == (fewest > terms.days) }
 
   shortest = walking_order(hamlet, area.filter(stop => hamlet.has_path_to(stop)))
   expect ways_round(shortest).has(order)

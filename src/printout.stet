@@ -3,7 +3,7 @@
 import markup
 import ./ground { Square }
 import ./hamlet { Hamlet }
-import ./lists { Lists, Round, Verdict, are_lists_of, is_round_of }
+import ./lists { Lists, Round, Warning, are_lists_of, is_round_of }
 import ./paper_map
 import ./plan { Plan, letter }
 import ./sheet { Sheet }
@@ -12,11 +12,10 @@ import ./terms { Terms }
 
 const style: Html = embed "printout.html"
 
-table explanation(verdict: Verdict) -> Str {
-  :on_time  => ""
+table explanation(warning: Warning) -> Str {
   :late     => "That's more than there's time for."
-  :long_day => "Some stops take more than a working day to reach, visit and walk back from."
   :no_path  => "Getting to the stops that have no path is not counted."
+  :long_day => "Some stops take more than a working day to reach, visit and walk back from."
 }
 
 pub fn file(hamlet: Hamlet, plan: Plan, lists: Lists) -> Text {
@@ -66,7 +65,7 @@ fn overview(hamlet: Hamlet, plan: Plan, lists: Lists) -> Html {
 
     dwellings = plan.work.left_in(hamlet, round.stops)
     allowed = plan.terms.days_and_hours() else "{plan.terms.days}"
-    days = "{load_text(plan.terms, round)} of {allowed}, {round.verdict.words}"
+    days = "{load_text(plan.terms, round)} of {allowed}, {round.verdict()}"
     rows.push(
       "<tr><td>{letter(worker)}</td><td>{plan.workers[worker]}</td>{done}<td>{dwellings}</td><td>{days}</td></tr>\n"
     )
@@ -95,9 +94,10 @@ fn worker_page(hamlet: Hamlet, plan: Plan, worker: Size, round: Round) -> Html {
 
   dwellings = plan.work.left_in(hamlet, round.stops).with_noun("dwelling", "dwellings")
   allowed = plan.terms.days_and_hours() else plan.terms.days.with_noun("day", "days")
+  warnings = round.warnings.map(warning => explanation(warning)).join(" ")
   """
     <section><h1>{plan.workers[worker]}: area {letter(worker)} of {hamlet.name}</h1>
-    <p>{dwellings} and {round.metres(hamlet).with_commas()} m on foot take about {load_text(plan.terms, round)} of the {allowed} before the plane. {explanation(round.verdict)}</p>
+    <p>{dwellings} and {round.metres(hamlet).with_commas()} m on foot take about {load_text(plan.terms, round)} of the {allowed} before the plane. {warnings}</p>
     {paper_map.draw(hamlet, labels, sheet.trail)}
     <p>Each day starts and ends at @. Your paths are the dark ones, and north is up.</p>
     {visiting_list(hamlet, sheet)}</section>

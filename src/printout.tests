@@ -87,7 +87,7 @@ test "with a short last day, each page has the real time before the plane" {
     (2, 2, "1 day and 2 hours", "on time", "no path"),
     (2, 1, "1 day and 1 hour", "late", "no path"),
     (1, 2, "2 hours", "late", "no path"),
-    (1, 1, "1 hour", "late", "late"),
+    (1, 1, "1 hour", "late", "late, no path"),
   )
 
   var plan = painted("AAABB")

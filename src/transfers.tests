@@ -337,7 +337,7 @@ test "the suggestions alone get three workers through the sample before the plan
   var plan = painted("A".repeat(inlet.buildings.size - 1) + ".")  // The last is on the island.
   for name in ["Bo", "Cy"] { plan.add_worker(name) }
   while suggestions(inlet, plan).first() is some(best) { plan = copy best.relief.plan }
-  expect Lists.of(inlet, plan).rounds.all(round => round.verdict is :on_time)
+  expect Lists.of(inlet, plan).rounds.all(round => round.warnings.is_empty())
 }
 
 test "nor is anybody left late when one of them has the island" {
@@ -345,5 +345,5 @@ test "nor is anybody left late when one of them has the island" {
   var plan = painted("A".repeat(inlet.buildings.size - 1) + each("A", "B"))
   while plan.workers.size < 3 { plan.add_worker("Extra {plan.workers.size}") }
   while suggestions(inlet, plan).first() is some(best) { plan = copy best.relief.plan }
-  expect Lists.of(inlet, plan).rounds.all(round => round.verdict is :on_time | :no_path)
+  expect Lists.of(inlet, plan).rounds.all(round => round.warnings is [] | [:no_path])
 }

@@ -207,6 +207,31 @@ test "each of a worker's warnings is shown" {
   expect screen.estimate("Worker A") == estimate
 }
 
+test "so is each after a figure that leaves no room beside it" {
+  var plan = painted("AA")
+  plan.terms.metres_per_minute = 1
+  map = far.replace("1000", "10000").replace("Camp=1", "Camp=10000")
+  plan.terms.hours_per_day = 1
+  var screen = Screen.new(App.new(parsed(map), plan))
+  expect screen.estimate("Worker A") == "36670000.4 days late, no path, overtime"
+}
+
+test "and of every worker in a large crew, on the page that has them" {
+  // Each worker has a house, and two in three also have a building with no path.
+  var plan = painted("ABCDEFGHIJKLMNOPQRST" + "ABDEGHJKMNPQST")
+  plan.terms = Terms { days: 1, hours_per_day: 1, minutes_per_dwelling: 61 }
+  hamlet = drawn(".{"1".repeat(20)}.{"1".repeat(14)}\n@{"#".repeat(20)}{"~".repeat(15)}")
+  var screen = Screen.new(App.new(hamlet, plan))
+  screen.session.resize((80, each(12, 22, 23, 24)))
+  for worker, name in plan.workers {
+    warnings = if worker % 3 == 2 { "late, overtime" } else { "late, no path, overtime" }
+    expect screen.estimate(name).ends_with("days {warnings}")
+    text = screen.press("")
+    expect text.contains("of 20, tab for more") and text.contains("Unassigned")
+    _ = screen.press("\t")
+  }
+}
+
 test "a crew that's too large for the panel scrolls to the chosen worker" {
   var screen = open_cove()
   for number in 1..=30 { _ = screen.press("nWorker {number}\r") }
