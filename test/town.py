@@ -76,15 +76,32 @@ def accept(terminal):
     return drawn
 
 
+def start(expected):
+    child, terminal = pty.fork()
+    if child == 0:
+        termios.tcsetwinsize(0, (50, 160))
+        os.execv(os.environ["PROGRAM"], ["walking_areas", "town.txt", "work"])
+    press(terminal, "", expected)
+    return child, terminal
+
+
+def leave(child, terminal):
+    os.write(terminal, b"q")
+    try:
+        while os.read(terminal, 1 << 16):
+            pass
+    except OSError:
+        pass  # That's how Linux ends a terminal's output.
+
+    _, status, usage = os.wait4(child, 0)
+    assert status == 0, status
+    print(usage.ru_maxrss // 1024, "MB")
+
+
 painted = write_town()
 buildings = [name for area in painted for name in area]
 print(len(buildings), "buildings")
-child, terminal = pty.fork()
-if child == 0:
-    termios.tcsetwinsize(0, (50, 160))
-    os.execv(os.environ["PROGRAM"], ["walking_areas", "town.txt", "work"])
-
-press(terminal, "", "Plane in 3 days")
+child, terminal = start("Plane in 3 days")
 press(terminal, "s", "Transfers that ease")
 if ACCEPTS_ALL:
     while b"gives" in accept(terminal):
@@ -109,16 +126,7 @@ press(terminal, "s", "Transfers that ease", *none_left)
 press(terminal, "\x1bv", "'s list")
 press(terminal, "\x1b", "Its block has")
 press(terminal, "p", "0 dwellings are unassigned")
-os.write(terminal, b"q")
-try:
-    while os.read(terminal, 1 << 16):
-        pass
-except OSError:
-    pass  # That's how Linux ends a terminal's output.
-
-_, status, usage = os.wait4(child, 0)
-assert status == 0, status
-print(usage.ru_maxrss // 1024, "MB")
+leave(child, terminal)
 with open("work/sheets.html", encoding="utf-8") as file:
     sheets = file.read()
 assert sorted(re.findall(r"<td>(House [^<]*)</td>", sheets)) == sorted(buildings)
@@ -128,3 +136,22 @@ assert sheets.count("1 day and 6 hours") == 2 * WORKERS
 areas = saved_areas()
 assert areas != painted, "the transfer wasn't saved"
 assert sorted(name for area in areas for name in area) == sorted(buildings)
+
+# Give one more worker a huge building that's begun, so that the heaviest load can't be eased, and
+# leave time for about half of the others. Then ease those who are late.
+with open("town.txt", "a") as file:
+    file.write("\n|o" + "." * (SIDE - 1) + "| Barracks=10000")
+with open("work/plan.json") as file:
+    plan = json.load(file)
+plan["workers"].append({"name": "Stuck", "buildings": ["Barracks"]})
+plan["done"]["Barracks"] = 1
+plan["terms"]["days"] = len(buildings) // WORKERS // 8
+with open("work/plan.json", "w") as file:
+    json.dump(plan, file)
+
+child, terminal = start("Pages out of date")
+press(terminal, "s", "Stuck has the heaviest load, and couldn't be eased")
+while b"gives" in accept(terminal) and ACCEPTS_ALL:
+    pass
+press(terminal, "\x1b.", "Its block has")
+leave(child, terminal)
