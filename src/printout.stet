@@ -18,8 +18,10 @@ table explanation(warning: Warning) -> Str {
   :long_day => "Some stops take more than a working day to reach, visit and walk back from."
 }
 
+// Returns all of sheets.html, which is the pages and then their stamp.
 pub fn file(hamlet: Hamlet, plan: Plan, lists: Lists) -> Text {
   proved require are_lists_of(hamlet, plan, lists)
+  claim result.starts_with(pages(hamlet, plan, lists).text())
 
   "{pages(hamlet, plan, lists).text()}\n{stamp.of(hamlet, plan)}\n"
 }
