@@ -137,14 +137,14 @@ areas = saved_areas()
 assert areas != painted, "the transfer wasn't saved"
 assert sorted(name for area in areas for name in area) == sorted(buildings)
 
-# Give one more worker a huge building that's begun, so that the heaviest load can't be eased, and
-# leave time for about half of the others. Then ease those who are late.
+# Begin again, with one more worker whose one building is huge, so that the heaviest load can't be
+# eased. There's time for some of the others, and the rest are late.
+write_town()
 with open("town.txt", "a") as file:
     file.write("\n|o" + "." * (SIDE - 1) + "| Barracks=10000")
 with open("work/plan.json") as file:
     plan = json.load(file)
 plan["workers"].append({"name": "Stuck", "buildings": ["Barracks"]})
-plan["done"]["Barracks"] = 1
 plan["terms"]["days"] = len(buildings) // WORKERS // 8
 with open("work/plan.json", "w") as file:
     json.dump(plan, file)
