@@ -21,7 +21,8 @@ None.
 9. Only marking, or undoing or redoing it, changes what I've recorded as done.
 10. The short day is always the last one before the plane, however many days I end or add.
 11. With "all" hours on the last day, every list, load, verdict, suggestion and page is as it was
-    before a day could be short.
+    before a day could be short, apart from what rules 4 and 13 add: suggestions for a lighter late
+    worker, and more than one warning. Those apply with any hours.
 12. No single key drops a worker or ends the day.
 13. No warning about a worker hides another.
 
@@ -61,9 +62,9 @@ None.
 - A loop is short but not always the shortest, so a worker may be late whom another loop would save.
 - A visit that no working day has room for gets a long day of its own, and is marked "overtime".
   One with no path is in no day, so it's never that.
-- A worker has each of "late", "no path" and "overtime" that applies, in that order, on the screen and
-  on the crew leader's page. Their own page has a sentence for each. On the screen, those that don't
-  fit beside the load go on a row under it, and the colour is the first one's.
+- A worker has each of "late", "no path" and "overtime" that applies, in that order, on the screen
+  and on the crew leader's page. Their own page has a sentence for each. On the screen, those that
+  don't fit beside the load go on a row under it, and the colour is the first one's.
 - A door is on whichever path beside the building is nearest to the base.
 - An area is connected if its worker can walk between all of its doors without passing a spot where
   only other workers have doors. Unassigned buildings don't get in the way. So streets with no doors
@@ -81,8 +82,8 @@ None.
 - If no single transfer helps, a suggestion may have two steps, in which a neighbour first passes
   something on to make room. Each step leaves its two areas connected, and they're undone together.
 - If nobody with the heaviest load can be eased, `s` goes on to the other late workers, heaviest
-  first and then by letter, and offers transfers for the first whom it can ease. These have one step,
-  and go to a worker who isn't late before or after. The screen says whom they ease, and names
+  first and then by letter, and offers transfers for the first whom it can ease. These have one
+  step, and go to a worker who isn't late before or after. The screen says whom they ease, and names
   everybody who has the heaviest load.
 - On a long border, those last three searches try only the two dozen likeliest transfers at a time.
 - A worker with nothing left to walk to has no border, so may be offered any part of the giver's
@@ -106,9 +107,9 @@ None.
   also saved before any search for transfers, and on leaving. If that fails, the screen says so and
   it's tried again, and on leaving the plan is printed instead.
 - Undo goes back to when the program was started, and ends on quitting.
-- `d` and `e` ask first, unless they'd change nothing. `d` names the worker and their dwellings left,
-  and `e` names the day. Enter goes ahead, Esc cancels, and letters do nothing, even `q`. Undo and
-  redo don't ask, though they may take back a new worker, or redo a drop or the end of a day.
+- `d` and `e` ask first, unless they'd change nothing. `d` names the worker and their dwellings
+  left, and `e` names the day. Enter goes ahead, Esc cancels, and letters do nothing, even `q`. Undo
+  and redo don't ask, though they may take back a new worker, or redo a drop or the end of a day.
 - The sheets are written only by `p`, so press it again after a change.
 - While the folder's `sheets.html` is of another plan or map, "Pages out of date" is shown under the
   map, even if the pages would read the same. A map's comments and spacing don't count. Nothing is

@@ -99,8 +99,9 @@ panic. `stet prove --list-claims` lists the claims.
   before, or a load that's under what that worker had.
 - **Undo.** Until you quit, undo brings back the plan from before each change, and redo brings back
   the one that was just undone.
-- **Asking first.** Apart from undo and redo, no worker is dropped and no day is ended unless its
-  question is open. What the question says, and that only Enter goes ahead, are only tested.
+- **Asking first.** Apart from undo and redo, the crew gets smaller only while `d`'s question is
+  open, and the day changes only while `e`'s is. What they say, that only Enter goes ahead, and that
+  the worker who's dropped is the one who was named, are only tested.
 - **Saving.** The program takes a change as saved only once it has been written. It tries to save
   before each search for transfers, and on leaving, unless it's killed outright. If that last try
   fails, it prints to the terminal instead. That what it prints is the plan, and that the plan is
@@ -149,4 +150,6 @@ Suggesting nothing would pass all of that, so see below.
 On a town of 2,950 buildings and 15 workers, opening the map, suggesting and printing each take a
 second or two, and the last few suggestions take up to five. Larger areas are slower: a suggestion
 there has taken 20 seconds with six workers, 25 with the whole town painted for one, and four
-minutes with two. No key stops a search. `slow/even_out.sh` times the searches on that town.
+minutes with two. Going on to the other late workers has added up to two and a half seconds with
+a dozen workers or more, and about four with a crew of four. No key stops a search.
+`slow/even_out.sh` times the searches on that town.
