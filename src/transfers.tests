@@ -169,6 +169,15 @@ test "if there's no suggestion, then no single building would help" (seed: u16) 
 test "with a short last day too, suggestions are sound and no single building is missed" (
   seed: u16,
 ) {
+  expect_right_with_short_day(seed)
+}
+
+// In these, the taker's loop begins elsewhere afterward, and loses less at the end of a day.
+test "two who tie for the heaviest are both eased, if one building would do that" {
+  expect_right_with_short_day(each(3691, 25113, 27175, 37039, 40849, 62665))
+}
+
+fn expect_right_with_short_day(seed: u16) {
   cove = drawn(seeded_drawing(seed).replace("2", "4"))
   var plan = worked_plan(cove, seed)
   plan.terms = Terms {
