@@ -1,7 +1,9 @@
 # Notes
 
 ## Open questions
-None.
+- Does rule 11 allow a fault to be mended that no ticket names? `s` missed a rare transfer between
+  two workers who tie for the heaviest. I took it that it does, so that's now found with "all" hours
+  too, but only where nothing was offered before.
 
 ## Rules that must always hold
 1. Every dwelling is counted exactly once: done, left on one worker's list, or left and unassigned.
@@ -21,8 +23,8 @@ None.
 9. Only marking, or undoing or redoing it, changes what I've recorded as done.
 10. The short day is always the last one before the plane, however many days I end or add.
 11. With "all" hours on the last day, every list, load, verdict, suggestion and page is as it was
-    before a day could be short, apart from what rules 4 and 13 add: suggestions for a lighter late
-    worker, and more than one warning. Those apply with any hours.
+    before a day could be short, apart from the faults mended since: there are more warnings, and
+    more suggestions where none was found. Those apply with any hours.
 12. No single key drops a worker or ends the day.
 13. No warning about a worker hides another.
 
@@ -81,11 +83,12 @@ None.
 - If a building or a block at the border would save the giver nothing, the next ones go with it.
 - If no single transfer helps, a suggestion may have two steps, in which a neighbour first passes
   something on to make room. Each step leaves its two areas connected, and they're undone together.
+- Failing that, one who ties for the heaviest may take from another, if both then have less.
 - If nobody with the heaviest load can be eased, `s` goes on to the other late workers, heaviest
   first and then by letter, and offers transfers for the first whom it can ease. These have one
   step, and go to a worker who isn't late before or after. The screen says whom they ease, and names
   everybody who has the heaviest load.
-- On a long border, those last three searches try only the two dozen likeliest transfers at a time.
+- On a long border, those last four searches try only the two dozen likeliest transfers at a time.
 - A worker with nothing left to walk to has no border, so may be offered any part of the giver's
   area. Of several who have nothing left at all, only the first is.
 - When no transfer is found, the screen names every worker whose area is in pieces. If a worker with

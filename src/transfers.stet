@@ -21,8 +21,9 @@ type Limits { giver: Int, taker: Int } where taker <= giver
 
 type Scope {
   takers: List<Size>,
-  tries: Size? = none,   // the most groups to try, if there's a limit
-  widens: Bool = false,  // whether a group grows until it eases the giver
+  tries: Size? = none,      // the most groups to try, if there's a limit
+  widens: Bool = false,     // whether a group grows until it eases the giver
+  needs_room: Bool = true,  // whether a taker has to be under their limit beforehand too
 }
 
 pub data Transfer { giver: Size, taker: Size, buildings: List<Size> }
@@ -184,6 +185,10 @@ pub fn suggest(hamlet: Hamlet, blocks: Blocks, plan: Plan, rounds: [Round]) -> L
   }
 
   if found.is_empty() {
+    found = between_the_heaviest(hamlet, blocks, plan, rounds, heaviest)
+  }
+
+  if found.is_empty() {
     return for_a_late_worker(hamlet, blocks, plan, rounds, heaviest)
   }
 
@@ -194,6 +199,33 @@ pub fn suggest(hamlet: Hamlet, blocks: Blocks, plan: Plan, rounds: [Round]) -> L
   }
 
   found
+}
+
+// A load can drop as its area grows, since the days then end at other stops. So one of those who
+// tie for the heaviest may still be able to take from another.
+fn between_the_heaviest(
+  hamlet: Hamlet,
+  blocks: Blocks,
+  plan: Plan,
+  rounds: [Round],
+  heaviest: Int,
+) -> List<Suggestion> {
+  claim every suggestion in result { eases(hamlet, plan, rounds, heaviest, suggestion) }
+
+  crew: List<Size> = List.filled_by(rounds.size, worker => worker)
+  tied = Scope {
+    takers: crew.filter(worker => rounds[worker].load == heaviest),
+    tries: later_tries,
+    needs_room: false,
+  }
+
+  limits = Limits { giver: heaviest, taker: heaviest }
+  for giver in tied.takers {
+    found = moves_from(hamlet, blocks, plan, rounds, giver, limits, tied)
+    if not found.is_empty() { return found.map(relief => Suggestion { relief }) }
+  }
+
+  []
 }
 
 // Goes through the late workers who have less than the heaviest load, until one can be eased.
@@ -337,7 +369,7 @@ fn proposals(
   var offers = List<(Size, List<Size>)>()
   for taker in scope.takers {
     round = rounds[taker]
-    if taker == giver or round.load >= limits.taker { continue }
+    if taker == giver or (scope.needs_room and round.load >= limits.taker) { continue }
     if round.stops.is_empty() and first_idle != taker { continue }
     for group in groups(hamlet, blocks, plan, border(hamlet, plan, giver, taker)) {
       offers.push((taker, group))

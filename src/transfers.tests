@@ -172,7 +172,7 @@ test "with a short last day too, suggestions are sound and no single building is
   expect_right_with_short_day(seed)
 }
 
-// In these, the taker's loop begins elsewhere afterward, and loses less at the end of a day.
+// In these, the taker's load drops as their area grows.
 test "two who tie for the heaviest are both eased, if one building would do that" {
   expect_right_with_short_day(each(3691, 25113, 27175, 37039, 40849, 62665))
 }
