@@ -43,7 +43,6 @@ proof fn least_is_left_for_last(hamlet: Hamlet, terms: Terms, days: [Day], cut: 
   if cut == visits.size {
     full_days_are_best(hamlet, terms, days, terms.days - 1)
   } else {
-    prove fits_in_a_day(hamlet, terms, visits[cut..])
     prove can_finish(hamlet, terms, visits, terms.days)
     if days.size == terms.days {
       last = days.size - 1
@@ -138,7 +137,6 @@ proof fn none_is_ahead(
     (start, end) = (start_of(days, at - 1), start_of(days, at))
     lies_at(days, at - 1)
     lies_at(days, at)
-    prove visits[end] == days[at].visits[0]
 
     // The day before ended because it had no time for this one's first visit.
     prove not fits_in_a_day(hamlet, terms, visits[start..end + 1])

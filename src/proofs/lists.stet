@@ -54,7 +54,6 @@ proof fn load_tells_if_in_time(hamlet: Hamlet, terms: Terms, days: [Day]) {
   claim are_in_time(hamlet, terms, days)
     == (all_fit(hamlet, terms, days) and load <= terms.time_allowed())
 
-  time_covers_the_work(hamlet, terms, days)
   fitting_days_take_no_longer(hamlet, terms, days)
   if days.last() is some(last) and all_fit(hamlet, terms, days) {
     rounding_keeps_the_fit(hamlet, terms, last)
