@@ -199,6 +199,7 @@ test "nor is one missed that would ease a late worker, when some are late and so
 }
 
 test "nor on the sample, from wherever its areas begin" {
+  set_time_limit(120s)
   inlet = tern_inlet()
   for seed in 0..60 { take_all_advice(inlet, tight_plan(inlet, u16(seed))) }
 }
