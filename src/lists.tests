@@ -32,7 +32,7 @@ test "a load that exactly fills the days is on time, and a little more isn't" {
   expect estimate(terms, []) == (0, "on time")
 }
 
-test "so is one that exactly fills a short last day, whose load is still in full days" {
+test "a load that exactly fills a short last day is on time, and is still counted in full days" {
   terms = Terms { days: 2, hours_per_day: 2, short_day_hours: 1, minutes_per_dwelling: 40 }
   expect estimate(terms, [1]) == (120 + 40 + 20, "on time")
   expect estimate(Terms { ..terms, minutes_per_dwelling: 41 }, [1]) == (120 + 41 + 20, "late")
@@ -48,7 +48,7 @@ test "a building with no path comes last, and its area is never on time" {
     == (61, "late, no path")
 }
 
-test "a day that's too long is flagged, even with days to spare" {
+test "a day that's too long is overtime, even with days to spare" {
   expect estimate(Terms { days: 9, hours_per_day: 1, metres_per_minute: 10 }, [0])
     == (140, "overtime")
 }
@@ -135,7 +135,7 @@ test "a list takes the fewest days of any way round its loop, and changes only t
 }
 
 // With most terms, it makes no difference where a loop begins.
-test "so does one whose days are short, and half spent on foot" {
+test "a list takes the fewest days of any way round, when days are short and half spent on foot" {
   var changed = 0
   for seed in 0..300 {
     (hamlet, area) = seeded_area(u16(seed))

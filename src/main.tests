@@ -47,7 +47,7 @@ test "q is a success, and Ctrl-C isn't" with scenarios {
   })
 }
 
-test "it says what keeps it from starting" with scenarios {
+test "the program says what keeps it from starting" with scenarios {
   scenarios.run(main, autostart: false, () => {
     expect run_command("cove.txt work")
       == refused(`can't read the map: "cove.txt": no such file or folder`)
@@ -132,7 +132,7 @@ test "a plan that can't be read is left as it is" with scenarios {
   })
 }
 
-test "it says when a painted building has gone from the map" with scenarios {
+test "the start names a painted building that has gone from the map" with scenarios {
   scenarios.run(main, autostart: false, () => {
     write_file("cove.txt", cove)
     first = open_cove()
@@ -244,7 +244,7 @@ test "what was marked is there after a quit, or a kill with the list still open"
   })
 }
 
-test "so is the day" with scenarios {
+test "a day that was ended is still ended after a quit" with scenarios {
   scenarios.run(main, autostart: false, () => {
     paint_cabin_cove(" . . ", ". . ")
     first = open_cove()
@@ -262,7 +262,7 @@ test "so is the day" with scenarios {
   })
 }
 
-test "so is a short last day, which stays the last" with scenarios {
+test "a short last day is there after a quit, and stays the last" with scenarios {
   scenarios.run(main, autostart: false, () => {
     paint_cabin_cove(" . . ", ". . ")
     first = open_cove()
@@ -444,7 +444,7 @@ fn restart(edit program: HostProcess) {
   program = open_cove()
 }
 
-test "it says when the pages are out of date, until they're written again" with scenarios {
+test "the screen says when the pages are out of date, until they're written again" with scenarios {
   scenarios.run(main, autostart: false, () => {
     var program = open_painted_cove()
     for keys in ["", "p", "m"] { expect not warns_after(program, keys) }
@@ -481,7 +481,7 @@ const corrections = [
   ("H1=10; H2=10", "H2=10; H1=10"),
 ]
 
-test "it says so exactly while the folder has pages of another plan or map" with scenarios {
+test "the pages are out of date exactly while they're of another plan or map" with scenarios {
   set_time_limit(120s)
   scenarios.run(main, autostart: false, () => {
     var rng = random.new(each(0..8)), program = open_painted_cove()
@@ -515,7 +515,8 @@ test "it says so exactly while the folder has pages of another plan or map" with
   })
 }
 
-test "neither a comment on the map nor a p that writes nothing changes the warning" with scenarios {
+test "neither a comment on the map nor a failed p changes whether the pages are out of date"
+    with scenarios {
   scenarios.run(main, autostart: false, () => {
     var program = open_painted_cove()
     expect not warns_after(program, "p")

@@ -16,7 +16,7 @@ test "a plan reads back as it was saved" (terms: Terms, today: DayNumber, name: 
   expect decode(drawn(three_houses), encode(drawn(three_houses), plan)) == plan
 }
 
-test "so does any painting of a larger map, with any counts" (seed: u16) {
+test "any painting of a larger map reads back as it was saved, with any counts" (seed: u16) {
   cove = drawn(seeded_drawing(seed))
   plan = worked_plan(cove, seed)
   expect decode(cove, encode(cove, plan)) == plan
@@ -144,13 +144,13 @@ test "a plan that's damaged, splits a building or is for another hamlet is refus
   expect refusal(saved[..each(0, 30)]) != "accepted"
 }
 
-test "so is one with a count that's out of range, or given twice" {
+test "a plan is refused if a count is out of range, or given twice" {
   saved = encode(drawn(three_houses), with_done(painted("..."), [1, 2]))
   expect refusal(saved) == "accepted"
   expect refusal(saved.replace(`"H0": 1`, each(`"H0": -1`, `"H0": 10001`, `"H1": 1`))) != "accepted"
 }
 
-test "so is one whose short day has no hours, or no fewer than the others" {
+test "a plan is refused if its short day has no hours, or no fewer than the others" {
   var plan = painted("...")
   plan.terms.short_day_hours = 6
   saved = encode(drawn(three_houses), plan)

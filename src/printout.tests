@@ -51,7 +51,7 @@ test "a worker's page has boxes for what's left, and ends with what's finished" 
   expect drawings(page)[0].badges.map(badge => copy badge.text) == ["1", "2", "@"]
 }
 
-test "so does the crew leader's list of what's unassigned" {
+test "the printed list of what's unassigned has boxes for what's left, and ends with what's finished" {
   page = printed(parsed(cabin_cove), with_done(painted("...AA"), [10, 3]))[0]
   expect page.contains("Unassigned: 12 dwellings")
   expect listed(page)

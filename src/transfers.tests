@@ -45,7 +45,7 @@ test "a building that no path reaches stays where it is, and the rest of its are
   expect moves("1~.2.2.1.1\n~~@#######", "BAAAB") == [[3]]
 }
 
-test "a worker who has only such a building is offered something, beside one who has nothing" {
+test "a worker whose only building has no path is offered something, beside one who has nothing" {
   found = suggestions(drawn("2.2~1\n@##~~"), painted("AAC"))
   expect Set.of(found.map(each => each.relief.transfer.taker)) == Set.of([1, 2])
 }
@@ -91,7 +91,7 @@ test "each suggestion keeps both areas connected and eases the heaviest load, or
 }
 
 // Seeded plans seldom have a tie, or need two steps.
-test "so does each on a street where loads tie and neighbours have no room" {
+test "each suggestion is sound on a street where loads tie and neighbours have no room" {
   var ties = 0, two_steps = 0
   for sizes in 0..81 {
     (a, b, c, d) =
@@ -191,14 +191,14 @@ fn expect_right_with_short_day(seed: u16) {
   expect_none_is_missed(cove, plan)
 }
 
-test "nor is one missed that would ease a late worker, when some are late and some aren't" {
+test "no single building is missed that would ease a late worker, when only some are late" {
   for seed in 0..300 {
     cove = drawn(seeded_drawing(u16(seed)).replace("2", "{2 + seed % 8}"))
     take_all_advice(cove, tight_plan(cove, u16(seed)))
   }
 }
 
-test "nor on the sample, from wherever its areas begin" {
+test "no single building is missed on the sample, from wherever its areas begin" {
   set_time_limit(120s)
   inlet = tern_inlet()
   for seed in 0..60 { take_all_advice(inlet, tight_plan(inlet, u16(seed))) }
@@ -297,7 +297,9 @@ fn with_border_moved(street: Hamlet, plan: Plan) -> List<Int> {
   found
 }
 
-test "nor would one that leaves the begun buildings where they are" (seed: u16) {
+test "if there's no suggestion on a street, then no border that moves no begun building would help" (
+  seed: u16,
+) {
   var rng = random.new(seed), houses = ""
   count = 3 + rng.below(6)
   for _ in 0..count {
@@ -325,7 +327,7 @@ test "two buildings go together if the first would only leave a day half empty" 
   expect suggestions(street, plan).map(each => loads(street, each.relief.plan)) == [[108, 88]]
 }
 
-test "so do they for a late worker whose load isn't the heaviest" {
+test "two buildings go together for a late worker whose load isn't the heaviest" {
   street = drawn("1.1.1.........2~9\n@##############~~")
   var plan = painted("BAAAC")
   plan.terms = Terms { days: 2, hours_per_day: 1 }
@@ -350,7 +352,7 @@ test "the suggestions alone get three workers through the sample before the plan
   expect Lists.of(inlet, plan).rounds.all(round => round.warnings.is_empty())
 }
 
-test "nor is anybody left late when one of them has the island" {
+test "the suggestions leave none of three workers late on the sample, when one has the island" {
   inlet = tern_inlet()
   var plan = painted("A".repeat(inlet.buildings.size - 1) + each("A", "B"))
   while plan.workers.size < 3 { plan.add_worker("Extra {plan.workers.size}") }

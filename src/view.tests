@@ -158,7 +158,7 @@ test "a worker is on time whose loop fits if it's begun at another stop" {
   expect screen.press("v").contains("1 Camp")
 }
 
-test "so is one whose loop then fits in a short last day, though that saves no whole day" {
+test "a loop is begun at another stop to fit a short last day, though that saves no whole day" {
   (hours, figure, first) = each(
     (6, "1.9 days  on time", "1 East"),
     (5, "1.6 days  on time", "1 Camp"),
@@ -207,7 +207,7 @@ test "each of a worker's warnings is shown" {
   expect screen.estimate("Worker A") == estimate
 }
 
-test "so is each after a figure that leaves no room beside it" {
+test "each warning is shown after a load that leaves no room beside it" {
   var plan = painted("AA")
   plan.terms.metres_per_minute = 1
   map = far.replace("1000", "10000").replace("Camp=1", "Camp=10000")
@@ -216,7 +216,7 @@ test "so is each after a figure that leaves no room beside it" {
   expect screen.estimate("Worker A") == "36670000.4 days late, no path, overtime"
 }
 
-test "and of every worker in a large crew, on the page that has them" {
+test "each warning of every worker in a large crew is shown, on the page that has them" {
   // Each worker has a house, and two in three also have a building with no path.
   var plan = painted("ABCDEFGHIJKLMNOPQRST" + "ABDEGHJKMNPQST")
   plan.terms = Terms { days: 1, hours_per_day: 1, minutes_per_dwelling: 61 }
@@ -284,7 +284,7 @@ test "Enter makes the suggestion that's chosen, and one undo takes it back" {
   expect screen.app.plan.value == plan
 }
 
-test "it says why there's nothing to suggest" {
+test "s says why there's nothing to suggest" {
   (letters, reason) = each(
     (".......", "Press n to add a worker first."),
     ("ABABA..", "that area is in pieces"),
@@ -330,7 +330,7 @@ test "a cabin with no path isn't a piece, and doesn't keep its worker from givin
   expect screen.figures("Ben").contains("0.9 days  on time")
 }
 
-test "nor does it keep its worker from taking, and it stays last on the list" {
+test "a cabin with no path doesn't keep its worker from taking, and stays last on the list" {
   var screen = open_cabin_cove("AAABB")
   expect screen.figures("Ana").contains("1.3 days  late")
   screen.take_all_advice()
@@ -347,7 +347,7 @@ test "a worker who has only the cabin is offered a part of the heaviest area" {
   expect screen.app.plan.area(1).size > 1 and screen.app.plan.owners[4] == 1
 }
 
-test "if that worker is the heaviest, it says why nothing can move" {
+test "if the heaviest worker has only the cabin, s says why nothing can move" {
   var screen = open_cabin_cove("....B")
   expect screen.press("s").contains("no path reaches Cabin") and screen.app.mode is :painting
 }
@@ -410,7 +410,7 @@ fn notice_for(letters: Str, done: [Count]) -> Text {
   screen.app.notice
 }
 
-test "it says why, if nothing of the heaviest worker's may move" {
+test "s says why, if nothing of the heaviest worker's may move" {
   stuck = "Ana has the heaviest load, but nothing that can move. Work has begun at "
   expect notice_for(each("AAABB", "AAABA"), [10, 1, 1]).starts_with("{stuck}H2 and 1 more,")
   expect notice_for("ABAB.", [1, 9, 1]).contains("finishes it. That area is in pieces, too.")
@@ -418,7 +418,7 @@ test "it says why, if nothing of the heaviest worker's may move" {
   expect notice_for("AA.B.", [10, 10, 0, 2]).starts_with("Every worker's area is finished")
 }
 
-test "and says so of each worker who ties for the heaviest" {
+test "s names the begun building of each worker who ties for the heaviest" {
   var screen = Screen.new(App.new(drawn("2.2\n#@#"), with_done(painted("AB"), [1, 1])))
   _ = screen.press("s")
   for name in ["H0", "H1"] {
@@ -426,14 +426,14 @@ test "and says so of each worker who ties for the heaviest" {
   }
 }
 
-test "when no transfer is found, it names a lighter worker whose area is in pieces" {
+test "when no transfer is found, s names a lighter worker whose area is in pieces" {
   var screen = open_cabin_cove("BAAB.")
   text = screen.press("s")
   expect text.contains("No border transfer was found to ease Ana's load")
   expect text.contains("Ben's area is in pieces")
 }
 
-test "when the suggestions stop, it names everybody who's in pieces, or heaviest with no path" (
+test "when the suggestions stop, s names everybody who's in pieces, or heaviest with no path" (
   seed: u16,
 ) {
   // The last two have no path.
@@ -491,7 +491,7 @@ test "if the heaviest load can't be eased, a lighter worker who's late is" {
   screen.expect_figures("Cy", 20, "1.0 days  on time")
 }
 
-test "it names everybody who ties for the heaviest, and couldn't be eased" {
+test "suggestions for a late worker name everybody who ties for the heaviest" {
   var plan = painted("BAACD")
   plan.terms = Terms { days: 1, hours_per_day: 2 }
   var screen = Screen.new(App.new(drawn("1.3.3~99\n@####~~~"), plan))
@@ -500,7 +500,7 @@ test "it names everybody who ties for the heaviest, and couldn't be eased" {
   expect text.contains("Worker C and Worker D have the heaviest load, and couldn't be eased.")
 }
 
-test "a worker who has nothing takes enough to leave both on time" {
+test "a worker who has nothing takes enough from a late one to leave both on time" {
   var screen = open_flats()
   _ = screen.press("x, s\r")
   for name in ["Ben", "Cy"] { expect screen.figures(name).contains("on time") }
@@ -582,7 +582,7 @@ test "marking counts, finishes and clears, each in one step of undo, while the r
   screen.expect_figures("Ana", 12, "0.6 days  on time")
 }
 
-test "the rows are numbered afresh after leaving, or going round the other lists" {
+test "a marked list is numbered afresh after leaving it, or going round the other lists" {
   var screen = open_cabin_cove("AAAB.")
   expect screen.rows("m \t") == ["1 H4 0 of 2 done"]
   expect screen.rows("\t ") == ["1 Cabin 1 of 1 done"]
@@ -604,14 +604,14 @@ test "a count above the map's dwellings is kept by right, and marked down from w
   expect screen.rows("u") == ["H3 5 of 5 done"] and screen.app.plan.work.counts[2] == 8
 }
 
-test "an undo that reaches the painting changes just the rows that it has to" {
+test "while marking, an undo that reaches the painting changes just the rows that it has to" {
   var screen = open_cabin_cove(".AABB")
   expect screen.rows(" mu") == anas_rows(0, 0, 0)[1..]
   expect screen.rows("y") == anas_rows(0, 0, 0)
   expect screen.rows("\x1bx Amu") == ["1 H2 0 of 10 done", "2 H3 0 of 5 done", "H1 0 of 10 done"]
 }
 
-test "one that brings back a worker leaves the list with its own, and one that takes them doesn't" {
+test "while marking, an undo leaves the list with its worker, unless it takes that worker away" {
   var screen = open_cabin_cove("AAABB")
   expect screen.rows("d\rmu ") == ["1 H4 2 of 2 done", "2 Cabin 0 of 1 done"]
   expect screen.press("").contains("Ben's list")
