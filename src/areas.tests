@@ -46,14 +46,14 @@ test "a finished building's door lets its own worker by, and nobody else" {
 }
 
 test "the check and the pieces agree with a plain version" (seed: u16) {
-  cove = drawn(seeded_drawing(seed))
-  plan = each(seeded_plan(cove, seed), worked_plan(cove, seed))
+  hamlet = drawn(seeded_drawing(seed))
+  plan = each(seeded_plan(hamlet, seed), worked_plan(hamlet, seed))
   for worker in 0..plan.workers.size {
-    expected = is_plainly_connected(cove, plan, worker)
-    expect is_connected(cove, plan, worker) == expected
-    found = pieces(cove, plan, worker)
+    expected = is_plainly_connected(hamlet, plan, worker)
+    expect is_connected(hamlet, plan, worker) == expected
+    found = pieces(hamlet, plan, worker)
     expect found.flat_map(piece => copy piece).sorted() == plan.area(worker).filter(
-      building => cove.has_path_to(building) and plainly_left(cove, plan.work, building) > 0
+      building => hamlet.has_path_to(building) and plainly_left(hamlet, plan.work, building) > 0
     )
     expect (found.size <= 1) == expected
   }

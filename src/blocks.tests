@@ -11,9 +11,9 @@ test "a block runs round bends and ends at a junction" {
 }
 
 test "each building is in exactly one block" (seed: u16) {
-  cove = drawn(seeded_drawing(seed))
-  blocks = Blocks.of(cove)
-  for building in 0..cove.buildings.size {
+  hamlet = drawn(seeded_drawing(seed))
+  blocks = Blocks.of(hamlet)
+  for building in 0..hamlet.buildings.size {
     expect blocks.around(building).has(building)
     expect blocks.members.count(members => members.has(building)) == 1
   }

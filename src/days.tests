@@ -42,23 +42,23 @@ test "the days visit each dwelling that's left in order, and are as full as they
   seed: u16,
   terms: Terms,
 ) {
-  cove = drawn(seeded_drawing(seed))
-  work = seeded_work(cove, seed)
+  hamlet = drawn(seeded_drawing(seed))
+  work = seeded_work(hamlet, seed)
   var order = List<Size>(), dwellings = List<Size>()
-  for index in 0..cove.buildings.size {
-    left = plainly_left(cove, work, index)
-    if left == 0 or not cove.has_path_to(index) { continue }
+  for index in 0..hamlet.buildings.size {
+    left = plainly_left(hamlet, work, index)
+    if left == 0 or not hamlet.has_path_to(index) { continue }
     order.push(index)
     dwellings.grow_by(left, index)
   }
 
-  days = schedule(cove, work, terms, order)
+  days = schedule(hamlet, work, terms, order)
   expect days.flat_map(day => copy day.visits) == dwellings
   for number, day in days {
-    expect fits(cove, terms, day.visits) or day.visits.size == 1
-    expect fits(cove, terms, day.visits) == (day.minutes(cove, terms) <= terms.day_minutes())
+    expect fits(hamlet, terms, day.visits) or day.visits.size == 1
+    expect fits(hamlet, terms, day.visits) == (day.minutes(hamlet, terms) <= terms.day_minutes())
     if days.get(number + 1) is some(next) {
-      expect not fits(cove, terms, day.visits + [next.visits[0]])
+      expect not fits(hamlet, terms, day.visits + [next.visits[0]])
     }
   }
 }
@@ -68,22 +68,22 @@ test "the quick figure for each start is when its scheduled days end" (
   terms: Terms,
   has_short_visits: Bool,
 ) {
-  cove = drawn(seeded_drawing(seed).replace("2", "9"))
+  hamlet = drawn(seeded_drawing(seed).replace("2", "9"))
   minutes = if has_short_visits { 1 + seed % 40 } else { terms.minutes_per_dwelling }
   used = Terms { ..terms, minutes_per_dwelling: minutes }
-  all: List<Size> = List.filled_by(cove.buildings.size, building => building)
-  work = seeded_work(cove, seed)
+  all: List<Size> = List.filled_by(hamlet.buildings.size, building => building)
+  work = seeded_work(hamlet, seed)
   order =
-    all.filter(building => cove.has_path_to(building) and not work.is_finished(cove, building))
+    all.filter(building => hamlet.has_path_to(building) and not work.is_finished(hamlet, building))
   expected = List.filled_by(order.size, start => {
     var morning = 0, evening = 0
-    for day in schedule(cove, work, used, order[start..] + order[..start]) {
-      evening = morning + day.minutes(cove, used)
+    for day in schedule(hamlet, work, used, order[start..] + order[..start]) {
+      evening = morning + day.minutes(hamlet, used)
       morning = max(evening, morning + used.day_minutes())
     }
 
     evening
   })
 
-  expect minutes_from_each_stop(cove, work, used, order) == expected
+  expect minutes_from_each_stop(hamlet, work, used, order) == expected
 }

@@ -1,33 +1,33 @@
 import ./helpers { drawn, seeded_drawing }
 
 test "the way to a house across the water is round by the bridge" {
-  cove = drawn("""
+  hamlet = drawn("""
     ###=###
     #.~~~.#
     #.~~~.#
     @1~~~1#
     """)
-  expect cove.steps(0, 1) == 12 and cove.steps(1, 0) == 12
-  expect cove.steps(cove.base_place(), 0) == 0
+  expect hamlet.steps(0, 1) == 12 and hamlet.steps(1, 0) == 12
+  expect hamlet.steps(hamlet.base_place(), 0) == 0
 }
 
 test "paths that only touch at a corner aren't joined, and bare land isn't a path" {
-  cove = drawn("""
+  hamlet = drawn("""
     @#~.1
     1~##.
     ...1.
     """)
-  expect [0, 1, 2].map(building => cove.has_path_to(building)) == [false, true, false]
+  expect [0, 1, 2].map(building => hamlet.has_path_to(building)) == [false, true, false]
 }
 
 test "a door is on the side that's nearest to the base" {
-  cove = drawn("""
+  hamlet = drawn("""
     ###.#
     #1#1#
     @##..
     """)
-  expect cove.places[0] == Square { column: 1, row: 2 }
-  expect cove.places[1] == Square { column: 2, row: 1 }
+  expect hamlet.places[0] == Square { column: 1, row: 2 }
+  expect hamlet.places[1] == Square { column: 2, row: 1 }
 }
 
 // Finds the distances from a square by going over the drawing until nothing gets shorter.
@@ -56,19 +56,19 @@ test "every distance is the shortest by paths, and only a building with none lac
   seed: u16,
 ) {
   drawing = seeded_drawing(seed)
-  cove = drawn(drawing)
-  from_base = plain_distances(drawing, cove.base)
-  for index, building in cove.buildings {
+  hamlet = drawn(drawing)
+  from_base = plain_distances(drawing, hamlet.base)
+  for index, building in hamlet.buildings {
     (x, y) = (building.square.column, building.square.row)
     sides = [(x - 1, y), (x + 1, y), (x, y - 1), (x, y + 1)]
-    expect cove.has_path_to(index) == sides.any(side => from_base.has(side))
+    expect hamlet.has_path_to(index) == sides.any(side => from_base.has(side))
   }
 
-  for from, place in cove.places {
+  for from, place in hamlet.places {
     plain = plain_distances(drawing, place else continue)
-    for to, end in cove.places {
+    for to, end in hamlet.places {
       if end is some(door) {
-        expect plain.get((door.column, door.row)) == cove.steps(from, to)
+        expect plain.get((door.column, door.row)) == hamlet.steps(from, to)
       }
     }
   }

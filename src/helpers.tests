@@ -1,4 +1,4 @@
-// Maps that several modules' tests share.
+// The keys, maps, plans and plain models that several modules' tests share.
 import random
 import ./hamlet { Hamlet }
 import ./lists { Round }
@@ -7,11 +7,16 @@ import ./plan { Plan, letter }
 import ./terms { Terms }
 import ./work { Count, Work }
 
+pub const up = "\x1b[A"
+pub const down = "\x1b[B"
+pub const right = "\x1b[C"
+pub const left = "\x1b[D"
+
 const sample_map: Str = embed "../maps/tern-inlet.txt"
 
 pub fn tern_inlet() -> Hamlet { parsed(sample_map) }
 
-pub const cabin_cove: Str = """
+pub const cove: Str = """
   name: Cove
   metres per square: 50
   |@####~.|

@@ -5,10 +5,10 @@ import server/scenarios {
   CommandResult, HostProcess, becomes_true, power_loss, read_file, remove_file, run_command,
   set_disk_fault, wait, start_command, write_file,
 }
-import ./helpers { cabin_cove }
+import ./helpers { cove, down, left, right }
 
-const cove = """
-  name: Cove
+const bay = """
+  name: Bay
   metres per square: 10
   |.o.o| Hut=2; Shed=1
   |@###|
@@ -26,9 +26,9 @@ fn press(program: HostProcess, keys: Str, expected: Str) {
   expect becomes_true(1s, () => screen(program).contains(expected))
 }
 
-fn open_cove() -> HostProcess {
-  program = start_command("cove.txt work", has_terminal: true)
-  press(program, "", "Cove")
+fn open_program() -> HostProcess {
+  program = start_command("map.txt work", has_terminal: true)
+  press(program, "", "Unassigned")
   program
 }
 
@@ -38,9 +38,10 @@ fn refused(message: Str) -> CommandResult {
 
 test "q is a success, and Ctrl-C isn't" with scenarios {
   scenarios.run(main, autostart: false, () => {
-    write_file("cove.txt", cove)
+    write_file("map.txt", bay)
     for (key, code) in [("q", 0), ("\x03", 130)] {
-      program = open_cove()
+      program = open_program()
+      press(program, "", "Bay")
       program.type_text(key)
       expect program.wait_for_exit(1s) == code
     }
@@ -49,19 +50,19 @@ test "q is a success, and Ctrl-C isn't" with scenarios {
 
 test "the program says what keeps it from starting" with scenarios {
   scenarios.run(main, autostart: false, () => {
-    expect run_command("cove.txt work")
-      == refused(`can't read the map: "cove.txt": no such file or folder`)
-    write_file("cove.txt", cove.replace("Shed", "Hut"))
-    expect run_command("cove.txt work") == refused("line 3 of the map: two buildings are named Hut")
-    write_file("cove.txt", cove)
-    expect run_command("cove.txt work").stderr.contains("can't use the terminal")
+    expect run_command("map.txt work")
+      == refused(`can't read the map: "map.txt": no such file or folder`)
+    write_file("map.txt", bay.replace("Shed", "Hut"))
+    expect run_command("map.txt work") == refused("line 3 of the map: two buildings are named Hut")
+    write_file("map.txt", bay)
+    expect run_command("map.txt work").stderr.contains("can't use the terminal")
   })
 }
 
 test "what was painted is there after a quit, a signal or a kill" with scenarios {
   scenarios.run(main, autostart: false, () => {
-    write_file("cove.txt", cove)
-    first = open_cove()
+    write_file("map.txt", bay)
+    first = open_program()
     press(first, "nAda\r ", "Hut: 2 dwellings, Ada")
     match each(0, 1, 2) {
       0 => first.type_text("q")
@@ -73,15 +74,15 @@ test "what was painted is there after a quit, a signal or a kill" with scenarios
     }
 
     _ = first.wait_for_exit(6s)
-    press(open_cove(), "", "Hut: 2 dwellings, Ada")
+    press(open_program(), "", "Hut: 2 dwellings, Ada")
   })
 }
 
 test "the plan is saved in a fifth of a second while keys keep coming, and outlasts a power cut"
     with scenarios {
   scenarios.run(main, autostart: false, () => {
-    write_file("cove.txt", cove)
-    first = open_cove()
+    write_file("map.txt", bay)
+    first = open_program()
     first.type_text("nAda\r ")
     for _ in 0..21 {
       wait(10ms)
@@ -89,18 +90,18 @@ test "the plan is saved in a fifth of a second while keys keep coming, and outla
     }
 
     power_loss()
-    press(open_cove(), "", "Hut: 2 dwellings, Ada")
+    press(open_program(), "", "Hut: 2 dwellings, Ada")
   })
 }
 
 test "whatever fails during a save, the plan is the one before or the one after" with scenarios {
   scenarios.run(main, autostart: false, () => {
-    write_file("cove.txt", cove)
-    first = open_cove()
+    write_file("map.txt", bay)
+    first = open_program()
     first.type_text("nAda\r q")
     expect first.wait_for_exit(1s) == 0
 
-    second = open_cove()
+    second = open_program()
     simulate(() => {
       second.type_text(". q")
       _ = second.wait_for_exit(1m)
@@ -108,7 +109,7 @@ test "whatever fails during a save, the plan is the one before or the one after"
 
     has_succeeded = second.exit_code() == 0
     power_loss()
-    third = open_cove()
+    third = open_program()
     press(third, "", "Hut: 2 dwellings, Ada")
     press(third, ".", if has_succeeded { "Shed: 1 dwelling, Ada" } else { "Shed: 1 dwelling" })
   })
@@ -116,38 +117,38 @@ test "whatever fails during a save, the plan is the one before or the one after"
 
 test "a second window can't open the same folder" with scenarios {
   scenarios.run(main, autostart: false, () => {
-    write_file("cove.txt", cove)
-    first = open_cove()
-    expect run_command("cove.txt work") == refused("that folder is open in another window")
+    write_file("map.txt", bay)
+    first = open_program()
+    expect run_command("map.txt work") == refused("that folder is open in another window")
     press(first, "nAda\r ", "Hut: 2 dwellings, Ada")
   })
 }
 
 test "a plan that can't be read is left as it is" with scenarios {
   scenarios.run(main, autostart: false, () => {
-    write_file("cove.txt", cove)
+    write_file("map.txt", bay)
     write_file("work/plan.json", "[")
-    expect run_command("cove.txt work").stderr.contains("can't use plan.json")
+    expect run_command("map.txt work").stderr.contains("can't use plan.json")
     expect read_file("work/plan.json") == "["
   })
 }
 
 test "the start names a painted building that has gone from the map" with scenarios {
   scenarios.run(main, autostart: false, () => {
-    write_file("cove.txt", cove)
-    first = open_cove()
+    write_file("map.txt", bay)
+    first = open_program()
     first.type_text("nAda\r q")
     expect first.wait_for_exit(1s) == 0
-    write_file("cove.txt", cove.replace("Hut", "Cabin"))
-    press(open_cove(), "", "No longer on the map, or on any list: Hut")
+    write_file("map.txt", bay.replace("Hut", "Cabin"))
+    press(open_program(), "", "No longer on the map, or on any list: Hut")
   })
 }
 
-// Saves a plan of one day for the cabin's cove. The keys paint Ana's area, and then Ben's.
-fn paint_cabin_cove(ana: Str, ben: Str) {
-  write_file("cove.txt", cabin_cove)
-  program = open_cove()
-  press(program, "nAna\r{ana}nBen\r{ben}t\x1b[D\x1b[D\r", "Plane in 1 day")
+// Saves a plan of one day for Cove. The keys paint Ana's area, and then Ben's.
+fn paint_cove(ana: Str, ben: Str) {
+  write_file("map.txt", cove)
+  program = open_program()
+  press(program, "nAna\r{ana}nBen\r{ben}t{left}{left}\r", "Plane in 1 day")
   quit(program)
 }
 
@@ -159,9 +160,9 @@ fn quit(program: HostProcess) {
 test "a building that's mistyped on the map is its worker's again once that's put right"
     with scenarios {
   scenarios.run(main, autostart: false, () => {
-    paint_cabin_cove(" . . ", ". ")
-    write_file("cove.txt", cabin_cove.replace("H2", "H22"))
-    first = open_cove()
+    paint_cove(" . . ", ". ")
+    write_file("map.txt", cove.replace("H2", "H22"))
+    first = open_program()
     for part in ["on any list: H2", "Ana           15 dwellings", "Unassigned    11 dwellings"] {
       press(first, "", part)
     }
@@ -169,15 +170,15 @@ test "a building that's mistyped on the map is its worker's again once that's pu
     press(first, "r\x7fna\rnCy\r", "Cy")
     quit(first)
 
-    second = open_cove()
+    second = open_program()
     press(second, "", "on any list: H2")
     press(second, "d\r", "Anna has left the crew")
     wait(1s)
     press(second, "u", "Anna          15 dwellings")
     quit(second)
 
-    write_file("cove.txt", cabin_cove)
-    third = open_cove()
+    write_file("map.txt", cove)
+    third = open_program()
     for part in ["Anna          25 dwellings", "1.3 days  late"] { press(third, "", part) }
     expect not screen(third).contains("No longer on the map")
   })
@@ -191,22 +192,18 @@ test "a building with no dwellings follows its worker's letter, and is forgotten
       ("B", "A  Ana           10 dwellings", "Ana", "unassigned"),
     )
 
-    paint_cabin_cove(" ", ". . . ")
-    write_file("cove.txt", cabin_cove.replace("H2=10", "H2=0"))
-    first = open_cove()
+    paint_cove(" ", ". . . ")
+    write_file("map.txt", cove.replace("H2=10", "H2=0"))
+    first = open_program()
     press(first, "{dropped}d\r", "has left the crew")
     quit(first)
 
-    write_file("cove.txt", cabin_cove)
-    second = open_cove()
+    write_file("map.txt", cove)
+    second = open_program()
     for part in [stays, "H1: 10 dwellings, {h1}"] { press(second, "", part) }
     press(second, ".", "H2: 10 dwellings, {h2}")
   })
 }
-
-const right = "\x1b[C"
-const left = "\x1b[D"
-const down = "\x1b[B"
 
 fn expect_shown(program: HostProcess, parts: [Str]) {
   for part in parts { press(program, "", part) }
@@ -220,8 +217,8 @@ fn expect_printed(program: HostProcess, parts: [Str]) {
 
 test "what was marked is there after a quit, or a kill with the list still open" with scenarios {
   scenarios.run(main, autostart: false, () => {
-    paint_cabin_cove(" . . ", ". . ")
-    first = open_cove()
+    paint_cove(" . . ", ". . ")
+    first = open_program()
     press(first, "m {right.repeat(3)}", "3 of 10 done")
     if each(true, false) {
       press(first, "\x1b", "Ana           12 dwellings")
@@ -232,7 +229,7 @@ test "what was marked is there after a quit, or a kill with the list still open"
       _ = first.wait_for_exit(1s)
     }
 
-    second = open_cove()
+    second = open_program()
     press(second, ",", "A✓A7A5")
     expect_shown(second, ["13 of 28 done", "Ana           12 dwellings", "0.6 days  on time"])
     expect_printed(second, [
@@ -246,12 +243,12 @@ test "what was marked is there after a quit, or a kill with the list still open"
 
 test "a day that was ended is still ended after a quit" with scenarios {
   scenarios.run(main, autostart: false, () => {
-    paint_cabin_cove(" . . ", ". . ")
-    first = open_cove()
+    paint_cove(" . . ", ". . ")
+    first = open_program()
     press(first, "t{right}\rm{right}{right}\x1be\r", "Day 2, plane in 1 day")
     quit(first)
 
-    second = open_cove()
+    second = open_program()
     expect_shown(second, ["Day 2, plane in 1 day", "Ana           23 dwellings", "1.2 days  late"])
     expect_printed(second, [
       "<td>8 of 10</td><td>day 2</td>",
@@ -264,18 +261,18 @@ test "a day that was ended is still ended after a quit" with scenarios {
 
 test "a short last day is there after a quit, and stays the last" with scenarios {
   scenarios.run(main, autostart: false, () => {
-    paint_cabin_cove(" . . ", ". . ")
-    first = open_cove()
+    paint_cove(" . . ", ". . ")
+    first = open_program()
     press(first, "t{right}{down}{down}{left.repeat(6)}\r", "Last day: 1 hour")
     quit(first)
 
-    second = open_cove()
+    second = open_program()
     expect_shown(second, ["Plane in 2 days", "Last day: 1 hour", "1.3 days  late"])
     expect_printed(second, ["of 1 day and 1 hour, late", "of the 1 day and 1 hour before"])
     press(second, "t{down}{down}{right}\rm \x1be\r", "Day 2, plane in 1 day")
     quit(second)
 
-    third = open_cove()
+    third = open_program()
     expect_shown(third, ["Last day: 2 hours", "0.8 days  late"])
     press(third, "t{right}\r", "0.8 days  on time")
     expect_printed(third, ["0.8 days of the 1 day and 2 hours before"])
@@ -285,7 +282,7 @@ test "a short last day is there after a quit, and stays the last" with scenarios
 test "a plan from before the last day could be short opens with all, and prints as it did"
     with scenarios {
   scenarios.run(main, autostart: false, () => {
-    write_file("cove.txt", cabin_cove)
+    write_file("map.txt", cove)
     write_file(
       "work/plan.json",
       `{"hamlet": "Cove", "terms": {"days": 2, "hours_per_day": 7, "minutes_per_dwelling": 20,`
@@ -293,7 +290,7 @@ test "a plan from before the last day could be short opens with all, and prints 
         + `["H1", "H2", "H3"]}, {"name": "Ben", "buildings": ["H4", "Cabin"]}], "done": {}}`,
     )
 
-    program = open_cove()
+    program = open_program()
     expect_shown(program, ["Plane in 2 days", "1.3 days  on time"])
     expect not screen(program).contains("Last day")
     expect_printed(program, [
@@ -306,13 +303,13 @@ test "a plan from before the last day could be short opens with all, and prints 
   })
 }
 
-// Saves the plan of the cabin's cove with three days. Ana has H1 to H3, and Ben has the rest.
+// Saves the plan of Cove with three days. Ana has H1 to H3, and Ben has the rest.
 fn open_painted_cove() -> HostProcess {
-  write_file("cove.txt", cabin_cove)
-  first = open_cove()
+  write_file("map.txt", cove)
+  first = open_program()
   first.type_text("nAna\r . . nBen\r. . ")
   quit(first)
-  open_cove()
+  open_program()
 }
 
 test "a map with a second = in an entry is refused, and the plan is left as it is" with scenarios {
@@ -320,15 +317,15 @@ test "a map with a second = in an entry is refused, and the plan is left as it i
     quit(open_painted_cove())
     before = read_file("work/plan.json")
     for entry in ["Cabin=1 // 2021 count=0", "Cabin=1, was=4"] {
-      write_file("cove.txt", cabin_cove.replace("Cabin=1", entry))
-      expect run_command("cove.txt work") == refused(
+      write_file("map.txt", cove.replace("Cabin=1", entry))
+      expect run_command("map.txt work") == refused(
         "line 4 of the map: `{entry}` has more than one =. A name can't contain one, and a comment needs a line of its own"
       )
       expect read_file("work/plan.json") == before
     }
 
-    write_file("cove.txt", "{cabin_cove}\n// 2021 count=0")
-    press(open_cove(), "m \x1b", "10 of 28 done")
+    write_file("map.txt", "{cove}\n// 2021 count=0")
+    press(open_program(), "m \x1b", "10 of 28 done")
   })
 }
 
@@ -344,32 +341,32 @@ test "d, e and q without Shift cost nothing" with scenarios {
     quit(first)
 
     expect read_file("work/plan.json") == before
-    expect_shown(open_cove(), ["Plane in 3 days", "Ana           25 dwellings"])
+    expect_shown(open_program(), ["Plane in 3 days", "Ana           25 dwellings"])
   })
 }
 
 test "a count outlasts wrong maps, and the dropping of its worker" with scenarios {
   scenarios.run(main, autostart: false, () => {
-    paint_cabin_cove(" . . ", ". . ")
-    first = open_cove()
+    paint_cove(" . . ", ". . ")
+    first = open_program()
     press(first, "m{down}{right.repeat(6)}\x1b", "Ana           19 dwellings")
     quit(first)
 
-    write_file("cove.txt", cabin_cove.replace("H2=10", "H2=4"))
-    second = open_cove()
+    write_file("map.txt", cove.replace("H2=10", "H2=4"))
+    second = open_program()
     press(second, ".", "[A✓]")
     expect_shown(second, ["Ana           15 dwellings", "4 of 22 done"])
     press(second, "nCy\r", "Cy")
     quit(second)
 
-    write_file("cove.txt", cabin_cove.replace("H2", "H22"))
-    third = open_cove()
+    write_file("map.txt", cove.replace("H2", "H22"))
+    third = open_program()
     press(third, "d\r", "Ana has left the crew")
     expect not screen(third).contains("of 28") and not screen(third).contains("✓")
     quit(third)
 
-    write_file("cove.txt", cabin_cove)
-    fourth = open_cove()
+    write_file("map.txt", cove)
+    fourth = open_program()
     press(fourth, ".", "H2: 4 of 10 dwellings left, unassigned")
     expect_shown(fourth, ["Unassigned    19 dwellings", "6 of 28 done"])
   })
@@ -377,8 +374,8 @@ test "a count outlasts wrong maps, and the dropping of its worker" with scenario
 
 test "a save that fails is shown and tried again, and printed as a last resort" with scenarios {
   scenarios.run(main, autostart: false, () => {
-    write_file("cove.txt", cove)
-    program = open_cove()
+    write_file("map.txt", bay)
+    program = open_program()
     set_disk_fault(:full)
     press(program, "nAda\r ", "Not saved")
     set_disk_fault(:ok)
@@ -394,8 +391,8 @@ test "a save that fails is shown and tried again, and printed as a last resort" 
 
 test "an undo is saved, though the change that it takes back only seemed not to be" with scenarios {
   scenarios.run(main, autostart: false, () => {
-    write_file("cove.txt", cove)
-    program = open_cove()
+    write_file("map.txt", bay)
+    program = open_program()
     press(program, "nAda\r ", "Hut: 2 dwellings, Ada")
     wait(1s)
 
@@ -413,8 +410,8 @@ test "an undo is saved, though the change that it takes back only seemed not to 
 
 test "p writes the sheets, even with q right behind it, or says why it couldn't" with scenarios {
   scenarios.run(main, autostart: false, () => {
-    write_file("cove.txt", cove)
-    program = open_cove()
+    write_file("map.txt", bay)
+    program = open_program()
     press(
       program,
       "nAda\r p",
@@ -426,7 +423,7 @@ test "p writes the sheets, even with q right behind it, or says why it couldn't"
     set_disk_fault(:ok)
     program.type_text("nBo\rpq")
     expect program.wait_for_exit(1s) == 0
-    expect read_file("work/sheets.html") is some(sheets) and sheets.contains("Bo: area B of Cove")
+    expect read_file("work/sheets.html") is some(sheets) and sheets.contains("Bo: area B of Bay")
   })
 }
 
@@ -441,7 +438,7 @@ fn warns_after(program: HostProcess, keys: Str) -> Bool {
 
 fn restart(edit program: HostProcess) {
   quit(program)
-  program = open_cove()
+  program = open_program()
 }
 
 test "the screen says when the pages are out of date, until they're written again" with scenarios {
@@ -457,7 +454,7 @@ test "the screen says when the pages are out of date, until they're written agai
     restart(edit program)
     expect not warns_after(program, "")
 
-    write_file("cove.txt", cabin_cove.replace("H3=5", "H3=9"))
+    write_file("map.txt", cove.replace("H3=5", "H3=9"))
     expect not warns_after(program, ".")
     restart(edit program)
     expect warns_after(program, "")
@@ -466,8 +463,16 @@ test "the screen says when the pages are out of date, until they're written agai
 
 // These make each kind of change to a plan. Each begins and ends on the painting screen.
 const changes = [
-  ".\t ", "nCy\r\x1b", "rx\r\x1b", "d\r", "e\r", "m\x1b[C\x1b", "s\r\x1b", "t\x1b[C\r",
-  "t\x1b[B\x1b[B\x1b[D\r", "t\x1b[B\x1b[B\x1b[B\x1b[B\x1b[C\r",
+  ".\t ",
+  "nCy\r\x1b",
+  "rx\r\x1b",
+  "d\r",
+  "e\r",
+  "m{right}\x1b",
+  "s\r\x1b",
+  "t{right}\r",
+  "t{down}{down}{left}\r",
+  "t{down}{down}{down}{down}{right}\r",
 ]
 
 // And these each kind of change to a map.
@@ -485,8 +490,8 @@ test "the pages are out of date exactly while they're of another plan or map" wi
   set_time_limit(120s)
   scenarios.run(main, autostart: false, () => {
     var rng = random.new(each(0..8)), program = open_painted_cove()
-    var map = "{cabin_cove}\n|o......| Shop=0", printed: (Text?, Text)? = none
-    write_file("cove.txt", map)
+    var map = "{cove}\n|o......| Shop=0", printed: (Text?, Text)? = none
+    write_file("map.txt", map)
     restart(edit program)
     for _ in 0..50 {
       match rng.below(12) {
@@ -501,7 +506,7 @@ test "the pages are out of date exactly while they're of another plan or map" wi
         10 => {
           (one, other) = corrections[rng.below(corrections.size)]
           map = if map.contains(one) { map.replace(one, other) } else { map.replace(other, one) }
-          write_file("cove.txt", map)
+          write_file("map.txt", map)
           restart(edit program)
         }
         else => if printed.take() is not none { remove_file("work/sheets.html") }
@@ -520,7 +525,7 @@ test "neither a comment on the map nor a failed p changes whether the pages are 
   scenarios.run(main, autostart: false, () => {
     var program = open_painted_cove()
     expect not warns_after(program, "p")
-    write_file("cove.txt", "// Checked on Monday\n{cabin_cove}")
+    write_file("map.txt", "// Checked on Monday\n{cove}")
     restart(edit program)
     expect not warns_after(program, "")
     expect warns_after(program, "e\r")
@@ -564,7 +569,7 @@ test "pages from before there were stamps are out of date unless they say what p
 
 test "a key right behind Esc isn't lost" with scenarios {
   scenarios.run(main, autostart: false, () => {
-    write_file("cove.txt", cove)
-    press(open_cove(), "t\x1b.", "Shed: 1 dwelling")
+    write_file("map.txt", bay)
+    press(open_program(), "t\x1b.", "Shed: 1 dwelling")
   })
 }

@@ -8,16 +8,16 @@ fn refusal(text: Str) -> Text {
 }
 
 test "a map gives the ground, the base, the buildings and the landmarks" {
-  cove = parse("\u{feff}// A note\r\n{heading}\n|o~oo| Hut = 2; Store=0; Iglu ᐃᒡᓗ=1;\r\n|#=@.|")
-  expect cove.name == "Cove" and cove.metres_per_square == 10
-  expect cove.ground.rows == [[:lot, :water, :lot, :lot], [:path, :bridge, :path, :land]]
-  expect cove.ground.paths == Set.of([0, 1, 2].map(column => Square { column, row: 1 }))
-  expect cove.base == Square { column: 2, row: 1 }
-  expect cove.buildings == [
+  hamlet = parse("\u{feff}// A note\r\n{heading}\n|o~oo| Hut = 2; Store=0; Iglu ᐃᒡᓗ=1;\r\n|#=@.|")
+  expect hamlet.name == "Cove" and hamlet.metres_per_square == 10
+  expect hamlet.ground.rows == [[:lot, :water, :lot, :lot], [:path, :bridge, :path, :land]]
+  expect hamlet.ground.paths == Set.of([0, 1, 2].map(column => Square { column, row: 1 }))
+  expect hamlet.base == Square { column: 2, row: 1 }
+  expect hamlet.buildings == [
     Building { name: "Hut", square: Square { column: 0, row: 0 }, dwellings: 2 },
     Building { name: "Iglu ᐃᒡᓗ", square: Square { column: 3, row: 0 }, dwellings: 1 },
   ]
-  expect cove.landmarks == [Landmark { name: "Store", square: Square { column: 2, row: 0 } }]
+  expect hamlet.landmarks == [Landmark { name: "Store", square: Square { column: 2, row: 0 } }]
 }
 
 test "every building that's drawn is read, where it stands and with its dwellings" (seed: u16) {

@@ -17,9 +17,9 @@ test "a plan reads back as it was saved" (terms: Terms, today: DayNumber, name: 
 }
 
 test "any painting of a larger map reads back as it was saved, with any counts" (seed: u16) {
-  cove = drawn(seeded_drawing(seed))
-  plan = worked_plan(cove, seed)
-  expect decode(cove, encode(cove, plan)) == plan
+  hamlet = drawn(seeded_drawing(seed))
+  plan = worked_plan(hamlet, seed)
+  expect decode(hamlet, encode(hamlet, plan)) == plan
 }
 
 test "a building keeps its worker when the map is redrawn in another order" {

@@ -1,8 +1,8 @@
 import random
 import ./ground { Direction }
 import ./helpers {
-  cabin_cove, drawn, far, in_words, painted, parsed, plain_warnings, plainly_left, ring,
-  seeded_drawing, seeded_plan, seeded_work, tern_inlet, with_done, worked_plan,
+  cove, drawn, far, in_words, painted, parsed, plain_warnings, plainly_left, ring, seeded_drawing,
+  seeded_plan, seeded_work, tern_inlet, with_done, worked_plan,
 }
 
 // Returns the crew leader's page, and then each worker's.
@@ -44,7 +44,7 @@ fn listed(page: Str) -> List<Text> {
 }
 
 test "a worker's page has boxes for what's left, and ends with what's finished" {
-  page = printed(parsed(cabin_cove), with_done(painted("AAABB"), [10, 3]))[1]
+  page = printed(parsed(cove), with_done(painted("AAABB"), [10, 3]))[1]
   expect page.contains("12 dwellings and 300 m on foot take about 0.6 of")
   expect listed(page)
     == ["1|H2|7 of 10|day 1|{"☐ ".repeat(7)}", "2|H3|5|day 1|{"☐ ".repeat(5)}", "|H1|10|done|"]
@@ -52,15 +52,15 @@ test "a worker's page has boxes for what's left, and ends with what's finished" 
 }
 
 test "the printed list of what's unassigned has boxes for what's left, and ends with what's finished" {
-  page = printed(parsed(cabin_cove), with_done(painted("...AA"), [10, 3]))[0]
+  page = printed(parsed(cove), with_done(painted("...AA"), [10, 3]))[0]
   expect page.contains("Unassigned: 12 dwellings")
   expect listed(page)
     == ["1|H2|7 of 10||{"☐ ".repeat(7)}", "2|H3|5||{"☐ ".repeat(5)}", "|H1|10|done|"]
 }
 
 test "the crew leader's page has the total, each area's done and left, and a tick for what's finished" {
-  cove = parsed(cabin_cove)
-  page = printed(cove, with_done(painted("AAAB."), [10, 3, 0, 0, 1]))[0]
+  hamlet = parsed(cove)
+  page = printed(hamlet, with_done(painted("AAAB."), [10, 3, 0, 0, 1]))[0]
   for part in [
     "14 of 28 done",
     "<th>Worker</th><th>Done</th><th>Left</th>",
@@ -71,13 +71,13 @@ test "the crew leader's page has the total, each area's done and left, and a tic
   }
 
   expect drawings(page)[0].badges.map(badge => copy badge.text) == ["✓", "A", "A", "B", "✓", "@"]
-  expect not printed(cove, painted("AAAB."))[0].contains("done")
+  expect not printed(hamlet, painted("AAAB."))[0].contains("done")
 }
 
 test "a page counts its days from today" {
   var plan = with_done(painted("AAABB"), [2])
   plan.today = 2
-  days = listed(printed(parsed(cabin_cove), plan)[1]).map(row => Text(row.split('|').list()[3]))
+  days = listed(printed(parsed(cove), plan)[1]).map(row => Text(row.split('|').list()[3]))
   expect days == ["day 2", "day 2", "days 2-3"]
 }
 
@@ -92,7 +92,7 @@ test "with a short last day, each page has the real time before the plane" {
 
   var plan = painted("AAABB")
   plan.terms = Terms { days, short_day_hours: hours }
-  [leaders, anas, bens] = printed(parsed(cabin_cove), plan) else panic("there should be three")
+  [leaders, anas, bens] = printed(parsed(cove), plan) else panic("there should be three")
   expect leaders.contains("<td>1.3 days of {time}, {anas_verdict}</td>")
   expect leaders.contains("<td>0.2 days of {time}, {bens_verdict}</td>")
   expect anas.contains("take about 1.3 days of the {time} before the plane.")
@@ -134,13 +134,13 @@ test "a name is never read as markup" {
 }
 
 test "every dwelling is printed once, on its worker's page or as unassigned" (seed: u16) {
-  cove = drawn(seeded_drawing(seed))
-  plan = seeded_plan(cove, seed)
-  sections = printed(cove, plan)
+  hamlet = drawn(seeded_drawing(seed))
+  plan = seeded_plan(hamlet, seed)
+  sections = printed(hamlet, plan)
   expect sections.size == 1 + plan.workers.size
   expect sections.sum(page => page.count("☐"))
-    == cove.buildings.sum(building => Int(building.dwellings))
-  for index, building in cove.buildings {
+    == hamlet.buildings.sum(building => Int(building.dwellings))
+  for index, building in hamlet.buildings {
     own_page = if plan.owners[index] is some(worker) { worker + 1 } else { 0 }
     for number, page in sections {
       expect page.count("<td>{building.name}</td><td>{building.dwellings}</td>")
@@ -152,16 +152,16 @@ test "every dwelling is printed once, on its worker's page or as unassigned" (se
 test "once work is done, each building is still printed once, with a box for each dwelling left" (
   seed: u16,
 ) {
-  cove = drawn(seeded_drawing(seed).replace("2", "4"))
-  plan = worked_plan(cove, seed)
+  hamlet = drawn(seeded_drawing(seed).replace("2", "4"))
+  plan = worked_plan(hamlet, seed)
   var names = List<Text>()
-  for number, page in printed(cove, plan) {
+  for number, page in printed(hamlet, plan) {
     var stops = 0
     if not page.contains("<th>Stop</th>") { continue }
     for at, row in listed(page) {
       cells = row.split('|').list()
-      building = cove.buildings.find_where(each => each.name == cells[1]) else panic("no {row}")
-      left = plainly_left(cove, plan.work, building)
+      building = hamlet.buildings.find_where(each => each.name == cells[1]) else panic("no {row}")
+      left = plainly_left(hamlet, plan.work, building)
       if left > 0 { stops += 1 }
       expect plan.owners[building] == Size.of(number - 1)
       expect cells[4].count("☐") == left and (cells[3] == "done") == (left == 0)
@@ -170,7 +170,7 @@ test "once work is done, each building is still printed once, with a box for eac
     }
   }
 
-  expect names.sorted() == cove.buildings.map(building => copy building.name).sorted()
+  expect names.sorted() == hamlet.buildings.map(building => copy building.name).sorted()
 }
 
 // Returns the time before the plane, as the crew leader's table has it, and as a worker's page
@@ -191,16 +191,16 @@ test "each page has its worker's name, days and warnings, and their stops in ord
   seed: u16,
   terms: Terms,
 ) {
-  cove = drawn(seeded_drawing(seed))
-  var plan = seeded_plan(cove, seed)
+  hamlet = drawn(seeded_drawing(seed))
+  var plan = seeded_plan(hamlet, seed)
   plan.terms = terms
-  sections = printed(cove, plan)
+  sections = printed(hamlet, plan)
   for worker, name in plan.workers {
     page = sections[worker + 1]
-    round = Round.of(cove, plan.work, terms, plan.area(worker))
+    round = Round.of(hamlet, plan.work, terms, plan.area(worker))
     unit = if terms.short_day_hours is none { "" } else { " days" }
     days = "{terms.in_days(round.load)}{unit} of"
-    warnings = plain_warnings(cove, terms, round)
+    warnings = plain_warnings(hamlet, terms, round)
     expect page.contains(late_sentence) == warnings.has("late")
     expect page.contains(no_path_sentence) == warnings.has("no path")
     expect page.contains(overtime_sentence) == warnings.has("overtime")
@@ -208,10 +208,10 @@ test "each page has its worker's name, days and warnings, and their stops in ord
     expect page.starts_with("<h1>{name}:")
       and page.contains("take about {days} the {in_sentence} before")
     expect sections[0].contains(
-      "<td>{name}</td><td>{cove.dwellings_in(round.stops)}</td><td>{days} {in_table}, {in_words(warnings)}</td>"
+      "<td>{name}</td><td>{hamlet.dwellings_in(round.stops)}</td><td>{days} {in_table}, {in_words(warnings)}</td>"
     )
     for at, stop in round.stops {
-      building = cove.buildings[stop]
+      building = hamlet.buildings[stop]
       first = round.days.find_where(day => day.visits.has(stop))
       last = round.days.find_last_where(day => day.visits.has(stop))
       when: Text = match (first, last) {

@@ -23,17 +23,17 @@ fn with_paths(hamlet: Hamlet) -> List<Size> {
 }
 
 test "a street is walked from one end to the other" {
-  cove = drawn("""
+  hamlet = drawn("""
     .1.1.1.1
     @#######
     ..1...1.
     """)
-  expect walking_order(cove, [5, 3, 0, 4, 2, 1]) == [0, 4, 1, 2, 5, 3]
-  expect walking_order(cove, []) == []
+  expect walking_order(hamlet, [5, 3, 0, 4, 2, 1]) == [0, 4, 1, 2, 5, 3]
+  expect walking_order(hamlet, []) == []
 }
 
 test "the bridge is crossed once each way, though houses face each other across the water" {
-  cove = drawn("""
+  hamlet = drawn("""
     @#===##
     #1~~~1#
     #.~~~.#
@@ -41,16 +41,19 @@ test "the bridge is crossed once each way, though houses face each other across 
     #.~~~.#
     #1~~~1#
     """)
-  expect loop_length(cove, walking_order(cove, with_paths(cove))) == 2 * (5 + 6 + 5)
+  expect loop_length(hamlet, walking_order(hamlet, with_paths(hamlet))) == 2 * (5 + 6 + 5)
 }
 
 // Returns the length of the order for seven stops of a seeded map, and the shortest possible.
 fn found_and_shortest(seed: u16) -> (Int, Int) {
-  cove = drawn(seeded_drawing(seed))
-  var stops = with_paths(cove), rng = random.new(seed)
+  hamlet = drawn(seeded_drawing(seed))
+  var stops = with_paths(hamlet), rng = random.new(seed)
   rng.shuffle(edit stops)
   stops.truncate(7)
-  (loop_length(cove, walking_order(cove, stops)), shortest_loop(cove, cove.base_place(), stops))
+  (
+    loop_length(hamlet, walking_order(hamlet, stops)),
+    shortest_loop(hamlet, hamlet.base_place(), stops),
+  )
 }
 
 // The worst of all the seeds is 31% longer.

@@ -86,8 +86,8 @@ test "when two tie for the heaviest, a suggestion eases one and leaves the other
 test "each suggestion keeps both areas connected and eases the heaviest load, or a late one" (
   seed: u16,
 ) {
-  cove = drawn(seeded_drawing(seed))
-  expect_good_advice(cove, each(seeded_plan(cove, seed), worked_plan(cove, seed)))
+  hamlet = drawn(seeded_drawing(seed))
+  expect_good_advice(hamlet, each(seeded_plan(hamlet, seed), worked_plan(hamlet, seed)))
 }
 
 // Seeded plans seldom have a tie, or need two steps.
@@ -161,8 +161,8 @@ test "a neighbour with no room passes something on first" {
 }
 
 test "if there's no suggestion, then no single building would help" (seed: u16) {
-  cove = drawn(seeded_drawing(seed))
-  expect_none_is_missed(cove, each(seeded_plan(cove, seed), worked_plan(cove, seed)))
+  hamlet = drawn(seeded_drawing(seed))
+  expect_none_is_missed(hamlet, each(seeded_plan(hamlet, seed), worked_plan(hamlet, seed)))
 }
 
 // A load may then drop as an area grows, since its list begins elsewhere to catch the plane.
@@ -178,8 +178,8 @@ test "two who tie for the heaviest are both eased, if one building would do that
 }
 
 fn expect_right_with_short_day(seed: u16) {
-  cove = drawn(seeded_drawing(seed).replace("2", "4"))
-  var plan = worked_plan(cove, seed)
+  hamlet = drawn(seeded_drawing(seed).replace("2", "4"))
+  var plan = worked_plan(hamlet, seed)
   plan.terms = Terms {
     days: 1 + seed % 4,
     hours_per_day: 4,
@@ -187,14 +187,14 @@ fn expect_right_with_short_day(seed: u16) {
     metres_per_minute: 10 + seed % 11,
   }
 
-  expect_good_advice(cove, plan)
-  expect_none_is_missed(cove, plan)
+  expect_good_advice(hamlet, plan)
+  expect_none_is_missed(hamlet, plan)
 }
 
 test "no single building is missed that would ease a late worker, when only some are late" {
   for seed in 0..300 {
-    cove = drawn(seeded_drawing(u16(seed)).replace("2", "{2 + seed % 8}"))
-    take_all_advice(cove, tight_plan(cove, u16(seed)))
+    hamlet = drawn(seeded_drawing(u16(seed)).replace("2", "{2 + seed % 8}"))
+    take_all_advice(hamlet, tight_plan(hamlet, u16(seed)))
   }
 }
 
@@ -232,20 +232,20 @@ fn take_all_advice(hamlet: Hamlet, take plan: Plan) {
 }
 
 // Nobody who could be eased of a single building is passed over for a lighter worker, or for none.
-fn expect_none_is_missed(cove: Hamlet, plan: Plan) {
-  before = loads(cove, plan)
-  eased = suggestions(cove, plan).first()?.relief.transfer.giver
+fn expect_none_is_missed(hamlet: Hamlet, plan: Plan) {
+  before = loads(hamlet, plan)
+  eased = suggestions(hamlet, plan).first()?.relief.transfer.giver
   for building, owner in plan.owners {
     giver = owner else continue
     if eased is some(worker) and before[worker] >= before[giver] { continue }
     is_heaviest = before.max() == before[giver]
     if not is_heaviest and not is_late(plan, before[giver]) { continue }
-    if not cove.has_path_to(building) or plan.work.counts[building] > 0 { continue }
+    if not hamlet.has_path_to(building) or plan.work.counts[building] > 0 { continue }
     for taker in 0..plan.workers.size {
       var after = copy plan
       after.paint([building], taker)
-      if [giver, taker].all(worker => is_plainly_connected(cove, after, worker)) {
-        now = loads(cove, after)
+      if [giver, taker].all(worker => is_plainly_connected(hamlet, after, worker)) {
+        now = loads(hamlet, after)
         expect max(now[giver], now[taker]) >= before[giver]
           or (not is_heaviest and is_late(plan, now[taker]))
       }

@@ -3,20 +3,15 @@ import random
 import ./ground { Direction }
 import ./hamlet { Hamlet }
 import ./helpers {
-  cabin_cove, drawn, far, in_words, is_plainly_connected, painted, parsed, plain_warnings,
-  plainly_left, ring, seeded_drawing, seeded_plan, tern_inlet, with_done, worked_plan,
+  cove, down, drawn, far, in_words, is_plainly_connected, left, painted, parsed, plain_warnings,
+  plainly_left, right, ring, seeded_drawing, seeded_plan, tern_inlet, up, with_done, worked_plan,
 }
 import ./lists { Lists }
 import ./plan { Plan }
 import ./terms { Terms }
 import ./work { Count }
 
-const right = "\x1b[C"
-const left = "\x1b[D"
-const up = "\x1b[A"
-const down = "\x1b[B"
-
-const cove = """
+const creek = """
   1.2.~.3
   @###=##
   ..#.~..
@@ -34,16 +29,16 @@ fn Screen.press(edit self, keys: Str) -> Text {
   frame.text()
 }
 
-fn open_cove() -> Screen { Screen.new(App.new(drawn(cove), Plan.new(4))) }
+fn open_creek() -> Screen { Screen.new(App.new(drawn(creek), Plan.new(4))) }
 
 test "the map shows paths, water, the base and each building's dwellings" {
-  var screen = open_cove()
+  var screen = open_creek()
   text = screen.press("")
   for row in ["[·1] ·2  ~   ·3", "@───┬───══─── ", "│   ~", "│ ·1~"] { expect text.contains(row) }
 }
 
 test "the arrows go from building to building" {
-  var screen = open_cove()
+  var screen = open_creek()
   expect screen.press(right).contains("H1: 2 dwellings")
   expect screen.press(down).contains("H3: 1 dwelling")
   expect screen.press(down).contains("H3: 1 dwelling")
@@ -68,7 +63,7 @@ test "the arrows reach every building of the sample" {
 const crew = "nAda\rnBo\r"
 
 test "a building is painted for the chosen worker, and the eraser takes it back" {
-  var screen = open_cove()
+  var screen = open_creek()
   expect screen.press(" ").contains("Press n to add a worker first.")
   expect screen.press("{crew}A {right}\t ").contains(" A1 [B2]")
   expect screen.press("Z").contains("H1: 2 dwellings, Bo")
@@ -77,7 +72,7 @@ test "a building is painted for the chosen worker, and the eraser takes it back"
 }
 
 test "the unassigned dwellings are counted, and g goes to the next" {
-  var screen = open_cove()
+  var screen = open_creek()
   expect screen.press("").contains("Unassigned     7 dwellings")
   expect screen.press("{crew}. . g").contains("H3: 1 dwelling, unassigned")
   expect screen.press(" g").contains("H0: 1 dwelling, unassigned")
@@ -87,7 +82,7 @@ test "the unassigned dwellings are counted, and g goes to the next" {
 }
 
 test "a worker can be renamed or dropped" {
-  var screen = open_cove()
+  var screen = open_creek()
   expect screen.press("{crew} nBo\r").contains("Another worker has that name.")
   _ = screen.press("\x1b")
   expect screen.press("rb\r").contains("H0: 1 dwelling, Bob")
@@ -97,13 +92,13 @@ test "a worker can be renamed or dropped" {
 }
 
 test "b paints the whole block" {
-  var screen = open_cove()
+  var screen = open_creek()
   expect screen.press("{crew},b").contains("H3: 1 dwelling, Bo. Its block has 2 buildings.")
   expect screen.app.plan.owners == [none, 1, none, 1]
 }
 
 test "undo brings back a dropped worker with their area" {
-  var screen = open_cove()
+  var screen = open_creek()
   expect screen.press("{crew} d\ru").contains("H0: 1 dwelling, Bo")
   expect screen.press("yy").contains("There's nothing to redo.")
   expect screen.press("uuuuu").contains("There's nothing to undo.")
@@ -119,11 +114,11 @@ table Edit   | keys: Str {
   drop       | "d\r"
   end_day    | "e\r"
   finish     | "m \x1b"
-  count      | "m\x1b[B\x1b[C\x1b"
+  count      | "m{down}{right}\x1b"
 }
 
 test "undo goes back through every change, and redo forward again" (edits: List<Edit>) {
-  var screen = open_cove()
+  var screen = open_creek()
   _ = screen.press(crew)
   var plans: List<Plan> = [screen.app.plan.value]
   for each in edits.first_items(20) {
@@ -143,7 +138,7 @@ test "undo goes back through every change, and redo forward again" (edits: List<
 }
 
 test "each worker's days follow the painting and the terms" {
-  var screen = open_cove()
+  var screen = open_creek()
   expect screen.press("{crew}..b").contains("0.2 days  on time")
   expect screen.press("t{left.repeat(9)}{down}{left.repeat(6)}").contains("1.6 days  late")
   expect screen.press("\r").contains("Plane in 1 day ")
@@ -233,14 +228,14 @@ test "each warning of every worker in a large crew is shown, on the page that ha
 }
 
 test "a crew that's too large for the panel scrolls to the chosen worker" {
-  var screen = open_cove()
+  var screen = open_creek()
   for number in 1..=30 { _ = screen.press("nWorker {number}\r") }
   expect screen.press("").contains("▸D  Worker 30")
   expect screen.press("A").contains("▸A  Worker 1 ")
 }
 
 test "an area that's cut in two says so" {
-  var screen = open_cove()
+  var screen = open_creek()
   expect screen.press("{crew}A .. ").contains("Ada            4 dwellings")
   expect screen.press("B, ").contains("Ada          4 in 2 pieces")
 }
@@ -296,11 +291,11 @@ test "s says why there's nothing to suggest" {
 }
 
 // Ana is A and Ben is B, and they have one day. The letters are for H1 to H4, and then the cabin.
-fn open_cabin_cove(letters: Str, done: [Count] = []) -> Screen {
+fn open_cove(letters: Str, done: [Count] = []) -> Screen {
   var plan = with_done(painted(letters), done)
   plan.terms.days = 1
   for worker in 0..plan.workers.size { plan.rename_worker(worker, ["Ana", "Ben"][worker]) }
-  Screen.new(App.new(parsed(cabin_cove), plan))
+  Screen.new(App.new(parsed(cove), plan))
 }
 
 fn Screen.take_all_advice(edit self) {
@@ -322,7 +317,7 @@ fn Screen.expect_figures(take self, name: Str, dwellings: Int, days: Str) {
 }
 
 test "a cabin with no path isn't a piece, and doesn't keep its worker from giving" {
-  var screen = open_cabin_cove("AAABA")
+  var screen = open_cove("AAABA")
   expect screen.figures("Ana").contains("26 dwellings")
   screen.take_all_advice()
   expect screen.app.plan.owners == painted("ABBBA").owners
@@ -331,7 +326,7 @@ test "a cabin with no path isn't a piece, and doesn't keep its worker from givin
 }
 
 test "a cabin with no path doesn't keep its worker from taking, and stays last on the list" {
-  var screen = open_cabin_cove("AAABB")
+  var screen = open_cove("AAABB")
   expect screen.figures("Ana").contains("1.3 days  late")
   screen.take_all_advice()
   expect screen.app.plan.owners == painted("ABBBB").owners
@@ -341,38 +336,38 @@ test "a cabin with no path doesn't keep its worker from taking, and stays last o
 }
 
 test "a worker who has only the cabin is offered a part of the heaviest area" {
-  var screen = open_cabin_cove("AAAAB")
+  var screen = open_cove("AAAAB")
   expect screen.press("s").contains("gives Ben")
   _ = screen.press("\r")
   expect screen.app.plan.area(1).size > 1 and screen.app.plan.owners[4] == 1
 }
 
 test "if the heaviest worker has only the cabin, s says why nothing can move" {
-  var screen = open_cabin_cove("....B")
+  var screen = open_cove("....B")
   expect screen.press("s").contains("no path reaches Cabin") and screen.app.mode is :painting
 }
 
 test "a worker's dwellings, days and verdict go by what's left" {
-  open_cabin_cove("AAABB").expect_figures("Ana", 25, "1.3 days  late")
-  open_cabin_cove("AAABB", [10, 3]).expect_figures("Ana", 12, "0.6 days  on time")
-  open_cabin_cove("AAABB").expect_figures("Ben", 3, "0.2 days  no path")
-  open_cabin_cove("AAABB", [0, 0, 0, 0, 1]).expect_figures("Ben", 2, "0.2 days  on time")
-  open_cabin_cove("AAABB", [0, 0, 0, 2, 1]).expect_figures("Ben", 0, "0.0 days  on time")
+  open_cove("AAABB").expect_figures("Ana", 25, "1.3 days  late")
+  open_cove("AAABB", [10, 3]).expect_figures("Ana", 12, "0.6 days  on time")
+  open_cove("AAABB").expect_figures("Ben", 3, "0.2 days  no path")
+  open_cove("AAABB", [0, 0, 0, 0, 1]).expect_figures("Ben", 2, "0.2 days  on time")
+  open_cove("AAABB", [0, 0, 0, 2, 1]).expect_figures("Ben", 0, "0.0 days  on time")
 }
 
 test "the map has the dwellings left or a tick, and the total once anything is done" {
-  var screen = open_cabin_cove("AAAB.", [10, 3, 0, 0, 1])
+  var screen = open_cove("AAAB.", [10, 3, 0, 0, 1])
   expect screen.press("").contains("H1: 10 dwellings done, Ana")
   expect screen.press(".").contains("H2: 7 of 10 dwellings left, Ana")
   text = screen.press(",,")
   expect text.contains("A✓A7A5B2~[·✓]") and text.contains("14 of 28 done")
   expect screen.press("v").contains("14 of 28 done")
-  var fresh = open_cabin_cove("AAAB.")
+  var fresh = open_cove("AAAB.")
   expect not fresh.press("").contains("of 28")
 }
 
 test "a dropped worker's counts stay with their buildings, and g skips a finished one" {
-  var screen = open_cabin_cove("AAABB", [10, 3])
+  var screen = open_cove("AAABB", [10, 3])
   expect screen.press("d\r").contains("Unassigned    12 dwellings")
   for part in ["13 of 28 done", "[·✓]"] { expect screen.press("").contains(part) }
   for name in ["H2:", "H3:", "H2:"] { expect screen.press("g").contains(name) }
@@ -382,20 +377,20 @@ test "a dropped worker's counts stay with their buildings, and g skips a finishe
 }
 
 test "a worker who has finished is offered a part of the heaviest area, and keeps their own" {
-  var screen = open_cabin_cove("AAABB", [0, 0, 0, 2, 1])
+  var screen = open_cove("AAABB", [0, 0, 0, 2, 1])
   expect screen.press("s").contains("gives Ben")
   _ = screen.press("\r")
   expect screen.app.plan.area(1).size > 2 and screen.app.plan.area(1).last_items(2) == [3, 4]
 }
 
 test "a begun building at the border stops a transfer, and a finished one doesn't" {
-  var stuck = open_cabin_cove("AAABB", [0, 0, 1])
+  var stuck = open_cove("AAABB", [0, 0, 1])
   text = stuck.press("s")
   for part in ["days  late", "No border transfer was found", "begun at H3"] {
     expect text.contains(part)
   }
 
-  var screen = open_cabin_cove("AAABB", [0, 0, 5])
+  var screen = open_cove("AAABB", [0, 0, 5])
   text_after = screen.press("s")
   expect text_after.count(" gives ") == 1 and text_after.contains("days): H2  ")
   _ = screen.press("\r\x1b")
@@ -405,7 +400,7 @@ test "a begun building at the border stops a transfer, and a finished one doesn'
 }
 
 fn notice_for(letters: Str, done: [Count]) -> Text {
-  var screen = open_cabin_cove(letters, done)
+  var screen = open_cove(letters, done)
   _ = screen.press("s")
   screen.app.notice
 }
@@ -427,7 +422,7 @@ test "s names the begun building of each worker who ties for the heaviest" {
 }
 
 test "when no transfer is found, s names a lighter worker whose area is in pieces" {
-  var screen = open_cabin_cove("BAAB.")
+  var screen = open_cove("BAAB.")
   text = screen.press("s")
   expect text.contains("No border transfer was found to ease Ana's load")
   expect text.contains("Ben's area is in pieces")
@@ -531,7 +526,7 @@ test "both steps of a suggestion are shown, and made together" {
 }
 
 test "v shows each worker's numbered list and map, and then what's unassigned" {
-  var screen = Screen.new(App.new(drawn(cove), painted("A.AB")))
+  var screen = Screen.new(App.new(drawn(creek), painted("A.AB")))
   text = screen.press("v")
   for part in ["Worker A's list", "[ 1] ⌂   ~    2", "1 H0", "2 H2", "3 day 1"] {
     expect text.contains(part)
@@ -556,7 +551,7 @@ fn Screen.rows(edit self, keys: Str) -> List<Text> {
 }
 
 test "a list has what's left of a begun building, and ends with what's finished" {
-  var screen = open_cabin_cove("AAA..", [10, 3, 0, 2])
+  var screen = open_cove("AAA..", [10, 3, 0, 2])
   expect screen.rows("v") == ["1 H2 7 of 10 day 1", "2 H3 5 day 1", "H1 10 done"]
   expect screen.press("{down}{down}").contains("[A✓]1 2")
   expect screen.rows("\t") == ["1 Cabin 1 no path", "H4 2 done"]
@@ -567,7 +562,7 @@ fn anas_rows(h1: Int, h2: Int, h3: Int) -> List<Text> {
 }
 
 test "marking counts, finishes and clears, each in one step of undo, while the rows hold still" {
-  var screen = open_cabin_cove("AAABB")
+  var screen = open_cove("AAABB")
   expect screen.rows("m{left}") == anas_rows(0, 0, 0)
   expect screen.press("u").contains("There's nothing to undo.")
   expect screen.rows(" ") == anas_rows(10, 0, 0)
@@ -583,7 +578,7 @@ test "marking counts, finishes and clears, each in one step of undo, while the r
 }
 
 test "a marked list is numbered afresh after leaving it, or going round the other lists" {
-  var screen = open_cabin_cove("AAAB.")
+  var screen = open_cove("AAAB.")
   expect screen.rows("m \t") == ["1 H4 0 of 2 done"]
   expect screen.rows("\t ") == ["1 Cabin 1 of 1 done"]
   expect screen.rows(each("\t", "\x1bAm"))
@@ -591,35 +586,35 @@ test "a marked list is numbered afresh after leaving it, or going round the othe
 }
 
 test "a list can be marked with no crew, and an empty one changes nothing" {
-  var screen = open_cove()
+  var screen = open_creek()
   expect screen.rows("m \t").first_items(2) == ["1 H0 1 of 1 done", "2 H1 0 of 2 done"]
   expect screen.rows("\x1bnAda\rm {right}{left}") == []
   expect screen.app.plan.work.counts == [1, 0, 0, 0]
 }
 
 test "a count above the map's dwellings is kept by right, and marked down from what's shown" {
-  var screen = open_cabin_cove("..A..", [0, 0, 8])
+  var screen = open_cove("..A..", [0, 0, 8])
   expect screen.rows("m{right}") == ["H3 5 of 5 done"] and screen.app.plan.work.counts[2] == 8
   expect screen.rows(left) == ["H3 4 of 5 done"]
   expect screen.rows("u") == ["H3 5 of 5 done"] and screen.app.plan.work.counts[2] == 8
 }
 
 test "while marking, an undo that reaches the painting changes just the rows that it has to" {
-  var screen = open_cabin_cove(".AABB")
+  var screen = open_cove(".AABB")
   expect screen.rows(" mu") == anas_rows(0, 0, 0)[1..]
   expect screen.rows("y") == anas_rows(0, 0, 0)
   expect screen.rows("\x1bx Amu") == ["1 H2 0 of 10 done", "2 H3 0 of 5 done", "H1 0 of 10 done"]
 }
 
 test "while marking, an undo leaves the list with its worker, unless it takes that worker away" {
-  var screen = open_cabin_cove("AAABB")
+  var screen = open_cove("AAABB")
   expect screen.rows("d\rmu ") == ["1 H4 2 of 2 done", "2 Cabin 0 of 1 done"]
   expect screen.press("").contains("Ben's list")
   expect screen.rows("\x1bnCy\rmu") == ["1 Cabin 0 of 1 done", "H4 2 of 2 done"]
 }
 
 test "e begins the next day unless it's the last, and can be undone" {
-  var screen = open_cabin_cove("AAABB")
+  var screen = open_cove("AAABB")
   _ = screen.press("t{right}\r")
   screen.expect_figures("Ana", 25, "on time")
   expect screen.press("m{right}{right}\x1be\r").contains("Day 2, plane in 1 day ")
@@ -635,7 +630,7 @@ test "e begins the next day unless it's the last, and can be undone" {
 }
 
 test "d asks first, and Enter drops the worker in one step of undo" {
-  var screen = open_cabin_cove("AAABB", [3])
+  var screen = open_cove("AAABB", [3])
   before = copy screen.app.plan.value
   expect screen.press("d").contains("Drop Ana, who has 22 dwellings left?")
   expect screen.press("Bdeuyq \t").contains("Drop Ana,") and not screen.session.has_quit()
@@ -647,7 +642,7 @@ test "d asks first, and Enter drops the worker in one step of undo" {
 }
 
 test "e asks first, unless it's the last day" {
-  var screen = open_cabin_cove("AAABB")
+  var screen = open_cove("AAABB")
   expect screen.press("e").contains("This is the last day") and screen.app.mode is :painting
   expect screen.press("t{right}{right}\re").contains("End day 1?")
   text = screen.press("\x1b")
@@ -660,15 +655,15 @@ test "e asks first, unless it's the last day" {
 test "no single key drops a worker or ends the day, on any screen" {
   var plan = painted("AAAAB")
   plan.terms.days = 2
-  var screen = Screen.new(App.new(parsed(cabin_cove), plan))
+  var screen = Screen.new(App.new(parsed(cove), plan))
   _ = screen.press(each("", "n", "r", "t", "s", "v", "m"))
   _ = screen.press("{Char(u8(each(0..128)))}")
   expect screen.app.plan.workers.size == 2 and screen.app.plan.today == 1
 }
 
 // These open the dialog for the time at one of its rows.
-const to_hours = "t\x1b[B"
-const to_last_day = "t\x1b[B\x1b[B"
+const to_hours = "t{down}"
+const to_last_day = "t{down}{down}"
 
 // Returns what the dialog's row for the last day reads.
 fn Screen.last_day(edit self, keys: Str) -> Text {
@@ -678,7 +673,7 @@ fn Screen.last_day(edit self, keys: Str) -> Text {
 }
 
 test "the last day's hours go from all down to 1 and back, each in one step of undo" {
-  var screen = open_cove()
+  var screen = open_creek()
   expect screen.last_day("{to_last_day}{right}") == "all"
   for hours in ["6", "5", "4", "3", "2", "1", "1"] { expect screen.last_day(left) == hours }
   for hours in ["2", "3", "4", "5", "6", "all", "all"] { expect screen.last_day(right) == hours }
@@ -689,7 +684,7 @@ test "the last day's hours go from all down to 1 and back, each in one step of u
 }
 
 test "the last day becomes all when the others come down to it, and all follows them" {
-  var screen = open_cove()
+  var screen = open_creek()
   expect screen.last_day("{to_last_day}{left}{left}") == "5"
   expect screen.last_day("{up}{left}") == "5"
   expect screen.last_day(left) == "all"
@@ -701,9 +696,9 @@ test "the last day becomes all when the others come down to it, and all follows 
   expect screen.app.plan.terms == Terms { hours_per_day: 1 }
 }
 
-// The cabin's cove, with so many days, of which the last has so many hours.
+// Cove, with so many days, of which the last has so many hours.
 fn open_short_cove(letters: Str, days: Int, hours: Int) -> Screen {
-  var screen = open_cabin_cove(letters)
+  var screen = open_cove(letters)
   _ = screen.press("t{right.repeat(days - 1)}{down}{down}{left.repeat(7 - hours)}\r")
   screen
 }
@@ -799,9 +794,9 @@ test "the screen gives each worker their own days and warnings, and their stops 
   }
 }
 
-const all_keys = [
-  "\x1b[A", "\x1b[B", "\x1b[C", "\x1b[D", ".", "g", "\t", "A", "C", "x", " ", "b", "u", "y",
-  "nDi\r", "r", "d", "t", "s", "v", "\r", "\x1b", "m", "e", "d\r", "e\r",
+const all_keys: List<Text> = [up, down, right, left] + [
+  ".", "g", "\t", "A", "C", "x", " ", "b", "u", "y", "nDi\r", "r", "d", "t", "s", "v", "\r", "\x1b",
+  "m", "e", "d\r", "e\r",
 ]
 
 test "any keys on any screen leave every dwelling done, on one list or unassigned" (
@@ -826,10 +821,10 @@ test "any keys on any screen leave every dwelling done, on one list or unassigne
 }
 
 table Stroke | keys: Str {
-  above      | "\x1b[A"
-  below      | "\x1b[B"
-  more       | "\x1b[C"
-  fewer      | "\x1b[D"
+  above      | up
+  below      | down
+  more       | right
+  fewer      | left
   space      | " "
   next_list  | "\t"
 }
