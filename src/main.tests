@@ -26,15 +26,46 @@ fn press(program: HostProcess, keys: Str, expected: Str) {
   expect becomes_true(1s, () => screen(program).contains(expected))
 }
 
+fn expect_shown(program: HostProcess, parts: [Str]) {
+  for part in parts { press(program, "", part) }
+}
+
+fn expect_printed(program: HostProcess, parts: [Str]) {
+  press(program, "p", "in a browser to print it")
+  sheets = read_file("work/sheets.html") else panic("they weren't written")
+  for part in parts { expect sheets.contains(part) }
+}
+
 fn open_program() -> HostProcess {
   program = start_command("map.txt work", has_terminal: true)
   press(program, "", "Unassigned")
   program
 }
 
+fn quit(program: HostProcess) {
+  program.type_text("q")
+  expect program.wait_for_exit(1s) == 0
+}
+
+fn restart(edit program: HostProcess) {
+  quit(program)
+  program = open_program()
+}
+
 fn refused(message: Str) -> CommandResult {
   CommandResult { exit_code: 1, stderr: "walking_areas: {message}\n" }
 }
+
+// Saves a plan for Cove, with up to three days. The keys paint Ana's area and then Ben's, and
+// unless they're given, Ana has H1 to H3 and Ben has the rest.
+fn paint_cove(days: Int, ana: Str = " . . ", ben: Str = ". . ") {
+  write_file("map.txt", cove)
+  program = open_program()
+  press(program, "nAna\r{ana}nBen\r{ben}t{left.repeat(3 - days)}\r", "Plane in {days} day")
+  quit(program)
+}
+
+// Starting and leaving
 
 test "q is a success, and Ctrl-C isn't" with scenarios {
   scenarios.run(main, autostart: false, () => {
@@ -59,6 +90,75 @@ test "the program says what keeps it from starting" with scenarios {
   })
 }
 
+test "a map with a second = in an entry is refused, and the plan is left as it is" with scenarios {
+  scenarios.run(main, autostart: false, () => {
+    paint_cove(days: 3)
+    quit(open_program())
+    before = read_file("work/plan.json")
+    for entry in ["Cabin=1 // 2021 count=0", "Cabin=1, was=4"] {
+      write_file("map.txt", cove.replace("Cabin=1", entry))
+      expect run_command("map.txt work") == refused(
+        "line 4 of the map: `{entry}` has more than one =. A name can't contain one, and a comment needs a line of its own"
+      )
+      expect read_file("work/plan.json") == before
+    }
+
+    write_file("map.txt", "{cove}\n// 2021 count=0")
+    press(open_program(), "m \x1b", "10 of 28 done")
+  })
+}
+
+test "a second window can't open the same folder" with scenarios {
+  scenarios.run(main, autostart: false, () => {
+    write_file("map.txt", bay)
+    first = open_program()
+    expect run_command("map.txt work") == refused("that folder is open in another window")
+    press(first, "nAda\r ", "Hut: 2 dwellings, Ada")
+  })
+}
+
+test "a plan that can't be read is left as it is" with scenarios {
+  scenarios.run(main, autostart: false, () => {
+    write_file("map.txt", bay)
+    write_file("work/plan.json", "[")
+    expect run_command("map.txt work").stderr.contains("can't use plan.json")
+    expect read_file("work/plan.json") == "["
+  })
+}
+
+test "a plan from before the last day could be short opens with all, and prints as it did"
+    with scenarios {
+  scenarios.run(main, autostart: false, () => {
+    write_file("map.txt", cove)
+    write_file(
+      "work/plan.json",
+      `{"hamlet": "Cove", "terms": {"days": 2, "hours_per_day": 7, "minutes_per_dwelling": 20,`
+        + `"metres_per_minute": 50}, "today": 1, "workers": [{"name": "Ana", "buildings":`
+        + `["H1", "H2", "H3"]}, {"name": "Ben", "buildings": ["H4", "Cabin"]}], "done": {}}`,
+    )
+
+    program = open_program()
+    expect_shown(program, ["Plane in 2 days", "1.3 days  on time"])
+    expect not screen(program).contains("Last day")
+    expect_printed(program, [
+      "<td>1.3 of 2, on time</td>",
+      "<td>0.2 of 2, no path</td>",
+      "take about 1.3 of the 2 days before the plane.",
+      "take about 0.2 of the 2 days before the plane.",
+    ])
+    press(program, "t", "Working hours on the last day  all")
+  })
+}
+
+test "a key right behind Esc isn't lost" with scenarios {
+  scenarios.run(main, autostart: false, () => {
+    write_file("map.txt", bay)
+    press(open_program(), "t\x1b.", "Shed: 1 dwelling")
+  })
+}
+
+// Saving
+
 test "what was painted is there after a quit, a signal or a kill" with scenarios {
   scenarios.run(main, autostart: false, () => {
     write_file("map.txt", bay)
@@ -75,6 +175,87 @@ test "what was painted is there after a quit, a signal or a kill" with scenarios
 
     _ = first.wait_for_exit(6s)
     press(open_program(), "", "Hut: 2 dwellings, Ada")
+  })
+}
+
+test "what was marked is there after a quit, or a kill with the list still open" with scenarios {
+  scenarios.run(main, autostart: false, () => {
+    paint_cove(days: 1)
+    first = open_program()
+    press(first, "m {right.repeat(3)}", "3 of 10 done")
+    if each(true, false) {
+      press(first, "\x1b", "Ana           12 dwellings")
+      quit(first)
+    } else {
+      wait(250ms)
+      first.signal(:kill)
+      _ = first.wait_for_exit(1s)
+    }
+
+    second = open_program()
+    press(second, ",", "A✓A7A5")
+    expect_shown(second, ["13 of 28 done", "Ana           12 dwellings", "0.6 days  on time"])
+    expect_printed(second, [
+      "300 m on foot",
+      "<td>1</td><td>H2</td><td>7 of 10</td>",
+      "<td></td><td>H1</td><td>10</td><td>done</td><td></td>",
+      "<td>Ana</td><td>13</td><td>12</td>",
+    ])
+  })
+}
+
+test "a day that was ended is still ended after a quit" with scenarios {
+  scenarios.run(main, autostart: false, () => {
+    paint_cove(days: 1)
+    first = open_program()
+    press(first, "t{right}\rm{right}{right}\x1be\r", "Day 2, plane in 1 day")
+    quit(first)
+
+    second = open_program()
+    expect_shown(second, ["Day 2, plane in 1 day", "Ana           23 dwellings", "1.2 days  late"])
+    expect_printed(second, [
+      "<td>8 of 10</td><td>day 2</td>",
+      "<td>H3</td><td>5</td><td>days 2-3</td>",
+    ])
+    press(second, "v", "8 of 10 day 2")
+    press(second, "", "5 days 2-3")
+  })
+}
+
+test "a short last day is there after a quit, and stays the last" with scenarios {
+  scenarios.run(main, autostart: false, () => {
+    paint_cove(days: 1)
+    first = open_program()
+    press(first, "t{right}{down}{down}{left.repeat(6)}\r", "Last day: 1 hour")
+    quit(first)
+
+    second = open_program()
+    expect_shown(second, ["Plane in 2 days", "Last day: 1 hour", "1.3 days  late"])
+    expect_printed(second, ["of 1 day and 1 hour, late", "of the 1 day and 1 hour before"])
+    press(second, "t{down}{down}{right}\rm \x1be\r", "Day 2, plane in 1 day")
+    quit(second)
+
+    third = open_program()
+    expect_shown(third, ["Last day: 2 hours", "0.8 days  late"])
+    press(third, "t{right}\r", "0.8 days  on time")
+    expect_printed(third, ["0.8 days of the 1 day and 2 hours before"])
+  })
+}
+
+test "d, e and q without Shift cost nothing" with scenarios {
+  scenarios.run(main, autostart: false, () => {
+    paint_cove(days: 3)
+    first = open_program()
+    before = read_file("work/plan.json")
+    first.type_text("Adeq")
+    wait(1s)
+    expect read_file("work/plan.json") == before
+    press(first, "", "Drop Ana, who has 25 dwellings left?")
+    press(first, "\x1b.", "H2: 10 dwellings, Ana")
+    quit(first)
+
+    expect read_file("work/plan.json") == before
+    expect_shown(open_program(), ["Plane in 3 days", "Ana           25 dwellings"])
   })
 }
 
@@ -115,263 +296,6 @@ test "whatever fails during a save, the plan is the one before or the one after"
   })
 }
 
-test "a second window can't open the same folder" with scenarios {
-  scenarios.run(main, autostart: false, () => {
-    write_file("map.txt", bay)
-    first = open_program()
-    expect run_command("map.txt work") == refused("that folder is open in another window")
-    press(first, "nAda\r ", "Hut: 2 dwellings, Ada")
-  })
-}
-
-test "a plan that can't be read is left as it is" with scenarios {
-  scenarios.run(main, autostart: false, () => {
-    write_file("map.txt", bay)
-    write_file("work/plan.json", "[")
-    expect run_command("map.txt work").stderr.contains("can't use plan.json")
-    expect read_file("work/plan.json") == "["
-  })
-}
-
-test "the start names a painted building that has gone from the map" with scenarios {
-  scenarios.run(main, autostart: false, () => {
-    write_file("map.txt", bay)
-    first = open_program()
-    first.type_text("nAda\r q")
-    expect first.wait_for_exit(1s) == 0
-    write_file("map.txt", bay.replace("Hut", "Cabin"))
-    press(open_program(), "", "No longer on the map, or on any list: Hut")
-  })
-}
-
-// Saves a plan of one day for Cove. The keys paint Ana's area, and then Ben's.
-fn paint_cove(ana: Str, ben: Str) {
-  write_file("map.txt", cove)
-  program = open_program()
-  press(program, "nAna\r{ana}nBen\r{ben}t{left}{left}\r", "Plane in 1 day")
-  quit(program)
-}
-
-fn quit(program: HostProcess) {
-  program.type_text("q")
-  expect program.wait_for_exit(1s) == 0
-}
-
-test "a building that's mistyped on the map is its worker's again once that's put right"
-    with scenarios {
-  scenarios.run(main, autostart: false, () => {
-    paint_cove(" . . ", ". ")
-    write_file("map.txt", cove.replace("H2", "H22"))
-    first = open_program()
-    for part in ["on any list: H2", "Ana           15 dwellings", "Unassigned    11 dwellings"] {
-      press(first, "", part)
-    }
-
-    press(first, "r\x7fna\rnCy\r", "Cy")
-    quit(first)
-
-    second = open_program()
-    press(second, "", "on any list: H2")
-    press(second, "d\r", "Anna has left the crew")
-    wait(1s)
-    press(second, "u", "Anna          15 dwellings")
-    quit(second)
-
-    write_file("map.txt", cove)
-    third = open_program()
-    for part in ["Anna          25 dwellings", "1.3 days  late"] { press(third, "", part) }
-    expect not screen(third).contains("No longer on the map")
-  })
-}
-
-test "a building with no dwellings follows its worker's letter, and is forgotten with that worker"
-    with scenarios {
-  scenarios.run(main, autostart: false, () => {
-    (dropped, stays, h1, h2) = each(
-      ("A", "A  Ben           17 dwellings", "unassigned", "Ben"),
-      ("B", "A  Ana           10 dwellings", "Ana", "unassigned"),
-    )
-
-    paint_cove(" ", ". . . ")
-    write_file("map.txt", cove.replace("H2=10", "H2=0"))
-    first = open_program()
-    press(first, "{dropped}d\r", "has left the crew")
-    quit(first)
-
-    write_file("map.txt", cove)
-    second = open_program()
-    for part in [stays, "H1: 10 dwellings, {h1}"] { press(second, "", part) }
-    press(second, ".", "H2: 10 dwellings, {h2}")
-  })
-}
-
-fn expect_shown(program: HostProcess, parts: [Str]) {
-  for part in parts { press(program, "", part) }
-}
-
-fn expect_printed(program: HostProcess, parts: [Str]) {
-  press(program, "p", "in a browser to print it")
-  sheets = read_file("work/sheets.html") else panic("they weren't written")
-  for part in parts { expect sheets.contains(part) }
-}
-
-test "what was marked is there after a quit, or a kill with the list still open" with scenarios {
-  scenarios.run(main, autostart: false, () => {
-    paint_cove(" . . ", ". . ")
-    first = open_program()
-    press(first, "m {right.repeat(3)}", "3 of 10 done")
-    if each(true, false) {
-      press(first, "\x1b", "Ana           12 dwellings")
-      quit(first)
-    } else {
-      wait(250ms)
-      first.signal(:kill)
-      _ = first.wait_for_exit(1s)
-    }
-
-    second = open_program()
-    press(second, ",", "A✓A7A5")
-    expect_shown(second, ["13 of 28 done", "Ana           12 dwellings", "0.6 days  on time"])
-    expect_printed(second, [
-      "300 m on foot",
-      "<td>1</td><td>H2</td><td>7 of 10</td>",
-      "<td></td><td>H1</td><td>10</td><td>done</td><td></td>",
-      "<td>Ana</td><td>13</td><td>12</td>",
-    ])
-  })
-}
-
-test "a day that was ended is still ended after a quit" with scenarios {
-  scenarios.run(main, autostart: false, () => {
-    paint_cove(" . . ", ". . ")
-    first = open_program()
-    press(first, "t{right}\rm{right}{right}\x1be\r", "Day 2, plane in 1 day")
-    quit(first)
-
-    second = open_program()
-    expect_shown(second, ["Day 2, plane in 1 day", "Ana           23 dwellings", "1.2 days  late"])
-    expect_printed(second, [
-      "<td>8 of 10</td><td>day 2</td>",
-      "<td>H3</td><td>5</td><td>days 2-3</td>",
-    ])
-    press(second, "v", "8 of 10 day 2")
-    press(second, "", "5 days 2-3")
-  })
-}
-
-test "a short last day is there after a quit, and stays the last" with scenarios {
-  scenarios.run(main, autostart: false, () => {
-    paint_cove(" . . ", ". . ")
-    first = open_program()
-    press(first, "t{right}{down}{down}{left.repeat(6)}\r", "Last day: 1 hour")
-    quit(first)
-
-    second = open_program()
-    expect_shown(second, ["Plane in 2 days", "Last day: 1 hour", "1.3 days  late"])
-    expect_printed(second, ["of 1 day and 1 hour, late", "of the 1 day and 1 hour before"])
-    press(second, "t{down}{down}{right}\rm \x1be\r", "Day 2, plane in 1 day")
-    quit(second)
-
-    third = open_program()
-    expect_shown(third, ["Last day: 2 hours", "0.8 days  late"])
-    press(third, "t{right}\r", "0.8 days  on time")
-    expect_printed(third, ["0.8 days of the 1 day and 2 hours before"])
-  })
-}
-
-test "a plan from before the last day could be short opens with all, and prints as it did"
-    with scenarios {
-  scenarios.run(main, autostart: false, () => {
-    write_file("map.txt", cove)
-    write_file(
-      "work/plan.json",
-      `{"hamlet": "Cove", "terms": {"days": 2, "hours_per_day": 7, "minutes_per_dwelling": 20,`
-        + `"metres_per_minute": 50}, "today": 1, "workers": [{"name": "Ana", "buildings":`
-        + `["H1", "H2", "H3"]}, {"name": "Ben", "buildings": ["H4", "Cabin"]}], "done": {}}`,
-    )
-
-    program = open_program()
-    expect_shown(program, ["Plane in 2 days", "1.3 days  on time"])
-    expect not screen(program).contains("Last day")
-    expect_printed(program, [
-      "<td>1.3 of 2, on time</td>",
-      "<td>0.2 of 2, no path</td>",
-      "take about 1.3 of the 2 days before the plane.",
-      "take about 0.2 of the 2 days before the plane.",
-    ])
-    press(program, "t", "Working hours on the last day  all")
-  })
-}
-
-// Saves the plan of Cove with three days. Ana has H1 to H3, and Ben has the rest.
-fn open_painted_cove() -> HostProcess {
-  write_file("map.txt", cove)
-  first = open_program()
-  first.type_text("nAna\r . . nBen\r. . ")
-  quit(first)
-  open_program()
-}
-
-test "a map with a second = in an entry is refused, and the plan is left as it is" with scenarios {
-  scenarios.run(main, autostart: false, () => {
-    quit(open_painted_cove())
-    before = read_file("work/plan.json")
-    for entry in ["Cabin=1 // 2021 count=0", "Cabin=1, was=4"] {
-      write_file("map.txt", cove.replace("Cabin=1", entry))
-      expect run_command("map.txt work") == refused(
-        "line 4 of the map: `{entry}` has more than one =. A name can't contain one, and a comment needs a line of its own"
-      )
-      expect read_file("work/plan.json") == before
-    }
-
-    write_file("map.txt", "{cove}\n// 2021 count=0")
-    press(open_program(), "m \x1b", "10 of 28 done")
-  })
-}
-
-test "d, e and q without Shift cost nothing" with scenarios {
-  scenarios.run(main, autostart: false, () => {
-    first = open_painted_cove()
-    before = read_file("work/plan.json")
-    first.type_text("Adeq")
-    wait(1s)
-    expect read_file("work/plan.json") == before
-    press(first, "", "Drop Ana, who has 25 dwellings left?")
-    press(first, "\x1b.", "H2: 10 dwellings, Ana")
-    quit(first)
-
-    expect read_file("work/plan.json") == before
-    expect_shown(open_program(), ["Plane in 3 days", "Ana           25 dwellings"])
-  })
-}
-
-test "a count outlasts wrong maps, and the dropping of its worker" with scenarios {
-  scenarios.run(main, autostart: false, () => {
-    paint_cove(" . . ", ". . ")
-    first = open_program()
-    press(first, "m{down}{right.repeat(6)}\x1b", "Ana           19 dwellings")
-    quit(first)
-
-    write_file("map.txt", cove.replace("H2=10", "H2=4"))
-    second = open_program()
-    press(second, ".", "[A✓]")
-    expect_shown(second, ["Ana           15 dwellings", "4 of 22 done"])
-    press(second, "nCy\r", "Cy")
-    quit(second)
-
-    write_file("map.txt", cove.replace("H2", "H22"))
-    third = open_program()
-    press(third, "d\r", "Ana has left the crew")
-    expect not screen(third).contains("of 28") and not screen(third).contains("✓")
-    quit(third)
-
-    write_file("map.txt", cove)
-    fourth = open_program()
-    press(fourth, ".", "H2: 4 of 10 dwellings left, unassigned")
-    expect_shown(fourth, ["Unassigned    19 dwellings", "6 of 28 done"])
-  })
-}
-
 test "a save that fails is shown and tried again, and printed as a last resort" with scenarios {
   scenarios.run(main, autostart: false, () => {
     write_file("map.txt", bay)
@@ -408,6 +332,96 @@ test "an undo is saved, though the change that it takes back only seemed not to 
   })
 }
 
+// Opening a plan on a wrong map
+
+test "the start names a painted building that has gone from the map" with scenarios {
+  scenarios.run(main, autostart: false, () => {
+    write_file("map.txt", bay)
+    first = open_program()
+    first.type_text("nAda\r q")
+    expect first.wait_for_exit(1s) == 0
+    write_file("map.txt", bay.replace("Hut", "Cabin"))
+    press(open_program(), "", "No longer on the map, or on any list: Hut")
+  })
+}
+
+test "a building that's mistyped on the map is its worker's again once that's put right"
+    with scenarios {
+  scenarios.run(main, autostart: false, () => {
+    paint_cove(days: 1, ben: ". ")
+    write_file("map.txt", cove.replace("H2", "H22"))
+    first = open_program()
+    for part in ["on any list: H2", "Ana           15 dwellings", "Unassigned    11 dwellings"] {
+      press(first, "", part)
+    }
+
+    press(first, "r\x7fna\rnCy\r", "Cy")
+    quit(first)
+
+    second = open_program()
+    press(second, "", "on any list: H2")
+    press(second, "d\r", "Anna has left the crew")
+    wait(1s)
+    press(second, "u", "Anna          15 dwellings")
+    quit(second)
+
+    write_file("map.txt", cove)
+    third = open_program()
+    for part in ["Anna          25 dwellings", "1.3 days  late"] { press(third, "", part) }
+    expect not screen(third).contains("No longer on the map")
+  })
+}
+
+test "a building with no dwellings follows its worker's letter, and is forgotten with that worker"
+    with scenarios {
+  scenarios.run(main, autostart: false, () => {
+    (dropped, stays, h1, h2) = each(
+      ("A", "A  Ben           17 dwellings", "unassigned", "Ben"),
+      ("B", "A  Ana           10 dwellings", "Ana", "unassigned"),
+    )
+
+    paint_cove(days: 1, ana: " ", ben: ". . . ")
+    write_file("map.txt", cove.replace("H2=10", "H2=0"))
+    first = open_program()
+    press(first, "{dropped}d\r", "has left the crew")
+    quit(first)
+
+    write_file("map.txt", cove)
+    second = open_program()
+    for part in [stays, "H1: 10 dwellings, {h1}"] { press(second, "", part) }
+    press(second, ".", "H2: 10 dwellings, {h2}")
+  })
+}
+
+test "a count outlasts wrong maps, and the dropping of its worker" with scenarios {
+  scenarios.run(main, autostart: false, () => {
+    paint_cove(days: 1)
+    first = open_program()
+    press(first, "m{down}{right.repeat(6)}\x1b", "Ana           19 dwellings")
+    quit(first)
+
+    write_file("map.txt", cove.replace("H2=10", "H2=4"))
+    second = open_program()
+    press(second, ".", "[A✓]")
+    expect_shown(second, ["Ana           15 dwellings", "4 of 22 done"])
+    press(second, "nCy\r", "Cy")
+    quit(second)
+
+    write_file("map.txt", cove.replace("H2", "H22"))
+    third = open_program()
+    press(third, "d\r", "Ana has left the crew")
+    expect not screen(third).contains("of 28") and not screen(third).contains("✓")
+    quit(third)
+
+    write_file("map.txt", cove)
+    fourth = open_program()
+    press(fourth, ".", "H2: 4 of 10 dwellings left, unassigned")
+    expect_shown(fourth, ["Unassigned    19 dwellings", "6 of 28 done"])
+  })
+}
+
+// The pages
+
 test "p writes the sheets, even with q right behind it, or says why it couldn't" with scenarios {
   scenarios.run(main, autostart: false, () => {
     write_file("map.txt", bay)
@@ -427,23 +441,17 @@ test "p writes the sheets, even with q right behind it, or says why it couldn't"
   })
 }
 
-const out_of_date = "Pages out of date"
-
 // Types the keys, and returns whether the screen then says that the pages are out of date.
 fn warns_after(program: HostProcess, keys: Str) -> Bool {
   program.type_text(keys)
   wait(1s)
-  screen(program).contains(out_of_date)
-}
-
-fn restart(edit program: HostProcess) {
-  quit(program)
-  program = open_program()
+  screen(program).contains("Pages out of date")
 }
 
 test "the screen says when the pages are out of date, until they're written again" with scenarios {
   scenarios.run(main, autostart: false, () => {
-    var program = open_painted_cove()
+    paint_cove(days: 3)
+    var program = open_program()
     for keys in ["", "p", "m"] { expect not warns_after(program, keys) }
     for keys in [" ", "\x1bv", "\x1b"] { expect warns_after(program, keys) }
     expect not warns_after(program, "u")
@@ -489,7 +497,8 @@ const corrections = [
 test "the pages are out of date exactly while they're of another plan or map" with scenarios {
   set_time_limit(120s)
   scenarios.run(main, autostart: false, () => {
-    var rng = random.new(each(0..8)), program = open_painted_cove()
+    paint_cove(days: 3)
+    var rng = random.new(each(0..8)), program = open_program()
     var map = "{cove}\n|o......| Shop=0", printed: (Text?, Text)? = none
     write_file("map.txt", map)
     restart(edit program)
@@ -523,7 +532,8 @@ test "the pages are out of date exactly while they're of another plan or map" wi
 test "neither a comment on the map nor a failed p changes whether the pages are out of date"
     with scenarios {
   scenarios.run(main, autostart: false, () => {
-    var program = open_painted_cove()
+    paint_cove(days: 3)
+    var program = open_program()
     expect not warns_after(program, "p")
     write_file("map.txt", "// Checked on Monday\n{cove}")
     restart(edit program)
@@ -538,7 +548,8 @@ test "neither a comment on the map nor a failed p changes whether the pages are 
 
 test "if p fails after the pages were replaced, it's the new ones that count" with scenarios {
   scenarios.run(main, autostart: false, () => {
-    program = open_painted_cove()
+    paint_cove(days: 3)
+    program = open_program()
     expect warns_after(program, "pe\r")
     set_disk_fault(:error_after(1))
     press(program, "p", "The sheets weren't written")
@@ -552,7 +563,8 @@ test "if p fails after the pages were replaced, it's the new ones that count" wi
 test "pages from before there were stamps are out of date unless they say what p would"
     with scenarios {
   scenarios.run(main, autostart: false, () => {
-    var program = open_painted_cove()
+    paint_cove(days: 3)
+    var program = open_program()
     expect not warns_after(program, "p")
     sheets = read_file("work/sheets.html") else panic("they weren't written")
     unstamped = sheets.cut_text("\n<!-- Made from").0
@@ -564,12 +576,5 @@ test "pages from before there were stamps are out of date unless they say what p
     expect warns_after(program, "y")
     restart(edit program)
     expect warns_after(program, "") and read_file("work/sheets.html") == unstamped
-  })
-}
-
-test "a key right behind Esc isn't lost" with scenarios {
-  scenarios.run(main, autostart: false, () => {
-    write_file("map.txt", bay)
-    press(open_program(), "t\x1b.", "Shed: 1 dwelling")
   })
 }
