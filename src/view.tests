@@ -1,4 +1,3 @@
-// A Session runs the view with no terminal.
 import random
 import ./ground { Direction }
 import ./hamlet { Hamlet }
@@ -8,28 +7,9 @@ import ./helpers {
 }
 import ./lists { Lists }
 import ./plan { Plan }
+import ./screen_helpers { Screen, creek, open_cove, open_creek, open_one_day, open_short_cove }
 import ./terms { Terms }
 import ./work { Count }
-
-const creek = """
-  1.2.~.3
-  @###=##
-  ..#.~..
-  ..#1~..
-  """
-
-type Screen { app: App, session: ui.Session }
-
-fn Screen.new(take app: App) -> Screen { Screen { app, session: ui.Session.new((80, 24)) } }
-
-// Types the keys, and returns the text on the screen.
-fn Screen.press(edit self, keys: Str) -> Text {
-  @session.send_keys(keys, uses_alt: false)
-  frame = @session.render((edit provider) => with ui.View = edit provider { show(edit @app) })
-  frame.text()
-}
-
-fn open_creek() -> Screen { Screen.new(App.new(drawn(creek), Plan.new(4))) }
 
 test "the map shows paths, water, the base and each building's dwellings" {
   var screen = open_creek()
@@ -148,7 +128,7 @@ test "each worker's days follow the painting and the terms" {
 test "a worker is on time whose loop fits if it's begun at another stop" {
   var plan = painted("AAA")
   plan.terms.days = 2
-  var screen = Screen.new(App.new(parsed(ring), plan))
+  var screen = Screen.new(parsed(ring), plan)
   expect screen.press("").contains("1.9 days  on time")
   expect screen.press("v").contains("1 Camp")
 }
@@ -163,7 +143,7 @@ test "a loop is begun at another stop to fit a short last day, though that saves
 
   var plan = painted("AAA")
   plan.terms = Terms { days: 2, short_day_hours: hours, minutes_per_dwelling: 15 }
-  var screen = Screen.new(App.new(parsed(ring), plan))
+  var screen = Screen.new(parsed(ring), plan)
   expect screen.press("").contains(figure)
   expect screen.press("v").contains(first)
 }
@@ -171,22 +151,8 @@ test "a loop is begun at another stop to fit a short last day, though that saves
 test "a hundred days or more leave room for the verdict" {
   var plan = painted("A")
   plan.terms = Terms { days: 366, hours_per_day: 1, minutes_per_dwelling: 720 }
-  var screen = Screen.new(App.new(drawn("@9"), plan))
+  var screen = Screen.new(drawn("@9"), plan)
   expect screen.press("").contains("108.0 days overtime")
-}
-
-// Returns what the crew's panel has under a worker's name, from their load on, as one line.
-fn Screen.estimate(edit self, name: Str) -> Text {
-  text = @press("")
-  rows = text.lines().filter_map(line => line.cut_text("││").1)
-  heading = rows.find_where(row => row.contains("  {name} ")) else panic("no heading")
-  var words = List<Text>()
-  for row in rows[heading + 1..] {
-    if row.contains(" dwelling") or row.contains(" pieces") or row.contains("for more") { break }
-    words.append(row.replace("│", " ").replace("▆", " ").words().map(word => Text(word)))
-  }
-
-  words.join(" ")
 }
 
 test "each of a worker's warnings is shown" {
@@ -198,7 +164,7 @@ test "each of a worker's warnings is shown" {
 
   var plan = painted(letters)
   plan.terms.days = days
-  var screen = Screen.new(App.new(parsed(far), plan))
+  var screen = Screen.new(parsed(far), plan)
   expect screen.estimate("Worker A") == estimate
 }
 
@@ -207,7 +173,7 @@ test "each warning is shown after a load that leaves no room beside it" {
   plan.terms.metres_per_minute = 1
   map = far.replace("1000", "10000").replace("Camp=1", "Camp=10000")
   plan.terms.hours_per_day = 1
-  var screen = Screen.new(App.new(parsed(map), plan))
+  var screen = Screen.new(parsed(map), plan)
   expect screen.estimate("Worker A") == "36670000.4 days late, no path, overtime"
 }
 
@@ -216,7 +182,7 @@ test "each warning of every worker in a large crew is shown, on the page that ha
   var plan = painted("ABCDEFGHIJKLMNOPQRST" + "ABDEGHJKMNPQST")
   plan.terms = Terms { days: 1, hours_per_day: 1, minutes_per_dwelling: 61 }
   hamlet = drawn(".{"1".repeat(20)}.{"1".repeat(14)}\n@{"#".repeat(20)}{"~".repeat(15)}")
-  var screen = Screen.new(App.new(hamlet, plan))
+  var screen = Screen.new(hamlet, plan)
   screen.session.resize((80, each(12, 22, 23, 24)))
   for worker, name in plan.workers {
     warnings = if worker % 3 == 2 { "late, overtime" } else { "late, no path, overtime" }
@@ -241,13 +207,13 @@ test "an area that's cut in two says so" {
 }
 
 test "finishing a building that faces another worker's doesn't cut its area in two" {
-  var screen = Screen.new(App.new(drawn("..2.\n@###\n.111"), with_done(painted("BAAA"), [0, 0, 1])))
+  var screen = Screen.new(drawn("..2.\n@###\n.111"), with_done(painted("BAAA"), [0, 0, 1]))
   figures = screen.figures("Worker A")
   expect figures.contains(" 2 dwellings") and not figures.contains("pieces")
 }
 
 test "a suggestion is shown on the map, and changes nothing until it's accepted" {
-  var screen = Screen.new(App.new(drawn("9.9.9.9.9.9\n@##########"), painted("AAAAAB")))
+  var screen = Screen.new(drawn("9.9.9.9.9.9\n@##########"), painted("AAAAAB"))
   text = screen.press("s")
   expect text.contains("Worker A (2.3→1.8 days) gives Worker B (0.5→1.0 days): H4")
   expect text.contains("A9 [→B] B9")
@@ -263,7 +229,7 @@ test "a suggestion is shown on the map, and changes nothing until it's accepted"
 
 test "Enter makes the suggestion that's chosen, and one undo takes it back" {
   plan = painted("AAABCDDD")
-  var screen = Screen.new(App.new(drawn("4.4.4.1.1.4.4.4\n#######@#######"), plan))
+  var screen = Screen.new(drawn("4.4.4.1.1.4.4.4\n#######@#######"), plan)
   (keys, marked, after) = each(
     ("s", "A4 [→B] B1  C1  D4", "AABBCDDD"),
     ("s{down}", "A4  B1  C1 [→C] D4", "AAABCCDD"),
@@ -286,34 +252,13 @@ test "s says why there's nothing to suggest" {
     ("......A", "no path reaches H6"),
   )
 
-  var screen = Screen.new(App.new(drawn("1.1.1.1.1.1~1\n@##########~~"), painted(letters)))
+  var screen = Screen.new(drawn("1.1.1.1.1.1~1\n@##########~~"), painted(letters))
   expect screen.press("s").contains(reason)
-}
-
-// Ana is A and Ben is B, and they have one day. The letters are for H1 to H4, and then the cabin.
-fn open_cove(letters: Str, done: [Count] = []) -> Screen {
-  var plan = with_done(painted(letters), done)
-  plan.terms.days = 1
-  for worker in 0..plan.workers.size { plan.rename_worker(worker, ["Ana", "Ben"][worker]) }
-  Screen.new(App.new(parsed(cove), plan))
 }
 
 fn Screen.take_all_advice(edit self) {
   _ = @press("s")
   while @app.mode is :advice(_) { _ = @press("\r") }
-}
-
-// Returns the two rows that have a worker's dwellings and days.
-fn Screen.figures(edit self, name: Str) -> Text {
-  text = @press("")
-  rows = text.lines()
-  heading = rows.find_where(row => row.contains("  {name} ")) else panic("no heading")
-  rows[heading..heading + 2].join("\n")
-}
-
-fn Screen.expect_figures(take self, name: Str, dwellings: Int, days: Str) {
-  figures = @figures(name)
-  expect figures.contains(" {dwellings} dwellings") and figures.contains(days)
 }
 
 test "a cabin with no path isn't a piece, and doesn't keep its worker from giving" {
@@ -414,7 +359,7 @@ test "s says why, if nothing of the heaviest worker's may move" {
 }
 
 test "s names the begun building of each worker who ties for the heaviest" {
-  var screen = Screen.new(App.new(drawn("2.2\n#@#"), with_done(painted("AB"), [1, 1])))
+  var screen = Screen.new(drawn("2.2\n#@#"), with_done(painted("AB"), [1, 1]))
   _ = screen.press("s")
   for name in ["H0", "H1"] {
     expect screen.app.notice.contains("Work has begun at {name},")
@@ -435,7 +380,7 @@ test "when the suggestions stop, s names everybody who's in pieces, or heaviest 
   hamlet = drawn("1111111~44\n###@###~~~")
   var rng = random.new(seed)
   letters = List.filled_by(hamlet.buildings.size, _ => "{Char("ABCD."[rng.below(5)])}").join("")
-  var screen = Screen.new(App.new(hamlet, painted(letters)))
+  var screen = Screen.new(hamlet, painted(letters))
   screen.take_all_advice()
   rounds = screen.app.lists.rounds
   for worker, round in rounds {
@@ -461,16 +406,8 @@ const flats = """
   |..oooo.| H1=8; H2=8; H3=8; H4=12
   """
 
-// Ana has Flats, Ben has H1 to H3 and Cy has H4, and they have one day.
-fn open_flats(map: Str = flats, done: [Count] = []) -> Screen {
-  var plan = with_done(painted("ABBBC"), done)
-  plan.terms.days = 1
-  for worker, name in ["Ana", "Ben", "Cy"] { plan.rename_worker(worker, name) }
-  Screen.new(App.new(parsed(map), plan))
-}
-
 test "if the heaviest load can't be eased, a lighter worker who's late is" {
-  var screen = open_flats()
+  var screen = open_one_day(flats, "ABBBC")
   text = screen.press("s")
   for part in [
     "Transfers that ease Ben's load",
@@ -489,27 +426,27 @@ test "if the heaviest load can't be eased, a lighter worker who's late is" {
 test "suggestions for a late worker name everybody who ties for the heaviest" {
   var plan = painted("BAACD")
   plan.terms = Terms { days: 1, hours_per_day: 2 }
-  var screen = Screen.new(App.new(drawn("1.3.3~99\n@####~~~"), plan))
+  var screen = Screen.new(drawn("1.3.3~99\n@####~~~"), plan)
   text = screen.press("s")
   expect text.contains("Transfers that ease Worker A's load")
   expect text.contains("Worker C and Worker D have the heaviest load, and couldn't be eased.")
 }
 
 test "a worker who has nothing takes enough from a late one to leave both on time" {
-  var screen = open_flats()
+  var screen = open_one_day(flats, "ABBBC")
   _ = screen.press("x, s\r")
   for name in ["Ben", "Cy"] { expect screen.figures(name).contains("on time") }
 }
 
 test "a lighter worker isn't eased by making another late, or if on time, or of a begun building" {
   var screen = match each(0, 1, 2) {
-    0 => open_flats(flats.replace("H4=12", "H4=13"))
+    0 => open_one_day(flats.replace("H4=12", "H4=13"), "ABBBC")
     1 => {
-      var with_two_days = open_flats()
+      var with_two_days = open_one_day(flats, "ABBBC")
       _ = with_two_days.press("t{right}\r")
       with_two_days
     }
-    else => open_flats(flats.replace("H3=8", "H3=9"), [0, 0, 0, 1])
+    else => open_one_day(flats.replace("H3=8", "H3=9"), "ABBBC", [0, 0, 0, 1])
   }
 
   expect screen.press("s").contains("No border transfer was found to ease Ana's load")
@@ -517,7 +454,7 @@ test "a lighter worker isn't eased by making another late, or if on time, or of 
 }
 
 test "both steps of a suggestion are shown, and made together" {
-  var screen = Screen.new(App.new(drawn("2.5.6.4.4.4\n@##########"), painted("CBBAAA")))
+  var screen = Screen.new(drawn("2.5.6.4.4.4\n@##########"), painted("CBBAAA"))
   text = screen.press("s")
   expect text.contains("Worker B (0.6→0.4 days) gives Worker C (0.1→0.4 days): H1")
   expect text.contains("then Worker A (0.7→0.5 days) gives Worker B (0.4→0.6 days): H3")
@@ -526,7 +463,7 @@ test "both steps of a suggestion are shown, and made together" {
 }
 
 test "v shows each worker's numbered list and map, and then what's unassigned" {
-  var screen = Screen.new(App.new(drawn(creek), painted("A.AB")))
+  var screen = Screen.new(drawn(creek), painted("A.AB"))
   text = screen.press("v")
   for part in ["Worker A's list", "[ 1] ⌂   ~    2", "1 H0", "2 H2", "3 day 1"] {
     expect text.contains(part)
@@ -536,18 +473,6 @@ test "v shows each worker's numbered list and map, and then what's unassigned" {
   expect screen.press("\t").contains("1 H3")
   expect screen.press("\t").contains("1 H1")
   expect screen.press("\x1b").contains("Plane in 3 days")
-}
-
-// Returns the rows of the list beside the map, with one space between words.
-fn Screen.rows(edit self, keys: Str) -> List<Text> {
-  var rows = List<Text>()
-  for line in @press(keys).lines() {
-    row = line.cut_text("││").1 else continue
-    words = row.replace("│", "").words().list()
-    if not words.is_empty() { rows.push(words.join(" ")) }
-  }
-
-  copy rows[1..]
 }
 
 test "a list has what's left of a begun building, and ends with what's finished" {
@@ -655,7 +580,7 @@ test "e asks first, unless it's the last day" {
 test "no single key drops a worker or ends the day, on any screen" {
   var plan = painted("AAAAB")
   plan.terms.days = 2
-  var screen = Screen.new(App.new(parsed(cove), plan))
+  var screen = Screen.new(parsed(cove), plan)
   _ = screen.press(each("", "n", "r", "t", "s", "v", "m"))
   _ = screen.press("{Char(u8(each(0..128)))}")
   expect screen.app.plan.workers.size == 2 and screen.app.plan.today == 1
@@ -694,13 +619,6 @@ test "the last day becomes all when the others come down to it, and all follows 
   expect screen.app.plan.terms == Terms {}
   expect screen.last_day("{left.repeat(6)}{down}{left}") == "all"
   expect screen.app.plan.terms == Terms { hours_per_day: 1 }
-}
-
-// Cove, with so many days, of which the last has so many hours.
-fn open_short_cove(letters: Str, days: Int, hours: Int) -> Screen {
-  var screen = open_cove(letters)
-  _ = screen.press("t{right.repeat(days - 1)}{down}{down}{left.repeat(7 - hours)}\r")
-  screen
 }
 
 test "a worker is late who needs more than the earlier days and the last day's hours" {
@@ -771,7 +689,7 @@ test "the screen gives each worker their own days and warnings, and their stops 
   hamlet = drawn(seeded_drawing(seed))
   var plan = seeded_plan(hamlet, seed)
   plan.terms = terms
-  var screen = Screen.new(App.new(hamlet, plan))
+  var screen = Screen.new(hamlet, plan)
   screen.session.resize((80, hamlet.buildings.size + 24))
   text = screen.press("A ")  // From here on, what was worked out at the start may be out of date.
   lists = Lists.of(hamlet, screen.app.plan.value)
@@ -805,8 +723,7 @@ test "any keys on any screen leave every dwelling done, on one list or unassigne
   size: (u8, u8),
 ) {
   hamlet = drawn(seeded_drawing(seed))
-  var screen =
-    Screen.new(App.new(hamlet, each(seeded_plan(hamlet, seed), worked_plan(hamlet, seed))))
+  var screen = Screen.new(hamlet, each(seeded_plan(hamlet, seed), worked_plan(hamlet, seed)))
   screen.session.resize((size.0 % 100, size.1 % 30))
   for choice in choices.first_items(30) {
     _ = screen.press(all_keys[choice % all_keys.size])
@@ -835,7 +752,7 @@ test "marking changes just the chosen row's count, and no row's place or number"
 ) {
   hamlet = drawn(seeded_drawing(seed).replace("2", "3"))
   plan = worked_plan(hamlet, seed)
-  var screen = Screen.new(App.new(hamlet, plan))
+  var screen = Screen.new(hamlet, plan)
   screen.session.resize((80, hamlet.buildings.size + 24))
   var opened = screen.rows("m"), at = 0, counts = copy plan.work.counts
   for stroke in strokes.first_items(20) {
