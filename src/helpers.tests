@@ -12,6 +12,12 @@ pub const down = "\x1b[B"
 pub const right = "\x1b[C"
 pub const left = "\x1b[D"
 
+pub const add_crew = "nAda\rnBo\r"
+
+// These open the dialog for the time at one of its rows.
+pub const to_hours = "t{down}"
+pub const to_last_day = "t{down}{down}"
+
 const sample_map: Str = embed "../maps/tern-inlet.txt"
 
 pub fn tern_inlet() -> Hamlet { parsed(sample_map) }
