@@ -85,3 +85,10 @@ pub fn Screen.expect_figures(take self, name: Str, dwellings: Int, days: Str) {
 pub fn Screen.estimate(edit self, name: Str) -> Text {
   single_spaced(@worker_rows(name)[1..].join(" ").replace("│", " ").replace("▆", " "))
 }
+
+// Types the keys, and returns what the dialog for the time has for the last day.
+pub fn Screen.last_day(edit self, keys: Str) -> Text {
+  text = @press(keys)
+  rest = text.cut_text("Working hours on the last day").1 else panic("it has no such row")
+  rest.words().first() else panic("the row is blank")
+}
