@@ -20,6 +20,10 @@ fn loads(hamlet: Hamlet, plan: Plan) -> List<Int> {
   Lists.of(hamlet, plan).rounds.map(round => round.load)
 }
 
+fn is_late(plan: Plan, load: Int) -> Bool { load > plan.terms.minutes_before_plane() }
+
+// What may move
+
 test "only the building at the border is offered" {
   expect moves("1.1.1.1.1\n@########", "AAAAB") == [[3]]
 }
@@ -70,6 +74,8 @@ test "a block can move without its begun building" {
   expect groups(street, Blocks.of(street), plan, [3]).has([1, 2, 3])
 }
 
+// Each way of easing a worker
+
 test "when two tie for the heaviest, a suggestion eases one and leaves the other as it was" {
   street = drawn("4.4.4.1.1.4.4.4\n#######@#######")
   plan = painted("AAABCDDD")
@@ -83,33 +89,45 @@ test "when two tie for the heaviest, a suggestion eases one and leaves the other
     == [[174, 106, 106, 174]]
 }
 
-test "each suggestion keeps both areas connected and eases the heaviest load, or a late one" (
-  seed: u16,
-) {
-  hamlet = drawn(seeded_drawing(seed))
-  expect_good_advice(hamlet, each(seeded_plan(hamlet, seed), worked_plan(hamlet, seed)))
+test "two buildings go together if the first would only leave a day half empty" {
+  // A's first day is H1 and H2, and it has no room for a visit to H3 even with one of them gone.
+  street = drawn("1.1.1.........2\n@##############")
+  var plan = painted("BAAA")
+  plan.terms = Terms { days: 2, hours_per_day: 1 }
+  expect loads(street, plan) == [168, 20]
+  expect suggestions(street, plan).map(each => loads(street, each.relief.plan)) == [[108, 88]]
 }
 
-// Seeded plans seldom have a tie, or need two steps.
-test "each suggestion is sound on a street where loads tie and neighbours have no room" {
-  var ties = 0, two_steps = 0
-  for sizes in 0..81 {
-    (a, b, c, d) =
-      (sizes % 3 * 2 + 2, sizes / 3 % 3 * 2 + 2, sizes / 9 % 3 * 2 + 2, sizes / 27 * 2 + 2)
-    street = drawn("{a}.{b}.{c}.{d}.{d}.{c}.{b}.{a}\n#######@#######")
-    for letters in ["AABBCCDD", "AAABCDDD", "ABBCCDDD", "ABBBCCCD"] {
-      plan = painted(letters)
-      expect_good_advice(street, plan)
-      before = loads(street, plan)
-      found = suggestions(street, plan)
-      if before.count(load => load == before.max()) > 1 { ties += found.size }
-      two_steps += found.count(each => each.preparation is not none)
-      expect_good_advice(street, with_done(plan, seeded_work(street, u16(sizes)).counts))
-    }
-  }
-
-  expect ties > 0 and two_steps > 0
+test "a neighbour with no room passes something on first" {
+  street = drawn("2.5.6.4.4.4\n@##########")
+  [suggestion] = suggestions(street, painted("CBBAAA")) else panic("there should be one")
+  expect suggestion.preparation?.plan == painted("CCBAAA")
+  expect suggestion.relief.plan == painted("CCBBAA")
 }
+
+// In these, the taker's load drops as their area grows.
+test "two who tie for the heaviest are both eased, if one building would do that" {
+  expect_right_with_short_day(each(3691, 25113, 27175, 37039, 40849, 62665))
+}
+
+test "two buildings go together for a late worker whose load isn't the heaviest" {
+  street = drawn("1.1.1.........2~9\n@##############~~")
+  var plan = painted("BAAAC")
+  plan.terms = Terms { days: 2, hours_per_day: 1 }
+  expect loads(street, plan) == [168, 20, 180]
+  expect suggestions(street, plan).map(each => loads(street, each.relief.plan)) == [[108, 88, 180]]
+}
+
+test "a late worker's taker may end exactly at the plane, on a short last day too" {
+  street = drawn("2.2.3~9\n@####~~")
+  var plan = painted("BAAC")
+  plan.terms = Terms { days: 1, short_day_hours: 2, minutes_per_dwelling: 29 }
+  expect suggestions(street, plan).map(each => loads(street, each.relief.plan)) == [[95, 120, 261]]
+  plan.terms.metres_per_minute = 49
+  expect suggestions(street, plan).is_empty()
+}
+
+// On drawn plans, each suggestion is sound
 
 fn expect_good_advice(hamlet: Hamlet, plan: Plan) {
   before = loads(hamlet, plan)
@@ -153,28 +171,61 @@ fn expect_sound(hamlet: Hamlet, plan: Plan, move: Move, eased: Int) {
   }
 }
 
-test "a neighbour with no room passes something on first" {
-  street = drawn("2.5.6.4.4.4\n@##########")
-  [suggestion] = suggestions(street, painted("CBBAAA")) else panic("there should be one")
-  expect suggestion.preparation?.plan == painted("CCBAAA")
-  expect suggestion.relief.plan == painted("CCBBAA")
+test "each suggestion keeps both areas connected and eases the heaviest load, or a late one" (
+  seed: u16,
+) {
+  hamlet = drawn(seeded_drawing(seed))
+  expect_good_advice(hamlet, each(seeded_plan(hamlet, seed), worked_plan(hamlet, seed)))
+}
+
+// Seeded plans seldom have a tie, or need two steps.
+test "each suggestion is sound on a street where loads tie and neighbours have no room" {
+  var ties = 0, two_steps = 0
+  for sizes in 0..81 {
+    (a, b, c, d) =
+      (sizes % 3 * 2 + 2, sizes / 3 % 3 * 2 + 2, sizes / 9 % 3 * 2 + 2, sizes / 27 * 2 + 2)
+    street = drawn("{a}.{b}.{c}.{d}.{d}.{c}.{b}.{a}\n#######@#######")
+    for letters in ["AABBCCDD", "AAABCDDD", "ABBCCDDD", "ABBBCCCD"] {
+      plan = painted(letters)
+      expect_good_advice(street, plan)
+      before = loads(street, plan)
+      found = suggestions(street, plan)
+      if before.count(load => load == before.max()) > 1 { ties += found.size }
+      two_steps += found.count(each => each.preparation is not none)
+      expect_good_advice(street, with_done(plan, seeded_work(street, u16(sizes)).counts))
+    }
+  }
+
+  expect ties > 0 and two_steps > 0
+}
+
+// On drawn plans, no easy transfer is missed
+
+// Nobody who could be eased of a single building is passed over for a lighter worker, or for none.
+fn expect_none_is_missed(hamlet: Hamlet, plan: Plan) {
+  before = loads(hamlet, plan)
+  eased = suggestions(hamlet, plan).first()?.relief.transfer.giver
+  for building, owner in plan.owners {
+    giver = owner else continue
+    if eased is some(worker) and before[worker] >= before[giver] { continue }
+    is_heaviest = before.max() == before[giver]
+    if not is_heaviest and not is_late(plan, before[giver]) { continue }
+    if not hamlet.has_path_to(building) or plan.work.counts[building] > 0 { continue }
+    for taker in 0..plan.workers.size {
+      var after = copy plan
+      after.paint([building], taker)
+      if [giver, taker].all(worker => is_plainly_connected(hamlet, after, worker)) {
+        now = loads(hamlet, after)
+        expect max(now[giver], now[taker]) >= before[giver]
+          or (not is_heaviest and is_late(plan, now[taker]))
+      }
+    }
+  }
 }
 
 test "if there's no suggestion, then no single building would help" (seed: u16) {
   hamlet = drawn(seeded_drawing(seed))
   expect_none_is_missed(hamlet, each(seeded_plan(hamlet, seed), worked_plan(hamlet, seed)))
-}
-
-// A load may then drop as an area grows, since its list begins elsewhere to catch the plane.
-test "with a short last day too, suggestions are sound and no single building is missed" (
-  seed: u16,
-) {
-  expect_right_with_short_day(seed)
-}
-
-// In these, the taker's load drops as their area grows.
-test "two who tie for the heaviest are both eased, if one building would do that" {
-  expect_right_with_short_day(each(3691, 25113, 27175, 37039, 40849, 62665))
 }
 
 fn expect_right_with_short_day(seed: u16) {
@@ -191,17 +242,11 @@ fn expect_right_with_short_day(seed: u16) {
   expect_none_is_missed(hamlet, plan)
 }
 
-test "no single building is missed that would ease a late worker, when only some are late" {
-  for seed in 0..300 {
-    hamlet = drawn(seeded_drawing(u16(seed)).replace("2", "{2 + seed % 8}"))
-    take_all_advice(hamlet, tight_plan(hamlet, u16(seed)))
-  }
-}
-
-test "no single building is missed on the sample, from wherever its areas begin" {
-  set_time_limit(120s)
-  inlet = tern_inlet()
-  for seed in 0..60 { take_all_advice(inlet, tight_plan(inlet, u16(seed))) }
+// A load may then drop as an area grows, since its list begins elsewhere to catch the plane.
+test "with a short last day too, suggestions are sound and no single building is missed" (
+  seed: u16,
+) {
+  expect_right_with_short_day(seed)
 }
 
 // With the usual terms, hardly anybody is late. Here the plane comes at about the crew's average
@@ -231,40 +276,28 @@ fn take_all_advice(hamlet: Hamlet, take plan: Plan) {
   }
 }
 
-// Nobody who could be eased of a single building is passed over for a lighter worker, or for none.
-fn expect_none_is_missed(hamlet: Hamlet, plan: Plan) {
-  before = loads(hamlet, plan)
-  eased = suggestions(hamlet, plan).first()?.relief.transfer.giver
-  for building, owner in plan.owners {
-    giver = owner else continue
-    if eased is some(worker) and before[worker] >= before[giver] { continue }
-    is_heaviest = before.max() == before[giver]
-    if not is_heaviest and not is_late(plan, before[giver]) { continue }
-    if not hamlet.has_path_to(building) or plan.work.counts[building] > 0 { continue }
-    for taker in 0..plan.workers.size {
-      var after = copy plan
-      after.paint([building], taker)
-      if [giver, taker].all(worker => is_plainly_connected(hamlet, after, worker)) {
-        now = loads(hamlet, after)
-        expect max(now[giver], now[taker]) >= before[giver]
-          or (not is_heaviest and is_late(plan, now[taker]))
-      }
-    }
+test "no single building is missed that would ease a late worker, when only some are late" {
+  for seed in 0..300 {
+    hamlet = drawn(seeded_drawing(u16(seed)).replace("2", "{2 + seed % 8}"))
+    take_all_advice(hamlet, tight_plan(hamlet, u16(seed)))
   }
 }
 
-fn is_late(plan: Plan, load: Int) -> Bool { load > plan.terms.minutes_before_plane() }
+test "no single building is missed on the sample, from wherever its areas begin" {
+  set_time_limit(120s)
+  inlet = tern_inlet()
+  for seed in 0..60 { take_all_advice(inlet, tight_plan(inlet, u16(seed))) }
+}
 
-test "if there's no suggestion on a street, then no other place for the border would help" (
-  seed: u16,
-) {
+// Returns a street of a few houses with uneven gaps, and a plan for each place where the border
+// between two workers could be.
+fn seeded_street(seed: u16, most_dwellings: Int) -> (Hamlet, List<Plan>) {
   var rng = random.new(seed), houses = ""
   count = 3 + rng.below(6)
   for _ in 0..count {
-    houses.add("{".".repeat(rng.below(4) * rng.below(8))}{1 + rng.below(2)}")
+    houses.add("{".".repeat(rng.below(4) * rng.below(8))}{1 + rng.below(most_dwellings)}")
   }
 
-  street = drawn("{houses}\n@{"#".repeat(houses.size - 1)}")
   terms = Terms { hours_per_day: 1 + rng.below(3), minutes_per_dwelling: 10 + rng.below(40) }
   plans = List.filled_by(count - 1, at => {
     var plan = painted("A".repeat(at + 1) + "B".repeat(count - at - 1))
@@ -272,6 +305,13 @@ test "if there's no suggestion on a street, then no other place for the border w
     plan
   })
 
+  (drawn("{houses}\n@{"#".repeat(houses.size - 1)}"), plans)
+}
+
+test "if there's no suggestion on a street, then no other place for the border would help" (
+  seed: u16,
+) {
+  (street, plans) = seeded_street(seed, most_dwellings: 2)
   least = plans.filter_map(plan => loads(street, plan).max()).min()
   for plan in plans {
     if suggestions(street, plan).is_empty() { expect loads(street, plan).max() == least }
@@ -300,49 +340,16 @@ fn with_border_moved(street: Hamlet, plan: Plan) -> List<Int> {
 test "if there's no suggestion on a street, then no border that moves no begun building would help" (
   seed: u16,
 ) {
-  var rng = random.new(seed), houses = ""
-  count = 3 + rng.below(6)
-  for _ in 0..count {
-    houses.add("{".".repeat(rng.below(4) * rng.below(8))}{1 + rng.below(3)}")
-  }
-
-  street = drawn("{houses}\n@{"#".repeat(houses.size - 1)}")
-  terms = Terms { hours_per_day: 1 + rng.below(3), minutes_per_dwelling: 10 + rng.below(40) }
-  for at in 1..count {
-    var plan =
-      with_done(painted("A".repeat(at) + "B".repeat(count - at)), seeded_work(street, seed).counts)
-    plan.terms = terms
+  (street, plans) = seeded_street(seed, most_dwellings: 3)
+  for fresh in plans {
+    plan = with_done(fresh, seeded_work(street, seed).counts)
     if suggestions(street, plan).is_empty() {
       expect loads(street, plan).max() == with_border_moved(street, plan).min()
     }
   }
 }
 
-test "two buildings go together if the first would only leave a day half empty" {
-  // A's first day is H1 and H2, and it has no room for a visit to H3 even with one of them gone.
-  street = drawn("1.1.1.........2\n@##############")
-  var plan = painted("BAAA")
-  plan.terms = Terms { days: 2, hours_per_day: 1 }
-  expect loads(street, plan) == [168, 20]
-  expect suggestions(street, plan).map(each => loads(street, each.relief.plan)) == [[108, 88]]
-}
-
-test "two buildings go together for a late worker whose load isn't the heaviest" {
-  street = drawn("1.1.1.........2~9\n@##############~~")
-  var plan = painted("BAAAC")
-  plan.terms = Terms { days: 2, hours_per_day: 1 }
-  expect loads(street, plan) == [168, 20, 180]
-  expect suggestions(street, plan).map(each => loads(street, each.relief.plan)) == [[108, 88, 180]]
-}
-
-test "a late worker's taker may end exactly at the plane, on a short last day too" {
-  street = drawn("2.2.3~9\n@####~~")
-  var plan = painted("BAAC")
-  plan.terms = Terms { days: 1, short_day_hours: 2, minutes_per_dwelling: 29 }
-  expect suggestions(street, plan).map(each => loads(street, each.relief.plan)) == [[95, 120, 261]]
-  plan.terms.metres_per_minute = 49
-  expect suggestions(street, plan).is_empty()
-}
+// The suggestions alone even out the sample
 
 test "the suggestions alone get three workers through the sample before the plane" {
   inlet = tern_inlet()
