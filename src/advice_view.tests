@@ -1,5 +1,8 @@
 import random
-import ./helpers { down, drawn, is_plainly_connected, painted, right, to_last_day, up, with_done }
+import ./helpers {
+  cove, down, drawn, is_plainly_connected, painted, parsed, right, to_last_day, up, with_done,
+}
+import ./plan { Plan }
 import ./screen_helpers { Screen, open_cove, open_one_day, open_short_cove }
 import ./terms { Terms }
 import ./work { Count }
@@ -12,9 +15,22 @@ const flats = """
   |..oooo.| H1=8; H2=8; H3=8; H4=12
   """
 
+const twins = """
+  name: Twins
+  metres per square: 50
+  |.ooo.ooo~.| W3=8; W2=8; W1=8; E1=8; E2=8; E3=8
+  |####@###~o| Camp=30
+  """
+
 fn Screen.take_all_advice(edit self) {
   _ = @press("s")
   while @app.mode is :advice(_) { _ = @press("\r") }
+}
+
+// Types the keys, and returns the screen's row that has the first suggestion.
+fn Screen.best_transfer(edit self, keys: Str) -> Text {
+  text = @press(keys)
+  text.lines().first_where(row => row.contains(" gives ")) else panic("there's none")
 }
 
 fn notice_for(letters: Str, done: [Count]) -> Text {
@@ -70,9 +86,8 @@ test "both steps of a suggestion are shown, and made together" {
 test "suggestions still ease the heaviest load, and a day with all its hours isn't called short" {
   var screen = open_short_cove("AAABB", 1, 6)
   for (keys, building) in [("s", "H3"), ("\r", "H2")] {
-    text = screen.press(keys)
-    expect text.contains("Last day: 6 hours")
-    best = text.lines().first_where(row => row.contains(" gives ")) else panic("there's none")
+    expect screen.press(keys).contains("Last day: 6 hours")
+    best = screen.best_transfer("")
     expect best.contains("gives Ben") and best.contains("days): {building}  ")
   }
 
@@ -156,6 +171,17 @@ test "if the heaviest load can't be eased, a lighter worker who's late is" {
   screen.expect_figures("Cy", 20, "1.0 days  on time")
 }
 
+test "of two late workers who have the same load, the first by letter is eased" {
+  (letters, given) = each(("CCCBBBA", "E3"), ("BBBCCCA", "W2 and 1 more"))
+  var screen = open_one_day(twins, letters)
+  _ = screen.press("nDi\r")
+  expect screen.app.lists.rounds[1].load == screen.app.lists.rounds[2].load
+  for name in ["Ben", "Cy"] { expect screen.figures(name).contains("late") }
+  expect screen.press("s").contains("Transfers that ease Ben's load")
+  best = screen.best_transfer("")
+  expect best.contains("gives Di") and best.contains("days): {given}  ")
+}
+
 test "suggestions for a late worker name everybody who ties for the heaviest" {
   var plan = painted("BAACD")
   plan.terms = Terms { days: 1, hours_per_day: 2 }
@@ -197,6 +223,11 @@ test "s says why there's nothing to suggest" {
 
   var screen = Screen.new(drawn("1.1.1.1.1.1~1\n@##########~~"), painted(letters))
   expect screen.press("s").contains(reason)
+}
+
+test "with a crew and nothing painted, s asks for an area" {
+  var screen = Screen.new(parsed(cove), Plan.new(5))
+  expect screen.press("nAna\rs").contains("Paint an area first.")
 }
 
 test "if the heaviest worker has only the cabin, s says why nothing can move" {

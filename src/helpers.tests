@@ -52,6 +52,12 @@ pub fn parsed(map: Str) -> Hamlet {
   map_file.parse(map) catch e { panic("{e.reason}") }
 }
 
+// A straight street with the base at its west end, and then H1 to H101 along one side.
+pub fn street_of_101() -> Hamlet {
+  houses = List.filled_by(101, at => "H{at + 1}=1").join("; ")
+  parsed("name: Long\nmetres per square: 10\n|.{"o".repeat(101)}| {houses}\n|@{"#".repeat(101)}|")
+}
+
 // Returns a hamlet with squares of 50 m, which take a minute each at the usual pace. A digit in the
 // drawing is a building with that many dwellings. They're named H0, H1 and so on in reading order.
 pub fn drawn(drawing: Str) -> Hamlet {

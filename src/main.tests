@@ -150,6 +150,22 @@ test "a plan from before the last day could be short opens with all, and prints 
   })
 }
 
+test "a saved plan may have the most days and the quickest pace, and t goes no further"
+    with scenarios {
+  scenarios.run(main, autostart: false, () => {
+    paint_cove(days: 3)
+    saved = read_file("work/plan.json") else panic("it wasn't saved")
+    write_file(
+      "work/plan.json",
+      saved.replace(`"days": 3`, `"days": 366`).replace(": 50", ": 1000"),
+    )
+    program = open_program()
+    press(program, "t{right}{down.repeat(4)}{right}\ru", "There's nothing to undo.")
+    press(program, "t", "Days until the plane           366")
+    press(program, "", "Metres walked in a minute     1000")
+  })
+}
+
 test "a key right behind Esc isn't lost" with scenarios {
   scenarios.run(main, autostart: false, () => {
     write_file("map.txt", bay)
@@ -256,6 +272,17 @@ test "d, e and q without Shift cost nothing" with scenarios {
 
     expect read_file("work/plan.json") == before
     expect_shown(open_program(), ["Plane in 3 days", "Ana           25 dwellings"])
+  })
+}
+
+test "Ctrl-C while d is asking leaves the worker their area" with scenarios {
+  scenarios.run(main, autostart: false, () => {
+    paint_cove(days: 3)
+    first = open_program()
+    press(first, "Ad", "Drop Ana, who has 25 dwellings left?")
+    first.type_text("\x03")
+    expect first.wait_for_exit(1s) == 130
+    press(open_program(), "", "Ana           25 dwellings")
   })
 }
 
@@ -420,6 +447,30 @@ test "a count outlasts wrong maps, and the dropping of its worker" with scenario
   })
 }
 
+test "a missing building that has a count and no worker isn't named, and keeps its count"
+    with scenarios {
+  scenarios.run(main, autostart: false, () => {
+    paint_cove(days: 3)
+    var program = open_program()
+    press(program, "m \x1bx ", "H1: 10 dwellings done, unassigned")
+    write_file("map.txt", cove.replace("H1", "J1").replace("H2", "J2").replace("H4", "J4"))
+    restart(edit program)
+    press(program, "", "Unassigned    22 dwellings")
+    expect screen(program)
+      .lines()
+      .any(row => row.trim() == "No longer on the map, or on any list: H2, H4")
+
+    press(program, "nCy\r", "Cy")
+    write_file("map.txt", cove)
+    restart(edit program)
+    expect_shown(program, [
+      "Ana           15 dwellings",
+      "Ben            3 dwellings",
+      "10 of 28 done",
+    ])
+  })
+}
+
 // The pages
 
 test "p writes the sheets, even with q right behind it, or says why it couldn't" with scenarios {
@@ -438,6 +489,18 @@ test "p writes the sheets, even with q right behind it, or says why it couldn't"
     program.type_text("nBo\rpq")
     expect program.wait_for_exit(1s) == 0
     expect read_file("work/sheets.html") is some(sheets) and sheets.contains("Bo: area B of Bay")
+  })
+}
+
+// If this line changed, all the pages that have been printed would be called out of date.
+test "the same map and plan always get the same stamp" with scenarios {
+  scenarios.run(main, autostart: false, () => {
+    paint_cove(days: 3)
+    press(open_program(), "p", "in a browser to print it")
+    expect read_file("work/sheets.html") is some(sheets)
+      and sheets.ends_with(
+        "\n<!-- Made from 7e688c3f1b99f9af8e107b58fce4c466e804ea9a248579229d5569ec70d8fbbb -->\n"
+      )
   })
 }
 
@@ -466,6 +529,21 @@ test "the screen says when the pages are out of date, until they're written agai
     expect not warns_after(program, ".")
     restart(edit program)
     expect warns_after(program, "")
+  })
+}
+
+test "pages that are replaced or removed while the program is open are noticed at the next key"
+    with scenarios {
+  scenarios.run(main, autostart: false, () => {
+    paint_cove(days: 3)
+    program = open_program()
+    expect not warns_after(program, "p")
+    write_file("work/sheets.html", "hello")
+    expect warns_after(program, ".")
+    expect not warns_after(program, "p")
+    expect warns_after(program, "e\r")
+    remove_file("work/sheets.html")
+    expect not warns_after(program, ".")
   })
 }
 

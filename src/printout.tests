@@ -2,7 +2,7 @@ import random
 import ./ground { Direction }
 import ./helpers {
   cove, drawn, far, in_words, painted, parsed, plain_warnings, plainly_left, ring, seeded_drawing,
-  seeded_plan, seeded_work, tern_inlet, with_done, worked_plan,
+  seeded_plan, seeded_work, street_of_101, tern_inlet, with_done, worked_plan,
 }
 
 // Returns the crew leader's page, and then each worker's.
@@ -298,6 +298,13 @@ test "a long street is printed whole, and then in parts whose numbers and letter
   expect route[0].badges.size == 31 and areas[0].badges.size == 31
   expect style.text().contains("figure \{ margin: 1em 0; break-inside: avoid; }")
   expect worker.count("<table>") == 1 and worker.count("☐") == 30
+}
+
+test "a stop's number is whole on a page's list and on its map, though it has three digits" {
+  street = street_of_101()
+  page = printed(street, painted("A".repeat(101)))[1]
+  expect listed(page)[99].starts_with("100|H100|")
+  expect drawings(page).any(map => map.can_read(street.buildings[99].square, "100"))
 }
 
 test "the sample still has one map for each worker, and one for the crew leader" {

@@ -1,4 +1,4 @@
-import ./helpers { down, drawn, painted }
+import ./helpers { down, drawn, painted, street_of_101 }
 import ./screen_helpers { Screen, creek, open_cove }
 
 test "v shows each worker's numbered list and map, and then what's unassigned" {
@@ -12,6 +12,12 @@ test "v shows each worker's numbered list and map, and then what's unassigned" {
   expect screen.press("\t").contains("1 H3")
   expect screen.press("\t").contains("1 H1")
   expect screen.press("\x1b").contains("Plane in 3 days")
+}
+
+test "the map has only the last two digits of a stop's number, and the list has all" {
+  var screen = Screen.new(street_of_101(), painted("A".repeat(101)))
+  expect screen.rows("v{down.repeat(99)}").any(row => row.starts_with("100 H100 "))
+  expect screen.press("").contains("[00]")
 }
 
 test "a list has what's left of a begun building, and ends with what's finished" {

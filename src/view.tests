@@ -90,6 +90,13 @@ test "a worker can be renamed or dropped" {
   expect screen.press("d\rd").contains("Choose a worker first.")
 }
 
+test "the eraser can't be renamed, and a blank name adds nobody" {
+  var screen = Screen.new(parsed(cove), Plan.new(5))
+  expect screen.press("nAna\rxr").contains("Choose a worker first.")
+  expect screen.press("n  \r").contains("A worker needs a name.")
+  expect screen.app.plan.workers == ["Ana"]
+}
+
 test "d asks first, and Enter drops the worker in one step of undo" {
   var screen = open_cove("AAABB", [3])
   before = copy screen.app.plan.value
