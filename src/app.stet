@@ -49,8 +49,8 @@ pub type App {
   pub readonly cursor: Size = 0,          // a building
   pub readonly brush: Size?,              // a worker, or none for the eraser
   pub readonly mode: Mode = :painting,
-  pub notice: Text = "",   // shown until the next key
-  pub warning: Text = "",  // shown for as long as it applies
+  pub notice: Text = "",        // shown until the next key
+  pub save_failure: Text = "",  // shown until the plan is saved
   pub printed: Printed = :nothing,
   pub wants_advice: Bool = false,
   pub wants_printout: Bool = false,
@@ -233,7 +233,7 @@ pub fn App.go_ahead(edit self) {
       @notice = "{plan.workers[worker]} has left the crew, and their buildings are unassigned."
       plan.remove_worker(worker)
     }
-    :end_day => _ = plan.end_day()
+    :end_day => plan.end_day()
   }
 
   @change_to(plan)

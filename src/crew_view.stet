@@ -14,7 +14,7 @@ const cells_late = 2
 table load_color(warning: Warning?) -> Color {
   none                              => :green
   some(:late)                       => :red
-  some(:long_day) or some(:no_path) => :yellow
+  some(:overtime) or some(:no_path) => :yellow
 }
 
 // The rows under a worker's name. The first has their load, and as much of the verdict as fits.

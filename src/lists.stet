@@ -15,7 +15,7 @@ import ./work { Work }
 pub table Warning | words: Str {
   late            | "late"
   no_path         | "no path"
-  long_day        | "overtime"
+  overtime        | "overtime"
 }
 
 // All that one worker has left to do.
@@ -33,7 +33,7 @@ pub data Lists { rounds: List<Round>, unassigned: List<Size> }
 pub spec fn is_round_of(hamlet: Hamlet, plan: Plan, worker: Size, round: Round) -> Bool {
   opaque
 
-  area = plan.left_of(hamlet, worker)
+  area = plan.unfinished_of(hamlet, worker)
   Round.of(hamlet, plan.work, plan.terms, area) returns _
     and Round.of(hamlet, plan.work, plan.terms, area) == round
 }
@@ -44,7 +44,7 @@ pub spec fn are_rounds_of(hamlet: Hamlet, plan: Plan, rounds: [Round]) -> Bool {
 }
 
 pub spec fn are_lists_of(hamlet: Hamlet, plan: Plan, lists: Lists) -> Bool {
-  are_rounds_of(hamlet, plan, lists.rounds) and lists.unassigned == plan.left_of(hamlet, none)
+  are_rounds_of(hamlet, plan, lists.rounds) and lists.unassigned == plan.unfinished_of(hamlet, none)
 }
 
 pub fn Lists.of(hamlet: Hamlet, plan: Plan) -> Lists {
@@ -166,7 +166,7 @@ pub fn Round.of(hamlet: Hamlet, work: Work, terms: Terms, area: [Size]) -> Round
 
   // Each of the other warnings is given just when it applies, whatever else does.
   claim result.warnings.has(:no_path) == not are_reached(hamlet, area)
-  claim result.warnings.has(:long_day) == not all_fit(hamlet, terms, result.days)
+  claim result.warnings.has(:overtime) == not all_fit(hamlet, terms, result.days)
 
   cut_off = area.filter(building => not hamlet.has_path_to(building))
   cut_off_minutes = work.left_in(hamlet, cut_off) * terms.minutes_per_dwelling
@@ -287,14 +287,14 @@ fn warnings_for(
   proved require every day in days { counts_every_leg(hamlet, day) }
   claim result.has(:late) == (load > terms.time_allowed())
   claim result.has(:no_path) == (cut_off.size > 0)
-  claim result.has(:long_day) == not all_fit(hamlet, terms, days)
+  claim result.has(:overtime) == not all_fit(hamlet, terms, days)
   claim result.is_empty()
     == (load <= terms.time_allowed() and cut_off.size == 0 and all_fit(hamlet, terms, days))
 
   var warnings = List<Warning>()
   if load > terms.minutes_before_plane() { warnings.push(:late) }
   if not cut_off.is_empty() { warnings.push(:no_path) }
-  if days.any(day => day.minutes(hamlet, terms) > terms.day_minutes()) { warnings.push(:long_day) }
+  if days.any(day => day.minutes(hamlet, terms) > terms.day_minutes()) { warnings.push(:overtime) }
   warnings
 }
 

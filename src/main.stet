@@ -120,9 +120,9 @@ fn State.save_or_print(edit self, folder: Path) {
 
 // After a failure, painting goes on and the save is tried again.
 fn State.autosave(edit self, folder: Path) {
-  if @is_saved() { return @app.warning.clear() }
+  if @is_saved() { return @app.save_failure.clear() }
   if @app.wants_advice or ui.every("save", save_delay) {
-    @save(folder) catch e { @app.warning = "Not saved: {e}" }
+    @save(folder) catch e { @app.save_failure = "Not saved: {e}" }
   }
 }
 

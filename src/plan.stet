@@ -78,7 +78,7 @@ pub spec fn Plan.is_owner(self, owner: Size?, building: Int) -> Bool {
 
 // Returns the buildings of an area that still have a dwelling to visit.
 pub fn Plan.unfinished(self, hamlet: Hamlet, owner: Size?) -> List<Size> {
-  claim result == @left_of(hamlet, owner)
+  claim result == @unfinished_of(hamlet, owner)
   claim every building: Size {
     result.count_of(building) == if @is_left_to(hamlet, owner, building) { 1 } else { 0 }
   }
@@ -100,7 +100,7 @@ pub spec fn Plan.finished_of(self, hamlet: Hamlet, owner: Size?) -> [Size] {
   @area_up_to(owner, @owners.size).filter(building => @work.left_at(hamlet, building) == 0)
 }
 
-pub spec fn Plan.left_of(self, hamlet: Hamlet, owner: Size?) -> [Size] {
+pub spec fn Plan.unfinished_of(self, hamlet: Hamlet, owner: Size?) -> [Size] {
   @area_up_to(owner, @owners.size).filter(building => @work.left_at(hamlet, building) > 0)
 }
 
@@ -132,22 +132,21 @@ pub fn Plan.remember_count(edit self, absent_building: Str, count: Count) {
 
 pub fn Plan.is_last_day(self) -> Bool { @terms.days == 1 }
 
-// Returns false, and changes nothing, on the last day before the plane.
-pub fn Plan.end_day(edit self) -> Bool {
-  claim result == (old @terms.days > 1)
-  claim @today == old @today + if result { 1 } else { 0 }
+// Changes nothing on the last day before the plane.
+pub fn Plan.end_day(edit self) {
+  spec has_next_day = old @terms.days > 1
+  claim @today == old @today + if has_next_day { 1 } else { 0 }
 
   // The plane comes on the same day as before, and at the same hour: it's a full day that has gone.
   claim @today + @terms.days == old @today + old @terms.days
   claim @terms.short_day_hours == old @terms.short_day_hours
   claim @terms.time_allowed()
-    == (old @terms).time_allowed() - if result { @terms.hours_per_day * 60 } else { 0 }
+    == (old @terms).time_allowed() - if has_next_day { @terms.hours_per_day * 60 } else { 0 }
   claim @owners == old @owners
 
-  if @is_last_day() { return false }
+  if @is_last_day() { return }
   @terms.days -= 1
   @today += 1
-  true
 }
 
 pub fn Plan.add_worker(edit self, name: Str) {

@@ -102,7 +102,7 @@ fn Plan.make(edit self, hamlet: Hamlet, shown: Hamlet, change: Change) {
       @record(building, done % 3)
     }
     :more_days => @terms.adjust(:days, 1)
-    :end_day => _ = @end_day()
+    :end_day => @end_day()
   }
 }
 

@@ -15,7 +15,7 @@ const style: Html = embed "printout.html"
 table explanation(warning: Warning) -> Str {
   :late     => "That's more than there's time for."
   :no_path  => "Getting to the stops that have no path is not counted."
-  :long_day => "Some stops take more than a working day to reach, visit and walk back from."
+  :overtime => "Some stops take more than a working day to reach, visit and walk back from."
 }
 
 // Returns all of sheets.html, which is the pages and then their stamp.

@@ -20,7 +20,7 @@ pub fn show(edit app: App) {
     false
   })
 
-  if not app.warning.is_empty() { ui.label(app.warning, style: ui.theme().error) }
+  if not app.save_failure.is_empty() { ui.label(app.save_failure, style: ui.theme().error) }
   match copy app.mode {
     :painting => painting_screen(edit app)
     :asking(question) => {
