@@ -92,7 +92,11 @@ fn worker_page(hamlet: Hamlet, plan: Plan, worker: Size, round: Round) -> Html {
 
   sheet = Sheet.of(hamlet, plan, worker, round)
   var labels = Map<Square, Text>()
-  for index, stop in round.stops { labels[hamlet.buildings[stop].square] = "{index + 1}" }
+  for index, line in sheet.lines {
+    if line.is_stop() {
+      labels[hamlet.buildings[line.building].square] = sheet.number(index)
+    }
+  }
 
   dwellings = plan.work.left_in(hamlet, round.stops).with_noun("dwelling", "dwellings")
   allowed = plan.terms.days_and_hours() else plan.terms.days.with_noun("day", "days")

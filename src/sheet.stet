@@ -6,8 +6,8 @@ import ./plan { Plan }
 import ./walking { squares_between }
 import ./work { Count }
 
-// `when` is such as "day 2", and `left` counts dwellings. A stop's number is its position, counting
-// from 1. The finished buildings come after the stops, and have none.
+// `when` is such as "day 2", and `left` counts dwellings. The finished buildings come after the
+// stops.
 pub data Line { building: Size, left: Count, when: Text }
 
 pub data Sheet { lines: List<Line>, trail: Set<Square> = Set() }
@@ -57,7 +57,8 @@ pub fn Line.dwellings(self, hamlet: Hamlet) -> Text {
   if 0 < @left < all { "{@left} of {all}" } else { "{all}" }
 }
 
-// Returns the number of the line in this row, which is blank if it's no stop.
+// Returns the number of the line in this row, which is blank if it's no stop. A list and its map
+// have to agree, so both take their numbers from here.
 pub fn Sheet.number(self, row: Size) -> Text {
   if @lines[row].is_stop() { "{row + 1}" } else { "" }
 }

@@ -37,7 +37,7 @@ pub fn draw_map(edit frame: Frame, app: App, reading: Reading) {
   for index, line in reading.sheet.lines {
     overlay.marks[hamlet.buildings[line.building].square] = Mark {
       text: if line.is_stop() {
-        "{index + 1}".pad_start(2).last_bytes(2)
+        reading.sheet.number(index).pad_start(2).last_bytes(2)
       } else {
         "{palette.tag(app.brush)}✓"
       },
