@@ -66,8 +66,7 @@ fn overview(hamlet: Hamlet, plan: Plan, lists: Lists) -> Html {
     }
 
     dwellings = plan.work.left_in(hamlet, round.stops)
-    allowed = plan.terms.days_and_hours() else "{plan.terms.days}"
-    days = "{load_text(plan.terms, round)} of {allowed}, {round.verdict()}"
+    days = "{load_text(plan.terms, round).in_table}, {round.verdict()}"
     rows.push(
       "<tr><td>{letter(worker)}</td><td>{plan.workers[worker]}</td>{done}<td>{dwellings}</td><td>{days}</td></tr>\n"
     )
@@ -99,11 +98,11 @@ fn worker_page(hamlet: Hamlet, plan: Plan, worker: Size, round: Round) -> Html {
   }
 
   dwellings = plan.work.left_in(hamlet, round.stops).with_noun("dwelling", "dwellings")
-  allowed = plan.terms.days_and_hours() else plan.terms.days.with_noun("day", "days")
+  load = load_text(plan.terms, round).in_sentence
   warnings = round.warnings.map(warning => explanation(warning)).join(" ")
   """
     <section><h1>{plan.workers[worker]}: area {letter(worker)} of {hamlet.name}</h1>
-    <p>{dwellings} and {round.metres(hamlet).with_commas()} m on foot take about {load_text(plan.terms, round)} of the {allowed} before the plane. {warnings}</p>
+    <p>{dwellings} and {round.metres(hamlet).with_commas()} m on foot take about {load} before the plane. {warnings}</p>
     {paper_map.draw(hamlet, labels, sheet.trail)}
     <p>Each day starts and ends at @. Your paths are the dark ones, and north is up.</p>
     {visiting_list(hamlet, sheet)}</section>
@@ -111,10 +110,24 @@ fn worker_page(hamlet: Hamlet, plan: Plan, worker: Size, round: Round) -> Html {
     """
 }
 
-// Beside a time that has hours, a load needs its own unit, or it would read as "0.2 of 2 hours".
-fn load_text(terms: Terms, round: Round) -> Text {
-  days = terms.in_days(round.load)
-  if terms.short_day_hours is none { days } else { "{days} days" }
+// A load against the time before the plane, for the crew leader's table and for a worker's page.
+type LoadText { in_table: Text, in_sentence: Text }
+
+fn load_text(terms: Terms, round: Round) -> LoadText {
+  load = terms.in_days(round.load)
+  match terms.days_and_hours() {
+    none => LoadText {
+      in_table: "{load} of {terms.days}",
+      in_sentence: "{load} of the {terms.days.with_noun("day", "days")}",
+    }
+
+    // Beside a time that has hours, a load needs its own unit, or it would read as "0.2 of 2
+    // hours".
+    some(time) => LoadText {
+      in_table: "{load} days of {time}",
+      in_sentence: "{load} days of the {time}",
+    }
+  }
 }
 
 // Each dwelling that's left gets a box to tick.
