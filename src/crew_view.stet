@@ -99,11 +99,16 @@ fn estimate(terms: Terms, round: Round, columns: Int) -> Estimate {
   }
 }
 
-// Cuts a verdict after the last comma that there's room for, unless all of it fits.
-fn split_to_fit(verdict: Str, room: Int) -> (Text, Text?) {
-  if verdict.size <= room { return (verdict, none) }
-  comma = verdict.first_bytes(max(room, 0)).find_last(',') else return ("", verdict)
-  (verdict[..comma + 1], verdict[comma + 2..])
+// Returns as many of a verdict's parts as there's room for, and then any that are left over.
+fn split_to_fit(verdict: [Str], room: Int) -> (Text, Text?) {
+  whole = verdict.join(", ")
+  if whole.size <= room { return (whole, none) }
+  for count in reverse 1..verdict.size {
+    first = "{verdict[..count].join(", ")},"
+    if first.size <= room { return (first, verdict[count..].join(", ")) }
+  }
+
+  ("", whole)
 }
 
 fn bar(filled: Int, cells: Size) -> Text { "▆".repeat(filled.clamp(0, cells)).pad_end(cells) }

@@ -87,6 +87,20 @@ test "each warning is shown after a load that leaves no room beside it" {
   expect screen.estimate("Worker A") == "36670000.4 days late, no path, overtime"
 }
 
+test "a verdict that doesn't fit is split after a comma, which needs room too" {
+  (room, first, rest) = each(
+    (22, "late, no path,", "overtime"),
+    (14, "late, no path,", "overtime"),
+    (13, "late,", "no path, overtime"),
+    (5, "late,", "no path, overtime"),
+    (4, "", "late, no path, overtime"),
+    (-1, "", "late, no path, overtime"),
+  )
+
+  expect split_to_fit(["late", "no path", "overtime"], room) == (first, rest)
+  expect split_to_fit(["late", "no path", "overtime"], 23) == ("late, no path, overtime", none)
+}
+
 // A short last day
 
 test "a worker is late who needs more than the earlier days and the last day's hours" {

@@ -306,9 +306,9 @@ fn minutes_until_done(hamlet: Hamlet, terms: Terms, days: [Day]) -> Int {
   earlier + last.minutes(hamlet, terms)
 }
 
-// Returns "on time", or a text such as "late, no path".
-pub fn Round.verdict(self) -> Text {
-  if @warnings.is_empty() { "on time" } else { @warnings.map(warning => warning.words).join(", ") }
+// Returns the words for each warning, or else just "on time".
+pub fn Round.verdict(self) -> List<Str> {
+  if @warnings.is_empty() { ["on time"] } else { @warnings.map(warning => warning.words) }
 }
 
 pub fn Round.metres(self, hamlet: Hamlet) -> Int {

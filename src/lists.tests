@@ -10,7 +10,7 @@ const shore = """
 
 fn estimate(terms: Terms, area: [Size]) -> (Int, Text) {
   round = Round.of(drawn(shore), Work.new(3), terms, area)
-  (round.load, round.verdict())
+  (round.load, round.verdict().join(", "))
 }
 
 test "each building is on its owner's list, or is unassigned" {
@@ -22,7 +22,7 @@ test "a round goes by the dwellings left, and a finished building is no stop" {
   lists = Lists.of(drawn(shore), with_done(painted(each("AAA", "A..")), [1, 3, 1]))
   round = lists.rounds[0]
   expect round.stops == [0] and lists.unassigned == []
-  expect (round.load, round.verdict()) == (20 + 10, "on time")
+  expect (round.load, round.verdict().join(", ")) == (20 + 10, "on time")
 }
 
 test "a load that exactly fills the days is on time, and a little more isn't" {
@@ -43,7 +43,7 @@ test "a load that exactly fills a short last day is on time, and is still counte
 test "a building with no path comes last, and its area is never on time" {
   round = Round.of(drawn(shore), Work.new(3), Terms {}, [2, 1])
   expect round.stops == [1, 2] and round.metres(drawn(shore)) == 1000
-  expect (round.load, round.verdict()) == (4 * 20 + 20, "no path")
+  expect (round.load, round.verdict().join(", ")) == (4 * 20 + 20, "no path")
   expect estimate(Terms { days: 1, hours_per_day: 1, minutes_per_dwelling: 61 }, [2])
     == (61, "late, no path")
 }

@@ -66,7 +66,7 @@ fn overview(hamlet: Hamlet, plan: Plan, lists: Lists) -> Html {
     }
 
     dwellings = plan.work.left_in(hamlet, round.stops)
-    days = "{load_text(plan.terms, round).in_table}, {round.verdict()}"
+    days = "{load_text(plan.terms, round).in_table}, {round.verdict().join(", ")}"
     rows.push(
       "<tr><td>{letter(worker)}</td><td>{plan.workers[worker]}</td>{done}<td>{dwellings}</td><td>{days}</td></tr>\n"
     )
