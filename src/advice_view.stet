@@ -4,7 +4,7 @@ import extra/tui { Frame, Style }
 import ./app { Advice, App }
 import ./map_view { Mark }
 import ./palette
-import ./transfers { Move, Suggestion }
+import ./suggestion { Move, Suggestion }
 
 pub fn show(edit app: App, advice: Advice) {
   // The row that the list marks is the suggestion that Enter makes.

@@ -8,10 +8,11 @@ import ./marking { Marking, Row }
 import ./plan { Plan }
 import ./sheet { Sheet }
 import ./stamp
-import ./terms { Term }
-import ./transfers {
-  Suggestion, good_advice_lightens, is_good_advice, is_lighter, leaves_begun_work, may_move,
+import ./suggestion {
+  Suggestion, good_advice_lightens, is_good_advice, is_lighter, leaves_begun_work,
 }
+import ./terms { Term }
+import ./transfers { may_move }
 import ./work { Count }
 
 // A worker's name as it's being typed. `worker` is none for a new one.

@@ -1,7 +1,7 @@
 // Why checking each step's two workers is enough for the whole crew.
-part of transfers
+part of suggestion
 
-proof fn sound_steps_harm_nobody(
+pub proof fn sound_steps_harm_nobody(
   hamlet: Hamlet,
   plan: Plan,
   rounds: [Round],
