@@ -3,6 +3,7 @@ import ./areas
 import ./blocks { Blocks }
 import ./ground { Direction }
 import ./hamlet { Hamlet }
+import ./judge { may_move }
 import ./lists { Lists, are_lists_of }
 import ./marking { Marking, Row }
 import ./plan { Plan }
@@ -12,7 +13,7 @@ import ./suggestion {
   Suggestion, good_advice_lightens, is_good_advice, is_lighter, leaves_begun_work,
 }
 import ./terms { Term }
-import ./transfers { may_move }
+import ./transfers
 import ./work { Count }
 
 // A worker's name as it's being typed. `worker` is none for a new one.

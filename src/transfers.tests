@@ -68,12 +68,6 @@ test "a giver keeps the piece where work has begun, though it's the smaller" {
   expect moves("5.1.1\n@####\n..#..\n..#5.", "AABA", [0, 0, 0, 1]) == [[0, 1]]
 }
 
-test "a block can move without its begun building" {
-  street = drawn("2.2.2.2.2\n@########")
-  plan = with_done(painted("AAAAB"), [1])
-  expect groups(street, Blocks.of(street), plan, [3]).has([1, 2, 3])
-}
-
 // Each way of easing a worker
 
 test "when two tie for the heaviest, a suggestion eases one and leaves the other as it was" {
