@@ -253,7 +253,7 @@ pub fn App.adjust(edit self, term: Term, by: Int) {
 // The search is slow, so a key only asks for it. That leaves time to save the plan first.
 pub fn App.advise_if_asked(edit self) {
   if not replace(edit @wants_advice, false) { return }
-  suggestions = transfers.suggest(@hamlet.value, @blocks.value, @plan.value, @lists.rounds)
+  suggestions = transfers.suggest(@hamlet.value, @blocks.value, @plan.value, @lists.value)
   if suggestions.is_empty() {
     @mode = :painting
     @notice = @why_no_advice()

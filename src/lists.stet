@@ -92,11 +92,19 @@ pub fn Lists.of(hamlet: Hamlet, plan: Plan) -> Lists {
   Lists { rounds, unassigned: plan.unfinished(hamlet, none) }
 }
 
+// Returns all the workers, in the order of their letters.
+pub fn Lists.crew(self) -> List<Size> { List.filled_by(@rounds.size, worker => worker) }
+
 // Returns the workers who have the heaviest load.
 pub fn Lists.heaviest(self) -> List<Size> {
+  claim every worker in result { @has_heaviest_load(worker) }
+
   most = @rounds.map(round => round.load).max()
-  crew: List<Size> = List.filled_by(@rounds.size, worker => worker)
-  crew.filter(worker => @rounds[worker].load == most)
+  @crew().filter(worker => @rounds[worker].load == most)
+}
+
+pub spec fn Lists.has_heaviest_load(self, worker: Size) -> Bool {
+  worker < @rounds.size and @rounds.all(round => round.load <= @rounds[worker].load)
 }
 
 pub fn Round.in_plan(hamlet: Hamlet, plan: Plan, worker: Size) -> Round {

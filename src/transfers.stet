@@ -1,14 +1,15 @@
-// Suggests border transfers. The search only proposes, and `judge` decides what may be shown.
+// Searches for border transfers, in the order that `suggest` gives. In each search, `proposals`
+// guesses what might help, and `judge` decides what may be shown.
 import ./blocks { Blocks }
 import ./hamlet { Hamlet }
 import ./judge { Limits, judge }
-import ./lists { Round, are_rounds_of }
+import ./lists { Lists, Round, are_rounds_of }
 import ./plan { Plan }
 import ./proposals { Scope, border, proposals }
 import ./suggestion {
-  Move, Suggestion, Transfer, eases, harms_nobody, is_good_advice, is_sound,
-  sound_steps_harm_nobody,
+  Move, Suggestion, Transfer, eases, is_good_advice, is_sound, sound_steps_harm_nobody,
 }
+import ./terms { Terms }
 
 // Working out a transfer's routes is the slow part, so the search stops once this many have passed.
 const enough = 24
@@ -17,131 +18,128 @@ const max_shown = 4
 // If the first search finds nothing, many more follow. Each of those tries only this many groups.
 const later_tries = 24
 
+// The ways to ease a worker's load.
+type Way =
+  | direct         // a building or a block at the border goes to a worker who has room
+  | widened        // so do the ones behind it, until that saves the giver something
+  | in_two_steps   // a neighbour first passes something on, to make room
+  | between_ties   // the taker has the heaviest load too
+  | taker_on_time  // like `widened`, but the taker mustn't end up late
+
 // Returns a few ways to ease the heaviest load, the best first. If there are none, they're for the
 // heaviest of the other late workers who can be eased.
-pub fn suggest(hamlet: Hamlet, blocks: Blocks, plan: Plan, rounds: [Round]) -> List<Suggestion> {
-  proved require are_rounds_of(hamlet, plan, rounds)
-  claim every suggestion in result { is_good_advice(hamlet, plan, rounds, suggestion) }
+pub fn suggest(hamlet: Hamlet, blocks: Blocks, plan: Plan, lists: Lists) -> List<Suggestion> {
+  proved require are_rounds_of(hamlet, plan, lists.rounds)
+  claim every suggestion in result { is_good_advice(hamlet, plan, lists.rounds, suggestion) }
 
-  heaviest = rounds.map(round => round.load).max() else return []
+  heaviest = lists.heaviest()
   var found = List<Suggestion>()
-  for giver, round in rounds {
-    invariant every suggestion in found { eases(hamlet, plan, rounds, heaviest, suggestion) }
-
-    if round.load == heaviest {
-      found.append(ways_to_ease(hamlet, blocks, plan, rounds, giver))
-    }
+  for giver in heaviest {
+    found.append(
+      first_found(hamlet, blocks, plan, lists, [giver], [:direct, :widened, :in_two_steps])
+    )
   }
 
   if found.is_empty() {
-    found = between_the_heaviest(hamlet, blocks, plan, rounds, heaviest)
+    found = first_found(hamlet, blocks, plan, lists, heaviest, [:between_ties])
   }
 
   if found.is_empty() {
-    return for_a_late_worker(hamlet, blocks, plan, rounds, heaviest)
+    late = lists.crew()
+      .filter(worker => lists.rounds[worker].warnings.has(:late) and not heaviest.has(worker))
+      .sorted_by(worker => -lists.rounds[worker].load)
+    found = first_found(hamlet, blocks, plan, lists, late, [:taker_on_time])
   }
 
   found.sort_by(suggestion => rank(suggestion.relief))
   found.truncate(max_shown)
-  prove every suggestion in found { harms_nobody(hamlet, plan, rounds, heaviest, suggestion) } by {
-    sound_steps_harm_nobody(hamlet, plan, rounds, heaviest, suggestion)
-  }
-
   found
 }
 
-// A load can drop as its area grows, since the days then end at other stops. So one of those who
-// tie for the heaviest may still be able to take from another.
-fn between_the_heaviest(
-  hamlet: Hamlet,
-  blocks: Blocks,
-  plan: Plan,
-  rounds: [Round],
-  heaviest: Int,
-) -> List<Suggestion> {
-  claim every suggestion in result { eases(hamlet, plan, rounds, heaviest, suggestion) }
+fn Way.scope(self, lists: Lists) -> Scope {
+  match self {
+    :direct => Scope { takers: lists.crew() }
+    :widened | :taker_on_time => Scope { takers: lists.crew(), tries: later_tries, widens: true }
+    :in_two_steps => Scope { takers: lists.crew(), tries: later_tries }
 
-  crew: List<Size> = List.filled_by(rounds.size, worker => worker)
-  tied = Scope {
-    takers: crew.filter(worker => rounds[worker].load == heaviest),
-    tries: later_tries,
-    needs_room: false,
+    // A load can drop as its area grows, since the days then end at other stops. So a worker who
+    // has no room may still be able to take something.
+    :between_ties => Scope { takers: lists.heaviest(), tries: later_tries, needs_room: false }
   }
-
-  limits = Limits { giver: heaviest, taker: heaviest }
-  for giver in tied.takers {
-    found = moves_from(hamlet, blocks, plan, rounds, giver, limits, tied)
-    if not found.is_empty() { return found.map(relief => Suggestion { relief }) }
-  }
-
-  []
 }
 
-// Goes through the late workers who have less than the heaviest load, until one can be eased.
-fn for_a_late_worker(
+// Both workers have to end under the load that's being eased.
+fn Way.limits(self, terms: Terms, load: Int) -> Limits {
+  // A worker who needs exactly the time before the plane is on time, and a minute more is late.
+  least_late_load = terms.minutes_before_plane() + 1
+  Limits { giver: load, taker: if self is :taker_on_time { least_late_load } else { load } }
+}
+
+// Tries each way for each giver in turn, and returns what's found by the first that finds anything.
+fn first_found(
   hamlet: Hamlet,
   blocks: Blocks,
   plan: Plan,
-  rounds: [Round],
-  heaviest: Int,
+  lists: Lists,
+  givers: [Size],
+  ways: [Way],
 ) -> List<Suggestion> {
-  proved require are_rounds_of(hamlet, plan, rounds)
-  claim every suggestion in result { is_good_advice(hamlet, plan, rounds, suggestion) }
+  proved require are_rounds_of(hamlet, plan, lists.rounds)
 
-  time = plan.terms.minutes_before_plane()
-  crew: List<Size> = List.filled_by(rounds.size, worker => worker)
-  late = crew.filter(worker => time < rounds[worker].load < heaviest)
-  anybody = Scope { takers: crew, tries: later_tries, widens: true }
-  for giver in late.sorted_by(worker => -rounds[worker].load) {
+  // Only the heaviest load may be eased by making somebody late.
+  proved require every giver in givers {
+    lists.has_heaviest_load(giver) or every way in ways { way is :taker_on_time }
+  }
+
+  claim every suggestion in result { is_good_advice(hamlet, plan, lists.rounds, suggestion) }
+
+  rounds = lists.rounds
+  for giver in givers {
     load = rounds[giver].load
-    limits = Limits { giver: load, taker: time + 1 }
-    found = moves_from(hamlet, blocks, plan, rounds, giver, limits, anybody)
-      .map(relief => Suggestion { relief })
-    prove every suggestion in found { harms_nobody(hamlet, plan, rounds, load, suggestion) } by {
-      sound_steps_harm_nobody(hamlet, plan, rounds, load, suggestion)
-    }
+    for way in ways {
+      (limits, scope) = (way.limits(plan.terms, load), way.scope(lists))
+      found = if way is :in_two_steps {
+        after_making_room(hamlet, blocks, plan, rounds, giver, limits, scope)
+      } else {
+        moves_from(hamlet, blocks, plan, rounds, giver, limits, scope)
+          .map(relief => Suggestion { relief })
+      }
 
-    if not found.is_empty() { return found }
+      prove every suggestion in found { is_good_advice(hamlet, plan, rounds, suggestion) } by {
+        sound_steps_harm_nobody(hamlet, plan, rounds, load, suggestion)
+      }
+
+      if not found.is_empty() { return found }
+    }
   }
 
   []
 }
 
-fn rank(move: Move) -> (Int, Int) {
-  (max(move.giver.load, move.taker.load), move.giver.load + move.taker.load)
-}
-
-fn ways_to_ease(
+// Returns the suggestions in which a neighbour passes something on, and the giver then has a move.
+fn after_making_room(
   hamlet: Hamlet,
   blocks: Blocks,
   plan: Plan,
   rounds: [Round],
   giver: Size,
+  limits: Limits,
+  scope: Scope,
 ) -> List<Suggestion> {
-  require giver < rounds.size
-  claim every suggestion in result { eases(hamlet, plan, rounds, rounds[giver].load, suggestion) }
-
-  load = rounds[giver].load
-  limits = Limits { giver: load, taker: load }
-  crew: List<Size> = List.filled_by(rounds.size, worker => worker)
-  direct = moves_from(hamlet, blocks, plan, rounds, giver, limits, Scope { takers: crew })
-  if not direct.is_empty() { return direct.map(relief => Suggestion { relief }) }
-
-  anybody = Scope { takers: crew, tries: later_tries }
-  wider = moves_from(hamlet, blocks, plan, rounds, giver, limits, Scope { ..anybody, widens: true })
-  if not wider.is_empty() { return wider.map(relief => Suggestion { relief }) }
+  proved require giver < rounds.size and limits.giver == rounds[giver].load
+  claim every suggestion in result { eases(hamlet, plan, rounds, limits.giver, suggestion) }
 
   var found = List<Suggestion>()
   for neighbour in 0..rounds.size {
-    invariant every suggestion in found { eases(hamlet, plan, rounds, load, suggestion) }
+    invariant every suggestion in found { eases(hamlet, plan, rounds, limits.giver, suggestion) }
 
     if neighbour == giver or border(hamlet, plan, giver, neighbour).is_empty() { continue }
-    for first in moves_from(hamlet, blocks, plan, rounds, neighbour, limits, anybody) {
+    for first in moves_from(hamlet, blocks, plan, rounds, neighbour, limits, scope) {
       var then = copy rounds
       (then[neighbour], then[first.transfer.taker]) = (first.giver, first.taker)
 
       // Nobody else has any more room than before, or a new border.
-      changed = Scope { takers: [neighbour, first.transfer.taker], tries: later_tries }
+      changed = Scope { ..scope, takers: [neighbour, first.transfer.taker] }
       reliefs = moves_from(hamlet, blocks, first.plan, then, giver, limits, changed)
       if reliefs.first() is some(relief) { found.push(Suggestion { preparation: first, relief }) }
     }
@@ -177,4 +175,9 @@ fn moves_from(
   found.sort_by(move => rank(move))
   found.truncate(max_shown)
   found
+}
+
+// The best move leaves the heavier of its two loads lightest, and then their total.
+fn rank(move: Move) -> (Int, Int) {
+  (max(move.giver.load, move.taker.load), move.giver.load + move.taker.load)
 }

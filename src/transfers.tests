@@ -8,7 +8,7 @@ import ./terms { Terms }
 import ./work { Count }
 
 fn suggestions(hamlet: Hamlet, plan: Plan) -> List<Suggestion> {
-  suggest(hamlet, Blocks.of(hamlet), plan, Lists.of(hamlet, plan).rounds)
+  suggest(hamlet, Blocks.of(hamlet), plan, Lists.of(hamlet, plan))
 }
 
 fn moves(drawing: Str, letters: Str, done: [Count] = []) -> List<List<Size>> {
