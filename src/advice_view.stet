@@ -1,7 +1,9 @@
-// The list of suggested transfers, and how the chosen one looks on the map.
+// The list of suggested transfers, how the chosen one looks on the map, and what's said if there
+// are none.
 import extra/term_ui as ui
 import extra/tui { Frame, Style }
 import ./app { Advice, App }
+import ./judge { may_move }
 import ./map_view { Mark }
 import ./palette
 import ./suggestion { Move, Suggestion }
@@ -76,4 +78,57 @@ pub fn draw_map(edit frame: Frame, app: App, suggestion: Suggestion) {
 
   focus = hamlet.buildings[suggestion.relief.transfer.buildings[0]].square
   map_view.draw(edit frame, hamlet, overlay, focus)
+}
+
+// Says why a search found no transfer.
+pub fn why_none(app: App) -> Text {
+  heaviest = app.lists.heaviest()
+  first = heaviest.first() else return "Press n to add a worker first."
+  if app.lists.rounds[first].stops.is_empty() {
+    if app.plan.owners.all(owner => owner is none) { return "Paint an area first." }
+    return "Every worker's area is finished, so there's nothing to move."
+  }
+
+  var others = List<Text>()
+  for worker, name in app.plan.workers {
+    if worker == first { continue }
+    if heaviest.has(worker) and not has_any_to_give(app, worker) {
+      others.push(why_not_eased(app, worker))
+    } else if app.piece_counts[worker] > 1 {
+      others.push("{name}'s area is in pieces.")
+    }
+  }
+
+  reason = why_not_eased(app, first)
+  if others.is_empty() { reason } else { "{reason}\n{others.join(" ")}" }
+}
+
+fn has_any_to_give(app: App, worker: Size) -> Bool {
+  app.lists.rounds[worker].stops.any(stop => may_move(app.hamlet.value, app.plan.value, stop))
+}
+
+// This is for a worker who has the heaviest load, and at least one stop.
+fn why_not_eased(app: App, worker: Size) -> Text {
+  name = app.plan.workers[worker]
+  stops = app.lists.rounds[worker].stops
+  begun = stops.filter(stop => app.plan.work.is_begun(stop))
+  stays: Text = if begun.is_empty() {
+    ""
+  } else {
+    " Work has begun at {app.hamlet.name_of(begun)}, and whoever began a building finishes it."
+  }
+
+  match app.piece_counts[worker] {
+    0 => {
+      stop = app.hamlet.buildings[stops[0]].name
+      left = if app.plan.area(worker).size > stops.size { " left" } else { "" }
+      "{name} has the heaviest load, but no path reaches {stop}. Only a building with a path can move, and {name} has none{left}."
+    }
+    pieces if not has_any_to_give(app, worker) => {
+      apart = if pieces > 1 { " That area is in pieces, too." } else { "" }
+      "{name} has the heaviest load, but nothing that can move.{stays}{apart}"
+    }
+    1 => "No border transfer was found to ease {name}'s load, which is the heaviest.{stays}"
+    else => "{name} has the heaviest load, but that area is in pieces. Join them first."
+  }
 }

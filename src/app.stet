@@ -3,7 +3,6 @@ import ./areas
 import ./blocks { Blocks }
 import ./ground { Direction }
 import ./hamlet { Hamlet }
-import ./judge { may_move }
 import ./lists { Lists, are_lists_of }
 import ./marking { Marking, Row }
 import ./plan { Plan }
@@ -250,68 +249,12 @@ pub fn App.adjust(edit self, term: Term, by: Int) {
   @change_to(plan)
 }
 
-// The search is slow, so a key only asks for it. That leaves time to save the plan first.
-pub fn App.advise_if_asked(edit self) {
-  if not replace(edit @wants_advice, false) { return }
+// Opens the suggestions, or goes back to painting if there are none. The search is slow, so a key
+// only sets `wants_advice`. That leaves time to save the plan first.
+pub fn App.advise(edit self) {
+  @wants_advice = false
   suggestions = transfers.suggest(@hamlet.value, @blocks.value, @plan.value, @lists.value)
-  if suggestions.is_empty() {
-    @mode = :painting
-    @notice = @why_no_advice()
-  } else {
-    @mode = :advice(Advice { suggestions })
-  }
-}
-
-fn App.why_no_advice(self) -> Text {
-  rounds = @lists.rounds
-  heaviest = rounds.find_max_by(round => round.load) else return "Press n to add a worker first."
-  if rounds[heaviest].stops.is_empty() {
-    if @plan.owners.all(owner => owner is none) { return "Paint an area first." }
-    return "Every worker's area is finished, so there's nothing to move."
-  }
-
-  var others = List<Text>()
-  for worker, round in rounds {
-    if worker == heaviest { continue }
-    if round.load == rounds[heaviest].load and not @has_any_to_give(worker) {
-      others.push(@why_not_eased(worker))
-    } else if @piece_counts[worker] > 1 {
-      others.push("{@plan.workers[worker]}'s area is in pieces.")
-    }
-  }
-
-  reason = @why_not_eased(heaviest)
-  if others.is_empty() { reason } else { "{reason}\n{others.join(" ")}" }
-}
-
-fn App.has_any_to_give(self, worker: Size) -> Bool {
-  @lists.rounds[worker].stops.any(stop => may_move(@hamlet.value, @plan.value, stop))
-}
-
-// This is for a worker who has the heaviest load, and at least one stop.
-fn App.why_not_eased(self, worker: Size) -> Text {
-  name = @plan.workers[worker]
-  stops = @lists.rounds[worker].stops
-  begun = stops.filter(stop => @plan.work.is_begun(stop))
-  stays: Text = if begun.is_empty() {
-    ""
-  } else {
-    " Work has begun at {@hamlet.name_of(begun)}, and whoever began a building finishes it."
-  }
-
-  match @piece_counts[worker] {
-    0 => {
-      stop = @hamlet.buildings[stops[0]].name
-      left = if @plan.area(worker).size > stops.size { " left" } else { "" }
-      "{name} has the heaviest load, but no path reaches {stop}. Only a building with a path can move, and {name} has none{left}."
-    }
-    pieces if not @has_any_to_give(worker) => {
-      apart = if pieces > 1 { " That area is in pieces, too." } else { "" }
-      "{name} has the heaviest load, but nothing that can move.{stays}{apart}"
-    }
-    1 => "No border transfer was found to ease {name}'s load, which is the heaviest.{stays}"
-    else => "{name} has the heaviest load, but that area is in pieces. Join them first."
-  }
+  @mode = if suggestions.is_empty() { :painting } else { :advice(Advice { suggestions }) }
 }
 
 pub fn App.choose_suggestion(edit self, row: Size) {

@@ -14,7 +14,11 @@ const crew_width = 32
 const list_width = 38
 
 pub fn show(edit app: App) {
-  app.advise_if_asked()
+  if app.wants_advice {
+    app.advise()
+    if app.mode is :painting { app.notice = advice_view.why_none(app) }
+  }
+
   ui.intercept_keys(_ => {
     app.notice.clear()
     false
