@@ -156,8 +156,11 @@ pub fn App.go_to_unassigned(edit self) {
 // If a list is open, the new worker's takes its place.
 pub fn App.choose_brush(edit self, brush: Size?) {
   if brush is some(worker) and worker >= @plan.workers.size { return }
-  if @mode is :reading(_) { @mode = :reading(@list_of(brush)) }
-  if @mode is :marking(_) and brush != @brush { @mode = :marking(@marking_of(brush)) }
+  if @mode is :reading(_) { @mode = :reading(Reading { sheet: @sheet_of(brush) }) }
+  if @mode is :marking(_) and brush != @brush {
+    @mode = :marking(Marking { opened: @sheet_of(brush) })
+  }
+
   @brush = brush
 }
 
@@ -295,10 +298,10 @@ pub fn App.take_advice(edit self) {
   @wants_advice = true
 }
 
-pub fn App.read_list(edit self) { @mode = :reading(@list_of(@brush)) }
+pub fn App.read_list(edit self) { @mode = :reading(Reading { sheet: @sheet_of(@brush) }) }
 
-fn App.list_of(self, owner: Size?) -> Reading {
-  Reading { sheet: Frozen.of(sheet_for(@hamlet.value, @plan.value, @lists.value, owner)) }
+fn App.sheet_of(self, owner: Size?) -> Frozen<Sheet> {
+  Frozen.of(sheet_for(@hamlet.value, @plan.value, @lists.value, owner))
 }
 
 fn sheet_for(hamlet: Hamlet, plan: Plan, lists: Lists, owner: Size?) -> Sheet {
@@ -319,9 +322,7 @@ pub fn App.choose_stop(edit self, row: Size) {
   if edit @mode is :reading(reading) { reading.chosen = row }
 }
 
-pub fn App.begin_marking(edit self) { @mode = :marking(@marking_of(@brush)) }
-
-fn App.marking_of(self, owner: Size?) -> Marking { Marking { opened: @list_of(owner).sheet } }
+pub fn App.begin_marking(edit self) { @mode = :marking(Marking { opened: @sheet_of(@brush) }) }
 
 pub fn App.rows_to_mark(self, marking: Marking) -> List<Row> {
   claim is_permutation(result.map(row => row.building), @plan.area_up_to(@brush, @plan.owners.size))
@@ -390,8 +391,10 @@ pub fn App.undo(edit self) {
   }
 
   plan = @earlier.pop() else return @notice.add("There's nothing to undo.")
-  @undone.push(@plan)
+  (before, owner) = (@plan, @brush)
+  @undone.push(before)
   @adopt(plan)
+  @keep_marking_for(owner, before.workers)
 }
 
 pub fn App.redo(edit self) {
@@ -402,8 +405,21 @@ pub fn App.redo(edit self) {
   }
 
   plan = @undone.pop() else return @notice.add("There's nothing to redo.")
-  @earlier.push(@plan)
+  (before, owner) = (@plan, @brush)
+  @earlier.push(before)
   @adopt(plan)
+  @keep_marking_for(owner, before.workers)
+}
+
+// An undo or a redo may add or drop a worker, which moves the letters. A list that's being marked
+// stays with its owner, who is given as one of the crew before, unless they've gone.
+fn App.keep_marking_for(edit self, owner: Size?, crew_before: [Text]) {
+  if @mode is not :marking(_) or crew_before.size == @plan.workers.size { return }
+  worker = owner else return
+  match @plan.workers.find(crew_before[worker]) {
+    some(now) => @brush = now
+    none => @begin_marking()
+  }
 }
 
 // Every change that the crew leader makes comes through here.
@@ -422,20 +438,11 @@ fn App.adopt(edit self, take plan: Frozen<Plan>) {
   proved require plan.owners.size == @hamlet.buildings.size
 
   if @mode is :advice(_) | :reading(_) { @mode = :painting }
-  (crew, chosen) = (copy @plan.workers, @brush)
   @plan = plan
   @lists = Frozen.of(Lists.of(@hamlet.value, @plan.value))
   @piece_counts = count_pieces(@hamlet.value, @plan.value)
   @stamp = stamp.of(@hamlet.value, @plan.value)
   if @brush is some(worker) and worker >= @plan.workers.size {
     @brush = Size.of(@plan.workers.size - 1)
-  }
-
-  // When a worker comes or goes, the letters move, and the list has to stay with its worker.
-  if @mode is :marking(_) and chosen is some(worker) and crew.size != @plan.workers.size {
-    match @plan.workers.find(crew[worker]) {
-      some(now) => @brush = now
-      none => @begin_marking()
-    }
   }
 }
