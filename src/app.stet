@@ -35,9 +35,6 @@ pub type Mode =
   | reading(Reading)
   | marking(Marking)
 
-// The pages that the folder holds.
-pub type Printed = nothing | stamped(Text) | unknown
-
 pub type App {
   pub readonly hamlet: Frozen<Hamlet>,
   blocks: Frozen<Blocks>,
@@ -50,9 +47,9 @@ pub type App {
   pub readonly cursor: Size = 0,          // a building
   pub readonly brush: Size?,              // a worker, or none for the eraser
   pub readonly mode: Mode = :painting,
-  pub notice: Text = "",        // shown until the next key
-  pub save_failure: Text = "",  // shown until the plan is saved
-  pub printed: Printed = :nothing,
+  pub notice: Text = "",                    // shown until the next key
+  pub save_failure: Text = "",              // shown until the plan is saved
+  pub are_pages_out_of_date: Bool = false,  // as pages_file finds before each pass
   pub wants_advice: Bool = false,
   pub wants_printout: Bool = false,
 }
@@ -129,14 +126,6 @@ pub fn App.new(take hamlet: Hamlet, take plan: Plan) -> App {
 
 fn count_pieces(hamlet: Hamlet, plan: Plan) -> List<Size> {
   List.filled_by(plan.workers.size, worker => areas.pieces(hamlet, plan, worker).size)
-}
-
-pub fn App.are_pages_out_of_date(self) -> Bool {
-  match @printed {
-    :nothing => false
-    :stamped(theirs) => theirs != @stamp
-    :unknown => true
-  }
 }
 
 pub fn App.move(edit self, direction: Direction) {

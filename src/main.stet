@@ -7,13 +7,12 @@ import screen_io { ScreenIo }
 import system
 import terminal
 import extra/term_ui as ui
-import ./app { App, Printed }
+import ./app { App }
 import ./hamlet { Hamlet }
 import ./map_file
+import ./pages_file { PagesFile, print_if_asked }
 import ./plan { Plan }
 import ./plan_file
-import ./printout
-import ./stamp
 import ./transfers
 import ./view
 
@@ -35,9 +34,8 @@ const keys_only = ui.Options { uses_mouse: false, uses_alt: false }
 
 type Failure { message: Text }
 
-// `saved` is the plan that the folder holds, or none if that isn't known. `pages_read` is how
-// sheets.html was when `app.printed` was read from it.
-type State { app: App, saved: Frozen<Plan>?, pages_read: io.Stat? = none }
+// `saved` is the plan that the folder holds, or none if that isn't known.
+type State { app: App, saved: Frozen<Plan>?, pages: PagesFile = PagesFile.new() }
 
 fn load_map(path: Path) -> Hamlet {
   text = io.read_text(path) catch e { fail Failure { message: "can't read the map: {e}" } }
@@ -126,50 +124,6 @@ fn State.autosave(edit self, folder: Path) {
   }
 }
 
-fn pages_path(folder: Path) -> Path { "{folder}/sheets.html" }
-
-fn print_if_asked(edit app: App, folder: Path) {
-  // What's written is the pages of the plan on the screen.
-  claim before io.save(_, contents) {
-    contents == printout.file(old app.hamlet.value, old app.plan.value, old app.lists.value).bytes
-  }
-
-  claim io.save.calls.size == if old app.wants_printout { 1 } else { 0 }
-
-  if not replace(edit app.wants_printout, false) { return }
-  path = pages_path(folder)
-  io.save(path, printout.file(app.hamlet.value, app.plan.value, app.lists.value)) catch e {
-    app.notice = "The sheets weren't written: {e}"
-    return
-  }
-
-  left = app.plan.work.left_in(app.hamlet.value, app.lists.unassigned)
-    .with_noun("dwelling is", "dwellings are")
-  app.notice = "Open {path.display()} in a browser to print it. {left} unassigned."
-}
-
-// This asks the folder, since a write that fails may still have replaced the pages, and the crew
-// leader may move them. If it gives no answer, the last one stands.
-fn State.look_at_pages(edit self, folder: Path) {
-  found = io.stat(pages_path(folder)) catch _ { return }
-  if found?.kind != :file {
-    @app.printed = :nothing
-  } else if found != @pages_read {
-    @app.printed = read_pages(@app, folder)
-  }
-
-  @pages_read = found
-}
-
-fn read_pages(app: App, folder: Path) -> Printed {
-  contents = io.read(pages_path(folder)) catch _ { return :unknown }
-  if stamp.find(contents) is some(found) { return :stamped(found) }
-
-  // Pages from before there were stamps can only be told by what they say.
-  present = printout.pages(app.hamlet.value, app.plan.value, app.lists.value).text()
-  if contents == present.bytes { :stamped(app.stamp) } else { :unknown }
-}
-
 // One pass of the screen.
 fn State.show(edit self, folder: Path) {
   // A search can take so long that the program is stopped during it. So none begins until the plan
@@ -180,7 +134,7 @@ fn State.show(edit self, folder: Path) {
 
   @autosave(folder)
   print_if_asked(edit @app, folder)
-  @look_at_pages(folder)
+  @app.are_pages_out_of_date = @pages.check_if_out_of_date(@app, folder)
   view.show(edit @app)
 }
 

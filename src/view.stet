@@ -52,7 +52,7 @@ fn map_panel(app: App, draw: fn(edit Frame)) {
       ui.label("In all, {total}", align: :right)
     }
 
-    if app.are_pages_out_of_date() {
+    if app.are_pages_out_of_date {
       ui.label("Pages out of date", style: Style { color: :yellow, bold: true }, align: :right)
     }
   })
