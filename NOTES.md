@@ -68,9 +68,9 @@ These are the ones that neither SPEC.md nor README.md gives.
 - Two workers can't share a name, whatever its case. Their letters move up when a worker is dropped.
   They start again after Z, so the crew leader's map can't then tell every area apart.
 - The question for `d` names the worker and their dwellings left, and the one for `e` names the day.
-  Neither is asked if it would change nothing. Enter goes ahead, Esc cancels, and letters do nothing,
-  even `q`. Undo and redo don't ask, though they may take back a new worker, or redo a drop or the
-  end of a day.
+  Neither is asked if it would change nothing. Enter goes ahead, Esc cancels, and letters do
+  nothing, even `q`. Undo and redo don't ask, though they may take back a new worker, or redo a drop
+  or the end of a day.
 
 ### Suggestions
 - `s` looks for transfers in this order, and all but the first search try only the two dozen

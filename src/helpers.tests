@@ -22,12 +22,8 @@ const sample_map: Str = embed "../maps/tern-inlet.txt"
 
 pub fn tern_inlet() -> Hamlet { parsed(sample_map) }
 
-pub const cove: Str = """
-  name: Cove
-  metres per square: 50
-  |@####~.|
-  |.oooo~o| H1=10; H2=10; H3=5; H4=2; Cabin=1
-  """
+// H1 to H4 are along one street, and no path leads to Cabin.
+pub const cove: Str = embed "../maps/cove.txt"
 
 // Camp takes more than a working day, and no path leads to Cabin.
 pub const far: Str = """

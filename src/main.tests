@@ -36,6 +36,13 @@ fn expect_printed(program: HostProcess, parts: [Str]) {
   for part in parts { expect sheets.contains(part) }
 }
 
+// Types the keys, and returns whether the screen then says that the pages are out of date.
+fn warns_after(program: HostProcess, keys: Str) -> Bool {
+  program.type_text(keys)
+  wait(1s)
+  screen(program).contains("Pages out of date")
+}
+
 fn open_program() -> HostProcess {
   program = start_command("map.txt work", has_terminal: true)
   press(program, "", "Unassigned")
@@ -63,6 +70,28 @@ fn paint_cove(days: Int, ana: Str = " . . ", ben: Str = ". . ") {
   program = open_program()
   press(program, "nAna\r{ana}nBen\r{ben}t{left.repeat(3 - days)}\r", "Plane in {days} day")
   quit(program)
+}
+
+test "README.md's example runs as it's shown" with scenarios {
+  scenarios.run(main, autostart: false, () => {
+    write_file("map.txt", cove)
+    program = open_program()
+    press(program, "nAna\r", "Ana            0 dwellings")
+    press(program, "b", "Ana           27 dwellings")
+    press(program, "", "1.4 days  on time")
+    press(program, "t{left}{down}{left.repeat(3)}\r", "2.5 days  late")
+    press(program, "nBen\r", "Ben            0 dwellings")
+    press(program, "g ", "Cabin: 1 dwelling, Ben, no path.")
+    press(program, "s", "Ana (2.5→1.6 days) gives Ben (0.1→1.0 days): H1")
+    press(program, "\r", "No border transfer was found to ease Ana's load")
+    press(program, "", "1.6 days  on time")
+    press(program, "p", "Open work/sheets.html in a browser to print it.")
+    press(program, "Am ", "1 H2                  10 of 10 done")
+    press(program, "\x1be", "End day 1?")
+    press(program, "\r", "Day 2, plane in 1 day")
+    expect warns_after(program, "") and not warns_after(program, "p")
+    quit(program)
+  })
 }
 
 // Starting and leaving
@@ -502,13 +531,6 @@ test "the same map and plan always get the same stamp" with scenarios {
         "\n<!-- Made from 7e688c3f1b99f9af8e107b58fce4c466e804ea9a248579229d5569ec70d8fbbb -->\n"
       )
   })
-}
-
-// Types the keys, and returns whether the screen then says that the pages are out of date.
-fn warns_after(program: HostProcess, keys: Str) -> Bool {
-  program.type_text(keys)
-  wait(1s)
-  screen(program).contains("Pages out of date")
 }
 
 test "the screen says when the pages are out of date, until they're written again" with scenarios {
