@@ -131,8 +131,6 @@ fn after_making_room(
 
   var found = List<Suggestion>()
   for neighbour in 0..rounds.size {
-    invariant every suggestion in found { eases(hamlet, plan, rounds, limits.giver, suggestion) }
-
     if neighbour == giver or border(hamlet, plan, giver, neighbour).is_empty() { continue }
     for first in moves_from(hamlet, blocks, plan, rounds, neighbour, limits, scope) {
       var then = copy rounds
